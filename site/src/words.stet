@@ -1,0 +1,42 @@
+// What counts as a word, and when two spellings are the same word.
+import unicode
+
+// A part of a text, in bytes.
+pub data Span { start: Size, end: Size } where start <= end
+
+// Returns where each word is. An apostrophe between two letters is part of its word.
+pub fn spans(text: Str) -> List<Span> {
+  var found = List<Span>(), start: Size? = none
+  for (at, char) in unicode.char_indices(text) {
+    if unicode.is_word_char(char) {
+      if start is none { start = at }
+    } else if start is some(from) and not is_inner_apostrophe(text[at..]) {
+      found.push(Span { start: from, end: at })
+      start = none
+    }
+  }
+
+  if start is some(from) { found.push(Span { start: from, end: text.size }) }
+  found
+}
+
+fn is_inner_apostrophe(rest: Str) -> Bool {
+  var after = rest.strip_prefix("'") else rest.strip_prefix("’") else return false
+  after.next_char() is some(next) and unicode.is_letter(next)
+}
+
+// Returns a word as it would stand in an index, so that "Marta’s" becomes "Marta".
+pub fn spelling(written: Str) -> Str { written.trim_suffix("'s").trim_suffix("’s") }
+
+// Returns what all the ways of writing a word have in common.
+pub fn key(written: Str) -> Text {
+  spelling(unicode.nfc(unicode.lower(written))).replace("’", "'")
+}
+
+// Returns the key of each word of the text, in order.
+pub fn keys(text: Str) -> List<Text> { spans(text).map(span => key(text[span.start..span.end])) }
+
+// Returns the places where the text uses the word that has this key.
+pub fn places(text: Str, word: Str) -> List<Span> {
+  spans(text).filter(span => key(text[span.start..span.end]) == word)
+}

@@ -1,0 +1,21 @@
+expect keys("") == []
+expect keys(" … — ") == []
+expect keys("Bees, BEES and half-bees.") == ["bees", "bees", "and", "half", "bees"]
+
+test "a possessive is the same word, with either apostrophe" {
+  expect keys("Marta's Marta’s MARTA'S 'Marta'") == ["marta", "marta", "marta", "marta"]
+  expect keys("didn’t O'Neill the bees' hive") == ["didn't", "o'neill", "the", "bees", "hive"]
+}
+
+test "an accent is kept, however it was typed" {
+  expect keys("Zoë ZOE\u{308} Zoe Москва") == ["zoë", "zoë", "zoe", "москва"]
+}
+
+test "a word isn't found inside a longer one" {
+  expect places("Anna, Ann, planned, Ann’s", "ann")
+    == [Span { start: 6, end: 9 }, Span { start: 20, end: 27 }]
+}
+
+test "two texts together have the words of each" (first: Text, second: Text) {
+  expect keys("{first} {second}") == keys(first) + keys(second)
+}
