@@ -1,0 +1,24 @@
+fn in_march(day: Int, text: Str) -> Passage {
+  Passage { date: Date.of(2020, 3, day) else panic("no such day"), text }
+}
+
+test "entries are put in order, and a date has only one" {
+  diary = Diary([in_march(9, "Late."), in_march(2, "Morning."), in_march(2, "Evening.")])
+  expect diary.entries.map(entry => "{entry.date} {entry.text}")
+    == ["2020-03-02 Morning.\n\nEvening.", "2020-03-09 Late."]
+}
+
+test "a trail has the word's share of every entry" {
+  diary = Diary([in_march(1, "Bees, more bees!"), in_march(2, "No news."), in_march(3, "…")])
+  expect diary.trail("bees").map(share => (share.uses, share.words)) == [(2, 3), (0, 2), (0, 0)]
+}
+
+expect joined("Rain.", "Rain.") == "Rain."
+expect joined("Rain.\n\nSun.", "Sun.") == "Rain.\n\nSun."
+expect joined("Rain.", "Rain. Then sun.") == "Rain. Then sun."
+expect joined("No rain.", "rain.") == "No rain.\n\nrain."
+
+test "pasting a passage again changes nothing" (kept: Text, added: Text) {
+  once = joined(kept, added)
+  expect joined(once, added) == once
+}
