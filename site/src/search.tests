@@ -1,0 +1,50 @@
+// In a picture, each character is an entry of 100 words, and a digit says how many are the word.
+fn found(picture: Str) -> List<(Int, Int)> {
+  var mentions = List<Mention>()
+  for entry, mark in picture.bytes {
+    if mark.to_digit(10) is some(uses) { mentions.push(Mention { entry, uses }) }
+  }
+
+  whole = Stretch { first: 0, last: picture.size - 1 }
+  stretches = propose(:burst, mentions, whole, Lengths(List.filled(picture.size, Size(100))))
+  stretches.map(stretch => (Int(stretch.first), Int(stretch.last)))
+}
+
+fn quiet(entries: Int) -> Text { ".".repeat(entries) }
+
+test "a burst is found from its first mention to its last" {
+  expect found("{quiet(20)}12.321{quiet(20)}") == [(20, 25)]
+  expect found("1231{quiet(40)}") == [(0, 3)]
+  expect found("{quiet(40)}1231") == [(40, 43)]
+}
+
+test "a diary of a few entries can have a burst" {
+  expect found("..121...") == [(2, 4)]
+  expect found("..22.") == [(2, 3)]
+}
+
+test "a word that's in every entry can still burst" {
+  expect found("{"1".repeat(40)}9999999999{"1".repeat(40)}") == [(40, 49)]
+}
+
+test "a stray mention isn't taken for the beginning" {
+  expect found("{quiet(100)}1{quiet(15)}222222{quiet(400)}") == [(116, 121)]
+}
+
+test "a word that comes back has a burst each time" {
+  expect found("{quiet(50)}11211211{quiet(60)}21111112{quiet(50)}") == [(50, 57), (118, 125)]
+}
+
+test "an even scattering is no burst" { expect found("1....".repeat(40)) == [] }
+
+test "two neighboring mentions in a long diary are a coincidence" {
+  expect found("{quiet(500)}91{quiet(500)}") == []
+}
+
+type Digit = Int where 0 <= it <= 3
+
+test "stretches are in order and apart" (uses: List<Digit>) {
+  picture = uses.map(count => if count == 0 { quiet(9) } else { "{count}" }).join("")
+  stretches = found(picture + quiet(20))
+  for at in 1..stretches.size { expect stretches[at - 1].1 < stretches[at].0 }
+}
