@@ -1,0 +1,61 @@
+// Finds where sentences begin and end. It only ever cuts at white space, so no word is cut in two.
+import unicode
+import ./words { Span }
+
+const blank = ascii_set(" \t\r\n")
+const closers = ["\"", "'", "”", "’", ")", "]", "»", "*", "_"]
+
+const abbreviations = [
+  "mr", "mrs", "ms", "dr", "st", "prof", "mt", "vs", "e.g", "i.e", "a.m", "p.m",
+]
+
+// A line of at least this many bytes may have been broken by an editor, and not by the diarist.
+const wrapped_line = 55
+
+pub fn spans(text: Str) -> List<Span> {
+  var found = List<Span>(), start = text.bytes.skip(0, blank)
+  var at = start, line_start = start
+  while at < text.size {
+    end = at + text.bytes[at..].find_in_or_end(blank)
+    next = text.bytes.skip(end, blank)
+    (gap, rest) = (text[end..next], text[next..])
+    if rest.is_empty()
+        or is_full_stop(text[at..end], rest)
+        or is_break(end - line_start, gap, rest) {
+      found.push(Span { start, end })
+      start = next
+    }
+
+    if gap.has('\n') { line_start = next }
+    at = next
+  }
+
+  found
+}
+
+fn is_full_stop(chunk: Str, rest: Str) -> Bool {
+  var bare = chunk
+  while closers.first_where(mark => bare.ends_with(mark)) is some(closer) {
+    bare = bare.trim_suffix(closer)
+  }
+
+  // In `"Why?" she asked` and `well... perhaps`, the sentence goes on.
+  if ["!", "?", "…", "..."].any(mark => bare.ends_with(mark)) { return not starts_lowercase(rest) }
+  word = bare.strip_suffix(".") else return false
+  is_initial = word.size == 1 and word != "I" and word[0] is 'A'..='Z'
+  not is_initial and not abbreviations.has(word.trim_start_chars(ascii_set("(\"")).lower_ascii())
+}
+
+fn starts_lowercase(text: Str) -> Bool {
+  var rest = text
+  rest.next_char() is some(first) and unicode.is_lower(first)
+}
+
+// A paragraph, a short line and an item of a list each end a sentence, with or without a stop.
+fn is_break(line_length: Int, gap: Str, rest: Str) -> Bool {
+  match gap.count("\n") {
+    0 => false
+    1 => line_length < wrapped_line or ["- ", "* ", "•"].any(bullet => rest.starts_with(bullet))
+    else => true
+  }
+}
