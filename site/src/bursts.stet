@@ -1,6 +1,6 @@
 // What a burst is. A search may propose any stretch that it likes, but only `judge` makes a Burst.
 // A trail is one word's share of each entry of the diary, in order.
-import ./shares { Share, total }
+import ./shares { Average, Share, average }
 
 // A run of entries, by their positions in the diary. Both ends are included.
 pub data Stretch { first: Size, last: Size } where first <= last
@@ -12,56 +12,52 @@ pub fn Stretch.covers(self, other: Stretch) -> Bool {
 }
 
 // `within` is the stretch that it was compared with, which is the whole diary or a longer burst of
-// the same word. `outside` is the word's share of the rest of that, and so is its usual rate.
+// the same word. `outside` is the word's average in the rest of that, which is its usual share.
 pub type Burst {
   pub readonly stretch: Stretch,
   pub readonly within: Stretch,
-  pub readonly inside: Share,
-  pub readonly outside: Share,
+  pub readonly inside: Average,
+  pub readonly outside: Average,
 }
 
 // A word crowds a stretch if it takes at least three times its usual share of the words.
-pub fn crowds(inside: Share, outside: Share) -> Bool {
-  inside.uses > 0
-    and outside.words > 0
-    and inside.uses * outside.words >= 3 * outside.uses * inside.words
+pub fn crowds(inside: Average, outside: Average) -> Bool {
+  inside.parts > 0
+    and outside.entries > 0
+    and inside.parts * outside.entries >= 3 * outside.parts * inside.entries
 }
 
-spec fn uses_in(trail: [Share], stretch: Stretch) -> Int {
+spec fn parts_in(trail: [Share], stretch: Stretch) -> Int {
   require stretch.last < trail.size
 
-  trail[stretch.first..stretch.last + 1].sum(share => share.uses)
+  trail[stretch.first..stretch.last + 1].sum(share => share.billionths())
 }
 
-spec fn words_in(trail: [Share], stretch: Stretch) -> Int {
-  require stretch.last < trail.size
-
-  trail[stretch.first..stretch.last + 1].sum(share => share.words)
-}
-
-// A burst begins and ends at two different entries that use the word, and the word's share of it is
-// at least three times its share of the rest.
+// A burst begins and ends at two different entries that use the word, and the word's average share
+// of its entries is at least three times its average share of the others.
 pub spec fn is_burst(trail: [Share], stretch: Stretch, within: Stretch) -> Bool {
   if within.last >= trail.size or stretch.first < within.first or stretch.last > within.last {
     return false
   }
 
-  (uses, words) = (uses_in(trail, stretch), words_in(trail, stretch))
-  (other_uses, other_words) = (uses_in(trail, within) - uses, words_in(trail, within) - words)
-  stretch.first != stretch.last
+  (parts, entries) = (parts_in(trail, stretch), stretch.last - stretch.first + 1)
+  other_parts = parts_in(trail, within) - parts
+  other_entries = within.last - within.first + 1 - entries
+  entries >= 2
     and trail[stretch.first].uses > 0
     and trail[stretch.last].uses > 0
-    and other_words > 0
-    and uses * other_words >= 3 * other_uses * words
+    and parts > 0
+    and other_entries > 0
+    and parts * other_entries >= 3 * other_parts * entries
 }
 
 // It's a burst of this trail, and its figures are the trail's own.
 pub spec fn Burst.is_true_of(self, trail: [Share]) -> Bool {
   is_burst(trail, @stretch, @within)
-    and @inside.uses == uses_in(trail, @stretch)
-    and @inside.words == words_in(trail, @stretch)
-    and @inside.uses + @outside.uses == uses_in(trail, @within)
-    and @inside.words + @outside.words == words_in(trail, @within)
+    and @inside.parts == parts_in(trail, @stretch)
+    and @inside.entries == @stretch.last - @stretch.first + 1
+    and @inside.parts + @outside.parts == parts_in(trail, @within)
+    and @inside.entries + @outside.entries == @within.last - @within.first + 1
 }
 
 pub fn judge(trail: [Share], stretch: Stretch, within: Stretch) -> Burst? {
@@ -73,59 +69,68 @@ pub fn judge(trail: [Share], stretch: Stretch, within: Stretch) -> Burst? {
 
   if stretch.first == stretch.last { return none }
   if trail[stretch.first].uses == 0 or trail[stretch.last].uses == 0 { return none }
-  inside = total(trail[stretch.first..stretch.last + 1])
-  outside = total(trail[within.first..within.last + 1]).without(inside)
+  inside = average(trail[stretch.first..stretch.last + 1])
+  outside = average(trail[within.first..within.last + 1]).without(inside)
   if crowds(inside, outside) { Burst { stretch, within, inside, outside } } else { none }
 }
 
 // A word that's used in only one entry can't define an era, however often it's used there.
-pub proof fn one_entry_is_never_a_burst(
-  trail: [Share],
-  only: Size,
-  stretch: Stretch,
-  within: Stretch,
-) {
+pub proof fn one_entry_is_no_era(trail: [Share], only: Size, stretch: Stretch, within: Stretch) {
   require every at in 0..trail.size { at == only or trail[at].uses == 0 }
   claim not is_burst(trail, stretch, within)
 }
 
-// Say that a word takes between one and two parts in `per` of every entry. Then it has no burst,
-// however long some of the entries are, and however many there are.
-pub proof fn a_steady_word_never_bursts(
-  trail: [Share],
-  per: Size,
-  stretch: Stretch,
-  within: Stretch,
-) {
-  require per > 0
-  require every share in trail { share.words <= share.uses * per <= 2 * share.words }
+// A word whose share of an entry never reaches three times its lowest has no burst, however long
+// some of the entries are, and however many there are.
+pub proof fn steady_is_no_burst(trail: [Share], lowest: Size, stretch: Stretch, within: Stretch) {
+  require every share in trail { lowest <= share.billionths() < 3 * lowest }
   claim not is_burst(trail, stretch, within)
 
   if within.covers(stretch) and within.last < trail.size {
-    steady_total(trail[within.first..stretch.first], per)
-    steady_total(trail[stretch.first..stretch.last + 1], per)
-    steady_total(trail[stretch.last + 1..within.last + 1], per)
-    spec uses = uses_in(trail, stretch)
-    spec words = words_in(trail, stretch)
-    spec other_uses = uses_in(trail, within) - uses
-    spec other_words = words_in(trail, within) - words
-    prove uses * per <= 2 * words and other_words <= other_uses * per
-    prove uses * other_words <= uses * other_uses * per <= 2 * other_uses * words
+    steady_total(trail[within.first..stretch.first], lowest)
+    steady_total(trail[stretch.first..stretch.last + 1], lowest)
+    steady_total(trail[stretch.last + 1..within.last + 1], lowest)
+    spec parts = parts_in(trail, stretch)
+    spec entries = stretch.last - stretch.first + 1
+    spec other_parts = parts_in(trail, within) - parts
+    spec other_entries = within.last - within.first + 1 - entries
+    prove parts < 3 * lowest * entries and lowest * other_entries <= other_parts
+    prove other_entries == 0 or parts * other_entries < 3 * lowest * entries * other_entries
+    prove 3 * lowest * entries * other_entries <= 3 * other_parts * entries
   }
 }
 
-proof fn steady_total(shares: [Share], per: Size) {
-  require every share in shares { share.words <= share.uses * per <= 2 * share.words }
-  claim shares.sum(share => share.words) <= shares.sum(share => share.uses) * per
-  claim shares.sum(share => share.uses) * per <= 2 * shares.sum(share => share.words)
+proof fn steady_total(shares: [Share], lowest: Size) {
+  require every share in shares { lowest <= share.billionths() < 3 * lowest }
+  claim lowest * shares.size <= shares.sum(share => share.billionths())
+  claim shares.sum(share => share.billionths()) <= (3 * lowest - 1) * shares.size
 
-  if shares.size > 0 { steady_total(shares[1..], per) }
+  if shares.size > 0 { steady_total(shares[1..], lowest) }
 }
 
-// Writing several times as much of the same, in a stretch or outside it, doesn't change whether a
-// word crowds that stretch.
-pub proof fn writing_more_changes_nothing(share: Share, more: Share, times: Size, other: Share) {
-  require times > 0 and more.uses == share.uses * times and more.words == share.words * times
-  claim crowds(more, other) == crowds(share, other)
-  claim crowds(other, more) == crowds(other, share)
+// Make each entry as many times longer as you like, with the same mix of words. No burst appears,
+// and none goes.
+pub proof fn writing_more_changes_nothing(
+  trail: [Share],
+  longer: [Share],
+  times: [Size],
+  stretch: Stretch,
+  within: Stretch,
+) {
+  require longer.size == trail.size and times.size == trail.size
+  require every at in 0..trail.size { is_multiple(longer[at], trail[at], times[at]) }
+  claim is_burst(longer, stretch, within) == is_burst(trail, stretch, within)
+
+  prove every at in 0..trail.size { longer[at].billionths() == trail[at].billionths() } by {
+    same_parts(longer[at], trail[at], times[at])
+  }
+}
+
+spec fn is_multiple(longer: Share, share: Share, times: Size) -> Bool {
+  times > 0 and longer.uses == share.uses * times and longer.words == share.words * times
+}
+
+proof fn same_parts(longer: Share, share: Share, times: Size) {
+  require is_multiple(longer, share, times)
+  claim longer.billionths() == share.billionths()
 }

@@ -5,8 +5,8 @@ fn judged(counts: [(Size, Size)], first: Size, last: Size) -> Burst? {
 
 test "three times the usual share is a burst, and a little less isn't" {
   burst = judged([(1, 100), (3, 100), (3, 100), (2, 200)], 1, 2)
-  expect burst?.inside == Share { uses: 6, words: 200 }
-  expect burst?.outside == Share { uses: 3, words: 300 }
+  expect burst?.inside == Average { parts: 60_000_000, entries: 2 }
+  expect burst?.outside == Average { parts: 20_000_000, entries: 2 }
   expect judged([(1, 100), (3, 100), (3, 101), (2, 200)], 1, 2) is none
 }
 
@@ -20,4 +20,9 @@ test "one entry isn't a burst, even with a silent neighbor" {
 
 test "the whole diary isn't a burst, since there's nothing to compare it with" {
   expect judged([(5, 10), (5, 10)], 0, 1) is none
+}
+
+test "a very long entry elsewhere doesn't make a burst of a small rise" {
+  expect judged([(1, 100), (1, 100), (2, 100), (2, 100), (1, 100), (0, each(100, 90_000))], 2, 3)
+    is none
 }

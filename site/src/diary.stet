@@ -54,7 +54,15 @@ pub fn Diary.new(passages: [Passage]) -> Diary {
 }
 
 // Returns the word's share of each entry.
-pub fn Diary.trail(self, word: Str) -> List<Share> { @entries.map(entry => entry.share(word)) }
+pub fn Diary.trail(self, word: Str) -> List<Share> {
+  claim result.size == @entries.size
+  claim every at, entry in @entries {
+    result[at].uses == words.keys(entry.text).count_of(word)
+      and result[at].words == words.keys(entry.text).size
+  }
+
+  @entries.map(entry => entry.share(word))
+}
 
 // Returns a day's text once more has been pasted for that day. People paste their whole diary again
 // as it grows, so lines that are already there aren't added twice.

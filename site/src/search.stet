@@ -1,7 +1,8 @@
 // Looks for the stretches that a word crowds by more than chance would explain. Nothing here is
-// proved, so each stretch that it proposes still has to get past `bursts.judge`.
+// proved, so each stretch that it proposes still has to get past `bursts.judge`. It's never told
+// how long an entry is, so writing more of the same can't change what it finds.
 import ./bursts { Stretch, crowds }
-import ./shares { Share }
+import ./shares { Average }
 
 // The search begins by supposing that a word has doubled its rate, which finds the longest
 // stretches. Where one of those falls short, it looks inside for something steeper.
@@ -11,21 +12,22 @@ const steepest_rise = 512.0
 // A stretch isn't cut in two at a silence of fewer entries than this.
 const shortest_silence = 10
 
-// An entry that uses a word, by its position in the diary.
-pub data Mention { entry: Size, uses: Size }
+// An entry that uses a word, by its position in the diary, and the word's share of it.
+pub data Mention { entry: Size, parts: Size }
 
-// How long each entry is, as a running total, so that any stretch is measured at once.
-pub type Lengths { words_before: List<Size> }
+// How many different words each entry has, as a running total. The more it has, the likelier it is
+// to mention any one word by chance.
+pub type Vocabularies { sum_before: List<Size> }
 
-pub fn Lengths.new(lengths: [Size]) -> Lengths {
-  var words_before: List<Size> = [0]
-  for at, length in lengths { words_before.push(words_before[at] + length) }
+pub fn Vocabularies.new(sizes: [Size]) -> Vocabularies {
+  var sum_before: List<Size> = [0]
+  for at, size in sizes { sum_before.push(sum_before[at] + size) }
 
-  Lengths { words_before }
+  Vocabularies { sum_before }
 }
 
-fn Lengths.words(self, first: Size, last: Size) -> Size {
-  @words_before[last + 1] - @words_before[first]
+fn Vocabularies.sum(self, stretch: Stretch) -> F64 {
+  F64(@sum_before[stretch.last + 1] - @sum_before[stretch.first])
 }
 
 // Every word is tried against the whole diary, so luck has thousands of chances there. Only a few
@@ -35,65 +37,69 @@ pub table Goal | caution: F64 {
   flare        | 1.4
 }
 
-// The writing that a stretch is compared with, and the evidence that it needs to stand out there.
-type Backdrop { within: Stretch, share: Share, evidence_needed: F64 }
+// The entries that a stretch is compared with, and the evidence that it needs to stand out there.
+type Search {
+  within: Stretch,
+  overall: Average,
+  vocabularies: read Vocabularies,
+  evidence_needed: F64,
+}
 
 // Returns stretches that don't overlap, in order. `mentions` are all of the word's in `within`.
 pub fn propose(
   goal: Goal,
   mentions: [Mention],
   within: Stretch,
-  lengths: Lengths,
+  vocabularies: Vocabularies,
 ) -> List<Stretch> {
-  if mentions.size < 2 { return [] }
-  backdrop = Backdrop {
-    within,
-    share: share_of(mentions, within, lengths),
-    // A longer diary has more coincidences, so it needs more evidence.
-    evidence_needed: max(1.0, goal.caution * F64(within.length()).ln() - 2.2),
-  }
-
-  look_in(mentions, gentlest_rise, backdrop, lengths)
+  // A longer diary has more coincidences, so it needs more evidence.
+  evidence_needed = max(1.0, goal.caution * F64(within.length()).ln() - 2.2)
+  search = Search { within, overall: average_of(mentions, within), vocabularies, evidence_needed }
+  search.look_in(mentions, gentlest_rise)
 }
 
-fn look_in(mentions: [Mention], rise: F64, backdrop: Backdrop, lengths: Lengths) -> List<Stretch> {
+fn Search.look_in(self, mentions: [Mention], rise: F64) -> List<Stretch> {
   var found = List<Stretch>(), rest = mentions
   while rest.size >= 2 and rise <= steepest_rise {
-    size = run_size(rest, rise, backdrop.share.fraction(), lengths)
-    if size >= 2 { found.append(examine(rest[..size], rise, backdrop, lengths)) }
+    size = @run_size(rest, rise)
+    if size >= 2 { found.append(@examine(rest[..size], rise)) }
     rest = rest[size..]
   }
 
   found
 }
 
-// Returns how many of the first mentions are best explained by a rate of `rise` times the usual
-// one. Each use counts for that, and each word written counts against it, as in a Poisson
+// Returns how many of the first mentions are best explained by a share of `rise` times the overall
+// one. Each mention counts for that, and each entry that passes counts against it, as in a Poisson
 // likelihood ratio.
-fn run_size(mentions: [Mention], rise: F64, usual_rate: F64, lengths: Lengths) -> Size {
-  (gain, cost) = (rise.ln(), (rise - 1.0) * usual_rate)
-  var uses = 0, best_score = 0.0, best_size = 1
+fn Search.run_size(self, mentions: [Mention], rise: F64) -> Size {
+  (gain, cost) = (rise.ln(), (rise - 1.0) * F64(@overall.parts) / F64(@overall.entries))
+  var earned = 0.0, best_score = 0.0, best_size = 1
   for at, mention in mentions {
-    words = lengths.words(mentions[0].entry, mention.entry)
-    words_before = words - lengths.words(mention.entry, mention.entry)
+    spent = F64(mention.entry - mentions[0].entry) * cost
 
     // Once the score has run out, what follows does better as a run of its own.
-    if F64(uses) * gain < F64(words_before) * cost { break }
-    uses += mention.uses
-    score = F64(uses) * gain - F64(words) * cost
+    if earned < spent { break }
+    earned += F64(mention.parts) * gain
+    score = earned - spent - cost
     if score > best_score { (best_score, best_size) = (score, at + 1) }
   }
 
   best_size
 }
 
-fn examine(run: [Mention], rise: F64, backdrop: Backdrop, lengths: Lengths) -> List<Stretch> {
+fn Search.examine(self, run: [Mention], rise: F64) -> List<Stretch> {
   if end_of_silence(run) is some(at) {
-    return look_in(run[..at], rise, backdrop, lengths) + look_in(run[at..], rise, backdrop, lengths)
+    return @look_in(run[..at], rise) + @look_in(run[at..], rise)
   }
 
-  if stands_out(run, backdrop, lengths) { return [stretch_of(run)] }
-  look_in(run, rise * 2.0, backdrop, lengths)
+  stretch = stretch_of(run)
+  inside = average_of(run, stretch)
+  if crowds(inside, @overall.without(inside)) and @evidence(run) >= @evidence_needed {
+    return [stretch]
+  }
+
+  @look_in(run, rise * 2.0)
 }
 
 // A run that's mostly one long silence is really two runs. Returns where the second begins.
@@ -106,20 +112,17 @@ fn end_of_silence(run: [Mention]) -> Size? {
   none
 }
 
-// Each entry counts once as evidence, however often it repeats the word, since a diarist who
-// writes a name once is likely to write it again that day.
-fn stands_out(run: [Mention], backdrop: Backdrop, lengths: Lengths) -> Bool {
-  stretch = stretch_of(run)
-  inside = share_of(run, stretch, lengths)
-  if not crowds(inside, backdrop.share.without(inside)) { return false }
+// Each entry counts once, however often it repeats the word. The largest share is cut down to the
+// next largest, so that one extraordinary entry can't carry the others.
+fn Search.evidence(self, run: [Mention]) -> F64 {
+  ranked = run.map(mention => mention.parts).sorted()
+  excess = ranked[run.size - 1] - ranked[run.size - 2]
+  part_of_uses = F64(ranked.sum() - excess) / F64(@overall.parts - excess)
 
-  // If only its words were counted, a stretch would seem more remarkable whenever the entries
-  // elsewhere grew longer.
-  part_of_words = F64(inside.words) / F64(backdrop.share.words)
-  part_of_entries = F64(stretch.length()) / F64(backdrop.within.length())
-  part_of_uses = F64(inside.uses) / F64(backdrop.share.uses)
-  evidence = F64(run.size) * surprise(part_of_uses, max(part_of_words, part_of_entries))
-  evidence >= backdrop.evidence_needed
+  stretch = stretch_of(run)
+  part_of_entries = F64(stretch.length()) / F64(@within.length())
+  part_of_vocabulary = @vocabularies.sum(stretch) / @vocabularies.sum(@within)
+  F64(run.size) * surprise(part_of_uses, max(part_of_entries, part_of_vocabulary))
 }
 
 // How surprising each use in a stretch is, when the stretch has one part of all the uses and
@@ -135,6 +138,6 @@ fn stretch_of(run: [Mention]) -> Stretch {
   Stretch { first: run[0].entry, last: run[run.size - 1].entry }
 }
 
-fn share_of(mentions: [Mention], stretch: Stretch, lengths: Lengths) -> Share {
-  Share { uses: mentions.sum(it => it.uses), words: lengths.words(stretch.first, stretch.last) }
+fn average_of(mentions: [Mention], stretch: Stretch) -> Average {
+  Average { parts: mentions.sum(mention => mention.parts), entries: stretch.length() }
 }

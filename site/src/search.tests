@@ -2,11 +2,13 @@
 fn found(picture: Str) -> List<(Int, Int)> {
   var mentions = List<Mention>()
   for entry, mark in picture.bytes {
-    if mark.to_digit(10) is some(uses) { mentions.push(Mention { entry, uses }) }
+    if mark.to_digit(10) is some(uses) {
+      mentions.push(Mention { entry, parts: Int(uses) * 10_000_000 })
+    }
   }
 
   whole = Stretch { first: 0, last: picture.size - 1 }
-  stretches = propose(:burst, mentions, whole, Lengths(List.filled(picture.size, Size(100))))
+  stretches = propose(:burst, mentions, whole, Vocabularies(List.filled(picture.size, Size(100))))
   stretches.map(stretch => (Int(stretch.first), Int(stretch.last)))
 }
 
@@ -39,6 +41,17 @@ test "an even scattering is no burst" { expect found("1....".repeat(40)) == [] }
 
 test "two neighboring mentions in a long diary are a coincidence" {
   expect found("{quiet(500)}91{quiet(500)}") == []
+}
+
+test "one extraordinary entry doesn't make a burst of its ordinary neighbors" {
+  mentions = List.filled_by(100, at => Mention { entry: at * 10, parts: 1 })
+  blip = [
+    Mention { entry: 991, parts: 1 },
+    Mention { entry: 992, parts: 1 },
+    Mention { entry: 993, parts: 300 },
+  ]
+  vocabularies = Vocabularies(List.filled(1000, Size(100)))
+  expect propose(:burst, mentions + blip, Stretch { first: 0, last: 999 }, vocabularies) == []
 }
 
 type Digit = Int where 0 <= it <= 3

@@ -1,22 +1,39 @@
-// A word's share of some writing. Shares are compared as exact fractions, and never rounded first.
+// A word's share of an entry, and its average share of several.
+const billion = 1_000_000_000
 
-// How many times a word was used, among how many words in all.
+// How many times an entry uses a word, and how many words it has in all.
 pub data Share { uses: Size, words: Size }
 
-pub fn total(shares: [Share]) -> Share {
-  Share { uses: shares.sum(share => share.uses), words: shares.sum(share => share.words) }
+// The share in billionths, rounded up. Bursts are judged by this, and never by the counts.
+pub spec fn Share.billionths(self) -> Int {
+  if @words == 0 { 0 } else { (@uses * billion + @words - 1) / @words }
 }
 
-// Returns what's left when a part of this writing is taken out.
-pub fn Share.without(self, part: Share) -> Share {
-  Share { uses: @uses - part.uses, words: @words - part.words }
+pub fn Share.parts(self) -> Size {
+  claim result == @billionths()
+
+  if @words == 0 { 0 } else { (Int(@uses) * billion).ceil_div(@words) }
 }
 
-pub fn Share.exceeds(self, other: Share) -> Bool { @uses * other.words > other.uses * @words }
+// Every entry has the same weight in an average. If long ones had more, a wordy season would drag
+// down the usual rate of each word that it happened to leave out, and so make bursts elsewhere.
+pub data Average { parts: Size, entries: Size }
 
-pub fn Share.fraction(self) -> F64 {
-  if @words == 0 { 0.0 } else { F64(@uses) / F64(@words) }
+pub fn average(shares: [Share]) -> Average {
+  claim result.parts == shares.sum(share => share.billionths()) and result.entries == shares.size
+
+  var parts = 0
+  for share in shares { parts += share.parts() }
+
+  Average { parts, entries: shares.size }
 }
 
-expect Share { uses: 1, words: 10 }.exceeds(Share { uses: 9, words: 100 })
-expect not Share { uses: 10, words: 100 }.exceeds(Share { uses: 1, words: 10 })
+// Returns the average of what's left when some of the entries are taken out.
+pub fn Average.without(self, taken: Average) -> Average {
+  Average { parts: @parts - taken.parts, entries: @entries - taken.entries }
+}
+
+pub fn Average.fraction(self) -> F64 { F64(@parts) / F64(@entries) / F64(billion) }
+
+expect average([Share { uses: 1, words: 2 }, Share { uses: 0, words: 900 }]).fraction() == 0.25
+expect Share { uses: 1, words: 3 }.parts() == Share { uses: 100, words: 300 }.parts()
