@@ -15,19 +15,19 @@ const shortest_silence = 10
 // An entry that uses a word, by its position in the diary, and the word's share of it.
 pub data Mention { entry: Size, parts: Size }
 
-// How many different words each entry has, as a running total. The more it has, the likelier it is
-// to mention any one word by chance.
-pub type Vocabularies { sum_before: List<Size> }
+// How likely each entry is to mention a rare word by chance, as a running total. That goes by how
+// many different words it has, and grows faster than their number, since the common ones run out.
+pub type Vocabularies { sum_before: List<F64> }
 
 pub fn Vocabularies.new(sizes: [Size]) -> Vocabularies {
-  var sum_before: List<Size> = [0]
-  for at, size in sizes { sum_before.push(sum_before[at] + size) }
+  var sum_before: List<F64> = [0.0]
+  for at, size in sizes { sum_before.push(sum_before[at] + F64(size).pow(1.5)) }
 
   Vocabularies { sum_before }
 }
 
 fn Vocabularies.sum(self, stretch: Stretch) -> F64 {
-  F64(@sum_before[stretch.last + 1] - @sum_before[stretch.first])
+  @sum_before[stretch.last + 1] - @sum_before[stretch.first]
 }
 
 // Every word is tried against the whole diary, so luck has thousands of chances there. Only a few
@@ -112,17 +112,25 @@ fn end_of_silence(run: [Mention]) -> Size? {
   none
 }
 
-// Each entry counts once, however often it repeats the word. The largest share is cut down to the
-// next largest, so that one extraordinary entry can't carry the others.
+// The largest share is cut down to the next largest, so that one extraordinary entry can't carry
+// the others.
 fn Search.evidence(self, run: [Mention]) -> F64 {
-  ranked = run.map(mention => mention.parts).sorted()
-  excess = ranked[run.size - 1] - ranked[run.size - 2]
-  part_of_uses = F64(ranked.sum() - excess) / F64(@overall.parts - excess)
+  var shares = run.map(mention => mention.parts).sorted()
+  excess = shares[run.size - 1] - shares[run.size - 2]
+  shares[run.size - 1] -= excess
+  part_of_uses = F64(shares.sum()) / F64(@overall.parts - excess)
 
   stretch = stretch_of(run)
   part_of_entries = F64(stretch.length()) / F64(@within.length())
   part_of_vocabulary = @vocabularies.sum(stretch) / @vocabularies.sum(@within)
-  F64(run.size) * surprise(part_of_uses, max(part_of_entries, part_of_vocabulary))
+  witnesses(shares) * surprise(part_of_uses, max(part_of_entries, part_of_vocabulary))
+}
+
+// An entry counts as one witness, however often it repeats the word. It counts for less if its
+// share is under a third of what's typical, as a passing mention in a very long entry is.
+fn witnesses(shares: [Size]) -> F64 {
+  typical = shares.sum(parts => F64(parts) * F64(parts)) / F64(shares.sum())
+  shares.sum(parts => min(1.0, 3.0 * F64(parts) / typical))
 }
 
 // How surprising each use in a stretch is, when the stretch has one part of all the uses and

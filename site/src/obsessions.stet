@@ -1,0 +1,154 @@
+// Finds a diary's obsessions. Each is one burst of one word, with all that the page says about it.
+import time { Date }
+import ./bursts { Burst, Stretch }
+import ./diary { Diary, Entry }
+import ./dull_words
+import ./quotations { Quotation }
+import ./search { Mention, Vocabularies }
+import ./shares { Share }
+import ./swell
+import ./words
+
+// The word's share of the writing around a date.
+pub data Level { date: Date, share: F64 }
+
+// A time when a word burst again, compared with the rest of its own obsession.
+pub data Flare { burst: Burst, from: Date, to: Date }
+
+pub type Obsession {
+  pub readonly word: Text,
+  pub readonly label: Text,
+  pub readonly burst: Burst,
+  pub readonly flares: List<Flare>,
+  pub readonly levels: List<Level>,
+  // The positions of the burst's entries that use the word.
+  pub readonly entries: List<Size>,
+  pub readonly beginning: Quotation,
+  pub readonly peak: Quotation,
+  pub readonly end: Quotation,
+}
+
+pub fn Obsession.id(self) -> Text { "{@word} {@beginning.date}" }
+
+// How many days of the calendar it lasted, counting both ends.
+pub fn Obsession.days(self) -> Int { time.days_between(@beginning.date, @end.date) + 1 }
+
+// What the page promises of each obsession that it shows.
+pub spec fn Obsession.is_true_of(self, diary: Diary, trail: [Share]) -> Bool {
+  (entries, stretch) = (diary.entries, @burst.stretch)
+  trail.size == entries.size
+    and @burst.is_true_of(trail)
+    and @burst.within.first == 0
+    and @burst.within.last == entries.size - 1
+    and (every flare in @flares {
+      flare.burst.is_true_of(trail) and flare.burst.within == stretch
+    })
+    and @beginning.is_from(entries[stretch.first])
+    and @end.is_from(entries[stretch.last])
+    and any at in stretch.first..=stretch.last { @peak.is_from(entries[at]) }
+}
+
+pub fn find(diary: Diary) -> List<Obsession> {
+  claim every found in result { found.is_true_of(diary, diary.trail(found.word)) }
+
+  if diary.entries.is_empty() { return [] }
+  whole = Stretch { first: 0, last: diary.entries.size - 1 }
+  vocabularies = Vocabularies(diary.entries.map(entry => entry.counts.size))
+  var obsessions = List<Obsession>()
+  for word, mentions in concordance(diary) {
+    for stretch in search.propose(:burst, mentions, whole, vocabularies) {
+      trail = diary.trail(word)
+      burst = bursts.judge(trail, stretch, whole) else continue
+      obsessions.push(describe(diary, word, trail, burst, vocabularies))
+    }
+  }
+
+  obsessions
+}
+
+// Returns where each word is used, apart from the dull ones.
+fn concordance(diary: Diary) -> Map<Text, List<Mention>> {
+  var mentions = Map<Text, List<Mention>>()
+  for at, entry in diary.entries {
+    for word, uses in entry.counts {
+      parts = Share { uses, words: entry.length }.parts()
+      mentions.get_or_insert(word, []).push(Mention { entry: at, parts })
+    }
+  }
+
+  mentions.retain((word, _) => not dull_words.is_dull(word))
+  mentions
+}
+
+fn describe(
+  diary: Diary,
+  word: Str,
+  trail: [Share],
+  burst: Burst,
+  vocabularies: Vocabularies,
+) -> Obsession {
+  proved require trail.size == diary.entries.size and burst.is_true_of(trail)
+  proved require burst.within.first == 0 and burst.within.last == trail.size - 1
+  claim result.word == word and result.is_true_of(diary, trail)
+
+  (entries, stretch) = (diary.entries[..], burst.stretch)
+  mentions = mentions_in(trail, stretch)
+  readings = swell.readings(trail, stretch)
+  Obsession {
+    word,
+    label: usual_spelling(diary, word, mentions),
+    burst,
+    flares: flares(diary, trail, search.propose(:flare, mentions, stretch, vocabularies), stretch),
+    levels: readings.map(it => Level { date: entries[it.entry].date, share: it.share }),
+    entries: mentions.map(it => it.entry),
+    beginning: quote(entries[stretch.first], word, :first),
+    peak: quote(entries[swell.peak(trail, stretch, readings)], word, :fullest),
+    end: quote(entries[stretch.last], word, :last),
+  }
+}
+
+fn mentions_in(trail: [Share], stretch: Stretch) -> List<Mention> {
+  var mentions = List<Mention>()
+  for entry in stretch.first..=stretch.last {
+    if trail[entry].uses > 0 {
+      mentions.push(Mention { entry, parts: trail[entry].parts() })
+    }
+  }
+
+  mentions
+}
+
+fn flares(diary: Diary, trail: [Share], proposed: [Stretch], within: Stretch) -> List<Flare> {
+  claim every flare in result {
+    flare.burst.is_true_of(trail) and flare.burst.within == within
+  }
+
+  var accepted = List<Flare>()
+  for stretch in proposed {
+    burst = bursts.judge(trail, stretch, within) else continue
+    (from, to) = (diary.entries[stretch.first].date, diary.entries[stretch.last].date)
+    accepted.push(Flare { burst, from, to })
+  }
+
+  accepted
+}
+
+fn quote(entry: Entry, word: Str, choice: quotations.Choice) -> Quotation {
+  claim result.is_from(entry)
+
+  quotations.quote(entry, word, choice) else panic("every word of an entry is in a sentence")
+}
+
+// Returns the spelling with the fewest capitals, so a name keeps its own, and a word that only
+// began a sentence doesn't. Small letters sort after capitals, and a dozen entries are enough.
+fn usual_spelling(diary: Diary, word: Str, mentions: [Mention]) -> Text {
+  var spellings = List<Text>()
+  for mention in mentions[..min(mentions.size, 12)] {
+    text = diary.entries[mention.entry].text
+    for place in words.places(text, word) {
+      spellings.push(words.spelling(text[place.start..place.end]))
+    }
+  }
+
+  spellings.max() else panic("a burst has mentions")
+}

@@ -1,0 +1,54 @@
+// How a burst rises and falls, and where it peaks.
+import ./bursts { Stretch }
+import ./shares { Share }
+
+// A stroke needs no more readings than this to look smooth.
+const most_steps = 60
+
+// A word's share of the writing around one entry.
+pub data Reading { entry: Size, share: F64 }
+
+// Returns readings from the stretch's first entry to its last.
+pub fn readings(trail: [Share], stretch: Stretch) -> List<Reading> {
+  distance = stretch.last - stretch.first
+  steps = Int(distance).clamp(1, most_steps)
+  List.filled_by(steps + 1, step => {
+    entry = stretch.first + distance * step / steps
+    Reading { entry, share: share_around(trail, entry, reach(stretch)) }
+  })
+}
+
+// How many entries on each side count as "around" one. A brief burst isn't smoothed at all.
+fn reach(stretch: Stretch) -> Int { stretch.length() / 8 }
+
+// Nearer entries count for more. So do longer ones, or each one-line entry would be a spike.
+fn share_around(trail: [Share], entry: Int, reach: Int) -> F64 {
+  var uses = 0, words = 0
+  for at in max(0, entry - reach)..min(trail.size, entry + reach + 1) {
+    weight = reach + 1 - (at - entry).abs()
+    uses += weight * trail[at].uses
+    words += weight * trail[at].words
+  }
+
+  if words == 0 { 0.0 } else { F64(uses) / F64(words) }
+}
+
+// The peak is the entry that gives the word its largest share, around the highest reading. Looking
+// only there keeps one very short entry, in a thin part of the burst, from being its peak.
+pub fn peak(trail: [Share], stretch: Stretch, readings: [Reading]) -> Size {
+  claim stretch.first <= result <= stretch.last and trail[result].uses > 0
+
+  var crest = readings[0]
+  for reading in readings {
+    if reading.share > crest.share { crest = reading }
+  }
+
+  var best: Size? = none
+  for at in stretch.first..=stretch.last {
+    if (Int(at) - crest.entry).abs() > reach(stretch) or trail[at].uses == 0 { continue }
+    if best is some(rival) and trail[rival].parts() >= trail[at].parts() { continue }
+    best = at
+  }
+
+  best else panic("the highest reading has a mention within reach")
+}
