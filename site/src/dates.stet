@@ -1,0 +1,107 @@
+// Reads a date as a diarist writes it, and writes one as the page shows it.
+import time { Date }
+
+// How to read a date such as 4/3/2019.
+pub type Order = day_first | month_first
+
+// What was written may look like a date and yet not be one.
+pub type Written = whole(Date) | no_such_day | no_year
+
+const weekdays = ["monday", "tuesday", "wednesday", "thursday", "friday", "saturday", "sunday"]
+const digits = ascii_set("0123456789")
+const letters = ascii_set_where(c => c is 'a'..='z' | 'A'..='Z')
+const filler = ascii_set(" \t,.-")
+
+pub fn long(date: Date) -> Text { "{date.day} {month_and_year(date)}" }
+
+pub fn month_and_year(date: Date) -> Text { "{time.month_names[date.month - 1]} {date.year}" }
+
+// Reads the date that a text begins with, and returns it with the rest of the text.
+pub fn read_start(text: Str, order: Order) -> (Written, Str)? {
+  var rest = text
+  if weekday_named(text[..text.bytes.skip(0, letters)]) is not none {
+    _ = take_run(edit rest, letters)
+    rest = rest.trim_start_chars(filler).trim_prefix("the ")
+  }
+
+  in_figures(rest, order) else day_then_month(rest) else month_then_day(rest)
+}
+
+// Monday is 1.
+pub fn weekday_named(name: Str) -> Int? {
+  weekdays.find_where(full => is_short_for(name, full)).map(at => at + 1)
+}
+
+fn is_short_for(name: Str, full: Str) -> Bool {
+  name.size >= 3 and full.first_bytes(name.size).equals_no_case_ascii(name)
+}
+
+fn in_figures(text: Str, order: Order) -> (Written, Str)? {
+  var rest = text
+  first = take_run(edit rest, digits)
+  mark = try ["-", "/", "."].first_where(it => rest.starts_with(it))
+  rest = rest[1..]
+  second = take_run(edit rest, digits)
+  rest = try rest.strip_prefix(mark)
+  third = take_run(edit rest, digits)
+
+  (a, b, c) = (try first.to_int(), try second.to_int(), try third.to_int())
+  if first.size == 4 and second.size <= 2 and third.size <= 2 { return (written(a, b, c), rest) }
+  if first.size > 2 or second.size > 2 or third.size is not 2 | 4 { return none }
+  year: Int? = if third.size == 4 { c } else { none }
+  match order {
+    :day_first => (written(year, b, a), rest)
+    :month_first => (written(year, a, b), rest)
+  }
+}
+
+fn day_then_month(text: Str) -> (Written, Str)? {
+  var rest = text
+  day = try take_day(edit rest)
+  rest = rest.trim_start_chars(filler).trim_prefix("of ")
+  month = try take_month(edit rest)
+  year = take_year(edit rest)
+  (written(year, month, day), rest)
+}
+
+fn month_then_day(text: Str) -> (Written, Str)? {
+  var rest = text
+  month = try take_month(edit rest)
+  rest = rest.trim_start_chars(filler).trim_prefix("the ")
+  day = try take_day(edit rest)
+  year = take_year(edit rest)
+  (written(year, month, day), rest)
+}
+
+fn written(year: Int?, month: Int, day: Int) -> Written {
+  known_year = year else return :no_year
+  if Date.of(known_year, month, day) is some(date) { :whole(date) } else { :no_such_day }
+}
+
+fn take_day(edit rest: Str) -> Int? {
+  number = take_run(edit rest, digits)
+  ending = rest.first_bytes(2)
+  if ["st", "nd", "rd", "th"].any(it => ending.equals_no_case_ascii(it)) { rest = rest[2..] }
+  if number.size <= 2 { number.to_int() } else { none }
+}
+
+fn take_month(edit rest: Str) -> Int? {
+  name = take_run(edit rest, letters)
+  time.month_names.find_where(full => is_short_for(name, full)).map(at => at + 1)
+}
+
+// Leaves the text alone if it doesn't go on with a year.
+fn take_year(edit rest: Str) -> Int? {
+  var after = rest.trim_start_chars(filler)
+  number = take_run(edit after, digits)
+  if number.size != 4 { return none }
+  rest = after
+  number.to_int()
+}
+
+fn take_run(edit rest: Str, set: AsciiSet) -> Str {
+  end = rest.bytes.skip(0, set)
+  run = rest[..end]
+  rest = rest[end..]
+  run
+}
