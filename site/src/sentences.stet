@@ -46,7 +46,7 @@ fn is_full_stop(chunk: Str, rest: Str) -> Bool {
   not is_initial and not abbreviations.has(word.trim_start_chars(ascii_set("(\"")).lower_ascii())
 }
 
-fn starts_lowercase(text: Str) -> Bool {
+pub fn starts_lowercase(text: Str) -> Bool {
   var rest = text
   rest.next_char() is some(first) and unicode.is_lower(first)
 }
@@ -58,4 +58,12 @@ fn is_break(line_length: Int, gap: Str, rest: Str) -> Bool {
     1 => line_length < wrapped_line or ["- ", "* ", "•"].any(bullet => rest.starts_with(bullet))
     else => true
   }
+}
+
+// Whether a line seems to have been wrapped in the middle of a sentence.
+pub fn runs_on(line: Str) -> Bool {
+  var rest = line.trim_end()
+  rest.size >= wrapped_line
+    and rest.next_back() is some(last)
+    and (unicode.is_letter(last) or last == ',')
 }

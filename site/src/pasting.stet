@@ -1,0 +1,101 @@
+// Cuts pasted text into dated passages. A date is never guessed: writing under a date that can't be
+// read is handed back, since the entry above it would give it the wrong one.
+import time { Date }
+import unicode
+import ./dates { Order, Written }
+import ./diary { Passage }
+import ./sentences
+
+const decoration = ascii_set(" \t#*_=[-")
+const closing_decoration = ascii_set(" \t#*_=]")
+const separators = [":", "—", "–", "-", "|"]
+
+pub table Trouble | reason: Str {
+  no_date         | "has no date above it"
+  no_such_day     | "isn’t a day in the calendar"
+  no_year         | "needs a day, a month and a year in four figures"
+}
+
+// Writing that couldn't be dated, just as it was pasted, with its heading if it has one.
+pub data Leftover { text: Text, trouble: Trouble }
+
+pub data Paste { passages: List<Passage> = [], leftovers: List<Leftover> = [] }
+
+// A line that begins an entry. `size` is how many of its bytes come before the entry's own text.
+type Heading { date: Written, size: Size }
+
+pub fn read(text: Str, order: Order) -> Paste {
+  var paste = Paste {}, heading: Heading? = none
+  var start = 0, at = 0, is_mid_sentence = false
+  for line in text.split_inclusive('\n') {
+    next = heading_in(line, order, is_mid_sentence) else other_weekday(line, heading)
+    if next is not none {
+      paste.add(heading, text[start..at])
+      (heading, start) = (next, at)
+    }
+
+    is_mid_sentence = next is none and sentences.runs_on(line)
+    at += line.size
+  }
+
+  paste.add(heading, text[start..])
+  paste
+}
+
+// `section` runs from the start of a heading to the start of the next.
+fn Paste.add(edit self, heading: Heading?, section: Str) {
+  body = unicode.trim(section[(heading?.size else 0)..])
+  if body.is_empty() and heading?.date is none | some(:whole(_)) { return }
+  text = unicode.trim(section)
+  match heading?.date {
+    some(:whole(date)) => @passages.push(Passage { date, text: body })
+    some(:no_such_day) => @leftovers.push(Leftover { text, trouble: :no_such_day })
+    some(:no_year) => @leftovers.push(Leftover { text, trouble: :no_year })
+    none => @leftovers.push(Leftover { text, trouble: :no_date })
+  }
+}
+
+fn heading_in(line: Str, order: Order, is_mid_sentence: Bool) -> Heading? {
+  bare = line.trim_start_chars(decoration)
+  (date, after) = try dates.read_start(bare, order)
+  rest = after.trim_start_chars(closing_decoration)
+  if unicode.trim(rest).is_empty() { return Heading { date, size: line.size } }
+  if separators.first_where(mark => rest.starts_with(mark)) is some(separator) {
+    return Heading { date, size: line.size - rest.size + separator.size }
+  }
+
+  // Nobody begins a sentence with 2019-03-04, but they may with "4 March 2019 was the day".
+  words = rest.trim_start_chars(ascii_set(" ,."))
+  is_sentence = is_mid_sentence or sentences.starts_lowercase(words.trim_prefix("at "))
+  if is_sentence and Date.parse(bare.first_bytes(10)) is none { return none }
+  Heading { date, size: line.size - words.size }
+}
+
+// A line that says only "Tuesday", in Monday's entry, begins another day without dating it.
+fn other_weekday(line: Str, current: Heading?) -> Heading? {
+  name = line.trim().trim_start_chars(decoration).trim_end_chars(ascii_set("#*_=]:"))
+  weekday = try dates.weekday_named(name)
+  some(:whole(date)) = current?.date else return none
+  if date.weekday() == weekday or not name.lower_ascii().ends_with("day") { return none }
+  Heading { date: :no_year, size: line.size }
+}
+
+// Returns the order that makes real days of more of the text's dates, or none if it's a tie.
+pub fn likelier_order(day_first: Paste, month_first: Paste) -> Order? {
+  if day_first.leftovers.size < month_first.leftovers.size { return :day_first }
+  if month_first.leftovers.size < day_first.leftovers.size { return :month_first }
+  none
+}
+
+// Writes passages as `read` reads them. If one's first line could be taken for a heading, it goes
+// on the date's own line, where it can't be.
+pub fn write(passages: [Passage]) -> Text {
+  var text = ""
+  for passage in passages {
+    usual = "{passage.date}\n{passage.text}\n\n"
+    reads_back = read(usual, :day_first).passages == [passage]
+    text.add(if reads_back { usual } else { "{passage.date}: {passage.text}\n\n" })
+  }
+
+  text
+}

@@ -1,0 +1,77 @@
+fn listed(text: Str) -> List<Text> {
+  paste = read(text, :day_first)
+  paste.passages.map(it => "{it.date} {it.text}")
+    + paste.leftovers.map(it => "{it.trouble.name} {it.text}")
+}
+
+expect listed(" \n") == []
+expect listed("2019-03-04\n\n2019-03-05\nRain.") == ["2019-03-05 Rain."]
+
+test "an entry runs from its date to the next, and keeps its own spacing" {
+  expect listed("5 March 2019\r\nRain.\r\n\r\n  More  rain.\r\n\r\n4 March 2019\r\nSun.")
+    == ["2019-03-05 Rain.\r\n\r\n  More  rain.", "2019-03-04 Sun."]
+}
+
+test "a heading may be decorated, or share its line with the entry" {
+  text = each(
+    "## 4 March 2019\nRain.",
+    "**Monday, 4 March 2019**\nRain.",
+    "[2019-03-04] Rain.",
+    "4/3/2019: Rain.",
+    "March 4, 2019 — Rain.",
+    "4 March 2019. Rain.",
+    "2019-03-04 Rain.",
+  )
+  expect listed(text) == ["2019-03-04 Rain."]
+}
+
+expect listed("2019-03-04 rain\n2019-03-05 sun") == ["2019-03-04 rain", "2019-03-05 sun"]
+expect listed("March 4, 2019 at 9:15 PM\nRain.") == ["2019-03-04 at 9:15 PM\nRain."]
+
+test "a sentence that mentions a date doesn't begin an entry" {
+  body = each(
+    "1 May 2015 was the day that we met.",
+    "We met on 1 May 2015.",
+    "I was trying to remember, all through supper, whether we met on\n1 May 2015. We did.",
+    "May 5 people come?",
+  )
+  expect listed("2019-03-04\n{body}") == ["2019-03-04 {body}"]
+}
+
+test "writing that can't be dated doesn't take the date above it" {
+  expect listed("My diary\n2019-02-28\nA.\n29 Feb 2019\nB.\nMarch 1\nC.\n2019-03-02\nD.") == [
+    "2019-02-28 A.",
+    "2019-03-02 D.",
+    "no_date My diary",
+    "no_such_day 29 Feb 2019\nB.",
+    "no_year March 1\nC.",
+  ]
+}
+
+test "a weekday by itself belongs only to a date that falls on it" {
+  expect listed("2019-03-04\nMonday\nSun\nTuesday\nRain.")
+    == ["2019-03-04 Monday\nSun", "no_year Tuesday\nRain."]
+}
+
+table Line | text: Str {
+  blank    | ""
+  prose    | "Rain again."
+  wrapped  | "I was trying to remember, all through supper, whether we met on"
+  heading  | "4 March 2019"
+  inline   | "5 March 2019. Snow."
+  doubled  | "2019-03-06: 2019-03-07"
+  yearless | "March 8"
+  weekday  | "Monday"
+}
+
+test "what's written out reads back the same" (lines: List<Line>) {
+  passages = read(lines.map(line => line.text).join("\n"), :day_first).passages
+  expect read(write(passages), :month_first) == Paste { passages }
+}
+
+test "every passage and leftover is a piece of what was pasted" (lines: List<Line>, noise: Text) {
+  text = lines.map(line => line.text).join("{noise}\n")
+  paste = read(text, :day_first)
+  expect paste.passages.all(it => text.contains(it.text))
+  expect paste.leftovers.all(it => text.contains(it.text))
+}
