@@ -55,7 +55,35 @@ pub fn propose(
   // A longer diary has more coincidences, so it needs more evidence.
   evidence_needed = max(1.0, goal.caution * F64(within.length()).ln() - 2.2)
   search = Search { within, overall: average_of(mentions, within), vocabularies, evidence_needed }
-  search.look_in(mentions, gentlest_rise)
+  var stretches = search.look_in(mentions, gentlest_rise)
+  for at in 0..stretches.size {
+    first = if at == 0 { within.first } else { stretches[at - 1].last + 1 }
+    last = if stretches.get(at + 1) is some(next) { next.first - 1 } else { within.last }
+    stretches[at] = search.widen(stretches[at], mentions.filter(it => first <= it.entry <= last))
+  }
+
+  stretches
+}
+
+// A long obsession raises its word's overall share, beside which its own thin ends look ordinary.
+// This takes in each further mention that isn't much more remote than those in the stretch, and
+// that still crowds the entries leading to it.
+fn Search.widen(self, stretch: Stretch, nearby: [Mention]) -> Stretch {
+  var from = nearby.partition_point(it => it.entry < stretch.first)
+  var to = nearby.partition_point(it => it.entry <= stretch.last)
+  usual = @overall.without(average_of(nearby[from..to], stretch))
+  var longest = 1
+  for at in from + 1..to { longest = max(longest, step_to(nearby, at)) }
+
+  while from > 0 and belongs(nearby[from - 1], step_to(nearby, from), longest, usual) { from -= 1 }
+  while to < nearby.size and belongs(nearby[to], step_to(nearby, to), longest, usual) { to += 1 }
+  stretch_of(nearby[from..to])
+}
+
+fn step_to(mentions: [Mention], at: Int) -> Int { mentions[at].entry - mentions[at - 1].entry }
+
+fn belongs(mention: Mention, step: Int, longest_step: Int, usual: Average) -> Bool {
+  step <= 2 * longest_step and crowds(Average { parts: mention.parts, entries: step }, usual)
 }
 
 fn Search.look_in(self, mentions: [Mention], rise: F64) -> List<Stretch> {

@@ -33,6 +33,11 @@ test "a stray mention isn't taken for the beginning" {
   expect found("{quiet(100)}1{quiet(15)}222222{quiet(400)}") == [(116, 121)]
 }
 
+test "a long obsession keeps its thin ends" {
+  picture = "{quiet(60)}1..1..1..{"3.".repeat(20)}3..1..1{quiet(60)}"
+  expect found(picture) == [(60, 115)]
+}
+
 test "a word that comes back has a burst each time" {
   expect found("{quiet(50)}11211211{quiet(60)}21111112{quiet(50)}") == [(50, 57), (118, 125)]
 }

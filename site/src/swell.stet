@@ -1,6 +1,6 @@
 // How a burst rises and falls, and where it peaks.
 import ./bursts { Stretch }
-import ./shares { Share }
+import ./shares { Average, Share }
 
 // A stroke needs no more readings than this to look smooth.
 const most_steps = 60
@@ -12,25 +12,33 @@ pub data Reading { entry: Size, share: F64 }
 pub fn readings(trail: [Share], stretch: Stretch) -> List<Reading> {
   distance = stretch.last - stretch.first
   steps = Int(distance).clamp(1, most_steps)
+  most = ceiling(trail, stretch)
   List.filled_by(steps + 1, step => {
     entry = stretch.first + distance * step / steps
-    Reading { entry, share: share_around(trail, entry, reach(stretch)) }
+    Reading { entry, share: share_around(trail, entry, reach(stretch), most) }
   })
 }
 
 // How many entries on each side count as "around" one. A brief burst isn't smoothed at all.
 fn reach(stretch: Stretch) -> Int { stretch.length() / 8 }
 
-// Nearer entries count for more. So do longer ones, or each one-line entry would be a spike.
-fn share_around(trail: [Share], entry: Int, reach: Int) -> F64 {
-  var uses = 0, words = 0
+// A one-line entry gives its words huge shares. To keep it from being a spike, the highest
+// twentieth of the stretch's shares are leveled off at this one.
+fn ceiling(trail: [Share], stretch: Stretch) -> Size {
+  used = trail[stretch.first..stretch.last + 1].filter(share => share.uses > 0)
+  used.map(share => share.parts()).sorted()[used.size - 1 - used.size / 20]
+}
+
+// Nearer entries count for more.
+fn share_around(trail: [Share], entry: Int, reach: Int, most: Size) -> F64 {
+  var parts = 0, entries = 0
   for at in max(0, entry - reach)..min(trail.size, entry + reach + 1) {
     weight = reach + 1 - (at - entry).abs()
-    uses += weight * trail[at].uses
-    words += weight * trail[at].words
+    parts += weight * min(trail[at].parts(), most)
+    entries += weight
   }
 
-  if words == 0 { 0.0 } else { F64(uses) / F64(words) }
+  Average { parts, entries }.fraction()
 }
 
 // The peak is the entry that gives the word its largest share, around the highest reading. Looking
