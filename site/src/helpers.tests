@@ -13,3 +13,19 @@ pub fn diary_of(days: Int, text_on: fn(Int) -> Text) -> Diary {
 
 // This has ten words.
 pub const ordinary = "Woke early, walked the dog and cooked a plain supper."
+
+// Reads the points back from an SVG path.
+pub fn points_of(path: Str) -> List<(F64, F64)> {
+  path.split_in(ascii_set("MLQCZ ")).filter_map(pair => {
+    (x, y) = pair.cut(',')
+    some((try x.to_float(), try y?.to_float()))
+  })
+}
+
+// Returns where a stroke's outline begins, is thickest and ends.
+pub fn landmarks(outline: Str) -> (F64, F64, F64) {
+  points = points_of(outline)
+  upper = List.filled_by(points.size / 2, at => at)
+  thickest = upper.max_by(at => points[points.size - 1 - at].1 - points[at].1) else panic("no ink")
+  (points[0].0, points[thickest].0, points[upper.size - 1].0)
+}
