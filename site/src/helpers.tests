@@ -27,5 +27,6 @@ pub fn landmarks(outline: Str) -> (F64, F64, F64) {
   points = points_of(outline)
   upper = List.filled_by(points.size / 2, at => at)
   thickest = upper.max_by(at => points[points.size - 1 - at].1 - points[at].1) else panic("no ink")
-  (points[0].0, points[thickest].0, points[upper.size - 1].0)
+  middle = (points[thickest].0 + points[points.size - 1 - thickest].0) / 2.0
+  (points[0].0, middle, points[upper.size - 1].0)
 }

@@ -3,8 +3,12 @@ import ./obsessions { Level }
 import ./scale { Scale }
 
 // The briefest obsession is still a drop that can be seen and touched. Sizes here are in pixels.
-const shortest = 12.0
+const shortest = 16.0
 const hairline = 0.45
+pub const wave_height = 7.0
+
+// A broad nib is held at a slant, so the upper edge of its ink runs ahead of the lower.
+const slant = 0.28
 
 pub data Point { x: F64, y: F64 }
 
@@ -27,7 +31,7 @@ pub fn Stroke.new(levels: [Level], scale: Scale, most_girth: F64) -> Stroke {
   Stroke {
     left: middle - length / 2.0,
     right: middle + length / 2.0,
-    girth: min(most_girth, 3.0 + length * 0.2),
+    girth: min(most_girth, 3.5 + length * 0.17),
     pressures: levels.map(level => Pressure {
       x: middle + (scale.x(level.date) - middle) * length / (end - start),
       force: level.share / highest,
@@ -35,7 +39,9 @@ pub fn Stroke.new(levels: [Level], scale: Scale, most_girth: F64) -> Stroke {
   }
 }
 
-pub fn Stroke.spine(self, x: F64) -> Point { Point { x, y: @y - 4.0 * ((x - @left) / 46.0).sin() } }
+pub fn Stroke.spine(self, x: F64) -> Point {
+  Point { x, y: @y - wave_height * ((x - @left) / 36.0 - 0.5).sin() }
+}
 
 // Returns the point that's a fraction of the way along the spine.
 pub fn Stroke.along(self, fraction: F64) -> Point { @spine(@left + (@right - @left) * fraction) }
@@ -47,22 +53,31 @@ fn Stroke.force_at(self, x: F64) -> F64 {
   before.force + (after.force - before.force) * between
 }
 
-// Returns an SVG path for the ink from one point of the timeline to another. It comes to a point at
-// each end, where the quill lands and lifts.
-pub fn Stroke.outline(self, from: F64, to: F64) -> Text {
-  steps = ((to - from) / 7.0).to_int_clamped(8, 120)
-  (step, taper) = ((to - from) / F64(steps), min((to - from) / 2.0, 40.0))
+// Returns an SVG path that comes to a point at each end, where the quill lands and lifts.
+pub fn Stroke.outline(self) -> Text {
+  length = @right - @left
+  steps = (length / 7.0).to_int_clamped(8, 1000)
+  (step, taper) = (length / F64(steps), min(length / 2.0, 40.0))
   var upper = List<Point>(), lower = List<Point>()
   for at in 0..=steps {
-    x = from + step * F64(at)
+    x = @left + step * F64(at)
     force = (@force_at(x - step / 2.0) + @force_at(x) + @force_at(x + step / 2.0)) / 3.0
     contact = min(1.0, step * F64(min(at, steps - at)) / taper)
     reach = hairline + @girth * force * contact * (2.0 - contact)
-    upper.push(Point { x, y: @spine(x).y - reach })
-    lower.push(Point { x, y: @spine(x).y + reach })
+    lean = (reach - hairline) * slant
+    upper.push(Point { x: x + lean, y: @spine(x).y - reach })
+    lower.push(Point { x: x - lean, y: @spine(x).y + reach })
   }
 
   "M{curve(upper)}L{curve(lower.reversed())}Z"
+}
+
+// Where a word flares, the ink gathers in an oval pool.
+pub data Pool { center: Point, radius_x: F64, radius_y: F64 }
+
+pub fn Stroke.pool(self, from: F64, to: F64) -> Pool {
+  (x, radius_x) = ((from + to) / 2.0, max(to - from, shortest) / 2.0)
+  Pool { center: @spine(x), radius_x, radius_y: min(radius_x * 1.3, @girth * @force_at(x) * 0.6) }
 }
 
 // Rounds off each corner between the first point and the last.

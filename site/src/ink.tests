@@ -3,7 +3,7 @@ import ./helpers { day, landmarks }
 fn outline_on(width: F64) -> Text {
   levels = [(10, 0.01), (40, 0.04), (50, 0.01)].map(((at, share)) => Level { date: day(at), share })
   stroke = Stroke(levels, Scale { from: day(0), to: day(99), width }, 20.0)
-  stroke.outline(stroke.left, stroke.right)
+  stroke.outline()
 }
 
 test "a stroke runs between its dates, and is thickest where the share is highest" {
@@ -14,5 +14,5 @@ test "a stroke runs between its dates, and is thickest where the share is highes
 
 test "a stroke that would be a speck is widened about its middle" {
   (start, _, end) = landmarks(outline_on(48.0))
-  expect (start, end) == (14.1, 26.1)
+  expect (start, end) == (12.1, 28.1)
 }

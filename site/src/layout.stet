@@ -8,25 +8,25 @@ import ./scale { Scale }
 
 // Sizes here are in pixels.
 const top_margin = 48.0
-const family_gap = 12.0
-const lane_height = 27.0
-const hues = 6
+const family_gap = 20.0
+const lane_height = 37.0
+pub const hues = 6
 
 pub table Role | font_size: F64 | girth: F64 {
-  host         | 25.0           | 24.0
-  alone        | 19.0           | 14.0
-  guest        | 15.0           | 10.0
+  host         | 30.0           | 30.0
+  alone        | 21.0           | 17.0
+  guest        | 17.0           | 11.0
 }
 
 // An obsession as it's drawn. `label` is the box for its name, and `box` is around all of it.
 pub data Mark { obsession: Obsession, role: Role, stroke: Stroke, label: Rect, box: Rect }
 
 // A family as it's drawn, in one color of ink.
-pub data Bloom { host: Mark, guests: List<Mark>, hue: Int, box: Rect }
+pub data Bloom { host: Mark, guests: List<Mark>, box: Rect, hue: Int = 0 }
 
 pub fn Bloom.marks(self) -> List<Mark> { [@host] + @guests }
 
-// Each family goes as high up the sheet as it fits.
+// Each family goes as high up the sheet as it fits. They take the inks in turn, from left to right.
 pub fn arrange(families: [Family], scale: Scale) -> List<Bloom> {
   var blooms = List<Bloom>()
   for family in families {
@@ -35,7 +35,9 @@ pub fn arrange(families: [Family], scale: Scale) -> List<Bloom> {
     blooms.push(bloom)
   }
 
-  blooms.sorted_by(bloom => bloom.host.obsession.beginning.date)
+  blooms.sort_by(bloom => bloom.host.obsession.beginning.date)
+  for at in 0..blooms.size { blooms[at].hue = at % hues }
+  blooms
 }
 
 pub fn height(blooms: [Bloom]) -> F64 {
@@ -69,7 +71,7 @@ fn gather(family: Family, scale: Scale) -> Bloom {
     guests.push(guest)
   }
 
-  Bloom { host, guests, box, hue: family.host.word.bytes.sum(byte => Int(byte)) % hues }
+  Bloom { host, guests, box }
 }
 
 // The even lanes are below the host, and the odd ones above.
@@ -81,7 +83,7 @@ fn lane_top(lane: Int, guest: Rect, host: Rect) -> F64 {
 fn mark(obsession: Obsession, role: Role, scale: Scale) -> Mark {
   stroke = Stroke(obsession.levels, scale, role.girth)
   (left, right) = (max(stroke.left, 0.0), min(stroke.right, scale.width))
-  reach = max(stroke.girth + 3.0, 12.0)
+  reach = max(stroke.girth + ink.wave_height, 16.0)
   inked = Rect { x: left, y: -reach, width: right - left, height: 2.0 * reach }
   label = place_label(obsession.label, role, inked, scale.width)
   Mark { obsession, role, stroke, label, box: around(inked, label) }

@@ -45,11 +45,12 @@ pub fn families(obsessions: [Obsession]) -> List<Family> {
   gathered
 }
 
-// Happening at the same time isn't enough. Most of a guest's entries have to mention its host too.
+// Happening at the same time isn't enough. Over three quarters of the entries that mention a guest
+// have to mention its host too.
 fn best_home(guest: Obsession, homes: [Family]) -> Size? {
   claim if result is some(at) { at < homes.size and is_brief_within(guest, homes[at].host) }
 
-  var best: Size? = none, most_shared = guest.entries.size / 2
+  var best: Size? = none, most_shared = guest.entries.size * 3 / 4
   for at, family in homes {
     (inner, outer) = (guest.burst.stretch, family.host.burst.stretch)
     if not outer.covers(inner) or 2 * inner.length() > outer.length() { continue }

@@ -29,7 +29,8 @@ pub fn passages() -> List<Passage> {
   var writer = Writer { rng: random.new(2012), urges: List.filled(stories.size, 0.0) }
   var written = List<Passage>()
   for date in first_day.through(last_day) {
-    is_needed = stories.any(story => story.line_on(date) is not none or story.heat(date) > 0.8)
+    is_needed =
+      stories.any(story => story.line_on(date) is not none or story.heat(date, stories) > 0.8)
     if is_needed or writer.rng.chance(0.45) {
       written.push(Passage { date, text: writer.entry(date, stories) })
     }
@@ -60,13 +61,20 @@ fn Story.line_on(self, date: Date) -> Str? {
   [@first, @best, @last].first_where(line => line.date == date)?.text
 }
 
-// How many times an entry on this date mentions the story, on average.
-fn Story.heat(self, date: Date) -> F64 {
+// Rises from 0 at the story's first line to 1 at its best, and falls to 0 again at its last.
+fn Story.nearness(self, date: Date) -> F64 {
   if date <= @first.date or date >= @last.date { return 0.0 }
   edge = if date < @best.date { @first.date } else { @last.date }
-  nearness = F64(time.days_between(edge, date)) / F64(time.days_between(edge, @best.date))
-  is_brief = time.days_between(@first.date, @last.date) < 150
-  if is_brief { 0.5 + 1.5 * nearness } else { 0.25 + 0.75 * nearness }
+  F64(time.days_between(edge, date)) / F64(time.days_between(edge, @best.date))
+}
+
+// How many times an entry on this date mentions the story, on average.
+fn Story.heat(self, date: Date, stories: [Story]) -> F64 {
+  nearness = @nearness(date)
+  if nearness == 0.0 { return 0.0 }
+  if time.days_between(@first.date, @last.date) < 150 { return 0.5 + 1.5 * nearness }
+  is_stirred = stories.any(part => part.host == @subject and part.nearness(date) > 0.0)
+  if is_stirred { 1.0 + 2.5 * nearness.powi(8) } else { 0.2 + 0.35 * nearness }
 }
 
 // A story's urge builds up from day to day, and each mention spends some of it.
@@ -103,9 +111,7 @@ fn Writer.entry(edit self, date: Date, stories: [Story]) -> Text {
 fn Writer.subjects(edit self, date: Date, stories: [Story]) -> List<(Mood, Text)> {
   var subjects = List<(Mood, Text)>()
   for at, story in stories {
-    is_stirred = stories.any(part => part.host == story.subject and part.heat(date) > 0.0)
-    heat = story.heat(date)
-    @urges[at] += if is_stirred and heat > 0.0 { 1.0 + 2.5 * heat.powi(8) } else { heat }
+    @urges[at] += story.heat(date, stories)
     while @urges[at] >= 1.0 {
       @urges[at] -= 1.0
       subjects.push((story.mood, story.subject))

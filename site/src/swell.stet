@@ -20,7 +20,7 @@ pub fn readings(trail: [Share], stretch: Stretch) -> List<Reading> {
 }
 
 // How many entries on each side count as "around" one. A brief burst isn't smoothed at all.
-fn reach(stretch: Stretch) -> Int { stretch.length() / 8 }
+fn reach(stretch: Stretch) -> Int { min(stretch.length() / 8, 4 + stretch.length() / 20) }
 
 // A one-line entry gives its words huge shares. To keep it from being a spike, the highest
 // twentieth of the stretch's shares are leveled off at this one.

@@ -84,9 +84,9 @@ the sourdough | delight
 2016-01-23 Found the sourdough at the back of the fridge, and we agreed to part.
 
 the boiler | worry
-2016-02-15 The boiler has started knocking, quite politely so far.
-2016-02-28 Three men have now looked at the boiler, and the boiler has looked back.
-2016-03-14 The new boiler makes no sound at all, and I don’t trust it.
+2017-03-06 The boiler has started knocking, quite politely so far.
+2017-03-26 Three men have now looked at the boiler, and the boiler has looked back.
+2017-04-18 The new boiler makes no sound at all, and I don’t trust it.
 
 Dad | person
 2016-11-13 Dad stopped halfway up Castle Hill to admire a view that he has never liked.
@@ -110,7 +110,7 @@ the clocks | delight | Dad
 
 the cello | delight
 2018-03-10 There was a cello in the charity shop, leaning in a corner like somebody’s uncle.
-2018-09-16 For four whole bars the cello sounded like a cello.
+2018-11-11 For four whole bars the cello sounded like a cello.
 2018-12-29 Played the cello with the window open, and let the street think what it liked.
 
 the recital | worry | the cello
