@@ -1,8 +1,9 @@
 import ./journal
+import ./sheet
 import ./timeline { Timeline }
 
 view Page() {
-  <main>
+  <main on.keydown.escape={sheet.fold()}>
     <header class="masthead">
       <hgroup>
         <h1>"The Diary’s Passing Obsessions"</h1>

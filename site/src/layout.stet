@@ -40,6 +40,17 @@ pub fn arrange(families: [Family], scale: Scale) -> List<Bloom> {
   blooms
 }
 
+// Returns an obsession's mark, with its hue.
+pub fn find(blooms: [Bloom], id: Str) -> (Mark, Int)? {
+  for bloom in blooms {
+    if bloom.marks().first_where(it => it.obsession.id() == id) is some(found) {
+      return (found, bloom.hue)
+    }
+  }
+
+  none
+}
+
 pub fn height(blooms: [Bloom]) -> F64 {
   max(blooms.map(bloom => bottom(bloom.box)).max() else 0.0, 150.0) + family_gap
 }

@@ -1,4 +1,7 @@
-.timeline { display: block; width: 100% }
+.sheet { display: grid; grid-template-columns: 100%; overflow-x: clip }
+.timeline { grid-area: 1 / 1; align-self: start; width: 100%; user-select: none }
+.paper, .reach { fill: transparent }
+.tick, .wash, .stem { pointer-events: none }
 
 .tick line { stroke: var(--rule); stroke-dasharray: 2 5 }
 .tick.year line { stroke-dasharray: none }
@@ -9,6 +12,15 @@ stop { stop-color: var(--ink) }
 .wash { fill-opacity: 0.07; stroke: var(--ink); stroke-opacity: 0.13; filter: url(#seep) }
 .stem { fill: none; stroke: var(--ink); stroke-width: 0.9; opacity: 0.75 }
 .bleed { stroke: var(--ink); stroke-width: 7; stroke-linejoin: round; opacity: 0.15; filter: url(#seep) }
+.flare { stroke: var(--ink); stroke-width: 9; filter: blur(4px) }
 .wet { filter: url(#grain) }
 .stroke:has(+ .flare) { opacity: 0.72 }
 .mark text { font-style: italic }
+
+.mark { cursor: pointer; outline: none }
+.mark:hover .bleed, .mark[aria-expanded="true"] .bleed { opacity: 0.32 }
+.mark:focus-visible .reach { stroke: var(--ink); stroke-width: 1.5 }
+
+.mark, .wash, .stem, .bleed { transition: opacity 0.3s }
+.has-fan :is(.wash, .stem) { opacity: 0.3 }
+.has-fan .mark[aria-expanded="false"]:not(:hover, :focus-visible) { opacity: 0.2 }

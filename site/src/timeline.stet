@@ -1,10 +1,12 @@
 // Draws the years, and the ink along them.
+import ./fan { Fan }
 import ./ink
 import ./layout { Bloom, Mark }
 import ./sheet
+import ./wording
 
 pub view Timeline() {
-  <div class="sheet">
+  <div class="sheet" class.has-fan={sheet.touched is not none}>
     <svg
       class="timeline"
       viewBox="0 0 {sheet.axis.width} {sheet.height}"
@@ -12,6 +14,7 @@ pub view Timeline() {
       aria-label="Timeline of obsessions"
     >
       <Inks/>
+      <rect class="paper" width="100%" height="100%" aria-hidden="true" on.click={sheet.fold()}/>
       for tick in sheet.axis.ticks() key tick.x.to_fixed(0) {
         <g class="tick" class.year={tick.is_year}>
           <line x1={tick.x} x2={tick.x} y1="8" y2={sheet.height}/>
@@ -20,6 +23,7 @@ pub view Timeline() {
       }
       for bloom in sheet.blooms key bloom.host.obsession.id() { <Family bloom={bloom}/> }
     </svg>
+    if sheet.touched is some((mark, hue)) { <Fan key={mark.obsession.id()} mark={mark} hue={hue}/> }
   </div>
 }
 
@@ -68,9 +72,28 @@ view Family(bloom: Bloom) {
 }
 
 view Ink(mark: Mark) {
+  live id = mark.obsession.id()
   live outline = mark.stroke.outline()
 
-  <g class="mark {mark.role.name}" data-word={mark.obsession.word}>
+  <g
+    class="mark"
+    data-id={@id}
+    role="button"
+    tabindex="0"
+    aria-label={wording.title(mark.obsession)}
+    aria-expanded={sheet.is_touched(@id)}
+    on.click={sheet.touch(@id)}
+    on.keydown.enter={sheet.touch(@id)}
+    on.keydown.space.prevent={sheet.touch(@id)}
+  >
+    <rect
+      class="reach"
+      x={mark.box.x}
+      y={mark.box.y}
+      width={mark.box.width}
+      height={mark.box.height}
+      rx="14"
+    />
     <path class="bleed" d={@outline}/>
     <g class="wet">
       <path class="stroke" d={@outline}/>

@@ -1,0 +1,82 @@
+.threads, .fan { grid-area: 1 / 1; align-self: start; z-index: 1; pointer-events: none }
+.threads { width: 100%; overflow: visible; animation: appear 0.5s }
+.threads path { fill: none; stroke: var(--ink); stroke-dasharray: 1 3; stroke-linecap: round }
+.pin { fill: var(--slip); stroke: var(--ink); stroke-width: 1.3 }
+
+.fan { outline: none; scroll-margin-block: 7rem 1rem }
+.slips { display: flex; align-items: start }
+
+.slip, .caption {
+  pointer-events: auto;
+  background: var(--slip);
+  border: 1px solid var(--rule);
+  box-shadow: 0 1px 2px #2a1a0a22, 0 12px 26px -10px #2a1a0a55;
+}
+
+.slip {
+  flex: 1;
+  min-width: 0;
+  display: grid;
+  gap: 0.6rem;
+  margin: 0;
+  padding: 1.1rem 1.6rem;
+  transform-origin: 50% 100%;
+  animation: spread 0.55s cubic-bezier(0.2, 0.9, 0.3, 1);
+}
+
+.slip:first-child { --folded: 100%; rotate: -4deg; translate: 4px 12px }
+.slip:last-child { --folded: -100%; rotate: 4deg; translate: -4px 12px }
+
+h3 { color: var(--ink); font-size: 0.75rem; letter-spacing: 0.16em; text-transform: uppercase }
+figcaption { color: var(--faded); font-style: italic; text-align: end }
+
+/* A quotation keeps its entry's own spaces and line breaks. */
+blockquote {
+  margin: 0;
+  padding: 0;
+  border: 0;
+  color: inherit;
+  font-size: 1.15rem;
+  line-height: 1.45;
+  white-space: pre-wrap;
+  overflow-wrap: anywhere;
+}
+
+.slip blockquote { max-height: 14rem; overflow-y: auto }
+
+mark {
+  padding: 0;
+  color: var(--ink);
+  background: linear-gradient(transparent 60%, color-mix(in srgb, var(--ink) 20%, transparent) 0);
+}
+
+.caption {
+  position: relative;
+  display: flex;
+  flex-wrap: wrap;
+  gap: 0.2rem 1rem;
+  align-items: center;
+  justify-content: space-between;
+  max-width: 36rem;
+  margin: 1.4rem auto 0;
+  padding: 0.6rem 0.7rem 0.9rem 1.3rem;
+  animation: appear 0.6s;
+}
+
+.caption h2 { color: var(--ink); font-size: 1.7rem; font-style: italic; font-weight: 400 }
+.figures { order: 1; width: 100%; color: var(--faded); font-size: 1rem }
+.figures p { margin: 0 }
+
+@keyframes appear { from { opacity: 0 } }
+@keyframes spread { from { opacity: 0; rotate: 0deg; scale: 0.6; translate: var(--folded, 0) -70px } }
+
+@media (max-width: 640px) {
+  .threads path { display: none }
+  .slips { flex-direction: column; align-items: stretch; margin-top: -30px }
+  .slip:first-child { --folded: 0; rotate: -1.5deg; translate: 0 }
+  .slip:last-child { --folded: 0; rotate: 1.5deg; translate: 0 }
+}
+
+@media (prefers-reduced-motion: reduce) {
+  .threads, .slip, .caption { animation: none }
+}

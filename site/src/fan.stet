@@ -1,0 +1,78 @@
+// The slips of paper that fan out below a stroke when it's touched.
+import icons { Icon }
+import ./dates
+import ./ink { Point }
+import ./layout { Mark }
+import ./quotations { Quotation }
+import ./sheet
+import ./wording
+
+const widest = 880.0
+const thread_length = 44.0
+
+// It lies over the sheet, so it's placed in percentages of the sheet's width.
+pub view Fan(mark: Mark, hue: Int) {
+  live slips = wording.slips(mark.obsession)
+  live width = min(widest, sheet.axis.width - 24.0)
+  live left =
+    (mark.box.x + mark.box.width / 2.0 - @width / 2.0).clamp(12.0, sheet.axis.width - @width - 11.0)
+  live top = layout.bottom(mark.box) + thread_length
+
+  <svg class="threads ink-{hue}" viewBox="0 0 {sheet.axis.width} {sheet.height}" aria-hidden="true">
+    for at, slip in @slips {
+      <Thread
+        pin={mark.stroke.spine(sheet.axis.x(slip.quotation.date))}
+        end={Point { x: @left + @width * (F64(at) + 0.5) / F64(@slips.size), y: @top + 30.0 }}
+      />
+    }
+  </svg>
+  <section
+    id="fan"
+    class="fan ink-{hue}"
+    tabindex="-1"
+    aria-label="Sentences about {mark.obsession.label}"
+    style.margin-top="{percent(@top)}%"
+    style.margin-left="{percent(@left)}%"
+    style.width="{percent(@width)}%"
+  >
+    <div class="slips">
+      for slip in @slips {
+        <figure class="slip">
+          <h3>{slip.title}</h3>
+          <Quoted quotation={slip.quotation}/>
+          <figcaption>{dates.long(slip.quotation.date)}</figcaption>
+        </figure>
+      }
+    </div>
+    <footer class="caption">
+      <h2>{mark.obsession.label}</h2>
+      <div class="figures">
+        <p>{wording.figures(mark.obsession)}</p>
+        if wording.flares(mark.obsession) is some(flares) { <p>{flares}</p> }
+      </div>
+      <div class="row">
+        <button class="ghost icon" aria-label="Fold away" on.click={sheet.fold()}>
+          <Icon name={icons.x}/>
+        </button>
+      </div>
+    </footer>
+  </section>
+}
+
+fn percent(length: F64) -> F64 { 100.0 * length / sheet.axis.width }
+
+// Ties a slip to the point of the stroke where its sentence was written.
+view Thread(pin: Point, end: Point) {
+  halfway = (pin.y + end.y) / 2.0
+
+  <path d="M{pin.text()}C{pin.x},{halfway} {end.x},{halfway - 10.0} {end.text()}"/>
+  <circle class="pin" cx={pin.x} cy={pin.y} r="3"/>
+}
+
+pub view Quoted(quotation: Quotation) {
+  <blockquote dir="auto">
+    for at, piece in quotation.pieces key at {
+      if piece.is_marked { <mark>{piece.text}</mark> } else { {piece.text} }
+    }
+  </blockquote>
+}
