@@ -45,3 +45,6 @@ h1 {
 }
 
 .summary { color: var(--faded) }
+
+dialog { background: var(--slip) }
+dialog h2 { font-size: 1.6rem; font-style: italic; font-weight: 400 }

@@ -1,7 +1,64 @@
-// The diary that the page is reading, and what's been found in it.
-import ./diary { Diary }
+// The diary that's kept in this browser, and what's been found in it.
+import storage
+import widgets/toasts
+import ./diary { Diary, Passage }
 import ./obsessions
 import ./sample
 
-pub live shown = Diary(sample.passages())
+// Each entry is saved under its date.
+live saved = storage.records<Passage>("entries")
+
+pub live is_loading = @saved.is_loading
+pub live is_unavailable = @saved.is_unavailable
+
+// The sample stands in for an empty diary. It's never saved, so it can't mix with a real one.
+pub live is_sample = not @is_loading and @saved.all.is_empty()
+pub live shown = Diary(if @is_sample { sample.passages() } else { @saved.all.values() })
 pub live found = obsessions.find(@shown)
+
+// What a change does to one date's entry.
+data Edit { before: Passage?, after: Passage? }
+
+pub fn add(passages: [Passage]) {
+  var edits = Map<Text, Edit>()
+  for passage in passages {
+    key = "{passage.date}"
+    edit change =
+      edits.get_or_insert(key, Edit { before: @saved.all.get(key), after: @saved.all.get(key) })
+    change.after = Passage {
+      ..passage,
+      text: diary.joined(change.after?.text else "", passage.text),
+    }
+  }
+
+  edits.retain((_, change) => change.after != change.before)
+  if edits.is_empty() {
+    toasts.show("Your diary already has all of that.")
+    return
+  }
+
+  new = edits.count((_, change) => change.before is none)
+  apply(edits, describe_addition(new, edits.size - new))
+}
+
+fn describe_addition(new: Int, extended: Int) -> Text {
+  added = "Added {new.with_noun("entry", "entries")}"
+  if extended == 0 { return "{added}." }
+  if new == 0 { return "Added to {extended.with_noun("entry", "entries")}." }
+  "{added}, and added to {extended.with_noun("other", "others")}."
+}
+
+// Undo leaves an entry alone if it has changed again since, here or in another tab.
+action apply(edits: Map<Text, Edit>, news: Text) {
+  overlap if running
+
+  for key, change in edits { put(key, change.after) }
+  if not await toasts.show_with_button(news, "Undo") { return }
+  for key, change in edits {
+    if @saved.all.get(key) == change.after { put(key, change.before) }
+  }
+}
+
+fn put(key: Str, passage: Passage?) {
+  if passage is some(kept) { @saved.set(key, kept) } else { @saved.remove(key) }
+}

@@ -1,4 +1,5 @@
 // What's on the timeline's sheet.
+import time
 import ./journal
 import ./layout { Mark }
 import ./nesting
@@ -14,11 +15,11 @@ var touched_id: Text? = none
 // This follows the width that style.css gives the page, so that a unit of the drawing is a pixel.
 live width = (F64(@window_width) * 0.94).clamp(280.0, 1320.0)
 
-pub live axis = Scale {
-  from: journal.shown.entries[0].date.year_month().first_day(),
-  to: journal.shown.entries[journal.shown.entries.size - 1].date.year_month().last_day(),
-  width: @width,
-}
+// The diary has no entries only while it's loading, when nothing is drawn.
+live first_month = (journal.shown.entries.first()?.date else time.date(Moment.epoch())).year_month()
+live last_month = journal.shown.entries.last()?.date.year_month() else @first_month
+
+pub live axis = Scale { from: @first_month.first_day(), to: @last_month.last_day(), width: @width }
 
 live families = nesting.families(nesting.strongest(journal.found, strokes_at_a_time))
 pub live blooms = layout.arrange(@families, @axis)

@@ -1,0 +1,44 @@
+import test_tabs { BrowserTab, css, open_tab, wait }
+import ./helpers { day, ordinary }
+
+// This is January and February of 2020, an entry a day. Marta crowds 11 to 20 January, and is
+// mentioned once more on 25 February. The tax crowds 5 to 9 February.
+pub fn two_months() -> Text {
+  List.filled_by(60, number => "{day(number)}\n{entry_on(number)}").join("\n\n")
+}
+
+// Each has ten words, but for the long one on 1 February.
+fn entry_on(number: Int) -> Text {
+  match number {
+    10 => "Cold. Met  Marta at Dr. Rao’s <b>. Liked her hat."
+    11 | 12 | 15..=18 => "Marta came again, and we walked the dog until supper."
+    14 => "Saw Marta today. Marta, Marta, and still more Marta! Slept."
+    19 => "A van came early. Marta’s gone. The street is quiet."
+    31 => "Volcano! ".repeat(200)
+    35..=39 => "Did the tax, walked the dog and cooked a supper."
+    55 => "A postcard from Marta, with a donkey on its front."
+    else => ordinary
+  }
+}
+
+pub fn start_pasting(tab: BrowserTab, text: Str) {
+  tab.click(css(".masthead .primary"))
+  tab.paste("Dated entries", text)
+}
+
+pub fn paste(tab: BrowserTab, text: Str) {
+  start_pasting(tab, text)
+  tab.click("Add to my diary")
+}
+
+// It waits for the offer to undo the paste to go.
+pub fn open_with(text: Str) -> BrowserTab {
+  tab = open_tab("/")
+  paste(tab, text)
+  wait(20s)
+  tab
+}
+
+pub fn summary(tab: BrowserTab) -> Text { tab.texts(css(".summary")).join("") }
+
+pub fn names(tab: BrowserTab) -> List<Text> { tab.texts(css(".mark text")) }

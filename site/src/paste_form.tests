@@ -1,0 +1,66 @@
+import test_tabs { css, open_tab, wait }
+import ./page_helpers { names, open_with, paste, start_pasting, summary, two_months }
+
+with test_tabs
+
+test "a pasted diary replaces the sample, and is there after a reload and in another tab" {
+  (tab, other) = (open_tab("/"), open_tab("/"))
+  start_pasting(tab, two_months())
+  expect tab.texts(css(".preview")) == ["60 entries, from 1 January 2020 to 29 February 2020."]
+  tab.click("Add to my diary")
+  wait(1s)
+  tab.reload()
+  for each_tab in [tab, other] {
+    expect summary(each_tab) == "Your diary has 2 obsessions in 60 entries and 790 words."
+    expect names(each_tab) == ["Marta", "tax"]
+  }
+}
+
+test "pasting the same diary again adds only what's new" {
+  tab = open_with(two_months())
+  paste(tab, two_months())
+  expect tab.is_visible("Your diary already has all of that.")
+  paste(tab, "{two_months()} Then bed.\n2020-03-01\nSpring.")
+  expect tab.is_visible("Added 1 entry, and added to 1 other.")
+  expect summary(tab) == "Your diary has 2 obsessions in 61 entries and 793 words."
+  tab.click("Undo")
+  expect summary(tab) == "Your diary has 2 obsessions in 60 entries and 790 words."
+}
+
+test "what can't be dated stays in the form until it's mended" {
+  tab = open_tab("/")
+  start_pasting(tab, "28 Feb 2019\nSnow.\n29 Feb 2019\nA thaw.")
+  expect tab.texts(css(".leftovers li")) == ["“29 Feb 2019” isn’t a day in the calendar."]
+  tab.click("Add to my diary")
+  expect tab.value("Dated entries") == "29 Feb 2019\nA thaw." and tab.is_disabled("Add to my diary")
+  tab.type("Dated entries", "1 Mar 2019\nA thaw.")
+  tab.click("Add to my diary")
+  expect summary(tab) == "Your diary has 0 obsessions in 2 entries and 3 words."
+}
+
+test "dates that could be read either way have to be explained" {
+  tab = open_tab("/")
+  start_pasting(tab, "1/2/2019\nSnow.\n1/3/2019\nA thaw.")
+  expect tab.is_disabled("Add to my diary")
+  tab.click("April 3")
+  expect tab.texts(css(".preview")) == ["2 entries, from 2 January 2019 to 3 January 2019."]
+  tab.click("4 March")
+  expect tab.texts(css(".preview")) == ["2 entries, from 1 February 2019 to 1 March 2019."]
+  expect not tab.is_disabled("Add to my diary")
+}
+
+test "one date that can only be read one way settles the others" {
+  tab = open_tab("/")
+  start_pasting(tab, "1/2/2019\nSnow.\n1/13/2019\nA thaw.")
+  expect tab.is_checked("April 3")
+  expect tab.texts(css(".preview")) == ["2 entries, from 2 January 2019 to 13 January 2019."]
+}
+
+test "closing the form keeps the draft, and saves nothing" {
+  tab = open_tab("/")
+  start_pasting(tab, "2019-03-04 Half a tho")
+  tab.press("escape")
+  expect summary(tab).starts_with("This is a made-up diary")
+  tab.click("Paste your own diary")
+  expect tab.value("Dated entries") == "2019-03-04 Half a tho"
+}
