@@ -24,3 +24,7 @@ stop { stop-color: var(--ink) }
 .mark, .wash, .stem, .bleed { transition: opacity 0.3s }
 .has-fan :is(.wash, .stem) { opacity: 0.3 }
 .has-fan .mark[aria-expanded="false"]:not(:hover, :focus-visible) { opacity: 0.2 }
+
+.blank { grid-area: 1 / 1; place-self: center; max-width: 32rem; padding: 2.5rem 1.5rem; text-align: center }
+.blank h2 { font-size: 1.4rem; font-style: italic; font-weight: 400 }
+.blank p { color: var(--faded) }

@@ -23,7 +23,17 @@ pub view Timeline() {
       }
       for bloom in sheet.blooms key bloom.host.obsession.id() { <Family bloom={bloom}/> }
     </svg>
+    if sheet.blooms.is_empty() { <Blank/> }
     if sheet.touched is some((mark, hue)) { <Fan key={mark.obsession.id()} mark={mark} hue={hue}/> }
+  </div>
+}
+
+view Blank() {
+  <div class="blank">
+    <h2>"No word has crowded these pages yet."</h2>
+    <p>
+      "It has to take three times its usual share, over several entries. The more you paste, the better the page knows what’s usual."
+    </p>
   </div>
 }
 

@@ -1,0 +1,81 @@
+import test_tabs { BrowserTab, css }
+import ./helpers { day, landmarks, ordinary }
+import ./page_helpers { names, open_with, two_months }
+
+with test_tabs
+
+fn number(tab: BrowserTab, selector: Str, attribute: Str) -> F64 {
+  tab.attribute(css(selector), attribute)?.to_float() else panic("it has no such number")
+}
+
+// Reads a position as a day of 2020, going by the lines that are drawn for January and February.
+fn day_at(tab: BrowserTab, x: F64) -> Int {
+  (january, february) =
+    (number(tab, ".tick.year line", "x1"), number(tab, ".year + .tick line", "x1"))
+  ((x - january) / (february - january) * 31.0).to_int_clamped()
+}
+
+test "a stroke begins, swells and ends over its own dates, where its slips are pinned" {
+  tab = open_with(two_months())
+  expect tab.texts(css(".tick")) == ["2020", "Feb"]
+  (start, thickest, end) = landmarks(tab.attribute(css("[data-id^=marta] .stroke"), "d") else "")
+  expect [start, thickest, end].map(x => day_at(tab, x)) == [10, 14, 19]
+
+  tab.click("Marta, 11 January 2020 to 20 January 2020")
+  pins = [1, 2, 3].map(nth => day_at(tab, number(tab, ".pin:nth-of-type({nth})", "cx")))
+  expect pins == [10, 14, 19]
+}
+
+test "a fan quotes the diary exactly, and gives figures that agree with a count by hand" {
+  tab = open_with(two_months())
+  tab.click(css("[data-id^=marta]"))
+
+  // `texts` collapses the double space after "Met". quotations.tests checks that it's kept.
+  expect tab.texts(css(".slip blockquote"))
+    == ["Met Marta at Dr. Rao’s <b>.", "Marta, Marta, and still more Marta!", "Marta’s gone."]
+  expect tab.texts(css(".slip figcaption"))
+    == ["11 January 2020", "15 January 2020", "20 January 2020"]
+  expect tab.texts(css("mark")) == ["Marta", "Marta", "Marta", "Marta", "Marta’s"]
+
+  // She has 12 of the 100 words in those ten entries, and a tenth of one of the other fifty.
+  expect tab.texts(css(".figures p")) == [
+    "10 days, in 9 of 10 entries. It averaged 1 word in 8, against 1 word in 500 at other times.",
+  ]
+}
+
+test "a sentence that's both beginning and peak is shown once" {
+  entries = List.filled_by(9, at => match at {
+    1 => "{day(at)} Flu, flu!"
+    2 | 3 => "{day(at)} The flu lingers."
+    else => "{day(at)} {ordinary}"
+  })
+
+  tab = open_with(entries.join("\n"))
+  tab.click(css("[data-id^=flu]"))
+  expect tab.texts(css(".slip h3")) == ["Beginning and peak", "End"]
+  expect tab.texts(css(".slip blockquote")) == ["Flu, flu!", "The flu lingers."]
+}
+
+test "a flare is a pool of ink over its own dates" {
+  entries = List.filled_by(200, at => match at {
+    60..=66 => "{day(at)} {ordinary} {"Bees! ".repeat(9)}"
+    40..=99 => "{day(at)} {ordinary} The bees."
+    else => "{day(at)} {ordinary}"
+  })
+
+  tab = open_with(entries.join("\n"))
+  expect day_at(tab, number(tab, ".flare", "cx")) == 63
+  tab.click(css(".mark"))
+  expect tab.is_visible("It flared from 1 March 2020 to 7 March 2020.")
+}
+
+test "writing more, or one entry full of one word, draws nothing, and the page says why" {
+  entries = List.filled_by(40, at => match at {
+    5 => "{day(at)} {ordinary} {"Volcano! ".repeat(99)}"
+    20..=29 => "{day(at)} {"{ordinary} ".repeat(30)}"
+    else => "{day(at)} {ordinary}"
+  })
+
+  tab = open_with(entries.join("\n"))
+  expect names(tab) == [] and tab.is_visible("No word has crowded these pages yet.")
+}
