@@ -1,9 +1,10 @@
-import test_tabs { css, open_tab }
+import test_tabs { css }
+import ./page_helpers { open_sample }
 
 with test_tabs
 
 test "the page opens on the sample, with brief obsessions nested in longer ones" {
-  tab = open_tab("/")
+  tab = open_sample()
   expect tab.count(css(".mark")) == 25
   expect tab.texts(css(".family:has([data-id^=bees]) text")) == ["bees", "queen", "swarm", "honey"]
   expect tab.texts(css(".tick")) == ["2012", "2013", "2014", "2015", "2016", "2017", "2018"]
@@ -12,7 +13,7 @@ test "the page opens on the sample, with brief obsessions nested in longer ones"
 const heron = "heron, 18 March 2012 to 2 June 2012"
 
 test "touching a stroke fans out its beginning, peak and end" {
-  tab = open_tab("/")
+  tab = open_sample()
   tab.click(heron)
   expect tab.texts(css(".slip h3")) == ["Beginning", "Peak", "End"]
   expect tab.texts(css(".slip figcaption")) == ["18 March 2012", "22 April 2012", "2 June 2012"]
@@ -26,7 +27,7 @@ test "touching a stroke fans out its beginning, peak and end" {
 }
 
 test "a fan folds away, and gives the focus back to its stroke" {
-  tab = open_tab("/")
+  tab = open_sample()
   tab.press_in(heron, "enter")
   expect tab.is_focused(css("#fan"))
   match each(0..3) {

@@ -21,6 +21,12 @@ fn entry_on(number: Int) -> Text {
   }
 }
 
+pub fn open_sample() -> BrowserTab {
+  tab = open_tab("/")
+  tab.click("Finish drawing")
+  tab
+}
+
 pub fn start_pasting(tab: BrowserTab, text: Str) {
   tab.click(css(".masthead .primary"))
   tab.paste("Dated entries", text)
@@ -31,7 +37,7 @@ pub fn paste(tab: BrowserTab, text: Str) {
   tab.click("Add to my diary")
 }
 
-// It waits for the offer to undo the paste to go.
+// It waits for the quill to finish, and for the offer to undo the paste to go.
 pub fn open_with(text: Str) -> BrowserTab {
   tab = open_tab("/")
   paste(tab, text)

@@ -10,6 +10,7 @@ test "a pasted diary replaces the sample, and is there after a reload and in ano
   tab.click("Add to my diary")
   wait(1s)
   tab.reload()
+  wait(3s)
   for each_tab in [tab, other] {
     expect summary(each_tab) == "Your diary has 2 obsessions in 60 entries and 790 words."
     expect names(each_tab) == ["Marta", "tax"]

@@ -1,3 +1,6 @@
+.toolbar { display: flex; flex-wrap: wrap; gap: 0.25rem 1rem; align-items: center; margin-bottom: 0.5rem }
+.toolbar p { flex: 1 1 20rem; margin: 0; color: var(--faded); font-style: italic }
+
 .sheet { display: grid; grid-template-columns: 100%; overflow-x: clip }
 .timeline { grid-area: 1 / 1; align-self: start; width: 100%; user-select: none }
 .paper, .reach { fill: transparent }
@@ -21,7 +24,14 @@ stop { stop-color: var(--ink) }
 .mark:hover .bleed, .mark[aria-expanded="true"] .bleed { opacity: 0.32 }
 .mark:focus-visible .reach { stroke: var(--ink); stroke-width: 1.5 }
 
-.mark, .wash, .stem, .bleed { transition: opacity 0.3s }
+/* The ink follows the nib, and then seeps outward into the paper. */
+.waiting { visibility: hidden; opacity: 0 }
+.unfinished .wet { clip-path: inset(-4px var(--undrawn) -4px -4px) }
+.unfinished .bleed { opacity: 0 }
+.wash, .bleed { transition: opacity 0.9s }
+.mark, .stem { transition: opacity 0.2s }
+.waiting, .unfinished .bleed { transition: none }
+
 .has-fan :is(.wash, .stem) { opacity: 0.3 }
 .has-fan .mark[aria-expanded="false"]:not(:hover, :focus-visible) { opacity: 0.2 }
 

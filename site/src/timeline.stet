@@ -1,11 +1,21 @@
 // Draws the years, and the ink along them.
+import ./controls
 import ./fan { Fan }
 import ./ink
 import ./layout { Bloom, Mark }
+import ./quill { Quill }
 import ./sheet
 import ./wording
 
 pub view Timeline() {
+  <div class="toolbar">
+    <p>"Each stroke is a word that crowded the diary for a while. Touch one to read it."</p>
+    <controls.QuillButton/>
+  </div>
+  <Sheet/>
+}
+
+view Sheet() {
   <div class="sheet" class.has-fan={sheet.touched is not none}>
     <svg
       class="timeline"
@@ -23,6 +33,7 @@ pub view Timeline() {
       }
       for bloom in sheet.blooms key bloom.host.obsession.id() { <Family bloom={bloom}/> }
     </svg>
+    <Quill/>
     if sheet.blooms.is_empty() { <Blank/> }
     if sheet.touched is some((mark, hue)) { <Fan key={mark.obsession.id()} mark={mark} hue={hue}/> }
   </div>
@@ -65,6 +76,7 @@ view Family(bloom: Bloom) {
     if not bloom.guests.is_empty() {
       <rect
         class="wash"
+        class.waiting={quill.drawn(bloom.host.obsession.id()) == 0.0}
         x={host.left}
         y={bloom.box.y}
         width={host.right - host.left}
@@ -75,7 +87,11 @@ view Family(bloom: Bloom) {
     }
     <Ink mark={bloom.host}/>
     for guest in bloom.guests key guest.obsession.id() {
-      <path class="stem" d={ink.stem(host, guest.stroke)}/>
+      <path
+        class="stem"
+        class.waiting={quill.drawn(guest.obsession.id()) == 0.0}
+        d={ink.stem(host, guest.stroke)}
+      />
       <Ink mark={guest}/>
     }
   </g>
@@ -83,10 +99,13 @@ view Family(bloom: Bloom) {
 
 view Ink(mark: Mark) {
   live id = mark.obsession.id()
+  live drawn = quill.drawn(@id)
   live outline = mark.stroke.outline()
 
   <g
     class="mark"
+    class.waiting={@drawn == 0.0}
+    class.unfinished={@drawn < 1.0}
     data-id={@id}
     role="button"
     tabindex="0"
@@ -105,7 +124,7 @@ view Ink(mark: Mark) {
       rx="14"
     />
     <path class="bleed" d={@outline}/>
-    <g class="wet">
+    <g class="wet" style.--undrawn="{100.0 - 100.0 * @drawn}%">
       <path class="stroke" d={@outline}/>
       for at, flare in mark.obsession.flares key at {
         pool = mark.stroke.pool(sheet.axis.x(flare.from), sheet.axis.x(flare.to))
