@@ -65,6 +65,7 @@ mark {
 
 .caption h2 { color: var(--ink); font-size: 1.7rem; font-style: italic; font-weight: 400 }
 .figures { order: 1; width: 100%; color: var(--faded); font-size: 1rem }
+.caption .row { --gap: 0 }
 .figures p { margin: 0 }
 
 @keyframes appear { from { opacity: 0 } }

@@ -3,9 +3,11 @@ import icons { Icon }
 import ./dates
 import ./ink { Point }
 import ./layout { Mark }
+import ./obsessions { Obsession }
 import ./quotations { Quotation }
 import ./sheet
 import ./wording
+import ./zoom
 
 const widest = 880.0
 const thread_length = 44.0
@@ -44,19 +46,34 @@ pub view Fan(mark: Mark, hue: Int) {
         </figure>
       }
     </div>
-    <footer class="caption">
-      <h2>{mark.obsession.label}</h2>
-      <div class="figures">
-        <p>{wording.figures(mark.obsession)}</p>
-        if wording.flares(mark.obsession) is some(flares) { <p>{flares}</p> }
-      </div>
-      <div class="row">
-        <button class="ghost icon" aria-label="Fold away" on.click={sheet.fold()}>
-          <Icon name={icons.x}/>
-        </button>
-      </div>
-    </footer>
+    <Caption obsession={mark.obsession}/>
   </section>
+}
+
+view Caption(obsession: Obsession) {
+  // The stroke moves as the sheet is arranged again, so its fan has to be brought back into view.
+  fn look_closer() {
+    zoom.close_in_on(obsession)
+    sheet.unfold(obsession.id())
+  }
+
+  <footer class="caption">
+    <h2>{obsession.label}</h2>
+    <div class="figures">
+      <p>{wording.figures(obsession)}</p>
+      if wording.flares(obsession) is some(flares) { <p>{flares}</p> }
+    </div>
+    <div class="row">
+      if zoom.can_close_in_on(obsession) {
+        <button class="ghost" on.click={look_closer()}>
+          <Icon name={icons.zoom_in}/>"Look closer"
+        </button>
+      }
+      <button class="ghost icon" aria-label="Fold away" on.click={sheet.fold()}>
+        <Icon name={icons.x}/>
+      </button>
+    </div>
+  </footer>
 }
 
 fn percent(length: F64) -> F64 { 100.0 * length / sheet.axis.width }

@@ -7,6 +7,9 @@ const shortest = 16.0
 const hairline = 0.45
 pub const wave_height = 7.0
 
+// A stroke is cut off this far past the edge of the sheet.
+const overhang = 80.0
+
 // A broad nib is held at a slant, so the upper edge of its ink runs ahead of the lower.
 const slant = 0.28
 
@@ -29,8 +32,8 @@ pub fn Stroke.new(levels: [Level], scale: Scale, most_girth: F64) -> Stroke {
   (middle, length) = ((start + end) / 2.0, max(end - start, shortest))
   highest = levels.map(level => level.share).max() else panic("an obsession has levels")
   Stroke {
-    left: middle - length / 2.0,
-    right: middle + length / 2.0,
+    left: max(middle - length / 2.0, -overhang),
+    right: min(middle + length / 2.0, scale.width + overhang),
     girth: min(most_girth, 3.5 + length * 0.17),
     pressures: levels.map(level => Pressure {
       x: middle + (scale.x(level.date) - middle) * length / (end - start),

@@ -1,12 +1,13 @@
 // What's on the timeline's sheet.
-import time
 import ./journal
 import ./layout { Mark }
 import ./nesting
 import ./scale { Scale }
+import ./zoom
 
 const strokes_at_a_time = 30
 
+var most_strokes = strokes_at_a_time
 var window_width = Window.size().0
 
 // The id of the obsession whose sentences are fanned out.
@@ -15,13 +16,15 @@ var touched_id: Text? = none
 // This follows the width that style.css gives the page, so that a unit of the drawing is a pixel.
 live width = (F64(@window_width) * 0.94).clamp(280.0, 1320.0)
 
-// The diary has no entries only while it's loading, when nothing is drawn.
-live first_month = (journal.shown.entries.first()?.date else time.date(Moment.epoch())).year_month()
-live last_month = journal.shown.entries.last()?.date.year_month() else @first_month
+pub live axis = Scale { from: zoom.from, to: zoom.to, width: @width }
 
-pub live axis = Scale { from: @first_month.first_day(), to: @last_month.last_day(), width: @width }
+live in_view = journal.found.filter(obsession => zoom.shows(obsession))
+live drawn = nesting.strongest(@in_view, @most_strokes)
 
-live families = nesting.families(nesting.strongest(journal.found, strokes_at_a_time))
+// How many more strokes `draw_more` would add.
+pub live next_batch = min(@in_view.size - @drawn.size, strokes_at_a_time)
+
+live families = nesting.families(@drawn)
 pub live blooms = layout.arrange(@families, @axis)
 pub live height = layout.height(@blooms)
 
@@ -31,6 +34,8 @@ pub live touched: (Mark, Int)? = if @touched_id is some(id) {
 } else {
   none
 }
+
+pub fn draw_more() { @most_strokes += strokes_at_a_time }
 
 pub fn is_touched(id: Str) -> Bool { @touched_id == id }
 

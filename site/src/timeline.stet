@@ -1,18 +1,20 @@
 // Draws the years, and the ink along them.
-import ./controls
+import ./controls { Controls }
 import ./fan { Fan }
 import ./ink
 import ./layout { Bloom, Mark }
 import ./quill { Quill }
 import ./sheet
 import ./wording
+import ./zoom { ZoomSlider }
 
 pub view Timeline() {
   <div class="toolbar">
     <p>"Each stroke is a word that crowded the diary for a while. Touch one to read it."</p>
-    <controls.QuillButton/>
+    <Controls/>
   </div>
   <Sheet/>
+  <ZoomSlider/>
 }
 
 view Sheet() {
@@ -41,7 +43,13 @@ view Sheet() {
 
 view Blank() {
   <div class="blank">
-    <h2>"No word has crowded these pages yet."</h2>
+    <h2>
+      if zoom.shows_all {
+        "No word has crowded these pages yet."
+      } else {
+        "No word crowded these months."
+      }
+    </h2>
     <p>
       "It has to take three times its usual share, over several entries. The more you paste, the better the page knows what’s usual."
     </p>
