@@ -14,12 +14,12 @@
   --ink: light-dark(#7b3b2a, #e3a68f);
 }
 
-.ink-0 { --ink: light-dark(#1f5a4c, #86cdb4) }
-.ink-1 { --ink: light-dark(#8a5410, #e8b866) }
-.ink-2 { --ink: light-dark(#8c2334, #f0939f) }
-.ink-3 { --ink: light-dark(#233a6e, #9db6f0) }
-.ink-4 { --ink: light-dark(#1d566e, #83c6e0) }
-.ink-5 { --ink: light-dark(#5b2f6e, #cfa5e3) }
+.ink-0 { --ink: light-dark(#233a6e, #9db6f0) }
+.ink-1 { --ink: light-dark(#8c2334, #f0939f) }
+.ink-2 { --ink: light-dark(#1f5a4c, #86cdb4) }
+.ink-3 { --ink: light-dark(#1d566e, #83c6e0) }
+.ink-4 { --ink: light-dark(#5b2f6e, #cfa5e3) }
+.ink-5 { --ink: light-dark(#8a5410, #e8b866) }
 
 /* sheet.stet works out the same width for the drawing. */
 main {

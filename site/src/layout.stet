@@ -22,11 +22,11 @@ pub table Role | font_size: F64 | girth: F64 {
 pub data Mark { obsession: Obsession, role: Role, stroke: Stroke, label: Rect, box: Rect }
 
 // A family as it's drawn, in one color of ink.
-pub data Bloom { host: Mark, guests: List<Mark>, box: Rect, hue: Int = 0 }
+pub data Bloom { host: Mark, guests: List<Mark>, box: Rect, hue: Int }
 
 pub fn Bloom.marks(self) -> List<Mark> { [@host] + @guests }
 
-// Each family goes as high up the sheet as it fits. They take the inks in turn, from left to right.
+// Each family goes as high up the sheet as it fits.
 pub fn arrange(families: [Family], scale: Scale) -> List<Bloom> {
   var blooms = List<Bloom>()
   for family in families {
@@ -35,9 +35,7 @@ pub fn arrange(families: [Family], scale: Scale) -> List<Bloom> {
     blooms.push(bloom)
   }
 
-  blooms.sort_by(bloom => bloom.host.obsession.beginning.date)
-  for at in 0..blooms.size { blooms[at].hue = at % hues }
-  blooms
+  blooms.sorted_by(bloom => bloom.host.obsession.beginning.date)
 }
 
 // Returns an obsession's mark, with its hue.
@@ -82,8 +80,11 @@ fn gather(family: Family, scale: Scale) -> Bloom {
     guests.push(guest)
   }
 
-  Bloom { host, guests, box }
+  Bloom { host, guests, box, hue: hue_of(family.host.word) }
 }
+
+// The color comes from the word, so it stays the same when the word returns or the sheet is zoomed.
+fn hue_of(word: Str) -> Int { word.bytes.sum(byte => Int(byte) + 1) % hues }
 
 // The even lanes are below the host, and the odd ones above.
 fn lane_top(lane: Int, guest: Rect, host: Rect) -> F64 {

@@ -29,9 +29,8 @@ pub fn passages() -> List<Passage> {
   var writer = Writer { rng: random.new(2012), urges: List.filled(stories.size, 0.0) }
   var written = List<Passage>()
   for date in first_day.through(last_day) {
-    is_needed =
-      stories.any(story => story.line_on(date) is not none or story.heat(date, stories) > 0.8)
-    if is_needed or writer.rng.chance(0.45) {
+    has_line = stories.any(story => story.line_on(date) is not none)
+    if has_line or writer.rng.chance(0.66) {
       written.push(Passage { date, text: writer.entry(date, stories) })
     }
   }

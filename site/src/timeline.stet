@@ -8,13 +8,14 @@ import ./sheet
 import ./wording
 import ./zoom { ZoomSlider }
 
+// The slider is above the sheet, whose height changes as it's dragged.
 pub view Timeline() {
+  <ZoomSlider/>
   <div class="toolbar">
     <p>"Each stroke is a word that crowded the diary for a while. Touch one to read it."</p>
     <Controls/>
   </div>
   <Sheet/>
-  <ZoomSlider/>
 }
 
 view Sheet() {

@@ -1,5 +1,5 @@
-.zoom { margin-top: 0.5rem }
-.zoom svg { display: block; width: calc(100% - 32px); height: 38px; margin: 0 16px -6px }
+.zoom { margin-bottom: 1.25rem }
+.zoom svg { display: block; width: calc(100% - 32px); height: 30px; margin: 0 16px -6px }
 .zoom rect { fill: var(--faded); opacity: 0.14 }
 .zoom rect.chosen { opacity: 0.36 }
 

@@ -69,9 +69,9 @@ the queen | worry | the bees
 2015-08-24 There she was, the queen, strolling about as if I were the one who had been missing.
 
 the swarm | worry | the bees
-2016-05-12 They are hanging off the hive in a beard, and the book says swarm.
+2016-04-30 They are hanging off the hive in a beard, and the book says swarm.
 2016-05-20 A swarm like brown smoke, and then the swarm in the vicar’s pear tree!
-2016-06-01 The swarm has settled in its new box, and the vicar is speaking to me again.
+2016-06-14 The swarm has settled in its new box, and the vicar is speaking to me again.
 
 the honey | delight | the bees
 2016-08-06 Lifted the lid, and smelled honey before I saw it.
