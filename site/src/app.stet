@@ -2,6 +2,7 @@ import icons { Icon }
 import widgets/toasts
 import ./journal
 import ./paste_form { PasteForm }
+import ./reader { Reader }
 import ./sheet
 import ./timeline { Timeline }
 
@@ -26,6 +27,7 @@ view Page() {
     }
     if not journal.is_loading { <Timeline/> }
     if @is_pasting { <PasteForm on.close={@is_pasting = false}/> }
+    <Reader/>
     <toasts.ToastList/>
   </main>
 }

@@ -29,26 +29,8 @@
 
 h3 { color: var(--ink); font-size: 0.75rem; letter-spacing: 0.16em; text-transform: uppercase }
 figcaption { color: var(--faded); font-style: italic; text-align: end }
-
-/* A quotation keeps its entry's own spaces and line breaks. */
-blockquote {
-  margin: 0;
-  padding: 0;
-  border: 0;
-  color: inherit;
-  font-size: 1.15rem;
-  line-height: 1.45;
-  white-space: pre-wrap;
-  overflow-wrap: anywhere;
-}
-
-.slip blockquote { max-height: 14rem; overflow-y: auto }
-
-mark {
-  padding: 0;
-  color: var(--ink);
-  background: linear-gradient(transparent 60%, color-mix(in srgb, var(--ink) 20%, transparent) 0);
-}
+figcaption button { color: inherit; font: inherit; text-decoration: underline dotted }
+.slip :global(blockquote) { max-height: 14rem; overflow-y: auto }
 
 .caption {
   position: relative;

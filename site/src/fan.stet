@@ -4,9 +4,10 @@ import ./dates
 import ./ink { Point }
 import ./layout { Mark }
 import ./obsessions { Obsession }
-import ./quotations { Quotation }
+import ./quoted { Quoted }
+import ./reader
 import ./sheet
-import ./wording
+import ./wording { Slip }
 import ./zoom
 
 const widest = 880.0
@@ -38,16 +39,28 @@ pub view Fan(mark: Mark, hue: Int) {
     style.width="{percent(@width)}%"
   >
     <div class="slips">
-      for slip in @slips {
-        <figure class="slip">
-          <h3>{slip.title}</h3>
-          <Quoted quotation={slip.quotation}/>
-          <figcaption>{dates.long(slip.quotation.date)}</figcaption>
-        </figure>
-      }
+      for slip in @slips { <PaperSlip slip={slip} word={mark.obsession.word}/> }
     </div>
     <Caption obsession={mark.obsession}/>
   </section>
+}
+
+view PaperSlip(slip: Slip, word: Str) {
+  live date = dates.long(slip.quotation.date)
+
+  <figure class="slip">
+    <h3>{slip.title}</h3>
+    <Quoted quotation={slip.quotation}/>
+    <figcaption>
+      <button
+        class="link"
+        aria-label="Read all of {@date}"
+        on.click={reader.open(slip.quotation.date, word: word)}
+      >
+        {@date}
+      </button>
+    </figcaption>
+  </figure>
 }
 
 view Caption(obsession: Obsession) {
@@ -84,12 +97,4 @@ view Thread(pin: Point, end: Point) {
 
   <path d="M{pin.text()}C{pin.x},{halfway} {end.x},{halfway - 10.0} {end.text()}"/>
   <circle class="pin" cx={pin.x} cy={pin.y} r="3"/>
-}
-
-pub view Quoted(quotation: Quotation) {
-  <blockquote dir="auto">
-    for at, piece in quotation.pieces key at {
-      if piece.is_marked { <mark>{piece.text}</mark> } else { {piece.text} }
-    }
-  </blockquote>
 }

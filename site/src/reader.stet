@@ -1,0 +1,37 @@
+// Shows one whole entry, with a word marked wherever it's used.
+import time { Date }
+import widgets/dialog
+import ./dates
+import ./journal
+import ./quotations
+import ./quoted { Quoted }
+
+data Bookmark { date: Date, word: Text }
+
+var bookmark: Bookmark? = none
+
+pub fn open(date: Date, word: Str = "") { @bookmark = Bookmark { date, word } }
+
+// The entry may be removed in another tab while it's being read.
+live whole = if @bookmark is some(place) { read_at(place) } else { none }
+
+fn read_at(place: Bookmark) -> quotations.Quotation? {
+  entry = try journal.shown.entries.first_where(it => it.date == place.date)
+  quotations.quote_whole(entry, place.word)
+}
+
+task forget_lost_entry {
+  run while @bookmark is not none and @whole is none
+
+  @bookmark = none
+}
+
+pub view Reader() {
+  quotation = @whole else return
+
+  <dialog.Dialog class="reader" aria-label="Entry" on.close={@bookmark = none}>
+    <h2>{dates.long(quotation.date)}</h2>
+    <Quoted quotation={quotation}/>
+    <footer><button on.click={@bookmark = none}>"Close"</button></footer>
+  </dialog.Dialog>
+}
