@@ -50,3 +50,5 @@ dialog { background: var(--slip) }
 dialog h2 { font-size: 1.6rem; font-style: italic; font-weight: 400 }
 .reader { width: min(38rem, 94vw); max-width: none }
 .reader blockquote { max-height: 60vh; margin-block: 0.75rem; overflow-y: auto }
+
+.appendix { margin-top: 2.5rem }

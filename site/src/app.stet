@@ -1,5 +1,6 @@
 import icons { Icon }
 import widgets/toasts
+import ./index { Index }
 import ./journal
 import ./paste_form { PasteForm }
 import ./reader { Reader }
@@ -25,7 +26,10 @@ view Page() {
         "This browser won’t let the page keep anything, so what you paste will be gone when you leave."
       </p>
     }
-    if not journal.is_loading { <Timeline/> }
+    if not journal.is_loading {
+      <Timeline/>
+      <section class="appendix"><Index/></section>
+    }
     if @is_pasting { <PasteForm on.close={@is_pasting = false}/> }
     <Reader/>
     <toasts.ToastList/>

@@ -13,13 +13,17 @@ var window_width = Window.size().0
 // The id of the obsession whose sentences are fanned out.
 var touched_id: Text? = none
 
+// The id of the last one that was chosen from the index, which is drawn however faint it is.
+var summoned_id: Text? = none
+
 // This follows the width that style.css gives the page, so that a unit of the drawing is a pixel.
 live width = (F64(@window_width) * 0.94).clamp(280.0, 1320.0)
 
 pub live axis = Scale { from: zoom.from, to: zoom.to, width: @width }
 
 live in_view = journal.found.filter(obsession => zoom.shows(obsession))
-live drawn = nesting.strongest(@in_view, @most_strokes)
+live strongest = nesting.strongest(@in_view, @most_strokes)
+live drawn = @strongest + @in_view.filter(it => it.id() == @summoned_id and not @strongest.has(it))
 
 // How many more strokes `draw_more` would add.
 pub live next_batch = min(@in_view.size - @drawn.size, strokes_at_a_time)
@@ -42,6 +46,12 @@ pub fn is_touched(id: Str) -> Bool { @touched_id == id }
 // Touching a stroke again folds its fan away.
 pub fn touch(id: Str) {
   if is_touched(id) { fold() } else { unfold(id) }
+}
+
+pub fn summon(id: Str) {
+  if not @in_view.any(it => it.id() == id) { zoom.show_all() }
+  @summoned_id = id
+  unfold(id)
 }
 
 pub action unfold(id: Text) {

@@ -1,0 +1,46 @@
+// A table of every obsession, including those too faint to have been drawn.
+import fields
+import time { Date }
+import extra/data_table { DataTable, column }
+import ./dates
+import ./journal
+import ./sheet
+import ./wording
+
+data Row { id: Text, word: Text, began: Date, peaked: Date, ended: Date, days: Int, entries: Int }
+pub Row is fields.Fields
+
+pub view Index() {
+  live rows = journal.found.map(found => Row {
+    id: found.id(),
+    word: found.label,
+    began: found.beginning.date,
+    peaked: found.peak.date,
+    ended: found.end.date,
+    days: found.days(),
+    entries: found.entries.size,
+  })
+
+  live columns = [
+    column("word", "Word"),
+    column("began", "Began"),
+    column("peaked", "Peaked"),
+    column("ended", "Ended"),
+    column("days", "Lasted", searchable: false),
+    column("entries", "Entries that use it", searchable: false),
+  ]
+  live table = data_table.table(@rows, row => row.id, @columns, default_sort: "began")
+
+  <DataTable table={@table} label="Obsessions" empty="There are no obsessions to list yet.">
+    view cell(row, field) {
+      match field {
+        "word" => <button class="link" on.click={sheet.summon(row.id)}>{row.word}</button>
+        "began" => "{dates.long(row.began)}"
+        "peaked" => "{dates.long(row.peaked)}"
+        "ended" => "{dates.long(row.ended)}"
+        "days" => "{wording.duration(row.days)}"
+        else => "{row.entries.with_commas()}"
+      }
+    }
+  </DataTable>
+}

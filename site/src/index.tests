@@ -1,0 +1,28 @@
+import test_tabs { css }
+import ./helpers { day, ordinary }
+import ./page_helpers { names, open_with, two_months }
+
+with test_tabs
+
+test "the index has each obsession's dates and figures" {
+  tab = open_with(two_months())
+  expect tab.texts(css("tbody tr:nth-child(1) > *"))
+    == ["Marta", "11 January 2020", "15 January 2020", "20 January 2020", "10 days", "9"]
+  expect tab.texts(css("tbody button")) == ["Marta", "tax"]
+}
+
+test "the index opens an obsession that's outside the months shown" {
+  tab = open_with(two_months())
+  tab.press_in("First month", "right")
+  expect names(tab) == ["tax"]
+  tab.click(css("tbody button", text: "Marta"))
+  expect names(tab) == ["Marta", "tax"] and tab.texts(css(".caption h2")) == ["Marta"]
+}
+
+test "the index opens an obsession that was too faint to draw" {
+  entries = List.filled_by(214, at => "{day(at)} {ordinary} Topic{(at + 3) / 7}.")
+  tab = open_with(entries.join("\n"))
+  expect names(tab).size == 30 and not names(tab).has("Topic0")
+  tab.click(css("tbody button", text: "Topic0"))
+  expect names(tab).has("Topic0") and tab.texts(css(".caption h2")) == ["Topic0"]
+}
