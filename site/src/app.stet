@@ -1,5 +1,8 @@
 import icons { Icon }
+import widgets/dialog
+import widgets/tabs
 import widgets/toasts
+import ./entries { Entries }
 import ./index { Index }
 import ./journal
 import ./paste_form { PasteForm }
@@ -28,10 +31,11 @@ view Page() {
     }
     if not journal.is_loading {
       <Timeline/>
-      <section class="appendix"><Index/></section>
+      <Appendix/>
     }
     if @is_pasting { <PasteForm on.close={@is_pasting = false}/> }
     <Reader/>
+    <dialog.ConfirmDialog/>
     <toasts.ToastList/>
   </main>
 }
@@ -43,9 +47,36 @@ view Summary() {
     } else {
       whose = if journal.is_sample { "This is a made-up diary, with" } else { "Your diary has" }
       found = journal.found.size.with_noun("obsession", "obsessions")
-      entries = journal.shown.entries.size.with_noun("entry", "entries")
+      days = journal.shown.entries.size.with_noun("entry", "entries")
       words = journal.shown.entries.sum(entry => entry.length).with_noun("word", "words")
-      "{whose} {found} in {entries} and {words}."
+      "{whose} {found} in {days} and {words}."
     }
   </p>
+}
+
+table Listing | title: Str {
+  obsessions  | "Index of obsessions"
+  entries     | "Entries"
+}
+
+view Appendix() {
+  var listing = Listing.obsessions
+
+  <section class="appendix">
+    <tabs.Tabs
+      id="appendix"
+      aria-label="Lists"
+      items={Listing.all}
+      selected={@listing}
+      on.select={@listing = value}
+    >
+      view label(item) { {item.title} }
+    </tabs.Tabs>
+    <tabs.Panel id="appendix">
+      match @listing {
+        :obsessions => <Index key={journal.is_sample}/>
+        :entries => <Entries key={journal.is_sample}/>
+      }
+    </tabs.Panel>
+  </section>
 }

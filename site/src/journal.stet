@@ -1,6 +1,8 @@
 // The diary that's kept in this browser, and what's been found in it.
 import storage
+import time { Date }
 import widgets/toasts
+import ./dates
 import ./diary { Diary, Passage }
 import ./obsessions
 import ./sample
@@ -48,15 +50,32 @@ fn describe_addition(new: Int, extended: Int) -> Text {
   "{added}, and added to {extended.with_noun("other", "others")}."
 }
 
-// Undo leaves an entry alone if it has changed again since, here or in another tab.
+pub fn delete(date: Date) {
+  var edits = Map<Text, Edit>()
+  edits["{date}"] = Edit { before: @saved.all.get("{date}"), after: none }
+  apply(edits, "Deleted the entry for {dates.long(date)}.")
+}
+
+pub fn erase() {
+  var edits = Map<Text, Edit>()
+  for key, passage in @saved.all { edits[key] = Edit { before: passage, after: none } }
+
+  apply(edits, "Your diary has been erased.")
+}
+
 action apply(edits: Map<Text, Edit>, news: Text) {
   overlap if running
 
   for key, change in edits { put(key, change.after) }
   if not await toasts.show_with_button(news, "Undo") { return }
-  for key, change in edits {
-    if @saved.all.get(key) == change.after { put(key, change.before) }
-  }
+  for key, change in edits { put(key, undone(change, @saved.all.get(key))) }
+}
+
+// The entry may have changed again since, here or in another tab, and that isn't taken back.
+fn undone(change: Edit, current: Passage?) -> Passage? {
+  if current == change.after { return change.before }
+  (some(before), some(now)) = (change.before, current) else return current
+  Passage { ..now, text: diary.joined(before.text, now.text) }
 }
 
 fn put(key: Str, passage: Passage?) {

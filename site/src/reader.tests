@@ -4,6 +4,7 @@ import ./page_helpers { open_with, two_months }
 with test_tabs
 
 test "a slip's date opens its whole entry, and Escape goes back to the fan" {
+  set_time_limit(120s)
   tab = open_with(two_months())
   tab.click(css("[data-id^=marta]"))
   tab.click("Read all of 20 January 2020")

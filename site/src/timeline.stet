@@ -27,7 +27,7 @@ view Sheet() {
       aria-label="Timeline of obsessions"
     >
       <Inks/>
-      <rect class="paper" width="100%" height="100%" aria-hidden="true" on.click={sheet.fold()}/>
+      <rect class="paper" width="100%" height="100%" role="presentation" on.click={sheet.fold()}/>
       for tick in sheet.axis.ticks() key tick.x.to_fixed(0) {
         <g class="tick" class.year={tick.is_year}>
           <line x1={tick.x} x2={tick.x} y1="8" y2={sheet.height}/>

@@ -1,0 +1,72 @@
+// A table of the diary's entries, to search, read, delete or take a copy of.
+import fields
+import icons { Icon }
+import time { Date }
+import extra/data_table { DataTable, column }
+import widgets/dialog
+import ./dates
+import ./diary { Passage }
+import ./journal
+import ./pasting
+import ./reader
+
+// `text` is searched but not shown, since a quotation is never cut short.
+data Row { date: Date, words: Int, text: Text }
+pub Row is fields.Fields
+
+pub view Entries() {
+  live rows =
+    journal.shown.entries.map(it => Row { date: it.date, words: it.length, text: it.text })
+  live columns = [
+    column("date", "Date", also_shows: ["text"]),
+    column("words", "Words", searchable: false),
+    data_table.actions_column("Delete"),
+  ]
+  live table = data_table.table(@rows, row => "{row.date}", @columns, default_sort: "date")
+
+  <DataTable table={@table} label="Entries" cards={false}>
+    view cell(row, field) {
+      match field {
+        "date" => <button class="link" on.click={reader.open(row.date)}>
+          {dates.long(row.date)}
+        </button>
+        "words" => "{row.words.with_commas()}"
+        else => <DeleteButton date={row.date}/>
+      }
+    }
+    view buttons() {
+      <button on.click={download()}><Icon name={icons.download}/>"Save a copy"</button>
+      if not journal.is_sample { <button on.click={erase()}>"Erase my diary"</button> }
+    }
+  </DataTable>
+}
+
+view DeleteButton(date: Date) {
+  if journal.is_sample { return }
+  <button
+    class="ghost icon small"
+    aria-label="Delete {dates.long(date)}"
+    on.click={journal.delete(date)}
+  >
+    <Icon name={icons.trash}/>
+  </button>
+}
+
+fn download() {
+  passages = journal.shown.entries.map(entry => Passage { date: entry.date, text: entry.text })
+  Files.download(Files.from_bytes("diary.txt", "text/plain", pasting.write(passages)))
+}
+
+action erase() {
+  skip if running
+
+  detail = "Every entry will be removed from this browser."
+  if await dialog.confirm(
+    "Erase your diary?",
+    detail: detail,
+    accept: "Erase",
+    is_destructive: true,
+  ) {
+    journal.erase()
+  }
+}
