@@ -52,3 +52,4 @@ dialog h2 { font-size: 1.6rem; font-style: italic; font-weight: 400 }
 .reader blockquote { max-height: 60vh; margin-block: 0.75rem; overflow-y: auto }
 
 .appendix { margin-top: 2.5rem }
+.set-aside { margin-bottom: 1rem }

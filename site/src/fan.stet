@@ -2,6 +2,7 @@
 import icons { Icon }
 import ./dates
 import ./ink { Point }
+import ./journal
 import ./layout { Mark }
 import ./obsessions { Obsession }
 import ./quoted { Quoted }
@@ -70,6 +71,11 @@ view Caption(obsession: Obsession) {
     sheet.unfold(obsession.id())
   }
 
+  fn set_aside() {
+    sheet.fold()
+    journal.set_aside(obsession.word, obsession.label)
+  }
+
   <footer class="caption">
     <h2>{obsession.label}</h2>
     <div class="figures">
@@ -82,6 +88,7 @@ view Caption(obsession: Obsession) {
           <Icon name={icons.zoom_in}/>"Look closer"
         </button>
       }
+      <button class="ghost" on.click={set_aside()}><Icon name={icons.eye_off}/>"Set aside"</button>
       <button class="ghost icon" aria-label="Fold away" on.click={sheet.fold()}>
         <Icon name={icons.x}/>
       </button>

@@ -31,6 +31,7 @@ pub view Index() {
   ]
   live table = data_table.table(@rows, row => row.id, @columns, default_sort: "began")
 
+  <SetAside/>
   <DataTable table={@table} label="Obsessions" empty="There are no obsessions to list yet.">
     view cell(row, field) {
       match field {
@@ -43,4 +44,13 @@ pub view Index() {
       }
     }
   </DataTable>
+}
+
+view SetAside() {
+  if journal.words_set_aside.is_empty() { return }
+  <p class="row set-aside">
+    for word in Set.of(journal.words_set_aside) {
+      <button class="small" on.click={journal.bring_back(word)}>"Bring back “{word}”"</button>
+    }
+  </p>
 }

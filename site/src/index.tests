@@ -1,4 +1,4 @@
-import test_tabs { css }
+import test_tabs { css, role, wait }
 import ./helpers { day, ordinary }
 import ./page_helpers { names, open_with, two_months }
 
@@ -25,4 +25,26 @@ test "the index opens an obsession that was too faint to draw" {
   expect names(tab).size == 30 and not names(tab).has("Topic0")
   tab.click(css("tbody button", text: "Topic0"))
   expect names(tab).has("Topic0") and tab.texts(css(".caption h2")) == ["Topic0"]
+}
+
+test "a word that's set aside stays away until it's brought back" {
+  tab = open_with(two_months())
+  tab.click(css("[data-id^=marta]"))
+  tab.click("Set aside")
+  tab.reload()
+  wait(3s)
+  expect names(tab) == ["tax"] and tab.texts(css("tbody button")) == ["tax"]
+  tab.click("Bring back “marta”")
+  expect names(tab) == ["Marta", "tax"]
+}
+
+test "erasing the diary forgets the words that were set aside" {
+  tab = open_with(two_months())
+  tab.click(css("[data-id^=marta]"))
+  tab.click("Set aside")
+  expect tab.stored(:local, "set-aside") == `["marta"]`
+  tab.click(role(:tab, "Entries"))
+  tab.click("Erase my diary")
+  tab.click("Erase")
+  expect tab.stored(:local, "set-aside") == "[]"
 }

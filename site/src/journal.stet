@@ -16,7 +16,24 @@ pub live is_unavailable = @saved.is_unavailable
 // The sample stands in for an empty diary. It's never saved, so it can't mix with a real one.
 pub live is_sample = not @is_loading and @saved.all.is_empty()
 pub live shown = Diary(if @is_sample { sample.passages() } else { @saved.all.values() })
-pub live found = obsessions.find(@shown)
+
+// The keys of the words that the diarist doesn't want drawn.
+live unwanted = storage.slot("set-aside", List<Text>())
+pub live words_set_aside = @unwanted.value
+
+live all_found = obsessions.find(@shown)
+pub live found = @all_found.filter(obsession => not @words_set_aside.has(obsession.word))
+
+pub action set_aside(word: Text, label: Text) {
+  overlap if running
+
+  @unwanted.change(words => if not words.has(word) { words.push(word) })
+  if await toasts.show_with_button("“{label}” is set aside.", "Undo") { bring_back(word) }
+}
+
+pub fn bring_back(word: Str) {
+  @unwanted.change(words => words.retain(other => other != word))
+}
 
 // What a change does to one date's entry.
 data Edit { before: Passage?, after: Passage? }
@@ -60,6 +77,8 @@ pub fn erase() {
   var edits = Map<Text, Edit>()
   for key, passage in @saved.all { edits[key] = Edit { before: passage, after: none } }
 
+  // These words came from the diary, and may be its most private.
+  @unwanted.set([])
   apply(edits, "Your diary has been erased.")
 }
 
