@@ -1,6 +1,6 @@
 .paste { width: min(44rem, 94vw); max-width: none }
 .paste p { margin: 0 }
-textarea { field-sizing: fixed; height: min(18rem, 38vh); max-height: none }
+textarea { width: 100%; field-sizing: fixed; height: min(18rem, 38vh); max-height: none }
 
 .leftovers {
   padding-inline-start: 0.9rem;
@@ -8,3 +8,5 @@ textarea { field-sizing: fixed; height: min(18rem, 38vh); max-height: none }
   color: var(--ink);
   overflow-wrap: anywhere;
 }
+
+.open-files { margin-inline-end: auto }

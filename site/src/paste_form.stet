@@ -1,5 +1,7 @@
 // The form into which entries are pasted. It says how it reads them before anything is saved.
+import uploads
 import widgets/dialog
+import widgets/toasts
 import ./dates { Order }
 import ./diary { Passage }
 import ./journal
@@ -17,6 +19,32 @@ const leftovers_listed = 3
 // What's been pasted is still there if the form is closed by mistake.
 var draft = ""
 var chosen_order: Order? = none
+
+// All the files are read before the draft changes, since each change has the whole draft read
+// again.
+action open_files(files: List<File>) {
+  queue if running
+
+  var texts = List<Text?>()
+  for file in files { texts.push(await Files.read_text(file)) }
+
+  var refused = List<Text>()
+  for at, file in files {
+    name = Files.name(file)
+    if texts[at] is some(text) and pasting.with_file(@draft, name, text) is some(longer) {
+      @draft = longer
+    } else {
+      refused.push(name)
+    }
+  }
+
+  first = refused.first() else return
+  others = if refused.size > 1 { " and {refused.size - 1} more" } else { Text("") }
+  toasts.show(
+    "Left out {first}{others}. A file has to be plain text that begins with a date.",
+    kind: :warning,
+  )
+}
 
 pub view PasteForm(on.close) {
   live day_first = pasting.read(@draft, :day_first)
@@ -43,19 +71,28 @@ pub view PasteForm(on.close) {
       <p class="muted">
         "Begin each one with its date. They stay in this browser, and are never sent anywhere."
       </p>
-      <textarea
-        aria-label="Dated entries"
-        placeholder={example}
-        spellcheck="false"
-        autofocus
-        value={edit @draft}
-      ></textarea>
+      <uploads.DropZone on.files={open_files(value)}>
+        <textarea
+          aria-label="Dated entries"
+          placeholder={example}
+          spellcheck="false"
+          autofocus
+          value={edit @draft}
+        ></textarea>
+      </uploads.DropZone>
       if @order_matters { <OrderChoice order={@order}/> }
       if not @needs_order {
         <Preview passages={@paste.passages}/>
         <Leftovers leftovers={@paste.leftovers}/>
       }
       <footer>
+        <uploads.FileButton
+          class="open-files"
+          accept=".txt,.md,text/*"
+          on.files={open_files(value)}
+        >
+          "Open text files"
+        </uploads.FileButton>
         <button type="button" on.click={on.close()}>"Close"</button>
         <button class="primary" disabled={not @can_add}>"Add to my diary"</button>
       </footer>

@@ -65,3 +65,14 @@ test "closing the form keeps the draft, and saves nothing" {
   tab.click("Paste your own diary")
   expect tab.value("Dated entries") == "2019-03-04 Half a tho"
 }
+
+test "dropped files join the draft, but an undated one doesn't take another's date" {
+  tab = open_tab("/")
+  tab.click("Paste your own diary")
+  tab.add_file("2019.txt", "text/plain", "4 March 2019\nRain.".bytes)
+  tab.add_file("recipes.txt", "text/plain", "Take six eggs.".bytes)
+  tab.add_file("2019-03-05.md", "text/plain", "Sun.".bytes)
+  tab.drop_files("Dated entries", ["2019.txt", "recipes.txt", "2019-03-05.md"])
+  expect tab.value("Dated entries") == "4 March 2019\nRain.\n\n2019-03-05\nSun."
+  expect tab.has_text(css(".toast"), "Left out recipes.txt.")
+}

@@ -87,6 +87,22 @@ pub fn likelier_order(day_first: Paste, month_first: Paste) -> Order? {
   none
 }
 
+// Returns a draft with a file's text added. A daily note is dated by its name, as in 2019-03-04.md.
+// Returns none if the file's first lines would fall under the draft's last date.
+pub fn with_file(draft: Str, name: Str, text: Str) -> Text? {
+  first_line = unicode.trim(text).cut('\n').0
+  var dated = Text(unicode.trim(text))
+  if heading_in(first_line, :day_first, false) is none {
+    if Date.parse(name.first_bytes(10)) is some(date) {
+      dated = "{date}\n{dated}"
+    } else if not draft.is_blank() {
+      return none
+    }
+  }
+
+  if draft.is_blank() { dated } else { "{draft}\n\n{dated}" }
+}
+
 // Writes passages as `read` reads them. If one's first line could be taken for a heading, it goes
 // on the date's own line, where it can't be.
 pub fn write(passages: [Passage]) -> Text {
