@@ -42,9 +42,9 @@ test "erasing the diary forgets the words that were set aside" {
   tab = open_with(two_months())
   tab.click(css("[data-id^=marta]"))
   tab.click("Set aside")
-  expect tab.stored(:local, "set-aside") == `["marta"]`
+  expect tab.stored(:local, "set-aside") == `{"words":["marta"]}`
   tab.click(role(:tab, "Entries"))
   tab.click("Erase my diary")
   tab.click("Erase")
-  expect tab.stored(:local, "set-aside") == "[]"
+  expect tab.stored(:local, "set-aside") == `{"words":[]}`
 }

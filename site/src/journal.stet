@@ -1,4 +1,5 @@
 // The diary that's kept in this browser, and what's been found in it.
+import json { Json }
 import storage
 import time { Date }
 import widgets/toasts
@@ -18,8 +19,11 @@ pub live is_sample = not @is_loading and @saved.all.is_empty()
 pub live shown = Diary(if @is_sample { sample.passages() } else { @saved.all.values() })
 
 // The keys of the words that the diarist doesn't want drawn.
-live unwanted = storage.slot("set-aside", List<Text>())
-pub live words_set_aside = @unwanted.value
+data Unwanted { words: List<Text> = [] }
+Unwanted is Json
+
+live unwanted = storage.slot("set-aside", Unwanted {})
+pub live words_set_aside = @unwanted.value.words
 
 live all_found = obsessions.find(@shown)
 pub live found = @all_found.filter(obsession => not @words_set_aside.has(obsession.word))
@@ -27,12 +31,12 @@ pub live found = @all_found.filter(obsession => not @words_set_aside.has(obsessi
 pub action set_aside(word: Text, label: Text) {
   overlap if running
 
-  @unwanted.change(words => if not words.has(word) { words.push(word) })
+  @unwanted.change(it => if not it.words.has(word) { it.words.push(word) })
   if await toasts.show_with_button("“{label}” is set aside.", "Undo") { bring_back(word) }
 }
 
 pub fn bring_back(word: Str) {
-  @unwanted.change(words => words.retain(other => other != word))
+  @unwanted.change(it => it.words.retain(other => other != word))
 }
 
 // What a change does to one date's entry.
@@ -78,7 +82,7 @@ pub fn erase() {
   for key, passage in @saved.all { edits[key] = Edit { before: passage, after: none } }
 
   // These words came from the diary, and may be its most private.
-  @unwanted.set([])
+  @unwanted.set(Unwanted {})
   apply(edits, "Your diary has been erased.")
 }
 
