@@ -21,7 +21,7 @@ pub fn read_start(text: Str, order: Order) -> (Written, Str)? {
   var rest = text
   if weekday_named(text[..text.bytes.skip(0, letters)]) is not none {
     _ = take_run(edit rest, letters)
-    rest = rest.trim_start_chars(filler).trim_prefix("the ")
+    rest = past(filler, rest).trim_prefix("the ")
   }
 
   in_figures(rest, order) else day_then_month(rest) else month_then_day(rest)
@@ -58,7 +58,7 @@ fn in_figures(text: Str, order: Order) -> (Written, Str)? {
 fn day_then_month(text: Str) -> (Written, Str)? {
   var rest = text
   day = try take_day(edit rest)
-  rest = rest.trim_start_chars(filler).trim_prefix("of ")
+  rest = past(filler, rest).trim_prefix("of ")
   month = try take_month(edit rest)
   year = take_year(edit rest)
   (written(year, month, day), rest)
@@ -67,7 +67,7 @@ fn day_then_month(text: Str) -> (Written, Str)? {
 fn month_then_day(text: Str) -> (Written, Str)? {
   var rest = text
   month = try take_month(edit rest)
-  rest = rest.trim_start_chars(filler).trim_prefix("the ")
+  rest = past(filler, rest).trim_prefix("the ")
   day = try take_day(edit rest)
   year = take_year(edit rest)
   (written(year, month, day), rest)
@@ -92,11 +92,19 @@ fn take_month(edit rest: Str) -> Int? {
 
 // Leaves the text alone if it doesn't go on with a year.
 fn take_year(edit rest: Str) -> Int? {
-  var after = rest.trim_start_chars(filler)
+  var after = past(filler, rest)
   number = take_run(edit after, digits)
   if number.size != 4 { return none }
   rest = after
   number.to_int()
+}
+
+// Skips those characters, and the no-break spaces that come with text from a word processor.
+pub fn past(set: AsciiSet, text: Str) -> Str {
+  var rest = text.trim_start_chars(set)
+  while rest.strip_prefix("\u{a0}") is some(after) { rest = after.trim_start_chars(set) }
+
+  rest
 }
 
 fn take_run(edit rest: Str, set: AsciiSet) -> Str {

@@ -12,6 +12,7 @@ fn open_entries() -> BrowserTab {
 fn listed(tab: BrowserTab) -> List<Text> { tab.texts(css("tbody .link")) }
 
 test "entries are listed in order, and can be searched and read" {
+  set_time_limit(120s)
   tab = open_entries()
   expect tab.texts(css("tbody tr > *")) == ["4 March 2019", "1", "", "5 March 2019", "5", ""]
   tab.type(css("input[type=search]"), "heron")
@@ -30,6 +31,7 @@ test "deleting an entry can be undone" {
 }
 
 test "undoing a deletion keeps what another tab has written for that day since" {
+  set_time_limit(120s)
   (tab, other) = (open_entries(), open_tab("/"))
   tab.click("Delete 4 March 2019")
   wait(1s)

@@ -37,11 +37,15 @@ pub fn paste(tab: BrowserTab, text: Str) {
   tab.click("Add to my diary")
 }
 
-// It waits for the quill to finish, and for the offer to undo the paste to go.
+// Opens the page on a diary, with its ink dry and no offer to undo the paste.
 pub fn open_with(text: Str) -> BrowserTab {
   tab = open_tab("/")
   paste(tab, text)
-  wait(20s)
+  tab.click("Dismiss")
+  if tab.is_visible("Finish drawing") and not tab.is_disabled("Finish drawing") {
+    tab.click("Finish drawing")
+  }
+
   tab
 }
 

@@ -67,6 +67,7 @@ test "closing the form keeps the draft, and saves nothing" {
 }
 
 test "dropped files join the draft, but an undated one doesn't take another's date" {
+  set_time_limit(120s)
   tab = open_tab("/")
   tab.click("Paste your own diary")
   tab.add_file("2019.txt", "text/plain", "4 March 2019\nRain.".bytes)

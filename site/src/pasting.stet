@@ -10,6 +10,12 @@ const decoration = ascii_set(" \t#*_=[-")
 const closing_decoration = ascii_set(" \t#*_=]")
 const separators = [":", "—", "–", "-", "|"]
 
+const linking_words = [
+  "was", "is", "will", "would", "has", "when", "which", "and", "or", "'s", "’s",
+]
+
+const nearby_days = 60
+
 pub table Trouble | reason: Str {
   no_date         | "has no date above it"
   no_such_day     | "isn’t a day in the calendar"
@@ -28,7 +34,7 @@ pub fn read(text: Str, order: Order) -> Paste {
   var paste = Paste {}, heading: Heading? = none
   var start = 0, at = 0, is_mid_sentence = false
   for line in text.split_inclusive('\n') {
-    next = heading_in(line, order, is_mid_sentence) else other_weekday(line, heading)
+    next = heading_in(line, order, heading, is_mid_sentence) else other_weekday(line, heading)
     if next is not none {
       paste.add(heading, text[start..at])
       (heading, start) = (next, at)
@@ -55,8 +61,8 @@ fn Paste.add(edit self, heading: Heading?, section: Str) {
   }
 }
 
-fn heading_in(line: Str, order: Order, is_mid_sentence: Bool) -> Heading? {
-  bare = line.trim_start_chars(decoration)
+fn heading_in(line: Str, order: Order, current: Heading?, is_mid_sentence: Bool) -> Heading? {
+  bare = dates.past(decoration, dates.past(decoration, line).trim_prefix("Date:"))
   (date, after) = try dates.read_start(bare, order)
   rest = after.trim_start_chars(closing_decoration)
   if unicode.trim(rest).is_empty() { return Heading { date, size: line.size } }
@@ -64,11 +70,21 @@ fn heading_in(line: Str, order: Order, is_mid_sentence: Bool) -> Heading? {
     return Heading { date, size: line.size - rest.size + separator.size }
   }
 
-  // Nobody begins a sentence with 2019-03-04, but they may with "4 March 2019 was the day".
   words = rest.trim_start_chars(ascii_set(" ,."))
-  is_sentence = is_mid_sentence or sentences.starts_lowercase(words.trim_prefix("at "))
+  is_sentence = is_mid_sentence or is_about_date(words, date, current)
+
+  // Nobody writes 2019-03-04 in a sentence.
   if is_sentence and Date.parse(bare.first_bytes(10)) is none { return none }
   Heading { date, size: line.size - words.size }
+}
+
+// Tells "1 May 2015 was the day" from "5 March 2019 went to town", by the words after the date.
+// When those leave it in doubt, a date that's near the current entry's begins the next one.
+fn is_about_date(words: Str, written: Written, current: Heading?) -> Bool {
+  if linking_words.has(words.cut(' ').0) { return true }
+  if not sentences.starts_lowercase(words.trim_prefix("at ")) { return false }
+  :whole(date) = written else return written == :no_year
+  current?.date is some(:whole(above)) and time.days_between(above, date).abs() > nearby_days
 }
 
 // A line that says only "Tuesday", in Monday's entry, begins another day without dating it.
@@ -92,7 +108,7 @@ pub fn likelier_order(day_first: Paste, month_first: Paste) -> Order? {
 pub fn with_file(draft: Str, name: Str, text: Str) -> Text? {
   first_line = unicode.trim(text).cut('\n').0
   var dated = Text(unicode.trim(text))
-  if heading_in(first_line, :day_first, false) is none {
+  if heading_in(first_line, :day_first, none, false) is none {
     if Date.parse(name.first_bytes(10)) is some(date) {
       dated = "{date}\n{dated}"
     } else if not draft.is_blank() {

@@ -26,6 +26,8 @@ test "a heading may be decorated, or share its line with the entry" {
 }
 
 expect listed("2019-03-04 rain\n2019-03-05 sun") == ["2019-03-04 rain", "2019-03-05 sun"]
+expect listed("4/3/2019 Rain\n5/3/2019 sun") == ["2019-03-04 Rain", "2019-03-05 sun"]
+expect listed("\tDate:\t4\u{a0}March\u{a0}2019\nRain.") == ["2019-03-04 Rain."]
 expect listed("March 4, 2019 at 9:15 PM\nRain.") == ["2019-03-04 at 9:15 PM\nRain."]
 
 test "a sentence that mentions a date doesn't begin an entry" {
@@ -34,6 +36,9 @@ test "a sentence that mentions a date doesn't begin an entry" {
     "We met on 1 May 2015.",
     "I was trying to remember, all through supper, whether we met on\n1 May 2015. We did.",
     "May 5 people come?",
+    "5 March 2019 will be better.",
+    "3 March 2019’s party ran late.",
+    "1 May 2015, the day that we met, was wet.",
   )
   expect listed("2019-03-04\n{body}") == ["2019-03-04 {body}"]
 }
