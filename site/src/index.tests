@@ -1,6 +1,6 @@
 import test_tabs { css, role, wait }
 import ./helpers { day, ordinary }
-import ./page_helpers { names, open_with, two_months }
+import ./page_helpers { names, open_sample, open_with, paste, two_months }
 
 with test_tabs
 
@@ -47,4 +47,13 @@ test "erasing the diary forgets the words that were set aside" {
   tab.click("Erase my diary")
   tab.click("Erase")
   expect tab.stored(:local, "set-aside") == `{"words":[]}`
+}
+
+test "a word that was set aside in the sample is still drawn for a real diary" {
+  tab = open_sample()
+  tab.click(css("[data-id^=dad]"))
+  tab.click("Set aside")
+  paste(tab, two_months().replace("Marta", "Dad"))
+  wait(3s)
+  expect names(tab) == ["Dad", "tax"]
 }

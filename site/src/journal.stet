@@ -60,6 +60,8 @@ pub fn add(passages: [Passage]) {
     return
   }
 
+  // A word that was set aside in the sample may matter in a real diary.
+  if @is_sample { @unwanted.set(Unwanted {}) }
   new = edits.count((_, change) => change.before is none)
   apply(edits, describe_addition(new, edits.size - new))
 }
@@ -80,6 +82,8 @@ pub fn delete(date: Date) {
 pub fn erase() {
   var edits = Map<Text, Edit>()
   for key, passage in @saved.all { edits[key] = Edit { before: passage, after: none } }
+
+  for key in copy @saved.unreadable { @saved.remove(key) }
 
   // These words came from the diary, and may be its most private.
   @unwanted.set(Unwanted {})
