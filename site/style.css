@@ -8,6 +8,9 @@
   --font-size: 1.0625rem;
   --radius: 4px;
   --background: light-dark(#f6efdf, #1b1916);
+  --secondary: light-dark(#eee4ce, #403a32);
+  --muted: light-dark(#efe6d1, #2c2823);
+  --accent: light-dark(#eee4ce, #403a32);
   --slip: light-dark(#fffcf3, #2c2823);
   --faded: light-dark(#6c5e4a, #b3a68f);
   --rule: light-dark(#6c5e4a30, #b3a68f2a);
@@ -51,5 +54,6 @@ dialog h2 { font-size: 1.6rem; font-style: italic; font-weight: 400 }
 .reader { width: min(38rem, 94vw); max-width: none }
 .reader blockquote { max-height: 60vh; margin-block: 0.75rem; overflow-y: auto }
 
-.appendix { margin-top: 2.5rem }
+.appendix { max-width: 60rem; margin: 3.5rem auto 0 }
 .set-aside { margin-bottom: 1rem }
+.appendix [role="tabpanel"] { padding-top: 1rem }

@@ -26,7 +26,7 @@ view Page() {
     </header>
     if journal.is_unavailable {
       <p class="alert warning" role="alert">
-        "This browser won’t let the page keep anything, so what you paste will be gone when you leave."
+        "This browser wouldn’t open the saved diary. Try reloading before you paste any more."
       </p>
     }
     if not journal.is_loading {

@@ -1,5 +1,5 @@
 import test_tabs { css }
-import ./page_helpers { open_sample }
+import ./page_helpers { open_sample, open_with, two_months }
 
 with test_tabs
 
@@ -37,4 +37,25 @@ test "a fan folds away, and gives the focus back to its stroke" {
   }
 
   expect tab.count(css(".slip")) == 0 and tab.is_focused(heron)
+}
+
+test "the page and an open fan fit a phone" {
+  set_time_limit(120s)
+  tab = open_with(two_months())
+  tab.resize(360, 740)
+  tab.click(css("[data-id^=tax]"))
+  expect not tab.overflows_horizontally(css("html"))
+  expect tab.count(css(".slip")) == 2 and not tab.overflows_horizontally(css(".caption"))
+}
+
+test "a slip of the pen in a year doesn't break the timeline" {
+  tab = open_with("0219-01-01 Rain.\n{two_months()}\n9999-12-31 …")
+  tab.press_in(css("[data-id^=marta]"), "enter")
+  tab.click("Look closer")
+  expect tab.texts(css(".period")) == ["December 2019 to February 2020"]
+}
+
+test "nothing that's pressed at random breaks the page" {
+  set_time_limit(5m)
+  open_with(two_months()).run_random_steps(60)
 }

@@ -3,7 +3,7 @@
 .threads path { fill: none; stroke: var(--ink); stroke-dasharray: 1 3; stroke-linecap: round }
 .pin { fill: var(--slip); stroke: var(--ink); stroke-width: 1.3 }
 
-.fan { outline: none; scroll-margin-block: 7rem 1rem }
+.fan { margin-bottom: 1.5rem; outline: none; scroll-margin-block: 7rem 1rem }
 .slips { display: flex; align-items: start }
 
 .slip, .caption {
@@ -34,21 +34,16 @@ figcaption button { color: inherit; font: inherit; text-decoration: underline do
 
 .caption {
   position: relative;
-  display: flex;
-  flex-wrap: wrap;
-  gap: 0.2rem 1rem;
-  align-items: center;
-  justify-content: space-between;
-  max-width: 36rem;
+  max-width: 41rem;
   margin: 1.4rem auto 0;
-  padding: 0.6rem 0.7rem 0.9rem 1.3rem;
+  padding: 0.8rem 1.3rem 0.5rem;
   animation: appear 0.6s;
 }
 
-.caption h2 { color: var(--ink); font-size: 1.7rem; font-style: italic; font-weight: 400 }
-.figures { order: 1; width: 100%; color: var(--faded); font-size: 1rem }
-.caption .row { --gap: 0 }
-.figures p { margin: 0 }
+.caption h2 { margin: 0; color: var(--ink); font-size: 1.7rem; font-style: italic; font-weight: 400 }
+.caption .row { --gap: 0; margin: 0.2rem -0.8rem 0 }
+.caption button.icon { position: absolute; top: 0.6rem; right: 0.6rem }
+.figures p { margin: 0; color: var(--faded); font-size: 1rem }
 
 @keyframes appear { from { opacity: 0 } }
 @keyframes spread { from { opacity: 0; rotate: 0deg; scale: 0.6; translate: var(--folded, 0) -70px } }

@@ -80,7 +80,7 @@ pub data Pool { center: Point, radius_x: F64, radius_y: F64 }
 
 pub fn Stroke.pool(self, from: F64, to: F64) -> Pool {
   (x, radius_x) = ((from + to) / 2.0, max(to - from, shortest) / 2.0)
-  Pool { center: @spine(x), radius_x, radius_y: min(radius_x * 1.3, @girth * @force_at(x) * 0.6) }
+  Pool { center: @spine(x), radius_x, radius_y: @girth * @force_at(x) }
 }
 
 // Rounds off each corner between the first point and the last.

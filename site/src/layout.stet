@@ -109,7 +109,8 @@ fn place_label(text: Str, role: Role, inked: Rect, sheet_width: F64) -> Rect {
   before = Rect { x: inked.x - width, y: -height / 2.0, width, height }
   after = Rect { ..before, x: inked.x + inked.width }
   above = Rect { ..before, x: max(0.0, min(inked.x, sheet_width - width)), y: inked.y - height }
-  choices = if role == :guest { [after, before] } else { [before, after] }
+  before_stem = Rect { ..before, x: before.x - 14.0 }
+  choices = if role == :guest { [after, before_stem] } else { [before, after] }
   choices.first_where(it => it.x >= 0.0 and it.x + width <= sheet_width) else above
 }
 

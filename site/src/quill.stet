@@ -63,7 +63,7 @@ pub view Quill() {
 }
 
 // Its nib is at the origin.
-pub view Feather() {
+view Feather() {
   <g class="feather" transform="rotate(34)">
     <path
       class="vane"

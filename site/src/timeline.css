@@ -3,38 +3,25 @@
 
 .sheet { display: grid; grid-template-columns: 100%; overflow-x: clip }
 .timeline { grid-area: 1 / 1; align-self: start; width: 100%; user-select: none }
-.paper, .reach { fill: transparent }
-.tick, .wash, .stem { pointer-events: none }
+.paper { fill: transparent }
 
-.tick line { stroke: var(--rule); stroke-dasharray: 2 5 }
-.tick.year line { stroke-dasharray: none }
-.tick text { fill: var(--faded); font-size: 15px; letter-spacing: 0.04em }
+.rule { stroke: var(--rule); stroke-dasharray: 2 5; pointer-events: none }
+.rule.year { stroke-dasharray: none }
 
-stop { stop-color: var(--ink) }
-.wash, .flare, .mark text { fill: var(--ink) }
-.wash { fill-opacity: 0.07; stroke: var(--ink); stroke-opacity: 0.13; filter: url(#seep) }
-.stem { fill: none; stroke: var(--ink); stroke-width: 0.9; opacity: 0.75 }
-.bleed { stroke: var(--ink); stroke-width: 7; stroke-linejoin: round; opacity: 0.15; filter: url(#seep) }
-.flare { stroke: var(--ink); stroke-width: 9; filter: blur(4px) }
-.wet { filter: url(#grain) }
-.stroke:has(+ .flare) { opacity: 0.72 }
-.mark text { font-style: italic }
+/* The dates stay in view above a sheet that's taller than the window. */
+.dates {
+  grid-area: 1 / 1;
+  align-self: start;
+  position: sticky;
+  top: 0;
+  width: 100%;
+  background: var(--background);
+  border-bottom: 1px solid var(--rule);
+}
 
-.mark { cursor: pointer; outline: none }
-.mark:hover .bleed, .mark[aria-expanded="true"] .bleed { opacity: 0.32 }
-.mark:focus-visible .reach { stroke: var(--ink); stroke-width: 1.5 }
+.tick { fill: var(--faded); font-size: 15px; letter-spacing: 0.04em }
+.key { margin: 0; padding-top: 0.5rem; border-top: 1px solid var(--rule); color: var(--faded); font-size: 0.92rem }
 
-/* The ink follows the nib, and then seeps outward into the paper. */
-.waiting { visibility: hidden; opacity: 0 }
-.unfinished .wet { clip-path: inset(-4px var(--undrawn) -4px -4px) }
-.unfinished .bleed { opacity: 0 }
-.wash, .bleed { transition: opacity 0.9s }
-.mark, .stem { transition: opacity 0.2s }
-.waiting, .unfinished .bleed { transition: none }
-
-.has-fan :is(.wash, .stem) { opacity: 0.3 }
-.has-fan .mark[aria-expanded="false"]:not(:hover, :focus-visible) { opacity: 0.2 }
-
-.blank { grid-area: 1 / 1; place-self: center; max-width: 32rem; padding: 2.5rem 1.5rem; text-align: center }
+.blank { grid-area: 1 / 1; place-self: center; max-width: 32rem; padding: 3.5rem 1.5rem 1.5rem; text-align: center }
 .blank h2 { font-size: 1.4rem; font-style: italic; font-weight: 400 }
 .blank p { color: var(--faded) }

@@ -10,8 +10,7 @@ fn number(tab: BrowserTab, selector: Str, attribute: Str) -> F64 {
 
 // Reads a position as a day of 2020, going by the lines that are drawn for January and February.
 fn day_at(tab: BrowserTab, x: F64) -> Int {
-  (january, february) =
-    (number(tab, ".tick.year line", "x1"), number(tab, ".year + .tick line", "x1"))
+  (january, february) = (number(tab, ".rule.year", "x1"), number(tab, ".year + .rule", "x1"))
   ((x - january) / (february - january) * 31.0).to_int_clamped()
 }
 

@@ -50,7 +50,9 @@ pub view ZoomSlider() {
     />
     <p>
       <span class="period">"{dates.month_and_year(@from)} to {dates.month_and_year(@to)}"</span>
-      <span>"The bars are the words written each month. Writing more never makes a stroke."</span>
+      <span class="wide-only">
+        "The bars are the words written each month. Simply writing more never makes a stroke."
+      </span>
     </p>
   </div>
 }
