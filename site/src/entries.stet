@@ -11,14 +11,32 @@ import ./pasting
 import ./reader
 
 // `text` is searched but not shown, since a quotation is never cut short.
-data Row { date: Date, words: Int, text: Text }
+data Row { date: Date, obsessions: Text, words: Int, text: Text }
 pub Row is fields.Fields
 
+fn list_rows() -> List<Row> {
+  var rows = journal.shown.entries.map(it => Row {
+    date: it.date,
+    obsessions: "",
+    words: it.length,
+    text: it.text,
+  })
+
+  for found in journal.found {
+    for at in found.entries {
+      edit names = rows[at].obsessions
+      names += if names.is_empty() { found.label } else { ", {found.label}" }
+    }
+  }
+
+  rows
+}
+
 pub view Entries() {
-  live rows =
-    journal.shown.entries.map(it => Row { date: it.date, words: it.length, text: it.text })
+  live rows = list_rows()
   live columns = [
     column("date", "Date", also_shows: ["text"]),
+    column("obsessions", "Obsessions", cell_class: "wrap"),
     column("words", "Words", searchable: false),
     data_table.actions_column("Delete"),
   ]
@@ -30,6 +48,7 @@ pub view Entries() {
         "date" => <button class="link" on.click={reader.open(row.date)}>
           {dates.long(row.date)}
         </button>
+        "obsessions" => "{row.obsessions}"
         "words" => "{row.words.with_commas()}"
         else => <DeleteButton date={row.date}/>
       }

@@ -1,5 +1,5 @@
 import test_tabs { BrowserTab, css, open_tab, role, wait }
-import ./page_helpers { open_with, paste, summary }
+import ./page_helpers { open_with, paste, summary, two_months }
 
 with test_tabs
 
@@ -14,12 +14,20 @@ fn listed(tab: BrowserTab) -> List<Text> { tab.texts(css("tbody .link")) }
 test "entries are listed in order, and can be searched and read" {
   set_time_limit(120s)
   tab = open_entries()
-  expect tab.texts(css("tbody tr > *")) == ["4 March 2019", "1", "", "5 March 2019", "5", ""]
+  expect tab.texts(css("tbody tr > *"))
+    == ["4 March 2019", "", "1", "", "5 March 2019", "", "5", ""]
   tab.type(css("input[type=search]"), "heron")
   wait(1s)
   expect listed(tab) == ["5 March 2019"]
   tab.click("5 March 2019")
   expect tab.texts(css(".reader blockquote")) == ["A heron at the weir."]
+}
+
+test "an entry names the obsessions that it takes part in" {
+  tab = open_with(two_months())
+  tab.click(role(:tab, "Entries"))
+  expect tab.texts(css("tbody tr > :nth-child(2)"))[9..15]
+    == ["", "Marta", "Marta", "Marta", "", "Marta"]
 }
 
 test "deleting an entry can be undone" {
