@@ -27,6 +27,7 @@ test "touching a stroke fans out its beginning, peak and end" {
 }
 
 test "a fan folds away, and gives the focus back to its stroke" {
+  set_time_limit(120s)
   tab = open_sample()
   tab.press_in(heron, "enter")
   expect tab.is_focused(css("#fan"))

@@ -22,3 +22,15 @@ test "pasting a passage again changes nothing" (kept: Text, added: Text) {
   once = joined(kept, added)
   expect joined(once, added) == once
 }
+
+type Day = Int where 1 <= it <= 4
+
+test "an entry has the passages of its own date, and no others" (days: List<Day>) {
+  passages = List.filled_by(days.size, at => in_march(days[at], "Passage {at}."))
+  entries = Diary(passages).entries
+  expect entries.size == Set.of(days).size
+  for entry in entries {
+    own = passages.filter(passage => passage.date == entry.date)
+    expect entry.text == own.map(passage => passage.text).join("\n\n")
+  }
+}

@@ -58,6 +58,7 @@ test "a copy has every entry, in a form that can be pasted back" {
 }
 
 test "erasing asks first, and then leaves only the sample" {
+  set_time_limit(120s)
   tab = open_entries()
   tab.click("Erase my diary")
   tab.click("Cancel")

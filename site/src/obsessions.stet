@@ -45,7 +45,7 @@ pub spec fn Obsession.is_true_of(self, diary: Diary, trail: [Share]) -> Bool {
     })
     and @beginning.is_from(entries[stretch.first])
     and @end.is_from(entries[stretch.last])
-    and any at in stretch.first..=stretch.last { @peak.is_from(entries[at]) }
+    and any at in stretch.first..=stretch.last { trail[at].uses > 0 and @peak.is_from(entries[at]) }
 }
 
 pub fn find(diary: Diary) -> List<Obsession> {

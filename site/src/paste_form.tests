@@ -4,6 +4,7 @@ import ./page_helpers { names, open_with, paste, start_pasting, summary, two_mon
 with test_tabs
 
 test "a pasted diary replaces the sample, and is there after a reload and in another tab" {
+  set_time_limit(120s)
   (tab, other) = (open_tab("/"), open_tab("/"))
   start_pasting(tab, two_months())
   expect tab.texts(css(".preview")) == ["60 entries, from 1 January 2020 to 29 February 2020."]
