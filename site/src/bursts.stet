@@ -96,7 +96,6 @@ pub proof fn steady_is_no_burst(trail: [Share], lowest: Size, stretch: Stretch, 
     spec other_entries = within.last - within.first + 1 - entries
     prove parts < 3 * lowest * entries and lowest * other_entries <= other_parts
     prove other_entries == 0 or parts * other_entries < 3 * lowest * entries * other_entries
-    prove 3 * lowest * entries * other_entries <= 3 * other_parts * entries
   }
 }
 
