@@ -8,10 +8,10 @@
   --font-size: 1.0625rem;
   --radius: 4px;
   --background: light-dark(#f6efdf, #1b1916);
-  --secondary: light-dark(#f1e8d4, #403a32);
+  --secondary: light-dark(#f1e8d4, #3a352d);
   --muted: light-dark(#f2ead8, #2c2823);
   --input: light-dark(#7d6f5a, #9a8e79);
-  --accent: light-dark(#f1e8d4, #403a32);
+  --accent: light-dark(#f1e8d4, #3a352d);
   --slip: light-dark(#fffcf3, #2c2823);
   --faded: light-dark(#6c5e4a, #b3a68f);
   --rule: light-dark(#6c5e4a30, #b3a68f2a);
