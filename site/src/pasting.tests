@@ -58,6 +58,12 @@ test "a weekday by itself belongs only to a date that falls on it" {
     == ["2019-03-04 Monday\nSun", "no_year Tuesday\nRain."]
 }
 
+test "a copy keeps what was added to a day, though it begins like a heading" {
+  added = read("4 March 2019: 12 April 2019 - dentist", :day_first).passages[0]
+  entry = Passage { ..added, text: diary.joined("Rain.", added.text) }
+  expect listed(write([entry])) == ["2019-03-04 Rain.\n\n12 April 2019 - dentist"]
+}
+
 table Line | text: Str {
   blank    | ""
   prose    | "Rain again."
