@@ -73,11 +73,29 @@ table Line | text: Str {
   doubled  | "2019-03-06: 2019-03-07"
   yearless | "March 8"
   weekday  | "Monday"
+  figures  | "3/5/2019 saw Marta"
+  quote    | "> She wrote this."
+  bracket  | ">"
 }
 
 test "what's written out reads back the same" (lines: List<Line>) {
   passages = read(lines.map(line => line.text).join("\n"), :day_first).passages
   expect read(write(passages), :month_first) == Paste { passages }
+}
+
+test "a copy reads back whatever its entries hold" (
+  entries: List<List<Line>>,
+  noise: Text,
+  order: Order,
+) {
+  var passages = List<Passage>()
+  for at, lines in entries {
+    date = Date { year: 2019, month: 3, day: 4 }.plus_days(at) else panic("no such day")
+    text = Text(unicode.trim(lines.map(line => line.text).join("\n") + noise))
+    if not text.is_empty() { passages.push(Passage { date, text }) }
+  }
+
+  expect read(write(passages), order) == Paste { passages }
 }
 
 test "every passage and leftover is a piece of what was pasted" (lines: List<Line>, noise: Text) {
