@@ -54,7 +54,7 @@ fn Paste.add(edit self, heading: Heading?, section: Str) {
   if body.is_empty() and heading?.date is none | some(:whole(_)) { return }
   text = unicode.trim(section)
   match heading?.date {
-    some(:whole(date)) => @passages.push(Passage { date, text: body })
+    some(:whole(date)) => @passages.push(Passage { date, text: unquoted(date, section) else body })
     some(:no_such_day) => @leftovers.push(Leftover { text, trouble: :no_such_day })
     some(:no_year) => @leftovers.push(Leftover { text, trouble: :no_year })
     none => @leftovers.push(Leftover { text, trouble: :no_date })
@@ -119,15 +119,27 @@ pub fn with_file(draft: Str, name: Str, text: Str) -> Text? {
   if draft.is_blank() { dated } else { "{draft}\n\n{dated}" }
 }
 
-// Writes passages as `read` reads them. If one's first line could be taken for a heading, it goes
-// on the date's own line, where it can't be.
+// Writes passages as `read` reads them, in either order. One that has a line which would be taken
+// for a heading is quoted.
 pub fn write(passages: [Passage]) -> Text {
   var text = ""
   for passage in passages {
     usual = "{passage.date}\n{passage.text}\n\n"
-    reads_back = read(usual, :day_first).passages == [passage]
-    text.add(if reads_back { usual } else { "{passage.date}: {passage.text}\n\n" })
+    reads_back = Order.all.all(order => read(usual, order).passages == [passage])
+    text.add(if reads_back { usual } else { quoted(passage) })
   }
 
   text
+}
+
+// No line of a quoted passage is blank or begins with a date, so none is a heading.
+fn quoted(passage: Passage) -> Text {
+  "{passage.date} >\n> {passage.text.replace("\n", "\n> ")}\n\n"
+}
+
+// The mark after the date tells a quoted passage from a diarist's own quotation, which is kept.
+fn unquoted(date: Date, section: Str) -> Text? {
+  (first_line, some(rest)) = section.cut_text("\n> ") else return none
+  if first_line.trim() != "{date} >" { return none }
+  Text(unicode.trim(rest.replace("\n> ", "\n")))
 }

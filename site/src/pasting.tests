@@ -64,6 +64,9 @@ test "a copy keeps what was added to a day, though it begins like a heading" {
   expect listed(write([entry])) == ["2019-03-04 Rain.\n\n12 April 2019 - dentist"]
 }
 
+expect listed("2019-03-04\n> Come soon.\n> M.") == ["2019-03-04 > Come soon.\n> M."]
+expect listed("2019-03-04 >\r\n> Rain.\r\n> March 8") == ["2019-03-04 Rain.\r\nMarch 8"]
+
 table Line | text: Str {
   blank    | ""
   prose    | "Rain again."
