@@ -1,4 +1,4 @@
-import test_tabs { css, open_tab, wait }
+import test_tabs { BrowserTab, css, open_tab, role, wait }
 import ./page_helpers { names, open_with, paste, start_pasting, summary, two_months }
 
 with test_tabs
@@ -77,4 +77,39 @@ test "dropped files join the draft, but an undated one doesn't take another's da
   tab.drop_files("Dated entries", ["2019.txt", "recipes.txt", "2019-03-05.md"])
   expect tab.value("Dated entries") == "4 March 2019\nRain.\n\n2019-03-05\nSun."
   expect tab.has_text(css(".toast"), "Left out recipes.txt.")
+}
+
+// Saves a copy, erases the diary and pastes the copy. Returns that copy, and one that's saved
+// after.
+fn restore_from_copy(tab: BrowserTab) -> List<Text> {
+  tab.click(role(:tab, "Entries"))
+  tab.click("Save a copy")
+  tab.click("Erase my diary")
+  tab.click("Erase")
+  paste(tab, tab.downloads()[0].text())
+  tab.click("Save a copy")
+  tab.downloads().map(file => file.text())
+}
+
+test "a sentence under a place and a date is quoted with that date" {
+  set_time_limit(120s)
+  entries = List.filled_by(60, at => match at + 1 {
+    10..=15 => "{at + 1} March 2019\nMarta came to supper."
+    16..=19 => "Lisbon, {at + 1} March 2019\nMarta showed me the town."
+    20 => "Lisbon, 20 March 2019\nSaid goodbye to Marta at the airport."
+    32..=60 => "{at - 30} April 2019\nWalked the dog and cooked supper."
+    else => "{at + 1} March 2019\nWalked the dog and cooked supper."
+  })
+
+  tab = open_tab("/")
+  start_pasting(tab, entries.join("\n\n"))
+  expect tab.texts(css(".preview")) == ["60 entries, from 1 March 2019 to 29 April 2019."]
+  tab.click("Add to my diary")
+  tab.click("Finish drawing")
+  tab.click(css("[data-id^=marta]"))
+  expect tab.texts(css(".slip h3")).last() == "End"
+  expect tab.texts(css(".slip blockquote")).last() == "Said goodbye to Marta at the airport."
+  expect tab.texts(css(".slip figcaption")).last() == "20 March 2019"
+  copies = restore_from_copy(tab)
+  expect copies[1] == copies[0]
 }

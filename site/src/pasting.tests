@@ -58,6 +58,29 @@ test "a weekday by itself belongs only to a date that falls on it" {
     == ["2019-03-04 Monday\nSun", "no_year Tuesday\nRain."]
 }
 
+fn after_rain(heading: Str) -> List<Text> { listed("4 March 2019\nRain.\n\n{heading}\nSun.") }
+
+test after_rain {
+  "Lisbon, 5 March 2019"          => ["2019-03-04 Rain.", "2019-03-05 Lisbon\nSun."]
+  "Day 12 - 5 March 2019"         => ["2019-03-04 Rain.", "2019-03-05 Day 12\nSun."]
+  "Tuesday evening, 5 March 2019" => ["2019-03-04 Rain.", "2019-03-05 Tuesday evening\nSun."]
+  "Tuesday – 5 March 2019"        => ["2019-03-04 Rain.", "2019-03-05 Tuesday\nSun."]
+  "(5 March 2019)"                => ["2019-03-04 Rain.", "2019-03-05 Sun."]
+}
+
+test "a line that only ends with a date doesn't begin an entry" {
+  line = each(
+    "We met on 1 May 2015.",
+    "Deadline: 12 April 2019",
+    "We met on 1 May 2015",
+    "We met on Friday, 1 May 2015.",
+    "On the train to Lisbon, 5 March 2019",
+    "Due 2019-04-12",
+    "Her birthday, 12 April",
+  )
+  expect after_rain(line) == ["2019-03-04 Rain.\n\n{line}\nSun."]
+}
+
 test "a copy keeps what was added to a day, though it begins like a heading" {
   added = read("4 March 2019: 12 April 2019 - dentist", :day_first).passages[0]
   entry = Passage { ..added, text: diary.joined("Rain.", added.text) }
