@@ -99,6 +99,9 @@ fn take_year(edit rest: Str) -> Int? {
   number.to_int()
 }
 
+// The range runs from the hyphen to the horizontal bar, and has the en and em dashes in it.
+pub fn is_dash(char: Char) -> Bool { char is '-' | '\u{2010}'..='\u{2015}' }
+
 // Skips those characters, and the no-break spaces that come with text from a word processor.
 pub fn past(set: AsciiSet, text: Str) -> Str {
   var rest = text.trim_start_chars(set)

@@ -15,6 +15,7 @@ const linking_words = [
 ]
 
 const nearby_days = 60
+const most_label_words = 4
 
 pub table Trouble | reason: Str {
   no_date         | "has no date above it"
@@ -28,19 +29,22 @@ pub data Leftover { text: Text, trouble: Trouble }
 pub data Paste { passages: List<Passage> = [], leftovers: List<Leftover> = [] }
 
 // A line that begins an entry. `size` is how many of its bytes come before the entry's own text.
-type Heading { date: Written, size: Size }
+// `label` is any words before its date, such as a place, which become the entry's first line.
+type Heading { date: Written, size: Size, label: Text = "" }
 
 pub fn read(text: Str, order: Order) -> Paste {
   var paste = Paste {}, heading: Heading? = none
-  var start = 0, at = 0, is_mid_sentence = false
+  var start = 0, at = 0, is_mid_sentence = false, begins_paragraph = true
   for line in text.split_inclusive('\n') {
-    next = heading_in(line, order, heading, is_mid_sentence) else other_weekday(line, heading)
+    var next = heading_in(line, order, heading, is_mid_sentence) else other_weekday(line, heading)
+    if next is none and begins_paragraph { next = labeled_heading(line, order) }
     if next is not none {
       paste.add(heading, text[start..at])
       (heading, start) = (next, at)
     }
 
     is_mid_sentence = next is none and sentences.runs_on(line)
+    begins_paragraph = unicode.trim(line).is_empty()
     at += line.size
   }
 
@@ -50,7 +54,8 @@ pub fn read(text: Str, order: Order) -> Paste {
 
 // `section` runs from the start of a heading to the start of the next.
 fn Paste.add(edit self, heading: Heading?, section: Str) {
-  body = unicode.trim(section[(heading?.size else 0)..])
+  writing = unicode.trim(section[(heading?.size else 0)..])
+  body = Text("{heading?.label else ""}\n{writing}".trim())
   if body.is_empty() and heading?.date is none | some(:whole(_)) { return }
   text = unicode.trim(section)
   match heading?.date {
@@ -87,6 +92,48 @@ fn is_about_date(words: Str, written: Written, current: Heading?) -> Bool {
   current?.date is some(:whole(above)) and time.days_between(above, date).abs() > nearby_days
 }
 
+// Reads a line such as "Lisbon, 5 March 2019" or "(5 March 2019)".
+fn labeled_heading(line: Str, order: Order) -> Heading? {
+  (bare, ending) =
+    unicode.split_suffix_where(line, c => is_ornament(c) or c is ')' | ']' | ':' | '.')
+  if not (bare.bytes.last() is some('0'..='9')) { return none }
+
+  // The last mark that will do is taken, or else "Sea, sun, 5 March 2019" would lose its "sun" as a
+  // weekday.
+  var found: Heading? = none
+  for (at, char) in unicode.char_indices(bare) {
+    if not (dates.is_dash(char) or char is ',' | '(' | '[') { continue }
+    var after = bare[at..]
+    _ = after.next_char()
+    (date, rest) = dates.read_start(dates.past(ascii_set(" \t*_"), after), order) else continue
+    if date == :no_year or not rest.is_empty() { continue }
+    label = label_in(bare[..at], ending.has('.')) else break
+    found = Heading { date, size: line.size, label }
+  }
+
+  found
+}
+
+// Takes the punctuation off what comes before a date. Returns none if it reads as a sentence, as
+// "We met on Friday" does in a line that has a full stop.
+fn label_in(before: Str, has_stop: Bool) -> Str? {
+  label = unicode.trim_where(before, is_ornament)
+  words = unicode
+    .split_where(label, c => is_ornament(c) and c != '-')
+    .filter(word => word.char_list().any(unicode.is_word_char))
+  if words.size > most_label_words { return none }
+  if has_stop and words.size > 2 and words.any(word => sentences.starts_lowercase(word)) {
+    return none
+  }
+
+  // A bracket that's still open goes around the whole heading.
+  if label.has(')') or label.has(']') { label } else { label.trim_start_chars(ascii_set("([ ")) }
+}
+
+fn is_ornament(char: Char) -> Bool {
+  char.is_space() or dates.is_dash(char) or char is '\u{a0}' | ',' | '#' | '*' | '_' | '='
+}
+
 // A line that says only "Tuesday", in Monday's entry, begins another day without dating it.
 fn other_weekday(line: Str, current: Heading?) -> Heading? {
   name = line.trim().trim_start_chars(decoration).trim_end_chars(ascii_set("#*_=]:"))
@@ -108,7 +155,8 @@ pub fn likelier_order(day_first: Paste, month_first: Paste) -> Order? {
 pub fn with_file(draft: Str, name: Str, text: Str) -> Text? {
   first_line = unicode.trim(text).cut('\n').0
   var dated = Text(unicode.trim(text))
-  if heading_in(first_line, :day_first, none, false) is none {
+  if (heading_in(first_line, :day_first, none, false) else labeled_heading(first_line, :day_first))
+      is none {
     if Date.parse(name.first_bytes(10)) is some(date) {
       dated = "{date}\n{dated}"
     } else if not draft.is_blank() {

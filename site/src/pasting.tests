@@ -68,6 +68,24 @@ test after_rain {
   "(5 March 2019)"                => ["2019-03-04 Rain.", "2019-03-05 Sun."]
 }
 
+test "the words before a date are kept, without the heading's punctuation" {
+  heading = each(
+    "Lisbon, 5 March 2019.",
+    "(Lisbon, 5 March 2019)",
+    "**Lisbon** -- *5 March 2019*",
+    "Lisbon, Tuesday 5 March 2019\r",
+  )
+  expect after_rain(heading) == ["2019-03-04 Rain.", "2019-03-05 Lisbon\nSun."]
+}
+
+expect listed("Lisbon, 5 March 2019") == ["2019-03-05 Lisbon"]
+
+expect after_rain("Lisbon, 30 February 2019")
+  == ["2019-03-04 Rain.", "no_such_day Lisbon, 30 February 2019\nSun."]
+
+expect with_file("2019-03-04 Rain.", "trip.txt", "Lisbon, 5 March 2019\nSun.")
+  == "2019-03-04 Rain.\n\nLisbon, 5 March 2019\nSun."
+
 test "a line that only ends with a date doesn't begin an entry" {
   line = each(
     "We met on 1 May 2015.",
