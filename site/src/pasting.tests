@@ -99,6 +99,38 @@ test "a line that only ends with a date doesn't begin an entry" {
   expect after_rain(line) == ["2019-03-04 Rain.\n\n{line}\nSun."]
 }
 
+test "in a diary of one line a day, the dates may be far apart and in either order" {
+  lines: List<Text> = [
+    "4 March 2019 went to town",
+    "9 July 2019 saw Marta",
+    "10 July 2019 rain",
+    "11 July 2019 sun",
+  ]
+  entries: List<Text> = [
+    "2019-03-04 went to town",
+    "2019-07-09 saw Marta",
+    "2019-07-10 rain",
+    "2019-07-11 sun",
+  ]
+  expect listed(lines.join("\n")) == entries
+  expect listed(lines.reversed().join("\n")) == entries.reversed()
+}
+
+test "after writing that began beside its date, it doesn't matter how the line above ends" {
+  walk = "Walked all the way to the harbour and back again with Marta and the dog"
+  expect listed("4 March 2019 Rain\n{walk}\n5 March 2019 Sun")
+    == ["2019-03-04 Rain\n{walk}", "2019-03-05 Sun"]
+}
+
+test "after writing that began beside its date, a date that goes on with a verb is still a sentence" {
+  line = each(
+    "1 May 2015 was the day that we met.",
+    "1 May 2015 was, I think, a Friday.",
+    "1 May 2020 will\nbe five years.",
+  )
+  expect listed("4 March 2019 went to town\n{line}") == ["2019-03-04 went to town\n{line}"]
+}
+
 test "a copy keeps what was added to a day, though it begins like a heading" {
   added = read("4 March 2019: 12 April 2019 - dentist", :day_first).passages[0]
   entry = Passage { ..added, text: diary.joined("Rain.", added.text) }
