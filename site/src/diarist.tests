@@ -25,6 +25,8 @@ table Decoration | before: Str | after: Str {
   colon          | "  "        | ":"
 }
 
+fn Decoration.line(self, heading: Str) -> Text { "{@before}{heading}{@after}\n" }
+
 table Label | text: Str {
   place     | "Lisbon"
   count     | "Day 12"
@@ -50,27 +52,29 @@ table Writing | text: Str {
   deadline    | "Work.\n\nDeadline: 12 April 2019\nDentist, 13 April 2019"
 }
 
-type Head = alone | bracketed | labeled(Label, SetOff)
+type Head = alone | bracketed | labeled(Label, SetOff) | beside_writing
 
 data Day { date: Date, spelling: Spelling, decoration: Decoration, head: Head, writing: Writing }
 
-type Notebook { order: Order, text: Text = "", meant: Paste = Paste {} }
+type Notebook { order: Order, text: Text = "", meant: Paste = Paste {}, latest: Head? = none }
 
 fn Notebook.write(edit self, day: Day) {
   date = spell(day.date, day.spelling, @order)
   var entry = Text(day.writing.text)
   heading = match day.head {
-    :alone => date
-    :bracketed => "({date})"
+    :alone => day.decoration.line(date)
+    :bracketed => "\n" + day.decoration.line("({date})")
     :labeled(label, set_off) => {
       entry = "{label.text}\n{entry}"
-      "{label.text}{set_off.before}{date}{set_off.after}"
+      "\n" + day.decoration.line("{label.text}{set_off.before}{date}{set_off.after}")
     }
+    // She only needs a colon when she changes to this style.
+    :beside_writing => if @latest is none | some(:beside_writing) { "{date} " } else { "{date}: " }
   }
 
-  if not @text.is_empty() { @text.add("\n") }
-  @text.add("{day.decoration.before}{heading}{day.decoration.after}\n{day.writing.text}\n")
+  @text.add("{heading}{day.writing.text}\n")
   @meant.passages.push(Passage { date: day.date, text: entry })
+  @latest = day.head
 }
 
 test "each day's writing is kept whole, and never under another day" (
