@@ -30,7 +30,13 @@ pub data Paste { passages: List<Passage> = [], leftovers: List<Leftover> = [] }
 
 // A line that begins an entry. `size` is how many of its bytes come before the entry's own text.
 // `label` is any words before its date, such as a place, which become the entry's first line.
-type Heading { date: Written, size: Size, label: Text = "" }
+type Heading { date: Written, size: Size, label: Text = "", is_beside_writing: Bool = false }
+
+// `rest` is the end of the line, after the date and its punctuation.
+fn Heading.before(rest: Str, line: Str, date: Written) -> Heading {
+  is_beside_writing = not unicode.trim_where(rest, is_ornament).is_empty()
+  Heading { date, size: line.size - rest.size, is_beside_writing }
+}
 
 pub fn read(text: Str, order: Order) -> Paste {
   var paste = Paste {}, heading: Heading? = none
@@ -72,21 +78,25 @@ fn heading_in(line: Str, order: Order, current: Heading?, is_mid_sentence: Bool)
   rest = after.trim_start_chars(closing_decoration)
   if unicode.trim(rest).is_empty() { return Heading { date, size: line.size } }
   if separators.first_where(mark => rest.starts_with(mark)) is some(separator) {
-    return Heading { date, size: line.size - rest.size + separator.size }
+    return Heading.before(rest[separator.size..], line, date)
   }
 
   words = rest.trim_start_chars(ascii_set(" ,."))
-  is_sentence = is_mid_sentence or is_about_date(words, date, current)
+  is_sentence = is_about_date(words, date, current, is_mid_sentence)
 
   // Nobody writes 2019-03-04 in a sentence.
   if is_sentence and Date.parse(bare.first_bytes(10)) is none { return none }
-  Heading { date, size: line.size - words.size }
+  Heading.before(words, line, date)
 }
 
 // Tells "1 May 2015 was the day" from "5 March 2019 went to town", by the words after the date.
 // When those leave it in doubt, a date that's near the current entry's begins the next one.
-fn is_about_date(words: Str, written: Written, current: Heading?) -> Bool {
-  if linking_words.has(words.cut(' ').0) { return true }
+fn is_about_date(words: Str, written: Written, current: Heading?, is_mid_sentence: Bool) -> Bool {
+  if linking_words.has(words.cut_in(ascii_set(" ,\r\n")).0) { return true }
+
+  // A diarist who began the last entry beside its date is doing so again.
+  if current?.is_beside_writing == true and written != :no_year { return false }
+  if is_mid_sentence { return true }
   if not sentences.starts_lowercase(words.trim_prefix("at ")) { return false }
   :whole(date) = written else return written == :no_year
   current?.date is some(:whole(above)) and time.days_between(above, date).abs() > nearby_days

@@ -131,6 +131,11 @@ test "after writing that began beside its date, a date that goes on with a verb 
   expect listed("4 March 2019 went to town\n{line}") == ["2019-03-04 went to town\n{line}"]
 }
 
+test "a heading's label or punctuation isn't writing beside its date" {
+  heading = each("4 March 2019:", "4 March 2019.", "--- 4 March 2019 ---", "Lisbon, 4 March 2019")
+  expect listed("{heading}\n1 May 2015, the day that we met, was wet.").size == 1
+}
+
 test "a copy keeps what was added to a day, though it begins like a heading" {
   added = read("4 March 2019: 12 April 2019 - dentist", :day_first).passages[0]
   entry = Passage { ..added, text: diary.joined("Rain.", added.text) }
