@@ -40,6 +40,23 @@ test "what can't be dated stays in the form until it's mended" {
   expect summary(tab) == "Your diary has 0 obsessions in 2 entries and 3 words."
 }
 
+test "a heading that gives no single whole date stays in the form, which says why" {
+  (heading, reason) = each(
+    ("Tuesday 5th", "needs a day, a month and a year in four figures"),
+    ("Tue 5/3", "needs a day, a month and a year in four figures"),
+    ("5–6 March 2019", "is a range of days, and needs a single date"),
+  )
+  tab = open_tab("/")
+  start_pasting(tab, "4 March 2019\nRain.\n\n{heading}\nSun.")
+  expect tab.texts(css(".leftovers li")) == ["“{heading}” {reason}."]
+  tab.click("Add to my diary")
+  expect tab.value("Dated entries") == "{heading}\nSun."
+  tab.press("escape")
+  tab.click(role(:tab, "Entries"))
+  tab.click("4 March 2019")
+  expect tab.texts(css(".reader blockquote")) == ["Rain."]
+}
+
 test "dates that could be read either way have to be explained" {
   tab = open_tab("/")
   start_pasting(tab, "1/2/2019\nSnow.\n1/3/2019\nA thaw.")

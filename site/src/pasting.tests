@@ -136,6 +136,13 @@ test "a heading's label or punctuation isn't writing beside its date" {
   expect listed("{heading}\n1 May 2015, the day that we met, was wet.").size == 1
 }
 
+test "a weekday with its day, or a range of days, is handed back with its writing" {
+  heading = each("Tuesday 5th", "Tue 5/3", "5–6 March 2019")
+  paste = read("4 March 2019\nRain.\n\n{heading}\nSun.", :day_first)
+  expect paste.passages.map(it => it.text) == ["Rain."]
+  expect paste.leftovers.map(it => it.text) == ["{heading}\nSun."]
+}
+
 test "a copy keeps what was added to a day, though it begins like a heading" {
   added = read("4 March 2019: 12 April 2019 - dentist", :day_first).passages[0]
   entry = Passage { ..added, text: diary.joined("Rain.", added.text) }
