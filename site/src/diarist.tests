@@ -3,7 +3,7 @@
 import time { Date }
 import ./dates { Order }
 import ./diary { Passage }
-import ./pasting { Paste }
+import ./pasting
 
 type Spelling = iso | figures | day_then_month | month_then_day
 
@@ -15,6 +15,39 @@ fn spell(date: Date, spelling: Spelling, order: Order) -> Text {
     :figures => "{date.month}/{date.day}/{year}"
     :day_then_month => "{date.day} {month} {year}"
     :month_then_day => "{month} {date.day}, {year}"
+  }
+}
+
+type Shorthand = ordinal | reversed | figures | named_month
+
+fn weekday_and_day(date: Date, shorthand: Shorthand) -> Text {
+  weekday = ["Monday", "Tues", "WED", "Thur.", "friday", "Saturday,", "Sun"][date.weekday() - 1]
+  match shorthand {
+    :ordinal => "{weekday} the {date.day}th"
+    :reversed => "{date.day} {weekday}"
+    :figures => "{weekday} {date.day}/{date.month}"
+    :named_month => "{weekday} – {time.month_names[date.month - 1]} {date.day}"
+  }
+}
+
+table Link | text: Str {
+  hyphen   | "-"
+  en_dash  | "–"
+  spaced   | " — "
+  word     | " to "
+}
+
+type Span = in_full | one_month | no_year
+
+// The range runs from the first of the month.
+fn range_to(last: Date, span: Span, link: Link, spelling: Spelling, order: Order) -> Text {
+  (first, month) = (Date { ..last, day: 1 }, time.month_names[last.month - 1])
+  days = "1{link.text}{last.day}"
+  short = if spelling == :month_then_day { "{month} {days}" } else { "{days} {month}" }
+  match span {
+    :in_full => "{spell(first, spelling, order)}{link.text}{spell(last, spelling, order)}"
+    :one_month => "{short} {last.year.zero_pad(4)}"
+    :no_year => short
   }
 }
 
@@ -52,11 +85,23 @@ table Writing | text: Str {
   deadline    | "Work.\n\nDeadline: 12 April 2019\nDentist, 13 April 2019"
 }
 
-type Head = alone | bracketed | labeled(Label, SetOff) | beside_writing
+type Head =
+  | alone
+  | bracketed
+  | labeled(Label, SetOff)
+  | beside_writing
+  | weekday(Shorthand)
+  | range(Span, Link)
 
 data Day { date: Date, spelling: Spelling, decoration: Decoration, head: Head, writing: Writing }
 
-type Notebook { order: Order, text: Text = "", meant: Paste = Paste {}, latest: Head? = none }
+type Notebook {
+  order: Order,
+  text: Text = "",
+  dated: List<Passage> = [],
+  undated: List<Text> = [],
+  latest: Head? = none,
+}
 
 fn Notebook.write(edit self, day: Day) {
   date = spell(day.date, day.spelling, @order)
@@ -68,13 +113,20 @@ fn Notebook.write(edit self, day: Day) {
       entry = "{label.text}\n{entry}"
       "\n" + day.decoration.line("{label.text}{set_off.before}{date}{set_off.after}")
     }
+    :weekday(shorthand) => day.decoration.line(weekday_and_day(day.date, shorthand))
+    :range(span, link) => day.decoration.line(range_to(day.date, span, link, day.spelling, @order))
     // She only needs a colon when she changes to this style.
     :beside_writing => if @latest is none | some(:beside_writing) { "{date} " } else { "{date}: " }
   }
 
-  @text.add("{heading}{day.writing.text}\n")
-  @meant.passages.push(Passage { date: day.date, text: entry })
+  section = "{heading}{day.writing.text}\n"
+  @text.add(section)
   @latest = day.head
+  if day.head is :weekday(_) | :range(_, _) {
+    @undated.push(section.trim())
+  } else {
+    @dated.push(Passage { date: day.date, text: entry })
+  }
 }
 
 test "each day's writing is kept whole, and never under another day" (
@@ -84,5 +136,7 @@ test "each day's writing is kept whole, and never under another day" (
   var notebook = Notebook { order }
   for day in days { notebook.write(day) }
 
-  expect pasting.read(notebook.text, order) == notebook.meant
+  paste = pasting.read(notebook.text, order)
+  expect paste.passages == notebook.dated
+  expect paste.leftovers.map(leftover => leftover.text) == notebook.undated
 }
