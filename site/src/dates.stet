@@ -5,7 +5,7 @@ import time { Date }
 pub type Order = day_first | month_first
 
 // What was written may look like a date and yet not be one.
-pub type Written = whole(Date) | no_such_day | no_year
+pub type Written = whole(Date) | no_such_day | no_year | range
 
 const weekdays = ["monday", "tuesday", "wednesday", "thursday", "friday", "saturday", "sunday"]
 const digits = ascii_set("0123456789")
@@ -30,6 +30,10 @@ pub fn read_start(text: Str, order: Order) -> (Written, Str)? {
 // Monday is 1.
 pub fn weekday_named(name: Str) -> Int? {
   weekdays.find_where(full => is_short_for(name, full)).map(at => at + 1)
+}
+
+pub fn month_named(name: Str) -> Int? {
+  time.month_names.find_where(full => is_short_for(name, full)).map(at => at + 1)
 }
 
 fn is_short_for(name: Str, full: Str) -> Bool {
@@ -85,10 +89,7 @@ fn take_day(edit rest: Str) -> Int? {
   if number.size <= 2 { number.to_int() } else { none }
 }
 
-fn take_month(edit rest: Str) -> Int? {
-  name = take_run(edit rest, letters)
-  time.month_names.find_where(full => is_short_for(name, full)).map(at => at + 1)
-}
+fn take_month(edit rest: Str) -> Int? { month_named(take_run(edit rest, letters)) }
 
 // Leaves the text alone if it doesn't go on with a year.
 fn take_year(edit rest: Str) -> Int? {

@@ -63,6 +63,7 @@ fn Decoration.line(self, heading: Str) -> Text { "{@before}{heading}{@after}\n" 
 table Label | text: Str {
   place     | "Lisbon"
   count     | "Day 12"
+  illness   | "Covid-19"
   evening   | "Tuesday evening"
   weather   | "Sea, sun"
   longest   | "Écija-on-Genil (Spain) – day 3"

@@ -4,6 +4,7 @@ import time { Date }
 import unicode
 import ./dates { Order, Written }
 import ./diary { Passage }
+import ./loose_dates
 import ./sentences
 
 const decoration = ascii_set(" \t#*_=[-")
@@ -21,6 +22,7 @@ pub table Trouble | reason: Str {
   no_date         | "has no date above it"
   no_such_day     | "isn’t a day in the calendar"
   no_year         | "needs a day, a month and a year in four figures"
+  range           | "is a range of days, and needs a single date"
 }
 
 // Writing that couldn't be dated, just as it was pasted, with its heading if it has one.
@@ -42,7 +44,9 @@ pub fn read(text: Str, order: Order) -> Paste {
   var paste = Paste {}, heading: Heading? = none
   var start = 0, at = 0, is_mid_sentence = false, begins_paragraph = true
   for line in text.split_inclusive('\n') {
-    var next = heading_in(line, order, heading, is_mid_sentence) else other_weekday(line, heading)
+    var next = loose_heading(line, heading, text[start..at])
+      else heading_in(line, order, heading, is_mid_sentence)
+      else other_weekday(line, heading)
     if next is none and begins_paragraph { next = labeled_heading(line, order) }
     if next is not none {
       paste.add(heading, text[start..at])
@@ -68,12 +72,34 @@ fn Paste.add(edit self, heading: Heading?, section: Str) {
     some(:whole(date)) => @passages.push(Passage { date, text: unquoted(date, section) else body })
     some(:no_such_day) => @leftovers.push(Leftover { text, trouble: :no_such_day })
     some(:no_year) => @leftovers.push(Leftover { text, trouble: :no_year })
+    some(:range) => @leftovers.push(Leftover { text, trouble: :range })
     none => @leftovers.push(Leftover { text, trouble: :no_date })
   }
 }
 
+fn undecorated(line: Str) -> Str {
+  dates.past(decoration, dates.past(decoration, line).trim_prefix("Date:"))
+}
+
+// Reads a line such as "Tuesday 5th" or "5–6 March 2019". `section` is the current one, so far.
+fn loose_heading(line: Str, current: Heading?, section: Str) -> Heading? {
+  bare = unicode.trim_where(undecorated(line), is_ornament)
+  date = try loose_dates.read(bare)
+
+  // "Monday 4th", straight below "4 March 2019", is the second line of that heading.
+  if date == :no_year
+      and current is some(above)
+      and above.date is :whole(day)
+      and section[above.size..].is_blank()
+      and loose_dates.repeats(bare, day) {
+    return none
+  }
+
+  Heading { date, size: line.size }
+}
+
 fn heading_in(line: Str, order: Order, current: Heading?, is_mid_sentence: Bool) -> Heading? {
-  bare = dates.past(decoration, dates.past(decoration, line).trim_prefix("Date:"))
+  bare = undecorated(line)
   (date, after) = try dates.read_start(bare, order)
   rest = after.trim_start_chars(closing_decoration)
   if unicode.trim(rest).is_empty() { return Heading { date, size: line.size } }
@@ -115,13 +141,23 @@ fn labeled_heading(line: Str, order: Order) -> Heading? {
     if not (dates.is_dash(char) or char is ',' | '(' | '[') { continue }
     var after = bare[at..]
     _ = after.next_char()
-    (date, rest) = dates.read_start(dates.past(ascii_set(" \t*_"), after), order) else continue
-    if date == :no_year or not rest.is_empty() { continue }
+
+    // The dash of "Lisbon, 5–6 March 2019" doesn't set a date off, and the hyphen of "Covid-19, 25
+    // March 2020" doesn't begin a range.
+    is_range = (char != '-' or after.starts_with(" ")) and loose_dates.is_range_with_year(after)
+    date = if is_range { Written.range } else { only_date(after, order) else continue }
     label = label_in(bare[..at], ending.has('.')) else break
     found = Heading { date, size: line.size, label }
+    if is_range { break }
   }
 
   found
+}
+
+// Reads a text that's only a date, with its year.
+fn only_date(text: Str, order: Order) -> Written? {
+  (date, rest) = try dates.read_start(dates.past(ascii_set(" \t*_"), text), order)
+  if rest.is_empty() and date != :no_year { date } else { none }
 }
 
 // Takes the punctuation off what comes before a date. Returns none if it reads as a sentence, as
@@ -169,7 +205,7 @@ pub fn with_file(draft: Str, name: Str, text: Str) -> Text? {
       is none {
     if Date.parse(name.first_bytes(10)) is some(date) {
       dated = "{date}\n{dated}"
-    } else if not draft.is_blank() {
+    } else if not draft.is_blank() and loose_heading(first_line, none, "") is none {
       return none
     }
   }

@@ -143,6 +143,23 @@ test "a weekday with its day, or a range of days, is handed back with its writin
   expect paste.leftovers.map(it => it.text) == ["{heading}\nSun."]
 }
 
+expect after_rain("Lisbon, 5–6 March 2019")
+  == ["2019-03-04 Rain.", "range Lisbon, 5–6 March 2019\nSun."]
+
+test "a weekday and its day belong to the date above only as the second line of its heading" {
+  expect listed("4 March 2019\nMonday 4th\nSun.") == ["2019-03-04 Monday 4th\nSun."]
+  other = each("Monday 11th", "Thursday 4th", "Mon 4/11")
+  expect listed("4 March 2019\n{other}\nSun.") == ["no_year {other}\nSun."]
+  expect after_rain("Monday 4th") == ["2019-03-04 Rain.", "no_year Monday 4th\nSun."]
+}
+
+test "a file that begins with a weekday and its day is dated by its name, if they agree" {
+  (name, date) =
+    each(("2019-03-05.md", "2019-03-05"), ("2019-03-06.md", "no_year"), ("notes.md", "no_year"))
+  draft = with_file("2019-03-04 Rain.", name, "# Tuesday 5th\nSun.") else panic("it was left out")
+  expect listed(draft) == ["2019-03-04 Rain.", "{date} # Tuesday 5th\nSun."]
+}
+
 test "a copy keeps what was added to a day, though it begins like a heading" {
   added = read("4 March 2019: 12 April 2019 - dentist", :day_first).passages[0]
   entry = Passage { ..added, text: diary.joined("Rain.", added.text) }
