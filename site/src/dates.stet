@@ -29,6 +29,7 @@ pub fn read_start(text: Str, order: Order) -> (Written, Str)? {
 
 // Monday is 1.
 pub fn weekday_named(name: Str) -> Int? {
+  if name.equals_no_case_ascii("weds") { return 3 }
   weekdays.find_where(full => is_short_for(name, full)).map(at => at + 1)
 }
 
@@ -101,7 +102,7 @@ fn take_year(edit rest: Str) -> Int? {
 }
 
 // The range runs from the hyphen to the horizontal bar, and has the en and em dashes in it.
-pub fn is_dash(char: Char) -> Bool { char is '-' | '\u{2010}'..='\u{2015}' }
+pub fn is_dash(char: Char) -> Bool { char is '-' | '−' | '\u{2010}'..='\u{2015}' }
 
 // Skips those characters, and the no-break spaces that come with text from a word processor.
 pub fn past(set: AsciiSet, text: Str) -> Str {

@@ -16,7 +16,7 @@ table letter(part: Part) -> Str {
   :hint        => ""
 }
 
-const weekday_shapes = ["wn", "wnn", "wnm", "wmn", "nw", "nnw", "nmw", "mnw"]
+const weekday_shapes = ["wn", "wnn", "wny", "wnm", "wmn", "nw", "nnw", "nmw", "mnw"]
 
 const range_shapes = [
   "n-n", "n-nm", "n-nmy", "nnm", "nnmy", "nm-nm", "nm-nmy", "nmy-nmy",

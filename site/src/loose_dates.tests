@@ -3,6 +3,8 @@ test "a weekday with its day can be written in many ways" {
     "Tuesday 5th",
     "Tue 05.03.",
     "tue 5-3",
+    "Weds 6th",
+    "Tuesday 5th 2019",
     "Tuesday (5th):",
     "**Tuesday** 5",
     "5/3, Tuesday",

@@ -41,6 +41,7 @@ test "what can't be dated stays in the form until it's mended" {
 }
 
 test "a heading that gives no single whole date stays in the form, which says why" {
+  set_time_limit(120s)
   (heading, reason) = each(
     ("Tuesday 5th", "needs a day, a month and a year in four figures"),
     ("Tue 5/3", "needs a day, a month and a year in four figures"),

@@ -131,14 +131,14 @@ fn is_about_date(words: Str, written: Written, current: Heading?, is_mid_sentenc
 // Reads a line such as "Lisbon, 5 March 2019" or "(5 March 2019)".
 fn labeled_heading(line: Str, order: Order) -> Heading? {
   (bare, ending) =
-    unicode.split_suffix_where(line, c => is_ornament(c) or c is ')' | ']' | ':' | '.')
+    unicode.split_suffix_where(line, c => is_ornament(c) or c is ')' | ']' | '}' | '>' | ':' | '.')
   if not (bare.bytes.last() is some('0'..='9')) { return none }
 
   // The last mark that will do is taken, or else "Sea, sun, 5 March 2019" would lose its "sun" as a
   // weekday.
   var found: Heading? = none
   for (at, char) in unicode.char_indices(bare) {
-    if not (dates.is_dash(char) or char is ',' | '(' | '[') { continue }
+    if not (dates.is_dash(char) or char is ',' | '(' | '[' | '{' | '<') { continue }
     var after = bare[at..]
     _ = after.next_char()
 
@@ -156,7 +156,8 @@ fn labeled_heading(line: Str, order: Order) -> Heading? {
 
 // Reads a text that's only a date, with its year.
 fn only_date(text: Str, order: Order) -> Written? {
-  (date, rest) = try dates.read_start(dates.past(ascii_set(" \t*_"), text), order)
+  (date, rest) =
+    try dates.read_start(dates.past(ascii_set(" \t*_"), text).trim_prefix("the "), order)
   if rest.is_empty() and date != :no_year { date } else { none }
 }
 

@@ -72,6 +72,9 @@ test "the words before a date are kept, without the heading's punctuation" {
   heading = each(
     "Lisbon, 5 March 2019.",
     "(Lisbon, 5 March 2019)",
+    "Lisbon, the 5th of March 2019",
+    "Lisbon <2019-03-05>",
+    "Lisbon − 5 March 2019",
     "**Lisbon** -- *5 March 2019*",
     "Lisbon, Tuesday 5 March 2019\r",
   )
