@@ -40,25 +40,39 @@ fn Heading.before(rest: Str, line: Str, date: Written) -> Heading {
   Heading { date, size: line.size - rest.size, is_beside_writing }
 }
 
+// What the lines above say about how to read the next.
+type Above {
+  heading: Heading? = none,
+  // This is from the latest heading that wasn't of the labeled kind, which may be only a plan.
+  leading_date: Written? = none,
+  is_mid_sentence: Bool = false,
+  is_blank: Bool = true,
+}
+
 pub fn read(text: Str, order: Order) -> Paste {
-  var paste = Paste {}, heading: Heading? = none
-  var start = 0, at = 0, is_mid_sentence = false, begins_paragraph = true
+  var paste = Paste {}, above = Above {}
+  var start = 0, at = 0
   for line in text.split_inclusive('\n') {
-    var next = loose_heading(line, heading, text[start..at])
-      else heading_in(line, order, heading, is_mid_sentence)
-      else other_weekday(line, heading)
-    if next is none and begins_paragraph { next = labeled_heading(line, order) }
-    if next is not none {
-      paste.add(heading, text[start..at])
-      (heading, start) = (next, at)
+    var next = loose_heading(line, above.heading, text[start..at])
+      else heading_in(line, order, above)
+      else other_weekday(line, above.heading)
+    if next is some(heading) {
+      above.leading_date = heading.date
+    } else if above.is_blank {
+      next = labeled_heading(line, order)
     }
 
-    is_mid_sentence = next is none and sentences.runs_on(line)
-    begins_paragraph = unicode.trim(line).is_empty()
+    if next is not none {
+      paste.add(above.heading, text[start..at])
+      (above.heading, start) = (next, at)
+    }
+
+    above.is_mid_sentence = next is none and sentences.runs_on(line)
+    above.is_blank = unicode.trim(line).is_empty()
     at += line.size
   }
 
-  paste.add(heading, text[start..])
+  paste.add(above.heading, text[start..])
   paste
 }
 
@@ -98,7 +112,7 @@ fn loose_heading(line: Str, current: Heading?, section: Str) -> Heading? {
   Heading { date, size: line.size }
 }
 
-fn heading_in(line: Str, order: Order, current: Heading?, is_mid_sentence: Bool) -> Heading? {
+fn heading_in(line: Str, order: Order, above: Above) -> Heading? {
   bare = undecorated(line)
   (date, after) = try dates.read_start(bare, order)
   rest = after.trim_start_chars(closing_decoration)
@@ -108,7 +122,7 @@ fn heading_in(line: Str, order: Order, current: Heading?, is_mid_sentence: Bool)
   }
 
   words = rest.trim_start_chars(ascii_set(" ,."))
-  is_sentence = is_about_date(words, date, current, is_mid_sentence)
+  is_sentence = is_about_date(words, date, above)
 
   // Nobody writes 2019-03-04 in a sentence.
   if is_sentence and Date.parse(bare.first_bytes(10)) is none { return none }
@@ -117,15 +131,19 @@ fn heading_in(line: Str, order: Order, current: Heading?, is_mid_sentence: Bool)
 
 // Tells "1 May 2015 was the day" from "5 March 2019 went to town", by the words after the date.
 // When those leave it in doubt, a date that's near the current entry's begins the next one.
-fn is_about_date(words: Str, written: Written, current: Heading?, is_mid_sentence: Bool) -> Bool {
+fn is_about_date(words: Str, written: Written, above: Above) -> Bool {
   if linking_words.has(words.cut_in(ascii_set(" ,\r\n")).0) { return true }
 
   // A diarist who began the last entry beside its date is doing so again.
-  if current?.is_beside_writing == true and written != :no_year { return false }
-  if is_mid_sentence { return true }
+  if above.heading?.is_beside_writing == true and written != :no_year { return false }
+  if above.is_mid_sentence { return true }
   if not sentences.starts_lowercase(words.trim_prefix("at ")) { return false }
   :whole(date) = written else return written == :no_year
-  current?.date is some(:whole(above)) and time.days_between(above, date).abs() > nearby_days
+  is_far(date, above.heading?.date) and is_far(date, above.leading_date)
+}
+
+fn is_far(date: Date, other: Written?) -> Bool {
+  other is some(:whole(day)) and time.days_between(day, date).abs() > nearby_days
 }
 
 // Reads a line such as "Lisbon, 5 March 2019" or "(5 March 2019)".
@@ -202,8 +220,9 @@ pub fn likelier_order(day_first: Paste, month_first: Paste) -> Order? {
 pub fn with_file(draft: Str, name: Str, text: Str) -> Text? {
   first_line = unicode.trim(text).cut('\n').0
   var dated = Text(unicode.trim(text))
-  if (heading_in(first_line, :day_first, none, false) else labeled_heading(first_line, :day_first))
-      is none {
+  heading =
+    heading_in(first_line, :day_first, Above {}) else labeled_heading(first_line, :day_first)
+  if heading is none {
     if Date.parse(name.first_bytes(10)) is some(date) {
       dated = "{date}\n{dated}"
     } else if not draft.is_blank() and loose_heading(first_line, none, "") is none {

@@ -136,7 +136,8 @@ test "after writing that began beside its date, a date that goes on with a verb 
 
 test "a heading's label or punctuation isn't writing beside its date" {
   heading = each("4 March 2019:", "4 March 2019.", "--- 4 March 2019 ---", "Lisbon, 4 March 2019")
-  expect listed("{heading}\n1 May 2015, the day that we met, was wet.").size == 1
+  expect listed("3 March 2019 Sun.\n\n{heading}\n1 May 2015, the day that we met, was wet.").size
+    == 2
 }
 
 test "a weekday with its day, or a range of days, is handed back with its writing" {
@@ -161,6 +162,12 @@ test "a file that begins with a weekday and its day is dated by its name, if the
     each(("2019-03-05.md", "2019-03-05"), ("2019-03-06.md", "no_year"), ("notes.md", "no_year"))
   draft = with_file("2019-03-04 Rain.", name, "# Tuesday 5th\nSun.") else panic("it was left out")
   expect listed(draft) == ["2019-03-04 Rain.", "{date} # Tuesday 5th\nSun."]
+}
+
+test "a heading that ends with a far-off date doesn't hide the headings below it" {
+  above = each("", "4 March 2019 went to town", "4 March 2019\nRain.")
+  entries = listed("{above}\n\nDentist, 12 December 2019\n5 March 2019 rain\n6 March 2019 sun")
+  expect entries.join("; ").ends_with("2019-12-12 Dentist; 2019-03-05 rain; 2019-03-06 sun")
 }
 
 test "a copy keeps what was added to a day, though it begins like a heading" {
