@@ -2,8 +2,8 @@
 // of writing belongs to, so she can say just what a paste should give, without reading it.
 import time { Date }
 import ./dates { Order }
-import ./diary { Passage }
-import ./pasting
+import ./diary { Diary, Passage }
+import ./pasting { Paste }
 
 type Spelling = iso | figures | day_then_month | month_then_day
 
@@ -140,4 +140,12 @@ test "each day's writing is kept whole, and never under another day" (
   paste = pasting.read(notebook.text, order)
   expect paste.passages == notebook.dated
   expect paste.leftovers.map(leftover => leftover.text) == notebook.undated
+}
+
+test "a copy of her diary reads back as the same entries" (days: List<Day>, order: Order) {
+  var notebook = Notebook { order }
+  for day in days { notebook.write(day) }
+
+  entries = Diary(notebook.dated).entries.map(it => Passage { date: it.date, text: it.text })
+  expect pasting.read(pasting.write(entries), order) == Paste { passages: entries }
 }

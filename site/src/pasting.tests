@@ -170,6 +170,24 @@ test "a heading that ends with a far-off date doesn't hide the headings below it
   expect entries.join("; ").ends_with("2019-12-12 Dentist; 2019-03-05 rain; 2019-03-06 sun")
 }
 
+test "a copy of a diary with such headings reads back the same" {
+  text = each(
+    "4 March 2019\nRain.\n\nLisbon, 5 March 2019\nSun.",
+    "4 March 2019\nRain.\n\nDay 12 - 5 March 2019\nSun.",
+    "4 March 2019\nRain.\n\nTuesday evening, 5 March 2019\nSun.",
+    "4 March 2019\nRain.\n\n(5 March 2019)\nSun.",
+    "4 March 2019\nRain.\n\nTuesday – 5 March 2019\nSun.",
+    "4 March 2019\nRain.\n\nWednesday – 5 March 2019\n1 May 2015, the day that we met, was wet.",
+    "4 March 2019\nRain.\n\nWe met on 1 May 2015.\nSun.",
+    "4 March 2019\nRain.\n\nDeadline: 12 April 2019\nSun.",
+    "4 March 2019 went to town\n9 July 2019 saw Marta\n10 July 2019 rain\n11 July 2019 sun",
+    "4 March 2019 Rain\nWalked all the way to the harbour and back again with Marta and the dog\n5 March 2019 Sun",
+    "4 March 2019 went to town\n1 May 2015 was the day that we met.",
+  )
+  paste = read(text, :day_first)
+  expect read(write(paste.passages), :day_first) == paste
+}
+
 test "a copy keeps what was added to a day, though it begins like a heading" {
   added = read("4 March 2019: 12 April 2019 - dentist", :day_first).passages[0]
   entry = Passage { ..added, text: diary.joined("Rain.", added.text) }
@@ -191,6 +209,9 @@ table Line | text: Str {
   figures  | "3/5/2019 saw Marta"
   quote    | "> She wrote this."
   bracket  | ">"
+  labeled  | "Lisbon, 9 March 2019"
+  loose    | "Monday 4th"
+  range    | "5–6 March 2019"
 }
 
 test "what's written out reads back the same" (lines: List<Line>) {
@@ -216,6 +237,11 @@ test "a copy reads back whatever its entries hold" (
 test "every passage and leftover is a piece of what was pasted" (lines: List<Line>, noise: Text) {
   text = lines.map(line => line.text).join("{noise}\n")
   paste = read(text, :day_first)
-  expect paste.passages.all(it => text.contains(it.text))
+  for passage in paste.passages {
+    // The first line may be a label, which had the date between it and the rest.
+    (first_line, rest) = passage.text.cut('\n')
+    expect text.cut_text(first_line).1 is some(after) and after.contains(rest else "")
+  }
+
   expect paste.leftovers.all(it => text.contains(it.text))
 }
