@@ -55,6 +55,21 @@ test "a sentence that's both beginning and peak is shown once" {
   expect tab.texts(css(".slip blockquote")) == ["Flu, flu!", "The flu lingers."]
 }
 
+test "a sentence that's both peak and end is shown once, after the beginning" {
+  entries = List.filled_by(9, at => match at {
+    1 | 2 => "{day(at)} The flu lingers."
+    3 => "{day(at)} Flu, flu!"
+    else => "{day(at)} {ordinary}"
+  })
+
+  tab = open_with(entries.join("\n"))
+  tab.click(css("[data-id^=flu]"))
+  expect tab.texts(css(".slip > *")) == [
+    "Beginning", "The flu lingers.", "2 January 2020",
+    "Peak and end", "Flu, flu!", "4 January 2020",
+  ]
+}
+
 test "a flare is a pool of ink over its own dates" {
   entries = List.filled_by(200, at => match at {
     60..=66 => "{day(at)} {ordinary} {"Bees! ".repeat(9)}"

@@ -7,13 +7,23 @@ import ./shares { Average }
 // A slip of paper with a quotation on it.
 pub data Slip { key title: Text, quotation: Quotation }
 
+spec fn Slip.names_peak(self) -> Bool { @title is "Beginning and peak" | "Peak" | "Peak and end" }
+
 // A sentence that's both the peak and one of the ends is only shown once.
 pub fn slips(obsession: Obsession) -> List<Slip> {
-  claim every slip in result {
-    slip.quotation == obsession.beginning
-      or slip.quotation == obsession.peak
-      or slip.quotation == obsession.end
-  }
+  // The fan opens with the beginning and closes with the end, each under its own name.
+  claim 2 <= result.size <= 3
+  claim result[0].quotation == obsession.beginning
+    and result[0].title is "Beginning" | "Beginning and peak"
+  claim result[result.size - 1].quotation == obsession.end
+    and result[result.size - 1].title is "End" | "Peak and end"
+
+  // One slip is called the peak, and it is the peak. It only stands alone if it's neither end.
+  claim result.count(slip => slip.names_peak()) == 1
+  claim every slip in result { if slip.names_peak() { slip.quotation == obsession.peak } }
+  claim (result.size == 3)
+    == (obsession.peak != obsession.beginning and obsession.peak != obsession.end)
+  claim if result.size == 3 { result[1].title == "Peak" }
 
   beginning = Slip { title: "Beginning", quotation: obsession.beginning }
   end = Slip { title: "End", quotation: obsession.end }
