@@ -12,10 +12,51 @@ const abbreviations = [
 // A line of at least this many bytes may have been broken by an editor, and not by the diarist.
 const wrapped_line = 55
 
+// It isn't empty, and begins and ends with writing that has white space or nothing beyond it.
+spec fn is_cut_cleanly(text: [u8], span: Span) -> Bool {
+  span.start < span.end <= text.size
+    and not blank.has(text[span.start])
+    and not blank.has(text[span.end - 1])
+    and (span.start == 0 or blank.has(text[span.start - 1]))
+    and (span.end == text.size or blank.has(text[span.end]))
+}
+
+// What comes before `end` closes with a stop, a quotation mark or the like, or it ends its line.
+spec fn may_end_at(text: [u8], end: Size) -> Bool {
+  require end <= text.size
+
+  next = text.skip(end, blank)
+  next == text.size or text[end..next].has('\n') or closes(text[..end])
+}
+
+spec fn closes(text: [u8]) -> Bool {
+  (any mark in [".", "!", "?", "…"] { text.ends_with(mark) })
+    or any mark in closers { text.ends_with(mark) }
+}
+
 pub fn spans(text: Str) -> List<Span> {
+  claim every span in result {
+    is_cut_cleanly(text.bytes, span) and may_end_at(text.bytes, span.end)
+  }
+
+  // The sentences are in order, and there's only white space before, between and after them.
+  claim every at, span in result { span.start == text.bytes.skip(end_of(result[..at]), blank) }
+  claim text.bytes.skip(end_of(result), blank) == text.size
+
   var found = List<Span>(), start = text.bytes.skip(0, blank)
   var at = start, line_start = start
   while at < text.size {
+    invariant 0 <= start <= at <= text.size
+    invariant at == text.size or not blank.has(text[at])
+    invariant start == 0 or start == text.size or blank.has(text[start - 1])
+    invariant at < text.size or start == text.size
+    invariant end_of(found) <= text.size and start == text.bytes.skip(end_of(found), blank)
+    invariant every span in found {
+      is_cut_cleanly(text.bytes, span) and may_end_at(text.bytes, span.end)
+    }
+
+    invariant every i, span in found { span.start == text.bytes.skip(end_of(found[..i]), blank) }
+
     end = at + text.bytes[at..].find_in_or_end(blank)
     next = text.bytes.skip(end, blank)
     (gap, rest) = (text[end..next], text[next..])
@@ -33,9 +74,15 @@ pub fn spans(text: Str) -> List<Span> {
   found
 }
 
+spec fn end_of(sentences: [Span]) -> Size { sentences.last()?.end else 0 }
+
 fn is_full_stop(chunk: Str, rest: Str) -> Bool {
+  claim if result { closes(chunk.bytes) }
+
   var bare = chunk
   while closers.first_where(mark => bare.ends_with(mark)) is some(closer) {
+    invariant bare == chunk or closes(chunk.bytes)
+
     bare = bare.trim_suffix(closer)
   }
 
@@ -53,6 +100,8 @@ pub fn starts_lowercase(text: Str) -> Bool {
 
 // A paragraph, a short line and an item of a list each end a sentence, with or without a stop.
 fn is_break(line_length: Int, gap: Str, rest: Str) -> Bool {
+  claim if result { gap.has('\n') }
+
   match gap.count("\n") {
     0 => false
     1 => line_length < wrapped_line or ["- ", "* ", "•"].any(bullet => rest.starts_with(bullet))
