@@ -35,6 +35,7 @@ pub fn Obsession.days(self) -> Int { time.days_between(@beginning.date, @end.dat
 
 // What the page promises of each obsession that it shows.
 pub spec fn Obsession.is_true_of(self, diary: Diary, trail: [Share]) -> Bool {
+  opaque
   (entries, stretch) = (diary.entries, @burst.stretch)
   trail.size == entries.size
     and @burst.is_true_of(trail)
@@ -43,9 +44,9 @@ pub spec fn Obsession.is_true_of(self, diary: Diary, trail: [Share]) -> Bool {
     and (every flare in @flares {
       flare.burst.is_true_of(trail) and flare.burst.within == stretch
     })
-    and @beginning.is_from(entries[stretch.first])
-    and @end.is_from(entries[stretch.last])
-    and any at in stretch.first..=stretch.last { trail[at].uses > 0 and @peak.is_from(entries[at]) }
+    and @beginning.is_from(entries[stretch.first], @word, :first)
+    and @end.is_from(entries[stretch.last], @word, :last)
+    and any at in stretch.first..=stretch.last { trail[at].uses > 0 and @peak.is_from(entries[at], @word, :fullest) }
 }
 
 pub fn find(diary: Diary) -> List<Obsession> {
@@ -134,7 +135,7 @@ fn flares(diary: Diary, trail: [Share], proposed: [Stretch], within: Stretch) ->
 }
 
 fn quote(entry: Entry, word: Str, choice: quotations.Choice) -> Quotation {
-  claim result.is_from(entry)
+  claim result.is_from(entry, word, choice)
 
   quotations.quote(entry, word, choice) else panic("every word of an entry is in a sentence")
 }

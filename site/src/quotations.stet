@@ -2,7 +2,7 @@
 import time { Date }
 import ./diary { Entry }
 import ./sentences
-import ./words
+import ./words { Span }
 
 // A text is shown in pieces, so that a word can be marked wherever it's used.
 pub data Piece { text: Text, is_marked: Bool }
@@ -14,14 +14,51 @@ pub type Choice = first | fullest | last
 
 spec fn as_read(pieces: [Piece]) -> [u8] { pieces.flat_map(piece => piece.text.bytes) }
 
-// The quotation carries the entry's date, and is found in the entry byte for byte.
-pub spec fn Quotation.is_from(self, entry: Entry) -> Bool {
-  @date == entry.date and entry.text.bytes.contains(as_read(@pieces))
+// It carries the entry's date, and is one whole sentence of the entry, byte for byte. That sentence
+// uses the word, which is marked in it.
+pub spec fn Quotation.is_from(self, entry: Entry, word: Str, choice: Choice) -> Bool {
+  opaque
+  @date == entry.date and any sentence in sentences.spans(entry.text) {
+    is_chosen(entry.text, sentence, word, choice)
+      and is_marked_copy(@pieces, entry.text[sentence.start..sentence.end], word)
+  }
+}
+
+spec fn is_chosen(text: Str, sentence: Span, word: Str, choice: Choice) -> Bool {
+  times = uses_in(text, sentence, word)
+  times > 0 and every other in sentences.spans(text) {
+    uses_in(text, other, word) == 0 or match choice {
+      :first => sentence.start <= other.start
+      :fullest => times >= uses_in(text, other, word)
+      :last => sentence.start >= other.start
+    }
+  }
+}
+
+spec fn uses_in(text: Str, sentence: Span, word: Str) -> Int {
+  words.places(text[sentence.start..sentence.end], word).size
+}
+
+// The pieces spell out the text. There's a mark for each use of the word, and none on anything
+// else.
+spec fn is_marked_copy(pieces: [Piece], text: Str, word: Str) -> Bool {
+  as_read(pieces) == text.bytes
+    and pieces.count(piece => piece.is_marked) == words.places(text, word).size
+    and every piece in pieces {
+      if piece.is_marked { words.key(piece.text) == word }
+    }
 }
 
 // Quotes a sentence that uses the word, or returns none if the entry has no such sentence.
 pub fn quote(entry: Entry, word: Str, choice: Choice) -> Quotation? {
-  claim if result is some(quotation) { quotation.is_from(entry) }
+  claim if result is some(quotation) { quotation.is_from(entry, word, choice) }
+  claim (result is none)
+    == every sentence in sentences.spans(entry.text) { uses_in(entry.text, sentence, word) == 0 }
+
+  // Whatever is taken for a sentence, no slip is blank or has words that the diarist didn't write.
+  claim if result is some(quotation) {
+    as_read(quotation.pieces).size > 0 and entry.text.bytes.contains(as_read(quotation.pieces))
+  }
 
   span = try choose_sentence(entry.text, word, choice)
   sentence = entry.text[span.start..span.end]
@@ -32,12 +69,18 @@ pub fn quote(entry: Entry, word: Str, choice: Choice) -> Quotation? {
 }
 
 pub fn quote_whole(entry: Entry, word: Str) -> Quotation {
-  claim result.date == entry.date and as_read(result.pieces) == entry.text.bytes
+  claim result.date == entry.date and is_marked_copy(result.pieces, entry.text, word)
 
   Quotation { date: entry.date, pieces: marked(entry.text, word) }
 }
 
-fn choose_sentence(text: Str, word: Str, choice: Choice) -> words.Span? {
+fn choose_sentence(text: Str, word: Str, choice: Choice) -> Span? {
+  claim match result {
+    some(sentence) =>
+      sentences.spans(text).has(sentence) and is_chosen(text, sentence, word, choice)
+    none => every sentence in sentences.spans(text) { uses_in(text, sentence, word) == 0 }
+  }
+
   candidates = sentences.spans(text).filter(span => uses(text, span, word) > 0)
   match choice {
     :first => candidates.first()
@@ -46,15 +89,22 @@ fn choose_sentence(text: Str, word: Str, choice: Choice) -> words.Span? {
   }
 }
 
-fn uses(text: Str, sentence: words.Span, word: Str) -> Int {
+fn uses(text: Str, sentence: Span, word: Str) -> Int {
+  claim result == uses_in(text, sentence, word)
+
   words.places(text[sentence.start..sentence.end], word).size
 }
 
 fn marked(text: Str, word: Str) -> List<Piece> {
-  claim as_read(result) == text.bytes
+  claim is_marked_copy(result, text, word)
 
   var pieces = List<Piece>(), done = 0
-  for place in words.places(text, word) {
+  for at, place in words.places(text, word) {
+    invariant pieces.count(piece => piece.is_marked) == at
+    invariant every piece in pieces {
+      if piece.is_marked { words.key(piece.text) == word }
+    }
+
     invariant 0 <= done <= text.size and as_read(pieces) == text.bytes[..done]
 
     pieces.push(Piece { text: text[done..place.start], is_marked: false })

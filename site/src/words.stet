@@ -38,5 +38,8 @@ pub fn keys(text: Str) -> List<Text> { spans(text).map(span => key(text[span.sta
 
 // Returns the places where the text uses the word that has this key.
 pub fn places(text: Str, word: Str) -> List<Span> {
+  claim every place in result { key(text[place.start..place.end]) == word }
+  claim if keys(text) returns all { result.size == all.count_of(word) }
+
   spans(text).filter(span => key(text[span.start..span.end]) == word)
 }
