@@ -42,11 +42,48 @@ pub spec fn Obsession.is_true_of(self, diary: Diary, trail: [Share]) -> Bool {
     and @burst.within.first == 0
     and @burst.within.last == entries.size - 1
     and (every flare in @flares {
-      flare.burst.is_true_of(trail) and flare.burst.within == stretch
+      flare.is_true_of(diary, trail) and flare.burst.within == stretch
     })
+    and are_all_mentions(@entries, trail, stretch)
+    and runs_along(@levels, entries, stretch)
+    and (any at in @entries { is_spelled_in(entries[at].text, @word, @label) })
     and @beginning.is_from(entries[stretch.first], @word, :first)
     and @end.is_from(entries[stretch.last], @word, :last)
-    and any at in stretch.first..=stretch.last { trail[at].uses > 0 and @peak.is_from(entries[at], @word, :fullest) }
+    and any at in stretch.first..=stretch.last {
+      trail[at].uses > 0 and @peak.is_from(entries[at], @word, :fullest)
+    }
+}
+
+spec fn Flare.is_true_of(self, diary: Diary, trail: [Share]) -> Bool {
+  trail.size == diary.entries.size
+    and @burst.is_true_of(trail)
+    and @from == diary.entries[@burst.stretch.first].date
+    and @to == diary.entries[@burst.stretch.last].date
+}
+
+// They're the positions of the stretch's entries that use the word, once each and in order.
+spec fn are_all_mentions(positions: [Size], trail: [Share], stretch: Stretch) -> Bool {
+  require stretch.last < trail.size
+
+  (every at in positions { stretch.first <= at <= stretch.last and trail[at].uses > 0 })
+    and (every at in stretch.first..=stretch.last { trail[at].uses == 0 or positions.has(at) })
+    and every later in 1..positions.size { positions[later - 1] < positions[later] }
+}
+
+// A stroke is drawn through these, so it begins and ends on the burst's own dates.
+spec fn runs_along(levels: [Level], entries: [Entry], stretch: Stretch) -> Bool {
+  require stretch.last < entries.size
+
+  levels.size >= 2
+    and levels[0].date == entries[stretch.first].date
+    and levels[levels.size - 1].date == entries[stretch.last].date
+    and every level in levels {
+      any at in stretch.first..=stretch.last { level.date == entries[at].date }
+    }
+}
+
+spec fn is_spelled_in(text: Str, word: Str, label: Str) -> Bool {
+  any place in words.places(text, word) { label == words.spelling(text[place.start..place.end]) }
 }
 
 pub fn find(diary: Diary) -> List<Obsession> {
@@ -109,6 +146,9 @@ fn describe(
 }
 
 fn mentions_in(trail: [Share], stretch: Stretch) -> List<Mention> {
+  proved require stretch.last < trail.size
+  claim are_all_mentions(result.map(it => it.entry), trail, stretch)
+
   var mentions = List<Mention>()
   for entry in stretch.first..=stretch.last {
     if trail[entry].uses > 0 {
@@ -120,8 +160,9 @@ fn mentions_in(trail: [Share], stretch: Stretch) -> List<Mention> {
 }
 
 fn flares(diary: Diary, trail: [Share], proposed: [Stretch], within: Stretch) -> List<Flare> {
+  proved require trail.size == diary.entries.size
   claim every flare in result {
-    flare.burst.is_true_of(trail) and flare.burst.within == within
+    flare.is_true_of(diary, trail) and flare.burst.within == within
   }
 
   var accepted = List<Flare>()
@@ -143,6 +184,11 @@ fn quote(entry: Entry, word: Str, choice: quotations.Choice) -> Quotation {
 // Returns the spelling with the fewest capitals, so a name keeps its own, and a word that only
 // began a sentence doesn't. Small letters sort after capitals, and a dozen entries are enough.
 fn usual_spelling(diary: Diary, word: Str, mentions: [Mention]) -> Text {
+  proved require every mention in mentions { mention.entry < diary.entries.size }
+  claim any mention in mentions {
+    is_spelled_in(diary.entries[mention.entry].text, word, result)
+  }
+
   var spellings = List<Text>()
   for mention in mentions[..min(mentions.size, 12)] {
     text = diary.entries[mention.entry].text

@@ -10,6 +10,10 @@ pub data Reading { entry: Size, share: F64 }
 
 // Returns readings from the stretch's first entry to its last.
 pub fn readings(trail: [Share], stretch: Stretch) -> List<Reading> {
+  claim result.size >= 2
+  claim result[0].entry == stretch.first and result[result.size - 1].entry == stretch.last
+  claim every reading in result { stretch.first <= reading.entry <= stretch.last }
+
   distance = stretch.last - stretch.first
   steps = Int(distance).clamp(1, most_steps)
   most = ceiling(trail, stretch)
