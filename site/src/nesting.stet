@@ -26,10 +26,18 @@ spec fn is_brief_within(guest: Obsession, host: Obsession) -> Bool {
     and 2 * (inner.last - inner.first + 1) <= outer.last - outer.first + 1
 }
 
+// Happening at the same time isn't enough. Over three quarters of the entries that mention a guest
+// have to mention its host too.
+spec fn keeps_company(guest: Obsession, host: Obsession) -> Bool {
+  4 * guest.entries.count(entry => host.entries.has(entry)) > 3 * guest.entries.size
+}
+
 // Returns the longest family first.
 pub fn families(obsessions: [Obsession]) -> List<Family> {
   claim every family in result {
-    every guest in family.guests { is_brief_within(guest, family.host) }
+    every guest in family.guests {
+      is_brief_within(guest, family.host) and keeps_company(guest, family.host)
+    }
   }
 
   claim result.sum(family => 1 + family.guests.size) == obsessions.size
@@ -45,10 +53,12 @@ pub fn families(obsessions: [Obsession]) -> List<Family> {
   gathered
 }
 
-// Happening at the same time isn't enough. Over three quarters of the entries that mention a guest
-// have to mention its host too.
 fn best_home(guest: Obsession, homes: [Family]) -> Size? {
-  claim if result is some(at) { at < homes.size and is_brief_within(guest, homes[at].host) }
+  claim if result is some(at) {
+    at < homes.size
+      and is_brief_within(guest, homes[at].host)
+      and keeps_company(guest, homes[at].host)
+  }
 
   var best: Size? = none, most_shared = guest.entries.size * 3 / 4
   for at, family in homes {
