@@ -125,11 +125,11 @@ pub proof fn writing_more_changes_nothing(
   }
 }
 
-spec fn is_multiple(longer: Share, share: Share, times: Size) -> Bool {
+pub spec fn is_multiple(longer: Share, share: Share, times: Size) -> Bool {
   times > 0 and longer.uses == share.uses * times and longer.words == share.words * times
 }
 
-proof fn same_parts(longer: Share, share: Share, times: Size) {
+pub proof fn same_parts(longer: Share, share: Share, times: Size) {
   require is_multiple(longer, share, times)
   claim longer.billionths() == share.billionths()
 }

@@ -16,6 +16,7 @@ pub type Entry {
   pub readonly counts: Map<Text, Size>,
 }
   claim @length == words.keys(@text).size
+  claim every _, uses in @counts { uses > 0 }
   claim every word: Text {
     (@counts.get(word) else 0) == words.keys(@text).count_of(word)
   }
@@ -28,6 +29,10 @@ pub fn Entry.new(date: Date, text: Str) -> Entry {
   for key in keys { counts.get_or_insert(key, 0) += 1 }
 
   Entry { date, text, length: keys.size, counts }
+}
+
+pub spec fn Entry.share_of(self, word: Str) -> Share {
+  Share { uses: @counts.get(word) else 0, words: @length }
 }
 
 pub fn Entry.share(self, word: Str) -> Share {
@@ -53,8 +58,13 @@ pub fn Diary.new(passages: [Passage]) -> Diary {
   Diary { entries }
 }
 
+pub spec fn Diary.shares_of(self, word: Str) -> [Share] {
+  @entries.map(entry => entry.share_of(word))
+}
+
 // Returns the word's share of each entry.
 pub fn Diary.trail(self, word: Str) -> List<Share> {
+  claim result == @shares_of(word)
   claim result.size == @entries.size
   claim every at, entry in @entries {
     result[at].uses == words.keys(entry.text).count_of(word)

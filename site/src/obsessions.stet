@@ -4,10 +4,12 @@ import ./bursts { Burst, Stretch }
 import ./diary { Diary, Entry }
 import ./dull_words
 import ./quotations { Quotation }
-import ./search { Mention, Vocabularies }
+import ./search { Goal, Mention, Vocabularies }
 import ./shares { Share }
 import ./swell
 import ./words
+
+part bursts_due, writing_more
 
 // The word's share of the writing around a date.
 pub data Level { date: Date, share: F64 }
@@ -89,16 +91,59 @@ spec fn is_spelled_in(text: Str, word: Str, label: Str) -> Bool {
 pub fn find(diary: Diary) -> List<Obsession> {
   claim every found in result { found.is_true_of(diary, diary.trail(found.word)) }
 
+  // Nothing that's due is left out, and nothing is added. writing_more.stet builds on these.
+  claim every found in result { found.has_flares_due(diary) }
+  claim every word: Text { bursts_in(result, word) == bursts_due(diary, word) }
+
   if diary.entries.is_empty() { return [] }
-  whole = Stretch { first: 0, last: diary.entries.size - 1 }
   vocabularies = Vocabularies(diary.entries.map(entry => entry.counts.size))
   var obsessions = List<Obsession>()
-  for word, mentions in concordance(diary) {
-    for stretch in search.propose(:burst, mentions, whole, vocabularies) {
-      trail = diary.trail(word)
-      burst = bursts.judge(trail, stretch, whole) else continue
-      obsessions.push(describe(diary, word, trail, burst, vocabularies))
+  mentioned = concordance(diary)
+  for word, mentions in mentioned {
+    invariant every found in obsessions { found.is_true_of(diary, diary.trail(found.word)) }
+    invariant every found in obsessions { found.has_flares_due(diary) }
+    invariant every key: Text {
+      bursts_in(obsessions, key) == if _rest.has(key) { [] } else { bursts_due(diary, key) }
     }
+
+    obsessions.append(find_word(diary, word, mentions, vocabularies))
+  }
+
+  obsessions
+}
+
+fn find_word(
+  diary: Diary,
+  word: Str,
+  mentions: [Mention],
+  vocabularies: Vocabularies,
+) -> List<Obsession> {
+  proved require diary.entries.size > 0 and not dull_words.is_dull(word)
+  proved require mentions.size > 0
+    and mentions == mentions_of(diary.shares_of(word), 0, diary.entries.size)
+  proved require are_vocabularies_of(vocabularies, diary)
+  claim every found in result {
+    found.word == word and found.is_true_of(diary, diary.trail(word))
+  }
+
+  claim every found in result { found.has_flares_due(diary) }
+  claim result.map(it => it.burst.stretch) == bursts_due(diary, word)
+
+  whole = Stretch { first: 0, last: diary.entries.size - 1 }
+  var obsessions = List<Obsession>()
+  proposed = search.propose(:burst, mentions, whole, vocabularies)
+  for at, stretch in proposed {
+    invariant obsessions.map(it => it.burst.stretch)
+      == proposed[..at].filter(it => bursts.is_burst(diary.shares_of(word), it, whole))
+    invariant every found in obsessions {
+      found.word == word and found.is_true_of(diary, diary.trail(word))
+    }
+
+    invariant every found in obsessions { found.has_flares_due(diary) }
+
+    trail = diary.trail(word)
+    burst = bursts.judge(trail, stretch, whole) else continue
+    obsessions.push(describe(diary, word, trail, burst, vocabularies))
   }
 
   obsessions
@@ -106,9 +151,26 @@ pub fn find(diary: Diary) -> List<Obsession> {
 
 // Returns where each word is used, apart from the dull ones.
 fn concordance(diary: Diary) -> Map<Text, List<Mention>> {
+  claim every word, mentions in result { mentions.size > 0 and not dull_words.is_dull(word) }
+  claim every word: Text {
+    dull_words.is_dull(word)
+      or (result.get(word) else []) == mentions_of(diary.shares_of(word), 0, diary.entries.size)
+  }
+
   var mentions = Map<Text, List<Mention>>()
   for at, entry in diary.entries {
+    invariant every _, listed in mentions { listed.size > 0 }
+    invariant every key: Text {
+      (mentions.get(key) else []) == mentions_of(diary.shares_of(key), 0, at)
+    }
+
     for word, uses in entry.counts {
+      invariant every _, listed in mentions { listed.size > 0 }
+      invariant every key: Text {
+        (mentions.get(key) else [])
+          == mentions_of(diary.shares_of(key), 0, if _rest.has(key) { at } else { at + 1 })
+      }
+
       parts = Share { uses, words: entry.length }.parts()
       mentions.get_or_insert(word, []).push(Mention { entry: at, parts })
     }
@@ -127,16 +189,19 @@ fn describe(
 ) -> Obsession {
   proved require trail.size == diary.entries.size and burst.is_true_of(trail)
   proved require burst.within.first == 0 and burst.within.last == trail.size - 1
-  claim result.word == word and result.is_true_of(diary, trail)
+  proved require trail == diary.shares_of(word) and are_vocabularies_of(vocabularies, diary)
+  claim result.word == word and result.burst == burst
+  claim result.is_true_of(diary, trail) and result.has_flares_due(diary)
 
   (entries, stretch) = (diary.entries[..], burst.stretch)
   mentions = mentions_in(trail, stretch)
+  prove mentions.size > 0
   readings = swell.readings(trail, stretch)
   Obsession {
     word,
     label: usual_spelling(diary, word, mentions),
     burst,
-    flares: flares(diary, trail, search.propose(:flare, mentions, stretch, vocabularies), stretch),
+    flares: flares(diary, trail, mentions, stretch, vocabularies),
     levels: readings.map(it => Level { date: entries[it.entry].date, share: it.share }),
     entries: mentions.map(it => it.entry),
     beginning: quote(entries[stretch.first], word, :first),
@@ -148,6 +213,7 @@ fn describe(
 fn mentions_in(trail: [Share], stretch: Stretch) -> List<Mention> {
   proved require stretch.last < trail.size
   claim are_all_mentions(result.map(it => it.entry), trail, stretch)
+  claim result == mentions_of(trail, stretch.first, stretch.last + 1)
 
   var mentions = List<Mention>()
   for entry in stretch.first..=stretch.last {
@@ -159,20 +225,33 @@ fn mentions_in(trail: [Share], stretch: Stretch) -> List<Mention> {
   mentions
 }
 
-fn flares(diary: Diary, trail: [Share], proposed: [Stretch], within: Stretch) -> List<Flare> {
-  proved require trail.size == diary.entries.size
+fn flares(
+  diary: Diary,
+  trail: [Share],
+  mentions: [Mention],
+  within: Stretch,
+  vocabularies: Vocabularies,
+) -> List<Flare> {
+  proved require trail.size == diary.entries.size and within.last < trail.size
+  proved require are_vocabularies_of(vocabularies, diary)
+  proved require mentions.size > 0 and mentions == mentions_of(trail, within.first, within.last + 1)
   claim every flare in result {
     flare.is_true_of(diary, trail) and flare.burst.within == within
   }
 
-  var accepted = List<Flare>()
-  for stretch in proposed {
+  claim stretches_of(result) == accepted(:flare, trail, within, vocabulary_sizes(diary))
+
+  var found = List<Flare>()
+  proposed = search.propose(:flare, mentions, within, vocabularies)
+  for at, stretch in proposed {
+    invariant stretches_of(found) == proposed[..at].filter(it => bursts.is_burst(trail, it, within))
+
     burst = bursts.judge(trail, stretch, within) else continue
     (from, to) = (diary.entries[stretch.first].date, diary.entries[stretch.last].date)
-    accepted.push(Flare { burst, from, to })
+    found.push(Flare { burst, from, to })
   }
 
-  accepted
+  found
 }
 
 fn quote(entry: Entry, word: Str, choice: quotations.Choice) -> Quotation {

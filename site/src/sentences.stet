@@ -40,7 +40,10 @@ pub fn spans(text: Str) -> List<Span> {
   }
 
   // The sentences are in order, and there's only white space before, between and after them.
-  claim every later, span in result { every at in 0..later { result[at].end < span.start } }
+  claim every later, span in result {
+    every at in 0..later { result[at].end < span.start }
+  }
+
   claim every at, span in result { span.start == text.bytes.skip(end_of(result[..at]), blank) }
   claim text.bytes.skip(end_of(result), blank) == text.size
 

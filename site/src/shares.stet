@@ -2,10 +2,12 @@
 const billion = 1_000_000_000
 
 // How many times an entry uses a word, and how many words it has in all.
-pub data Share { uses: Size, words: Size }
+pub data Share { uses: Size, words: Size } where uses <= words
 
 // The share in billionths, rounded up. Bursts are judged by this, and never by the counts.
 pub spec fn Share.billionths(self) -> Int {
+  claim 0 <= result <= billion
+
   if @words == 0 { 0 } else { (@uses * billion + @words - 1) / @words }
 }
 

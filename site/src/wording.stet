@@ -20,7 +20,10 @@ pub fn slips(obsession: Obsession) -> List<Slip> {
 
   // One slip is called the peak, and it is the peak. It only stands alone if it's neither end.
   claim result.count(slip => slip.names_peak()) == 1
-  claim every slip in result { if slip.names_peak() { slip.quotation == obsession.peak } }
+  claim every slip in result {
+    if slip.names_peak() { slip.quotation == obsession.peak }
+  }
+
   claim (result.size == 3)
     == (obsession.peak != obsession.beginning and obsession.peak != obsession.end)
   claim if result.size == 3 { result[1].title == "Peak" }

@@ -1,0 +1,149 @@
+// Proves the spec's first two rules of all that `find` returns, and not just of one stretch.
+part of obsessions
+
+// Each entry is some whole number of times longer, with the same mix of words. The words may be in
+// any order, and the entries may have other dates.
+spec fn is_wordier(longer: Diary, diary: Diary, times: [Size]) -> Bool {
+  longer.entries.size == diary.entries.size
+    and times.size == diary.entries.size
+    and every at, entry in diary.entries {
+      every word: Text {
+        bursts.is_multiple(longer.entries[at].share_of(word), entry.share_of(word), times[at])
+      }
+    }
+}
+
+// The word has the same bursts in both, with the same flares.
+spec fn are_alike(before: [Obsession], after: [Obsession], word: Str) -> Bool {
+  bursts_in(after, word) == bursts_in(before, word) and every one in before {
+    every other in after {
+      if one.word == word and other.word == word and one.burst.stretch == other.burst.stretch {
+        stretches_of(one.flares) == stretches_of(other.flares)
+      }
+    }
+  }
+}
+
+// Writing more of the same makes no obsession or flare appear, and none goes or moves.
+pub proof fn writing_more_finds_the_same(diary: Diary, longer: Diary, times: [Size], word: Text) {
+  require is_wordier(longer, diary, times)
+  claim if find(diary) returns before and find(longer) returns after {
+    are_alike(before, after, word)
+  }
+
+  same_vocabularies(diary, longer, times)
+  prove every within: Stretch {
+    if within.last < diary.entries.size {
+      flares_due(longer, word, within) == flares_due(diary, word, within)
+    }
+  } by {
+    same_accepted(
+      :flare,
+      diary.shares_of(word),
+      longer.shares_of(word),
+      times,
+      within,
+      vocabulary_sizes(diary),
+    )
+  }
+
+  if diary.entries.size > 0 {
+    spec whole = Stretch { first: 0, last: diary.entries.size - 1 }
+    same_accepted(
+      :burst,
+      diary.shares_of(word),
+      longer.shares_of(word),
+      times,
+      whole,
+      vocabulary_sizes(diary),
+    )
+  }
+}
+
+proof fn same_vocabularies(diary: Diary, longer: Diary, times: [Size]) {
+  require is_wordier(longer, diary, times)
+  claim vocabulary_sizes(longer) == vocabulary_sizes(diary)
+
+  prove every at, entry in diary.entries {
+    longer.entries[at].counts.size == entry.counts.size
+  } by {
+    same_vocabulary(entry, longer.entries[at], times[at])
+  }
+}
+
+proof fn same_vocabulary(entry: Entry, longer: Entry, times: Size) {
+  require every word: Text {
+    bursts.is_multiple(longer.share_of(word), entry.share_of(word), times)
+  }
+
+  claim longer.counts.size == entry.counts.size
+
+  prove every word: Text { longer.counts.has(word) == entry.counts.has(word) } by {
+    prove bursts.is_multiple(longer.share_of(word), entry.share_of(word), times)
+  }
+
+  pigeonhole(entry.counts.keys(), word => word, longer.counts.keys())
+  pigeonhole(longer.counts.keys(), word => word, entry.counts.keys())
+}
+
+proof fn same_accepted(
+  goal: Goal,
+  trail: [Share],
+  longer: [Share],
+  times: [Size],
+  within: Stretch,
+  sizes: [Size],
+) {
+  require longer.size == trail.size and times.size == trail.size and within.last < trail.size
+  require every at in 0..trail.size { bursts.is_multiple(longer[at], trail[at], times[at]) }
+  claim accepted(goal, longer, within, sizes) == accepted(goal, trail, within, sizes)
+
+  same_mentions(trail, longer, times, within.first, within.last + 1)
+  prove every stretch: Stretch {
+    bursts.is_burst(longer, stretch, within) == bursts.is_burst(trail, stretch, within)
+  } by {
+    bursts.writing_more_changes_nothing(trail, longer, times, stretch, within)
+  }
+
+  spec proposed = proposals(goal, mentions_of(trail, within.first, within.last + 1), within, sizes)
+  filter_same(
+    proposed,
+    it => bursts.is_burst(longer, it, within),
+    it => bursts.is_burst(trail, it, within),
+  )
+}
+
+proof fn same_mentions(trail: [Share], longer: [Share], times: [Size], from: Size, to: Size) {
+  require longer.size == trail.size and times.size == trail.size and to <= trail.size
+  require every at in 0..trail.size { bursts.is_multiple(longer[at], trail[at], times[at]) }
+  claim mentions_of(longer, from, to) == mentions_of(trail, from, to)
+
+  if from < to {
+    same_mentions(trail, longer, times, from, to - 1)
+    bursts.same_parts(longer[to - 1], trail[to - 1], times[to - 1])
+  }
+}
+
+// However many entries a season has, a word isn't an obsession if its share of an entry never
+// reaches three times its lowest.
+pub proof fn steady_word_is_not_found(diary: Diary, word: Text, lowest: Size) {
+  require every entry in diary.entries { lowest <= entry.share_of(word).billionths() < 3 * lowest }
+  claim every found in find(diary) { found.word != word }
+
+  prove every found in find(diary) {
+    not bursts.is_burst(diary.shares_of(word), found.burst.stretch, found.burst.within)
+  } by {
+    bursts.steady_is_no_burst(
+      diary.shares_of(word),
+      lowest,
+      found.burst.stretch,
+      found.burst.within,
+    )
+  }
+}
+
+// However often a word is used on one date, it's no obsession unless it's used on another.
+pub proof fn word_of_one_entry_is_not_found(diary: Diary, word: Text, only: Date) {
+  require every entry in diary.entries { entry.date == only or entry.share_of(word).uses == 0 }
+  claim every found in find(diary) { found.word != word }
+}
