@@ -1,4 +1,5 @@
 import random
+import ./diary { Passage }
 import ./helpers { day, diary_of, ordinary }
 
 fn summary(diary: Diary) -> List<Text> {
@@ -86,4 +87,58 @@ test "repeating each entry any number of times changes no burst" (days: List<(Li
   more = diary_of(once.entries.size, at => once.entries[at].text.repeat(days.get(at)?.1 else 1))
   expect find(more).map(it => (it.word, it.burst, it.flares))
     == find(once).map(it => (it.word, it.burst, it.flares))
+}
+
+// She writes once a week for three years, but every day in `season`. `text_of` is given each
+// entry's position and its day.
+fn weekly_but_for(season: (Int, Int), text_of: fn(Int, Int) -> Text) -> Diary {
+  var passages = List<Passage>()
+  for number in 0..1092 {
+    if number % 7 == 0 or season.0 <= number < season.1 {
+      passages.push(Passage { date: day(number), text: text_of(passages.size, number) })
+    }
+  }
+
+  Diary(passages)
+}
+
+type Start = Int where 200 <= it <= 1000
+type Length = Int where 0 <= it <= 365
+type Topics = Int where 1 <= it <= 12
+
+// Her topics come round in turn, so in the season each is used seven times as often by the
+// calendar.
+test "a season of more entries about the usual things adds no obsession, and hides none" (
+  start: Start,
+  length: Length,
+  topics: Topics,
+) {
+  busy = weekly_but_for((start, start + length), (at, number) => {
+    "{ordinary} Topic{at % topics}. {if 70 <= number <= 112 { "Marta." } else { "" }}"
+  })
+
+  expect find(busy).map(it => (it.word, it.beginning.date, it.end.date))
+    == [(Text("marta"), day(70), day(112))]
+}
+
+// Each diary has some two thousand words that could be picked by mistake.
+test "a year of daily entries of random words has under one coincidence, on average" {
+  set_time_limit(120s)
+  coincidences = List.filled_by(12, seed => {
+    var rng = random.new(seed)
+    find(weekly_but_for((365, 730), (_, _) => babble(edit rng, 40))).size
+  })
+
+  expect coincidences.sum() < coincidences.size
+}
+
+// README.md asks the owner about this. Her bees are away for the middle year, and when that has
+// most of the entries, it's what is usual.
+test "many more entries that leave a word out can make an obsession of it elsewhere" {
+  (season, expected) = each(((0, 0), 0), ((364, 728), 2))
+  diary = weekly_but_for(season, (_, number) => {
+    if 364 <= number < 728 { Text(ordinary) } else { "{ordinary} Bees." }
+  })
+
+  expect find(diary).map(it => it.word) == List.filled(expected, Text("bees"))
 }
