@@ -44,18 +44,99 @@ pub fn Entry.share(self, word: Str) -> Share {
 pub type Diary { pub readonly entries: List<Entry> }
   claim every later in 1..@entries.size { @entries[later - 1].date < @entries[later].date }
 
+// It's one or more whole passages of that date, with a blank line between them.
+spec fn is_made_of(text: [u8], date: Date, passages: [Passage]) -> Bool {
+  decreases text.size
+
+  any passage in passages {
+    rest = text.size - passage.text.size - 2
+    passage.date == date
+      and (text == passage.text.bytes
+        or rest >= 0
+          and text[rest..] == "\n\n" + passage.text.bytes
+          and is_made_of(text[..rest], date, passages))
+  }
+}
+
+spec fn is_lone_or_joined(entry: Entry, passages: [Passage]) -> Bool {
+  passages.has(Passage { date: entry.date, text: entry.text })
+    or passages.count(passage => passage.date == entry.date) >= 2
+}
+
+spec fn keeps(entries: [Entry], passage: Passage) -> Bool {
+  opaque
+  any entry in entries {
+    entry.date == passage.date and entry.text.contains(passage.text)
+  }
+}
+
 // The passages may come in any order. Those that share a date become one entry.
 pub fn Diary.new(passages: [Passage]) -> Diary {
+  // Every passage is kept whole, under its own date.
+  claim every passage in passages { keeps(result.entries, passage) }
+
+  // An entry has nothing else, and a date's only passage is its entry, byte for byte.
+  claim every entry in result.entries { is_made_of(entry.text, entry.date, passages) }
+  claim every entry in result.entries { is_lone_or_joined(entry, passages) }
+
   var entries = List<Entry>()
-  for passage in passages.sorted_by(it => it.date) {
+  sorted = passages.sorted_by(it => it.date)
+  for at, passage in sorted {
+    invariant every later in 1..entries.size { entries[later - 1].date < entries[later].date }
+    invariant (at == 0) == entries.is_empty()
+    invariant at == 0 or entries[entries.size - 1].date == sorted[at - 1].date
+    invariant every done in 0..at { keeps(entries, sorted[done]) }
+    invariant every entry in entries { is_made_of(entry.text, entry.date, passages) }
+    invariant every entry in entries { is_lone_or_joined(entry, sorted[..at]) }
+
+    spec before = entries
     if entries.last() is some(latest) and latest.date >= passage.date {
+      prove latest.date == passage.date
+      prove sorted[..at].count(it => it.date == passage.date) >= 1
       entries[entries.size - 1] = Entry(latest.date, joined(latest.text, passage.text))
+      prove every done in 0..at { keeps(entries, sorted[done]) } by {
+        still_keeps(before, entries, sorted[done])
+      }
+
+      prove keeps(entries, passage)
     } else {
       entries.push(Entry(passage.date, passage.text))
+      prove appears_at(entries[entries.size - 1].text.bytes, passage.text.bytes, 0)
+      prove keeps(entries, passage)
+      prove every done in 0..at { keeps(entries, sorted[done]) } by {
+        still_keeps(before, entries, sorted[done])
+      }
+    }
+
+    prove every entry in before { is_lone_or_joined(entry, sorted[..at + 1]) } by {
+      prove sorted[..at + 1] == sorted[..at] + [passage]
     }
   }
 
+  prove every entry in entries { is_lone_or_joined(entry, passages) } by {
+    in_any_order(entry, sorted, passages)
+  }
+
   Diary { entries }
+}
+
+proof fn still_keeps(before: [Entry], after: [Entry], passage: Passage) {
+  require keeps(before, passage) and before.size <= after.size
+  require every at, entry in before {
+    after[at].date == entry.date and after[at].text.contains(entry.text)
+  }
+
+  claim keeps(after, passage)
+
+  if before.find_where(it => it.date == passage.date and it.text.contains(passage.text))
+      is some(at) {
+    contains_its_parts(after[at].text.bytes, before[at].text.bytes, passage.text.bytes)
+  }
+}
+
+proof fn in_any_order(entry: Entry, sorted: [Passage], passages: [Passage]) {
+  require is_permutation(sorted, passages) and is_lone_or_joined(entry, sorted)
+  claim is_lone_or_joined(entry, passages)
 }
 
 pub spec fn Diary.shares_of(self, word: Str) -> [Share] {
@@ -79,6 +160,7 @@ pub fn Diary.trail(self, word: Str) -> List<Share> {
 pub fn joined(kept: Str, added: Str) -> Text {
   // Nothing that was written is lost.
   claim result.contains(kept) and result.contains(added)
+  claim result == kept or result == added or result == kept.bytes + "\n\n" + added.bytes
 
   if has_lines(kept, added) { return kept }
   if added.starts_with(kept) or has_lines(added, kept) { return added }
@@ -87,4 +169,13 @@ pub fn joined(kept: Str, added: Str) -> Text {
 
 fn has_lines(text: Str, lines: Str) -> Bool {
   text.contains(lines) and "\n{text}\n".contains("\n{lines}\n")
+}
+
+pub proof fn contains_its_parts(whole: [u8], part: [u8], piece: [u8]) {
+  require whole.contains(part) and part.contains(piece)
+  claim whole.contains(piece)
+
+  spec outer = whole.find_bytes(part) else 0
+  spec inner = part.find_bytes(piece) else 0
+  prove appears_at(whole, piece, outer + inner)
 }
