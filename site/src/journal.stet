@@ -5,6 +5,7 @@ import time { Date }
 import widgets/toasts
 import ./dates
 import ./diary { Diary, Passage }
+import ./edits { Edit, to_add, undone }
 import ./obsessions
 import ./sample
 
@@ -39,22 +40,8 @@ pub fn bring_back(word: Str) {
   @unwanted.change(it => it.words.retain(other => other != word))
 }
 
-// What a change does to one date's entry.
-data Edit { before: Passage?, after: Passage? }
-
 pub fn add(passages: [Passage]) {
-  var edits = Map<Text, Edit>()
-  for passage in passages {
-    key = "{passage.date}"
-    edit change =
-      edits.get_or_insert(key, Edit { before: @saved.all.get(key), after: @saved.all.get(key) })
-    change.after = Passage {
-      ..passage,
-      text: diary.joined(change.after?.text else "", passage.text),
-    }
-  }
-
-  edits.retain((_, change) => change.after != change.before)
+  edits = to_add(@saved.all, passages)
   if edits.is_empty() {
     toasts.show("Your diary already has all of that.")
     return
@@ -96,13 +83,6 @@ action apply(edits: Map<Text, Edit>, news: Text) {
   for key, change in edits { put(key, change.after) }
   if not await toasts.show_with_button(news, "Undo") { return }
   for key, change in edits { put(key, undone(change, @saved.all.get(key))) }
-}
-
-// The entry may have changed again since, here or in another tab, and that isn't taken back.
-fn undone(change: Edit, current: Passage?) -> Passage? {
-  if current == change.after { return change.before }
-  (some(before), some(now)) = (change.before, current) else return current
-  Passage { ..now, text: diary.joined(before.text, now.text) }
 }
 
 fn put(key: Str, passage: Passage?) {

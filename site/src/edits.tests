@@ -1,0 +1,48 @@
+import ./helpers { day }
+
+type Day = Int where 0 <= it <= 2
+
+fn applied(take saved: Map<Text, Passage>, edits: Map<Text, Edit>) -> Map<Text, Passage> {
+  for key, change in edits {
+    saved[key] = change.after else panic("a paste deletes nothing")
+  }
+
+  saved
+}
+
+test "each day has just what was pasted for it, in order" (pastes: List<List<Day>>) {
+  var saved = Map<Text, Passage>(), written = List<Passage>()
+  for days in pastes {
+    passages = List.filled_by(days.size, at => Passage {
+      date: day(days[at]),
+      text: "Line {written.size + at}.",
+    })
+
+    saved = applied(saved, to_add(saved, passages))
+    expect to_add(saved, passages).is_empty()
+    written.extend(passages)
+  }
+
+  for number in 0..=2 {
+    own = written.filter(it => it.date == day(number)).map(it => it.text)
+    expect (saved.get("{day(number)}")?.text else "") == own.join("\n\n")
+  }
+}
+
+// An empty text stands for no entry.
+fn undo(before: Str, after: Str, current: Str) -> Text {
+  undone(Edit { before: entry(before), after: entry(after) }, entry(current))?.text else ""
+}
+
+fn entry(text: Str) -> Passage? {
+  if text.is_empty() { none } else { Passage { date: day(0), text } }
+}
+
+test undo {
+  "", "Rain.", "Rain."                => ""
+  "", "Rain.", "Rain. Sun."           => "Rain. Sun."
+  "Rain.", "Rain. Sun.", "Rain. Sun." => "Rain."
+  "Rain.", "Rain. Sun.", ""           => ""
+  "Rain.", "", ""                     => "Rain."
+  "Rain.", "", "Snow."                => "Rain.\n\nSnow."
+}
