@@ -29,7 +29,7 @@ test "a fan quotes the diary exactly, and gives figures that agree with a count 
   tab = open_with(two_months())
   tab.click(css("[data-id^=marta]"))
 
-  // `texts` collapses the double space after "Met". quotations.tests checks that it's kept.
+  // `texts` collapses the double space after "Met". test/exact_quotations.py reads it as drawn.
   expect tab.texts(css(".slip blockquote"))
     == ["Met Marta at Dr. Rao’s <b>.", "Marta, Marta, and still more Marta!", "Marta’s gone."]
   expect tab.texts(css(".slip figcaption"))
