@@ -26,7 +26,7 @@ view Page() {
     </header>
     if journal.is_unavailable {
       <p class="alert warning" role="alert">
-        "This browser wouldn’t open the saved diary. Try reloading before you paste any more."
+        "This browser wouldn’t open the saved diary, so nothing that you change here will be saved. Try reloading."
       </p>
     }
     if not journal.is_loading {

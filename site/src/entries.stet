@@ -55,7 +55,9 @@ pub view Entries() {
     }
     view buttons() {
       <button on.click={download()}><Icon name={icons.download}/>"Save a copy"</button>
-      if not journal.is_sample { <button on.click={erase()}>"Erase my diary"</button> }
+      if not journal.is_sample and not journal.is_unavailable {
+        <button on.click={erase()}>"Erase my diary"</button>
+      }
     }
   </DataTable>
 }

@@ -12,12 +12,28 @@ import ./sample
 // Each entry is saved under its date.
 live saved = storage.records<Passage>("entries")
 
+// While the saved entries can't be read, a change could replace one that the page never saw. So
+// from then until a reload, changes are only kept here. None stands for a deleted entry.
+var unsaved = Map<Text, Passage?>()
+
 pub live is_loading = @saved.is_loading
-pub live is_unavailable = @saved.is_unavailable
+pub live is_unavailable = @saved.is_unavailable or not @unsaved.is_empty()
+live current = with_changes(@saved.all, @unsaved)
+
+fn with_changes(
+  take entries: Map<Text, Passage>,
+  changes: Map<Text, Passage?>,
+) -> Map<Text, Passage> {
+  for key, change in changes {
+    if change is some(passage) { entries[key] = passage } else { _ = entries.swap_remove(key) }
+  }
+
+  entries
+}
 
 // The sample stands in for an empty diary. It's never saved, so it can't mix with a real one.
-pub live is_sample = not @is_loading and @saved.all.is_empty()
-pub live shown = Diary(if @is_sample { sample.passages() } else { @saved.all.values() })
+pub live is_sample = not @is_loading and @current.is_empty()
+pub live shown = Diary(if @is_sample { sample.passages() } else { @current.values() })
 
 // The keys of the words that the diarist doesn't want drawn.
 data Unwanted { words: List<Text> = [] }
@@ -41,14 +57,14 @@ pub fn bring_back(word: Str) {
 }
 
 pub fn add(passages: [Passage]) {
-  edits = to_add(@saved.all, passages)
+  edits = to_add(@current, passages)
   if edits.is_empty() {
     toasts.show("Your diary already has all of that.")
     return
   }
 
   // A word that was set aside in the sample may matter in a real diary.
-  if @is_sample { @unwanted.set(Unwanted {}) }
+  if @is_sample and not @is_unavailable { @unwanted.set(Unwanted {}) }
   new = edits.count((_, change) => change.before is none)
   apply(edits, describe_addition(new, edits.size - new))
 }
@@ -62,13 +78,13 @@ fn describe_addition(new: Int, extended: Int) -> Text {
 
 pub fn delete(date: Date) {
   var edits = Map<Text, Edit>()
-  edits["{date}"] = Edit { before: @saved.all.get("{date}"), after: none }
+  edits["{date}"] = Edit { before: @current.get("{date}"), after: none }
   apply(edits, "Deleted the entry for {dates.long(date)}.")
 }
 
 pub fn erase() {
   var edits = Map<Text, Edit>()
-  for key, passage in @saved.all { edits[key] = Edit { before: passage, after: none } }
+  for key, passage in @current { edits[key] = Edit { before: passage, after: none } }
 
   for key in copy @saved.unreadable { @saved.remove(key) }
 
@@ -82,9 +98,16 @@ action apply(edits: Map<Text, Edit>, news: Text) {
 
   for key, change in edits { put(key, change.after) }
   if not await toasts.show_with_button(news, "Undo") { return }
-  for key, change in edits { put(key, undone(change, @saved.all.get(key))) }
+
+  // It's read once, or else each `put` would have it worked out again.
+  entries = copy @current
+  for key, change in edits { put(key, undone(change, entries.get(key))) }
 }
 
 fn put(key: Str, passage: Passage?) {
-  if passage is some(kept) { @saved.set(key, kept) } else { @saved.remove(key) }
+  match passage {
+    _ if @is_unavailable => @unsaved[key] = passage
+    some(kept) => @saved.set(key, kept)
+    none => @saved.remove(key)
+  }
 }
