@@ -10,6 +10,8 @@ import ./reader { Reader }
 import ./sheet
 import ./timeline { Timeline }
 
+claim before journal.erase() { dialog.confirm returned true }
+
 view Page() {
   var is_pasting = false
 
