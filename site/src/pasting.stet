@@ -11,6 +11,8 @@ const decoration = ascii_set(" \t#*_=[-")
 const closing_decoration = ascii_set(" \t#*_=]")
 const separators = [":", "—", "–", "-", "|"]
 
+const signs = ["-", "–", "−", "."]
+
 const linking_words = [
   "was", "is", "will", "would", "has", "when", "which", "and", "or", "'s", "’s",
 ]
@@ -37,7 +39,27 @@ type Heading { date: Written, size: Size, label: Text = "", is_beside_writing: B
 // `rest` is the end of the line, after the date and its punctuation.
 fn Heading.before(rest: Str, line: Str, date: Written) -> Heading {
   is_beside_writing = not unicode.trim_where(rest, is_ornament).is_empty()
-  Heading { date, size: line.size - rest.size, is_beside_writing }
+  Heading { date, size: line.size - with_sign(rest, line).size, is_beside_writing }
+}
+
+// Takes the end of a text, and gives back any sign that was cut off its first number. So the dash
+// of "5 March 2019 -5°C" isn't lost as the heading's punctuation.
+fn with_sign(rest: Str, text: Str) -> Str {
+  if not (rest.bytes.first() is some('0'..='9')) { return rest }
+  cut_off = text[..text.size - rest.size]
+  for sign in signs {
+    if cut_off.strip_suffix(sign) is some(before) and ends_apart(before) {
+      return text[before.size..]
+    }
+  }
+
+  rest
+}
+
+fn ends_apart(text: Str) -> Bool {
+  var rest = text
+  last = rest.next_back() else return true
+  last.is_space() or last == '\u{a0}'
 }
 
 // What the lines above say about how to read the next.
@@ -182,7 +204,10 @@ fn only_date(text: Str, order: Order) -> Written? {
 // Takes the punctuation off what comes before a date. Returns none if it reads as a sentence, as
 // "We met on Friday" does in a line that has a full stop.
 fn label_in(before: Str, has_stop: Bool) -> Str? {
-  label = unicode.trim_where(before, is_ornament)
+  label = with_sign(
+    unicode.trim_where(before, is_ornament),
+    unicode.split_suffix_where(before, is_ornament).0,
+  )
   words = unicode
     .split_where(label, c => is_ornament(c) and c != '-')
     .filter(word => word.char_list().any(unicode.is_word_char))

@@ -30,6 +30,21 @@ expect listed("4/3/2019 Rain\n5/3/2019 sun") == ["2019-03-04 Rain", "2019-03-05 
 expect listed("\tDate:\t4\u{a0}March\u{a0}2019\nRain.") == ["2019-03-04 Rain."]
 expect listed("March 4, 2019 at 9:15 PM\nRain.") == ["2019-03-04 at 9:15 PM\nRain."]
 
+test "a number beside a date keeps its sign, and a heading still loses its dash" {
+  (line, kept) = each(
+    ("4 March 2019 -5°C at dawn.", "-5°C at dawn."),
+    ("4 March 2019 –5°C at dawn.", "–5°C at dawn."),
+    ("4 March 2019 - -5°C at dawn.", "-5°C at dawn."),
+    ("2019-03-04 .5 kg lighter.", ".5 kg lighter."),
+    ("−5°C, 4 March 2019", "−5°C"),
+    ("4 March 2019 - 5 eggs.", "5 eggs."),
+    ("4 March 2019—5 eggs.", "5 eggs."),
+    ("4 March 2019.5 eggs.", "5 eggs."),
+    ("4 March 2019 -Rain.", "Rain."),
+  )
+  expect listed(line) == ["2019-03-04 {kept}"]
+}
+
 test "a sentence that mentions a date doesn't begin an entry" {
   body = each(
     "1 May 2015 was the day that we met.",
@@ -244,4 +259,50 @@ test "every passage and leftover is a piece of what was pasted" (lines: List<Lin
   }
 
   expect paste.leftovers.all(it => text.contains(it.text))
+}
+
+// The test above would pass if writing were dropped. These wouldn't.
+table Glue | text: Str {
+  space    | " "
+  comma    | ", "
+  colon    | ": "
+  dash     | " - "
+  stop     | ". "
+  bracket  | " ("
+  line     | "\n"
+  blank    | "\n\n"
+  quote    | " >\n> "
+}
+
+type Scrap = line(Line) | word | below_zero
+
+// Each scrap of writing has its own number, and may be on either side of a date, or on its own
+// line.
+test "every scrap of writing is kept once, in a passage or a leftover" (
+  scraps: List<(Scrap, Glue)>,
+  order: Order,
+) {
+  var text = "", written = List<Text>()
+  for at, (scrap, glue) in scraps {
+    piece: Text = match scrap {
+      :line(line) => line.text
+      :word => "ink{at}x"
+      :below_zero => "-{at + 1}°C"
+    }
+
+    if scrap is not :line(_) { written.push(piece) }
+    text.add("{piece}{glue.text}")
+  }
+
+  paste = read(text, order)
+  kept = (paste.passages.map(it => it.text) + paste.leftovers.map(it => it.text)).join("\n")
+  for piece in written { expect kept.count(piece) == 1 }
+}
+
+test "only a line that has a date loses anything" (lines: List<Line>, order: Order) {
+  paste = read(lines.map(line => line.text).join("\n"), order)
+  kept = (paste.passages.map(it => it.text) + paste.leftovers.map(it => it.text)).join("\n")
+  for line in [Line.prose, :wrapped, :yearless, :weekday, :quote, :loose, :range] {
+    expect kept.count(line.text) == lines.map(it => it.text).join("\n").count(line.text)
+  }
 }
