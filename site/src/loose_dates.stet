@@ -27,6 +27,8 @@ const range_shapes = [
 
 // Reads a line that holds only a weekday with its day, or only a range of days.
 pub fn read(line: Str) -> Written? {
+  claim result is not some(:whole(_))
+
   parts = try parts_of(line)
   shape = parts.map(letter).join("")
   if weekday_shapes.has(shape.replace("-", "")) and not parts.has(:to) { return :no_year }

@@ -7,6 +7,8 @@ import ./diary { Passage }
 import ./loose_dates
 import ./sentences
 
+part pasting_claims
+
 const decoration = ascii_set(" \t#*_=[-")
 const closing_decoration = ascii_set(" \t#*_=]")
 const separators = [":", "—", "–", "-", "|"]
@@ -71,10 +73,48 @@ type Above {
   is_blank: Bool = true,
 }
 
+// A piece of what was pasted, from the start of one heading to the start of the next.
+type Section { heading: Heading?, text: Text } where text.is_boundary(heading?.size else 0)
+
 pub fn read(text: Str, order: Order) -> Paste {
-  var paste = Paste {}, above = Above {}
+  // No section's writing is dropped. It's under its own heading's date, or else it's handed back.
+  claim every section in sections(text, order) {
+    section.is_empty()
+      or (any passage in result.passages { section.gives(passage) })
+      or any leftover in result.leftovers { section.hands_back(leftover) }
+  }
+
+  // Nothing is made up or repeated.
+  claim every passage in result.passages {
+    any section in sections(text, order) { section.gives(passage) }
+  }
+
+  claim every leftover in result.leftovers {
+    any section in sections(text, order) { section.hands_back(leftover) }
+  }
+
+  claim result.passages.size + result.leftovers.size
+    == sections(text, order).count(it => not it.is_empty())
+
+  var paste = Paste {}
+  for section in sections(text, order) { paste.add(section) }
+
+  paste
+}
+
+fn sections(text: Str, order: Order) -> List<Section> {
+  claim result.flat_map(section => section.text.bytes) == text.bytes
+  claim every section in result { section.is_well_headed(order) }
+
+  var found = List<Section>(), above = Above {}
   var start = 0, at = 0
-  for line in text.split_inclusive('\n') {
+  while at < text.size {
+    invariant 0 <= start <= at <= text.size
+    invariant found.flat_map(section => section.text.bytes) == text.bytes[..start]
+    invariant every section in found { section.is_well_headed(order) }
+    invariant if above.heading is some(heading) { heads(heading, text.bytes[start..at], order) }
+
+    line = first_line(text[at..])
     var next = loose_heading(line, above.heading, text[start..at])
       else heading_in(line, order, above)
       else other_weekday(line, above.heading)
@@ -85,7 +125,7 @@ pub fn read(text: Str, order: Order) -> Paste {
     }
 
     if next is not none {
-      paste.add(above.heading, text[start..at])
+      found.push(Section { heading: above.heading, text: text[start..at] })
       (above.heading, start) = (next, at)
     }
 
@@ -94,18 +134,46 @@ pub fn read(text: Str, order: Order) -> Paste {
     at += line.size
   }
 
-  paste.add(above.heading, text[start..])
-  paste
+  found.push(Section { heading: above.heading, text: text[start..] })
+  found
 }
 
-// `section` runs from the start of a heading to the start of the next.
-fn Paste.add(edit self, heading: Heading?, section: Str) {
-  writing = unicode.trim(section[(heading?.size else 0)..])
-  body = Text("{heading?.label else ""}\n{writing}".trim())
+// It has its line break, if there is one.
+fn first_line(text: Str) -> Str {
+  claim text.is_empty() or is_within_first_line(result.bytes, text.bytes)
+
+  if text.find('\n') is some(end) { text[..=end] } else { text }
+}
+
+fn Paste.add(edit self, section: Section) {
+  claim if section.is_empty() {
+    self == old self
+  } else if section.heading?.date is some(:whole(_)) {
+    @leftovers == old @leftovers
+      and @passages.last() is some(last)
+      and section.gives(last)
+      and @passages == old @passages + [last]
+  } else {
+    @passages == old @passages
+      and @leftovers.last() is some(last)
+      and section.hands_back(last)
+      and @leftovers == old @leftovers + [last]
+  }
+
+  heading = section.heading
+  writing = unicode.trim(section.text[(heading?.size else 0)..])
+  label = heading?.label else ""
+  body = if label.is_empty() or writing.is_empty() {
+    "{label}{writing}"
+  } else {
+    "{label}\n{writing}"
+  }
+
   if body.is_empty() and heading?.date is none | some(:whole(_)) { return }
-  text = unicode.trim(section)
+  text = unicode.trim(section.text)
   match heading?.date {
-    some(:whole(date)) => @passages.push(Passage { date, text: unquoted(date, section) else body })
+    some(:whole(date)) =>
+      @passages.push(Passage { date, text: unquoted(date, section.text) else body })
     some(:no_such_day) => @leftovers.push(Leftover { text, trouble: :no_such_day })
     some(:no_year) => @leftovers.push(Leftover { text, trouble: :no_year })
     some(:range) => @leftovers.push(Leftover { text, trouble: :range })
@@ -119,6 +187,8 @@ fn undecorated(line: Str) -> Str {
 
 // Reads a line such as "Tuesday 5th" or "5–6 March 2019". `section` is the current one, so far.
 fn loose_heading(line: Str, current: Heading?, section: Str) -> Heading? {
+  claim if result is some(heading) { heading.size == line.size and heading.date is not :whole(_) }
+
   bare = unicode.trim_where(undecorated(line), is_ornament)
   date = try loose_dates.read(bare)
 
@@ -135,6 +205,10 @@ fn loose_heading(line: Str, current: Heading?, section: Str) -> Heading? {
 }
 
 fn heading_in(line: Str, order: Order, above: Above) -> Heading? {
+  claim if result is some(heading) {
+    heading.size <= line.size and begins_with_date(line, order, heading.date)
+  }
+
   bare = undecorated(line)
   (date, after) = try dates.read_start(bare, order)
   rest = after.trim_start_chars(closing_decoration)
@@ -170,6 +244,8 @@ fn is_far(date: Date, other: Written?) -> Bool {
 
 // Reads a line such as "Lisbon, 5 March 2019" or "(5 March 2019)".
 fn labeled_heading(line: Str, order: Order) -> Heading? {
+  claim if result is some(heading) { heading.size == line.size }
+
   (bare, ending) =
     unicode.split_suffix_where(line, c => is_ornament(c) or c is ')' | ']' | '}' | '>' | ':' | '.')
   if not (bare.bytes.last() is some('0'..='9')) { return none }
@@ -217,7 +293,7 @@ fn label_in(before: Str, has_stop: Bool) -> Str? {
   }
 
   // A bracket that's still open goes around the whole heading.
-  if label.has(')') or label.has(']') { label } else { label.trim_start_chars(ascii_set("([ ")) }
+  if label.has(')') or label.has(']') { label } else { label.trim_start_chars(ascii_set("([ \t")) }
 }
 
 fn is_ornament(char: Char) -> Bool {
@@ -226,6 +302,8 @@ fn is_ornament(char: Char) -> Bool {
 
 // A line that says only "Tuesday", in Monday's entry, begins another day without dating it.
 fn other_weekday(line: Str, current: Heading?) -> Heading? {
+  claim if result is some(heading) { heading.size == line.size and heading.date is not :whole(_) }
+
   name = line.trim().trim_start_chars(decoration).trim_end_chars(ascii_set("#*_=]:"))
   weekday = try dates.weekday_named(name)
   some(:whole(date)) = current?.date else return none
@@ -243,14 +321,13 @@ pub fn likelier_order(day_first: Paste, month_first: Paste) -> Order? {
 // Returns a draft with a file's text added. A daily note is dated by its name, as in 2019-03-04.md.
 // Returns none if the file's first lines would fall under the draft's last date.
 pub fn with_file(draft: Str, name: Str, text: Str) -> Text? {
-  first_line = unicode.trim(text).cut('\n').0
+  opening = unicode.trim(text).cut('\n').0
   var dated = Text(unicode.trim(text))
-  heading =
-    heading_in(first_line, :day_first, Above {}) else labeled_heading(first_line, :day_first)
+  heading = heading_in(opening, :day_first, Above {}) else labeled_heading(opening, :day_first)
   if heading is none {
     if Date.parse(name.first_bytes(10)) is some(date) {
       dated = "{date}\n{dated}"
-    } else if not draft.is_blank() and loose_heading(first_line, none, "") is none {
+    } else if not draft.is_blank() and loose_heading(opening, none, "") is none {
       return none
     }
   }
@@ -278,7 +355,7 @@ fn quoted(passage: Passage) -> Text {
 
 // The mark after the date tells a quoted passage from a diarist's own quotation, which is kept.
 fn unquoted(date: Date, section: Str) -> Text? {
-  (first_line, some(rest)) = section.cut_text("\n> ") else return none
-  if first_line.trim() != "{date} >" { return none }
+  (opening, some(rest)) = section.cut_text("\n> ") else return none
+  if opening.trim() != "{date} >" { return none }
   Text(unicode.trim(rest.replace("\n> ", "\n")))
 }

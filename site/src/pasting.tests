@@ -254,8 +254,8 @@ test "every passage and leftover is a piece of what was pasted" (lines: List<Lin
   paste = read(text, :day_first)
   for passage in paste.passages {
     // The first line may be a label, which had the date between it and the rest.
-    (first_line, rest) = passage.text.cut('\n')
-    expect text.cut_text(first_line).1 is some(after) and after.contains(rest else "")
+    (top, rest) = passage.text.cut('\n')
+    expect text.cut_text(top).1 is some(after) and after.contains(rest else "")
   }
 
   expect paste.leftovers.all(it => text.contains(it.text))
