@@ -85,6 +85,7 @@ spec fn runs_along(levels: [Level], entries: [Entry], stretch: Stretch) -> Bool 
 }
 
 spec fn is_spelled_in(text: Str, word: Str, label: Str) -> Bool {
+  opaque
   any place in words.places(text, word) { label == words.spelling(text[place.start..place.end]) }
 }
 
@@ -196,14 +197,19 @@ fn describe(
   (entries, stretch) = (diary.entries[..], burst.stretch)
   mentions = mentions_in(trail, stretch)
   prove mentions.size > 0
+  positions = mentions.map(it => it.entry)
   readings = swell.readings(trail, stretch)
+  levels = readings.map(it => Level { date: entries[it.entry].date, share: it.share })
+
+  // Showing this first keeps the search for the rest short.
+  prove runs_along(levels, entries, stretch)
   Obsession {
     word,
-    label: usual_spelling(diary, word, mentions),
+    label: usual_spelling(diary, word, positions),
     burst,
     flares: flares(diary, trail, mentions, stretch, vocabularies),
-    levels: readings.map(it => Level { date: entries[it.entry].date, share: it.share }),
-    entries: mentions.map(it => it.entry),
+    levels,
+    entries: positions,
     beginning: quote(entries[stretch.first], word, :first),
     peak: quote(entries[swell.peak(trail, stretch, readings)], word, :fullest),
     end: quote(entries[stretch.last], word, :last),
@@ -262,15 +268,13 @@ fn quote(entry: Entry, word: Str, choice: quotations.Choice) -> Quotation {
 
 // Returns the spelling with the fewest capitals, so a name keeps its own, and a word that only
 // began a sentence doesn't. Small letters sort after capitals, and a dozen entries are enough.
-fn usual_spelling(diary: Diary, word: Str, mentions: [Mention]) -> Text {
-  proved require every mention in mentions { mention.entry < diary.entries.size }
-  claim any mention in mentions {
-    is_spelled_in(diary.entries[mention.entry].text, word, result)
-  }
+fn usual_spelling(diary: Diary, word: Str, positions: [Size]) -> Text {
+  proved require every at in positions { at < diary.entries.size }
+  claim any at in positions { is_spelled_in(diary.entries[at].text, word, result) }
 
   var spellings = List<Text>()
-  for mention in mentions[..min(mentions.size, 12)] {
-    text = diary.entries[mention.entry].text
+  for at in positions[..min(positions.size, 12)] {
+    text = diary.entries[at].text
     for place in words.places(text, word) {
       spellings.push(words.spelling(text[place.start..place.end]))
     }
