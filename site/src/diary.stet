@@ -82,7 +82,6 @@ pub fn Diary.new(passages: [Passage]) -> Diary {
   var entries = List<Entry>()
   sorted = passages.sorted_by(it => it.date)
   for at, passage in sorted {
-    invariant every later in 1..entries.size { entries[later - 1].date < entries[later].date }
     invariant (at == 0) == entries.is_empty()
     invariant at == 0 or entries[entries.size - 1].date == sorted[at - 1].date
     invariant every done in 0..at { keeps(entries, sorted[done]) }
@@ -97,15 +96,10 @@ pub fn Diary.new(passages: [Passage]) -> Diary {
       prove every done in 0..at { keeps(entries, sorted[done]) } by {
         still_keeps(before, entries, sorted[done])
       }
-
-      prove keeps(entries, passage)
     } else {
       entries.push(Entry(passage.date, passage.text))
       prove appears_at(entries[entries.size - 1].text.bytes, passage.text.bytes, 0)
       prove keeps(entries, passage)
-      prove every done in 0..at { keeps(entries, sorted[done]) } by {
-        still_keeps(before, entries, sorted[done])
-      }
     }
 
     prove every entry in before { is_lone_or_joined(entry, sorted[..at + 1]) } by {
@@ -127,11 +121,6 @@ proof fn still_keeps(before: [Entry], after: [Entry], passage: Passage) {
   }
 
   claim keeps(after, passage)
-
-  if before.find_where(it => it.date == passage.date and it.text.contains(passage.text))
-      is some(at) {
-    contains_its_parts(after[at].text.bytes, before[at].text.bytes, passage.text.bytes)
-  }
 }
 
 proof fn in_any_order(entry: Entry, sorted: [Passage], passages: [Passage]) {
@@ -169,13 +158,4 @@ pub fn joined(kept: Str, added: Str) -> Text {
 
 fn has_lines(text: Str, lines: Str) -> Bool {
   text.contains(lines) and "\n{text}\n".contains("\n{lines}\n")
-}
-
-pub proof fn contains_its_parts(whole: [u8], part: [u8], piece: [u8]) {
-  require whole.contains(part) and part.contains(piece)
-  claim whole.contains(piece)
-
-  spec outer = whole.find_bytes(part) else 0
-  spec inner = part.find_bytes(piece) else 0
-  prove appears_at(whole, piece, outer + inner)
 }

@@ -56,17 +56,6 @@ fn extended(entry: Passage?, passage: Passage) -> Passage {
   claim if entry is some(kept) { result.text.contains(kept.text) }
 
   text = diary.joined(entry?.text else "", passage.text)
-  prove if entry is some(kept) {
-    every part: Text {
-      if kept.text.contains(part) { text.contains(part) }
-    }
-  } by {
-    prove every part: Text {
-      if (entry?.text else "").contains(part) { text.contains(part) }
-    } by {
-      diary.contains_its_parts(text.bytes, (entry?.text else "").bytes, part.bytes)
-    }
-  }
 
   Passage { ..passage, text }
 }

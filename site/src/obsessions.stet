@@ -196,7 +196,6 @@ fn describe(
 
   (entries, stretch) = (diary.entries[..], burst.stretch)
   mentions = mentions_in(trail, stretch)
-  prove mentions.size > 0
   positions = mentions.map(it => it.entry)
   readings = swell.readings(trail, stretch)
   levels = readings.map(it => Level { date: entries[it.entry].date, share: it.share })

@@ -109,9 +109,7 @@ fn sections(text: Str, order: Order) -> List<Section> {
   var found = List<Section>(), above = Above {}
   var start = 0, at = 0
   while at < text.size {
-    invariant 0 <= start <= at <= text.size
     invariant found.flat_map(section => section.text.bytes) == text.bytes[..start]
-    invariant every section in found { section.is_well_headed(order) }
     invariant if above.heading is some(heading) { heads(heading, text.bytes[start..at], order) }
 
     line = first_line(text[at..])

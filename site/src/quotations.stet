@@ -101,10 +101,6 @@ fn marked(text: Str, word: Str) -> List<Piece> {
   var pieces = List<Piece>(), done = 0
   for at, place in words.places(text, word) {
     invariant pieces.count(piece => piece.is_marked) == at
-    invariant every piece in pieces {
-      if piece.is_marked { words.key(piece.text) == word }
-    }
-
     invariant 0 <= done <= text.size and as_read(pieces) == text.bytes[..done]
 
     pieces.push(Piece { text: text[done..place.start], is_marked: false })

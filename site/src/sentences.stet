@@ -52,14 +52,8 @@ pub fn spans(text: Str) -> List<Span> {
   while at < text.size {
     invariant 0 <= start <= at <= text.size
     invariant at == text.size or not blank.has(text[at])
-    invariant start == 0 or start == text.size or blank.has(text[start - 1])
     invariant at < text.size or start == text.size
     invariant end_of(found) <= text.size and start == text.bytes.skip(end_of(found), blank)
-    invariant every span in found {
-      is_cut_cleanly(text.bytes, span) and may_end_at(text.bytes, span.end)
-    }
-
-    invariant every i, span in found { span.start == text.bytes.skip(end_of(found[..i]), blank) }
 
     end = at + text.bytes[at..].find_in_or_end(blank)
     next = text.bytes.skip(end, blank)

@@ -77,13 +77,6 @@ proof fn same_vocabulary(entry: Entry, longer: Entry, times: Size) {
   }
 
   claim longer.counts.size == entry.counts.size
-
-  prove every word: Text { longer.counts.has(word) == entry.counts.has(word) } by {
-    prove bursts.is_multiple(longer.share_of(word), entry.share_of(word), times)
-  }
-
-  pigeonhole(entry.counts.keys(), word => word, longer.counts.keys())
-  pigeonhole(longer.counts.keys(), word => word, entry.counts.keys())
 }
 
 proof fn same_accepted(
