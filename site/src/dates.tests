@@ -31,3 +31,9 @@ expect long(fourth_of_march) == "4 March 2019"
 test "any date that the page saves reads back" (date: Date, order: Order) {
   expect date_in("{date}", order: order) == Written.whole(date)
 }
+
+test "any date that the page shows reads back" (date: Date, order: Order) {
+  if date.year >= 1000 {
+    expect date_in(long(date), order: order) == Written.whole(date)
+  }
+}

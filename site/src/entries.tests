@@ -30,6 +30,13 @@ test "an entry names the obsessions that it takes part in" {
     == ["", "Marta", "Marta", "Marta", "", "Marta"]
 }
 
+test "an entry that takes part in two obsessions names both" {
+  tab = open_with(two_months().replace("Marta came again", "Marta came with Otto"))
+  tab.click(role(:tab, "Entries"))
+  expect tab.texts(css("tbody tr > :nth-child(2)"))[10..13]
+    == ["Marta", "Marta, Otto", "Marta, Otto"]
+}
+
 test "deleting an entry can be undone" {
   tab = open_entries()
   tab.click("Delete 4 March 2019")

@@ -38,6 +38,15 @@ test "a word that's set aside stays away until it's brought back" {
   expect names(tab) == ["Marta", "tax"]
 }
 
+test "setting a word aside can be undone" {
+  tab = open_with(two_months())
+  tab.click(css("[data-id^=marta]"))
+  tab.click("Set aside")
+  expect names(tab) == ["tax"]
+  tab.click("Undo")
+  expect names(tab) == ["Marta", "tax"]
+}
+
 test "erasing the diary forgets the words that were set aside" {
   tab = open_with(two_months())
   tab.click(css("[data-id^=marta]"))

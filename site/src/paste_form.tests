@@ -76,6 +76,25 @@ test "one date that can only be read one way settles the others" {
   expect tab.texts(css(".preview")) == ["2 entries, from 2 January 2019 to 13 January 2019."]
 }
 
+test "a date that can only have its day first settles the others too" {
+  tab = open_tab("/")
+  start_pasting(tab, "1/2/2019\nSnow.\n13/2/2019\nA thaw.")
+  expect tab.is_checked("4 March")
+  expect tab.texts(css(".preview")) == ["2 entries, from 1 February 2019 to 13 February 2019."]
+}
+
+test "every leftover stays in the form, and is still read in the order that was settled" {
+  set_time_limit(120s)
+  tab = open_tab("/")
+  start_pasting(tab, "Notes\n1/13/2019\nSnow.\n2/3/19\nA thaw.\nTuesday 5th\nRain.\nMarch 8\nSun.")
+  expect tab.texts(css(".leftovers li")).last() == "And 1 more."
+  tab.click("Add to my diary")
+  expect tab.value("Dated entries")
+    == "Notes\n\n2/3/19\nA thaw.\n\nTuesday 5th\nRain.\n\nMarch 8\nSun."
+  tab.type("Dated entries", "2/3/2019\nA thaw.")
+  expect tab.texts(css(".preview")) == ["1 entry, for 3 February 2019."]
+}
+
 test "closing the form keeps the draft, and saves nothing" {
   tab = open_tab("/")
   start_pasting(tab, "2019-03-04 Half a tho")

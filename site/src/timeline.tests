@@ -83,6 +83,35 @@ test "a flare is a pool of ink over its own dates" {
   expect tab.is_visible("It flared from 1 March 2020 to 7 March 2020.")
 }
 
+test "a word that comes back has two strokes, and each fans out its own sentences" {
+  entries = List.filled_by(200, at => match at {
+    10..=19 | 100..=109 => "{day(at)} {ordinary} Flu, day {at}."
+    else => "{day(at)} {ordinary}"
+  })
+
+  tab = open_with(entries.join("\n"))
+  tab.press_in("Flu, 11 January 2020 to 20 January 2020", "enter")
+  expect tab.texts(css(".slip blockquote")) == ["Flu, day 10.", "Flu, day 19."]
+  tab.press_in("Flu, 10 April 2020 to 19 April 2020", "enter")
+  expect tab.texts(css(".slip blockquote")) == ["Flu, day 100.", "Flu, day 109."]
+  expect tab.texts(css(".slip figcaption")) == ["10 April 2020", "19 April 2020"]
+}
+
+test "each of a word's flares is drawn and dated" {
+  entries = List.filled_by(400, at => match at {
+    60..=66 | 130..=136 => "{day(at)} {ordinary} {"Bees! ".repeat(15)}"
+    40..=159 => "{day(at)} {ordinary} The bees."
+    else => "{day(at)} {ordinary}"
+  })
+
+  tab = open_with(entries.join("\n"))
+  expect tab.count(css(".flare")) == 2
+  tab.click(css(".mark"))
+  expect tab.is_visible(
+    "It flared from 1 March 2020 to 7 March 2020, and from 10 May 2020 to 16 May 2020."
+  )
+}
+
 test "writing more, or one entry full of one word, draws nothing, and the page says why" {
   entries = List.filled_by(40, at => match at {
     5 => "{day(at)} {ordinary} {"Volcano! ".repeat(99)}"
