@@ -55,9 +55,7 @@ fn extended(entry: Passage?, passage: Passage) -> Passage {
 
   claim if entry is some(kept) { result.text.contains(kept.text) }
 
-  text = diary.joined(entry?.text else "", passage.text)
-
-  Passage { ..passage, text }
+  Passage { ..passage, text: diary.joined(entry?.text else "", passage.text) }
 }
 
 // The entry may have changed again since, here or in another tab, and that isn't taken back.
