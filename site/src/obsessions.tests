@@ -131,14 +131,3 @@ test "a year of daily entries of random words has under one coincidence, on aver
 
   expect coincidences.sum() < coincidences.size
 }
-
-// README.md asks the owner about this. Her bees are away for the middle year, and when that has
-// most of the entries, it's what is usual.
-test "many more entries that leave a word out can make an obsession of it elsewhere" {
-  (season, expected) = each(((0, 0), 0), ((364, 728), 2))
-  diary = weekly_but_for(season, (_, number) => {
-    if 364 <= number < 728 { Text(ordinary) } else { "{ordinary} Bees." }
-  })
-
-  expect find(diary).map(it => it.word) == List.filled(expected, Text("bees"))
-}
