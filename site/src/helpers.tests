@@ -1,3 +1,4 @@
+import random
 import time { Date }
 import ./diary { Diary, Passage }
 
@@ -13,6 +14,11 @@ pub fn diary_of(days: Int, text_on: fn(Int) -> Text) -> Diary {
 
 // This has ten words.
 pub const ordinary = "Woke early, walked the dog and cooked a plain supper."
+
+// Draws words as a language does, with a few that are common and thousands that are rare.
+pub fn babble(edit rng: random.Rng, length: Int) -> Text {
+  List.filled_by(length, _ => "w{(3000.0).pow(rng.float()).to_int_clamped()}").join(" ")
+}
 
 // Reads the points back from an SVG path.
 pub fn points_of(path: Str) -> List<(F64, F64)> {

@@ -1,6 +1,6 @@
 import random
 import ./diary { Passage }
-import ./helpers { day, diary_of, ordinary }
+import ./helpers { babble, day, diary_of, ordinary }
 
 fn summary(diary: Diary) -> List<Text> {
   find(diary).map(it => "{it.label} {it.beginning.date} {it.peak.date} {it.end.date}")
@@ -45,11 +45,6 @@ test "a long obsession can flare, and peaks there and not at a stray short entry
 
   expect summary(diary) == ["bees {day(100)} {day(165)} {day(198)}"]
   expect find(diary)[0].flares.map(flare => (flare.from, flare.to)) == [(day(160), day(169))]
-}
-
-// Draws words as a language does, with a few that are common and thousands that are rare.
-fn babble(edit rng: random.Rng, length: Int) -> Text {
-  List.filled_by(length, _ => "w{(3000.0).pow(rng.float()).to_int_clamped()}").join(" ")
 }
 
 // Returns a diary of random words, and the same diary with a season of it rewritten.

@@ -1,6 +1,8 @@
 // A season counts by how long it lasted, however often she wrote in it.
+import random
 import time { Date }
 import ./diary { Diary, Passage }
+import ./helpers { babble, day }
 import ./obsessions
 
 const home = "Rain, tea, toast, bees."
@@ -89,4 +91,187 @@ test "the entry before a silence is still only one entry" {
 
   expect diary.entries.size == 105
   expect strokes(diary) == []
+}
+
+// The days between one entry and the next.
+type Pace = Int where 1 <= it <= 14
+
+data Season { from: Int, to: Int, pace: Pace }
+
+fn Season.has(self, number: Int) -> Bool { @from <= number < @to }
+
+// Returns the days of three years on which she writes, at her usual pace but for one season.
+fn days_written(usual: Pace, season: Season) -> List<Int> {
+  List
+    .filled_by(1092, number => number)
+    .filter(number => number % (if season.has(number) { season.pace } else { usual }) == 0)
+}
+
+fn diary_on(days: [Int], text_on: fn(Int) -> Text) -> Diary {
+  Diary(days.map(number => Passage { date: day(number), text: text_on(number) }))
+}
+
+fn ends(days: [Int]) -> Text { "{day(days[0])} {day(days[days.size - 1])}" }
+
+type Start = Int where 0 <= it <= 812
+type Length = Int where 84 <= it <= 280
+
+test "a season away is one stroke, at whatever pace it and the rest were written" (
+  start: Start,
+  length: Length,
+  usual: Pace,
+  pace: Pace,
+) {
+  season = Season { from: start, to: start + length, pace }
+  days = days_written(usual, season)
+  diary = diary_on(days, number => Text(if season.has(number) { away } else { home }))
+  expect strokes(diary) == ["Lisbon {ends(days.filter(number => season.has(number)))}"]
+}
+
+type Onset = Int where 400 <= it <= 630
+type Brisk = Int where 1 <= it <= 7
+
+// She's away from day 400 to day 699, and one season of that has far more of Lisbon, or far less.
+test "a season flares if it has more of the word, and a lull makes no flare, at any pace" (
+  start: Onset,
+  is_lull: Bool,
+  usual: Brisk,
+  pace: Brisk,
+) {
+  season = Season { from: start, to: start + 70, pace }
+  days = days_written(usual, season)
+  diary = diary_on(days, number => {
+    if not (400 <= number < 700) { return "and ".repeat(40) }
+    uses = if not season.has(number) { 4 } else if is_lull { 1 } else { 20 }
+    "Lisbon ".repeat(uses) + "and ".repeat(40 - uses)
+  })
+
+  [lisbon] = obsessions.find(diary) else panic("there's one")
+  flared = lisbon.flares.map(flare => "{flare.from} {flare.to}")
+  during = ends(days.filter(number => season.has(number)))
+  expect flared == if is_lull { [] } else { [during] }
+}
+
+test "a journey that's written daily doesn't hide a second one to the same place" (pace: Pace) {
+  (first, second) = (Season { from: 100, to: 240, pace }, Season { from: 700, to: 840, pace: 7 })
+  days = days_written(7, first)
+  diary = diary_on(days, it => Text(if first.has(it) or second.has(it) { away } else { home }))
+  expect strokes(diary)
+    == [first, second].map(trip => "Lisbon {ends(days.filter(number => trip.has(number)))}")
+}
+
+test "home words that grow rare on a daily journey get no stroke, among random words" {
+  set_time_limit(120s)
+  seed = each(0..10)
+  var rng = random.new(seed)
+  season = Season { from: 910 * (seed % 3) / 2, to: 910 * (seed % 3) / 2 + 182, pace: 1 }
+  diary = diary_on(days_written(7, season), number => {
+    chance = if season.has(number) { 0.05 } else { 0.6 }
+    homely = List.filled_by(8, at => if rng.chance(chance) { "home{at} " } else { "" })
+    homely.join("") + babble(edit rng, 40)
+  })
+
+  expect strokes(diary).filter(stroke => stroke.starts_with("home")) == []
+}
+
+// A slow model of an average. It walks the calendar, and asks each morning and afternoon which
+// entry is nearest. Time is in quarters of a day. Returns the average over the entries that are
+// `chosen`.
+fn by_the_calendar(diary: Diary, word: Str, chosen: fn(Int) -> Bool) -> F64 {
+  noons = diary.entries.map(entry => 4 * time.days_between(day(0), entry.date))
+  (first, last) = (noons[0], noons[noons.size - 1])
+  (from, to) = (first - (noons[1] - first) / 2, last + (last - noons[noons.size - 2]) / 2)
+  var shares = List<F64>(), nearest = 0
+  for moment in from + 1..to by 2 {
+    if noons.get(nearest + 1) is some(next) and next - moment < moment - noons[nearest] {
+      nearest += 1
+    }
+
+    if (moment - noons[nearest]).abs() > 2 * 31 or not chosen(nearest) { continue }
+    share = diary.entries[nearest].share(word)
+    shares.push(F64(share.uses) / F64(share.words))
+  }
+
+  shares.sum() / F64(shares.size)
+}
+
+type Gap = Int where 1 <= it <= 45
+
+test "every burst and flare has the calendar's own averages" (gaps: List<Gap>, seed: u8) {
+  var rng = random.new(seed), days: List<Int> = [0]
+  for at in 0..150 {
+    days.push(days[at] + (gaps.get(at % (gaps.size + 1)) else 7))
+  }
+
+  diary = diary_on(days, number => {
+    most = if days[70] <= number < days[76] {
+      24
+    } else if days[50] <= number < days[90] {
+      4
+    } else {
+      0
+    }
+
+    uses = if most > 0 { most - rng.below(3) } else if rng.chance(0.1) { 1 } else { 0 }
+    "Bees ".repeat(uses) + "and ".repeat(30 + rng.below(20))
+  })
+
+  found = obsessions.find(diary)
+  expect not found.is_empty()
+  for burst in found.flat_map(it => [it.burst] + it.flares.map(flare => flare.burst)) {
+    (stretch, within) = (burst.stretch, burst.within)
+    inside = by_the_calendar(diary, "bees", at => stretch.first <= at <= stretch.last)
+    outside = by_the_calendar(
+      diary,
+      "bees",
+      at => within.first <= at < stretch.first or stretch.last < at <= within.last,
+    )
+
+    expect burst.inside.fraction().is_near(inside, 1e-8)
+    expect burst.outside.fraction().is_near(outside, 1e-8)
+  }
+}
+
+type Habit = weekly | now_and_then | in_spurts | daily_for_a_season | weekly_for_a_season
+
+fn Habit.gap(self, edit rng: random.Rng, at: Int) -> Int {
+  match self {
+    :weekly => 7
+    :now_and_then => [1, 1, 2, 3, 5, 8, 14][rng.below(7)]
+    :in_spurts => if rng.chance(0.08) { 5 + rng.below(60) } else { 1 }
+    :daily_for_a_season => if 60 <= at < 180 { 1 } else { 7 }
+    :weekly_for_a_season => if 100 <= at < 140 { 7 } else { 1 }
+  }
+}
+
+// Each diary has ten planted words, each in most of a dozen entries and in a few strays elsewhere.
+test "at any pace, 19 real bursts in 20 are found, with under one coincidence to a diary" {
+  set_time_limit(120s)
+  habit = each(Habit.all)
+  var real = 0, coincidences = 0
+  for seed in 0..8 {
+    var rng = random.new(seed), days: List<Int> = [0]
+    for at in 0..239 { days.push(days[at] + habit.gap(edit rng, at)) }
+
+    spells = List.filled_by(10, at => (days[22 * at + 10], days[22 * at + 21]))
+    found = obsessions.find(diary_on(days, number => {
+      var text = babble(edit rng, 40)
+      for at, (from, to) in spells {
+        if rng.chance(if from <= number <= to { 0.8 } else { 0.01 }) { text.add(" real{at}") }
+      }
+
+      text
+    }))
+
+    coincidences += found.count(it => not it.word.starts_with("real"))
+    for at, (from, to) in spells {
+      if found.any(
+        it => it.word == "real{at}" and it.beginning.date < day(to) and it.end.date > day(from)
+      ) {
+        real += 1
+      }
+    }
+  }
+
+  expect real >= 76 and coincidences < 8
 }
