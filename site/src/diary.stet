@@ -2,6 +2,7 @@
 import json { Json }
 import time { Date }
 import ./shares { Share }
+import ./spans { Span }
 import ./words
 
 // Some writing and its date, as it's pasted and as it's saved.
@@ -41,8 +42,13 @@ pub fn Entry.share(self, word: Str) -> Share {
   Share { uses: @counts.get(word) else 0, words: @length }
 }
 
-pub type Diary { pub readonly entries: List<Entry> }
+// `spans` has how long each entry stands for.
+pub type Diary { pub readonly entries: List<Entry>, pub readonly spans: List<Span> }
   claim every later in 1..@entries.size { @entries[later - 1].date < @entries[later].date }
+  claim @spans.size == @entries.size
+  claim every at, span in @spans { span == spans.span_at(dates_of(@entries), at) }
+
+pub spec fn dates_of(entries: [Entry]) -> [Date] { entries.map(entry => entry.date) }
 
 // It's one or more whole passages of that date, with a blank line between them.
 spec fn is_made_of(text: [u8], date: Date, passages: [Passage]) -> Bool {
@@ -111,7 +117,7 @@ pub fn Diary.new(passages: [Passage]) -> Diary {
     in_any_order(entry, sorted, passages)
   }
 
-  Diary { entries }
+  Diary { spans: spans.of_dates(entries.map(entry => entry.date)), entries }
 }
 
 proof fn still_keeps(before: [Entry], after: [Entry], passage: Passage) {
