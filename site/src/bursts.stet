@@ -1,6 +1,8 @@
 // What a burst is. A search may propose any stretch that it likes, but only `judge` makes a Burst.
-// A trail is one word's share of each entry of the diary, in order.
-import ./shares { Average, Share, average }
+// A trail is one word's share of each entry of the diary, in order, and `spans` has how long each
+// of those entries stands for.
+import ./shares { Average, Share, average, parts_between }
+import ./spans { Span }
 
 // A run of entries, by their positions in the diary. Both ends are included.
 pub data Stretch { first: Size, last: Size } where first <= last
@@ -23,88 +25,117 @@ pub type Burst {
 // A word crowds a stretch if it takes at least three times its usual share of the words.
 pub fn crowds(inside: Average, outside: Average) -> Bool {
   inside.parts > 0
-    and outside.entries > 0
-    and inside.parts * outside.entries >= 3 * outside.parts * inside.entries
+    and outside.time > 0
+    and i128(inside.parts) * outside.time >= 3 * i128(outside.parts) * inside.time
 }
 
-spec fn parts_in(trail: [Share], stretch: Stretch) -> Int {
-  require stretch.last < trail.size
+spec fn parts_in(trail: [Share], spans: [Span], stretch: Stretch) -> Int {
+  require stretch.last < trail.size and spans.size == trail.size
 
-  trail[stretch.first..stretch.last + 1].sum(share => share.billionths())
+  parts_between(trail, spans, stretch.first, stretch.last + 1)
+}
+
+spec fn time_in(spans: [Span], stretch: Stretch) -> Int {
+  require stretch.last < spans.size
+
+  spans[stretch.first..stretch.last + 1].sum()
 }
 
 // A burst begins and ends at two different entries that use the word, and the word's average share
-// of its entries is at least three times its average share of the others.
-pub spec fn is_burst(trail: [Share], stretch: Stretch, within: Stretch) -> Bool {
-  if within.last >= trail.size or stretch.first < within.first or stretch.last > within.last {
-    return false
-  }
+// over its time is at least three times its average share over the rest.
+pub spec fn is_burst(trail: [Share], spans: [Span], stretch: Stretch, within: Stretch) -> Bool {
+  if spans.size != trail.size or within.last >= trail.size { return false }
+  if stretch.first < within.first or stretch.last > within.last { return false }
 
-  (parts, entries) = (parts_in(trail, stretch), stretch.last - stretch.first + 1)
-  other_parts = parts_in(trail, within) - parts
-  other_entries = within.last - within.first + 1 - entries
-  entries >= 2
+  (parts, time) = (parts_in(trail, spans, stretch), time_in(spans, stretch))
+  other_parts = parts_in(trail, spans, within) - parts
+  other_time = time_in(spans, within) - time
+  stretch.first < stretch.last
     and trail[stretch.first].uses > 0
     and trail[stretch.last].uses > 0
     and parts > 0
-    and other_entries > 0
-    and parts * other_entries >= 3 * other_parts * entries
+    and other_time > 0
+    and parts * other_time >= 3 * other_parts * time
 }
 
 // It's a burst of this trail, and its figures are the trail's own.
-pub spec fn Burst.is_true_of(self, trail: [Share]) -> Bool {
-  is_burst(trail, @stretch, @within)
-    and @inside.parts == parts_in(trail, @stretch)
-    and @inside.entries == @stretch.last - @stretch.first + 1
-    and @inside.parts + @outside.parts == parts_in(trail, @within)
-    and @inside.entries + @outside.entries == @within.last - @within.first + 1
+pub spec fn Burst.is_true_of(self, trail: [Share], spans: [Span]) -> Bool {
+  is_burst(trail, spans, @stretch, @within)
+    and @inside.parts == parts_in(trail, spans, @stretch)
+    and @inside.time == time_in(spans, @stretch)
+    and @inside.parts + @outside.parts == parts_in(trail, spans, @within)
+    and @inside.time + @outside.time == time_in(spans, @within)
 }
 
-pub fn judge(trail: [Share], stretch: Stretch, within: Stretch) -> Burst? {
-  require within.covers(stretch) and within.last < trail.size
-  claim (result is not none) == is_burst(trail, stretch, within)
+pub fn judge(trail: [Share], spans: [Span], stretch: Stretch, within: Stretch) -> Burst? {
+  require within.covers(stretch) and within.last < trail.size and spans.size == trail.size
+  claim (result is not none) == is_burst(trail, spans, stretch, within)
   claim if result is some(burst) {
-    burst.stretch == stretch and burst.within == within and burst.is_true_of(trail)
+    burst.stretch == stretch and burst.within == within and burst.is_true_of(trail, spans)
   }
 
   if stretch.first == stretch.last { return none }
   if trail[stretch.first].uses == 0 or trail[stretch.last].uses == 0 { return none }
-  inside = average(trail[stretch.first..stretch.last + 1])
-  outside = average(trail[within.first..within.last + 1]).without(inside)
+  inside = average(trail, spans, stretch.first, stretch.last + 1)
+  outside = average(trail, spans, within.first, within.last + 1).without(inside)
   if crowds(inside, outside) { Burst { stretch, within, inside, outside } } else { none }
 }
 
-// A word that's used in only one entry can't define an era, however often it's used there.
-pub proof fn one_entry_is_no_era(trail: [Share], only: Size, stretch: Stretch, within: Stretch) {
+// A word that's used in only one entry can't define an era, however often it's used there, and
+// however long that entry stands for.
+pub proof fn one_entry_is_no_era(
+  trail: [Share],
+  spans: [Span],
+  only: Size,
+  stretch: Stretch,
+  within: Stretch,
+) {
   require every at in 0..trail.size { at == only or trail[at].uses == 0 }
-  claim not is_burst(trail, stretch, within)
+  claim not is_burst(trail, spans, stretch, within)
 }
 
 // A word whose share of an entry never reaches three times its lowest has no burst, however long
 // some of the entries are, and however many there are.
-pub proof fn steady_is_no_burst(trail: [Share], lowest: Size, stretch: Stretch, within: Stretch) {
+pub proof fn steady_is_no_burst(
+  trail: [Share],
+  spans: [Span],
+  lowest: Size,
+  stretch: Stretch,
+  within: Stretch,
+) {
   require every share in trail { lowest <= share.billionths() < 3 * lowest }
-  claim not is_burst(trail, stretch, within)
+  claim not is_burst(trail, spans, stretch, within)
 
-  if within.covers(stretch) and within.last < trail.size {
-    steady_total(trail[within.first..stretch.first], lowest)
-    steady_total(trail[stretch.first..stretch.last + 1], lowest)
-    steady_total(trail[stretch.last + 1..within.last + 1], lowest)
-    spec parts = parts_in(trail, stretch)
-    spec entries = stretch.last - stretch.first + 1
-    spec other_parts = parts_in(trail, within) - parts
-    spec other_entries = within.last - within.first + 1 - entries
-    prove parts < 3 * lowest * entries and lowest * other_entries <= other_parts
-    prove other_entries == 0 or parts * other_entries < 3 * lowest * entries * other_entries
+  if within.covers(stretch) and within.last < trail.size and spans.size == trail.size {
+    steady_total(trail, spans, lowest, within.first, stretch.first)
+    steady_total(trail, spans, lowest, stretch.first, stretch.last + 1)
+    steady_total(trail, spans, lowest, stretch.last + 1, within.last + 1)
+    parts_add_up(trail, spans, within.first, stretch.first, stretch.last + 1)
+    parts_add_up(trail, spans, within.first, stretch.last + 1, within.last + 1)
+    spec parts = parts_in(trail, spans, stretch)
+    spec time = time_in(spans, stretch)
+    spec other_parts = parts_in(trail, spans, within) - parts
+    spec other_time = time_in(spans, within) - time
+    prove parts < 3 * lowest * time and lowest * other_time <= other_parts
+    prove other_time == 0 or parts * other_time < 3 * lowest * time * other_time
   }
 }
 
-proof fn steady_total(shares: [Share], lowest: Size) {
-  require every share in shares { lowest <= share.billionths() < 3 * lowest }
-  claim lowest * shares.size <= shares.sum(share => share.billionths())
-  claim shares.sum(share => share.billionths()) <= (3 * lowest - 1) * shares.size
+proof fn steady_total(trail: [Share], spans: [Span], lowest: Size, from: Size, to: Size) {
+  require from <= to <= trail.size and spans.size == trail.size
+  require every share in trail { lowest <= share.billionths() < 3 * lowest }
+  claim lowest * spans[from..to].sum() <= parts_between(trail, spans, from, to)
+  claim parts_between(trail, spans, from, to) <= (3 * lowest - 1) * spans[from..to].sum()
 
-  if shares.size > 0 { steady_total(shares[1..], lowest) }
+  if from < to { steady_total(trail, spans, lowest, from, to - 1) }
+}
+
+proof fn parts_add_up(trail: [Share], spans: [Span], from: Size, middle: Size, to: Size) {
+  require from <= middle <= to <= trail.size and spans.size == trail.size
+  claim parts_between(trail, spans, from, to)
+    == parts_between(trail, spans, from, middle) + parts_between(trail, spans, middle, to)
+
+  if middle < to { parts_add_up(trail, spans, from, middle, to - 1) }
 }
 
 // Make each entry as many times longer as you like, with the same mix of words. No burst appears,
@@ -113,12 +144,13 @@ pub proof fn writing_more_changes_nothing(
   trail: [Share],
   longer: [Share],
   times: [Size],
+  spans: [Span],
   stretch: Stretch,
   within: Stretch,
 ) {
   require longer.size == trail.size and times.size == trail.size
   require every at in 0..trail.size { is_multiple(longer[at], trail[at], times[at]) }
-  claim is_burst(longer, stretch, within) == is_burst(trail, stretch, within)
+  claim is_burst(longer, spans, stretch, within) == is_burst(trail, spans, stretch, within)
 
   prove every at in 0..trail.size { longer[at].billionths() == trail[at].billionths() } by {
     same_parts(longer[at], trail[at], times[at])

@@ -1,12 +1,13 @@
 fn judged(counts: [(Size, Size)], first: Size, last: Size) -> Burst? {
   trail = counts.map(((uses, words)) => Share { uses, words })
-  judge(trail, Stretch { first, last }, Stretch { first: 0, last: trail.size - 1 })
+  daily = List.filled(trail.size, Span(2))
+  judge(trail, daily, Stretch { first, last }, Stretch { first: 0, last: trail.size - 1 })
 }
 
 test "three times the usual share is a burst, and a little less isn't" {
   burst = judged([(1, 100), (3, 100), (3, 100), (2, 200)], 1, 2)
-  expect burst?.inside == Average { parts: 60_000_000, entries: 2 }
-  expect burst?.outside == Average { parts: 20_000_000, entries: 2 }
+  expect burst?.inside == Average { parts: 120_000_000, time: 4 }
+  expect burst?.outside == Average { parts: 40_000_000, time: 4 }
   expect judged([(1, 100), (3, 100), (3, 101), (2, 200)], 1, 2) is none
 }
 
@@ -25,4 +26,11 @@ test "the whole diary isn't a burst, since there's nothing to compare it with" {
 test "a very long entry elsewhere doesn't make a burst of a small rise" {
   expect judged([(1, 100), (1, 100), (2, 100), (2, 100), (1, 100), (0, each(100, 90_000))], 2, 3)
     is none
+}
+
+test "an entry counts for as long as it stands for" {
+  trail = [3, 3, 2, 0].map(uses => Share { uses, words: 100 })
+  (stretch, whole) = (Stretch { first: 0, last: 1 }, Stretch { first: 0, last: 3 })
+  expect judge(trail, [2, 2, 14, 14], stretch, whole) is not none
+  expect judge(trail, [2, 2, 15, 14], stretch, whole) is none
 }

@@ -14,40 +14,52 @@ spec fn mentions_of(trail: [Share], from: Size, to: Size) -> [Mention] {
 }
 
 // The stretches that the search proposes and that meet the rule.
-spec fn accepted(goal: Goal, trail: [Share], within: Stretch, sizes: [Size]) -> [Stretch] {
+spec fn accepted(
+  goal: Goal,
+  trail: [Share],
+  spans: [Span],
+  within: Stretch,
+  sizes: [Size],
+) -> [Stretch] {
   opaque
 
   require within.last < trail.size
 
   mentions = mentions_of(trail, within.first, within.last + 1)
   if mentions.is_empty() { return [] }
-  proposals(goal, mentions, within, sizes)
-    .filter(stretch => bursts.is_burst(trail, stretch, within))
+  proposals(goal, mentions, spans, within, sizes)
+    .filter(stretch => bursts.is_burst(trail, spans, stretch, within))
 }
 
-spec fn proposals(goal: Goal, mentions: [Mention], within: Stretch, sizes: [Size]) -> [Stretch] {
+spec fn proposals(
+  goal: Goal,
+  mentions: [Mention],
+  spans: [Span],
+  within: Stretch,
+  sizes: [Size],
+) -> [Stretch] {
   opaque
-  search.propose(goal, mentions, within, Vocabularies(sizes))
+  search.propose(goal, mentions, within, Backdrop(sizes, spans))
 }
 
 spec fn vocabulary_sizes(diary: Diary) -> [Size] { diary.entries.map(entry => entry.counts.size) }
 
-spec fn are_vocabularies_of(vocabularies: Vocabularies, diary: Diary) -> Bool {
-  Vocabularies(vocabulary_sizes(diary)) returns _
-    and identical(Vocabularies(vocabulary_sizes(diary)), vocabularies)
+spec fn is_backdrop_of(backdrop: Backdrop, diary: Diary) -> Bool {
+  Backdrop(vocabulary_sizes(diary), diary.spans) returns _
+    and identical(Backdrop(vocabulary_sizes(diary), diary.spans), backdrop)
 }
 
 // The bursts that `find` should return for a word.
 spec fn bursts_due(diary: Diary, word: Str) -> [Stretch] {
   if diary.entries.is_empty() or dull_words.is_dull(word) { return [] }
   whole = Stretch { first: 0, last: diary.entries.size - 1 }
-  accepted(:burst, diary.shares_of(word), whole, vocabulary_sizes(diary))
+  accepted(:burst, diary.shares_of(word), diary.spans, whole, vocabulary_sizes(diary))
 }
 
 spec fn flares_due(diary: Diary, word: Str, within: Stretch) -> [Stretch] {
   require within.last < diary.entries.size
 
-  accepted(:flare, diary.shares_of(word), within, vocabulary_sizes(diary))
+  accepted(:flare, diary.shares_of(word), diary.spans, within, vocabulary_sizes(diary))
 }
 
 spec fn bursts_in(found: [Obsession], word: Str) -> [Stretch] {

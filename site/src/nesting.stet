@@ -14,8 +14,8 @@ pub fn strongest(obsessions: [Obsession], limit: Size) -> List<Obsession> {
 // An obsession is stronger for being in more entries, and further above its usual share.
 fn strength(obsession: Obsession) -> F64 {
   (inside, outside) = (obsession.burst.inside, obsession.burst.outside)
-  overall = F64(inside.parts + outside.parts) / F64(inside.entries + outside.entries)
-  F64(obsession.entries.size) * (F64(inside.parts) / F64(inside.entries) / overall).ln()
+  overall = F64(inside.parts + outside.parts) / F64(inside.time + outside.time)
+  F64(obsession.entries.size) * (inside.billionths() / overall).ln()
 }
 
 // A guest begins and ends within its host, and lasts for at most half as many entries.

@@ -4,8 +4,9 @@ import ./bursts { Burst, Stretch }
 import ./diary { Diary, Entry }
 import ./dull_words
 import ./quotations { Quotation }
-import ./search { Goal, Mention, Vocabularies }
+import ./search { Backdrop, Goal, Mention }
 import ./shares { Share }
+import ./spans { Span }
 import ./swell
 import ./words
 
@@ -40,7 +41,7 @@ pub spec fn Obsession.is_true_of(self, diary: Diary, trail: [Share]) -> Bool {
   opaque
   (entries, stretch) = (diary.entries, @burst.stretch)
   trail.size == entries.size
-    and @burst.is_true_of(trail)
+    and @burst.is_true_of(trail, diary.spans)
     and @burst.within.first == 0
     and @burst.within.last == entries.size - 1
     and (every flare in @flares {
@@ -58,7 +59,7 @@ pub spec fn Obsession.is_true_of(self, diary: Diary, trail: [Share]) -> Bool {
 
 spec fn Flare.is_true_of(self, diary: Diary, trail: [Share]) -> Bool {
   trail.size == diary.entries.size
-    and @burst.is_true_of(trail)
+    and @burst.is_true_of(trail, diary.spans)
     and @from == diary.entries[@burst.stretch.first].date
     and @to == diary.entries[@burst.stretch.last].date
 }
@@ -97,7 +98,7 @@ pub fn find(diary: Diary) -> List<Obsession> {
   claim every word: Text { bursts_in(result, word) == bursts_due(diary, word) }
 
   if diary.entries.is_empty() { return [] }
-  vocabularies = Vocabularies(diary.entries.map(entry => entry.counts.size))
+  backdrop = Backdrop(diary.entries.map(entry => entry.counts.size), diary.spans)
   var obsessions = List<Obsession>()
   mentioned = concordance(diary)
   for word, mentions in mentioned {
@@ -107,22 +108,17 @@ pub fn find(diary: Diary) -> List<Obsession> {
       bursts_in(obsessions, key) == if _rest.has(key) { [] } else { bursts_due(diary, key) }
     }
 
-    obsessions.append(find_word(diary, word, mentions, vocabularies))
+    obsessions.append(find_word(diary, word, mentions, backdrop))
   }
 
   obsessions
 }
 
-fn find_word(
-  diary: Diary,
-  word: Str,
-  mentions: [Mention],
-  vocabularies: Vocabularies,
-) -> List<Obsession> {
+fn find_word(diary: Diary, word: Str, mentions: [Mention], backdrop: Backdrop) -> List<Obsession> {
   proved require diary.entries.size > 0 and not dull_words.is_dull(word)
   proved require mentions.size > 0
     and mentions == mentions_of(diary.shares_of(word), 0, diary.entries.size)
-  proved require are_vocabularies_of(vocabularies, diary)
+  proved require is_backdrop_of(backdrop, diary)
   claim every found in result {
     found.word == word and found.is_true_of(diary, diary.trail(word))
   }
@@ -132,10 +128,10 @@ fn find_word(
 
   whole = Stretch { first: 0, last: diary.entries.size - 1 }
   var obsessions = List<Obsession>()
-  proposed = search.propose(:burst, mentions, whole, vocabularies)
+  proposed = search.propose(:burst, mentions, whole, backdrop)
   for at, stretch in proposed {
     invariant obsessions.map(it => it.burst.stretch)
-      == proposed[..at].filter(it => bursts.is_burst(diary.shares_of(word), it, whole))
+      == proposed[..at].filter(it => bursts.is_burst(diary.shares_of(word), diary.spans, it, whole))
     invariant every found in obsessions {
       found.word == word and found.is_true_of(diary, diary.trail(word))
     }
@@ -143,8 +139,8 @@ fn find_word(
     invariant every found in obsessions { found.has_flares_due(diary) }
 
     trail = diary.trail(word)
-    burst = bursts.judge(trail, stretch, whole) else continue
-    obsessions.push(describe(diary, word, trail, burst, vocabularies))
+    burst = bursts.judge(trail, diary.spans, stretch, whole) else continue
+    obsessions.push(describe(diary, word, trail, burst, backdrop))
   }
 
   obsessions
@@ -186,11 +182,11 @@ fn describe(
   word: Str,
   trail: [Share],
   burst: Burst,
-  vocabularies: Vocabularies,
+  backdrop: Backdrop,
 ) -> Obsession {
-  proved require trail.size == diary.entries.size and burst.is_true_of(trail)
+  proved require trail.size == diary.entries.size and burst.is_true_of(trail, diary.spans)
   proved require burst.within.first == 0 and burst.within.last == trail.size - 1
-  proved require trail == diary.shares_of(word) and are_vocabularies_of(vocabularies, diary)
+  proved require trail == diary.shares_of(word) and is_backdrop_of(backdrop, diary)
   claim result.word == word and result.burst == burst
   claim result.is_true_of(diary, trail) and result.has_flares_due(diary)
 
@@ -206,7 +202,7 @@ fn describe(
     word,
     label: usual_spelling(diary, word, positions),
     burst,
-    flares: flares(diary, trail, mentions, stretch, vocabularies),
+    flares: flares(diary, trail, mentions, stretch, backdrop),
     levels,
     entries: positions,
     beginning: quote(entries[stretch.first], word, :first),
@@ -235,23 +231,25 @@ fn flares(
   trail: [Share],
   mentions: [Mention],
   within: Stretch,
-  vocabularies: Vocabularies,
+  backdrop: Backdrop,
 ) -> List<Flare> {
   proved require trail.size == diary.entries.size and within.last < trail.size
-  proved require are_vocabularies_of(vocabularies, diary)
+  proved require is_backdrop_of(backdrop, diary)
   proved require mentions.size > 0 and mentions == mentions_of(trail, within.first, within.last + 1)
   claim every flare in result {
     flare.is_true_of(diary, trail) and flare.burst.within == within
   }
 
-  claim stretches_of(result) == accepted(:flare, trail, within, vocabulary_sizes(diary))
+  claim stretches_of(result)
+    == accepted(:flare, trail, diary.spans, within, vocabulary_sizes(diary))
 
   var found = List<Flare>()
-  proposed = search.propose(:flare, mentions, within, vocabularies)
+  proposed = search.propose(:flare, mentions, within, backdrop)
   for at, stretch in proposed {
-    invariant stretches_of(found) == proposed[..at].filter(it => bursts.is_burst(trail, it, within))
+    invariant stretches_of(found)
+      == proposed[..at].filter(it => bursts.is_burst(trail, diary.spans, it, within))
 
-    burst = bursts.judge(trail, stretch, within) else continue
+    burst = bursts.judge(trail, diary.spans, stretch, within) else continue
     (from, to) = (diary.entries[stretch.first].date, diary.entries[stretch.last].date)
     found.push(Flare { burst, from, to })
   }

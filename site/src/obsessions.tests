@@ -24,7 +24,7 @@ test "an obsession has its dates, its figures and its three sentences" {
   [marta] = find(diary) else panic("there's one")
   by_hand = (2.0 / 14.0 + 1.0 / 12.0 + 3.0 / 4.0 + 1.0 / 12.0 + 2.0 / 14.0) / 5.0
   expect marta.burst.inside.fraction().is_near(by_hand, 1e-8)
-  expect (marta.burst.outside.parts, marta.burst.outside.entries) == (0, 25)
+  expect (marta.burst.outside.parts, marta.burst.outside.time) == (0, 2 * 25)
   expect (text(marta.beginning), text(marta.peak), text(marta.end))
     == ("Met Marta.", "Marta, Marta!", "Marta’s gone.")
 }

@@ -8,8 +8,12 @@ fn found(picture: Str) -> List<(Int, Int)> {
   }
 
   whole = Stretch { first: 0, last: picture.size - 1 }
-  stretches = propose(:burst, mentions, whole, Vocabularies(List.filled(picture.size, Size(100))))
+  stretches = propose(:burst, mentions, whole, daily(picture.size))
   stretches.map(stretch => (Int(stretch.first), Int(stretch.last)))
+}
+
+fn daily(entries: Int) -> Backdrop {
+  Backdrop(List.filled(entries, Size(100)), List.filled(entries, Span(2)))
 }
 
 fn quiet(entries: Int) -> Text { ".".repeat(entries) }
@@ -55,8 +59,7 @@ test "one extraordinary entry doesn't make a burst of its ordinary neighbors" {
     Mention { entry: 992, parts: 1 },
     Mention { entry: 993, parts: 300 },
   ]
-  vocabularies = Vocabularies(List.filled(1000, Size(100)))
-  expect propose(:burst, mentions + blip, Stretch { first: 0, last: 999 }, vocabularies) == []
+  expect propose(:burst, mentions + blip, Stretch { first: 0, last: 999 }, daily(1000)) == []
 }
 
 type Digit = Int where 0 <= it <= 3

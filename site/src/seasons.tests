@@ -153,7 +153,7 @@ test "a season flares if it has more of the word, and a lull makes no flare, at 
 }
 
 test "a journey that's written daily doesn't hide a second one to the same place" (pace: Pace) {
-  (first, second) = (Season { from: 100, to: 240, pace }, Season { from: 700, to: 840, pace: 7 })
+  (first, second) = (Season { from: 100, to: 240, pace }, Season { from: 700, to: 798, pace: 7 })
   days = days_written(7, first)
   diary = diary_on(days, it => Text(if first.has(it) or second.has(it) { away } else { home }))
   expect strokes(diary)
@@ -274,4 +274,12 @@ test "at any pace, 19 real bursts in 20 are found, with under one coincidence to
   }
 
   expect real >= 76 and coincidences < 8
+}
+
+// The sums are multiplied together, and centuries of one-word entries make them too large for an
+// Int.
+test "a monthly diary of a thousand years has its obsession" {
+  days = List.filled_by(12_000, at => 31 * at)
+  diary = diary_on(days, it => if 31 * 4000 <= it < 31 * 8000 { "Lisbon." } else { "Bees." })
+  expect strokes(diary) == ["Lisbon {ends(days[4000..8000])}"]
 }

@@ -35,14 +35,14 @@ fn ceiling(trail: [Share], stretch: Stretch) -> Size {
 
 // Nearer entries count for more.
 fn share_around(trail: [Share], entry: Int, reach: Int, most: Size) -> F64 {
-  var parts = 0, entries = 0
+  var parts = 0, weights = 0
   for at in max(0, entry - reach)..min(trail.size, entry + reach + 1) {
     weight = reach + 1 - (at - entry).abs()
     parts += weight * min(trail[at].parts(), most)
-    entries += weight
+    weights += weight
   }
 
-  Average { parts, entries }.fraction()
+  Average { parts, time: weights }.fraction()
 }
 
 // The peak is the entry that gives the word its largest share, around the highest reading. Looking

@@ -42,6 +42,28 @@ test "a fan quotes the diary exactly, and gives figures that agree with a count 
   ]
 }
 
+test "a fan's averages go by time, and its count by entries" {
+  // She writes every tenth day, but daily at each end and from 100 to 110. Each entry has ten
+  // words.
+  numbers = List
+    .filled_by(301, at => at)
+    .filter(at => at % 10 == 0 or 100 < at < 110 or at < 30 or at > 290)
+  entries = numbers.map(at => match at {
+    100 | 110 => "{day(at)} Flu, flu, flu, flu, flu, and so to my bed."
+    101..=109 | 250 => "{day(at)} The flu again, so I only walked the poor dog."
+    else => "{day(at)} {ordinary}"
+  })
+
+  tab = open_with(entries.join("\n"))
+  tab.click(css("[data-id^=flu]"))
+
+  // Days 100 and 110 stand for 5½ days each, so it has half of 11 days and a tenth of 9, which is
+  // 6.4 in 20. Of the other 281 days, it has a tenth of ten. By entries, it would be 6 and 650.
+  expect tab.texts(css(".figures p")) == [
+    "11 days, in 11 of 11 entries. It averaged 1 word in 3, against 1 word in 281 at other times.",
+  ]
+}
+
 test "a sentence that's both beginning and peak is shown once" {
   entries = List.filled_by(9, at => match at {
     1 => "{day(at)} Flu, flu!"

@@ -44,7 +44,8 @@ pub fn title(obsession: Obsession) -> Text {
 
 pub fn figures(obsession: Obsession) -> Text {
   (inside, outside) = (obsession.burst.inside, obsession.burst.outside)
-  entries = "{obsession.entries.size.with_commas()} of {inside.entries.with_commas()} entries"
+  length = obsession.burst.stretch.length()
+  entries = "{obsession.entries.size.with_commas()} of {length.with_commas()} entries"
   usual = if outside.parts == 0 {
     "and no other entry uses it"
   } else {

@@ -2,9 +2,10 @@
 part of obsessions
 
 // Each entry is some whole number of times longer, with the same mix of words. The words may be in
-// any order, and the entries may have other dates.
+// any order.
 spec fn is_wordier(longer: Diary, diary: Diary, times: [Size]) -> Bool {
   longer.entries.size == diary.entries.size
+    and (every at, entry in diary.entries { longer.entries[at].date == entry.date })
     and times.size == diary.entries.size
     and every at, entry in diary.entries {
       every word: Text {
@@ -32,6 +33,7 @@ pub proof fn writing_more_finds_the_same(diary: Diary, longer: Diary, times: [Si
   }
 
   same_vocabularies(diary, longer, times)
+  prove longer.spans == diary.spans
   prove every within: Stretch {
     if within.last < diary.entries.size {
       flares_due(longer, word, within) == flares_due(diary, word, within)
@@ -42,6 +44,7 @@ pub proof fn writing_more_finds_the_same(diary: Diary, longer: Diary, times: [Si
       diary.shares_of(word),
       longer.shares_of(word),
       times,
+      diary.spans,
       within,
       vocabulary_sizes(diary),
     )
@@ -54,6 +57,7 @@ pub proof fn writing_more_finds_the_same(diary: Diary, longer: Diary, times: [Si
       diary.shares_of(word),
       longer.shares_of(word),
       times,
+      diary.spans,
       whole,
       vocabulary_sizes(diary),
     )
@@ -84,25 +88,28 @@ proof fn same_accepted(
   trail: [Share],
   longer: [Share],
   times: [Size],
+  spans: [Span],
   within: Stretch,
   sizes: [Size],
 ) {
   require longer.size == trail.size and times.size == trail.size and within.last < trail.size
   require every at in 0..trail.size { bursts.is_multiple(longer[at], trail[at], times[at]) }
-  claim accepted(goal, longer, within, sizes) == accepted(goal, trail, within, sizes)
+  claim accepted(goal, longer, spans, within, sizes) == accepted(goal, trail, spans, within, sizes)
 
   same_mentions(trail, longer, times, within.first, within.last + 1)
   prove every stretch: Stretch {
-    bursts.is_burst(longer, stretch, within) == bursts.is_burst(trail, stretch, within)
+    bursts.is_burst(longer, spans, stretch, within)
+      == bursts.is_burst(trail, spans, stretch, within)
   } by {
-    bursts.writing_more_changes_nothing(trail, longer, times, stretch, within)
+    bursts.writing_more_changes_nothing(trail, longer, times, spans, stretch, within)
   }
 
-  spec proposed = proposals(goal, mentions_of(trail, within.first, within.last + 1), within, sizes)
+  spec proposed =
+    proposals(goal, mentions_of(trail, within.first, within.last + 1), spans, within, sizes)
   filter_same(
     proposed,
-    it => bursts.is_burst(longer, it, within),
-    it => bursts.is_burst(trail, it, within),
+    it => bursts.is_burst(longer, spans, it, within),
+    it => bursts.is_burst(trail, spans, it, within),
   )
 }
 
@@ -124,10 +131,11 @@ pub proof fn steady_word_is_not_found(diary: Diary, word: Text, lowest: Size) {
   claim every found in find(diary) { found.word != word }
 
   prove every found in find(diary) {
-    not bursts.is_burst(diary.shares_of(word), found.burst.stretch, found.burst.within)
+    not bursts.is_burst(diary.shares_of(word), diary.spans, found.burst.stretch, found.burst.within)
   } by {
     bursts.steady_is_no_burst(
       diary.shares_of(word),
+      diary.spans,
       lowest,
       found.burst.stretch,
       found.burst.within,
