@@ -155,6 +155,19 @@ pub proof fn writing_more_changes_nothing(
   prove every at in 0..trail.size { longer[at].billionths() == trail[at].billionths() } by {
     same_parts(longer[at], trail[at], times[at])
   }
+
+  if within.covers(stretch) and within.last < trail.size and spans.size == trail.size {
+    same_total(trail, longer, spans, stretch.first, stretch.last + 1)
+    same_total(trail, longer, spans, within.first, within.last + 1)
+  }
+}
+
+proof fn same_total(trail: [Share], longer: [Share], spans: [Span], from: Size, to: Size) {
+  require from <= to <= trail.size and longer.size == trail.size and spans.size == trail.size
+  require every at in 0..trail.size { longer[at].billionths() == trail[at].billionths() }
+  claim parts_between(longer, spans, from, to) == parts_between(trail, spans, from, to)
+
+  if from < to { same_total(trail, longer, spans, from, to - 1) }
 }
 
 pub spec fn is_multiple(longer: Share, share: Share, times: Size) -> Bool {
