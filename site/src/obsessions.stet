@@ -1,7 +1,7 @@
 // Finds a diary's obsessions. Each is one burst of one word, with all that the page says about it.
 import time { Date }
 import ./bursts { Burst, Stretch }
-import ./diary { Diary, Entry }
+import ./diary { Diary, Entry, dates_of }
 import ./dull_words
 import ./quotations { Quotation }
 import ./search { Backdrop, Goal, Mention }

@@ -7,19 +7,17 @@ const longest_gap = 31
 // A time in half days, since two entries have equal parts of the gap between them.
 pub type Span = Int where 2 <= it <= 2 * longest_gap
 
+// The days that count between an entry and the next. The first and the last entries have only one
+// gap each, which serves for both sides, so a steady diary's entries all have the same span.
 spec fn gap_after(dates: [Date], at: Int) -> Int {
-  require 0 <= at < dates.size - 1
-
-  min(time.days_between(dates[at], dates[at + 1]), 31)
+  if dates.size < 2 { return 1 }
+  earlier = at.clamp(0, dates.size - 2)
+  min(time.days_between(dates[earlier], dates[earlier + 1]), 31)
 }
 
-// An entry stands for half of the gap on each side of it. The first and the last have only one gap,
-// which serves for both sides, so a steady diary's entries all have the same span.
+// An entry stands for half of the gap on each side of it.
 pub spec fn span_at(dates: [Date], at: Int) -> Int {
-  require 0 <= at < dates.size
-
-  if dates.size == 1 { return 2 }
-  gap_after(dates, max(at - 1, 0)) + gap_after(dates, min(at, dates.size - 2))
+  gap_after(dates, at - 1) + gap_after(dates, at)
 }
 
 pub fn of_dates(dates: [Date]) -> List<Span> {
@@ -33,4 +31,17 @@ pub fn of_dates(dates: [Date]) -> List<Span> {
     at => min(time.days_between(dates[at], dates[at + 1]), longest_gap),
   )
   List.filled_by(dates.size, at => Span(gaps[max(at - 1, 0)] + gaps[min(at, gaps.size - 1)]))
+}
+
+// Where there's no silence, entries share out the days between them, and none is counted twice.
+pub proof fn spans_add_up(dates: [Date], spans: [Span], first: Size, last: Size) {
+  require first <= last < dates.size and spans.size == dates.size
+  require every at, span in spans { span == span_at(dates, at) }
+  require every at in first..last { time.days_between(dates[at], dates[at + 1]) <= 31 }
+  claim spans[first..last + 1].sum()
+    == gap_after(dates, first - 1)
+      + 2 * time.days_between(dates[first], dates[last])
+      + gap_after(dates, last)
+
+  if first < last { spans_add_up(dates, spans, first, last - 1) }
 }

@@ -124,6 +124,24 @@ proof fn same_mentions(trail: [Share], longer: [Share], times: [Size], from: Siz
   }
 }
 
+// A season with no silence in it counts for the days from its first entry to its last, however many
+// entries it has. Beyond those it counts for 1 to 31 days more, from the gaps on either side.
+pub proof fn season_counts_by_its_days(diary: Diary, season: Stretch) {
+  require season.last < diary.entries.size
+  require every at in season.first..season.last { days_apart(diary, at, at + 1) <= 31 }
+
+  spec days = days_apart(diary, season.first, season.last)
+  claim 2 * (days + 1) <= diary.spans[season.first..season.last + 1].sum() <= 2 * (days + 31)
+
+  spans.spans_add_up(dates_of(diary.entries), diary.spans, season.first, season.last)
+}
+
+spec fn days_apart(diary: Diary, earlier: Int, later: Int) -> Int {
+  require 0 <= earlier <= later < diary.entries.size
+
+  time.days_between(diary.entries[earlier].date, diary.entries[later].date)
+}
+
 // However many entries a season has, a word isn't an obsession if its share of an entry never
 // reaches three times its lowest.
 pub proof fn steady_word_is_not_found(diary: Diary, word: Text, lowest: Size) {
