@@ -10,6 +10,12 @@ test "the bars have each month's words" {
     == ["310", "480"]
 }
 
+test "the page says what writing more can do" {
+  expect open_with(two_months()).texts(css(".zoom .wide-only")) == [
+    "The bars are the words written each month. If you write at least monthly, simply writing more never makes a burst, but it can reveal a faint one.",
+  ]
+}
+
 test "the slider narrows the timeline, until a longer diary widens it again" {
   tab = open_with(two_months())
   tab.click(css("[data-id^=marta]"))
