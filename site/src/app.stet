@@ -12,6 +12,9 @@ import ./timeline { Timeline }
 
 claim before journal.erase() { dialog.confirm returned true }
 
+// A change has the whole diary read again, which mustn't use up the time that's given to undo it.
+claim before toasts.show_with_button(_, _, _, _) { next_draw returned _ }
+
 view Page() {
   var is_pasting = false
 
