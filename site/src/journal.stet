@@ -49,7 +49,7 @@ pub action set_aside(word: Text, label: Text) {
   overlap if running
 
   @unwanted.change(it => if not it.words.has(word) { it.words.push(word) })
-  if await toasts.show_with_button("“{label}” is set aside.", "Undo") { bring_back(word) }
+  if await offer_undo("“{label}” is set aside.") { bring_back(word) }
 }
 
 pub fn bring_back(word: Str) {
@@ -97,11 +97,17 @@ action apply(edits: Map<Text, Edit>, news: Text) {
   overlap if running
 
   for key, change in edits { put(key, change.after) }
-  if not await toasts.show_with_button(news, "Undo") { return }
+  if not await offer_undo(news) { return }
 
   // It's read once, or else each `put` would have it worked out again.
   entries = copy @current
   for key, change in edits { put(key, undone(change, entries.get(key))) }
+}
+
+// A long diary can take longer to read again than the offer lasts, so that has to come first.
+fn offer_undo(news: Str) -> Bool {
+  await next_draw()
+  await toasts.show_with_button(news, "Undo")
 }
 
 fn put(key: Str, passage: Passage?) {
