@@ -46,3 +46,27 @@ test undo {
   "Rain.", "", ""                     => "Rain."
   "Rain.", "", "Snow."                => "Rain.\n\nSnow."
 }
+
+// Each paste is a list of passages, all for one day. Returns that day's entry.
+fn after_pasting(pastes: [List<Text>]) -> Text {
+  var saved = Map<Text, Passage>()
+  for texts in pastes {
+    saved = applied(saved, to_add(saved, texts.map(text => Passage { date: day(0), text })))
+  }
+
+  saved.get("{day(0)}")?.text else ""
+}
+
+test "a passage isn't lost in a later one that only begins with the same letters" {
+  expect after_pasting([["Ann", "Anna rang"]]) == "Ann\n\nAnna rang"
+  expect after_pasting([["Ran 5"], ["Ran 5.5 miles"]]) == "Ran 5\n\nRan 5.5 miles"
+}
+
+test "a day's second passage isn't repeated when it has grown" {
+  expect after_pasting([["Morning.", "Evening."], ["Morning.", "Evening. Then bed."]])
+    == "Morning.\n\nEvening. Then bed."
+}
+
+test "an older copy of a day adds nothing" {
+  expect after_pasting([["Rain. Then sun."], ["Rain."]]) == "Rain. Then sun."
+}
