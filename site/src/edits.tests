@@ -1,4 +1,5 @@
 import ./helpers { day }
+import ./words
 
 type Day = Int where 0 <= it <= 2
 
@@ -69,4 +70,45 @@ test "a day's second passage isn't repeated when it has grown" {
 
 test "an older copy of a day adds nothing" {
   expect after_pasting([["Rain. Then sun."], ["Rain."]]) == "Rain. Then sun."
+}
+
+table Scribble | text: Str {
+  letter       | "a"
+  digit        | "5"
+  stop         | "."
+  apostrophe   | "'"
+  space        | " "
+  line         | "\n"
+}
+
+test "no word of a day is lost, and pasting it all again changes nothing" (
+  notes: List<List<Scribble>>,
+) {
+  texts = notes.map(note => Text("a{note.map(it => it.text).join("")}".trim()))
+  entry = after_pasting([texts])
+  expect texts.all(text => words.keys(text).all(word => words.keys(entry).has(word)))
+  expect after_pasting([texts, texts]) == entry
+}
+
+table Pause | text: Str {
+  word      | " "
+  sentence  | ". "
+  line      | "\n"
+  paragraph | "\n\n"
+  passage   | "|"
+}
+
+// Returns the passages of a day, as they stood when it had reached some length.
+fn written_so_far(pauses: [Pause], length: Int) -> List<Text> {
+  text = "ink" + List.filled_by(length, at => "{pauses[at].text}ink{at}").join("")
+  text.split('|').list().map(passage => Text(passage))
+}
+
+test "copies of a day that's being written leave just the fullest, in whatever order they come" (
+  pauses: List<Pause>,
+  moments: List<u8>,
+) {
+  lengths = moments.map(moment => Int(moment) % (pauses.size + 1))
+  fullest = written_so_far(pauses, lengths.max() else return)
+  expect after_pasting(lengths.map(it => written_so_far(pauses, it))) == fullest.join("\n\n")
 }
