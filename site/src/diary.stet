@@ -98,7 +98,7 @@ pub fn Diary.new(passages: [Passage]) -> Diary {
     if entries.last() is some(latest) and latest.date >= passage.date {
       prove latest.date == passage.date
       prove sorted[..at].count(it => it.date == passage.date) >= 1
-      entries[entries.size - 1] = Entry(latest.date, joined(latest.text, passage.text))
+      entries[entries.size - 1] = Entry(latest.date, one_below_other(latest.text, passage.text))
       prove every done in 0..at { keeps(entries, sorted[done]) } by {
         still_keeps(before, entries, sorted[done])
       }
@@ -150,18 +150,9 @@ pub fn Diary.trail(self, word: Str) -> List<Share> {
   @entries.map(entry => entry.share(word))
 }
 
-// Returns a day's text once more has been pasted for that day. People paste their whole diary again
-// as it grows, so lines that are already there aren't added twice.
-pub fn joined(kept: Str, added: Str) -> Text {
-  // Nothing that was written is lost.
-  claim result.contains(kept) and result.contains(added)
-  claim result == kept or result == added or result == kept.bytes + "\n\n" + added.bytes
+fn one_below_other(first: Str, second: Str) -> Text {
+  claim result.contains(first) and result.contains(second)
+  claim result == first.bytes + "\n\n" + second.bytes
 
-  if has_lines(kept, added) { return kept }
-  if added.starts_with(kept) or has_lines(added, kept) { return added }
-  "{kept}\n\n{added}"
-}
-
-fn has_lines(text: Str, lines: Str) -> Bool {
-  text.contains(lines) and "\n{text}\n".contains("\n{lines}\n")
+  "{first}\n\n{second}"
 }

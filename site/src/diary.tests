@@ -13,16 +13,6 @@ test "a trail has the word's share of every entry" {
   expect diary.trail("bees").map(share => (share.uses, share.words)) == [(2, 3), (0, 2), (0, 0)]
 }
 
-expect joined("Rain.", "Rain.") == "Rain."
-expect joined("Rain.\n\nSun.", "Sun.") == "Rain.\n\nSun."
-expect joined("Rain.", "Rain. Then sun.") == "Rain. Then sun."
-expect joined("No rain.", "rain.") == "No rain.\n\nrain."
-
-test "pasting a passage again changes nothing" (kept: Text, added: Text) {
-  once = joined(kept, added)
-  expect joined(once, added) == once
-}
-
 type Day = Int where 1 <= it <= 4
 
 test "an entry has the passages of its own date, and no others" (days: List<Day>) {

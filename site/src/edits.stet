@@ -1,4 +1,5 @@
 // What pasting, and undoing a change, do to the saved entries. Each is saved under its date.
+import unicode
 import ./diary { Passage }
 
 // What a change does to one date's entry.
@@ -55,7 +56,7 @@ fn extended(entry: Passage?, passage: Passage) -> Passage {
 
   claim if entry is some(kept) { result.text.contains(kept.text) }
 
-  Passage { ..passage, text: diary.joined(entry?.text else "", passage.text) }
+  Passage { ..passage, text: joined(entry?.text else "", passage.text) }
 }
 
 // The entry may have changed again since, here or in another tab, and that isn't taken back.
@@ -71,5 +72,48 @@ pub fn undone(change: Edit, current: Passage?) -> Passage? {
 
   if current == change.after { return change.before }
   (some(before), some(now)) = (change.before, current) else return current
-  Passage { ..now, text: diary.joined(before.text, now.text) }
+  Passage { ..now, text: joined(before.text, now.text) }
+}
+
+// Returns a day's text once more has been pasted for that day. People paste their whole diary again
+// as it grows, so what's already there isn't added twice.
+pub fn joined(kept: Str, added: Str) -> Text {
+  // Nothing that was written is lost.
+  claim result.contains(kept) and result.contains(added)
+
+  if already_has(kept, added) { return kept }
+  if kept.is_empty() or already_has(added, kept) { return added }
+
+  // The day's last passage may have grown, and it could begin at any paragraph.
+  for at in starts_after(kept, "\n\n") {
+    if opens_with(added, kept[at..]) { return "{kept[..at]}{added}" }
+  }
+
+  "{kept}\n\n{added}"
+}
+
+fn already_has(text: Str, passage: Str) -> Bool {
+  claim if result { text.contains(passage) }
+
+  starts_after(text, "\n").any(at => opens_with(text[at..], passage))
+}
+
+// "Ann, at last" opens with "Ann", but "Anna" doesn't, and nor does "5.5" with "5".
+fn opens_with(text: Str, opening: Str) -> Bool {
+  claim if result { text.starts_with(opening) }
+
+  rest = text.strip_prefix(opening) else return false
+  attached = unicode.split_prefix_where(rest, char => not char.is_space()).0
+  not attached.char_list().any(unicode.is_word_char)
+}
+
+// Returns where the text starts, and where it starts again after each gap.
+fn starts_after(text: Str, gap: Str) -> List<Size> {
+  var starts = List<Size>(), at = 0
+  for part in text.split_text(gap) {
+    starts.push(at)
+    at += part.size + gap.size
+  }
+
+  starts
 }

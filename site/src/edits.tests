@@ -48,6 +48,16 @@ test undo {
   "Rain.", "", "Snow."                => "Rain.\n\nSnow."
 }
 
+expect joined("Rain.", "Rain.") == "Rain."
+expect joined("Rain.\n\nSun.", "Sun.") == "Rain.\n\nSun."
+expect joined("Rain.", "Rain. Then sun.") == "Rain. Then sun."
+expect joined("No rain.", "rain.") == "No rain.\n\nrain."
+
+test "pasting a passage again changes nothing" (kept: Text, added: Text) {
+  once = joined(kept, added)
+  expect joined(once, added) == once
+}
+
 // Each paste is a list of passages, all for one day. Returns that day's entry.
 fn after_pasting(pastes: [List<Text>]) -> Text {
   var saved = Map<Text, Passage>()
