@@ -76,3 +76,14 @@ test "an entry that's deleted in another tab is no longer quoted" {
   expect tab.texts(css(".slip:last-child > *"))
     == ["End", "Marta came again, and we walked the dog until supper.", "19 January 2020"]
 }
+
+test "an entry that was saved with Windows line breaks isn't added twice, or saved again" {
+  set_time_limit(120s)
+  (tab, stored) = (open_tab("/"), `{"date":"2019-03-04","text":"Rain.\r\nMore rain."}`)
+  tab.store_file("entries/2019-03-04", stored.bytes)
+  wait(1s)
+  paste(tab, "4 March 2019\nRain.\nMore rain.")
+  expect tab.is_visible("Your diary already has all of that.")
+  wait(1s)
+  expect tab.stored_file("entries/2019-03-04")?.text() == stored
+}

@@ -150,3 +150,14 @@ test "a sentence under a place and a date is quoted with that date" {
   copies = restore_from_copy(tab)
   expect copies[1] == copies[0]
 }
+
+test "pasting a diary adds nothing once it has been opened as a Windows file" {
+  set_time_limit(120s)
+  tab = open_tab("/")
+  tab.click("Paste your own diary")
+  tab.add_file("2019.txt", "text/plain", "4 March 2019\r\nRain.\r\nMore rain.".bytes)
+  tab.drop_files("Dated entries", ["2019.txt"])
+  tab.click("Add to my diary")
+  paste(tab, "4 March 2019\nRain.\nMore rain.")
+  expect summary(tab) == "Your diary has 0 obsessions in 1 entry and 3 words."
+}

@@ -14,6 +14,11 @@ test "an entry runs from its date to the next, and keeps its own spacing" {
     == ["2019-03-05 Rain.\r\n\r\n  More  rain.", "2019-03-04 Sun."]
 }
 
+test "a date begins an entry after an old Mac's line break, or a word processor's" {
+  text = ["4 March 2019", "Rain.", "5 March 2019", "Sun."].join(each("\r", "\u{2028}"))
+  expect listed(text) == ["2019-03-04 Rain.", "2019-03-05 Sun."]
+}
+
 test "a heading may be decorated, or share its line with the entry" {
   text = each(
     "## 4 March 2019\nRain.",
