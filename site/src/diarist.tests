@@ -149,3 +149,26 @@ test "a copy of her diary reads back as the same entries" (days: List<Day>, orde
   entries = Diary(notebook.dated).entries.map(it => Passage { date: it.date, text: it.text })
   expect pasting.read(pasting.write(entries), order) == Paste { passages: entries }
 }
+
+table LineBreak | text: Str {
+  windows       | "\r\n"
+  old_mac       | "\r"
+  vertical_tab  | "\u{b}"
+  next_line     | "\u{85}"
+  line          | "\u{2028}"
+  paragraph     | "\u{2029}"
+}
+
+test "her diary is the same whichever line breaks it has, pasted or in a file" (
+  days: List<Day>,
+  order: Order,
+  line_break: LineBreak,
+) {
+  var notebook = Notebook { order }
+  for day in days { notebook.write(day) }
+
+  (usual, other) = (notebook.text, notebook.text.replace("\n", line_break.text))
+  expect pasting.read(other, order) == pasting.read(usual, order)
+  expect pasting.with_file("2000-01-01 Rain.", "diary.txt", other)
+    == pasting.with_file("2000-01-01 Rain.", "diary.txt", usual)
+}
