@@ -6,6 +6,7 @@ import widgets/toasts
 import ./dates
 import ./diary { Diary, Passage }
 import ./edits { Edit, to_add, undone }
+import ./line_breaks
 import ./obsessions
 import ./sample
 
@@ -18,7 +19,14 @@ var unsaved = Map<Text, Passage?>()
 
 pub live is_loading = @saved.is_loading
 pub live is_unavailable = @saved.is_unavailable or not @unsaved.is_empty()
-live current = with_changes(@saved.all, @unsaved)
+live current = with_changes(with_plain_breaks(@saved.all), @unsaved)
+
+// An earlier version of the page saved a file's own line breaks.
+fn with_plain_breaks(take entries: Map<Text, Passage>) -> Map<Text, Passage> {
+  for _, edit passage in entries { passage.text = line_breaks.plain(passage.text) }
+
+  entries
+}
 
 fn with_changes(
   take entries: Map<Text, Passage>,

@@ -4,6 +4,7 @@ import time { Date }
 import unicode
 import ./dates { Order, Written }
 import ./diary { Passage }
+import ./line_breaks
 import ./loose_dates
 import ./sentences
 
@@ -102,10 +103,11 @@ pub fn read(text: Str, order: Order) -> Paste {
   paste
 }
 
-fn sections(text: Str, order: Order) -> List<Section> {
-  claim result.flat_map(section => section.text.bytes) == text.bytes
+fn sections(pasted: Str, order: Order) -> List<Section> {
+  claim result.flat_map(section => section.text.bytes) == line_breaks.plain(pasted).bytes
   claim every section in result { section.is_well_headed(order) }
 
+  text = line_breaks.plain(pasted)
   var found = List<Section>(), above = Above {}
   var start = 0, at = 0
   while at < text.size {
@@ -319,8 +321,8 @@ pub fn likelier_order(day_first: Paste, month_first: Paste) -> Order? {
 // Returns a draft with a file's text added. A daily note is dated by its name, as in 2019-03-04.md.
 // Returns none if the file's first lines would fall under the draft's last date.
 pub fn with_file(draft: Str, name: Str, text: Str) -> Text? {
-  opening = unicode.trim(text).cut('\n').0
-  var dated = Text(unicode.trim(text))
+  var dated = line_breaks.plain(unicode.trim(text))
+  opening = Text(dated.cut('\n').0)
   heading = heading_in(opening, :day_first, Above {}) else labeled_heading(opening, :day_first)
   if heading is none {
     if Date.parse(name.first_bytes(10)) is some(date) {

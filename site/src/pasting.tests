@@ -11,7 +11,7 @@ expect listed("2019-03-04\n\n2019-03-05\nRain.") == ["2019-03-05 Rain."]
 
 test "an entry runs from its date to the next, and keeps its own spacing" {
   expect listed("5 March 2019\r\nRain.\r\n\r\n  More  rain.\r\n\r\n4 March 2019\r\nSun.")
-    == ["2019-03-05 Rain.\r\n\r\n  More  rain.", "2019-03-04 Sun."]
+    == ["2019-03-05 Rain.\n\n  More  rain.", "2019-03-04 Sun."]
 }
 
 test "a date begins an entry after an old Mac's line break, or a word processor's" {
@@ -217,7 +217,7 @@ test "a copy keeps what was added to a day, though it begins like a heading" {
 }
 
 expect listed("2019-03-04\n> Come soon.\n> M.") == ["2019-03-04 > Come soon.\n> M."]
-expect listed("2019-03-04 >\r\n> Rain.\r\n> March 8") == ["2019-03-04 Rain.\r\nMarch 8"]
+expect listed("2019-03-04 >\r\n> Rain.\r\n> March 8") == ["2019-03-04 Rain.\nMarch 8"]
 
 table Line | text: Str {
   blank    | ""
@@ -249,7 +249,7 @@ test "a copy reads back whatever its entries hold" (
   var passages = List<Passage>()
   for at, lines in entries {
     date = Date { year: 2019, month: 3, day: 4 }.plus_days(at) else panic("no such day")
-    text = Text(unicode.trim(lines.map(line => line.text).join("\n") + noise))
+    text = line_breaks.plain(unicode.trim(lines.map(line => line.text).join("\n") + noise))
     if not text.is_empty() { passages.push(Passage { date, text }) }
   }
 
@@ -257,8 +257,8 @@ test "a copy reads back whatever its entries hold" (
 }
 
 test "every passage and leftover is a piece of what was pasted" (lines: List<Line>, noise: Text) {
-  text = lines.map(line => line.text).join("{noise}\n")
-  paste = read(text, :day_first)
+  pasted = lines.map(line => line.text).join("{noise}\n")
+  (paste, text) = (read(pasted, :day_first), line_breaks.plain(pasted))
   for passage in paste.passages {
     // The first line may be a label, which had the date between it and the rest.
     (top, rest) = passage.text.cut('\n')
