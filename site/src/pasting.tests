@@ -313,3 +313,13 @@ test "only a line that has a date loses anything" (lines: List<Line>, order: Ord
     expect kept.count(line.text) == lines.map(it => it.text).join("\n").count(line.text)
   }
 }
+
+test "a date is still a heading with marks that can't be seen, or with unusual spaces" {
+  heading = each(
+    "\u{feff}5 March 2019",              // Two Windows files were joined.
+    "\u{200e}5/\u{200e}3/\u{200e}2019",  // Windows wrote the date.
+    "\u{c}5 March 2019",                 // It began a page.
+    "5\u{202f}March\u{202f}2019",
+  )
+  expect after_rain(heading) == ["2019-03-04 Rain.", "2019-03-05 Sun."]
+}
