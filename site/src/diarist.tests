@@ -172,3 +172,36 @@ test "her diary is the same whichever line breaks it has, pasted or in a file" (
   expect pasting.with_file("2000-01-01 Rain.", "diary.txt", other)
     == pasting.with_file("2000-01-01 Rain.", "diary.txt", usual)
 }
+
+table Unseen    | mark: Str  | space: Str {
+  byte_order    | "\u{feff}" | "\u{202f}"
+  left_to_right | "\u{200e}" | "\u{2009}"
+  zero_width    | "\u{200b}" | "\u{3000}"
+  embedding     | "\u{202a}" | "\u{c}"
+}
+
+// There's a mark at the start of each line, and wherever a space or punctuation ends.
+fn Unseen.added_to(self, text: Str) -> Text {
+  var marked = "{@mark}{text}"
+  for end in ["\n", " ", "/", "-", ","] { marked = marked.replace(end, "{end}{@mark}") }
+
+  marked.replace(" ", @space)
+}
+
+fn Unseen.taken_from(self, text: Str) -> Text {
+  text.replace(@mark, "").replace(@space, " ").trim()
+}
+
+test "characters that she can't see make no difference to her days" (
+  days: List<Day>,
+  order: Order,
+  unseen: Unseen,
+) {
+  var notebook = Notebook { order }
+  for day in days { notebook.write(day) }
+
+  paste = pasting.read(unseen.added_to(notebook.text), order)
+  expect paste.passages.map(it => Passage { ..it, text: unseen.taken_from(it.text) })
+    == notebook.dated
+  expect paste.leftovers.map(it => unseen.taken_from(it.text)) == notebook.undated
+}
