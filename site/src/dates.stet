@@ -21,7 +21,7 @@ pub fn read_start(text: Str, order: Order) -> (Written, Str)? {
   var rest = text
   if weekday_named(text[..text.bytes.skip(0, letters)]) is not none {
     _ = take_run(edit rest, letters)
-    rest = past(filler, rest).trim_prefix("the ")
+    rest = rest.trim_start_chars(filler).trim_prefix("the ")
   }
 
   in_figures(rest, order) else day_then_month(rest) else month_then_day(rest)
@@ -63,7 +63,7 @@ fn in_figures(text: Str, order: Order) -> (Written, Str)? {
 fn day_then_month(text: Str) -> (Written, Str)? {
   var rest = text
   day = try take_day(edit rest)
-  rest = past(filler, rest).trim_prefix("of ")
+  rest = rest.trim_start_chars(filler).trim_prefix("of ")
   month = try take_month(edit rest)
   year = take_year(edit rest)
   (written(year, month, day), rest)
@@ -72,7 +72,7 @@ fn day_then_month(text: Str) -> (Written, Str)? {
 fn month_then_day(text: Str) -> (Written, Str)? {
   var rest = text
   month = try take_month(edit rest)
-  rest = past(filler, rest).trim_prefix("the ")
+  rest = rest.trim_start_chars(filler).trim_prefix("the ")
   day = try take_day(edit rest)
   year = take_year(edit rest)
   (written(year, month, day), rest)
@@ -94,7 +94,7 @@ fn take_month(edit rest: Str) -> Int? { month_named(take_run(edit rest, letters)
 
 // Leaves the text alone if it doesn't go on with a year.
 fn take_year(edit rest: Str) -> Int? {
-  var after = past(filler, rest)
+  var after = rest.trim_start_chars(filler)
   number = take_run(edit after, digits)
   if number.size != 4 { return none }
   rest = after
@@ -103,14 +103,6 @@ fn take_year(edit rest: Str) -> Int? {
 
 // The range runs from the hyphen to the horizontal bar, and has the en and em dashes in it.
 pub fn is_dash(char: Char) -> Bool { char is '-' | '−' | '\u{2010}'..='\u{2015}' }
-
-// Skips those characters, and the no-break spaces that come with text from a word processor.
-pub fn past(set: AsciiSet, text: Str) -> Str {
-  var rest = text.trim_start_chars(set)
-  while rest.strip_prefix("\u{a0}") is some(after) { rest = after.trim_start_chars(set) }
-
-  rest
-}
 
 fn take_run(edit rest: Str, set: AsciiSet) -> Str {
   end = rest.bytes.skip(0, set)

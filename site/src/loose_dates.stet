@@ -76,7 +76,7 @@ fn parts_of(line: Str) -> List<Part>? {
       '/' => parts.push(:hint)
       '&' => parts.push(:to)
       ':' => if not rest.starts_with(" ") and not rest.is_empty() { return none }  // It's a time.
-      ' ' | '\t' | '\u{a0}' | ',' | '.' | '(' | ')' | '[' | ']' | '*' | '_' => {}
+      ' ' | '\t' | ',' | '.' | '(' | ')' | '[' | ']' | '*' | '_' => {}
       char => if dates.is_dash(char) { parts.push(:dash) } else { return none }
     }
   }

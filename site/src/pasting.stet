@@ -5,6 +5,7 @@ import unicode
 import ./dates { Order, Written }
 import ./diary { Passage }
 import ./line_breaks
+import ./looks
 import ./loose_dates
 import ./sentences
 
@@ -62,7 +63,7 @@ fn with_sign(rest: Str, text: Str) -> Str {
 fn ends_apart(text: Str) -> Bool {
   var rest = text
   last = rest.next_back() else return true
-  last.is_space() or last == '\u{a0}'
+  last.is_space()
 }
 
 // What the lines above say about how to read the next.
@@ -115,22 +116,24 @@ fn sections(pasted: Str, order: Order) -> List<Section> {
     invariant if above.heading is some(heading) { heads(heading, text.bytes[start..at], order) }
 
     line = first_line(text[at..])
-    var next = loose_heading(line, above.heading, text[start..at])
-      else heading_in(line, order, above)
-      else other_weekday(line, above.heading)
+    seen = looks.as_seen(line)
+    var next = loose_heading(seen, above.heading, text[start..at])
+      else heading_in(seen, order, above)
+      else other_weekday(seen, above.heading)
     if next is some(heading) {
       above.leading_date = heading.date
     } else if above.is_blank {
-      next = labeled_heading(line, order)
+      next = labeled_heading(seen, order)
     }
 
-    if next is not none {
+    if next is some(heading) {
       found.push(Section { heading: above.heading, text: text[start..at] })
-      (above.heading, start) = (next, at)
+      size = looks.size_showing(line, seen[..heading.size].char_count())
+      (above.heading, start) = (Heading { ..heading, size }, at)
     }
 
-    above.is_mid_sentence = next is none and sentences.runs_on(line)
-    above.is_blank = unicode.trim(line).is_empty()
+    above.is_mid_sentence = next is none and sentences.runs_on(seen)
+    above.is_blank = looks.is_blank(line)
     at += line.size
   }
 
@@ -169,7 +172,8 @@ fn Paste.add(edit self, section: Section) {
     "{label}\n{writing}"
   }
 
-  if body.is_empty() and heading?.date is none | some(:whole(_)) { return }
+  has_nothing = label.is_empty() and looks.is_blank(writing)
+  if has_nothing and heading?.date is none | some(:whole(_)) { return }
   text = unicode.trim(section.text)
   match heading?.date {
     some(:whole(date)) =>
@@ -182,7 +186,7 @@ fn Paste.add(edit self, section: Section) {
 }
 
 fn undecorated(line: Str) -> Str {
-  dates.past(decoration, dates.past(decoration, line).trim_prefix("Date:"))
+  line.trim_start_chars(decoration).trim_prefix("Date:").trim_start_chars(decoration)
 }
 
 // Reads a line such as "Tuesday 5th" or "5–6 March 2019". `section` is the current one, so far.
@@ -196,7 +200,7 @@ fn loose_heading(line: Str, current: Heading?, section: Str) -> Heading? {
   if date == :no_year
       and current is some(above)
       and above.date is :whole(day)
-      and section[above.size..].is_blank()
+      and looks.is_blank(section[above.size..])
       and loose_dates.repeats(bare, day) {
     return none
   }
@@ -273,7 +277,7 @@ fn labeled_heading(line: Str, order: Order) -> Heading? {
 // Reads a text that's only a date, with its year.
 fn only_date(text: Str, order: Order) -> Written? {
   (date, rest) =
-    try dates.read_start(dates.past(ascii_set(" \t*_"), text).trim_prefix("the "), order)
+    try dates.read_start(text.trim_start_chars(ascii_set(" \t*_")).trim_prefix("the "), order)
   if rest.is_empty() and date != :no_year { date } else { none }
 }
 
@@ -297,7 +301,7 @@ fn label_in(before: Str, has_stop: Bool) -> Str? {
 }
 
 fn is_ornament(char: Char) -> Bool {
-  char.is_space() or dates.is_dash(char) or char is '\u{a0}' | ',' | '#' | '*' | '_' | '='
+  char.is_space() or dates.is_dash(char) or char is ',' | '#' | '*' | '_' | '='
 }
 
 // A line that says only "Tuesday", in Monday's entry, begins another day without dating it.
@@ -322,7 +326,7 @@ pub fn likelier_order(day_first: Paste, month_first: Paste) -> Order? {
 // Returns none if the file's first lines would fall under the draft's last date.
 pub fn with_file(draft: Str, name: Str, text: Str) -> Text? {
   var dated = line_breaks.plain(unicode.trim(text))
-  opening = Text(dated.cut('\n').0)
+  opening = looks.as_seen(dated.cut('\n').0)
   heading = heading_in(opening, :day_first, Above {}) else labeled_heading(opening, :day_first)
   if heading is none {
     if Date.parse(name.first_bytes(10)) is some(date) {

@@ -6,7 +6,7 @@ fn listed(text: Str) -> List<Text> {
     + paste.leftovers.map(it => "{it.trouble.name} {it.text}")
 }
 
-expect listed(" \n") == []
+expect listed(each(" \n", "\u{feff}\n\u{200b}")) == []
 expect listed("2019-03-04\n\n2019-03-05\nRain.") == ["2019-03-05 Rain."]
 
 test "an entry runs from its date to the next, and keeps its own spacing" {

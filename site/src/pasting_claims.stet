@@ -11,7 +11,7 @@ spec fn heads(heading: Heading, section: [u8], order: Order) -> Bool {
   any line: Text {
     is_within_first_line(line.bytes, section)
       and heading.size <= line.size
-      and is_dated_by(heading, line, order)
+      and is_dated_by(heading, looks.as_seen(line), order)
   }
 }
 
@@ -23,7 +23,9 @@ spec fn is_dated_by(heading: Heading, line: Str, order: Order) -> Bool {
   opaque
   heading.date is not :whole(_)
     or begins_with_date(line, order, heading.date)
-    or labeled_heading(line, order) == heading
+    or labeled_heading(line, order) is some(found)
+      and found.date == heading.date
+      and found.label == heading.label
 }
 
 spec fn begins_with_date(line: Str, order: Order, date: Written) -> Bool {
@@ -33,9 +35,9 @@ spec fn begins_with_date(line: Str, order: Order, date: Written) -> Bool {
 // All that follows the heading, without the white space around it.
 spec fn Section.writing(self) -> Str { unicode.trim(@text[(@heading?.size else 0)..]) }
 
-// It has at most a whole date.
+// There's nothing to be seen in it, but for a whole date.
 spec fn Section.is_empty(self) -> Bool {
-  @writing().is_empty()
+  looks.is_blank(@writing())
     and if @heading is some(heading) { heading.date is :whole(_) and heading.label.is_empty() }
 }
 
