@@ -323,3 +323,10 @@ test "a date is still a heading with marks that can't be seen, or with unusual s
   )
   expect after_rain(heading) == ["2019-03-04 Rain.", "2019-03-05 Sun."]
 }
+
+test "a date with a slip in its month or year is handed back with its writing" {
+  heading = each("5 Febuary 2019", "Tuesday, Marhc 5, 2019", "5/3/219", "20199-03-05")
+  paste = read("4 March 2019\nRain.\n\n{heading}\nSun.", :day_first)
+  expect paste.passages.map(it => it.text) == ["Rain."]
+  expect paste.leftovers.map(it => it.text) == ["{heading}\nSun."]
+}
