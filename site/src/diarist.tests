@@ -205,3 +205,36 @@ test "characters that she can't see make no difference to her days" (
     == notebook.dated
   expect paste.leftovers.map(it => unseen.taken_from(it.text)) == notebook.undated
 }
+
+type Slip = dropped | doubled | swapped | changed
+
+// The slip is anywhere but in the first character.
+fn Slip.made_in(self, part: Str, place: u8) -> Text {
+  at = 1 + Int(place) % (part.size - if self == :swapped { 2 } else { 1 })
+  (before, key, after) = (part[..at], part[at..=at], part[at + 1..])
+  match self {
+    :dropped => "{before}{after}"
+    :doubled => "{before}{key}{key}{after}"
+    :swapped => "{before}{after[..1]}{key}{after[1..]}"
+    :changed => "{before}{if key[0].is_digit() { "7" } else { "x" }}{after}"
+  }
+}
+
+type Year = Int where 1900 <= it <= 2100
+
+test "one slip in a month's name or a year never puts her writing under the day above" (
+  day: Day,
+  year: Year,
+  order: Order,
+  slip: Slip,
+  place: u8,
+) {
+  date = Date.of(year, day.date.month, day.date.day) else return
+  part = each(Text(time.month_names[date.month - 1]), "{year}")
+  heading = spell(date, day.spelling, order).replace(part, slip.made_in(part, place))
+  text = each(
+    "1 May 1066\nRain.\n{day.decoration.line(heading)}{day.writing.text}",
+    "1 May 1066 Rain.\n{heading} {day.writing.text}",
+  )
+  expect pasting.read(text, order).passages[0].text == "Rain."
+}
