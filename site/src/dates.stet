@@ -5,7 +5,7 @@ import time { Date }
 pub type Order = day_first | month_first
 
 // What was written may look like a date and yet not be one.
-pub type Written = whole(Date) | no_such_day | no_year | range
+pub type Written = whole(Date) | no_such_day | mistyped | no_year | range
 
 const weekdays = ["monday", "tuesday", "wednesday", "thursday", "friday", "saturday", "sunday"]
 const digits = ascii_set("0123456789")
@@ -52,6 +52,13 @@ fn in_figures(text: Str, order: Order) -> (Written, Str)? {
 
   (a, b, c) = (try first.to_int(), try second.to_int(), try third.to_int())
   if first.size == 4 and second.size <= 2 and third.size <= 2 { return (written(a, b, c), rest) }
+
+  // A year of three or five figures is a slip, if it stands beside a day and a month.
+  if third.size is 3 | 5 and may_be_day_and_month(a, b) { return (Written.mistyped, rest) }
+  if first.size is 3 | 5 and may_be_day_and_month(b, c) and not rest.starts_with(mark) {
+    return (Written.mistyped, rest)
+  }
+
   if first.size > 2 or second.size > 2 or third.size is not 2 | 4 { return none }
   year: Int? = if third.size == 4 { c } else { none }
   match order {
@@ -60,22 +67,50 @@ fn in_figures(text: Str, order: Order) -> (Written, Str)? {
   }
 }
 
+fn may_be_day_and_month(one: Int, other: Int) -> Bool {
+  1 <= min(one, other) <= 12 and max(one, other) <= 31
+}
+
 fn day_then_month(text: Str) -> (Written, Str)? {
   var rest = text
   day = try take_day(edit rest)
   rest = rest.trim_start_chars(filler).trim_prefix("of ")
-  month = try take_month(edit rest)
+  month = take_run(edit rest, letters)
   year = take_year(edit rest)
-  (written(year, month, day), rest)
+  (try in_words(year, month, day), rest)
 }
 
 fn month_then_day(text: Str) -> (Written, Str)? {
   var rest = text
-  month = try take_month(edit rest)
+  month = take_run(edit rest, letters)
   rest = rest.trim_start_chars(filler).trim_prefix("the ")
   day = try take_day(edit rest)
   year = take_year(edit rest)
-  (written(year, month, day), rest)
+  (try in_words(year, month, day), rest)
+}
+
+// Only a day and a year together show that a word such as "Mary" was meant for a month.
+fn in_words(year: Int?, name: Str, day: Int) -> Written? {
+  if month_named(name) is some(month) { return written(year, month, day) }
+  if year is not none and is_nearly_a_month(name) { :mistyped } else { none }
+}
+
+fn is_nearly_a_month(name: Str) -> Bool {
+  time.month_names.any(full => [3, 4, full.size].any(size => {
+    is_one_slip_from(name.lower_ascii(), full.first_bytes(size).lower_ascii())
+  }))
+}
+
+// A letter after the first is left out, added, changed, or swapped with the next.
+fn is_one_slip_from(typed: [u8], meant: [u8]) -> Bool {
+  var same = 0
+  while typed.get(same) is some(letter) and meant.get(same) == letter { same += 1 }
+
+  if same == 0 { return false }
+  (a, b) = (typed[same..], meant[same..])
+  if a.is_empty() or b.is_empty() { return a.size + b.size == 1 }
+  is_swapped = a.size >= 2 and b.starts_with([a[1], a[0]]) and a[2..] == b[2..]
+  a[1..] == b or a == b[1..] or a[1..] == b[1..] or is_swapped
 }
 
 fn written(year: Int?, month: Int, day: Int) -> Written {
@@ -89,8 +124,6 @@ fn take_day(edit rest: Str) -> Int? {
   if ["st", "nd", "rd", "th"].any(it => ending.equals_no_case_ascii(it)) { rest = rest[2..] }
   if number.size <= 2 { number.to_int() } else { none }
 }
-
-fn take_month(edit rest: Str) -> Int? { month_named(take_run(edit rest, letters)) }
 
 // Leaves the text alone if it doesn't go on with a year.
 fn take_year(edit rest: Str) -> Int? {

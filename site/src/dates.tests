@@ -26,6 +26,11 @@ expect date_in(each("4 March", "Monday, March 4", "4/3/19")) == Written.no_year
 expect date_in(each("", "March 2019", "4 marchers", "1.2.3", "555-123-4567", "8/10", "Monday"))
   is none
 
+expect date_in(each("4 Marhc 2019", "Spet. 4, 2019", "4. Oktober 2019", "4/3/20199"))
+  == Written.mistyped
+
+expect date_in(each("Day 4, 2019", "12 Monkeys 1995", "Mary 4", "120/80/100", "100.1.1.1")) is none
+
 expect long(fourth_of_march) == "4 March 2019"
 
 test "any date that the page saves reads back" (date: Date, order: Order) {

@@ -27,6 +27,7 @@ const most_label_words = 4
 pub table Trouble | reason: Str {
   no_date         | "has no date above it"
   no_such_day     | "isn’t a day in the calendar"
+  mistyped        | "seems to have a slip in its month or year"
   no_year         | "needs a day, a month and a year in four figures"
   range           | "is a range of days, and needs a single date"
 }
@@ -179,6 +180,7 @@ fn Paste.add(edit self, section: Section) {
     some(:whole(date)) =>
       @passages.push(Passage { date, text: unquoted(date, section.text) else body })
     some(:no_such_day) => @leftovers.push(Leftover { text, trouble: :no_such_day })
+    some(:mistyped) => @leftovers.push(Leftover { text, trouble: :mistyped })
     some(:no_year) => @leftovers.push(Leftover { text, trouble: :no_year })
     some(:range) => @leftovers.push(Leftover { text, trouble: :range })
     none => @leftovers.push(Leftover { text, trouble: :no_date })
