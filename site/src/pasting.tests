@@ -330,3 +330,20 @@ test "a date with a slip in its month or year is handed back with its writing" {
   expect paste.passages.map(it => it.text) == ["Rain."]
   expect paste.leftovers.map(it => it.text) == ["{heading}\nSun."]
 }
+
+fn opened_after_rain(name: Str, text: Str) -> List<Text> {
+  listed(with_file("4 March 2019\nRain.", name, text) else panic("it was left out"))
+}
+
+test "a file of one line a day doesn't fall under the last date of the file before" {
+  expect opened_after_rain("summer.txt", "9 July 2019 saw Marta\n10 July 2019 sun")
+    == ["2019-03-04 Rain.", "2019-07-09 saw Marta", "2019-07-10 sun"]
+}
+
+test "a daily note whose title repeats its date, with no year, is dated by its name" {
+  title = each("# Tuesday, March 5", "5 March")
+  expect opened_after_rain("2019-03-05.md", "{title}\nSun.")
+    == ["2019-03-04 Rain.", "2019-03-05 {title}\nSun."]
+}
+
+expect listed("4 March 2019\nMonday 4 March\nSun.") == ["2019-03-04 Monday 4 March\nSun."]
