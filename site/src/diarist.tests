@@ -18,7 +18,7 @@ fn spell(date: Date, spelling: Spelling, order: Order) -> Text {
   }
 }
 
-type Shorthand = ordinal | reversed | figures | named_month
+type Shorthand = ordinal | reversed | figures | named_month | day_and_month
 
 fn weekday_and_day(date: Date, shorthand: Shorthand) -> Text {
   weekday = ["Monday", "Tues", "WED", "Thur.", "friday", "Saturday,", "Sun"][date.weekday() - 1]
@@ -27,6 +27,7 @@ fn weekday_and_day(date: Date, shorthand: Shorthand) -> Text {
     :reversed => "{date.day} {weekday}"
     :figures => "{weekday} {date.day}/{date.month}"
     :named_month => "{weekday} – {time.month_names[date.month - 1]} {date.day}"
+    :day_and_month => "{weekday} {date.day} {time.month_names[date.month - 1]}"
   }
 }
 
@@ -237,4 +238,33 @@ test "one slip in a month's name or a year never puts her writing under the day 
     "1 May 1066 Rain.\n{heading} {day.writing.text}",
   )
   expect pasting.read(text, order).passages[0].text == "Rain."
+}
+
+test "each of her files gives its own days, whatever was opened before it" (
+  files: List<(Day, List<Day>)>,
+  order: Order,
+) {
+  var draft = "", dated = List<Passage>(), undated = List<Text>()
+  for (first, rest) in files {
+    var notebook = Notebook { order }
+    for day in [first] + rest { notebook.write(day) }
+
+    draft = pasting.with_file(draft, "diary.txt", notebook.text) else panic("it was left out")
+    dated.extend(notebook.dated)
+    undated.extend(notebook.undated)
+  }
+
+  paste = pasting.read(draft, order)
+  expect paste.passages == dated
+  expect paste.leftovers.map(leftover => leftover.text) == undated
+}
+
+test "a note is dated by its name, however its title shortens that date" (
+  day: Day,
+  shorthand: Shorthand,
+) {
+  note = "{day.decoration.line(weekday_and_day(day.date, shorthand))}{day.writing.text}".trim()
+  draft = pasting.with_file("", "{day.date}.md", note) else panic("it was left out")
+  expect pasting.read(draft, :day_first)
+    == Paste { passages: [Passage { date: day.date, text: note }] }
 }
