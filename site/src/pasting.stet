@@ -47,6 +47,11 @@ fn Heading.before(rest: Str, line: Str, date: Written) -> Heading {
   Heading { date, size: line.size - with_sign(rest, line).size, is_beside_writing }
 }
 
+// A heading is read from its line as that's seen. Returns its size in the line itself.
+fn Heading.size_in(self, line: Str, seen: Str) -> Size {
+  looks.size_showing(line, seen[..@size].char_count())
+}
+
 // Takes the end of a text, and gives back any sign that was cut off its first number. So the dash
 // of "5 March 2019 -5°C" isn't lost as the heading's punctuation.
 fn with_sign(rest: Str, text: Str) -> Str {
@@ -118,9 +123,13 @@ fn sections(pasted: Str, order: Order) -> List<Section> {
 
     line = first_line(text[at..])
     seen = looks.as_seen(line)
-    var next = loose_heading(seen, above.heading, text[start..at])
+    var next = loose_heading(seen)
       else heading_in(seen, order, above)
       else other_weekday(seen, above.heading)
+    if next?.date == Written.no_year and repeats_heading(seen, above.heading, text[start..at]) {
+      next = none
+    }
+
     if next is some(heading) {
       above.leading_date = heading.date
     } else if above.is_blank {
@@ -129,8 +138,7 @@ fn sections(pasted: Str, order: Order) -> List<Section> {
 
     if next is some(heading) {
       found.push(Section { heading: above.heading, text: text[start..at] })
-      size = looks.size_showing(line, seen[..heading.size].char_count())
-      (above.heading, start) = (Heading { ..heading, size }, at)
+      (above.heading, start) = (Heading { ..heading, size: heading.size_in(line, seen) }, at)
     }
 
     above.is_mid_sentence = next is none and sentences.runs_on(seen)
@@ -191,24 +199,23 @@ fn undecorated(line: Str) -> Str {
   line.trim_start_chars(decoration).trim_prefix("Date:").trim_start_chars(decoration)
 }
 
-// Reads a line such as "Tuesday 5th" or "5–6 March 2019". `section` is the current one, so far.
-fn loose_heading(line: Str, current: Heading?, section: Str) -> Heading? {
+// Reads a line such as "Tuesday 5th" or "5–6 March 2019".
+fn loose_heading(line: Str) -> Heading? {
   claim if result is some(heading) { heading.size == line.size and heading.date is not :whole(_) }
 
-  bare = unicode.trim_where(undecorated(line), is_ornament)
-  date = try loose_dates.read(bare)
-
-  // "Monday 4th", straight below "4 March 2019", is the second line of that heading.
-  if date == :no_year
-      and current is some(above)
-      and above.date is :whole(day)
-      and looks.is_blank(section[above.size..])
-      and loose_dates.repeats(bare, day) {
-    return none
-  }
-
-  Heading { date, size: line.size }
+  Heading { date: try loose_dates.read(unadorned(line)), size: line.size }
 }
+
+// "Monday 4th", straight below "4 March 2019", is the second line of that heading. `section` is the
+// current one, so far.
+fn repeats_heading(line: Str, current: Heading?, section: Str) -> Bool {
+  current is some(above)
+    and above.date is :whole(day)
+    and looks.is_blank(section[above.size..])
+    and loose_dates.repeats(unadorned(line), day)
+}
+
+fn unadorned(line: Str) -> Str { unicode.trim_where(undecorated(line), is_ornament) }
 
 fn heading_in(line: Str, order: Order, above: Above) -> Heading? {
   claim if result is some(heading) {
@@ -328,14 +335,22 @@ pub fn likelier_order(day_first: Paste, month_first: Paste) -> Order? {
 // Returns none if the file's first lines would fall under the draft's last date.
 pub fn with_file(draft: Str, name: Str, text: Str) -> Text? {
   var dated = line_breaks.plain(unicode.trim(text))
-  opening = looks.as_seen(dated.cut('\n').0)
-  heading = heading_in(opening, :day_first, Above {}) else labeled_heading(opening, :day_first)
-  if heading is none {
-    if Date.parse(name.first_bytes(10)) is some(date) {
-      dated = "{date}\n{dated}"
-    } else if not draft.is_blank() and loose_heading(opening, none, "") is none {
-      return none
+  line = Text(first_line(dated))
+  opening = looks.as_seen(line)
+  heading = loose_heading(opening)
+    else heading_in(opening, :day_first, Above {})
+    else labeled_heading(opening, :day_first)
+  if heading is some(found) and found.date != :no_year {
+    // Below another file, "9 July 2019 saw Marta" could be a sentence, unless it has a colon.
+    writing = dated[found.size_in(line, opening)..]
+    if not draft.is_blank() and found.is_beside_writing and sentences.starts_lowercase(writing) {
+      date = unicode.split_suffix_where(opening[..found.size], char => not char.is_digit()).0
+      dated = "{date}: {writing}"
     }
+  } else if Date.parse(name.first_bytes(10)) is some(date) {
+    dated = "{date}\n{dated}"
+  } else if not draft.is_blank() and heading is none {
+    return none
   }
 
   if draft.is_blank() { dated } else { "{draft}\n\n{dated}" }
