@@ -19,3 +19,9 @@ test "a word isn't found inside a longer one" {
 test "two texts together have the words of each" (first: Text, second: Text) {
   expect keys("{first} {second}") == keys(first) + keys(second)
 }
+
+test "an emoji is no word, and no part of the word after it" {
+  expect keys("Sun ☀\u{fe0f} and ❤\u{fe0f}Marta") == ["sun", "and", "marta"]
+}
+
+expect keys("Kit\u{ad}chen, kitchen") == ["kitchen", "kitchen"]
