@@ -25,3 +25,27 @@ test "an emoji is no word, and no part of the word after it" {
 }
 
 expect keys("Kit\u{ad}chen, kitchen") == ["kitchen", "kitchen"]
+
+// These choose how a character is drawn, where a line may break, and which way it runs.
+table Invisible | text: Str {
+  selector      | "\u{fe0f}"
+  soft_hyphen   | "\u{ad}"
+  joiner        | "\u{200d}"
+  non_joiner    | "\u{200c}"
+  direction     | "\u{200e}"
+}
+
+table Scrap | text: Str {
+  name      | "Marta"
+  letter    | "é"
+  heart     | "❤"
+  space     | " "
+  stop      | "."
+}
+
+test "a text has the same words with or without the characters that can't be seen" (
+  scraps: List<(Scrap, Invisible?)>,
+) {
+  text = scraps.map(it => "{it.0.text}{it.1?.text else ""}").join("")
+  expect keys(text) == keys(scraps.map(it => it.0.text).join(""))
+}
