@@ -8,8 +8,10 @@ pub data Span { start: Size, end: Size } where start <= end
 pub fn spans(text: Str) -> List<Span> {
   var found = List<Span>(), start: Size? = none
   for (at, char) in unicode.char_indices(text) {
+    if is_invisible(char) { continue }
     if unicode.is_word_char(char) {
-      if start is none { start = at }
+      // An accent needs a letter to go on.
+      if start is none and unicode.mark_category(char) is none { start = at }
     } else if start is some(from) and not is_inner_apostrophe(text[at..]) {
       found.push(Span { start: from, end: at })
       start = none
@@ -20,17 +22,29 @@ pub fn spans(text: Str) -> List<Span> {
   found
 }
 
+// A soft hyphen, or the mark that colors an emoji, neither begins a word nor ends one. A space of
+// no width is still a space.
+fn is_invisible(char: Char) -> Bool {
+  char >= '\u{ad}' and char != '\u{200b}' and unicode.is_default_ignorable(char)
+}
+
 fn is_inner_apostrophe(rest: Str) -> Bool {
   var after = rest.strip_prefix("'") else rest.strip_prefix("’") else return false
   after.next_char() is some(next) and unicode.is_letter(next)
 }
 
 // Returns a word as it would stand in an index, so that "Marta’s" becomes "Marta".
-pub fn spelling(written: Str) -> Str { written.trim_suffix("'s").trim_suffix("’s") }
+pub fn spelling(written: Str) -> Str {
+  unicode.trim_where(written, is_invisible).trim_suffix("'s").trim_suffix("’s")
+}
 
 // Returns what all the ways of writing a word have in common.
 pub fn key(written: Str) -> Text {
-  spelling(unicode.nfc(unicode.lower(written))).replace("’", "'")
+  spelling(unicode.nfc(unicode.lower(visible(written)))).replace("’", "'")
+}
+
+fn visible(written: Str) -> Text {
+  if written.is_ascii() { written } else { unicode.split_where(written, is_invisible).join("") }
 }
 
 // Returns the key of each word of the text, in order.
