@@ -1,5 +1,5 @@
 import test_tabs { BrowserTab, css, open_tab, role, wait }
-import ./page_helpers { open_with, paste, start_pasting, two_months }
+import ./page_helpers { names, open_with, paste, start_pasting, two_months }
 
 with test_tabs
 
@@ -60,6 +60,25 @@ test "erasing can be undone" {
   tab.click("Undo")
   wait(1s)
   expect saved_copy(open_tab("/")) == before
+}
+
+fn open_with_marta_set_aside() -> BrowserTab {
+  tab = open_with(two_months())
+  tab.click(css("[data-id^=marta]"))
+  tab.click("Set aside")
+  tab.click("Dismiss")
+  tab.click(role(:tab, "Entries"))
+  tab
+}
+
+test "a word is still set aside once an erase has been undone" {
+  set_time_limit(120s)
+  tab = open_with_marta_set_aside()
+  tab.click("Erase my diary")
+  tab.click("Erase")
+  tab.click("Undo")
+  wait(10s)
+  expect names(tab) == ["tax"]
 }
 
 test "an entry that's deleted in another tab is no longer quoted" {
