@@ -81,6 +81,29 @@ test "a word is still set aside once an erase has been undone" {
   expect names(tab) == ["tax"]
 }
 
+test "Undo leaves all that's stored as it was, whatever it takes back" {
+  set_time_limit(120s)
+  tab = open_with_marta_set_aside()
+  wait(1s)
+  before = (saved_copy(open_tab("/")), tab.stored(:local, "set-aside"))
+  match each("paste", "delete", "erase", "set aside") {
+    "paste" => paste(tab, "2020-01-01 More.\n2020-03-01 Spring.")
+    "delete" => tab.click("Delete 1 January 2020")
+    "erase" => {
+      tab.click("Erase my diary")
+      tab.click("Erase")
+    }
+    else => {
+      tab.click(css("[data-id^=tax]"))
+      tab.click("Set aside")
+    }
+  }
+
+  tab.click("Undo")
+  wait(1s)
+  expect (saved_copy(open_tab("/")), tab.stored(:local, "set-aside")) == before
+}
+
 test "an entry that's deleted in another tab is no longer quoted" {
   set_time_limit(120s)
   (tab, other) = (open_with(two_months()), open_tab("/"))
