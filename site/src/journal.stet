@@ -56,8 +56,12 @@ pub live found = @all_found.filter(obsession => not @words_set_aside.has(obsessi
 pub action set_aside(word: Text, label: Text) {
   overlap if running
 
-  @unwanted.change(it => if not it.words.has(word) { it.words.push(word) })
+  keep_aside(word)
   if await offer_undo("“{label}” is set aside.") { bring_back(word) }
+}
+
+fn keep_aside(word: Text) {
+  @unwanted.change(it => if not it.words.has(word) { it.words.push(word) })
 }
 
 pub fn bring_back(word: Str) {
@@ -97,11 +101,13 @@ pub fn erase() {
   for key in copy @saved.unreadable { @saved.remove(key) }
 
   // These words came from the diary, and may be its most private.
+  forgotten = copy @words_set_aside
   @unwanted.set(Unwanted {})
-  apply(edits, "Your diary has been erased.")
+  apply(edits, "Your diary has been erased.", forgotten: forgotten)
 }
 
-action apply(edits: Map<Text, Edit>, news: Text) {
+// `forgotten` has any words that the change stopped setting aside.
+action apply(edits: Map<Text, Edit>, news: Text, forgotten: List<Text> = []) {
   overlap if running
 
   for key, change in edits { put(key, change.after) }
@@ -110,6 +116,8 @@ action apply(edits: Map<Text, Edit>, news: Text) {
   // It's read once, or else each `put` would have it worked out again.
   entries = copy @current
   for key, change in edits { put(key, undone(change, entries.get(key))) }
+
+  for word in forgotten { keep_aside(word) }
 }
 
 // A long diary can take longer to read again than the offer lasts, so that has to come first.
