@@ -23,6 +23,14 @@ test "entries are listed in order, and can be searched and read" {
   expect tab.texts(css(".reader blockquote")) == ["A heron at the weir."]
 }
 
+test "an entry can be found by its date, as that's shown" {
+  set_time_limit(120s)
+  tab = open_entries()
+  tab.type(css("input[type=search]"), "5 March 2019")
+  wait(1s)
+  expect listed(tab) == ["5 March 2019"]
+}
+
 test "an entry names the obsessions that it takes part in" {
   tab = open_with(two_months())
   tab.click(role(:tab, "Entries"))
