@@ -66,3 +66,16 @@ test "a word that was set aside in the sample is still drawn for a real diary" {
   wait(3s)
   expect names(tab) == ["Dad", "tax"]
 }
+
+test "a row of either table can be found by any word or date that it shows" {
+  set_time_limit(120s)
+  tab = open_with(two_months())
+  (listing, columns) = each(("Index of obsessions", 4), ("Entries", 1))
+  tab.click(role(:tab, listing))
+  cells = tab.texts(css("tbody tr:first-child > *"))
+  for shown in cells[..columns] {
+    tab.type(css("input[type=search]"), shown)
+    wait(1s)
+    expect tab.texts(css("tbody button")).has(cells[0])
+  }
+}
