@@ -10,13 +10,15 @@ import ./journal
 import ./pasting
 import ./reader
 
-// `text` is searched but not shown, since a quotation is never cut short.
-data Row { date: Date, obsessions: Text, words: Int, text: Text }
+// `text` is searched but not shown, since a quotation is never cut short. `date_shown` is for the
+// search too, which would otherwise only know a date in figures.
+data Row { date: Date, date_shown: Text, obsessions: Text, words: Int, text: Text }
 pub Row is fields.Fields
 
 fn list_rows() -> List<Row> {
   var rows = journal.shown.entries.map(it => Row {
     date: it.date,
+    date_shown: dates.long(it.date),
     obsessions: "",
     words: it.length,
     text: it.text,
@@ -35,7 +37,7 @@ fn list_rows() -> List<Row> {
 pub view Entries() {
   live rows = list_rows()
   live columns = [
-    column("date", "Date", also_shows: ["text"]),
+    column("date", "Date", also_shows: ["date_shown", "text"]),
     column("obsessions", "Obsessions", cell_class: "wrap"),
     column("words", "Words", searchable: false),
     data_table.actions_column("Delete"),
@@ -45,9 +47,7 @@ pub view Entries() {
   <DataTable table={@table} label="Entries" cards={false}>
     view cell(row, field) {
       match field {
-        "date" => <button class="link" on.click={reader.open(row.date)}>
-          {dates.long(row.date)}
-        </button>
+        "date" => <button class="link" on.click={reader.open(row.date)}>{row.date_shown}</button>
         "obsessions" => "{row.obsessions}"
         "words" => "{row.words.with_commas()}"
         else => <DeleteButton date={row.date}/>

@@ -7,7 +7,18 @@ import ./journal
 import ./sheet
 import ./wording
 
-data Row { id: Text, word: Text, began: Date, peaked: Date, ended: Date, days: Int, entries: Int }
+// `dates_shown` is for the search, which would otherwise only know a date in figures.
+data Row {
+  id: Text,
+  word: Text,
+  began: Date,
+  peaked: Date,
+  ended: Date,
+  dates_shown: Text,
+  days: Int,
+  entries: Int,
+}
+
 pub Row is fields.Fields
 
 pub view Index() {
@@ -17,12 +28,13 @@ pub view Index() {
     began: found.beginning.date,
     peaked: found.peak.date,
     ended: found.end.date,
+    dates_shown: [found.beginning.date, found.peak.date, found.end.date].map(dates.long).join(" "),
     days: found.days(),
     entries: found.entries.size,
   })
 
   live columns = [
-    column("word", "Word"),
+    column("word", "Word", also_shows: ["dates_shown"]),
     column("began", "Began"),
     column("peaked", "Peaked"),
     column("ended", "Ended"),
