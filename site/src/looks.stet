@@ -36,7 +36,8 @@ pub fn size_showing(line: Str, characters: Size) -> Size {
 // here, since they change how an emoji or a word looks.
 fn is_unseen(char: Char) -> Bool {
   char is '\u{ad}' | '\u{200b}' | '\u{2060}' | '\u{feff}'
-    or char is '\u{61c}' | '\u{200e}' | '\u{200f}' | '\u{202a}'..='\u{202e}' | '\u{2066}'..='\u{2069}'
+    or char is '\u{61c}' | '\u{200e}' | '\u{200f}' | '\u{202a}'..='\u{202e}'
+      | '\u{2066}'..='\u{2069}'
 }
 
 // The first is a page break.
