@@ -271,8 +271,16 @@ fn usual_spelling(diary: Diary, word: Str, positions: [Size]) -> Text {
 
   var spellings = List<Text>()
   for at in positions[..min(positions.size, 12)] {
+    invariant every spelling in spellings {
+      any known in positions { is_spelled_in(diary.entries[known].text, word, spelling) }
+    }
+
     text = diary.entries[at].text
     for place in words.places(text, word) {
+      invariant every spelling in spellings {
+        any known in positions { is_spelled_in(diary.entries[known].text, word, spelling) }
+      }
+
       spellings.push(words.spelling(text[place.start..place.end]))
     }
   }
