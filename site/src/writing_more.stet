@@ -166,3 +166,42 @@ pub proof fn word_of_one_entry_is_not_found(diary: Diary, word: Text, only: Date
   require every entry in diary.entries { entry.date == only or entry.share_of(word).uses == 0 }
   claim every found in find(diary) { found.word != word }
 }
+
+// The entry has some other word just once, as all but the most repetitive do.
+spec fn has_lone_word_beside(entry: Entry, word: Str) -> Bool {
+  any other, uses in entry.counts { other != word and uses == 1 }
+}
+
+// The word's uses in the entries `from..to`, each times how long its entry stands for.
+spec fn uses_between(diary: Diary, word: Str, from: Int, to: Int) -> Int {
+  require 0 <= from <= to <= diary.entries.size
+
+  if from == to { return 0 }
+  uses_between(diary, word, from, to - 1)
+    + diary.entries[to - 1].share_of(word).uses * diary.spans[to - 1]
+}
+
+// Entry for entry, the word comes up at least twice as often in the burst as in the rest of what
+// that was compared with. This goes by plain counts, and knows nothing of an entry's length.
+spec fn comes_up_twice_as_often(diary: Diary, word: Str, burst: Burst) -> Bool {
+  (stretch, within) = (burst.stretch, burst.within)
+  if not within.covers(stretch) or within.last >= diary.entries.size { return false }
+  uses = uses_between(diary, word, stretch.first, stretch.last + 1)
+  other_uses = uses_between(diary, word, within.first, within.last + 1) - uses
+  uses * burst.outside.time >= 2 * other_uses * burst.inside.time
+}
+
+// Short entries alone make no obsession or flare, however much she wrote about other things in the
+// rest.
+pub proof fn routine_word_is_not_found(diary: Diary, word: Text) {
+  require every entry in diary.entries {
+    entry.share_of(word).uses == 0 or has_lone_word_beside(entry, word)
+  }
+
+  claim every found in find(diary) {
+    if found.word == word {
+      comes_up_twice_as_often(diary, word, found.burst)
+        and every flare in found.flares { comes_up_twice_as_often(diary, word, flare.burst) }
+    }
+  }
+}
