@@ -1,7 +1,7 @@
 // What a burst is. A search may propose any stretch that it likes, but only `judge` makes a Burst.
 // A trail is one word's share of each entry of the diary, in order, and `spans` has how long each
 // of those entries stands for.
-import ./shares { Average, Share, average, parts_between }
+import ./shares { Average, Share, average, parts_between, tally_between }
 import ./spans { Span }
 
 // A run of entries, by their positions in the diary. Both ends are included.
@@ -22,17 +22,25 @@ pub type Burst {
   pub readonly outside: Average,
 }
 
-// A word crowds a stretch if it takes at least three times its usual share of the words.
+// A word crowds a stretch if it takes at least three times its usual share of the words. Shorter
+// entries would be enough for that, so it needs twice its usual tally too.
 pub fn crowds(inside: Average, outside: Average) -> Bool {
   inside.parts > 0
     and outside.time > 0
     and i128(inside.parts) * outside.time >= 3 * i128(outside.parts) * inside.time
+    and i128(inside.tally) * outside.time >= 2 * i128(outside.tally) * inside.time
 }
 
 spec fn parts_in(trail: [Share], spans: [Span], stretch: Stretch) -> Int {
   require stretch.last < trail.size and spans.size == trail.size
 
   parts_between(trail, spans, stretch.first, stretch.last + 1)
+}
+
+spec fn tally_in(trail: [Share], spans: [Span], stretch: Stretch) -> Int {
+  require stretch.last < trail.size and spans.size == trail.size
+
+  tally_between(trail, spans, stretch.first, stretch.last + 1)
 }
 
 spec fn time_in(spans: [Span], stretch: Stretch) -> Int {
@@ -42,7 +50,8 @@ spec fn time_in(spans: [Span], stretch: Stretch) -> Int {
 }
 
 // A burst begins and ends at two different entries that use the word, and the word's average share
-// over its time is at least three times its average share over the rest.
+// over its time is at least three times its average share over the rest. Its average tally is at
+// least twice that of the rest.
 pub spec fn is_burst(trail: [Share], spans: [Span], stretch: Stretch, within: Stretch) -> Bool {
   if spans.size != trail.size or within.last >= trail.size { return false }
   if stretch.first < within.first or stretch.last > within.last { return false }
@@ -50,12 +59,15 @@ pub spec fn is_burst(trail: [Share], spans: [Span], stretch: Stretch, within: St
   (parts, time) = (parts_in(trail, spans, stretch), time_in(spans, stretch))
   other_parts = parts_in(trail, spans, within) - parts
   other_time = time_in(spans, within) - time
+  tally = tally_in(trail, spans, stretch)
+  other_tally = tally_in(trail, spans, within) - tally
   stretch.first < stretch.last
     and trail[stretch.first].uses > 0
     and trail[stretch.last].uses > 0
     and parts > 0
     and other_time > 0
     and parts * other_time >= 3 * other_parts * time
+    and tally * other_time >= 2 * other_tally * time
 }
 
 // It's a burst of this trail, and its figures are the trail's own.
@@ -156,6 +168,10 @@ pub proof fn writing_more_changes_nothing(
     same_parts(longer[at], trail[at], times[at])
   }
 
+  prove every at in 0..trail.size { longer[at].thousandths() == trail[at].thousandths() } by {
+    same_tally(longer[at], trail[at], times[at])
+  }
+
   if within.covers(stretch) and within.last < trail.size and spans.size == trail.size {
     same_total(trail, longer, spans, stretch.first, stretch.last + 1)
     same_total(trail, longer, spans, within.first, within.last + 1)
@@ -165,16 +181,26 @@ pub proof fn writing_more_changes_nothing(
 proof fn same_total(trail: [Share], longer: [Share], spans: [Span], from: Size, to: Size) {
   require from <= to <= trail.size and longer.size == trail.size and spans.size == trail.size
   require every at in 0..trail.size { longer[at].billionths() == trail[at].billionths() }
+  require every at in 0..trail.size { longer[at].thousandths() == trail[at].thousandths() }
   claim parts_between(longer, spans, from, to) == parts_between(trail, spans, from, to)
+  claim tally_between(longer, spans, from, to) == tally_between(trail, spans, from, to)
 
   if from < to { same_total(trail, longer, spans, from, to - 1) }
 }
 
 pub spec fn is_multiple(longer: Share, share: Share, times: Size) -> Bool {
-  times > 0 and longer.uses == share.uses * times and longer.words == share.words * times
+  times > 0
+    and longer.uses == share.uses * times
+    and longer.words == share.words * times
+    and longer.rarest == share.rarest * times
 }
 
 pub proof fn same_parts(longer: Share, share: Share, times: Size) {
   require is_multiple(longer, share, times)
   claim longer.billionths() == share.billionths()
+}
+
+pub proof fn same_tally(longer: Share, share: Share, times: Size) {
+  require is_multiple(longer, share, times)
+  claim longer.thousandths() == share.thousandths()
 }

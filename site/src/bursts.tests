@@ -6,13 +6,18 @@ fn judged(counts: [(Size, Size)], first: Size, last: Size) -> Burst? {
 
 test "three times the usual share is a burst, and a little less isn't" {
   burst = judged([(1, 100), (3, 100), (3, 100), (2, 200)], 1, 2)
-  expect burst?.inside == Average { parts: 120_000_000, time: 4 }
-  expect burst?.outside == Average { parts: 40_000_000, time: 4 }
+  expect burst?.inside == Average { parts: 120_000_000, tally: 12_000, time: 4 }
+  expect burst?.outside == Average { parts: 40_000_000, tally: 6000, time: 4 }
   expect judged([(1, 100), (3, 100), (3, 101), (2, 200)], 1, 2) is none
 }
 
 test "many more uses in much longer entries aren't a burst" {
   expect judged([(1, 100), (50, 5000), (50, 5000), (1, 100)], 1, 2) is none
+}
+
+test "twice the usual uses are needed too, however short the entries are" {
+  expect judged([(1, 100), (2, 10), (2, 10), (1, 100)], 1, 2) is not none
+  expect judged([(100, 9000), (200, 900), (199, 900), (100, 9000)], 1, 2) is none
 }
 
 test "one entry isn't a burst, even with a silent neighbor" {

@@ -9,8 +9,9 @@ spec fn mentions_of(trail: [Share], from: Size, to: Size) -> [Mention] {
 
   if to <= from { return [] }
   earlier = mentions_of(trail, from, to - 1)
-  if trail[to - 1].uses == 0 { return earlier }
-  earlier + [Mention { entry: to - 1, parts: trail[to - 1].billionths() }]
+  share = trail[to - 1]
+  if share.uses == 0 { return earlier }
+  earlier + [Mention { entry: to - 1, parts: share.billionths(), tally: share.thousandths() }]
 }
 
 // The stretches that the search proposes and that meet the rule.

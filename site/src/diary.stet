@@ -15,12 +15,26 @@ pub type Entry {
   pub readonly text: Text,
   pub readonly length: Size,
   pub readonly counts: Map<Text, Size>,
+  // Its least used word, the uses of that, and those of the least used of the rest.
+  rarest: Text?,
+  fewest: Size,
+  next_fewest: Size,
 }
   claim @length == words.keys(@text).size
   claim every _, uses in @counts { uses > 0 }
   claim every word: Text {
     (@counts.get(word) else 0) == words.keys(@text).count_of(word)
   }
+  claim every word: Text {
+    is_fewest(if @rarest == word { @next_fewest } else { @fewest }, @counts, @length, word)
+  }
+
+// It's the lowest count of any word but `beside`, or the entry's length if there's no other word.
+pub spec fn is_fewest(fewest: Size, counts: Map<Text, Size>, length: Size, beside: Text?) -> Bool {
+  fewest <= length
+    and (every word, uses in counts { beside == word or fewest <= uses })
+    and (fewest == length or any word, uses in counts { beside != word and fewest == uses })
+}
 
 pub fn Entry.new(date: Date, text: Str) -> Entry {
   claim result.date == date and result.text == text
@@ -29,17 +43,34 @@ pub fn Entry.new(date: Date, text: Str) -> Entry {
   var counts = Map<Text, Size>()
   for key in keys { counts.get_or_insert(key, 0) += 1 }
 
-  Entry { date, text, length: keys.size, counts }
+  (rarest, fewest) = least_used(counts, keys.size, none)
+  (_, next_fewest) = least_used(counts, keys.size, rarest)
+  Entry { date, text, length: keys.size, counts, rarest, fewest, next_fewest }
+}
+
+fn least_used(counts: Map<Text, Size>, length: Size, beside: Text?) -> (Text?, Size) {
+  claim is_fewest(result.1, counts, length, beside)
+  claim if result.0 is some(word) { counts.get(word) == result.1 } else { result.1 == length }
+
+  var rarest: Text? = none, fewest = length
+  for word, uses in counts {
+    if uses < fewest and beside != word { (rarest, fewest) = (word, uses) }
+  }
+
+  (rarest, fewest)
 }
 
 pub spec fn Entry.share_of(self, word: Str) -> Share {
-  Share { uses: @counts.get(word) else 0, words: @length }
+  rarest = if @rarest == word { @next_fewest } else { @fewest }
+  Share { uses: @counts.get(word) else 0, words: @length, rarest }
 }
 
 pub fn Entry.share(self, word: Str) -> Share {
+  claim result == @share_of(word)
   claim result.uses == words.keys(@text).count_of(word) and result.words == words.keys(@text).size
 
-  Share { uses: @counts.get(word) else 0, words: @length }
+  rarest = if @rarest == word { @next_fewest } else { @fewest }
+  Share { uses: @counts.get(word) else 0, words: @length, rarest }
 }
 
 // `spans` has how long each entry stands for.

@@ -161,20 +161,23 @@ fn concordance(diary: Diary) -> Map<Text, List<Mention>> {
       (mentions.get(key) else []) == mentions_of(diary.shares_of(key), 0, at)
     }
 
-    for word, uses in entry.counts {
+    for word, _ in entry.counts {
       invariant every _, listed in mentions { listed.size > 0 }
       invariant every key: Text {
         (mentions.get(key) else [])
           == mentions_of(diary.shares_of(key), 0, if _rest.has(key) { at } else { at + 1 })
       }
 
-      parts = Share { uses, words: entry.length }.parts()
-      mentions.get_or_insert(word, []).push(Mention { entry: at, parts })
+      mentions.get_or_insert(word, []).push(mention(at, entry.share(word)))
     }
   }
 
   mentions.retain((word, _) => not dull_words.is_dull(word))
   mentions
+}
+
+fn mention(entry: Size, share: Share) -> Mention {
+  Mention { entry, parts: share.parts(), tally: share.tally() }
 }
 
 fn describe(
@@ -218,9 +221,7 @@ fn mentions_in(trail: [Share], stretch: Stretch) -> List<Mention> {
 
   var mentions = List<Mention>()
   for entry in stretch.first..=stretch.last {
-    if trail[entry].uses > 0 {
-      mentions.push(Mention { entry, parts: trail[entry].parts() })
-    }
+    if trail[entry].uses > 0 { mentions.push(mention(entry, trail[entry])) }
   }
 
   mentions

@@ -3,7 +3,8 @@
 // how long an entry is, so writing more of the same can't change what it finds.
 //
 // Whether a word crowds a stretch goes by time. Whether that could be chance goes by entries, since
-// an entry is one witness however long it stands for.
+// an entry is one witness however long it stands for. Both have to hold of its share and of its
+// tally, since short entries raise the one and long entries the other.
 import ./bursts { Stretch, crowds }
 import ./shares { Average }
 import ./spans { Span }
@@ -16,11 +17,24 @@ const steepest_rise = 512.0
 // A stretch isn't cut in two at a silence of fewer entries than this.
 const shortest_silence = 10
 
-// How many mentions' worth a rate by time may be short by luck alone. See `Backdrop.usual_share`.
+// How many mentions' worth a rate by time may be short by luck alone. See `Backdrop.usual`.
 const leeway = 1.5
 
-// An entry that uses a word, by its position in the diary, and the word's share of it.
-pub data Mention { entry: Size, parts: Size }
+// Entries' lengths always vary, so a share is believed up to this many times what the tally says.
+const most_overstated = 1.5
+
+// An entry that uses a word, by its position in the diary, and the word's share and tally there.
+pub data Mention { entry: Size, parts: Size, tally: Size }
+
+type Measure = share | tally
+
+fn Measure.of_mention(self, mention: Mention) -> Size {
+  if self == :share { mention.parts } else { mention.tally }
+}
+
+fn Measure.of_average(self, average: Average) -> F64 {
+  F64(if self == :share { average.parts } else { average.tally }) / F64(average.time)
+}
 
 // What the search knows of the entries whatever the word, mostly as running totals.
 pub type Backdrop {
@@ -49,24 +63,44 @@ fn Backdrop.vocabulary(self, stretch: Stretch) -> F64 {
 // Returns how long the entries in `from..to` stand for.
 fn Backdrop.time(self, from: Size, to: Size) -> Size { @time_before[to] - @time_before[from] }
 
-fn Backdrop.weigh(self, mention: Mention) -> Size {
-  mention.parts * @time(mention.entry, mention.entry + 1)
-}
+fn Backdrop.span(self, mention: Mention) -> Size { @time(mention.entry, mention.entry + 1) }
 
 fn Backdrop.average(self, mentions: [Mention], stretch: Stretch) -> Average {
   Average {
-    parts: mentions.sum(mention => @weigh(mention)),
+    parts: mentions.sum(mention => mention.parts * @span(mention)),
+    tally: mentions.sum(mention => mention.tally * @span(mention)),
     time: @time(stretch.first, stretch.last + 1),
   }
 }
 
-// The share that chance would give a word in each of some entries, given its averages there by time
-// and by entries. It's never below the one by time, so a busy season that leaves the word out can't
-// make it look rare. But where entries are few, that one is often low by luck. So the one by
-// entries is believed, as far as a missed mention or two would explain the difference.
-fn Backdrop.usual_share(self, by_time: Average, by_entries: F64, typical_mention: F64) -> F64 {
+// The share or tally that chance would give a word in each of some entries, given its averages
+// there by time and by entries. It's never below the one by time, so a busy season that leaves the
+// word out can't make it look rare. But where entries are few, that one is often low by luck. So
+// the one by entries is believed, as far as a missed mention or two would explain the difference.
+fn Backdrop.usual(
+  self,
+  measure: Measure,
+  by_time: Average,
+  by_entries: F64,
+  typical_mention: F64,
+) -> F64 {
   luck = leeway * typical_mention * @longest_span / F64(by_time.time)
-  by_entries.clamp(by_time.billionths(), by_time.billionths() + luck)
+  by_entries.clamp(measure.of_average(by_time), measure.of_average(by_time) + luck)
+}
+
+// What's ordinary for a word by one measure. `total` is the plain sum over its mentions.
+type Norm { measure: Measure, total: Size, usual: F64 }
+
+fn Backdrop.norm(
+  self,
+  measure: Measure,
+  mentions: [Mention],
+  overall: Average,
+  entries: Int,
+) -> Norm {
+  total = mentions.sum(mention => measure.of_mention(mention))
+  usual = @usual(measure, overall, F64(total) / F64(entries), F64(total) / F64(mentions.size))
+  Norm { measure, total, usual }
 }
 
 // Every word is tried against the whole diary, so luck has thousands of chances there. Only a few
@@ -77,12 +111,11 @@ pub table Goal | caution: F64 {
 }
 
 // The entries that a stretch is compared with, and the evidence that it needs to stand out there.
-// `parts` is the plain sum of the word's shares of them.
 type Search {
   within: Stretch,
   overall: Average,
-  parts: Size,
-  usual_share: F64,
+  share: Norm,
+  tally: Norm,
   backdrop: read Backdrop,
   evidence_needed: F64,
 }
@@ -98,10 +131,10 @@ pub fn propose(
 
   // A longer diary has more coincidences, so it needs more evidence.
   evidence_needed = max(1.0, goal.caution * F64(within.length()).ln() - 2.2)
-  (overall, parts) = (backdrop.average(mentions, within), mentions.sum(mention => mention.parts))
-  by_entries = F64(parts) / F64(within.length())
-  usual_share = backdrop.usual_share(overall, by_entries, F64(parts) / F64(mentions.size))
-  search = Search { within, overall, parts, usual_share, backdrop, evidence_needed }
+  overall = backdrop.average(mentions, within)
+  share = backdrop.norm(:share, mentions, overall, within.length())
+  tally = backdrop.norm(:tally, mentions, overall, within.length())
+  search = Search { within, overall, share, tally, backdrop, evidence_needed }
   var stretches = search.look_in(mentions, gentlest_rise)
   for at in 0..stretches.size {
     first = if at == 0 { within.first } else { stretches[at - 1].last + 1 }
@@ -160,23 +193,30 @@ fn Search.look_in(self, mentions: [Mention], rise: F64) -> List<Stretch> {
   found
 }
 
-// Returns how many of the first mentions are best explained by a share of `rise` times the usual
+// Returns how many of the first mentions are best explained by a rate of `rise` times the usual
 // one. Each mention counts for that, and the time that passes counts against it, as in a Poisson
 // likelihood ratio.
 fn Search.run_size(self, mentions: [Mention], rise: F64) -> Size {
-  (gain, cost) = (rise.ln(), (rise - 1.0) * @usual_share)
+  (gain, cost) = (rise.ln(), rise - 1.0)
   var earned = 0.0, best_score = 0.0, best_size = 1
   for at, mention in mentions {
     spent = F64(@backdrop.time(mentions[0].entry, mention.entry)) * cost
 
     // Once the score has run out, what follows does better as a run of its own.
     if earned < spent { break }
-    earned += F64(@backdrop.weigh(mention)) * gain
+    earned += @worth(mention) * F64(@backdrop.span(mention)) * gain
     score = earned - F64(@backdrop.time(mentions[0].entry, mention.entry + 1)) * cost
     if score > best_score { (best_score, best_size) = (score, at + 1) }
   }
 
   best_size
+}
+
+// Returns how many usual entries' worth a mention is. That goes by its share, unless the entry is
+// so short that the share overstates it.
+fn Search.worth(self, mention: Mention) -> F64 {
+  (by_share, by_tally) = (F64(mention.parts) / @share.usual, F64(mention.tally) / @tally.usual)
+  if by_share > most_overstated * by_tally { by_tally } else { by_share }
 }
 
 fn Search.examine(self, run: [Mention], rise: F64) -> List<Stretch> {
@@ -187,7 +227,10 @@ fn Search.examine(self, run: [Mention], rise: F64) -> List<Stretch> {
   stretch = stretch_of(run)
   inside = @backdrop.average(run, stretch)
   outside = @overall.without(inside)
-  if crowds(inside, outside) and @evidence(run, outside) >= @evidence_needed { return [stretch] }
+  if crowds(inside, outside)
+      and [@share, @tally].all(norm => @evidence(norm, run, outside) >= @evidence_needed) {
+    return [stretch]
+  }
 
   @look_in(run, rise * 2.0)
 }
@@ -203,28 +246,28 @@ fn Search.end_of_silence(self, run: [Mention]) -> Size? {
   none
 }
 
-// The largest share is cut down to the next largest, so that one extraordinary entry can't carry
+// The largest mention is cut down to the next largest, so that one extraordinary entry can't carry
 // the others.
-fn Search.evidence(self, run: [Mention], outside: Average) -> F64 {
-  var shares = run.map(mention => mention.parts).sorted()
-  other_parts = F64(@parts - shares.sum())
-  shares[run.size - 1] = shares[run.size - 2]
-  parts = F64(shares.sum())
+fn Search.evidence(self, norm: Norm, run: [Mention], outside: Average) -> F64 {
+  var amounts = run.map(mention => norm.measure.of_mention(mention)).sorted()
+  other_total = F64(norm.total - amounts.sum())
+  amounts[run.size - 1] = amounts[run.size - 2]
+  total = F64(amounts.sum())
 
   stretch = stretch_of(run)
   others = F64(@within.length() - stretch.length())
-  usual = @backdrop.usual_share(outside, other_parts / others, parts / F64(run.size))
-  part_of_uses = parts / (parts + usual * others)
+  usual = @backdrop.usual(norm.measure, outside, other_total / others, total / F64(run.size))
+  part_of_uses = total / (total + usual * others)
   part_of_entries = F64(stretch.length()) / F64(@within.length())
   part_of_vocabulary = @backdrop.vocabulary(stretch) / @backdrop.vocabulary(@within)
-  witnesses(shares) * surprise(part_of_uses, max(part_of_entries, part_of_vocabulary))
+  witnesses(amounts) * surprise(part_of_uses, max(part_of_entries, part_of_vocabulary))
 }
 
-// An entry counts as one witness, however often it repeats the word. It counts for less if its
-// share is under a third of what's typical, as a passing mention in a very long entry is.
-fn witnesses(shares: [Size]) -> F64 {
-  typical = shares.sum(parts => F64(parts) * F64(parts)) / F64(shares.sum())
-  shares.sum(parts => min(1.0, 3.0 * F64(parts) / typical))
+// An entry counts as one witness, however often it repeats the word. It counts for less if it has
+// under a third of what's typical, as a passing mention in a very long entry is.
+fn witnesses(amounts: [Size]) -> F64 {
+  typical = amounts.sum(amount => F64(amount) * F64(amount)) / F64(amounts.sum())
+  amounts.sum(amount => min(1.0, 3.0 * F64(amount) / typical))
 }
 
 // How surprising each use in a stretch is, when the stretch has one part of all the uses and

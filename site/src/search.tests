@@ -3,7 +3,7 @@ fn found(picture: Str) -> List<(Int, Int)> {
   var mentions = List<Mention>()
   for entry, mark in picture.bytes {
     if mark.to_digit(10) is some(uses) {
-      mentions.push(Mention { entry, parts: Int(uses) * 10_000_000 })
+      mentions.push(Mention { entry, parts: Int(uses) * 10_000_000, tally: Int(uses) * 1000 })
     }
   }
 
@@ -53,11 +53,11 @@ test "two neighboring mentions in a long diary are a coincidence" {
 }
 
 test "one extraordinary entry doesn't make a burst of its ordinary neighbors" {
-  mentions = List.filled_by(100, at => Mention { entry: at * 10, parts: 1 })
+  mentions = List.filled_by(100, at => Mention { entry: at * 10, parts: 1, tally: 1 })
   blip = [
-    Mention { entry: 991, parts: 1 },
-    Mention { entry: 992, parts: 1 },
-    Mention { entry: 993, parts: 300 },
+    Mention { entry: 991, parts: 1, tally: 1 },
+    Mention { entry: 992, parts: 1, tally: 1 },
+    Mention { entry: 993, parts: 300, tally: 300 },
   ]
   expect propose(:burst, mentions + blip, Stretch { first: 0, last: 999 }, daily(1000)) == []
 }

@@ -1,12 +1,13 @@
-// A word's share of an entry, and its average share of several.
+// A word's share of an entry and its tally there, and their averages over several.
 import ./spans { Span }
 
 const billion = 1_000_000_000
 
-// How many times an entry uses a word, and how many words it has in all.
-pub data Share { uses: Size, words: Size } where uses <= words
+// How many times an entry uses a word, how many words it has in all, and how many times it uses the
+// rarest of its other words.
+pub data Share { uses: Size, words: Size, rarest: Size = 1 } where uses <= words
 
-// The share in billionths, rounded up. Bursts are judged by this, and never by the counts.
+// The share in billionths, rounded up.
 pub spec fn Share.billionths(self) -> Int {
   claim 0 <= result <= billion
 
@@ -19,11 +20,26 @@ pub fn Share.parts(self) -> Size {
   if @words == 0 { 0 } else { (Int(@uses) * billion).ceil_div(@words) }
 }
 
+// The tally is how often the word comes up, whatever else the entry says. It's the uses divided by
+// those of the rarest other word, in thousandths and rounded up. That's nearly always by 1, but it
+// makes an entry that's written out twice count the same.
+pub spec fn Share.thousandths(self) -> Int {
+  claim result >= 0
+
+  if @rarest == 0 { 0 } else { (@uses * 1000 + @rarest - 1) / @rarest }
+}
+
+pub fn Share.tally(self) -> Size {
+  claim result == @thousandths()
+
+  if @rarest == 0 { 0 } else { (Int(@uses) * 1000).ceil_div(@rarest) }
+}
+
 // An entry counts for as long as it stands for, however many words it has. If longer entries or
 // more of them counted for more, a busy season would drag down the usual rate of each word that it
 // happened to leave out, and so make bursts elsewhere. `time` is the sum of the entries' spans, and
-// `parts` is the sum of each share times its span.
-pub data Average { parts: Size, time: Size }
+// `parts` and `tally` are the sums of each share, and of each tally, times its span.
+pub data Average { parts: Size, tally: Size, time: Size }
 
 pub spec fn parts_between(shares: [Share], spans: [Span], from: Int, to: Int) -> Int {
   require 0 <= from <= to <= shares.size and spans.size == shares.size
@@ -33,29 +49,41 @@ pub spec fn parts_between(shares: [Share], spans: [Span], from: Int, to: Int) ->
   parts_between(shares, spans, from, to - 1) + shares[to - 1].billionths() * spans[to - 1]
 }
 
+pub spec fn tally_between(shares: [Share], spans: [Span], from: Int, to: Int) -> Int {
+  require 0 <= from <= to <= shares.size and spans.size == shares.size
+  claim result >= 0
+
+  if from == to { return 0 }
+  tally_between(shares, spans, from, to - 1) + shares[to - 1].thousandths() * spans[to - 1]
+}
+
 // Returns the average of the entries in `from..to`.
 pub fn average(shares: [Share], spans: [Span], from: Size, to: Size) -> Average {
   require from <= to <= shares.size and spans.size == shares.size
   claim result.parts == parts_between(shares, spans, from, to)
+  claim result.tally == tally_between(shares, spans, from, to)
   claim result.time == spans[from..to].sum()
 
-  var parts = 0, time = 0
+  var parts = 0, tally = 0, time = 0
   for at in from..to {
     parts += Int(shares[at].parts()) * spans[at]
+    tally += Int(shares[at].tally()) * spans[at]
     time += spans[at]
   }
 
-  Average { parts, time }
+  Average { parts, tally, time }
 }
 
 // Returns the average of what's left when some of the entries are taken out.
 pub fn Average.without(self, taken: Average) -> Average {
-  Average { parts: @parts - taken.parts, time: @time - taken.time }
+  Average { parts: @parts - taken.parts, tally: @tally - taken.tally, time: @time - taken.time }
 }
 
 pub fn Average.billionths(self) -> F64 { F64(@parts) / F64(@time) }
 
-pub fn Average.fraction(self) -> F64 { @billionths() / F64(billion) }
+pub fn Average.fraction(self) -> F64 { as_fraction(@billionths()) }
+
+pub fn as_fraction(billionths: F64) -> F64 { billionths / F64(billion) }
 
 test "an average goes by the entries' spans, and not by their lengths" {
   shares = [Share { uses: 1, words: 2 }, Share { uses: 0, words: 900 }]

@@ -1,6 +1,6 @@
 // How a burst rises and falls, and where it peaks.
 import ./bursts { Stretch }
-import ./shares { Average, Share }
+import ./shares { Share, as_fraction }
 
 // A stroke needs no more readings than this to look smooth.
 const most_steps = 60
@@ -42,7 +42,7 @@ fn share_around(trail: [Share], entry: Int, reach: Int, most: Size) -> F64 {
     weights += weight
   }
 
-  Average { parts, time: weights }.fraction()
+  as_fraction(F64(parts) / F64(weights))
 }
 
 // The peak is the entry that gives the word its largest share, around the highest reading. Looking

@@ -58,7 +58,7 @@ view Blank() {
       }
     </h2>
     <p>
-      "It has to take three times its usual share, over several entries. The more you paste, the better the page knows what’s usual."
+      "It has to take three times its usual share, and come up twice as often as usual, over several entries. The more you paste, the better the page knows what’s usual."
     </p>
   </div>
 }

@@ -7,11 +7,13 @@ spec fn is_wordier(longer: Diary, diary: Diary, times: [Size]) -> Bool {
   longer.entries.size == diary.entries.size
     and (every at, entry in diary.entries { longer.entries[at].date == entry.date })
     and times.size == diary.entries.size
-    and every at, entry in diary.entries {
-      every word: Text {
-        bursts.is_multiple(longer.entries[at].share_of(word), entry.share_of(word), times[at])
-      }
-    }
+    and every at, entry in diary.entries { has_same_mix(longer.entries[at], entry, times[at]) }
+}
+
+spec fn has_same_mix(longer: Entry, entry: Entry, times: Size) -> Bool {
+  times > 0 and longer.length == entry.length * times and every word: Text {
+    longer.share_of(word).uses == entry.share_of(word).uses * times
+  }
 }
 
 // The word has the same bursts in both, with the same flares.
@@ -33,6 +35,12 @@ pub proof fn writing_more_finds_the_same(diary: Diary, longer: Diary, times: [Si
   }
 
   same_vocabularies(diary, longer, times)
+  prove every at, entry in diary.entries {
+    bursts.is_multiple(longer.entries[at].share_of(word), entry.share_of(word), times[at])
+  } by {
+    multiplied_share(entry, longer.entries[at], times[at], word)
+  }
+
   prove longer.spans == diary.spans
   prove every within: Stretch {
     if within.last < diary.entries.size {
@@ -76,11 +84,14 @@ proof fn same_vocabularies(diary: Diary, longer: Diary, times: [Size]) {
 }
 
 proof fn same_vocabulary(entry: Entry, longer: Entry, times: Size) {
-  require every word: Text {
-    bursts.is_multiple(longer.share_of(word), entry.share_of(word), times)
-  }
-
+  require has_same_mix(longer, entry, times)
   claim longer.counts.size == entry.counts.size
+}
+
+// The rarest word's uses are multiplied along with all the others.
+proof fn multiplied_share(entry: Entry, longer: Entry, times: Size, word: Text) {
+  require has_same_mix(longer, entry, times)
+  claim bursts.is_multiple(longer.share_of(word), entry.share_of(word), times)
 }
 
 proof fn same_accepted(
@@ -121,6 +132,7 @@ proof fn same_mentions(trail: [Share], longer: [Share], times: [Size], from: Siz
   if from < to {
     same_mentions(trail, longer, times, from, to - 1)
     bursts.same_parts(longer[to - 1], trail[to - 1], times[to - 1])
+    bursts.same_tally(longer[to - 1], trail[to - 1], times[to - 1])
   }
 }
 

@@ -51,7 +51,7 @@ pub view ZoomSlider() {
     <p>
       <span class="period">"{dates.month_and_year(@from)} to {dates.month_and_year(@to)}"</span>
       <span class="wide-only">
-        "The bars are the words written each month. If you write at least monthly, simply writing more never makes a burst, but it can reveal a faint one."
+        "The bars are the words written each month. If you write at least monthly, writing more makes no burst of a word that comes up as often as ever, entry for entry. It can reveal a faint one."
       </span>
     </p>
   </div>

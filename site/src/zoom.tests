@@ -12,7 +12,7 @@ test "the bars have each month's words" {
 
 test "the page says what writing more can do" {
   expect open_with(two_months()).texts(css(".zoom .wide-only")) == [
-    "The bars are the words written each month. If you write at least monthly, simply writing more never makes a burst, but it can reveal a faint one.",
+    "The bars are the words written each month. If you write at least monthly, writing more makes no burst of a word that comes up as often as ever, entry for entry. It can reveal a faint one.",
   ]
 }
 
