@@ -48,6 +48,10 @@ class Tab:
             assert time.monotonic() < deadline, f"never true: {script}"
             time.sleep(0.05)
 
+    def wait_for_disk(self):
+        """The page asks before it's closed, for as long as it has something to save."""
+        self.wait_until("dispatchEvent(new Event('beforeunload', { cancelable: true }))")
+
     def visit(self, first_script=""):
         """Loads the page, with `first_script` run before any of the page's own."""
         added = self.call("Page.addScriptToEvaluateOnNewDocument", source=first_script)

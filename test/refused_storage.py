@@ -28,11 +28,6 @@ def expect_page(tab, warnings, size):
     expect_equal(tab.texts(".summary"), [f"Your diary has 0 obsessions in {size}."])
 
 
-def wait_for_disk(tab):
-    """The page asks before it's closed, for as long as it has something to save."""
-    tab.wait_until("dispatchEvent(new Event('beforeunload', { cancelable: true }))")
-
-
 # A browser that never allows storage gets the warning, and can still show a pasted diary.
 with open_tab() as tab:
     tab.visit(REFUSE_EVERYTHING)
@@ -51,13 +46,13 @@ with open_tab() as tab:
     tab.visit()
     tab.paste("2020-01-01 Rain all day.\n2020-01-02 Sun.")
     expect_page(tab, [], "2 entries and 4 words")
-    wait_for_disk(tab)
+    tab.wait_for_disk()
     tab.run("""localStorage.setItem('set-aside', '{"words":["rain"]}')""")
 
     tab.visit(REFUSE_DATABASE)
     tab.run("isRefusing = false")
     tab.paste("2020-01-01 Snow.")
-    wait_for_disk(tab)
+    tab.wait_for_disk()
 
     tab.visit()
     expect_page(tab, [], "2 entries and 4 words")
