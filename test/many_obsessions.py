@@ -1,61 +1,5 @@
 #!/usr/bin/env -S python3 -B
 """A long diary takes about as long to read with thousands of obsessions as with ten."""
-import datetime
-import random
+from long_diaries import expect_obsessions_cost_little
 
-from chromium import open_tab
-
-
-def diary(topics):
-    """Has 10,000 entries of 100 words. Each topic is in about half the entries of its own month."""
-    rng = random.Random(topics)
-    days = [[f"w{int(20_000 ** rng.random())}" for _ in range(100)] for _ in range(10_000)]
-    for topic in range(topics):
-        first = topic * (len(days) - 30) // topics
-        for words in days[first : first + 30]:
-            if rng.random() < 0.5:
-                words[rng.randrange(len(words))] = f"Topic{topic}"
-
-    def entry(number, words):
-        sentences = (" ".join(words[at : at + 10]) + "." for at in range(0, len(words), 10))
-        return f"{datetime.date(1990, 1, 1) + datetime.timedelta(number)}\n{' '.join(sentences)}"
-
-    return "\n\n".join(entry(number, words) for number, words in enumerate(days))
-
-
-def seconds_worked(tab):
-    """Goes by the processor's time, so that other scripts running beside this one matter less."""
-    metrics = tab.call("Performance.getMetrics")["metrics"]
-    return next(it["value"] for it in metrics if it["name"] == "ThreadTime")
-
-
-def timed(tab, step, entries):
-    started = seconds_worked(tab)
-    step()
-    tab.wait_until(f"document.querySelector('.summary')?.innerText.includes(' {entries:,} entries')")
-    return seconds_worked(tab) - started
-
-
-def seconds_to_open_and_add(topics):
-    with open_tab() as tab:
-        tab.visit()
-        tab.paste(diary(topics))
-        tab.wait_for_disk()
-        tab.call("Performance.enable")
-        opening = timed(tab, tab.visit, 10_000)
-        adding = timed(tab, lambda: tab.paste("2020-01-01 Rain."), 10_001)
-
-        tab.run("""{
-          const search = document.querySelector('.appendix input[type=search]')
-          search.value = 'Topic'
-          search.dispatchEvent(new InputEvent('input', { bubbles: true }))
-        }""")
-        tab.wait_until("document.querySelector('.appendix').innerText.includes('Reset')")
-        listed = int(tab.texts(".appendix [role=status]")[0].split(" of ")[1].replace(",", ""))
-        assert 0.95 * topics <= listed <= topics, f"the index has {listed} of {topics} topics"
-        print(f"With {topics:,} topics, opening took {opening:.1f} s and adding took {adding:.1f} s.")
-        return opening, adding
-
-
-for few, many in zip(seconds_to_open_and_add(10), seconds_to_open_and_add(2_500)):
-    assert many < 2 * few, f"{many:.1f} s is over twice {few:.1f} s"
+expect_obsessions_cost_little(entries=10_000, length=100)
