@@ -23,17 +23,15 @@ def diary(topics, entries, length, stem="w", uses=1):
     return "\n\n".join(entry(number, words) for number, words in enumerate(days))
 
 
-def seconds_worked(tab):
-    """Goes by the processor's time, so that other scripts running beside this one matter less."""
-    metrics = tab.call("Performance.getMetrics")["metrics"]
-    return next(it["value"] for it in metrics if it["name"] == "ThreadTime")
-
-
 def timed(tab, step, entries):
-    started = seconds_worked(tab)
+    """Goes by the processor's time, so that other scripts running beside this one matter less.
+    Chromium counts that from when it's enabled, or from when the page is loaded."""
+    tab.call("Performance.enable")
     step()
     tab.wait_until(f"document.querySelector('.summary')?.innerText.includes(' {entries:,} entries')")
-    return seconds_worked(tab) - started
+    metrics = {it["name"]: it["value"] for it in tab.call("Performance.getMetrics")["metrics"]}
+    tab.call("Performance.disable")
+    return metrics["ThreadTime"]
 
 
 def seconds_to_open_and_add(topics, entries, **shape):
@@ -41,9 +39,10 @@ def seconds_to_open_and_add(topics, entries, **shape):
         tab.visit()
         tab.paste(diary(topics, entries, **shape))
         tab.wait_for_disk()
-        tab.call("Performance.enable")
-        opening = timed(tab, tab.visit, entries)
-        adding = timed(tab, lambda: tab.paste("1989-12-31 Rain."), entries + 1)
+
+        # Noise only ever adds time, so the quicker of two tries is the truer.
+        opening = min(timed(tab, tab.visit, entries) for _ in range(2))
+        adding = min(timed(tab, lambda: tab.paste(f"1989-12-0{day} Rain."), entries + day) for day in (1, 2))
 
         tab.run("""{
           const search = document.querySelector('.appendix input[type=search]')

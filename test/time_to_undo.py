@@ -14,7 +14,7 @@ WATCH_OFFER = """
 """
 
 
-# Every five days have an obsession, which makes this slow to read.
+# It has a million words, which are slow to read on an old laptop.
 def entry(number):
     date = datetime.date(1990, 1, 1) + datetime.timedelta(number)
     return f"{date}\n" + f"Thought about topic{number // 5} all day, and then walked the dog. " * 25
@@ -25,7 +25,7 @@ with open_tab() as tab:
     tab.paste("\n".join(entry(number) for number in range(4_000)))
     tab.click("[role=tab]:last-of-type")
     tab.run(WATCH_OFFER)
-    tab.call("Emulation.setCPUThrottlingRate", rate=8)  # It's an old laptop.
+    tab.call("Emulation.setCPUThrottlingRate", rate=8)
     tab.click("[aria-label='Delete 1 January 1990']")
     tab.wait_until("offer.went")
     seconds = tab.run("(offer.went - offer.came) / 1000")

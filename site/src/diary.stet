@@ -15,6 +15,8 @@ pub type Entry {
   pub readonly text: Text,
   pub readonly length: Size,
   pub readonly counts: Map<Text, Size>,
+  // The spelling with the fewest capitals, of each word for which that isn't its key.
+  spellings: Map<Text, Text>,
   // Its least used word, the uses of that, and those of the least used of the rest.
   rarest: Text?,
   fewest: Size,
@@ -25,6 +27,10 @@ pub type Entry {
   claim every word: Text {
     (@counts.get(word) else 0) == words.keys(@text).count_of(word)
   }
+  claim every word, _ in @counts {
+    words.is_spelled_in(@text, word, @spellings.get(word) else word)
+  }
+  claim if @rarest is some(word) { @counts.has(word) }
   claim every word: Text {
     is_fewest(if @rarest == word { @next_fewest } else { @fewest }, @counts, @length, word)
   }
@@ -39,13 +45,22 @@ pub spec fn is_fewest(fewest: Size, counts: Map<Text, Size>, length: Size, besid
 pub fn Entry.new(date: Date, text: Str) -> Entry {
   claim result.date == date and result.text == text
 
-  keys = words.keys(text)
-  var counts = Map<Text, Size>()
-  for key in keys { counts.get_or_insert(key, 0) += 1 }
+  places = words.spans(text)
+  var counts = Map<Text, Size>(), spellings = Map<Text, Text>()
+  for place in places {
+    written = text[place.start..place.end]
+    (key, spelling) = (words.key(written), words.spelling(written))
+    edit uses = counts.get_or_insert(key, 0)
+    uses += 1
 
-  (rarest, fewest) = least_used(counts, keys.size, none)
-  (_, next_fewest) = least_used(counts, keys.size, rarest)
-  Entry { date, text, length: keys.size, counts, rarest, fewest, next_fewest }
+    // Small letters sort after capitals.
+    is_better = if uses == 1 { spelling != key } else { spelling > (spellings.get(key) else key) }
+    if is_better { spellings[key] = spelling }
+  }
+
+  (rarest, fewest) = least_used(counts, places.size, none)
+  (_, next_fewest) = least_used(counts, places.size, rarest)
+  Entry { date, text, length: places.size, counts, spellings, rarest, fewest, next_fewest }
 }
 
 fn least_used(counts: Map<Text, Size>, length: Size, beside: Text?) -> (Text?, Size) {
@@ -71,6 +86,14 @@ pub fn Entry.share(self, word: Str) -> Share {
 
   rarest = if @rarest == word { @next_fewest } else { @fewest }
   Share { uses: @counts.get(word) else 0, words: @length, rarest }
+}
+
+// Returns the entry's spelling of the word that has the fewest capitals.
+pub fn Entry.spelling(self, word: Str) -> Text {
+  proved require @share_of(word).uses > 0
+  claim words.is_spelled_in(@text, word, result)
+
+  @spellings.get(word) else word
 }
 
 // `spans` has how long each entry stands for.
@@ -167,6 +190,22 @@ proof fn in_any_order(entry: Entry, sorted: [Passage], passages: [Passage]) {
 
 pub spec fn Diary.shares_of(self, word: Str) -> [Share] {
   @entries.map(entry => entry.share_of(word))
+}
+
+// Returns the trail of a word that no entry uses.
+pub fn Diary.blank_trail(self) -> List<Share> {
+  claim @is_blank_trail(result)
+
+  @entries.map(entry => Share { uses: 0, words: entry.length, rarest: entry.fewest })
+}
+
+// It has every word's share of each entry that doesn't use it.
+pub spec fn Diary.is_blank_trail(self, blank: [Share]) -> Bool {
+  blank.size == @entries.size and every at, entry in @entries {
+    every word: Text {
+      entry.share_of(word).uses > 0 or entry.share_of(word) == blank[at]
+    }
+  }
 }
 
 // Returns the word's share of each entry.

@@ -35,3 +35,22 @@ test "an entry has the passages of its own date, and no others" (days: List<Day>
     expect entry.text == own.map(passage => passage.text).join("\n\n")
   }
 }
+
+table Written | text: Str {
+  small       | "marta"
+  name        | "Marta"
+  shouted     | "MARTA"
+  possessive  | "Marta’s"
+  hyphenated  | "mar\u{ad}ta"
+  accented    | "E\u{301}mile"
+  other       | "Rain"
+}
+
+test "an entry knows each word's spelling with the fewest capitals" (written: List<Written>) {
+  text = written.map(it => it.text).join(" ")
+  entry = Diary([in_march(1, text)]).entries[0]
+  for word, _ in entry.counts {
+    all = words.places(text, word).map(place => Text(words.spelling(text[place.start..place.end])))
+    expect entry.spelling(word) == all.max()
+  }
+}

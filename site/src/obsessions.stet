@@ -8,7 +8,7 @@ import ./search { Backdrop, Goal, Mention }
 import ./shares { Share }
 import ./spans { Span }
 import ./swell
-import ./words
+import ./words { is_spelled_in }
 
 part bursts_due, writing_more
 
@@ -85,11 +85,6 @@ spec fn runs_along(levels: [Level], entries: [Entry], stretch: Stretch) -> Bool 
     }
 }
 
-spec fn is_spelled_in(text: Str, word: Str, label: Str) -> Bool {
-  opaque
-  any place in words.places(text, word) { label == words.spelling(text[place.start..place.end]) }
-}
-
 pub fn find(diary: Diary) -> List<Obsession> {
   claim every found in result { found.is_true_of(diary, diary.trail(found.word)) }
 
@@ -100,6 +95,7 @@ pub fn find(diary: Diary) -> List<Obsession> {
   if diary.entries.is_empty() { return [] }
   backdrop = Backdrop(diary.entries.map(entry => entry.counts.size), diary.spans)
   var obsessions = List<Obsession>()
+  blank = diary.blank_trail()
   mentioned = concordance(diary)
   for word, mentions in mentioned {
     invariant every found in obsessions { found.is_true_of(diary, diary.trail(found.word)) }
@@ -108,17 +104,23 @@ pub fn find(diary: Diary) -> List<Obsession> {
       bursts_in(obsessions, key) == if _rest.has(key) { [] } else { bursts_due(diary, key) }
     }
 
-    obsessions.append(find_word(diary, word, mentions, backdrop))
+    obsessions.append(find_word(diary, word, mentions, backdrop, blank))
   }
 
   obsessions
 }
 
-fn find_word(diary: Diary, word: Str, mentions: [Mention], backdrop: Backdrop) -> List<Obsession> {
+fn find_word(
+  diary: Diary,
+  word: Str,
+  mentions: [Mention],
+  backdrop: Backdrop,
+  blank: [Share],
+) -> List<Obsession> {
   proved require diary.entries.size > 0 and not dull_words.is_dull(word)
   proved require mentions.size > 0
     and mentions == mentions_of(diary.shares_of(word), 0, diary.entries.size)
-  proved require is_backdrop_of(backdrop, diary)
+  proved require is_backdrop_of(backdrop, diary) and diary.is_blank_trail(blank)
   claim every found in result {
     found.word == word and found.is_true_of(diary, diary.trail(word))
   }
@@ -129,6 +131,8 @@ fn find_word(diary: Diary, word: Str, mentions: [Mention], backdrop: Backdrop) -
   whole = Stretch { first: 0, last: diary.entries.size - 1 }
   var obsessions = List<Obsession>()
   proposed = search.propose(:burst, mentions, whole, backdrop)
+  if proposed.is_empty() { return [] }
+  trail = filled_in(blank, diary, word, mentions)
   for at, stretch in proposed {
     invariant obsessions.map(it => it.burst.stretch)
       == proposed[..at].filter(it => bursts.is_burst(diary.shares_of(word), diary.spans, it, whole))
@@ -138,12 +142,23 @@ fn find_word(diary: Diary, word: Str, mentions: [Mention], backdrop: Backdrop) -
 
     invariant every found in obsessions { found.has_flares_due(diary) }
 
-    trail = diary.trail(word)
     burst = bursts.judge(trail, diary.spans, stretch, whole) else continue
     obsessions.push(describe(diary, word, trail, burst, backdrop))
   }
 
   obsessions
+}
+
+// Returns the word's trail, without looking it up in the entries that don't use it.
+fn filled_in(blank: [Share], diary: Diary, word: Str, mentions: [Mention]) -> List<Share> {
+  proved require diary.is_blank_trail(blank)
+  proved require mentions == mentions_of(diary.shares_of(word), 0, diary.entries.size)
+  claim result == diary.shares_of(word)
+
+  var trail: List<Share> = blank
+  for it in mentions { trail[it.entry] = diary.entries[it.entry].share(word) }
+
+  trail
 }
 
 // Returns where each word is used, apart from the dull ones.
@@ -267,24 +282,12 @@ fn quote(entry: Entry, word: Str, choice: quotations.Choice) -> Quotation {
 // Returns the spelling with the fewest capitals, so a name keeps its own, and a word that only
 // began a sentence doesn't. Small letters sort after capitals, and a dozen entries are enough.
 fn usual_spelling(diary: Diary, word: Str, positions: [Size]) -> Text {
-  proved require every at in positions { at < diary.entries.size }
-  claim any at in positions { is_spelled_in(diary.entries[at].text, word, result) }
-
-  var spellings = List<Text>()
-  for at in positions[..min(positions.size, 12)] {
-    invariant every spelling in spellings {
-      any known in positions { is_spelled_in(diary.entries[known].text, word, spelling) }
-    }
-
-    text = diary.entries[at].text
-    for place in words.places(text, word) {
-      invariant every spelling in spellings {
-        any known in positions { is_spelled_in(diary.entries[known].text, word, spelling) }
-      }
-
-      spellings.push(words.spelling(text[place.start..place.end]))
-    }
+  proved require every at in positions {
+    at < diary.entries.size and diary.entries[at].share_of(word).uses > 0
   }
 
+  claim any at in positions { is_spelled_in(diary.entries[at].text, word, result) }
+
+  spellings = positions[..min(positions.size, 12)].map(at => diary.entries[at].spelling(word))
   spellings.max() else panic("a burst has mentions")
 }

@@ -81,11 +81,12 @@ fn choose_sentence(text: Str, word: Str, choice: Choice) -> Span? {
     none => every sentence in sentences.spans(text) { uses_in(text, sentence, word) == 0 }
   }
 
-  candidates = sentences.spans(text).filter(span => uses(text, span, word) > 0)
+  all = sentences.spans(text)
   match choice {
-    :first => candidates.first()
-    :fullest => candidates.min_by(span => -uses(text, span, word))
-    :last => candidates.last()
+    :first => all.first_where(span => uses(text, span, word) > 0)
+    :fullest =>
+      all.filter(span => uses(text, span, word) > 0).min_by(span => -uses(text, span, word))
+    :last => all.last_where(span => uses(text, span, word) > 0)
   }
 }
 

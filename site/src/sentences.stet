@@ -77,6 +77,8 @@ spec fn end_of(sentences: [Span]) -> Size { sentences.last()?.end else 0 }
 fn is_full_stop(chunk: Str, rest: Str) -> Bool {
   claim if result { closes(chunk.bytes) }
 
+  // Most chunks are plain words, which this passes over quickly.
+  if chunk.bytes.last() is some('a'..='z' | '0'..='9') { return false }
   var bare = chunk
   while closers.first_where(mark => bare.ends_with(mark)) is some(closer) {
     invariant bare == chunk or closes(chunk.bytes)

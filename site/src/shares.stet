@@ -66,9 +66,10 @@ pub fn average(shares: [Share], spans: [Span], from: Size, to: Size) -> Average 
 
   var parts = 0, tally = 0, time = 0
   for at in from..to {
+    time += spans[at]
+    if shares[at].uses == 0 { continue }
     parts += Int(shares[at].parts()) * spans[at]
     tally += Int(shares[at].tally()) * spans[at]
-    time += spans[at]
   }
 
   Average { parts, tally, time }

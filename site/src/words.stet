@@ -40,15 +40,23 @@ pub fn spelling(written: Str) -> Str {
 
 // Returns what all the ways of writing a word have in common.
 pub fn key(written: Str) -> Text {
+  // This is the same, but much quicker.
+  if written.is_ascii() { return written.lower_ascii().trim_suffix("'s") }
   spelling(unicode.nfc(unicode.lower(visible(written)))).replace("’", "'")
 }
 
-fn visible(written: Str) -> Text {
-  if written.is_ascii() { written } else { unicode.split_where(written, is_invisible).join("") }
-}
+fn visible(written: Str) -> Text { unicode.split_where(written, is_invisible).join("") }
 
 // Returns the key of each word of the text, in order.
 pub fn keys(text: Str) -> List<Text> { spans(text).map(span => key(text[span.start..span.end])) }
+
+// One of the text's words has this key, and is spelled this way.
+pub spec fn is_spelled_in(text: Str, word: Str, spelled: Str) -> Bool {
+  opaque
+  any place in spans(text) {
+    key(text[place.start..place.end]) == word and spelled == spelling(text[place.start..place.end])
+  }
+}
 
 // Returns the places where the text uses the word that has this key.
 pub fn places(text: Str, word: Str) -> List<Span> {

@@ -49,3 +49,16 @@ test "a text has the same words with or without the characters that can't be see
   text = scraps.map(it => "{it.0.text}{it.1?.text else ""}").join("")
   expect keys(text) == keys(scraps.map(it => it.0.text).join(""))
 }
+
+table Plain  | text: Str {
+  small      | "s"
+  capital    | "S"
+  digit      | "7"
+  apostrophe | "'"
+}
+
+// A soft hyphen sends a word the long way round.
+test "the shortcut for plain letters gives the same key" (letters: List<Plain>) {
+  written = letters.map(it => it.text).join("")
+  expect key(written) == key("\u{ad}{written}")
+}
