@@ -164,12 +164,11 @@ pub proof fn writing_more_changes_nothing(
   require every at in 0..trail.size { is_multiple(longer[at], trail[at], times[at]) }
   claim is_burst(longer, spans, stretch, within) == is_burst(trail, spans, stretch, within)
 
-  prove every at in 0..trail.size { longer[at].billionths() == trail[at].billionths() } by {
+  prove every at in 0..trail.size {
+    longer[at].billionths() == trail[at].billionths()
+      and longer[at].hundredths() == trail[at].hundredths()
+  } by {
     same_parts(longer[at], trail[at], times[at])
-  }
-
-  prove every at in 0..trail.size { longer[at].thousandths() == trail[at].thousandths() } by {
-    same_tally(longer[at], trail[at], times[at])
   }
 
   if within.covers(stretch) and within.last < trail.size and spans.size == trail.size {
@@ -181,7 +180,7 @@ pub proof fn writing_more_changes_nothing(
 proof fn same_total(trail: [Share], longer: [Share], spans: [Span], from: Size, to: Size) {
   require from <= to <= trail.size and longer.size == trail.size and spans.size == trail.size
   require every at in 0..trail.size { longer[at].billionths() == trail[at].billionths() }
-  require every at in 0..trail.size { longer[at].thousandths() == trail[at].thousandths() }
+  require every at in 0..trail.size { longer[at].hundredths() == trail[at].hundredths() }
   claim parts_between(longer, spans, from, to) == parts_between(trail, spans, from, to)
   claim tally_between(longer, spans, from, to) == tally_between(trail, spans, from, to)
 
@@ -198,9 +197,20 @@ pub spec fn is_multiple(longer: Share, share: Share, times: Size) -> Bool {
 pub proof fn same_parts(longer: Share, share: Share, times: Size) {
   require is_multiple(longer, share, times)
   claim longer.billionths() == share.billionths()
+  claim longer.hundredths() == share.hundredths()
+
+  if share.words > 0 {
+    same_quotient(share.uses * 1_000_000_000, share.words, times)
+  }
+
+  if share.rarest > 0 { same_quotient(share.uses * 100, share.rarest, times) }
 }
 
-pub proof fn same_tally(longer: Share, share: Share, times: Size) {
-  require is_multiple(longer, share, times)
-  claim longer.thousandths() == share.thousandths()
+proof fn same_quotient(top: Int, bottom: Int, times: Int) {
+  require top >= 0 and bottom > 0 and times > 0
+  claim (top * times + bottom * times - 1) / (bottom * times) == (top + bottom - 1) / bottom
+
+  spec quotient = (top + bottom - 1) / bottom
+  prove (quotient - 1) * bottom < top <= quotient * bottom
+  prove (quotient - 1) * (bottom * times) < top * times <= quotient * (bottom * times)
 }

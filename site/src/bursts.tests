@@ -6,8 +6,8 @@ fn judged(counts: [(Size, Size)], first: Size, last: Size) -> Burst? {
 
 test "three times the usual share is a burst, and a little less isn't" {
   burst = judged([(1, 100), (3, 100), (3, 100), (2, 200)], 1, 2)
-  expect burst?.inside == Average { parts: 120_000_000, tally: 12_000, time: 4 }
-  expect burst?.outside == Average { parts: 40_000_000, tally: 6000, time: 4 }
+  expect burst?.inside == Average { parts: 120_000_000, tally: 1200, time: 4 }
+  expect burst?.outside == Average { parts: 40_000_000, tally: 600, time: 4 }
   expect judged([(1, 100), (3, 100), (3, 101), (2, 200)], 1, 2) is none
 }
 

@@ -11,7 +11,17 @@ spec fn mentions_of(trail: [Share], from: Size, to: Size) -> [Mention] {
   earlier = mentions_of(trail, from, to - 1)
   share = trail[to - 1]
   if share.uses == 0 { return earlier }
-  earlier + [Mention { entry: to - 1, parts: share.billionths(), tally: share.thousandths() }]
+  earlier + [Mention { entry: to - 1, parts: share.billionths(), tally: share.hundredths() }]
+}
+
+proof fn lists_every_use(trail: [Share], to: Size) {
+  require to <= trail.size
+  claim every it in mentions_of(trail, 0, to) { it.entry < to }
+  claim every at in 0..to {
+    trail[at].uses == 0 or any it in mentions_of(trail, 0, to) { it.entry == at }
+  }
+
+  if to > 0 { lists_every_use(trail, to - 1) }
 }
 
 // The stretches that the search proposes and that meet the rule.

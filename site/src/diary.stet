@@ -46,10 +46,18 @@ pub fn Entry.new(date: Date, text: Str) -> Entry {
   claim result.date == date and result.text == text
 
   places = words.spans(text)
+  keys = words.keys_at(text, places)
   var counts = Map<Text, Size>(), spellings = Map<Text, Text>()
-  for place in places {
-    written = text[place.start..place.end]
-    (key, spelling) = (words.key(written), words.spelling(written))
+  for at, key in keys {
+    invariant every word, _ in counts {
+      words.is_spelled_in(text, word, spellings.get(word) else word)
+    }
+
+    invariant every word: Text { (counts.get(word) else 0) == keys[..at].count_of(word) }
+    invariant every word, _ in spellings { counts.has(word) }
+
+    spelling = words.spelling(text[places[at].start..places[at].end])
+    prove words.is_spelled_in(text, key, spelling)
     edit uses = counts.get_or_insert(key, 0)
     uses += 1
 
@@ -58,9 +66,9 @@ pub fn Entry.new(date: Date, text: Str) -> Entry {
     if is_better { spellings[key] = spelling }
   }
 
-  (rarest, fewest) = least_used(counts, places.size, none)
-  (_, next_fewest) = least_used(counts, places.size, rarest)
-  Entry { date, text, length: places.size, counts, spellings, rarest, fewest, next_fewest }
+  (rarest, fewest) = least_used(counts, keys.size, none)
+  (_, next_fewest) = least_used(counts, keys.size, rarest)
+  Entry { date, text, length: keys.size, counts, spellings, rarest, fewest, next_fewest }
 }
 
 fn least_used(counts: Map<Text, Size>, length: Size, beside: Text?) -> (Text?, Size) {

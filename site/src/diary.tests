@@ -13,14 +13,14 @@ test "a trail has the word's share of every entry" {
   expect diary.trail("bees").map(share => (share.uses, share.words)) == [(2, 3), (0, 2), (0, 0)]
 }
 
-fn tallies(text: Str) -> List<Size> {
+fn tallies(text: Str) -> List<Int> {
   ["bees", "rain", "tax"].map(word => Diary([in_march(1, text)]).entries[0].share(word).tally())
 }
 
 test tallies {
-  "Bees, bees and rain."               => [2000, 1000, 0]
-  "Bees, bees, rain. Bees, bees, rain" => [2000, 500, 0]
-  "Bees, bees, bees."                  => [1000, 0, 0]
+  "Bees, bees and rain."               => [200, 100, 0]
+  "Bees, bees, rain. Bees, bees, rain" => [200, 50, 0]
+  "Bees, bees, bees."                  => [100, 0, 0]
   "…"                                  => [0, 0, 0]
 }
 

@@ -1,11 +1,11 @@
 // Finds a diary's obsessions. Each is one burst of one word, with all that the page says about it.
 import time { Date }
 import ./bursts { Burst, Stretch }
-import ./diary { Diary, Entry, dates_of }
+import ./diary { Diary, Entry, dates_of, is_fewest }
 import ./dull_words
 import ./quotations { Quotation }
 import ./search { Backdrop, Goal, Mention }
-import ./shares { Share }
+import ./shares { Share, tally_between }
 import ./spans { Span }
 import ./swell
 import ./words { is_spelled_in }
@@ -156,7 +156,20 @@ fn filled_in(blank: [Share], diary: Diary, word: Str, mentions: [Mention]) -> Li
   claim result == diary.shares_of(word)
 
   var trail: List<Share> = blank
-  for it in mentions { trail[it.entry] = diary.entries[it.entry].share(word) }
+  proof lists_every_use(diary.shares_of(word), diary.entries.size)
+  for done, it in mentions {
+    invariant trail.size == blank.size
+    invariant every at, share in trail {
+      share == blank[at] and diary.entries[at].share_of(word).uses > 0
+        or share == diary.entries[at].share_of(word)
+    }
+
+    invariant every earlier in mentions[..done] {
+      trail[earlier.entry] == diary.entries[earlier.entry].share_of(word)
+    }
+
+    trail[it.entry] = diary.entries[it.entry].share(word)
+  }
 
   trail
 }

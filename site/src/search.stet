@@ -24,7 +24,7 @@ const leeway = 1.5
 const most_overstated = 1.5
 
 // An entry that uses a word, by its position in the diary, and the word's share and tally there.
-pub data Mention { entry: Size, parts: Size, tally: Size }
+pub data Mention { entry: Size, parts: Size, tally: Int }
 
 type Measure = share | tally
 

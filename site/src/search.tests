@@ -3,7 +3,7 @@ fn found(picture: Str) -> List<(Int, Int)> {
   var mentions = List<Mention>()
   for entry, mark in picture.bytes {
     if mark.to_digit(10) is some(uses) {
-      mentions.push(Mention { entry, parts: Int(uses) * 10_000_000, tally: Int(uses) * 1000 })
+      mentions.push(Mention { entry, parts: Int(uses) * 10_000_000, tally: Int(uses) * 100 })
     }
   }
 

@@ -21,18 +21,18 @@ pub fn Share.parts(self) -> Size {
 }
 
 // The tally is how often the word comes up, whatever else the entry says. It's the uses divided by
-// those of the rarest other word, in thousandths and rounded up. That's nearly always by 1, but it
+// those of the rarest other word, in hundredths and rounded up. That's nearly always by 1, but it
 // makes an entry that's written out twice count the same.
-pub spec fn Share.thousandths(self) -> Int {
-  claim result >= 0
+pub spec fn Share.hundredths(self) -> Int {
+  claim 0 <= result <= 100 * @uses
 
-  if @rarest == 0 { 0 } else { (@uses * 1000 + @rarest - 1) / @rarest }
+  if @rarest == 0 { 0 } else { (@uses * 100 + @rarest - 1) / @rarest }
 }
 
-pub fn Share.tally(self) -> Size {
-  claim result == @thousandths()
+pub fn Share.tally(self) -> Int {
+  claim result == @hundredths()
 
-  if @rarest == 0 { 0 } else { (Int(@uses) * 1000).ceil_div(@rarest) }
+  if @rarest == 0 { 0 } else { (Int(@uses) * 100).ceil_div(@rarest) }
 }
 
 // An entry counts for as long as it stands for, however many words it has. If longer entries or
@@ -54,7 +54,7 @@ pub spec fn tally_between(shares: [Share], spans: [Span], from: Int, to: Int) ->
   claim result >= 0
 
   if from == to { return 0 }
-  tally_between(shares, spans, from, to - 1) + shares[to - 1].thousandths() * spans[to - 1]
+  tally_between(shares, spans, from, to - 1) + shares[to - 1].hundredths() * spans[to - 1]
 }
 
 // Returns the average of the entries in `from..to`.
@@ -69,7 +69,7 @@ pub fn average(shares: [Share], spans: [Span], from: Size, to: Size) -> Average 
     time += spans[at]
     if shares[at].uses == 0 { continue }
     parts += Int(shares[at].parts()) * spans[at]
-    tally += Int(shares[at].tally()) * spans[at]
+    tally += shares[at].tally() * spans[at]
   }
 
   Average { parts, tally, time }

@@ -48,13 +48,19 @@ pub fn key(written: Str) -> Text {
 fn visible(written: Str) -> Text { unicode.split_where(written, is_invisible).join("") }
 
 // Returns the key of each word of the text, in order.
-pub fn keys(text: Str) -> List<Text> { spans(text).map(span => key(text[span.start..span.end])) }
+pub fn keys(text: Str) -> List<Text> { keys_at(text, spans(text)) }
+
+pub fn keys_at(text: Str, places: [Span]) -> List<Text> {
+  places.map(place => key(text[place.start..place.end]))
+}
 
 // One of the text's words has this key, and is spelled this way.
 pub spec fn is_spelled_in(text: Str, word: Str, spelled: Str) -> Bool {
   opaque
   any place in spans(text) {
-    key(text[place.start..place.end]) == word and spelled == spelling(text[place.start..place.end])
+    text.slice(place.start, place.end) is some(written)
+      and key(written) == word
+      and spelling(written) == spelled
   }
 }
 

@@ -92,6 +92,17 @@ proof fn same_vocabulary(entry: Entry, longer: Entry, times: Size) {
 proof fn multiplied_share(entry: Entry, longer: Entry, times: Size, word: Text) {
   require has_same_mix(longer, entry, times)
   claim bursts.is_multiple(longer.share_of(word), entry.share_of(word), times)
+
+  spec (rarest, longer_rarest) = (entry.share_of(word).rarest, longer.share_of(word).rarest)
+  prove is_fewest(rarest, entry.counts, entry.length, word)
+  prove is_fewest(longer_rarest, longer.counts, longer.length, word)
+  prove every other, uses in entry.counts { longer.counts.get(other) == some(uses * times) }
+  prove every other, uses in longer.counts {
+    entry.counts.has(other) and uses == entry.counts[other] * times
+  }
+
+  prove longer_rarest <= rarest * times
+  prove longer_rarest >= rarest * times
 }
 
 proof fn same_accepted(
@@ -132,7 +143,6 @@ proof fn same_mentions(trail: [Share], longer: [Share], times: [Size], from: Siz
   if from < to {
     same_mentions(trail, longer, times, from, to - 1)
     bursts.same_parts(longer[to - 1], trail[to - 1], times[to - 1])
-    bursts.same_tally(longer[to - 1], trail[to - 1], times[to - 1])
   }
 }
 
@@ -179,9 +189,12 @@ pub proof fn word_of_one_entry_is_not_found(diary: Diary, word: Text, only: Date
   claim every found in find(diary) { found.word != word }
 }
 
-// The entry has some other word just once, as all but the most repetitive do.
-spec fn has_lone_word_beside(entry: Entry, word: Str) -> Bool {
-  any other, uses in entry.counts { other != word and uses == 1 }
+// Each entry that uses the word has some other just once, as all but the most repetitive do.
+spec fn has_lone_words(diary: Diary, word: Str) -> Bool {
+  every entry in diary.entries {
+    entry.share_of(word).uses == 0
+      or any other, uses in entry.counts { other != word and uses == 1 }
+  }
 }
 
 // The word's uses in the entries `from..to`, each times how long its entry stands for.
@@ -206,14 +219,33 @@ spec fn comes_up_twice_as_often(diary: Diary, word: Str, burst: Burst) -> Bool {
 // Short entries alone make no obsession or flare, however much she wrote about other things in the
 // rest.
 pub proof fn routine_word_is_not_found(diary: Diary, word: Text) {
-  require every entry in diary.entries {
-    entry.share_of(word).uses == 0 or has_lone_word_beside(entry, word)
-  }
-
+  require has_lone_words(diary, word)
   claim every found in find(diary) {
     if found.word == word {
       comes_up_twice_as_often(diary, word, found.burst)
         and every flare in found.flares { comes_up_twice_as_often(diary, word, flare.burst) }
     }
+  }
+
+  prove every burst: Burst {
+    if burst.is_true_of(diary.shares_of(word), diary.spans) {
+      comes_up_twice_as_often(diary, word, burst)
+    }
+  } by {
+    tally_is_uses(diary, word, burst.stretch.first, burst.stretch.last + 1)
+    tally_is_uses(diary, word, burst.within.first, burst.within.last + 1)
+  }
+}
+
+proof fn tally_is_uses(diary: Diary, word: Text, from: Size, to: Size) {
+  require from <= to <= diary.entries.size and has_lone_words(diary, word)
+  claim tally_between(diary.shares_of(word), diary.spans, from, to)
+    == 100 * uses_between(diary, word, from, to)
+
+  if from < to {
+    tally_is_uses(diary, word, from, to - 1)
+    spec share = diary.entries[to - 1].share_of(word)
+    prove share.uses == 0 or share.rarest == 1
+    prove share.hundredths() == 100 * share.uses
   }
 }
