@@ -161,3 +161,37 @@ test "pasting a diary adds nothing once it has been opened as a Windows file" {
   paste(tab, "4 March 2019\nRain.\nMore rain.")
   expect summary(tab) == "Your diary has 0 obsessions in 1 entry and 3 words."
 }
+
+const linked_notes = [
+  ("2019-03-04.md", "[[2019-03-03]] | [[2019-03-05]]\n\nMet Marta."),
+  ("2019-03-05.md", "<< [[2019-03-04]] | [[2019-03-06]] >>\n\nRain."),
+  ("2019-03-06.md", "Sun.\n\n[[2019-03-07]]\n\nSnow later."),
+]
+
+fn start_opening(files: [(Str, Str)]) -> BrowserTab {
+  tab = open_tab("/")
+  tab.click("Paste your own diary")
+  for (name, text) in files { tab.add_file(name, "text/plain", text.bytes) }
+
+  tab.drop_files("Dated entries", files.map(file => file.0))
+  tab
+}
+
+fn entries_in(saved: Str) -> List<Text> {
+  pasting.read(saved, :day_first).passages.map(it => "{it.date} {it.text}")
+}
+
+test "a daily note is its own day's entry, with its links as they were written" {
+  set_time_limit(120s)
+  tab = start_opening(linked_notes)
+  expect tab.texts(css(".preview")) == ["3 entries, from 4 March 2019 to 6 March 2019."]
+  tab.click("Add to my diary")
+  copies = restore_from_copy(tab)
+  expect entries_in(copies[0]) == linked_notes.map(((name, text)) => "{name[..10]} {text}")
+  expect copies[1] == copies[0]
+}
+
+test "a file that's named for a day still goes by its other headings" {
+  tab = start_opening([("2019-03-31.txt", "1 March 2019\nSnow.\n2 March 2019\nThaw.")])
+  expect tab.texts(css(".preview")) == ["2 entries, from 1 March 2019 to 2 March 2019."]
+}
