@@ -268,3 +268,74 @@ test "a note is dated by its name, however its title shortens that date" (
   expect pasting.read(draft, :day_first)
     == Paste { passages: [Passage { date: day.date, text: note }] }
 }
+
+// In each of these lines, % stands for a link.
+table Linked | text: Str {
+  alone      | "%"
+  pair       | "% | %"
+  arrows     | "<< % | % >>"
+  range      | "% - %"
+  title      | "## %"
+  item       | "- %: dentist"
+  field      | "Date: %"
+  labeled    | "Yesterday, %"
+  quoted     | "> %"
+  sentence   | "Thought about % again."
+}
+
+table Target | before: Str | after: Str {
+  bare       | ""          | ""
+  weekday    | "Monday, "  | ""
+  alias      | ""          | "|that day"
+  section    | ""          | "#Plans"
+}
+
+data Reference { line: Linked, target: Target, day: Day, has_gap: Bool }
+
+// It's a line with a link, and some writing below it.
+fn Reference.text(self, order: Order) -> Text {
+  link = "[[{@target.before}{spell(@day.date, @day.spelling, order)}{@target.after}]]"
+  "{if @has_gap { "\n" } else { "" }}{@line.text.replace("%", link)}\nRain again."
+}
+
+// A note may have one more heading, with links below that too. In a journal, a link is a heading.
+type Document = note(Date, Reference, (Day, Reference)?) | journal(Date)
+
+fn opened(files: [(Text, Text)], order: Order) -> Paste {
+  var draft = ""
+  for (name, text) in files {
+    draft = pasting.with_file(draft, name, text) else panic("left out")
+  }
+
+  pasting.read(draft, order)
+}
+
+test "a link is writing wherever it stands in a note, and still a heading in other files" (
+  documents: List<Document>,
+  order: Order,
+) {
+  var files = List<(Text, Text)>(), passages = List<Passage>()
+  for document in documents {
+    match document {
+      :note(date, top, more) => {
+        var text = top.text(order)
+        passages.push(Passage { date, text: text.trim() })
+        if more is some((day, below)) {
+          heading = "{spell(day.date, day.spelling, order)}:"
+          text.add("\n{heading}\n{below.text(order)}")
+          passages.push(Passage { date: day.date, text: below.text(order).trim() })
+        }
+
+        files.push(("{date}.md", text))
+      }
+      :journal(date) => {
+        files.push(("journal.md", "[[{date}]]\nSun."))
+        passages.push(Passage { date, text: "Sun." })
+      }
+    }
+  }
+
+  paste = opened(files, order)
+  expect paste == Paste { passages }
+  expect pasting.read(pasting.write(paste.passages), order) == paste
+}
