@@ -3,6 +3,7 @@
 import time { Date }
 import ./dates { Order }
 import ./diary { Diary, Passage }
+import ./draft { Draft }
 import ./pasting { Paste }
 
 type Spelling = iso | figures | day_then_month | month_then_day
@@ -302,12 +303,10 @@ fn Reference.text(self, order: Order) -> Text {
 type Document = note(Date, Reference, (Day, Reference)?) | journal(Date)
 
 fn opened(files: [(Text, Text)], order: Order) -> Paste {
-  var draft = ""
-  for (name, text) in files {
-    draft = pasting.with_file(draft, name, text) else panic("left out")
-  }
+  var draft = Draft()
+  for (name, text) in files { expect draft.add_file(name, text) }
 
-  pasting.read(draft, order)
+  draft.read(order)
 }
 
 test "a link is writing wherever it stands in a note, and still a heading in other files" (

@@ -4,6 +4,7 @@ import widgets/dialog
 import widgets/toasts
 import ./dates { Order }
 import ./diary { Passage }
+import ./draft { Draft }
 import ./journal
 import ./pasting { Leftover }
 
@@ -17,7 +18,7 @@ const example = """
 const leftovers_listed = 3
 
 // What's been pasted is still there if the form is closed by mistake.
-var draft = ""
+var draft = Draft()
 var chosen_order: Order? = none
 
 // All the files are read before the draft changes, since each change has the whole draft read
@@ -31,11 +32,8 @@ action open_files(files: List<File>) {
   var refused = List<Text>()
   for at, file in files {
     name = Files.name(file)
-    if texts[at] is some(text) and pasting.with_file(@draft, name, text) is some(longer) {
-      @draft = longer
-    } else {
-      refused.push(name)
-    }
+    is_added = texts[at] is some(text) and @draft.add_file(name, text)
+    if not is_added { refused.push(name) }
   }
 
   first = refused.first() else return
@@ -47,8 +45,8 @@ action open_files(files: List<File>) {
 }
 
 pub view PasteForm(on.close) {
-  live day_first = pasting.read(@draft, :day_first)
-  live month_first = pasting.read(@draft, :month_first)
+  live day_first = @draft.read(:day_first)
+  live month_first = @draft.read(:month_first)
   live order_matters = @day_first != @month_first
   live order = @chosen_order else pasting.likelier_order(@day_first, @month_first)
   live needs_order = @order_matters and @order is none
@@ -61,8 +59,8 @@ pub view PasteForm(on.close) {
 
     // What's left is still to be read in this order, though it may no longer show which that is.
     @chosen_order = if @paste.leftovers.is_empty() { none } else { @order }
-    @draft = @paste.leftovers.map(leftover => leftover.text).join("\n\n")
-    if @draft.is_empty() { on.close() }
+    @draft.rewrite(@paste.leftovers.map(leftover => leftover.text).join("\n\n"))
+    if @draft.text.is_empty() { on.close() }
   }
 
   <dialog.Dialog class="paste" aria-label="Paste your entries" on.close={on.close()}>
@@ -77,7 +75,8 @@ pub view PasteForm(on.close) {
           placeholder={example}
           spellcheck="false"
           autofocus
-          value={edit @draft}
+          value={@draft.text}
+          on.input={@draft.rewrite(value)}
         ></textarea>
       </uploads.DropZone>
       if @order_matters { <OrderChoice order={@order}/> }

@@ -195,3 +195,15 @@ test "a file that's named for a day still goes by its other headings" {
   tab = start_opening([("2019-03-31.txt", "1 March 2019\nSnow.\n2 March 2019\nThaw.")])
   expect tab.texts(css(".preview")) == ["2 entries, from 1 March 2019 to 2 March 2019."]
 }
+
+test "a link stays a link in writing that's handed back and mended" {
+  set_time_limit(120s)
+  tab = start_opening([("2019-03-04.md", "[[2019-03-03]]\nSun.\nMarch 5\n[[2019-03-06]]\nRain.")])
+  tab.click("Add to my diary")
+  expect tab.value("Dated entries") == "March 5\n[[2019-03-06]]\nRain."
+  tab.press_in("Dated entries", "ctrl+home")
+  tab.press("end")
+  tab.paste("Dated entries", " 2019")
+  expect tab.value("Dated entries") == "March 5 2019\n[[2019-03-06]]\nRain."
+  expect tab.texts(css(".preview")) == ["1 entry, for 5 March 2019."]
+}

@@ -5,6 +5,7 @@ import unicode
 import ./dates { Order, Written }
 import ./diary { Passage }
 import ./line_breaks
+import ./links
 import ./looks
 import ./loose_dates
 import ./sentences
@@ -84,9 +85,10 @@ type Above {
 // A piece of what was pasted, from the start of one heading to the start of the next.
 type Section { heading: Heading?, text: Text } where text.is_boundary(heading?.size else 0)
 
-pub fn read(text: Str, order: Order) -> Paste {
+// `is_linked` says which lines are a daily note's and have links, whose dates are never headings.
+pub fn read(text: Str, order: Order, is_linked: [Bool] = []) -> Paste {
   // No section's writing is dropped. It's under its own heading's date, or else it's handed back.
-  claim every section in sections(text, order) {
+  claim every section in sections(text, order, is_linked) {
     section.is_empty()
       or (any passage in result.passages { section.gives(passage) })
       or any leftover in result.leftovers { section.hands_back(leftover) }
@@ -94,38 +96,38 @@ pub fn read(text: Str, order: Order) -> Paste {
 
   // Nothing is made up or repeated.
   claim every passage in result.passages {
-    any section in sections(text, order) { section.gives(passage) }
+    any section in sections(text, order, is_linked) { section.gives(passage) }
   }
 
   claim every leftover in result.leftovers {
-    any section in sections(text, order) { section.hands_back(leftover) }
+    any section in sections(text, order, is_linked) { section.hands_back(leftover) }
   }
 
   claim result.passages.size + result.leftovers.size
-    == sections(text, order).count(it => not it.is_empty())
+    == sections(text, order, is_linked).count(it => not it.is_empty())
 
   var paste = Paste {}
-  for section in sections(text, order) { paste.add(section) }
+  for section in sections(text, order, is_linked) { paste.add(section) }
 
   paste
 }
 
-fn sections(pasted: Str, order: Order) -> List<Section> {
+fn sections(pasted: Str, order: Order, is_linked: [Bool]) -> List<Section> {
   claim result.flat_map(section => section.text.bytes) == line_breaks.plain(pasted).bytes
   claim every section in result { section.is_well_headed(order) }
 
   text = line_breaks.plain(pasted)
   var found = List<Section>(), above = Above {}
-  var start = 0, at = 0
+  var start = 0, at = 0, number = 0
   while at < text.size {
     invariant found.flat_map(section => section.text.bytes) == text.bytes[..start]
     invariant if above.heading is some(heading) { heads(heading, text.bytes[start..at], order) }
 
     line = first_line(text[at..])
     seen = looks.as_seen(line)
-    var next = loose_heading(seen)
-      else heading_in(seen, order, above)
-      else other_weekday(seen, above.heading)
+    has_links = is_linked.get(number) == true
+    var next =
+      leading_heading(seen, order, above, has_links) else other_weekday(seen, above.heading)
     if next?.date == Written.no_year and repeats_heading(seen, above.heading, text[start..at]) {
       next = none
     }
@@ -133,7 +135,7 @@ fn sections(pasted: Str, order: Order) -> List<Section> {
     if next is some(heading) {
       above.leading_date = heading.date
     } else if above.is_blank {
-      next = labeled_heading(seen, order)
+      next = trailing_heading(seen, order, has_links)
     }
 
     if next is some(heading) {
@@ -144,6 +146,7 @@ fn sections(pasted: Str, order: Order) -> List<Section> {
     above.is_mid_sentence = next is none and sentences.runs_on(seen)
     above.is_blank = looks.is_blank(line)
     at += line.size
+    number += 1
   }
 
   found.push(Section { heading: above.heading, text: text[start..] })
@@ -197,6 +200,18 @@ fn Paste.add(edit self, section: Section) {
 
 fn undecorated(line: Str) -> Str {
   line.trim_start_chars(decoration).trim_prefix("Date:").trim_start_chars(decoration)
+}
+
+// Reads a line that begins with its date.
+fn leading_heading(line: Str, order: Order, above: Above, has_links: Bool) -> Heading? {
+  if has_links and links.has_first_digit(line) { return none }
+  if has_links and links.has_last_digit(line) { return heading_in(line, order, above) }
+  loose_heading(line) else heading_in(line, order, above)
+}
+
+// Reads a line that ends with its date.
+fn trailing_heading(line: Str, order: Order, has_links: Bool) -> Heading? {
+  if has_links and links.has_last_digit(line) { none } else { labeled_heading(line, order) }
 }
 
 // Reads a line such as "Tuesday 5th" or "5–6 March 2019".
@@ -331,15 +346,18 @@ pub fn likelier_order(day_first: Paste, month_first: Paste) -> Order? {
   none
 }
 
-// Returns a draft with a file's text added. A daily note is dated by its name, as in 2019-03-04.md.
+// A daily note is dated by its name, as in 2019-03-04.md.
+pub fn date_in_name(name: Str) -> Date? { Date.parse(name.first_bytes(10)) }
+
+// Returns a draft's text with a file's added. Only `Draft.add_file` also keeps track of its links.
 // Returns none if the file's first lines would fall under the draft's last date.
 pub fn with_file(draft: Str, name: Str, text: Str) -> Text? {
   var dated = line_breaks.plain(unicode.trim(text))
   line = Text(first_line(dated))
   opening = looks.as_seen(line)
-  heading = loose_heading(opening)
-    else heading_in(opening, :day_first, Above {})
-    else labeled_heading(opening, :day_first)
+  is_note = date_in_name(name) is not none
+  heading = leading_heading(opening, :day_first, Above {}, is_note)
+    else trailing_heading(opening, :day_first, is_note)
   if heading is some(found) and found.date != :no_year {
     // Below another file, "9 July 2019 saw Marta" could be a sentence, unless it has a colon.
     writing = dated[found.size_in(line, opening)..]
@@ -347,7 +365,7 @@ pub fn with_file(draft: Str, name: Str, text: Str) -> Text? {
       date = unicode.split_suffix_where(opening[..found.size], char => not char.is_digit()).0
       dated = "{date}: {writing}"
     }
-  } else if Date.parse(name.first_bytes(10)) is some(date) {
+  } else if date_in_name(name) is some(date) {
     dated = "{date}\n{dated}"
   } else if not draft.is_blank() and heading is none {
     return none

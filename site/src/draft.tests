@@ -1,0 +1,71 @@
+const note = "[[2019-03-03]] | [[2019-03-05]]\n\nMet Marta."
+
+fn with_note(text: Str) -> Draft {
+  var draft = Draft()
+  expect draft.add_file("2019-03-04.md", text)
+  draft
+}
+
+fn listed(draft: Draft) -> List<Text> {
+  paste = draft.read(:day_first)
+  paste.passages.map(it => "{it.date} {it.text}") + paste.leftovers.map(it => "? {it.text}")
+}
+
+test "a date beside a note's link is still a heading" {
+  (line, entry) = each(
+    ("5 March 2019: see [[2019-03-01]]", "see [[2019-03-01]]"),
+    ("2019-03-05 - [[2019-03-06]]", "[[2019-03-06]]"),
+    ("[[2019-03-01]], 5 March 2019", "[[2019-03-01]]"),
+    ("[[Lisbon]], 5 March 2019", "[[Lisbon]]"),
+    ("[2019-03-05] [[Marta]]", "[[Marta]]"),
+  )
+  expect listed(with_note("Sun.\n\n{line}")) == ["2019-03-04 Sun.", "2019-03-05 {entry}"]
+}
+
+test "what's pasted above or below a note is read as a paste, even with the same links" {
+  var draft = with_note(note)
+  draft.rewrite("[[2019-03-03]]\u{2028}Snow.\n{draft.text}")
+  draft.rewrite("{draft.text}\n[[2019-03-05]]\nRain.")
+  expect listed(draft) == ["2019-03-03 Snow.", "2019-03-04 {note}", "2019-03-05 Rain."]
+}
+
+test "a note's links are still links when she edits them" {
+  (part, mended) = each(
+    ("[[2019-03-03]] | [[2019-03-05]]", "[[2019-03-02]]"),
+    (" | ", "\n\n"),
+    ("\n\nMet", " Met"),
+    ("Marta", "Ann"),
+  )
+  var draft = with_note(note)
+  draft.rewrite(draft.text.replace(part, mended))
+  expect listed(draft) == ["2019-03-04 {note.replace(part, mended)}"]
+}
+
+test "a note's links are forgotten once the form is emptied" {
+  var draft = with_note(note)
+  draft.rewrite("")
+  draft.rewrite("\n[[2019-03-03]] Snow.")
+  expect listed(draft) == ["2019-03-03 Snow."]
+}
+
+type Step = open(Text) | append(Text) | replace_all(Text)
+
+test "each line has its answer, whatever is opened or typed" (steps: List<Step>) {
+  var draft = Draft()
+  for step in steps {
+    match step {
+      :open(text) => _ = draft.add_file("2019-03-04.md", text)
+      :append(text) => draft.rewrite(draft.text + text)
+      :replace_all(text) => draft.rewrite(text)
+    }
+
+    expect draft.is_linked.size == line_breaks.plain(draft.text).count("\n") + 1
+  }
+}
+
+test "a file's lines are counted after a draft that ends with an old Mac's line break" {
+  var draft = Draft()
+  draft.rewrite("2019-03-01 Snow.\r")
+  expect draft.add_file("2019-03-04.md", note)
+  expect listed(draft) == ["2019-03-01 Snow.", "2019-03-04 {note}"]
+}
