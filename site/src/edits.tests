@@ -122,3 +122,13 @@ test "copies of a day that's being written leave just the fullest, in whatever o
   fullest = written_so_far(pauses, lengths.max() else return)
   expect after_pasting(lengths.map(it => written_so_far(pauses, it))) == fullest.join("\n\n")
 }
+
+test "a long passage that has grown takes its beginning's place, with nothing more" {
+  grown = "Evening." + " Rain.".repeat(500)
+  expect after_pasting([["Morning.\n\nEvening."], [grown]]) == "Morning.\n\n{grown}"
+}
+
+test "pasting a long day again changes nothing" {
+  long = List.filled(5000, "Rain.").join(" ")
+  expect after_pasting([[long], [long]]) == long
+}
