@@ -132,3 +132,5 @@ test "pasting a long day again changes nothing" {
   long = List.filled(5000, "Rain.").join(" ")
   expect after_pasting([[long], [long]]) == long
 }
+
+expect joined("Morning.\n\n\nEvening.", "Evening. Bed.") == "Morning.\n\n\nEvening. Bed."
