@@ -209,8 +209,4 @@ pub proof fn same_parts(longer: Share, share: Share, times: Size) {
 proof fn same_quotient(top: Int, bottom: Int, times: Int) {
   require top >= 0 and bottom > 0 and times > 0
   claim (top * times + bottom * times - 1) / (bottom * times) == (top + bottom - 1) / bottom
-
-  spec quotient = (top + bottom - 1) / bottom
-  prove (quotient - 1) * bottom < top <= quotient * bottom
-  prove (quotient - 1) * (bottom * times) < top * times <= quotient * (bottom * times)
 }

@@ -153,25 +153,14 @@ pub fn Diary.new(passages: [Passage]) -> Diary {
     invariant (at == 0) == entries.is_empty()
     invariant at == 0 or entries[entries.size - 1].date == sorted[at - 1].date
     invariant every done in 0..at { keeps(entries, sorted[done]) }
-    invariant every entry in entries { is_made_of(entry.text, entry.date, passages) }
     invariant every entry in entries { is_lone_or_joined(entry, sorted[..at]) }
 
-    spec before = entries
     if entries.last() is some(latest) and latest.date >= passage.date {
       prove latest.date == passage.date
-      prove sorted[..at].count(it => it.date == passage.date) >= 1
       entries[entries.size - 1] = Entry(latest.date, one_below_other(latest.text, passage.text))
-      prove every done in 0..at { keeps(entries, sorted[done]) } by {
-        still_keeps(before, entries, sorted[done])
-      }
     } else {
       entries.push(Entry(passage.date, passage.text))
       prove appears_at(entries[entries.size - 1].text.bytes, passage.text.bytes, 0)
-      prove keeps(entries, passage)
-    }
-
-    prove every entry in before { is_lone_or_joined(entry, sorted[..at + 1]) } by {
-      prove sorted[..at + 1] == sorted[..at] + [passage]
     }
   }
 
@@ -180,15 +169,6 @@ pub fn Diary.new(passages: [Passage]) -> Diary {
   }
 
   Diary { spans: spans.of_dates(entries.map(entry => entry.date)), entries }
-}
-
-proof fn still_keeps(before: [Entry], after: [Entry], passage: Passage) {
-  require keeps(before, passage) and before.size <= after.size
-  require every at, entry in before {
-    after[at].date == entry.date and after[at].text.contains(entry.text)
-  }
-
-  claim keeps(after, passage)
 }
 
 proof fn in_any_order(entry: Entry, sorted: [Passage], passages: [Passage]) {

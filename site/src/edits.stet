@@ -188,9 +188,6 @@ pub fn joined(kept: Str, added: Str) -> Text {
 proof fn has_last_lines(text: Str, lines: Str, at: Int) {
   require 0 <= at <= text.size and is_start(text, "\n", at) and text.bytes[at..] == lines.bytes
   claim has_passage(text, lines) and text.contains(lines)
-
-  prove appears_at(text.bytes, lines.bytes, at)
-  prove text.slice(at, text.size) is some(rest) and opens_with(rest, lines)
 }
 
 fn already_has(text: Str, passage: Str) -> Bool {

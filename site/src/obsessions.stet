@@ -158,7 +158,6 @@ fn filled_in(blank: [Share], diary: Diary, word: Str, mentions: [Mention]) -> Li
   var trail: List<Share> = blank
   proof lists_every_use(diary.shares_of(word), diary.entries.size)
   for done, it in mentions {
-    invariant trail.size == blank.size
     invariant every at, share in trail {
       share == blank[at] and diary.entries[at].share_of(word).uses > 0
         or share == diary.entries[at].share_of(word)

@@ -101,6 +101,7 @@ proof fn multiplied_share(entry: Entry, longer: Entry, times: Size, word: Text) 
     entry.counts.has(other) and uses == entry.counts[other] * times
   }
 
+  // Each entry's rarest word is in the other too, where nothing is rarer than that one's own.
   prove longer_rarest <= rarest * times
   prove longer_rarest >= rarest * times
 }
@@ -233,6 +234,8 @@ pub proof fn routine_word_is_not_found(diary: Diary, word: Text) {
     }
   } by {
     tally_is_uses(diary, word, burst.stretch.first, burst.stretch.last + 1)
+
+    // The rest is what it was compared with, less the burst.
     tally_is_uses(diary, word, burst.within.first, burst.within.last + 1)
   }
 }
@@ -246,6 +249,5 @@ proof fn tally_is_uses(diary: Diary, word: Text, from: Size, to: Size) {
     tally_is_uses(diary, word, from, to - 1)
     spec share = diary.entries[to - 1].share_of(word)
     prove share.uses == 0 or share.rarest == 1
-    prove share.hundredths() == 100 * share.uses
   }
 }
