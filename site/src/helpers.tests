@@ -1,6 +1,8 @@
 import random
 import time { Date }
 import ./diary { Diary, Passage }
+import ./lexicon { Lexicon }
+import ./subjects { Subjects }
 
 // Day 0 is 1 January 2020.
 pub fn day(number: Int) -> Date {
@@ -10,6 +12,19 @@ pub fn day(number: Int) -> Date {
 // Returns a diary with an entry for each of the first `days` days.
 pub fn diary_of(days: Int, text_on: fn(Int) -> Text) -> Diary {
   Diary(List.filled_by(days, number => Passage { date: day(number), text: text_on(number) }))
+}
+
+// Each is a subject's names, with commas between. Its key is made from its first.
+pub fn lexicon_of(lists: [Str]) -> Lexicon {
+  var made = Subjects()
+  for list in lists {
+    names = list.split_text(", ").map(name => Text(name))
+    subjects.put(edit made, subjects.key_for(names[0]), names) catch refusal {
+      panic("{refusal.reason()}")
+    }
+  }
+
+  Lexicon(made)
 }
 
 // This has ten words.
