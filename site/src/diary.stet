@@ -1,6 +1,7 @@
 // A diary has one entry for each date, and knows how often each entry uses each word.
 import json { Json }
 import time { Date }
+import ./lexicon { Lexicon, Term }
 import ./shares { Share }
 import ./spans { Span }
 import ./words
@@ -9,13 +10,20 @@ import ./words
 pub data Passage { date: Date, text: Text }
 pub Passage is Json
 
-// A day's writing, with its words counted.
+// A day's writing, with its words counted. If it has a lexicon, what's counted are its terms, so a
+// subject stands wherever a word does.
 pub type Entry {
   pub readonly date: Date,
   pub readonly text: Text,
   pub readonly length: Size,
+  pub readonly lexicon: Frozen<Lexicon>?,
   pub readonly counts: Map<Text, Size>,
-  // The spelling with the fewest capitals, of each word for which that isn't its key.
+  // The sum of the counts, which is less than the length if a name of several words is used.
+  pub readonly counted: Size,
+  // The terms that are uses of subjects.
+  pub readonly named: List<Term>,
+  // The spelling with the fewest capitals, of each word for which that isn't its key. An entry with
+  // a lexicon is seldom asked, so it has none.
   spellings: Map<Text, Text>,
   // Its least used word, the uses of that, and those of the least used of the rest.
   rarest: Text?,
@@ -23,19 +31,30 @@ pub type Entry {
   next_fewest: Size,
 }
   claim @length == words.keys(@text).size
+  claim @counted == keys_of(@text, @lexicon).size and @counted <= @length
   claim every _, uses in @counts { uses > 0 }
   claim every word: Text {
-    (@counts.get(word) else 0) == words.keys(@text).count_of(word)
+    (@counts.get(word) else 0) == keys_of(@text, @lexicon).count_of(word)
+  }
+  claim match @lexicon {
+    some(names) => @named == names.terms(@text).filter(term => term.name is not none)
+    none => @named.is_empty()
   }
   claim every word, _ in @counts {
-    words.is_spelled_in(@text, word, @spellings.get(word) else word)
+    @lexicon is not none or words.is_spelled_in(@text, word, @spellings.get(word) else word)
   }
   claim if @rarest is some(word) { @counts.has(word) }
   claim every word: Text {
-    is_fewest(if @rarest == word { @next_fewest } else { @fewest }, @counts, @length, word)
+    is_fewest(if @rarest == word { @next_fewest } else { @fewest }, @counts, @counted, word)
   }
 
-// It's the lowest count of any word but `beside`, or the entry's length if there's no other word.
+// The key of each thing that's counted in the text.
+pub spec fn keys_of(text: Str, lexicon: Frozen<Lexicon>?) -> [Text] {
+  if lexicon is some(names) { names.terms(text).map(term => term.key) } else { words.keys(text) }
+}
+
+// It's the lowest count of any word but `beside`, or the sum of the counts if there's no other
+// word.
 pub spec fn is_fewest(fewest: Size, counts: Map<Text, Size>, length: Size, beside: Text?) -> Bool {
   fewest <= length
     and (every word, uses in counts { beside == word or fewest <= uses })
@@ -43,7 +62,7 @@ pub spec fn is_fewest(fewest: Size, counts: Map<Text, Size>, length: Size, besid
 }
 
 pub fn Entry.new(date: Date, text: Str) -> Entry {
-  claim result.date == date and result.text == text
+  claim result.date == date and result.text == text and result.lexicon is none
 
   places = words.spans(text)
   keys = words.keys_at(text, places)
@@ -68,7 +87,48 @@ pub fn Entry.new(date: Date, text: Str) -> Entry {
 
   (rarest, fewest) = least_used(counts, keys.size, none)
   (_, next_fewest) = least_used(counts, keys.size, rarest)
-  Entry { date, text, length: keys.size, counts, spellings, rarest, fewest, next_fewest }
+  (length, counted) = (keys.size, keys.size)
+  Entry {
+    date,
+    text,
+    length,
+    lexicon: none,
+    counts,
+    counted,
+    named: [],
+    spellings,
+    rarest,
+    fewest,
+    next_fewest,
+  }
+}
+
+// Returns the same entry, counted again with the subjects' names joined up.
+fn Entry.joined(self, lexicon: Frozen<Lexicon>) -> Entry {
+  claim result.date == @date and result.text == @text and result.length == @length
+  claim identical(result.lexicon, some(lexicon))
+
+  terms = lexicon.terms(@text)
+  keys = terms.map(term => term.key)
+  if keys.size > @length { panic("an entry's sentences have only its words") }
+  var counts = Map<Text, Size>()
+  for key in keys { counts.get_or_insert(key, 0) += 1 }
+
+  (rarest, fewest) = least_used(counts, keys.size, none)
+  (_, next_fewest) = least_used(counts, keys.size, rarest)
+  Entry {
+    date: @date,
+    text: @text,
+    length: @length,
+    lexicon,
+    counts,
+    counted: keys.size,
+    named: terms.filter(term => term.name is not none),
+    spellings: Map(),
+    rarest,
+    fewest,
+    next_fewest,
+  }
 }
 
 fn least_used(counts: Map<Text, Size>, length: Size, beside: Text?) -> (Text?, Size) {
@@ -90,7 +150,8 @@ pub spec fn Entry.share_of(self, word: Str) -> Share {
 
 pub fn Entry.share(self, word: Str) -> Share {
   claim result == @share_of(word)
-  claim result.uses == words.keys(@text).count_of(word) and result.words == words.keys(@text).size
+  claim result.uses == keys_of(@text, @lexicon).count_of(word)
+  claim result.words == words.keys(@text).size
 
   rarest = if @rarest == word { @next_fewest } else { @fewest }
   Share { uses: @counts.get(word) else 0, words: @length, rarest }
@@ -101,11 +162,22 @@ pub fn Entry.spelling(self, word: Str) -> Text {
   proved require @share_of(word).uses > 0
   claim words.is_spelled_in(@text, word, result)
 
-  @spellings.get(word) else word
+  lexicon = @lexicon else return @spellings.get(word) else word
+
+  // Where a name has taken the word, it may be spelled the name's way.
+  own = Set.of(lexicon.places(@text, word))
+  places = words.places(@text, word).filter(place => own.has(place))
+  spellings = places.map(place => Text(words.spelling(@text[place.start..place.end])))
+  spellings.max() else panic("a word of a sentence is a word of its entry")
 }
 
 // `spans` has how long each entry stands for.
-pub type Diary { pub readonly entries: List<Entry>, pub readonly spans: List<Span> }
+pub type Diary {
+  pub readonly entries: List<Entry>,
+  pub readonly spans: List<Span>,
+  pub readonly lexicon: Frozen<Lexicon>?,
+}
+  claim every entry in @entries { identical(entry.lexicon, @lexicon) }
   claim every later in 1..@entries.size { @entries[later - 1].date < @entries[later].date }
   claim @spans.size == @entries.size
   claim every at, span in @spans { span == spans.span_at(dates_of(@entries), at) }
@@ -140,6 +212,8 @@ spec fn keeps(entries: [Entry], passage: Passage) -> Bool {
 
 // The passages may come in any order. Those that share a date become one entry.
 pub fn Diary.new(passages: [Passage]) -> Diary {
+  claim result.lexicon is none
+
   // Every passage is kept whole, under its own date.
   claim every passage in passages { keeps(result.entries, passage) }
 
@@ -168,7 +242,21 @@ pub fn Diary.new(passages: [Passage]) -> Diary {
     in_any_order(entry, sorted, passages)
   }
 
-  Diary { spans: spans.of_dates(entries.map(entry => entry.date)), entries }
+  Diary { spans: spans.of_dates(entries.map(entry => entry.date)), entries, lexicon: none }
+}
+
+// Returns the same diary, counted again with the subjects' names joined up.
+pub fn Diary.joined(self, lexicon: Lexicon) -> Diary {
+  claim result.lexicon is some(names) and identical(names.value, lexicon)
+  claim result.entries.size == @entries.size and result.spans == @spans
+  claim every at, entry in @entries {
+    result.entries[at].date == entry.date
+      and result.entries[at].text == entry.text
+      and result.entries[at].length == entry.length
+  }
+
+  shared = Frozen.of(lexicon)
+  Diary { entries: @entries.map(entry => entry.joined(shared)), spans: @spans, lexicon: shared }
 }
 
 proof fn in_any_order(entry: Entry, sorted: [Passage], passages: [Passage]) {
@@ -201,7 +289,7 @@ pub fn Diary.trail(self, word: Str) -> List<Share> {
   claim result == @shares_of(word)
   claim result.size == @entries.size
   claim every at, entry in @entries {
-    result[at].uses == words.keys(entry.text).count_of(word)
+    result[at].uses == keys_of(entry.text, @lexicon).count_of(word)
       and result[at].words == words.keys(entry.text).size
   }
 

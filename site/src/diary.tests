@@ -1,3 +1,5 @@
+import ./helpers { lexicon_of }
+
 fn in_march(day: Int, text: Str) -> Passage {
   Passage { date: Date.of(2020, 3, day) else panic("no such day"), text }
 }
@@ -53,4 +55,31 @@ test "an entry knows each word's spelling with the fewest capitals" (written: Li
     all = words.places(text, word).map(place => Text(words.spelling(text[place.start..place.end])))
     expect entry.spelling(word) == all.max()
   }
+}
+
+fn joined(text: Str) -> Entry {
+  Diary([in_march(1, text)]).joined(lexicon_of(["Dad, Papa", "New York"])).entries[0]
+}
+
+test "a joined entry counts each word once, and is as long as it was" {
+  entry = joined("New York, new dad! Papa’s York.")
+  expect entry.counts.map((key, uses) => "{key} {uses}")
+    == ["subject New York 1", "new 1", "subject Dad 2", "york 1"]
+  expect entry.length == 6 and entry.share("subject Dad").words == 6
+}
+
+fn subject_tallies(text: Str) -> List<Int> {
+  ["subject Dad", "subject New York"].map(key => joined(text).share(key).tally())
+}
+
+test subject_tallies {
+  "Dad, Papa and rain."      => [200, 0]
+  "Rain, Dad. Rain, Papa."   => [100, 0]
+  "Dad, Papa, Papa."         => [100, 0]
+  "New York."                => [0, 100]
+  "New York, New York, Dad." => [50, 200]
+}
+
+test "a word isn't spelled as a name that took it has it" {
+  expect joined("York, and then new york.").spelling("york") == "York"
 }

@@ -144,3 +144,10 @@ pub fn Lexicon.terms_in(self, text: Str, sentence: Span) -> List<Term> {
 pub fn Lexicon.terms(self, text: Str) -> List<Term> {
   sentences.spans(text).flat_map(sentence => @terms_in(text, sentence))
 }
+
+// Returns the places in the whole text of the terms that have this key.
+pub fn Lexicon.places(self, text: Str, key: Str) -> List<Span> {
+  @terms(text).filter(term => term.key == key).map(term => {
+    Span { start: term.sentence.start + term.place.start, end: term.sentence.start + term.place.end }
+  })
+}
