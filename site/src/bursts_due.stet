@@ -60,9 +60,13 @@ spec fn is_backdrop_of(backdrop: Backdrop, diary: Diary) -> Bool {
     and identical(Backdrop(vocabulary_sizes(diary), diary.spans), backdrop)
 }
 
+spec fn is_judged(diary: Diary, word: Str) -> Bool {
+  not dull_words.is_dull(word) and diary.is_for(word)
+}
+
 // The bursts that `find` should return for a word.
 spec fn bursts_due(diary: Diary, word: Str) -> [Stretch] {
-  if diary.entries.is_empty() or dull_words.is_dull(word) { return [] }
+  if diary.entries.is_empty() or not is_judged(diary, word) { return [] }
   whole = Stretch { first: 0, last: diary.entries.size - 1 }
   accepted(:burst, diary.shares_of(word), diary.spans, whole, vocabulary_sizes(diary))
 }

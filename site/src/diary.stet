@@ -264,6 +264,11 @@ proof fn in_any_order(entry: Entry, sorted: [Passage], passages: [Passage]) {
   claim is_lone_or_joined(entry, passages)
 }
 
+// A diary with a lexicon is only there for what that covers. Other words are judged without it.
+pub fn Diary.is_for(self, word: Str) -> Bool {
+  @lexicon is not some(lexicon) or lexicon.covers(word)
+}
+
 pub spec fn Diary.shares_of(self, word: Str) -> [Share] {
   @entries.map(entry => entry.share_of(word))
 }

@@ -2,6 +2,7 @@ import random
 import time { Date }
 import ./diary { Diary, Passage }
 import ./lexicon { Lexicon }
+import ./quotations { Quotation }
 import ./subjects { Subjects }
 
 // Day 0 is 1 January 2020.
@@ -50,4 +51,45 @@ pub fn landmarks(outline: Str) -> (F64, F64, F64) {
   thickest = upper.max_by(at => points[points.size - 1 - at].1 - points[at].1) else panic("no ink")
   middle = (points[thickest].0 + points[points.size - 1 - thickest].0) / 2.0
   (points[0].0, middle, points[upper.size - 1].0)
+}
+
+// The diaries of the cases for subjects have 400 days, and each entry begins with the same six
+// words.
+pub fn walks(added_on: fn(Int) -> Str) -> List<Passage> {
+  List.filled_by(400, number => {
+    Passage { date: day(number), text: "Woke early and walked the dog. {added_on(number)}".trim() }
+  })
+}
+
+// He's in the entries from 1 to 30 March 2020.
+pub fn illness() -> List<Passage> {
+  walks(number => if 60 <= number < 90 { ["Dad.", "Father.", "Papa’s."][number % 3] } else { "" })
+}
+
+// He changes his name after 9 April 2020.
+pub fn courtship() -> List<Passage> {
+  walks(number => if number < 100 { "Mr. Hale." } else { "Tom." })
+}
+
+// She's there from 1 to 20 June 2020, and in York on 1 October.
+pub fn visit() -> List<Passage> {
+  walks(number => match number {
+    152..=171 => "Nothing new. New York."
+    274 => "Nothing new. York."
+    else => "Nothing new."
+  })
+}
+
+// The bees are on 1 July 2020, and August is from 1 to 20 May.
+pub fn hive() -> List<Passage> {
+  walks(number => match number {
+    121..=140 => "August."
+    182 => "Bee, bees, hive, bees."
+    else => ""
+  })
+}
+
+// Writes what's marked in square brackets.
+pub fn bracketed(quotation: Quotation) -> Text {
+  quotation.pieces.map(it => if it.is_marked { "[{it.text}]" } else { it.text }).join("")
 }

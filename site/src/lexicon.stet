@@ -148,6 +148,9 @@ pub fn Lexicon.terms(self, text: Str) -> List<Term> {
 // Returns the places in the whole text of the terms that have this key.
 pub fn Lexicon.places(self, text: Str, key: Str) -> List<Span> {
   @terms(text).filter(term => term.key == key).map(term => {
-    Span { start: term.sentence.start + term.place.start, end: term.sentence.start + term.place.end }
+    Span {
+      start: term.sentence.start + term.place.start,
+      end: term.sentence.start + term.place.end,
+    }
   })
 }

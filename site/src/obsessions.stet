@@ -1,8 +1,10 @@
-// Finds a diary's obsessions. Each is one burst of one word, with all that the page says about it.
+// Finds a diary's obsessions. Each is one burst of one word or subject, with all that the page says
+// about it.
 import time { Date }
 import ./bursts { Burst, Stretch }
 import ./diary { Diary, Entry, dates_of, is_fewest }
 import ./dull_words
+import ./lexicon { is_covered }
 import ./quotations { Quotation }
 import ./search { Backdrop, Goal, Mention }
 import ./shares { Share, tally_between }
@@ -19,6 +21,7 @@ pub data Level { date: Date, share: F64 }
 pub data Flare { burst: Burst, from: Date, to: Date }
 
 pub type Obsession {
+  // The key of its word, or of its subject.
   pub readonly word: Text,
   pub readonly label: Text,
   pub readonly burst: Burst,
@@ -49,12 +52,23 @@ pub spec fn Obsession.is_true_of(self, diary: Diary, trail: [Share]) -> Bool {
     })
     and are_all_mentions(@entries, trail, stretch)
     and runs_along(@levels, entries, stretch)
-    and (any at in @entries { is_spelled_in(entries[at].text, @word, @label) })
+    and is_label(@label, diary, @word, @entries)
     and @beginning.is_from(entries[stretch.first], @word, :first)
     and @end.is_from(entries[stretch.last], @word, :last)
     and any at in stretch.first..=stretch.last {
       trail[at].uses > 0 and @peak.is_from(entries[at], @word, :fullest)
     }
+}
+
+// A subject goes by its first name, and a word is spelled as one of these entries has it.
+spec fn is_label(label: Str, diary: Diary, word: Str, positions: [Size]) -> Bool {
+  if diary.lexicon is some(lexicon) and lexicon.subjects.get(word) is some(subject) {
+    return label == subject.names[0]
+  }
+
+  any at in positions {
+    at < diary.entries.size and is_spelled_in(diary.entries[at].text, word, label)
+  }
 }
 
 spec fn Flare.is_true_of(self, diary: Diary, trail: [Share]) -> Bool {
@@ -110,6 +124,24 @@ pub fn find(diary: Diary) -> List<Obsession> {
   obsessions
 }
 
+// Given what was found with no subjects, returns what there is with those of the joined diary.
+pub fn with_subjects(plain: [Obsession], joined: Diary) -> List<Obsession> {
+  // A word that's in no subject's names keeps just the obsessions that it had, with all their
+  // figures and quotations. Any other has those of the joined diary.
+  claim if joined.lexicon is some(lexicon) {
+    every word: Text {
+      result.filter(it => it.word == word)
+        == if is_covered(word, lexicon.subjects) {
+          find(joined).filter(it => it.word == word)
+        } else {
+          plain.filter(it => it.word == word)
+        }
+    }
+  }
+
+  plain.filter(it => not joined.is_for(it.word)) + find(joined)
+}
+
 fn find_word(
   diary: Diary,
   word: Str,
@@ -117,7 +149,7 @@ fn find_word(
   backdrop: Backdrop,
   blank: [Share],
 ) -> List<Obsession> {
-  proved require diary.entries.size > 0 and not dull_words.is_dull(word)
+  proved require diary.entries.size > 0 and is_judged(diary, word)
   proved require mentions.size > 0
     and mentions == mentions_of(diary.shares_of(word), 0, diary.entries.size)
   proved require is_backdrop_of(backdrop, diary) and diary.is_blank_trail(blank)
@@ -173,28 +205,31 @@ fn filled_in(blank: [Share], diary: Diary, word: Str, mentions: [Mention]) -> Li
   trail
 }
 
-// Returns where each word is used, apart from the dull ones.
+// Returns where each word is used, apart from the dull ones and those that the diary isn't for.
 fn concordance(diary: Diary) -> Map<Text, List<Mention>> {
-  claim every word, mentions in result { mentions.size > 0 and not dull_words.is_dull(word) }
+  claim every word, mentions in result { mentions.size > 0 and is_judged(diary, word) }
   claim every word: Text {
-    dull_words.is_dull(word)
+    not is_judged(diary, word)
       or (result.get(word) else []) == mentions_of(diary.shares_of(word), 0, diary.entries.size)
   }
 
   var mentions = Map<Text, List<Mention>>()
   for at, entry in diary.entries {
-    invariant every _, listed in mentions { listed.size > 0 }
+    invariant every key, listed in mentions { listed.size > 0 and diary.is_for(key) }
     invariant every key: Text {
-      (mentions.get(key) else []) == mentions_of(diary.shares_of(key), 0, at)
+      not diary.is_for(key)
+        or (mentions.get(key) else []) == mentions_of(diary.shares_of(key), 0, at)
     }
 
     for word, _ in entry.counts {
-      invariant every _, listed in mentions { listed.size > 0 }
+      invariant every key, listed in mentions { listed.size > 0 and diary.is_for(key) }
       invariant every key: Text {
-        (mentions.get(key) else [])
-          == mentions_of(diary.shares_of(key), 0, if _rest.has(key) { at } else { at + 1 })
+        not diary.is_for(key)
+          or (mentions.get(key) else [])
+            == mentions_of(diary.shares_of(key), 0, if _rest.has(key) { at } else { at + 1 })
       }
 
+      if not diary.is_for(word) { continue }
       mentions.get_or_insert(word, []).push(mention(at, entry.share(word)))
     }
   }
@@ -230,7 +265,7 @@ fn describe(
   prove runs_along(levels, entries, stretch)
   Obsession {
     word,
-    label: usual_spelling(diary, word, positions),
+    label: label_of(diary, word, positions),
     burst,
     flares: flares(diary, trail, mentions, stretch, backdrop),
     levels,
@@ -289,6 +324,17 @@ fn quote(entry: Entry, word: Str, choice: quotations.Choice) -> Quotation {
   claim result.is_from(entry, word, choice)
 
   quotations.quote(entry, word, choice) else panic("every word of an entry is in a sentence")
+}
+
+fn label_of(diary: Diary, word: Str, positions: [Size]) -> Text {
+  proved require every at in positions {
+    at < diary.entries.size and diary.entries[at].share_of(word).uses > 0
+  }
+
+  claim is_label(result, diary, word, positions)
+
+  subject = diary.lexicon?.subjects.get(word) else return usual_spelling(diary, word, positions)
+  subject.label()
 }
 
 // Returns the spelling with the fewest capitals, so a name keeps its own, and a word that only

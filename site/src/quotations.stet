@@ -1,4 +1,5 @@
 // Only this file can make a Quotation, and it always takes the text and the date from one entry.
+// If that has a lexicon, a word here may be a subject, and isn't used where a name has taken it.
 import time { Date }
 import ./diary { Entry }
 import ./sentences
@@ -18,89 +19,122 @@ spec fn as_read(pieces: [Piece]) -> [u8] { pieces.flat_map(piece => piece.text.b
 // uses the word, which is marked in it.
 pub spec fn Quotation.is_from(self, entry: Entry, word: Str, choice: Choice) -> Bool {
   opaque
-  @date == entry.date and any sentence in sentences.spans(entry.text) {
-    is_chosen(entry.text, sentence, word, choice)
-      and is_marked_copy(@pieces, entry.text[sentence.start..sentence.end], word)
+  any sentence in sentences.spans(entry.text) {
+    is_chosen(entry, sentence, word, choice) and @is_copy_of(entry, sentence, word)
   }
 }
 
-spec fn is_chosen(text: Str, sentence: Span, word: Str, choice: Choice) -> Bool {
-  times = uses_in(text, sentence, word)
-  times > 0 and every other in sentences.spans(text) {
-    uses_in(text, other, word) == 0 or match choice {
+pub spec fn Quotation.is_copy_of(self, entry: Entry, sentence: Span, word: Str) -> Bool {
+  @date == entry.date
+    and entry.text.slice(sentence.start, sentence.end) is some(text)
+    and is_marked_copy(@pieces, text, places_in(entry, sentence, word))
+    and marks_only(@pieces, entry, word)
+}
+
+spec fn is_chosen(entry: Entry, sentence: Span, word: Str, choice: Choice) -> Bool {
+  times = uses_in(entry, sentence, word)
+  times > 0 and every other in sentences.spans(entry.text) {
+    uses_in(entry, other, word) == 0 or match choice {
       :first => sentence.start <= other.start
-      :fullest => times >= uses_in(text, other, word)
+      :fullest => times >= uses_in(entry, other, word)
       :last => sentence.start >= other.start
     }
   }
 }
 
-spec fn uses_in(text: Str, sentence: Span, word: Str) -> Int {
-  words.places(text[sentence.start..sentence.end], word).size
+spec fn uses_in(entry: Entry, sentence: Span, word: Str) -> Int {
+  places_in(entry, sentence, word).size
 }
 
-// The pieces spell out the text. There's a mark for each use of the word, and none on anything
-// else.
-spec fn is_marked_copy(pieces: [Piece], text: Str, word: Str) -> Bool {
+// The pieces spell out the text. There's a mark for each of the places, and none on anything else.
+spec fn is_marked_copy(pieces: [Piece], text: Str, places: [Span]) -> Bool {
   as_read(pieces) == text.bytes
-    and pieces.count(piece => piece.is_marked) == words.places(text, word).size
-    and every piece in pieces {
-      if piece.is_marked { words.key(piece.text) == word }
+    and pieces.count(piece => piece.is_marked) == places.size
+    and pieces.size == 2 * places.size + 1
+    and (every at, piece in pieces { piece.is_marked == (at % 2 == 1) })
+    and every at, place in places {
+      text.slice(place.start, place.end) == pieces[2 * at + 1].text
     }
+}
+
+// Where there are no subjects, a mark is on one word.
+spec fn marks_only(pieces: [Piece], entry: Entry, word: Str) -> Bool {
+  entry.lexicon is not none or every piece in pieces {
+    if piece.is_marked { words.key(piece.text) == word }
+  }
 }
 
 // Quotes a sentence that uses the word, or returns none if the entry has no such sentence.
 pub fn quote(entry: Entry, word: Str, choice: Choice) -> Quotation? {
   claim if result is some(quotation) { quotation.is_from(entry, word, choice) }
   claim (result is none)
-    == every sentence in sentences.spans(entry.text) { uses_in(entry.text, sentence, word) == 0 }
+    == every sentence in sentences.spans(entry.text) { uses_in(entry, sentence, word) == 0 }
 
   // Whatever is taken for a sentence, no slip is blank or has words that the diarist didn't write.
   claim if result is some(quotation) {
     as_read(quotation.pieces).size > 0 and entry.text.bytes.contains(as_read(quotation.pieces))
   }
 
-  span = try choose_sentence(entry.text, word, choice)
-  sentence = entry.text[span.start..span.end]
+  span = try choose_sentence(entry, word, choice)
 
   // This says where the sentence is to be found, which saves the prover a long search.
-  prove appears_at(entry.text.bytes, sentence.bytes, span.start)
-  Quotation { date: entry.date, pieces: marked(sentence, word) }
+  prove appears_at(entry.text.bytes, entry.text.bytes[span.start..span.end], span.start)
+  quote_sentence(entry, span, word)
+}
+
+pub fn quote_sentence(entry: Entry, sentence: Span, word: Str) -> Quotation {
+  claim result.is_copy_of(entry, sentence, word)
+
+  pieces = marked(entry.text[sentence.start..sentence.end], places_in(entry, sentence, word))
+  Quotation { date: entry.date, pieces }
 }
 
 pub fn quote_whole(entry: Entry, word: Str) -> Quotation {
-  claim result.date == entry.date and is_marked_copy(result.pieces, entry.text, word)
+  claim result.date == entry.date
+    and is_marked_copy(result.pieces, entry.text, all_places(entry, word))
+  claim marks_only(result.pieces, entry, word)
 
-  Quotation { date: entry.date, pieces: marked(entry.text, word) }
+  Quotation { date: entry.date, pieces: marked(entry.text, all_places(entry, word)) }
 }
 
-fn choose_sentence(text: Str, word: Str, choice: Choice) -> Span? {
+fn all_places(entry: Entry, word: Str) -> List<Span> {
+  lexicon = entry.lexicon else return words.places(entry.text, word)
+  lexicon.places(entry.text, word)
+}
+
+// Returns where the word is used, from the start of the sentence.
+fn places_in(entry: Entry, sentence: Span, word: Str) -> List<Span> {
+  lexicon = entry.lexicon else return words.places(entry.text[sentence.start..sentence.end], word)
+  lexicon.terms_in(entry.text, sentence).filter(term => term.key == word).map(term => term.place)
+}
+
+fn choose_sentence(entry: Entry, word: Str, choice: Choice) -> Span? {
   claim match result {
     some(sentence) =>
-      sentences.spans(text).has(sentence) and is_chosen(text, sentence, word, choice)
-    none => every sentence in sentences.spans(text) { uses_in(text, sentence, word) == 0 }
+      sentences.spans(entry.text).has(sentence) and is_chosen(entry, sentence, word, choice)
+    none => every sentence in sentences.spans(entry.text) { uses_in(entry, sentence, word) == 0 }
   }
 
-  all = sentences.spans(text)
+  all = sentences.spans(entry.text)
   match choice {
-    :first => all.first_where(span => uses(text, span, word) > 0)
+    :first => all.first_where(span => uses(entry, span, word) > 0)
     :fullest =>
-      all.filter(span => uses(text, span, word) > 0).min_by(span => -uses(text, span, word))
-    :last => all.last_where(span => uses(text, span, word) > 0)
+      all.filter(span => uses(entry, span, word) > 0).min_by(span => -uses(entry, span, word))
+    :last => all.last_where(span => uses(entry, span, word) > 0)
   }
 }
 
-fn uses(text: Str, sentence: Span, word: Str) -> Int {
-  claim result == uses_in(text, sentence, word)
+fn uses(entry: Entry, sentence: Span, word: Str) -> Int {
+  claim result == uses_in(entry, sentence, word)
 
-  words.places(text[sentence.start..sentence.end], word).size
+  places_in(entry, sentence, word).size
 }
 
-fn marked(text: Str, word: Str) -> List<Piece> {
-  claim is_marked_copy(result, text, word)
+fn marked(text: Str, places: [Span]) -> List<Piece> {
+  claim is_marked_copy(result, text, places)
 
   var pieces = List<Piece>(), done = 0
-  for at, place in words.places(text, word) {
+  for at, place in places {
     invariant pieces.count(piece => piece.is_marked) == at
     invariant 0 <= done <= text.size and as_read(pieces) == text.bytes[..done]
 

@@ -2,18 +2,22 @@
 part of obsessions
 
 // Each entry is some whole number of times longer, with the same mix of words. The words may be in
-// any order.
+// any order. Where the two have subjects, those are the same, and the mix takes in their uses.
 spec fn is_wordier(longer: Diary, diary: Diary, times: [Size]) -> Bool {
-  longer.entries.size == diary.entries.size
+  identical(longer.lexicon, diary.lexicon)
+    and longer.entries.size == diary.entries.size
     and (every at, entry in diary.entries { longer.entries[at].date == entry.date })
     and times.size == diary.entries.size
     and every at, entry in diary.entries { has_same_mix(longer.entries[at], entry, times[at]) }
 }
 
 spec fn has_same_mix(longer: Entry, entry: Entry, times: Size) -> Bool {
-  times > 0 and longer.length == entry.length * times and every word: Text {
-    longer.share_of(word).uses == entry.share_of(word).uses * times
-  }
+  times > 0
+    and longer.length == entry.length * times
+    and longer.counted == entry.counted * times
+    and every word: Text {
+      longer.share_of(word).uses == entry.share_of(word).uses * times
+    }
 }
 
 // The word has the same bursts in both, with the same flares.
@@ -94,8 +98,8 @@ proof fn multiplied_share(entry: Entry, longer: Entry, times: Size, word: Text) 
   claim bursts.is_multiple(longer.share_of(word), entry.share_of(word), times)
 
   spec (rarest, longer_rarest) = (entry.share_of(word).rarest, longer.share_of(word).rarest)
-  prove is_fewest(rarest, entry.counts, entry.length, word)
-  prove is_fewest(longer_rarest, longer.counts, longer.length, word)
+  prove is_fewest(rarest, entry.counts, entry.counted, word)
+  prove is_fewest(longer_rarest, longer.counts, longer.counted, word)
   prove every other, uses in entry.counts { longer.counts.get(other) == some(uses * times) }
   prove every other, uses in longer.counts {
     entry.counts.has(other) and uses == entry.counts[other] * times
