@@ -8,6 +8,8 @@ import ./journal
 import ./paste_form { PasteForm }
 import ./reader { Reader }
 import ./sheet
+import ./subject_form { SubjectForm }
+import ./subject_list { SubjectList }
 import ./timeline { Timeline }
 
 claim before journal.erase() { dialog.confirm returned true }
@@ -39,6 +41,7 @@ view Page() {
       <Appendix/>
     }
     if @is_pasting { <PasteForm on.close={@is_pasting = false}/> }
+    <SubjectForm/>
     <Reader/>
     <dialog.ConfirmDialog/>
     <toasts.ToastList/>
@@ -61,6 +64,7 @@ view Summary() {
 
 table Listing | title: Str {
   obsessions  | "Index of obsessions"
+  subjects    | "Subjects"
   entries     | "Entries"
 }
 
@@ -80,6 +84,7 @@ view Appendix() {
     <tabs.Panel id="appendix">
       match @listing {
         :obsessions => <Index key={journal.is_sample}/>
+        :subjects => <SubjectList key={journal.is_sample}/>
         :entries => <Entries key={journal.is_sample}/>
       }
     </tabs.Panel>

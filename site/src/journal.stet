@@ -6,8 +6,10 @@ import widgets/toasts
 import ./dates
 import ./diary { Diary, Passage }
 import ./edits { Edit, to_add, undone }
+import ./lexicon { Lexicon }
 import ./line_breaks
 import ./obsessions
+import ./roster
 import ./sample
 
 // Each entry is saved under its date.
@@ -43,6 +45,13 @@ fn with_changes(
 pub live is_sample = not @is_loading and @current.is_empty()
 pub live shown = Diary(if @is_sample { sample.passages() } else { @current.values() })
 
+// The same diary with the subjects' names joined up, if there are any subjects.
+pub live joined: Diary? = if roster.all.is_empty() {
+  none
+} else {
+  @shown.joined(Lexicon(roster.all))
+}
+
 // The keys of the words that the diarist doesn't want drawn.
 data Unwanted { words: List<Text> = [] }
 Unwanted is Json
@@ -50,7 +59,14 @@ Unwanted is Json
 live unwanted = storage.slot("set-aside", Unwanted {})
 pub live words_set_aside = @unwanted.value.words
 
-live all_found = obsessions.find(@shown)
+live plain_found = obsessions.find(@shown)
+
+pub live all_found = if @joined is some(diary) {
+  obsessions.with_subjects(@plain_found, diary)
+} else {
+  @plain_found
+}
+
 pub live found = @all_found.filter(obsession => not @words_set_aside.has(obsession.word))
 
 pub action set_aside(word: Text, label: Text) {
@@ -121,7 +137,7 @@ action apply(edits: Map<Text, Edit>, news: Text, forgotten: List<Text> = []) {
 }
 
 // A long diary can take longer to read again than the offer lasts, so that has to come first.
-fn offer_undo(news: Str) -> Bool {
+pub fn offer_undo(news: Str) -> Bool {
   await next_draw()
   await toasts.show_with_button(news, "Undo")
 }

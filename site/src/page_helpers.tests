@@ -1,5 +1,7 @@
-import test_tabs { BrowserTab, css, open_tab, wait }
+import test_tabs { BrowserTab, css, open_tab, role, wait }
+import ./diary { Passage }
 import ./helpers { day, ordinary }
+import ./pasting
 
 // This is January and February of 2020, an entry a day. Marta crowds 11 to 20 January, and is
 // mentioned once more on 25 February. The tax crowds 5 to 9 February.
@@ -52,3 +54,23 @@ pub fn open_with(text: Str) -> BrowserTab {
 pub fn summary(tab: BrowserTab) -> Text { tab.texts(css(".summary")).join("") }
 
 pub fn names(tab: BrowserTab) -> List<Text> { tab.texts(css(".mark text")) }
+
+pub fn open_on(passages: [Passage]) -> BrowserTab { open_with(pasting.write(passages)) }
+
+pub fn type_names(tab: BrowserTab, typed: [Str]) {
+  for name in typed {
+    tab.type("Names", name)
+    tab.press("enter")
+  }
+}
+
+// Leaves the list of subjects showing, and the offer to undo.
+pub fn make_subject(tab: BrowserTab, typed: [Str]) {
+  tab.click(role(:tab, "Subjects"))
+  tab.click("New subject")
+  type_names(tab, typed)
+  tab.click("Save")
+}
+
+// Returns the first column of the list that's showing.
+pub fn listed(tab: BrowserTab) -> List<Text> { tab.texts(css(".appendix tbody .link")) }

@@ -1,7 +1,8 @@
-// Shows one whole entry, with a word marked wherever it's used.
+// Shows one whole entry, with a word or a subject marked wherever it's used.
 import time { Date }
 import widgets/dialog
 import ./dates
+import ./diary { Diary }
 import ./journal
 import ./quotations
 import ./quoted { Quoted }
@@ -16,7 +17,12 @@ pub fn open(date: Date, word: Str = "") { @bookmark = Bookmark { date, word } }
 live whole = if @bookmark is some(place) { read_at(place) } else { none }
 
 fn read_at(place: Bookmark) -> quotations.Quotation? {
-  entry = try journal.shown.entries.first_where(it => it.date == place.date)
+  if journal.joined is some(joined) { return read_in(joined, place) }
+  read_in(journal.shown, place)
+}
+
+fn read_in(diary: Diary, place: Bookmark) -> quotations.Quotation? {
+  entry = try diary.entries.first_where(it => it.date == place.date)
   quotations.quote_whole(entry, place.word)
 }
 

@@ -21,6 +21,7 @@ pub type Refusal =
   | no_word(name: Text)
   | too_long(name: Text)
   | taken(name: Text, owner: Text)
+  | changed_since
 
 fn is_same(name: Str, other: Str) -> Bool { words.keys(name) == words.keys(other) }
 
@@ -93,11 +94,39 @@ fn without_repeats(names: [Text]) -> List<Text> {
   kept
 }
 
+// What became of one subject. None stands for its not being there.
+pub data Change { key: Text, before: Subject?, after: Subject? }
+
+// It's refused if it would lose a later change, or give a name to two subjects.
+pub fn undo(edit subjects: Subjects, change: Change) {
+  claim if succeeds {
+    (old subjects).get(change.key) == change.after and match change.before {
+      some(before) =>
+        subjects.get(change.key) is some(back) and has_each_once(back.names, before.names)
+      none => not subjects.has(change.key)
+    }
+  }
+
+  claim if fails { identical(subjects, old subjects) }
+  claim every other: Text {
+    other == change.key or subjects.get(other) == (old subjects).get(other)
+  }
+
+  claim if are_apart(old subjects) { are_apart(subjects) }
+
+  if subjects.get(change.key) != change.after { fail Refusal.changed_since }
+  match change.before {
+    some(before) => put(edit subjects, change.key, before.names, is_trial: before.is_trial)
+    none => _ = subjects.swap_remove(change.key)
+  }
+}
+
 pub fn Refusal.reason(self) -> Text {
   match self {
     :no_name => "A subject needs at least one name."
     :no_word(name) => "“{name}” has no word in it."
     :too_long(name) => "“{name}” has more than five words."
     :taken(name, owner) => "The subject “{owner}” already has the name “{name}”."
+    :changed_since => "The subject has been changed since."
   }
 }

@@ -36,3 +36,16 @@ test "a subject's key is never a word's" (text: Text) {
   expect words.keys("{text} {key_for(text)}").all(word => not word.has(' '))
   expect key_for(text).has(' ')
 }
+
+test "Undo neither loses a later change nor gives a name to two subjects" {
+  var subjects = Subjects()
+  removal = Change { key: "1", before: with_dad()["1"], after: none }
+  put(edit subjects, "2", ["papa"])
+  expect undo(edit subjects, removal) fails Refusal.taken("Papa", "papa")
+
+  making = Change { key: "2", before: none, after: subjects["2"] }
+  put(edit subjects, "2", ["Pa"])
+  expect undo(edit subjects, making) fails Refusal.changed_since
+  undo(edit subjects, removal)
+  expect subjects.map((_, subject) => subject.names.join(" ")) == ["Pa", "Dad Father Papa"]
+}
