@@ -79,6 +79,18 @@ class Tab:
         self.click(".paste .primary")
         self.wait_until("!document.querySelector('.paste')")
 
+    def save_subject(self, names):
+        """Adds names to those in the open form, and saves it."""
+        self.wait_until("document.activeElement.id == 'subject-names'")
+        self.call("Input.insertText", text=names + ",")
+        self.click(".subject-form .primary")
+        self.wait_until("!document.querySelector('.subject-form')")
+
+    def make_subject(self, names):
+        self.click("[role=tab]:nth-of-type(2)")
+        self.click(".new-subject")
+        self.save_subject(names)
+
 
 class QuietHandler(http.server.SimpleHTTPRequestHandler):
     def log_message(self, *_):

@@ -40,20 +40,30 @@ with open_tab() as tab:
     tab.wait_until("document.querySelectorAll('tbody .link').length == 1")
     expect_page(tab, [WARNING], "1 entry and 3 words")
     assert "Erase my diary" not in tab.texts("button")
+    tab.make_subject("Sun, Hail")
+    expect_equal(tab.texts("tbody .link"), ["Sun"])
 
 # One that refuses only for a while mustn't let a paste replace an entry that the page never saw.
 with open_tab() as tab:
     tab.visit()
     tab.paste("2020-01-01 Rain all day.\n2020-01-02 Sun.")
     expect_page(tab, [], "2 entries and 4 words")
+    tab.make_subject("Sun")
     tab.wait_for_disk()
     tab.run("""localStorage.setItem('set-aside', '{"words":["rain"]}')""")
 
     tab.visit(REFUSE_DATABASE)
     tab.run("isRefusing = false")
     tab.paste("2020-01-01 Snow.")
+    tab.make_subject("Snow")
+    tab.click("[aria-label='Remove Sun']")
+    tab.wait_until("document.querySelectorAll('tbody .link').length == 1")
+    expect_equal(tab.texts("tbody .link"), ["Snow"])
     tab.wait_for_disk()
 
     tab.visit()
     expect_page(tab, [], "2 entries and 4 words")
     expect_equal(tab.texts(".set-aside button"), ["Bring back “rain”"])
+    tab.click("[role=tab]:nth-of-type(2)")
+    tab.wait_until("document.querySelector('.new-subject')")
+    expect_equal(tab.texts("tbody .link"), ["Sun"])

@@ -81,7 +81,7 @@ fn download() {
 action erase() {
   skip if running
 
-  detail = "Every entry will be removed from this browser."
+  detail = "Every entry and subject will be removed from this browser."
   if await dialog.confirm(
     "Erase your diary?",
     detail: detail,

@@ -11,6 +11,7 @@ import ./line_breaks
 import ./obsessions
 import ./roster
 import ./sample
+import ./subjects { Change }
 
 // Each entry is saved under its date.
 live saved = storage.records<Passage>("entries")
@@ -20,7 +21,7 @@ live saved = storage.records<Passage>("entries")
 var unsaved = Map<Text, Passage?>()
 
 pub live is_loading = @saved.is_loading
-pub live is_unavailable = @saved.is_unavailable or not @unsaved.is_empty()
+pub live is_unavailable = @saved.is_unavailable or not @unsaved.is_empty() or roster.has_unsaved
 live current = with_changes(with_plain_breaks(@saved.all), @unsaved)
 
 // An earlier version of the page saved a file's own line breaks.
@@ -119,11 +120,17 @@ pub fn erase() {
   // These words came from the diary, and may be its most private.
   forgotten = copy @words_set_aside
   @unwanted.set(Unwanted {})
-  apply(edits, "Your diary has been erased.", forgotten: forgotten)
+  apply(edits, "Your diary has been erased.", forgotten: forgotten, erased: roster.erase())
 }
 
-// `forgotten` has any words that the change stopped setting aside.
-action apply(edits: Map<Text, Edit>, news: Text, forgotten: List<Text> = []) {
+// `forgotten` has any words that the change stopped setting aside, and `erased` any subjects
+// that went with it.
+action apply(
+  edits: Map<Text, Edit>,
+  news: Text,
+  forgotten: List<Text> = [],
+  erased: List<Change> = [],
+) {
   overlap if running
 
   for key, change in edits { put(key, change.after) }
@@ -134,6 +141,8 @@ action apply(edits: Map<Text, Edit>, news: Text, forgotten: List<Text> = []) {
   for key, change in edits { put(key, undone(change, entries.get(key))) }
 
   for word in forgotten { keep_aside(word) }
+
+  roster.undo(erased)
 }
 
 // A long diary can take longer to read again than the offer lasts, so that has to come first.

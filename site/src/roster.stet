@@ -10,7 +10,25 @@ data Kept { subjects: Subjects = Map() }
 Kept is Json
 
 live saved = storage.slot("subjects", Kept {})
-pub live all = @saved.value.subjects
+
+// While the saved diary can't be opened, changes are only kept here, as those to its entries are.
+var unsaved: Subjects? = none
+pub live has_unsaved = @unsaved is not none
+
+live kept = @unsaved else @saved.value.subjects
+pub live all = if journal.is_sample { @kept } else { without_trials(@kept) }
+
+fn without_trials(take subjects: Subjects) -> Subjects {
+  subjects.retain((_, subject) => not subject.is_trial)
+  subjects
+}
+
+// Her own entries may come by a paste, by an Undo or from another tab.
+task end_trials {
+  run while not journal.is_loading and @all.size < @kept.size
+
+  keep(latest())
+}
 
 // Another tab may have just changed them.
 fn latest() -> Subjects {
@@ -18,14 +36,16 @@ fn latest() -> Subjects {
   @all
 }
 
-fn keep(subjects: Subjects) { @saved.set(Kept { subjects }) }
+fn keep(subjects: Subjects) {
+  if journal.is_unavailable { @unsaved = subjects } else { @saved.set(Kept { subjects }) }
+}
 
 // Gives these names to the subject that has this key, or else to a new one. Fails with a Refusal.
 pub fn save(key: Str?, names: [Text]) {
   var changed = latest()
   its_key: Text = key else subjects.key_for(page.uuid())
   before = copy changed.get(its_key)
-  subjects.put(edit changed, its_key, names)
+  subjects.put(edit changed, its_key, names, is_trial: before?.is_trial else journal.is_sample)
   after = changed[its_key]
   if before == after { return }
   keep(changed)
@@ -40,17 +60,30 @@ pub fn remove(key: Str) {
   offer_undo(Change { key, before, after: none }, "Removed the subject “{before.label()}”.")
 }
 
+// Returns the changes that it made, for Undo.
+pub fn erase() -> List<Change> {
+  changes = latest().map((key, subject) => Change { key, before: subject, after: none })
+
+  // The slot would hold on to any text that it couldn't read in full, which may have names in it.
+  for suffix in ["", ".unread", ".replaced"] { _ = Storage.set(:local, "subjects{suffix}", none) }
+
+  @saved.read_again()
+  changes
+}
+
 action offer_undo(change: Change, news: Text) {
   overlap if running
 
-  if await journal.offer_undo(news) { undo(change) }
+  if await journal.offer_undo(news) { undo([change]) }
 }
 
-fn undo(change: Change) {
+pub fn undo(changes: [Change]) {
+  if changes.is_empty() { return }
   var changed = latest()
-  subjects.undo(edit changed, change) catch refusal {
-    toasts.show("That can’t be undone. {refusal.reason()}", kind: :warning)
-    return
+  for change in changes {
+    subjects.undo(edit changed, change) catch refusal {
+      toasts.show("A change to a subject can’t be undone. {refusal.reason()}", kind: :warning)
+    }
   }
 
   keep(changed)

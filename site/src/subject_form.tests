@@ -101,6 +101,8 @@ test "Undo says so if another subject has taken a name meanwhile" {
   tab.click("Remove Marta")
   make_subject(tab, ["m"])
   tab.click(css(".toast:last-child button", text: "Undo"))
-  expect tab.is_visible("That can’t be undone. The subject “m” already has the name “M”.")
+  expect tab.is_visible(
+    "A change to a subject can’t be undone. The subject “m” already has the name “M”."
+  )
   expect listed(tab) == ["m"]
 }

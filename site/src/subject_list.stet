@@ -35,7 +35,9 @@ pub view SubjectList() {
       }
     }
     view buttons() {
-      <button on.click={subject_form.open_new()}><Icon name={icons.plus}/>"New subject"</button>
+      <button class="new-subject" on.click={subject_form.open_new()}>
+        <Icon name={icons.plus}/>"New subject"
+      </button>
     }
   </DataTable>
 }

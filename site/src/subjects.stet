@@ -127,6 +127,6 @@ pub fn Refusal.reason(self) -> Text {
     :no_word(name) => "“{name}” has no word in it."
     :too_long(name) => "“{name}” has more than five words."
     :taken(name, owner) => "The subject “{owner}” already has the name “{name}”."
-    :changed_since => "The subject has been changed since."
+    :changed_since => "It has been changed again since."
   }
 }
