@@ -57,4 +57,6 @@ dialog h2 { font-size: 1.6rem; font-style: italic; font-weight: 400 }
 
 .appendix { max-width: 60rem; margin: 3.5rem auto 0 }
 .set-aside { margin-bottom: 1rem }
+.toast { overflow-wrap: anywhere }
+.appendix :is(td, th).names { min-width: 7rem; white-space: normal; overflow-wrap: anywhere }
 .appendix [role="tabpanel"] { padding-top: 1rem }

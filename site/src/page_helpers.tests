@@ -72,5 +72,10 @@ pub fn make_subject(tab: BrowserTab, typed: [Str]) {
   tab.click("Save")
 }
 
+// Returns the cells of the list's first row, without its buttons.
+pub fn first_subject(tab: BrowserTab) -> Text {
+  tab.texts(css(".appendix tbody tr:first-child > :not(:last-child)")).join(" | ")
+}
+
 // Returns the first column of the list that's showing.
 pub fn listed(tab: BrowserTab) -> List<Text> { tab.texts(css(".appendix tbody .link")) }

@@ -1,26 +1,73 @@
 // A table of the subjects, to make, change, remove or follow.
 import fields
 import icons { Icon }
+import time { Date }
 import extra/data_table { DataTable, column }
+import ./dates
+import ./following
+import ./journal
 import ./roster
 import ./subject_form
+import ./subject_sentences { SubjectSentences }
 
-data Row { id: Text, label: Text, names: Text }
+// `dates_shown` is for the search, which would otherwise only know a date in figures.
+data Row {
+  id: Text,
+  label: Text,
+  names: Text,
+  uses: Int,
+  entries: Int,
+  first: Date?,
+  last: Date?,
+  dates_shown: Text,
+  obsessions: Int,
+}
+
 pub Row is fields.Fields
 
-pub view SubjectList() {
-  live rows = roster.all.map((key, subject) => Row {
-    id: key,
-    label: subject.label(),
-    names: subject.names.join(", "),
+fn list_rows() -> List<Row> {
+  diary = journal.joined else return []
+  roster.all.map((key, subject) => {
+    totals = following.totals(diary, key)
+    Row {
+      id: key,
+      label: subject.label(),
+      names: subject.names.join(", "),
+      uses: totals.uses,
+      entries: totals.entries,
+      first: totals.first,
+      last: totals.last,
+      dates_shown: "{shown(totals.first)} {shown(totals.last)}",
+      obsessions: journal.all_found.count(found => found.word == key),
+    }
   })
+}
 
+fn shown(date: Date?) -> Text {
+  if date is some(day) { dates.long(day) } else { "—" }
+}
+
+pub view SubjectList() {
+  var followed: Text? = none
+  live rows = list_rows()
   live columns = [
-    column("label", "Subject", cell_class: "wrap"),
-    column("names", "Names", cell_class: "wrap"),
+    column("label", "Subject", cell_class: "names", also_shows: ["dates_shown"]),
+    column("names", "Names", cell_class: "names"),
+    column("uses", "Uses", searchable: false),
+    column("entries", "Entries", searchable: false),
+    column("first", "First"),
+    column("last", "Last"),
+    column("obsessions", "Obsessions", searchable: false),
     data_table.actions_column("Change or remove"),
   ]
   live table = data_table.table(@rows, row => row.id, @columns, default_sort: "label")
+
+  // It may be removed in another tab while it's being read.
+  task forget_lost_subject {
+    run while @followed is some(key) and not roster.all.has(key)
+
+    @followed = none
+  }
 
   <DataTable
     table={@table}
@@ -29,8 +76,13 @@ pub view SubjectList() {
   >
     view cell(row, field) {
       match field {
-        "label" => <span class="link">{row.label}</span>
+        "label" => <button class="link" on.click={@followed = row.id}>{row.label}</button>
         "names" => "{row.names}"
+        "uses" => "{row.uses.with_commas()}"
+        "entries" => "{row.entries.with_commas()}"
+        "first" => "{shown(row.first)}"
+        "last" => "{shown(row.last)}"
+        "obsessions" => "{row.obsessions.with_commas()}"
         else => <Buttons row={row}/>
       }
     }
@@ -40,17 +92,26 @@ pub view SubjectList() {
       </button>
     }
   </DataTable>
+  if @followed is some(key) {
+    <SubjectSentences subject={key} on.close={@followed = none}/>
+  }
 }
 
 view Buttons(row: Row) {
-  <button
-    class="ghost icon small"
-    aria-label="Change {row.label}"
-    on.click={subject_form.open(row.id)}
-  >
-    <Icon name={icons.pencil}/>
-  </button>
-  <button class="ghost icon small" aria-label="Remove {row.label}" on.click={roster.remove(row.id)}>
-    <Icon name={icons.trash}/>
-  </button>
+  <div class="buttons">
+    <button
+      class="ghost icon small"
+      aria-label="Change {row.label}"
+      on.click={subject_form.open(row.id)}
+    >
+      <Icon name={icons.pencil}/>
+    </button>
+    <button
+      class="ghost icon small"
+      aria-label="Remove {row.label}"
+      on.click={roster.remove(row.id)}
+    >
+      <Icon name={icons.trash}/>
+    </button>
+  </div>
 }

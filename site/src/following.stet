@@ -1,0 +1,89 @@
+// Where a subject is used, whether or not it has an obsession. Each of these takes the joined
+// diary.
+import time { Date }
+import ./diary { Diary, Entry }
+import ./quotations { Quotation }
+import ./sentences
+import ./words { Span }
+
+// `entries` is how many have it, and the dates are those of the first and the last of them.
+pub data Totals { uses: Size = 0, entries: Size = 0, first: Date? = none, last: Date? = none }
+
+pub fn totals(diary: Diary, subject: Str) -> Totals {
+  claim result.uses == diary.entries.sum(entry => entry.share_of(subject).uses)
+  claim result.entries == diary.entries.count(entry => entry.share_of(subject).uses > 0)
+  claim result.first == diary.entries.filter(it => it.share_of(subject).uses > 0).first()?.date
+  claim result.last == diary.entries.filter(it => it.share_of(subject).uses > 0).last()?.date
+
+  var totals = Totals {}
+  for entry in diary.entries {
+    uses = entry.counts.get(subject) else continue
+    totals.uses += uses
+    totals.entries += 1
+    if totals.first is none { totals.first = entry.date }
+    totals.last = entry.date
+  }
+
+  totals
+}
+
+// A sentence, and the position of its entry. There may be thousands, so each is only quoted when
+// it's shown.
+pub data Citation { entry: Size, sentence: Span }
+
+pub fn Citation.quote(self, diary: Diary, subject: Str) -> Quotation {
+  claim result.is_copy_of(diary.entries[@entry], @sentence, subject)
+
+  quotations.quote_sentence(diary.entries[@entry], @sentence, subject)
+}
+
+// It's one of the entry's sentences, and one of the subject's names is taken in it.
+spec fn is_use(entry: Entry, sentence: Span, subject: Str) -> Bool {
+  entry.lexicon is some(lexicon)
+    and sentences.spans(entry.text).has(sentence)
+    and any term in lexicon.terms_in(entry.text, sentence) {
+      term.name is not none and term.key == subject
+    }
+}
+
+spec fn Citation.is_before(self, other: Citation) -> Bool {
+  @entry < other.entry or @entry == other.entry and @sentence.start < other.sentence.start
+}
+
+// Returns every sentence that uses the subject, once each and oldest first.
+pub fn citations(diary: Diary, subject: Str) -> List<Citation> {
+  claim every it in result {
+    it.entry < diary.entries.size and is_use(diary.entries[it.entry], it.sentence, subject)
+  }
+
+  claim every at, entry in diary.entries {
+    every sentence in sentences.spans(entry.text) {
+      if is_use(entry, sentence, subject) { result.has(Citation { entry: at, sentence }) }
+    }
+  }
+
+  claim every later in 1..result.size { result[later - 1].is_before(result[later]) }
+
+  var found = List<Citation>()
+  for at, entry in diary.entries {
+    for sentence in sentences_with(entry, subject) { found.push(Citation { entry: at, sentence }) }
+  }
+
+  found
+}
+
+fn sentences_with(entry: Entry, subject: Str) -> List<Span> {
+  claim every sentence in result { is_use(entry, sentence, subject) }
+  claim every sentence in sentences.spans(entry.text) {
+    if is_use(entry, sentence, subject) { result.has(sentence) }
+  }
+
+  claim every later in 1..result.size { result[later - 1].start < result[later].start }
+
+  var found = List<Span>()
+  for term in entry.named {
+    if term.key == subject and found.last() != term.sentence { found.push(term.sentence) }
+  }
+
+  found
+}
