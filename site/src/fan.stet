@@ -7,7 +7,9 @@ import ./layout { Mark }
 import ./obsessions { Obsession }
 import ./quoted { Quoted }
 import ./reader
+import ./roster
 import ./sheet
+import ./subject_form
 import ./wording { Slip }
 import ./zoom
 
@@ -81,11 +83,23 @@ view Caption(obsession: Obsession) {
     <div class="figures">
       <p>{wording.figures(obsession)}</p>
       if wording.flares(obsession) is some(flares) { <p>{flares}</p> }
+      if journal.joined is some(joined) and wording.names(obsession, joined) is some(names) {
+        <p>{names}</p>
+      }
     </div>
     <div class="row">
       if zoom.can_close_in_on(obsession) {
         <button class="ghost" on.click={look_closer()}>
           <Icon name={icons.zoom_in}/>"Look closer"
+        </button>
+      }
+      if roster.all.has(obsession.word) {
+        <button class="ghost" on.click={subject_form.open(obsession.word)}>
+          <Icon name={icons.pencil}/>"Change subject"
+        </button>
+      } else {
+        <button class="ghost" on.click={subject_form.open_new([obsession.label])}>
+          <Icon name={icons.plus}/>"Make a subject"
         </button>
       }
       <button class="ghost" on.click={set_aside()}><Icon name={icons.eye_off}/>"Set aside"</button>

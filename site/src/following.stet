@@ -1,6 +1,7 @@
 // Where a subject is used, whether or not it has an obsession. Each of these takes the joined
 // diary.
 import time { Date }
+import ./bursts { Stretch }
 import ./diary { Diary, Entry }
 import ./quotations { Quotation }
 import ./sentences
@@ -25,6 +26,13 @@ pub fn totals(diary: Diary, subject: Str) -> Totals {
   }
 
   totals
+}
+
+// Returns how many times one of the subject's names is used in these entries.
+pub fn uses_of_name(diary: Diary, subject: Str, name: Str, stretch: Stretch) -> Int {
+  diary.entries[stretch.first..stretch.last + 1].sum(entry => {
+    entry.named.count(term => term.key == subject and term.name?.typed == name)
+  })
 }
 
 // A sentence, and the position of its entry. There may be thousands, so each is only quoted when

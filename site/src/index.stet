@@ -4,13 +4,17 @@ import time { Date }
 import extra/data_table { DataTable, column }
 import ./dates
 import ./journal
+import ./roster
 import ./sheet
+import ./subjects
 import ./wording
 
-// `dates_shown` is for the search, which would otherwise only know a date in figures.
+// `dates_shown` is for the search, which would otherwise only know a date in figures. So are
+// `names`, which are a subject's.
 data Row {
   id: Text,
   word: Text,
+  names: Text,
   began: Date,
   peaked: Date,
   ended: Date,
@@ -25,6 +29,7 @@ pub view Index() {
   live rows = journal.found.map(found => Row {
     id: found.id(),
     word: found.label,
+    names: roster.all.get(found.word)?.names.join(" ") else "",
     began: found.beginning.date,
     peaked: found.peak.date,
     ended: found.end.date,
@@ -34,7 +39,7 @@ pub view Index() {
   })
 
   live columns = [
-    column("word", "Word", also_shows: ["dates_shown"]),
+    column("word", "Word", also_shows: ["names", "dates_shown"]),
     column("began", "Began"),
     column("peaked", "Peaked"),
     column("ended", "Ended"),
@@ -59,10 +64,16 @@ pub view Index() {
 }
 
 view SetAside() {
-  if journal.words_set_aside.is_empty() { return }
+  // A subject that's been removed stays set aside, unseen, in case Undo brings it back.
+  live words =
+    Set.of(journal.words_set_aside.filter(it => roster.all.has(it) or not subjects.is_key(it)))
+
+  if @words.is_empty() { return }
   <p class="row set-aside">
-    for word in Set.of(journal.words_set_aside) {
-      <button class="small" on.click={journal.bring_back(word)}>"Bring back “{word}”"</button>
+    for word in @words {
+      <button class="small" on.click={journal.bring_back(word)}>
+        "Bring back “{roster.all.get(word)?.label() else word}”"
+      </button>
     }
   </p>
 }

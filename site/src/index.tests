@@ -1,6 +1,8 @@
 import test_tabs { css, role, wait }
 import ./helpers { day, ordinary }
-import ./page_helpers { names, open_sample, open_with, paste, two_months }
+import ./page_helpers {
+  listed, make_subject, names, open_sample, open_with, paste, two_months, type_names,
+}
 
 with test_tabs
 
@@ -78,4 +80,41 @@ test "a row of either table can be found by any word or date that it shows" {
     wait(1s)
     expect tab.texts(css("tbody button")).has(cells[0])
   }
+}
+
+test "both tables show a subject under its label, and the index finds it by any name" {
+  set_time_limit(120s)
+  tab = open_with(two_months())
+  make_subject(tab, ["Money", "the tax", "Inland Revenue"])
+  tab.click(role(:tab, "Entries"))
+  tab.type(css("input[type=search]"), "5 February")
+  wait(1s)
+  expect tab.texts(css("tbody tr:first-child > *"))[..2] == ["5 February 2020", "Money"]
+  tab.click(role(:tab, "Index of obsessions"))
+  expect listed(tab) == ["Marta", "Money"]
+  tab.type(css("input[type=search]"), each("tax", "inland revenue"))
+  wait(1s)
+  expect listed(tab) == ["Money"]
+}
+
+test "a subject is set aside apart from its words, and stays so through a change or an Undo" {
+  set_time_limit(120s)
+  tab = open_with(two_months())
+  tab.click(css("[data-id^=marta]"))
+  tab.click("Set aside")
+  make_subject(tab, ["Marta"])
+  tab.press_in("Marta, 11 January 2020 to 20 January 2020", "enter")
+  tab.click("Set aside")
+  tab.click("Change Marta")
+  type_names(tab, ["M"])
+  tab.click("Save")
+  expect names(tab) == ["tax"]
+  wait(1m)
+  tab.click("Remove Marta")
+  tab.click(role(:tab, "Index of obsessions"))
+  expect tab.texts(css(".set-aside button")) == ["Bring back “marta”"]
+  tab.click("Undo")
+  expect names(tab) == ["tax"]
+  tab.click("Bring back “Marta”")
+  expect names(tab) == ["Marta", "tax"]
 }

@@ -53,7 +53,7 @@ pub live joined: Diary? = if roster.all.is_empty() {
   @shown.joined(Lexicon(roster.all))
 }
 
-// The keys of the words that the diarist doesn't want drawn.
+// The keys of the words and subjects that the diarist doesn't want drawn.
 data Unwanted { words: List<Text> = [] }
 Unwanted is Json
 

@@ -8,7 +8,7 @@ data Start { key: Text?, names: List<Text> }
 
 var start: Start? = none
 
-pub fn open_new() { @start = Start { key: none, names: [] } }
+pub fn open_new(names: [Text]) { @start = Start { key: none, names } }
 
 // Opens the form on the subject that has this key.
 pub fn open(key: Str) { @start = Start { key, names: roster.all[key].names } }

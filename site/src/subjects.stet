@@ -16,6 +16,8 @@ pub type Subjects = Map<Text, Subject>
 // No word's key has a space in it, and none of these is a dull word.
 pub fn key_for(id: Str) -> Text { "subject {id}" }
 
+pub fn is_key(key: Str) -> Bool { key.has(' ') }
+
 pub type Refusal =
   | no_name
   | no_word(name: Text)

@@ -33,8 +33,8 @@ test "a subject can keep its own names, and those that it gives up are free" {
 }
 
 test "a subject's key is never a word's" (text: Text) {
-  expect words.keys("{text} {key_for(text)}").all(word => not word.has(' '))
-  expect key_for(text).has(' ')
+  expect words.keys("{text} {key_for(text)}").all(word => not is_key(word))
+  expect is_key(key_for(text))
 }
 
 test "Undo neither loses a later change nor gives a name to two subjects" {

@@ -1,5 +1,7 @@
 // What the page says about an obsession.
 import ./dates
+import ./diary { Diary }
+import ./following
 import ./obsessions { Obsession }
 import ./quotations { Quotation }
 import ./shares { Average }
@@ -59,6 +61,18 @@ pub fn flares(obsession: Obsession) -> Text? {
   if obsession.flares.is_empty() { return none }
   times = obsession.flares.map(flare => "from {dates.long(flare.from)} to {dates.long(flare.to)}")
   "It flared {times.join(", and ")}."
+}
+
+// How often each name was used in the burst, if it's that of a subject with several.
+pub fn names(obsession: Obsession, joined: Diary) -> Text? {
+  subject = try joined.lexicon?.subjects.get(obsession.word)
+  if subject.names.size == 1 { return none }
+  uses = subject.names.map(name => {
+    times = following.uses_of_name(joined, obsession.word, name, obsession.burst.stretch)
+    "“{name}” {times.with_noun("time", "times")}"
+  })
+
+  "Its names: {uses.join(", ")}."
 }
 
 fn one_in(average: Average) -> Text {

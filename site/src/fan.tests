@@ -1,0 +1,76 @@
+import test_tabs { BrowserTab, css, role, wait }
+import ./helpers { illness }
+import ./page_helpers {
+  first_subject, listed, make_subject, names, open_on, open_with, paste, summary, two_months,
+  type_names,
+}
+
+with test_tabs
+
+const dad = "Dad, 1 March 2020 to 30 March 2020"
+
+const dads_figures =
+  "4 weeks, in 30 of 30 entries. It averaged 1 word in 7, and no other entry uses it."
+
+test "a word's fan begins a subject, whose own fan counts its names and can change them" {
+  set_time_limit(120s)
+  tab = open_on(illness())
+  tab.press_in(css("[data-id^=dad]"), "enter")
+  tab.click("Make a subject")
+  type_names(tab, ["Father", "Papa"])
+  tab.click("Save")
+  tab.press_in(dad, "enter")
+  expect tab.texts(css(".figures p"))
+    == [dads_figures, "Its names: “Dad” 10 times, “Father” 10 times, “Papa” 10 times."]
+  expect tab.texts(css(".slip :is(blockquote, mark)")) == ["Dad.", "Dad", "Papa’s.", "Papa’s"]
+  tab.click("Read all of 30 March 2020")
+  expect tab.texts(css(".reader mark")) == ["Papa’s"]
+  tab.press("escape")
+  tab.click("Change subject")
+  type_names(tab, ["Pa"])
+  tab.click("Save")
+  expect tab.texts(css(".figures p"))[1].ends_with("“Papa” 10 times, “Pa” 0 times.")
+}
+
+test "a fan counts only its own burst's uses, and not at all for a single name" {
+  set_time_limit(120s)
+  tab = open_with(two_months())
+  make_subject(tab, ["Marta", "Marta came", "Dr Rao"])
+  make_subject(tab, ["the tax"])
+  tab.press_in("Marta, 11 January 2020 to 20 January 2020", "enter")
+  expect tab.texts(css(".figures p")).last()
+    == "Its names: “Marta” 6 times, “Marta came” 6 times, “Dr Rao” 1 time."
+  expect tab.texts(css(".slip:first-child mark")) == ["Marta", "Dr. Rao’s"]
+  tab.press_in("the tax, 5 February 2020 to 9 February 2020", "enter")
+  expect tab.count(css(".figures p")) == 1
+}
+
+test "a subject counts a word that's set aside, outlasts a reload, and is erased with the diary" {
+  set_time_limit(120s)
+  tab = open_on(illness())
+  tab.press_in(css("[data-id^=papa]"), "enter")
+  tab.click("Set aside")
+  make_subject(tab, ["Dad", "Father", "Papa"])
+  for is_reloaded in [false, true] {
+    if is_reloaded { tab.reload() }
+    wait(15s)
+    tab.press_in(dad, "enter")
+    expect tab.texts(css(".figures p"))[0] == dads_figures
+  }
+
+  paste(tab, "4 February 2021\nRang Papa.")
+  tab.click("Dismiss")
+  tab.click(role(:tab, "Subjects"))
+  row = "Dad | Dad, Father, Papa | 31 | 31 | 1 March 2020 | 4 February 2021 | 1"
+  expect first_subject(tab) == row
+
+  tab.click(role(:tab, "Entries"))
+  tab.click("Erase my diary")
+  tab.click("Erase")
+  tab.click(role(:tab, "Subjects"))
+  expect summary(tab).starts_with("This is a made-up diary") and listed(tab) == []
+  expect tab.stored(:local, "subjects") is none
+    and tab.stored(:local, "set-aside") == `{"words":[]}`
+  tab.click("Undo")
+  expect first_subject(tab) == row and summary(tab).contains(" in 401 entries ")
+}
