@@ -23,3 +23,12 @@ with open_tab() as tab:
     tab.click(".slip:last-child button")
     tab.wait_until("document.querySelector('.reader')")
     expect_equal(tab.texts(".reader :is(h2, blockquote)"), ["15 January 2020", LAST_ENTRY])
+
+    # So is each sentence of a subject, whose mark takes in whatever lies between a name's words.
+    tab.click(".reader footer button")
+    tab.make_subject("Met Marta, more Marta, Zo\u00eb says")
+    tab.click("tbody .link")
+    tab.wait_until("document.querySelector('.sentence')")
+    expect_equal(tab.texts(".sentence blockquote"), [BEGINNING, PEAK, END])
+    expect_equal(tab.texts(".sentence mark"), ["Met  Marta", "more\n   Marta", "Zoe\u0308 says"])
+    expect_equal(tab.texts(".sentence button"), [f"{day} January 2020" for day in (11, 13, 15)])
