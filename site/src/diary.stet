@@ -112,7 +112,11 @@ fn Entry.joined(self, lexicon: Frozen<Lexicon>) -> Entry {
   keys = terms.map(term => term.key)
   if keys.size > @length { panic("an entry's sentences have only its words") }
   var counts = Map<Text, Size>()
-  for key in keys { counts.get_or_insert(key, 0) += 1 }
+  for at, key in keys {
+    invariant every word: Text { (counts.get(word) else 0) == keys[..at].count_of(word) }
+
+    counts.get_or_insert(key, 0) += 1
+  }
 
   (rarest, fewest) = least_used(counts, keys.size, none)
   (_, next_fewest) = least_used(counts, keys.size, rarest)
@@ -166,9 +170,18 @@ pub fn Entry.spelling(self, word: Str) -> Text {
 
   // Where a name has taken the word, it may be spelled the name's way.
   own = Set.of(lexicon.places(@text, word))
-  places = words.places(@text, word).filter(place => own.has(place))
-  spellings = places.map(place => Text(words.spelling(@text[place.start..place.end])))
-  spellings.max() else panic("a word of a sentence is a word of its entry")
+  var best: Text? = none
+  for place in words.spans(@text) {
+    invariant best is not some(spelled) or words.is_spelled_in(@text, word, spelled)
+
+    written = @text[place.start..place.end]
+    if not own.has(place) or words.key(written) != word { continue }
+    spelling = words.spelling(written)
+    prove words.is_spelled_in(@text, word, spelling)
+    if spelling > (best else "") { best = spelling }
+  }
+
+  best else panic("a word of a sentence is a word of its entry")
 }
 
 // `spans` has how long each entry stands for.

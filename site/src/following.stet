@@ -17,7 +17,14 @@ pub fn totals(diary: Diary, subject: Str) -> Totals {
   claim result.last == diary.entries.filter(it => it.share_of(subject).uses > 0).last()?.date
 
   var totals = Totals {}
-  for entry in diary.entries {
+  for at, entry in diary.entries {
+    invariant totals.uses == diary.entries[..at].sum(it => it.share_of(subject).uses)
+    invariant totals.entries == diary.entries[..at].count(it => it.share_of(subject).uses > 0)
+    invariant totals.first
+      == diary.entries[..at].filter(it => it.share_of(subject).uses > 0).first()?.date
+    invariant totals.last
+      == diary.entries[..at].filter(it => it.share_of(subject).uses > 0).last()?.date
+
     uses = entry.counts.get(subject) else continue
     totals.uses += uses
     totals.entries += 1
@@ -65,8 +72,8 @@ pub fn citations(diary: Diary, subject: Str) -> List<Citation> {
   }
 
   claim every at, entry in diary.entries {
-    every sentence in sentences.spans(entry.text) {
-      if is_use(entry, sentence, subject) { result.has(Citation { entry: at, sentence }) }
+    every term in entry.named {
+      if term.key == subject { result.has(Citation { entry: at, sentence: term.sentence }) }
     }
   }
 
@@ -82,14 +89,19 @@ pub fn citations(diary: Diary, subject: Str) -> List<Citation> {
 
 fn sentences_with(entry: Entry, subject: Str) -> List<Span> {
   claim every sentence in result { is_use(entry, sentence, subject) }
-  claim every sentence in sentences.spans(entry.text) {
-    if is_use(entry, sentence, subject) { result.has(sentence) }
-  }
+  claim every term in entry.named { term.key != subject or result.has(term.sentence) }
 
   claim every later in 1..result.size { result[later - 1].start < result[later].start }
 
   var found = List<Span>()
-  for term in entry.named {
+  for at, term in entry.named {
+    invariant every sentence in found {
+      any it in entry.named[..at] { it.key == subject and it.sentence == sentence }
+    }
+
+    invariant every it in entry.named[..at] { it.key != subject or found.has(it.sentence) }
+    invariant every later in 1..found.size { found[later - 1].start < found[later].start }
+
     if term.key == subject and found.last() != term.sentence { found.push(term.sentence) }
   }
 

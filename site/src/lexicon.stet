@@ -53,18 +53,37 @@ pub spec fn is_covered(word: Str, subjects: Subjects) -> Bool {
 pub fn Lexicon.new(subjects: Subjects) -> Lexicon {
   claim identical(result.subjects, subjects)
 
-  var starting = Map<Text, List<Name>>(), covered = Set<Text>()
-  for key, subject in subjects {
-    covered.add(key)
-    for typed in subject.names {
-      name = name_of(key, typed)
-      for word in name.words { covered.add(word) }
-
-      if name.words.first() is some(first) { starting.get_or_insert(first, []).push(name) }
+  names = names_of(subjects)
+  var starting = Map<Text, List<Name>>(), covered = Set.of(subjects.keys())
+  for at, name in names {
+    invariant every first, listed in starting {
+      every it in listed { is_in(it, subjects) and it.words.first() == first }
     }
+
+    invariant every it in names[..at] { is_listed(it, starting) }
+    invariant every word: Text {
+      covered.has(word) == (subjects.has(word) or any it in names[..at] { it.words.has(word) })
+    }
+
+    covered.extend(name.words)
+    if name.words.first() is some(first) { starting.get_or_insert(first, []).push(name) }
   }
 
   Lexicon { subjects, starting, covered }
+}
+
+fn names_of(subjects: Subjects) -> List<Name> {
+  claim every name in result { is_in(name, subjects) }
+  claim every key, subject in subjects {
+    every typed in subject.names { result.has(name_of(key, typed)) }
+  }
+
+  var names = List<Name>()
+  for key, subject in subjects {
+    names.append(subject.names.map(typed => name_of(key, typed)))
+  }
+
+  names
 }
 
 // Whether the subjects have any bearing on what has this key.
@@ -93,7 +112,13 @@ fn Lexicon.longest(self, keys: [Text]) -> Name? {
   claim is_longest(result, keys, @subjects)
 
   var longest: Name? = none
-  for name in try @starting.get(keys[0]) {
+  names = try @starting.get(keys[0])
+  for at, name in names {
+    invariant if longest is some(it) { names.has(it) and keys.starts_with(it.words) }
+    invariant every it in names[..at] {
+      if keys.starts_with(it.words) { it.words.size <= (longest?.words.size else 0) }
+    }
+
     if keys.starts_with(name.words) and name.words.size > (longest?.words.size else 0) {
       longest = name
     }
@@ -124,12 +149,22 @@ pub fn Lexicon.terms_in(self, text: Str, sentence: Span) -> List<Term> {
 
   // Each word counts once, toward one subject or as itself.
   claim result.flat_map(term => term.words()) == words.keys(said)
+  claim every word: Text {
+    is_covered(word, @subjects)
+      or result.count(term => term.key == word) == words.keys(said).count_of(word)
+  }
 
   written = text[sentence.start..sentence.end]
   places = words.spans(written)
   keys = words.keys_at(written, places)
   var terms = List<Term>(), first = 0
   while first < keys.size {
+    invariant 0 <= first <= keys.size and terms.flat_map(term => term.words()) == keys[..first]
+    invariant every word: Text {
+      is_covered(word, @subjects)
+        or terms.count(term => term.key == word) == keys[..first].count_of(word)
+    }
+
     name = @longest(keys[first..])
     next = first + (name?.words.size else 1)
     place = Span { start: places[first].start, end: places[next - 1].end }
@@ -142,7 +177,36 @@ pub fn Lexicon.terms_in(self, text: Str, sentence: Span) -> List<Term> {
 
 // Returns the terms of all the text's sentences.
 pub fn Lexicon.terms(self, text: Str) -> List<Term> {
-  sentences.spans(text).flat_map(sentence => @terms_in(text, sentence))
+  claim result == sentences.spans(text).flat_map(sentence => @terms_in(text, sentence))
+  claim every term in result {
+    sentences.spans(text).has(term.sentence) and @terms_in(text, term.sentence).has(term)
+  }
+
+  claim every sentence in sentences.spans(text) {
+    every term in @terms_in(text, sentence) { result.has(term) }
+  }
+
+  claim every later, term in result {
+    every at in 0..later {
+      result[at].sentence == term.sentence or result[at].sentence.start < term.sentence.start
+    }
+  }
+
+  var terms = List<Term>()
+  all = sentences.spans(text)
+  for at, sentence in all {
+    invariant every term in terms {
+      all[..at].has(term.sentence) and @terms_in(text, term.sentence).has(term)
+    }
+
+    invariant every done in all[..at] {
+      every term in @terms_in(text, done) { terms.has(term) }
+    }
+
+    terms.append(@terms_in(text, sentence))
+  }
+
+  terms
 }
 
 // Returns the places in the whole text of the terms that have this key.

@@ -101,6 +101,7 @@ spec fn runs_along(levels: [Level], entries: [Entry], stretch: Stretch) -> Bool 
 
 pub fn find(diary: Diary) -> List<Obsession> {
   claim every found in result { found.is_true_of(diary, diary.trail(found.word)) }
+  claim every found in result { diary.is_for(found.word) }
 
   // Nothing that's due is left out, and nothing is added. writing_more.stet builds on these.
   claim every found in result { found.has_flares_due(diary) }
@@ -113,6 +114,7 @@ pub fn find(diary: Diary) -> List<Obsession> {
   mentioned = concordance(diary)
   for word, mentions in mentioned {
     invariant every found in obsessions { found.is_true_of(diary, diary.trail(found.word)) }
+    invariant every found in obsessions { diary.is_for(found.word) }
     invariant every found in obsessions { found.has_flares_due(diary) }
     invariant every key: Text {
       bursts_in(obsessions, key) == if _rest.has(key) { [] } else { bursts_due(diary, key) }
@@ -129,17 +131,17 @@ pub fn with_subjects(plain: [Obsession], joined: Diary) -> List<Obsession> {
   // A word that's in no subject's names keeps just the obsessions that it had, with all their
   // figures and quotations. Any other has those of the joined diary.
   claim if joined.lexicon is some(lexicon) {
-    every word: Text {
-      result.filter(it => it.word == word)
-        == if is_covered(word, lexicon.subjects) {
-          find(joined).filter(it => it.word == word)
-        } else {
-          plain.filter(it => it.word == word)
-        }
-    }
+    identical(result, plain.filter(it => not is_covered(it.word, lexicon.subjects)) + find(joined))
+      and every found in find(joined) { is_covered(found.word, lexicon.subjects) }
   }
 
-  plain.filter(it => not joined.is_for(it.word)) + find(joined)
+  lexicon = joined.lexicon else panic("the diary has been joined")
+  proof filter_same(
+    plain,
+    it => not lexicon.covers(it.word),
+    it => not is_covered(it.word, lexicon.subjects),
+  )
+  plain.filter(it => not lexicon.covers(it.word)) + find(joined)
 }
 
 fn find_word(

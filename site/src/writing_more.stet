@@ -98,8 +98,8 @@ proof fn multiplied_share(entry: Entry, longer: Entry, times: Size, word: Text) 
   claim bursts.is_multiple(longer.share_of(word), entry.share_of(word), times)
 
   spec (rarest, longer_rarest) = (entry.share_of(word).rarest, longer.share_of(word).rarest)
-  prove is_fewest(rarest, entry.counts, entry.counted, word)
-  prove is_fewest(longer_rarest, longer.counts, longer.counted, word)
+  rarest_is_fewest(entry, word)
+  rarest_is_fewest(longer, word)
   prove every other, uses in entry.counts { longer.counts.get(other) == some(uses * times) }
   prove every other, uses in longer.counts {
     entry.counts.has(other) and uses == entry.counts[other] * times
@@ -108,6 +108,10 @@ proof fn multiplied_share(entry: Entry, longer: Entry, times: Size, word: Text) 
   // Each entry's rarest word is in the other too, where nothing is rarer than that one's own.
   prove longer_rarest <= rarest * times
   prove longer_rarest >= rarest * times
+}
+
+proof fn rarest_is_fewest(entry: Entry, word: Text) {
+  claim is_fewest(entry.share_of(word).rarest, entry.counts, entry.counted, word)
 }
 
 proof fn same_accepted(
@@ -192,6 +196,13 @@ pub proof fn steady_word_is_not_found(diary: Diary, word: Text, lowest: Size) {
 pub proof fn word_of_one_entry_is_not_found(diary: Diary, word: Text, only: Date) {
   require every entry in diary.entries { entry.date == only or entry.share_of(word).uses == 0 }
   claim every found in find(diary) { found.word != word }
+
+  prove every found in find(diary) {
+    (first, last) = (found.burst.stretch.first, found.burst.stretch.last)
+    first < last < diary.entries.size
+      and diary.entries[first].share_of(found.word).uses > 0
+      and diary.entries[last].share_of(found.word).uses > 0
+  }
 }
 
 // Each entry that uses the word has some other just once, as all but the most repetitive do.
