@@ -93,15 +93,13 @@ view Caption(obsession: Obsession) {
           <Icon name={icons.zoom_in}/>"Look closer"
         </button>
       }
-      if roster.all.has(obsession.word) {
-        <button class="ghost" on.click={subject_form.open(obsession.word)}>
+      <button class="ghost" on.click={subject_form.open_from_fan(obsession)}>
+        if roster.all.has(obsession.word) {
           <Icon name={icons.pencil}/>"Change subject"
-        </button>
-      } else {
-        <button class="ghost" on.click={subject_form.open_new([obsession.label])}>
+        } else {
           <Icon name={icons.plus}/>"Make a subject"
-        </button>
-      }
+        }
+      </button>
       <button class="ghost" on.click={set_aside()}><Icon name={icons.eye_off}/>"Set aside"</button>
       <button class="ghost icon" aria-label="Fold away" on.click={sheet.fold()}>
         <Icon name={icons.x}/>

@@ -19,6 +19,7 @@ test "a word's fan begins a subject, whose own fan counts its names and can chan
   tab.click("Make a subject")
   type_names(tab, ["Father", "Papa"])
   tab.click("Save")
+  expect tab.is_focused(css(".sheet")) and tab.count(css(".fan")) == 0
   tab.press_in(dad, "enter")
   expect tab.texts(css(".figures p"))
     == [dads_figures, "Its names: “Dad” 10 times, “Father” 10 times, “Papa” 10 times."]
@@ -30,6 +31,7 @@ test "a word's fan begins a subject, whose own fan counts its names and can chan
   type_names(tab, ["Pa"])
   tab.click("Save")
   expect tab.texts(css(".figures p"))[1].ends_with("“Papa” 10 times, “Pa” 0 times.")
+  expect tab.is_focused("Change subject")
 }
 
 test "a fan counts only its own burst's uses, and not at all for a single name" {

@@ -1,4 +1,5 @@
 import ./helpers { bracketed, courtship, day, hive, lexicon_of, visit, walks }
+import ./obsessions
 
 fn read_all(diary: Diary, label: Str) -> List<Text> {
   key = "subject {label}"
@@ -31,6 +32,7 @@ test "subjects that share a sentence each show all of it, with their own marks" 
     "2020-07-01 Tom saw Tom Hale’s farm, and then [HALE-FARM].",
   ]
   expect ["Tom", "Tom Hale", "Hale Farm"].all(label => totals(diary, "subject {label}").uses == 1)
+  expect obsessions.find(diary).is_empty()
 }
 
 test "a sentence is shown once, however many uses it has" {

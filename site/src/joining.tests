@@ -4,6 +4,7 @@ import ./diary { Diary }
 import ./helpers {
   babble, bracketed, courtship, day, diary_of, hive, illness, lexicon_of, ordinary, visit, walks,
 }
+import ./nesting
 import ./obsessions { Obsession }
 import ./quotations
 import ./wording
@@ -132,4 +133,21 @@ test "a subject that fills short entries has no stroke, if the long ones use it 
   })
 
   expect not found(diary, ["Tom, Mr Hale"]).any(it => it.label == "Tom")
+}
+
+test "a subject nests in a word's obsession, and a word in a subject's" {
+  diary = Diary(walks(number => match number {
+    130..=139 => "Papa had a scan."
+    160..=169 => "Dad at St. Mary’s."
+    100..=199 => ["Dad.", "Papa."][number % 2]
+    300..=309 => "Bees. Queen bee."
+    250..=349 => "Bees."
+    else => ""
+  }))
+
+  families = nesting.families(found(diary, ["Dad, Papa", "St Mary", "the queen, queen bee"]))
+  expect families
+      .map(it => "{it.host.label}: {it.guests.map(guest => guest.label).sorted().join(", ")}")
+      .sorted()
+    == ["Bees: the queen", "Dad: St Mary, scan"]
 }

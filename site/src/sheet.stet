@@ -68,6 +68,16 @@ pub fn fold() {
   @touched_id = none
 }
 
+// A change to a subject can take away the stroke that's fanned out, and the focus with it.
+pub action settle_fan() {
+  restart if running
+
+  await next_draw()
+  if @touched is not none { return }
+  @touched_id = none
+  Window.focus("sheet")
+}
+
 task follow_window {
   loop {
     await Window.wait_for(["resize"])

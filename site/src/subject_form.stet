@@ -1,17 +1,26 @@
 // The form in which a subject is made or changed.
 import widgets/combobox { MultiSelect, Option }
 import widgets/dialog
+import ./obsessions { Obsession }
 import ./roster
+import ./sheet
 
 // `key` is none for a new subject.
-data Start { key: Text?, names: List<Text> }
+data Start { key: Text?, names: List<Text>, is_from_fan: Bool = false }
 
 var start: Start? = none
 
-pub fn open_new(names: [Text]) { @start = Start { key: none, names } }
+pub fn open_new() { @start = Start { key: none, names: [] } }
 
 // Opens the form on the subject that has this key.
 pub fn open(key: Str) { @start = Start { key, names: roster.all[key].names } }
+
+pub fn open_from_fan(obsession: Obsession) {
+  @start = match roster.all.get(obsession.word) {
+    some(subject) => Start { key: obsession.word, names: subject.names, is_from_fan: true }
+    none => Start { key: none, names: [obsession.label], is_from_fan: true }
+  }
+}
 
 pub view SubjectForm() {
   if @start is some(start) { <Form start={start} on.close={@start = none}/> }
@@ -29,6 +38,7 @@ view Form(start: Start, on.close) {
     }
 
     on.close()
+    if start.is_from_fan { sheet.settle_fan() }
   }
 
   <dialog.Dialog class="subject-form" aria-labelledby="subject-title" on.close={on.close()}>

@@ -87,7 +87,7 @@ pub view SubjectList() {
       }
     }
     view buttons() {
-      <button class="new-subject" on.click={subject_form.open_new([])}>
+      <button class="new-subject" on.click={subject_form.open_new()}>
         <Icon name={icons.plus}/>"New subject"
       </button>
     }

@@ -25,3 +25,4 @@
 .blank { grid-area: 1 / 1; place-self: center; max-width: 32rem; padding: 3.5rem 1.5rem 1.5rem; text-align: center }
 .blank h2 { font-size: 1.4rem; font-style: italic; font-weight: 400 }
 .blank p { color: var(--faded) }
+.sheet:focus { outline: none }

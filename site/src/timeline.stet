@@ -25,7 +25,7 @@ pub view Timeline() {
 view Sheet() {
   live ticks = sheet.axis.ticks()
 
-  <div class="sheet" class.has-fan={sheet.touched is not none}>
+  <div id="sheet" class="sheet" tabindex="-1" class.has-fan={sheet.touched is not none}>
     <svg
       class="timeline"
       viewBox="0 0 {sheet.axis.width} {sheet.height}"
