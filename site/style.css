@@ -57,6 +57,7 @@ dialog h2 { font-size: 1.6rem; font-style: italic; font-weight: 400 }
 
 .appendix { max-width: 60rem; margin: 3.5rem auto 0 }
 .set-aside { margin-bottom: 1rem }
+.set-aside button { max-width: 100%; height: auto; white-space: normal; overflow-wrap: anywhere }
 .toast { overflow-wrap: anywhere }
 .appendix :is(td, th).names { min-width: 7rem; white-space: normal; overflow-wrap: anywhere }
 .appendix [role="tabpanel"] { padding-top: 1rem }

@@ -41,6 +41,8 @@ figcaption button { color: inherit; font: inherit; text-decoration: underline do
 }
 
 .caption h2 { margin: 0; color: var(--ink); font-size: 1.7rem; font-style: italic; font-weight: 400 }
+.caption h2, .figures { overflow-wrap: anywhere }
+.caption h2 { padding-inline-end: 1.5rem }
 .caption .row { --gap: 0; margin: 0.2rem -0.8rem 0 }
 .caption button.icon { position: absolute; top: 0.6rem; right: 0.6rem }
 .figures p { margin: 0; color: var(--faded); font-size: 1rem }

@@ -10,6 +10,7 @@ import ./scale { Scale }
 const top_margin = 48.0
 const family_gap = 20.0
 const lane_height = 37.0
+const label_margin = 12.0
 pub const hues = 6
 
 pub table Role | font_size: F64 | girth: F64 {
@@ -19,7 +20,7 @@ pub table Role | font_size: F64 | girth: F64 {
 }
 
 // An obsession as it's drawn. `label` is the box for its name, and `box` is around all of it.
-pub data Mark { obsession: Obsession, role: Role, stroke: Stroke, label: Rect, box: Rect }
+pub data Mark { obsession: Obsession, font_size: F64, stroke: Stroke, label: Rect, box: Rect }
 
 // A family as it's drawn, in one color of ink.
 pub data Bloom { host: Mark, guests: List<Mark>, box: Rect, hue: Int }
@@ -97,15 +98,20 @@ fn mark(obsession: Obsession, role: Role, scale: Scale) -> Mark {
   (left, right) = (max(stroke.left, 0.0), min(stroke.right, scale.width))
   reach = max(stroke.girth + ink.wave_height, 16.0)
   inked = Rect { x: left, y: -reach, width: right - left, height: 2.0 * reach }
-  label = place_label(obsession.label, role, inked, scale.width)
-  Mark { obsession, role, stroke, label, box: around(inked, label) }
+
+  // A subject's label may be five words long, and is written smaller if the sheet is too narrow.
+  font_size = min(role.font_size, (scale.width - label_margin) / ems(obsession.label))
+  label = place_label(obsession.label, role, font_size, inked, scale.width)
+  Mark { obsession, font_size, stroke, label, box: around(inked, label) }
 }
+
+fn ems(text: Str) -> F64 { F64(unicode.display_width(text)) * 0.52 }
 
 // A name runs into its stroke, as if the quill had never lifted. A guest has its stem on that side,
 // so its name follows it. With no room on either side, a name goes above.
-fn place_label(text: Str, role: Role, inked: Rect, sheet_width: F64) -> Rect {
-  height = role.font_size * 1.2
-  width = F64(unicode.display_width(text)) * role.font_size * 0.52 + 12.0
+fn place_label(text: Str, role: Role, font_size: F64, inked: Rect, sheet_width: F64) -> Rect {
+  height = font_size * 1.2
+  width = ems(text) * font_size + label_margin
   before = Rect { x: inked.x - width, y: -height / 2.0, width, height }
   after = Rect { ..before, x: inked.x + inked.width }
   above = Rect { ..before, x: max(0.0, min(inked.x, sheet_width - width)), y: inked.y - height }

@@ -1,4 +1,4 @@
-import ./helpers { day, diary_of, ordinary }
+import ./helpers { day, diary_of, lexicon_of, ordinary }
 
 type Start = Int where 0 <= it < 200
 type Length = Int where 3 <= it <= 70
@@ -24,4 +24,15 @@ test "no two marks overlap, and each is on the sheet" (spells: List<(Start, Leng
       expect not boxes[..at].any(other => other.overlaps(box))
     }
   }
+}
+
+test "a label of five long words is written small enough for a phone" {
+  diary =
+    diary_of(60, number => if 10 <= number < 20 { "{ordinary} Marta." } else { Text(ordinary) })
+  found = obsessions.find(diary.joined(lexicon_of(["Great Aunt Margaret of Wolverhampton, Marta"])))
+  marks = [340.0, 1200.0].map(
+    width => arrange(nesting.families(found), Scale { from: day(0), to: day(59), width })[0].host
+  )
+  expect marks[0].box.x >= 0.0 and marks[0].box.x + marks[0].box.width <= 340.001
+  expect marks[0].font_size < 18.0 and marks[1].font_size == 21.0
 }

@@ -116,7 +116,7 @@ view Name(mark: Mark) {
     x={if is_before { box.x + box.width - 4.0 } else { box.x + 5.0 }}
     y={box.y + box.height * 0.7}
     text-anchor={if is_before { "end" } else { "start" }}
-    font-size={mark.role.font_size}
+    font-size={mark.font_size}
   >
     {mark.obsession.label}
   </text>

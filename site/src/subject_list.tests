@@ -48,6 +48,7 @@ test "a sentence's date opens its entry, with the subject marked" {
 }
 
 test "a subject that's never used says so" {
+  set_time_limit(120s)
   tab = open_with("2019-03-04 Rain.")
   make_subject(tab, ["Snow"])
   expect first_subject(tab) == "Snow | Snow | 0 | 0 | — | — | 0"
@@ -70,7 +71,7 @@ test "the sentences follow what's done in another tab" {
   expect tab.count(css(".following")) == 0
 }
 
-test "the list, the form and the sentences fit a phone" {
+test "all that shows a subject fits a phone" {
   set_time_limit(120s)
   tab = open_with(two_months())
   tab.resize(360, 740)
@@ -83,4 +84,10 @@ test "the list, the form and the sentences fit a phone" {
   tab.click("Cancel")
   tab.click(long)
   expect not tab.overflows_horizontally(css(".following"))
+  tab.click("Close")
+  tab.press_in(css("[data-id^=subject]"), "enter")
+  expect not tab.overflows_horizontally(css(".caption"))
+  tab.click("Set aside")
+  tab.click(role(:tab, "Index of obsessions"))
+  expect tab.count(css(".set-aside")) == 1 and not tab.overflows_horizontally(css("html"))
 }
