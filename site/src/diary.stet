@@ -1,7 +1,7 @@
 // A diary has one entry for each date, and knows how often each entry uses each word.
 import json { Json }
 import time { Date }
-import ./lexicon { Lexicon, Term }
+import ./lexicon { Lexicon, Term, is_covered }
 import ./shares { Share }
 import ./spans { Span }
 import ./words
@@ -279,6 +279,8 @@ proof fn in_any_order(entry: Entry, sorted: [Passage], passages: [Passage]) {
 
 // A diary with a lexicon is only there for what that covers. Other words are judged without it.
 pub fn Diary.is_for(self, word: Str) -> Bool {
+  claim result == (@lexicon is not some(names) or is_covered(word, names.subjects))
+
   @lexicon is not some(lexicon) or lexicon.covers(word)
 }
 

@@ -81,7 +81,13 @@ pub fn citations(diary: Diary, subject: Str) -> List<Citation> {
 
   var found = List<Citation>()
   for at, entry in diary.entries {
-    for sentence in sentences_with(entry, subject) { found.push(Citation { entry: at, sentence }) }
+    invariant every done in 0..at {
+      every term in diary.entries[done].named {
+        if term.key == subject { found.has(Citation { entry: done, sentence: term.sentence }) }
+      }
+    }
+
+    found.append(sentences_with(entry, subject).map(sentence => Citation { entry: at, sentence }))
   }
 
   found

@@ -159,6 +159,11 @@ pub fn Lexicon.terms_in(self, text: Str, sentence: Span) -> List<Term> {
   keys = words.keys_at(written, places)
   var terms = List<Term>(), first = 0
   while first < keys.size {
+    invariant every term in terms {
+      term.sentence == sentence and term.is_read_from(keys, places, @subjects)
+    }
+
+    invariant first == if terms.last() is some(last) { last.first + last.words().size } else { 0 }
     invariant 0 <= first <= keys.size and terms.flat_map(term => term.words()) == keys[..first]
     invariant every word: Text {
       is_covered(word, @subjects)
@@ -211,6 +216,12 @@ pub fn Lexicon.terms(self, text: Str) -> List<Term> {
 
 // Returns the places in the whole text of the terms that have this key.
 pub fn Lexicon.places(self, text: Str, key: Str) -> List<Span> {
+  spec uses = @terms(text).filter(term => term.key == key)
+  claim result.size == uses.size and every at, use in uses {
+    result[at].start == use.sentence.start + use.place.start
+      and result[at].end == use.sentence.start + use.place.end
+  }
+
   @terms(text).filter(term => term.key == key).map(term => {
     Span {
       start: term.sentence.start + term.place.start,

@@ -98,12 +98,23 @@ pub fn quote_whole(entry: Entry, word: Str) -> Quotation {
 }
 
 fn all_places(entry: Entry, word: Str) -> List<Span> {
+  claim match entry.lexicon {
+    some(names) => result == names.places(entry.text, word)
+    none => result == words.places(entry.text, word)
+  }
+
   lexicon = entry.lexicon else return words.places(entry.text, word)
   lexicon.places(entry.text, word)
 }
 
 // Returns where the word is used, from the start of the sentence.
 fn places_in(entry: Entry, sentence: Span, word: Str) -> List<Span> {
+  claim match entry.lexicon {
+    some(names) => result
+      == names.terms_in(entry.text, sentence).filter(it => it.key == word).map(it => it.place)
+    none => result == words.places(entry.text[sentence.start..sentence.end], word)
+  }
+
   lexicon = entry.lexicon else return words.places(entry.text[sentence.start..sentence.end], word)
   lexicon.terms_in(entry.text, sentence).filter(term => term.key == word).map(term => term.place)
 }

@@ -29,7 +29,7 @@ fn is_same(name: Str, other: Str) -> Bool { words.keys(name) == words.keys(other
 
 spec fn is_allowed(name: Str, key: Str, subjects: Subjects) -> Bool {
   1 <= words.keys(name).size <= 5 and every other, subject in subjects {
-    other == key or every its in subject.names { not is_same(name, its) }
+    other == key or every its in subject.names { words.keys(name) != words.keys(its) }
   }
 }
 
@@ -78,10 +78,10 @@ spec fn has_each_once(kept: [Text], typed: [Text]) -> Bool {
   kept.first() == typed.first()
     and (every name in kept { typed.has(name) })
     and (every name in typed {
-      any its in kept { is_same(name, its) }
+      any its in kept { words.keys(name) == words.keys(its) }
     })
     and every later, name in kept {
-      every at in 0..later { not is_same(name, kept[at]) }
+      every at in 0..later { words.keys(name) != words.keys(kept[at]) }
     }
 }
 
