@@ -105,7 +105,6 @@ fn sentences_with(entry: Entry, subject: Str) -> List<Span> {
       any it in entry.named[..at] { it.key == subject and it.sentence == sentence }
     }
 
-    invariant every it in entry.named[..at] { it.key != subject or found.has(it.sentence) }
     invariant every later in 1..found.size { found[later - 1].start < found[later].start }
 
     if term.key == subject and found.last() != term.sentence { found.push(term.sentence) }

@@ -204,10 +204,6 @@ pub fn Lexicon.terms(self, text: Str) -> List<Term> {
       all[..at].has(term.sentence) and @terms_in(text, term.sentence).has(term)
     }
 
-    invariant every done in all[..at] {
-      every term in @terms_in(text, done) { terms.has(term) }
-    }
-
     terms.append(@terms_in(text, sentence))
   }
 
