@@ -58,7 +58,7 @@ pub view SubjectList() {
     column("first", "First"),
     column("last", "Last"),
     column("obsessions", "Obsessions", searchable: false),
-    data_table.actions_column("Change or remove"),
+    data_table.actions_column("Change or remove", width: 96),
   ]
   live table = data_table.table(@rows, row => row.id, @columns, default_sort: "label")
 

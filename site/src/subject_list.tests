@@ -1,7 +1,7 @@
-import test_tabs { css, open_tab, role, wait }
+import test_tabs { css, open_blank_tab, open_tab, role, wait }
 import ./helpers { courtship, hive, visit }
 import ./page_helpers {
-  first_subject, make_subject, names, open_on, open_with, summary, two_months,
+  first_subject, make_subject, names, open_on, open_with, paste, summary, two_months,
 }
 
 with test_tabs
@@ -90,4 +90,21 @@ test "all that shows a subject fits a phone" {
   tab.click("Set aside")
   tab.click(role(:tab, "Index of obsessions"))
   expect tab.count(css(".set-aside")) == 1 and not tab.overflows_horizontally(css("html"))
+}
+
+test "both buttons in a subject's row are whole, even at the size that a finger needs" {
+  set_time_limit(120s)
+  tab = open_blank_tab()
+  if each(false, true) { tab.add_touch_screen() }
+  tab.visit("/")
+  paste(tab, "2019-03-04 Rain.")
+  tab.click("Dismiss")
+  make_subject(tab, ["Rain"])
+  for width in [1280, 1920, 800, 360] {
+    tab.resize(width, 800)
+    cell = tab.bounding_box(css(".appendix td:has(.buttons)"))
+    for button in [tab.bounding_box("Change Rain"), tab.bounding_box("Remove Rain")] {
+      expect cell.x <= button.x and button.x + button.width <= cell.x + cell.width
+    }
+  }
 }
