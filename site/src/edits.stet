@@ -5,11 +5,11 @@ import ./diary { Passage }
 // What a change does to one date's entry.
 pub data Edit { before: Passage?, after: Passage? }
 
-spec fn holds(entry: Passage?, passage: Passage) -> Bool {
+pub spec fn holds(entry: Passage?, passage: Passage) -> Bool {
   entry is some(kept) and kept.date == passage.date and kept.text.contains(passage.text)
 }
 
-spec fn saved_after(saved: Map<Text, Passage>, edits: Map<Text, Edit>, key: Str) -> Passage? {
+pub spec fn saved_after(saved: Map<Text, Passage>, edits: Map<Text, Edit>, key: Str) -> Passage? {
   if edits.get(key) is some(change) { change.after } else { saved.get(key) }
 }
 

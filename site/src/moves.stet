@@ -1,0 +1,37 @@
+// What correcting an entry's date does to the saved entries.
+import time { Date }
+import ./diary { Passage }
+import ./edits { Edit, holds, saved_after, to_add }
+
+// Returns the edits that move an entry, or none at all if there's no such entry or it's already
+// there. The new date may have an entry of its own.
+pub fn to_move(saved: Map<Text, Passage>, from: Date, to: Date) -> Map<Text, Edit> {
+  claim result.is_empty() == (from == to or not saved.has("{from}"))
+  claim every key, change in result { change.before == saved.get(key) }
+
+  // The entry leaves its old date, and every other is as if it had been pasted under the new one.
+  claim if from != to and saved.get("{from}") is some(entry) {
+    pasted = to_add(saved, [Passage { date: to, text: entry.text }])
+    every key: Text {
+      saved_after(saved, result, key)
+        == if key == "{from}" { none } else { saved_after(saved, pasted, key) }
+    }
+  }
+
+  // No other date is touched, and the writing of neither is lost.
+  claim every key, _ in result { key == "{from}" or key == "{to}" }
+  claim if from != to and saved.get("{from}") is some(entry) {
+    moved = Passage { date: to, text: entry.text }
+    after = saved_after(saved, result, "{to}")
+    holds(after, moved) and match saved.get("{to}") {
+      some(kept) => after is some(both) and both.text.contains(kept.text)
+      none => after == moved
+    }
+  }
+
+  if from == to { return Map() }
+  entry = saved.get("{from}") else return Map()
+  var edits = to_add(saved, [Passage { date: to, text: entry.text }])
+  edits["{from}"] = Edit { before: entry, after: none }
+  edits
+}
