@@ -8,6 +8,7 @@ import ./diary { Diary, Passage }
 import ./edits { Edit, to_add, undone }
 import ./lexicon { Lexicon }
 import ./line_breaks
+import ./moves
 import ./obsessions
 import ./roster
 import ./sample
@@ -109,6 +110,14 @@ pub fn delete(date: Date) {
   var edits = Map<Text, Edit>()
   edits["{date}"] = Edit { before: @current.get("{date}"), after: none }
   apply(edits, "Deleted the entry for {dates.long(date)}.")
+}
+
+pub fn has_entry(date: Date) -> Bool { @current.has("{date}") }
+
+pub fn move(from: Date, to: Date) {
+  edits = moves.to_move(@current, from, to)
+  if edits.is_empty() { return }
+  apply(edits, "Moved the entry for {dates.long(from)} to {dates.long(to)}.")
 }
 
 pub fn erase() {

@@ -1,13 +1,7 @@
 import test_tabs { BrowserTab, css, open_tab, role, wait }
-import ./page_helpers { names, open_with, paste, start_pasting, two_months }
+import ./page_helpers { names, open_with, paste, saved_copy, start_pasting, two_months }
 
 with test_tabs
-
-fn saved_copy(tab: BrowserTab) -> Text {
-  tab.click(role(:tab, "Entries"))
-  tab.click("Save a copy")
-  tab.downloads().last()?.text() else panic("nothing was downloaded")
-}
 
 test "the page says so when the device is full, and what was saved before is kept" {
   set_time_limit(120s)

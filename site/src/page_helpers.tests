@@ -1,4 +1,5 @@
 import test_tabs { BrowserTab, css, open_tab, role, wait }
+import time { Date }
 import ./diary { Passage }
 import ./helpers { day, ordinary }
 import ./pasting
@@ -79,3 +80,29 @@ pub fn first_subject(tab: BrowserTab) -> Text {
 
 // Returns the first column of the list that's showing.
 pub fn listed(tab: BrowserTab) -> List<Text> { tab.texts(css(".appendix tbody .link")) }
+
+pub fn saved_copy(tab: BrowserTab) -> Text {
+  tab.click(role(:tab, "Entries"))
+  tab.click("Save a copy")
+  tab.downloads().last()?.text() else panic("nothing was downloaded")
+}
+
+// Fills in the open form for a date. The month is its number.
+pub fn type_date(tab: BrowserTab, day_typed: Str, month: Int, year: Str) {
+  tab.type("Day", day_typed)
+  tab.type("Month", "{month}")
+  tab.type("Year", year)
+}
+
+// Gives the open entry another date.
+pub fn change_date(tab: BrowserTab, to: Date) {
+  tab.click("Change date")
+  type_date(tab, "{to.day}", to.month, "{to.year}")
+  tab.click("Save")
+}
+
+// Opens an entry that's on the first page of the list.
+pub fn open_entry(tab: BrowserTab, date: Str) {
+  tab.click(role(:tab, "Entries"))
+  tab.click(date)
+}

@@ -1,6 +1,7 @@
 // Shows one whole entry, with a word or a subject marked wherever it's used.
 import time { Date }
 import widgets/dialog
+import ./date_form { DateForm }
 import ./dates
 import ./diary { Diary }
 import ./journal
@@ -38,6 +39,18 @@ pub view Reader() {
   <dialog.Dialog class="reader" aria-label="Entry" on.close={@bookmark = none}>
     <h2>{dates.long(quotation.date)}</h2>
     <Quoted quotation={quotation}/>
-    <footer><button on.click={@bookmark = none}>"Close"</button></footer>
+    <footer>
+      <button on.click={@bookmark = none}>"Close"</button>
+      if not journal.is_sample { <DateButton date={quotation.date}/> }
+    </footer>
   </dialog.Dialog>
+}
+
+view DateButton(date: Date) {
+  var is_asking = false
+
+  <button on.click={@is_asking = true}>"Change date"</button>
+  if @is_asking {
+    <DateForm date={date} on.save={@bookmark = none} on.cancel={@is_asking = false}/>
+  }
 }
