@@ -3,7 +3,7 @@ import ./diary { Passage }
 import ./helpers { day, walks }
 import ./page_helpers {
   change_date, first_subject, listed, make_subject, open_entry, open_on, open_sample, open_with,
-  saved_copy, summary, type_date,
+  paste, saved_copy, summary, type_date,
 }
 import ./pasting
 
@@ -205,4 +205,39 @@ test "a date can be corrected by keyboard on a phone" {
   expect tab.is_visible(moved) and fits_phone(tab, ".toast") and fits_phone(tab, "html")
   expect tab.count(css(".appendix :focus")) == 1
   expect marta(tab) == corrected
+}
+
+test "Undo leaves a moved entry alone if it has been changed since, and says why" {
+  set_time_limit(120s)
+  (tab, other) = (open_with("2019-03-04 Rain.\n2019-03-09 Snow."), open_tab("/"))
+  open_entry(tab, "4 March 2019")
+  change_date(tab, Date { year: 2019, month: 3, day: 5 })
+  wait(1s)
+  other.click(role(:tab, "Entries"))
+  match each("add", "move", "delete") {
+    "add" => paste(other, "2019-03-05 Sun.")
+    "move" => {
+      other.click("5 March 2019")
+      change_date(other, Date { year: 2019, month: 3, day: 6 })
+    }
+    else => other.click("Delete 5 March 2019")
+  }
+
+  wait(1s)
+  before = saved_copy(other)
+  tab.click("Undo")
+  expect saved_copy(tab) == before
+  expect tab.is_visible("That move can’t be undone. The entry has been changed again since.")
+}
+
+test "undoing a move keeps what has been written for the old date since" {
+  set_time_limit(120s)
+  (tab, other) = (open_with("2019-03-04 Rain."), open_tab("/"))
+  open_entry(tab, "4 March 2019")
+  change_date(tab, Date { year: 2019, month: 3, day: 5 })
+  wait(1s)
+  paste(other, "2019-03-04 Snow.")
+  wait(1s)
+  tab.click("Undo")
+  expect saved_copy(tab) == "2019-03-04\nRain.\n\nSnow.\n\n"
 }

@@ -117,7 +117,7 @@ pub fn has_entry(date: Date) -> Bool { @current.has("{date}") }
 pub fn move(from: Date, to: Date) {
   edits = moves.to_move(@current, from, to)
   if edits.is_empty() { return }
-  apply(edits, "Moved the entry for {dates.long(from)} to {dates.long(to)}.")
+  apply(edits, "Moved the entry for {dates.long(from)} to {dates.long(to)}.", is_move: true)
 }
 
 pub fn erase() {
@@ -139,6 +139,7 @@ action apply(
   news: Text,
   forgotten: List<Text> = [],
   erased: List<Change> = [],
+  is_move: Bool = false,
 ) {
   overlap if running
 
@@ -147,6 +148,11 @@ action apply(
 
   // It's read once, or else each `put` would have it worked out again.
   entries = copy @current
+  if is_move and not moves.can_undo(edits, entries) {
+    toasts.show("That move can’t be undone. The entry has been changed again since.", kind: :warning)
+    return
+  }
+
   for key, change in edits { put(key, undone(change, entries.get(key))) }
 
   for word in forgotten { keep_aside(word) }

@@ -1,7 +1,7 @@
 // What correcting an entry's date does to the saved entries.
 import time { Date }
 import ./diary { Passage }
-import ./edits { Edit, holds, saved_after, to_add }
+import ./edits { Edit, holds, saved_after, to_add, undone }
 
 // Returns the edits that move an entry, or none at all if there's no such entry or it's already
 // there. The new date may have an entry of its own.
@@ -34,4 +34,26 @@ pub fn to_move(saved: Map<Text, Passage>, from: Date, to: Date) -> Map<Text, Edi
   var edits = to_add(saved, [Passage { date: to, text: entry.text }])
   edits["{from}"] = Edit { before: entry, after: none }
   edits
+}
+
+// Undo leaves a day alone if it has changed since, so putting back only the old date would have the
+// same writing under two.
+pub fn can_undo(move: Map<Text, Edit>, saved: Map<Text, Passage>) -> Bool {
+  move.all((key, change) => change.after is none or saved.get(key) == change.after)
+}
+
+// `now` is what's saved by the time that Undo is chosen.
+pub proof fn undoing(saved: Map<Text, Passage>, from: Date, to: Date, now: Map<Text, Passage>) {
+  require from != to and saved.has("{from}")
+
+  spec move = to_move(saved, from, to)
+  spec left = saved_after(saved, move, "{to}")
+  claim can_undo(move, now) == (left == saved.get("{to}") or left == now.get("{to}"))
+
+  // Each date is then as it was before the move, unless the old one has been written for since.
+  claim if can_undo(move, now) {
+    every key, change in move {
+      undone(change, now.get(key)) == saved.get(key) or key == "{from}" and now.has(key)
+    }
+  }
 }

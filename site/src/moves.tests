@@ -54,3 +54,37 @@ test "a corrected diary is the one that the right heading would have given" (
   rightly = pasted(passages + [Passage { date: day(right), text: note.text }])
   expect corrected == rightly and Diary(corrected.values()) == Diary(rightly.values())
 }
+
+test "a move to a day that already had the writing can be undone even once that day has gone" {
+  saved = saved_of(["Rain.", "Rain."])
+  move = to_move(saved, day(0), day(1))
+  expect can_undo(move, applied(saved, move)) and can_undo(move, Map())
+}
+
+type Moves = List<(Day, Day)> where it.size <= 6
+
+test "undoing moves in any order neither loses nor repeats any writing" (
+  steps: Moves,
+  order: List<u8>,
+) {
+  texts: List<Text> = ["Rain.", "Snow.", "Hail."]
+  var saved = saved_of(texts), offers = List<Map<Text, Edit>>()
+  for (from, to) in steps {
+    offers.push(to_move(saved, day(from), day(to)))
+    saved = applied(saved, offers[offers.size - 1])
+  }
+
+  for choice in order {
+    if offers.is_empty() { break }
+    move = offers.remove(Int(choice) % offers.size)
+    if not can_undo(move, saved) { continue }
+    back = Map.of(
+      move.keys(),
+      key => (key, Edit { before: none, after: undone(move[key], saved.get(key)) }),
+    )
+    saved = applied(saved, back)
+  }
+
+  written = saved.values().map(entry => entry.text).join("\n\n")
+  expect written.split_text("\n\n").map(it => Text(it)).sorted() == texts.sorted()
+}
