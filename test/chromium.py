@@ -91,6 +91,15 @@ class Tab:
         self.click(".new-subject")
         self.save_subject(names)
 
+    def change_year(self, year):
+        """Moves the open entry to the same day of another year."""
+        self.click(".reader footer button:last-of-type")
+        self.wait_until("document.querySelector('.date-form')?.open")
+        self.run("document.querySelector('.date-form label:last-child input').select()")
+        self.call("Input.insertText", text=str(year))
+        self.click(".date-form .primary")
+        self.wait_until("!document.querySelector('.reader')")
+
 
 class QuietHandler(http.server.SimpleHTTPRequestHandler):
     def log_message(self, *_):

@@ -36,3 +36,16 @@ with open_tab() as tab:
     tab.click(".toast button")
     tab.wait_until("document.querySelector('.summary').innerText.includes('made-up')")
     print(f"Undoing it too took {time.monotonic() - started:.1f} s in all.")
+
+    # Once more, with the burst's last entry headed in the wrong century.
+    tab.paste(diary.replace("\n1 March 2010\n", "\n1 March 1910\n"))
+    tab.click("[role=tab]:last-of-type")
+    tab.click("tbody .link")
+    started = time.monotonic()
+    tab.change_year(2010)
+    print(f"Correcting a date took {time.monotonic() - started:.1f} s.")
+    expect_equal(tab.texts(".period"), ["January 1990 to May 2017"])
+    expect_equal(tab.texts(".summary")[0].split(" in ")[1], "10,000 entries and 1,000,000 words.")
+    tab.click("[data-id='marta 2010-01-01']")
+    tab.wait_until("document.querySelector('.slip')")
+    expect_equal(tab.texts(".slip:last-child figcaption"), ["1 March 2010"])

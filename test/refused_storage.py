@@ -40,6 +40,9 @@ with open_tab() as tab:
     tab.wait_until("document.querySelectorAll('tbody .link').length == 1")
     expect_page(tab, [WARNING], "1 entry and 3 words")
     assert "Erase my diary" not in tab.texts("button")
+    tab.click("tbody .link")
+    tab.change_year(2021)
+    expect_equal(tab.texts("tbody .link"), ["2 January 2021"])
     tab.make_subject("Sun, Hail")
     expect_equal(tab.texts("tbody .link"), ["Sun"])
 

@@ -1,9 +1,9 @@
-import test_tabs { BrowserTab, css, open_tab, role, wait }
+import test_tabs { BrowserTab, becomes_true, css, open_tab, role, wait }
 import ./diary { Passage }
 import ./helpers { day, walks }
 import ./page_helpers {
-  change_date, first_subject, listed, make_subject, open_entry, open_on, open_sample, open_with,
-  paste, saved_copy, summary, type_date,
+  change_date, first_subject, listed, make_subject, names, open_entry, open_on, open_sample,
+  open_with, paste, saved_copy, summary, two_months, type_date,
 }
 import ./pasting
 
@@ -240,4 +240,73 @@ test "undoing a move keeps what has been written for the old date since" {
   wait(1s)
   tab.click("Undo")
   expect saved_copy(tab) == "2019-03-04\nRain.\n\nSnow.\n\n"
+}
+
+// Returns each stroke's outline and all that its fan says, and then the page's other figures.
+fn all_shown(tab: BrowserTab) -> List<Text> {
+  var shown = List<Text>()
+  for name in names(tab) {
+    stroke = "[data-id^={name.lower_ascii()}]"
+    tab.press_in(css(stroke), "enter")
+    shown.push(tab.attribute(css("{stroke} .stroke"), "d") else panic("a stroke has an outline"))
+    shown += tab.texts(css(".slip, .figures"))
+  }
+
+  shown + tab.texts(css(".summary, .period, .tick, tbody tr"))
+}
+
+test "a date that's corrected from a slip gives the page that the right heading would have" {
+  set_time_limit(120s)
+  to = each(day(20), day(-1), day(61))
+  tab = open_with(two_months())
+  tab.click(css("[data-id^=marta]"))
+  tab.click("Read all of 15 January 2020")
+  change_date(tab, to)
+  expect tab.count(css("#sheet:focus, #sheet :focus")) == 1
+  if tab.is_visible("Fold away") { tab.click("Fold away") }
+  rightly = open_tab("/", browser: "other")
+  paste(rightly, two_months().replace("2020-01-15", "{to}"))
+  expect becomes_true(30s, () => [tab, rightly].all(it => it.is_visible("Draw it again")))
+  expect names(tab).has("tax") and all_shown(tab) == all_shown(rightly)
+}
+
+test "an entry can come from any year, and go to either end of the calendar" {
+  set_time_limit(120s)
+  tab = open_with("0219-03-04 Rain.\n2019-03-05 Snow.")
+  open_entry(tab, "4 March 219")
+  change_date(tab, Date { year: 9999, month: 12, day: 31 })
+  tab.click("5 March 2019")
+  change_date(tab, Date { year: 1000, month: 1, day: 1 })
+  wait(1s)
+  tab.reload()
+  expect tab.texts(css(".period")) == ["January 1000 to December 9999"]
+  expect saved_copy(tab) == "1000-01-01\nSnow.\n\n9999-12-31\nRain.\n\n"
+}
+
+test "tabs that all have the form open keep each other's writing" {
+  set_time_limit(120s)
+  tabs = [open_with("2019-03-04 Rain.\n2019-03-05 Snow."), open_tab("/"), open_tab("/")]
+  for at, date in ["4 March 2019", "5 March 2019", "4 March 2019"] {
+    open_entry(tabs[at], date)
+    tabs[at].click("Change date")
+    tabs[at].type("Day", "9")
+  }
+
+  tabs[0].click("Save")
+  tabs[1].click("Save")
+  wait(1s)
+  expect tabs[2].count(css("dialog")) == 0
+  for tab in tabs { expect saved_copy(tab) == "2019-03-09\nRain.\n\nSnow.\n\n" }
+}
+
+test "a move that the device has no room for leaves the entry saved under its old date" {
+  set_time_limit(120s)
+  tab = open_with(only_entry)
+  wait(1s)
+  tab.set_storage_full(true)
+  open_entry(tab, "4 March 2019")
+  change_date(tab, right)
+  wait(1s)
+  expect tab.is_visible("Your changes couldn't be saved on this device.")
+  expect saved_copy(open_tab("/")) == only_entry
 }
