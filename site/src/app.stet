@@ -11,8 +11,12 @@ import ./sheet
 import ./subject_form { SubjectForm }
 import ./subject_list { SubjectList }
 import ./timeline { Timeline }
+import ./typed_date
 
 claim before journal.erase() { dialog.confirm returned true }
+
+// A date that's refused moves nothing.
+claim before journal.move(_, to) { typed_date.read returned to }
 
 // A change has the whole diary read again, which mustn't use up the time that's given to undo it.
 claim before toasts.show_with_button(_, _, _, _) { next_draw returned _ }

@@ -84,6 +84,22 @@ pub fn to_add(saved: Map<Text, Passage>, passages: [Passage]) -> Map<Text, Edit>
   edits
 }
 
+// A lone passage loses none of what its day had, and becomes a new day's entry byte for byte.
+pub proof fn adding_one(saved: Map<Text, Passage>, passage: Passage) {
+  spec key = "{passage.date}"
+  spec after = saved_after(saved, to_add(saved, [passage]), key)
+  claim match saved.get(key) {
+    some(kept) => after is some(both) and both.text.contains(kept.text)
+    none => after == passage
+  }
+
+  if saved.get(key) is some(kept) {
+    prove appears_at(kept.text.bytes, kept.text.bytes, 0)
+  } else {
+    prove is_joined(after?.text else "", "", passage.text)
+  }
+}
+
 fn extended(entry: Passage?, passage: Passage) -> Passage {
   claim holds(result, passage) and is_joined(result.text, entry?.text else "", passage.text)
   claim is_new_to(entry, passage) or entry == result

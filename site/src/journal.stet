@@ -149,7 +149,10 @@ action apply(
   // It's read once, or else each `put` would have it worked out again.
   entries = copy @current
   if is_move and not moves.can_undo(edits, entries) {
-    toasts.show("That move can’t be undone. The entry has been changed again since.", kind: :warning)
+    toasts.show(
+      "That move can’t be undone. The entry has been changed again since.",
+      kind: :warning,
+    )
     return
   }
 

@@ -1,7 +1,7 @@
 // What correcting an entry's date does to the saved entries.
 import time { Date }
 import ./diary { Passage }
-import ./edits { Edit, holds, saved_after, to_add, undone }
+import ./edits { Edit, adding_one, holds, saved_after, to_add, undone }
 
 // Returns the edits that move an entry, or none at all if there's no such entry or it's already
 // there. The new date may have an entry of its own.
@@ -31,7 +31,9 @@ pub fn to_move(saved: Map<Text, Passage>, from: Date, to: Date) -> Map<Text, Edi
 
   if from == to { return Map() }
   entry = saved.get("{from}") else return Map()
-  var edits = to_add(saved, [Passage { date: to, text: entry.text }])
+  corrected = Passage { date: to, text: entry.text }
+  proof adding_one(saved, corrected)
+  var edits = to_add(saved, [corrected])
   edits["{from}"] = Edit { before: entry, after: none }
   edits
 }
