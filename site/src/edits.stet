@@ -93,11 +93,7 @@ pub proof fn adding_one(saved: Map<Text, Passage>, passage: Passage) {
     none => after == passage
   }
 
-  if saved.get(key) is some(kept) {
-    prove appears_at(kept.text.bytes, kept.text.bytes, 0)
-  } else {
-    prove is_joined(after?.text else "", "", passage.text)
-  }
+  if saved.get(key) is some(kept) { prove appears_at(kept.text.bytes, kept.text.bytes, 0) }
 }
 
 fn extended(entry: Passage?, passage: Passage) -> Passage {
