@@ -95,3 +95,101 @@ I saw each of these. README.md names them, apart from the size of the first.
 - **A short addition is dropped if it begins a line that the day has.** Pasting "No" for a day that says
   "No sleep till dawn." adds nothing.
 - **The subject Capt. Hale has no uses** in "I met Capt. Hale.", and nothing on the page says why.
+
+## 8 January 2027, second review, at b4a1e8b
+
+I read the code and drove the built page in Chromium, looking where the review above didn't. Its bugs aren't
+repeated here. I tried some forty more kinds of heading and daily note, and random words in diaries of 5 to
+1,000 entries. These held:
+
+- An emulated phone, 360 pixels wide, by touch, and the ticket's case 1 there by keyboard.
+- Double clicks on Delete and Undo, and six deletions undone in a row.
+- Pastes for one day from two tabs, with one of them frozen or brought back by Back. Both were kept.
+- A paste, a move and a deletion on a full device. The page warned, kept what was saved, and saved the rest
+  once there was room.
+- A million words with curly quotation marks and emoji. Searching, saving a copy, pasting it back, following a
+  subject of 40,000 sentences, a move, and erasing and its Undo each took under 5 s.
+
+I didn't try a real phone, a screen reader or another browser.
+
+### Bugs, worst first
+
+**1. A Markdown link to another day files a daily note under that day, with no warning.** Open this as
+`2019-03-05.md`:
+
+    [2019-03-04](2019-03-04.md) | [2019-03-06](2019-03-06.md)
+
+    Marta came.
+
+- Right: it's the entry for 5 March, as written. The first line only links to the notes on either side, and
+  SPEC.md says that a quotation has the right date. README.md lets a file's opening date overrule its name, but
+  no owner would take a link to yesterday for that, and the same notes with `[[2019-03-04]]` are dated rightly.
+- Seen: it's the entry for 4 March, and begins `(2019-03-04.md) |`. With 400 such notes from 1 January 2020,
+  every entry is a day early, and Marta's 1 to 20 March becomes 29 February to 19 March. The form still counts
+  400 entries, so README.md's advice to check the count doesn't catch it.
+- A link that begins a later line takes the writing below it to that day too.
+
+**2. A weekday or a time after a heading's date lets a sentence carry writing off to another year.** Paste this:
+
+    4 March 2019, Monday
+    Rain.
+
+    1 May 2015 keeps coming back to me. Marta came.
+
+- Right: one entry, for 4 March 2019, as there is under `Monday, 4 March 2019`. README.md says that such a line
+  is a sentence unless the entry began its writing on its date's line, and a weekday is only part of the date.
+- Seen: two entries, and no warning. The one for 1 May 2015 says "keeps coming back to me. Marta came." The same
+  happens under `4 March 2019 (Mon)`, `2019-03-04 Mon` and `4 March 2019, 9pm`, and where a wrapped paragraph
+  happens to break before a date.
+
+**3. A first week, or a diary of long entries, is full of obsessions that are only chance.** Paste what
+`diary(0, entries, length)` in test/long_diaries.py gives. Every word of it is drawn at random, at one rate
+throughout.
+
+- Right: next to none. README.md says that the search picks what chance is unlikely to explain, and that in tests
+  it shows under one coincidence on average in a diary of random words. It doesn't say that those tests have
+  hundreds of entries, of 40 words each.
+- Seen: the counts below, with nothing to say that they're doubtful. One fan reads "2 days, in 2 of 2 entries. It
+  averaged 1 word in 300". Words drawn from English prose did the same. Two diaries of a week, at 300 a day,
+  had 34 and 40, though two of a year had 2 and none.
+
+| Daily entries | Of 100 words | Of 300 | Of 1,000 |
+|-|-|-|-|
+| 7 | 9 | 29 | 109 |
+| 14 | 12 | 23 | 83 |
+| 100 | 0 | 4 | 15 |
+| 365 | 1 | 6 | 7 |
+
+**4. A word that's set aside in the made-up diary can hide her own obsession.** Paste 400 days from 1 January 2020
+of "Woke early and walked the dog.", with " Dad." added for 1 to 20 March. Reload with the database refused, as
+test/refused_storage.py does. Set aside the made-up diary's Dad, and reload as usual.
+
+- Right: her Dad still has its stroke. The page said "nothing that you change here will be saved", and so does
+  README.md.
+- Seen: "Your diary has 0 obsessions", until she finds "Bring back “dad”" above the index.
+- It needs no fault: erase the diary, set aside the made-up Dad, and undo the erase. Hers is hidden then too.
+
+**5. Short names of months, and numbers in words, become obsessions.** Open 400 notes named from `2020-01-01.md`
+on. Each has a title such as `# Wed 1 Jan`, and then "Woke early and walked the dog."
+
+- Right: none but May. README.md says that such a line only repeats the date, and that numbers and most months
+  are never obsessions. With the months in full, only April, May and June are.
+- Seen: 13 obsessions, one for each month from Jan to Dec and Jan again. Likewise "Twenty lengths." on 19 days
+  running gives a stroke to Twenty.
+
+### For the owner to decide
+
+I saw each of these.
+
+- **Pasting the whole diary again brings back a date that was corrected.** Move 4 March 2002 to 2020, and paste
+  the same text with a new day added. The writing is then under both years, and the page only says "Added 2
+  entries." Should it remember a correction, or should README.md say to mend the original too?
+- **A long dash after a weekday can hide a heading.** `Tuesday - 5 March 2019: Snow.` begins an entry. With the
+  `–` that a word processor puts there, it silently joins the day above. So do `5th Of March 2019`,
+  `**Date**: 5 March 2019` and `2019–03–05`. README.md's list of missed headings covers these only in general.
+- **A note's front matter can take all its writing.** In `2019-03-05.md`, `updated:` with `  - 2021-07-01` on the
+  next line files the note under 1 July 2021. README.md names this gap only for a list of plans.
+- **A weekday that contradicts its date isn't pointed out.** `Tuesday 1 January 2018`, straight after
+  `Monday 31 December 2018`, is filed a year early. That's the ticket's January slip, and the form could see it.
+- **A stroke can run across years with no entries.** In a diary of 2010 and 2020 alone, "Christmas" in the last ten
+  entries of one and the first five of the other is an obsession of "9 years, in 15 of 15 entries".
