@@ -1,3 +1,7 @@
+import ./diary { Diary }
+import ./helpers { day, walks }
+import ./obsessions
+
 const note = "[[2019-03-03]] | [[2019-03-05]]\n\nMet Marta."
 
 fn with_note(text: Str) -> Draft {
@@ -20,6 +24,32 @@ test "a date beside a note's link is still a heading" {
     ("[2019-03-05] [[Marta]]", "[[Marta]]"),
   )
   expect listed(with_note("Sun.\n\n{line}")) == ["2019-03-04 Sun.", "2019-03-05 {entry}"]
+}
+
+test "notes that begin with Markdown links to their neighbors are each their own day's entry" {
+  var draft = Draft(), notes = walks(number => if 60 <= number < 80 { "Marta." } else { "" })
+  for number, edit written in notes {
+    (before, after) = (day(number - 1), day(number + 1))
+    written.text = "[{before}]({before}.md) | [{after}]({after}.md)\n\n{written.text}"
+    expect draft.add_file("{written.date}.md", written.text)
+  }
+
+  paste = draft.read(:day_first)
+  expect paste == Paste { passages: notes }
+  expect obsessions.find(Diary(paste.passages))
+      .map(it => "{it.label} {it.beginning.date} {it.end.date}")
+    == ["Marta 2020-03-01 2020-03-20"]
+}
+
+test "a date in square brackets is still a note's heading, if it links to nothing" {
+  (text, entry) = each(
+    ("[4 March 2019]\nMarta came.", "Marta came."),
+    ("[4 March 2019] (at home)", "(at home)"),
+    ("[4 March 2019]\n(Marta came.)", "(Marta came.)"),
+  )
+  var draft = Draft()
+  expect draft.add_file("2019-03-05.md", text)
+  expect listed(draft) == ["2019-03-04 {entry}"]
 }
 
 test "what's pasted above or below a note is read as a paste, even with the same links" {

@@ -191,6 +191,17 @@ test "a daily note is its own day's entry, with its links as they were written" 
   expect copies[1] == copies[0]
 }
 
+test "a Markdown link on a later line of a note stays in its entry, and in a copy" {
+  set_time_limit(120s)
+  note = "Rain.\n\n[4 March 2019](2019-03-04.md)\n\nMarta came."
+  tab = start_opening([("2019-03-05.md", note)])
+  expect tab.texts(css(".preview")) == ["1 entry, for 5 March 2019."]
+  tab.click("Add to my diary")
+  copies = restore_from_copy(tab)
+  expect entries_in(copies[0]) == ["2019-03-05 {note}"]
+  expect copies[1] == copies[0]
+}
+
 test "a file that's named for a day still goes by its other headings" {
   tab = start_opening([("2019-03-31.txt", "1 March 2019\nSnow.\n2 March 2019\nThaw.")])
   expect tab.texts(css(".preview")) == ["2 entries, from 1 March 2019 to 2 March 2019."]
