@@ -291,16 +291,29 @@ table Target | before: Str | after: Str {
   section    | ""          | "#Plans"
 }
 
-data Reference { line: Linked, target: Target, day: Day, has_gap: Bool }
+// In each of these, % stands for a date as she spells it, and $ for the same date in a file's name.
+table Notation | text: Str {
+  wiki         | "[[%]]"
+  markdown     | "[%]($.md)"
+  bold         | "[**%**]($.md)"
+  titled       | "[%](../$.md \"That day\")"
+  nested       | "[[Diary] %](<$.md>)"
+  no_address   | "[%]()"
+  worded       | "[Yesterday]($)"
+  in_folder    | "[Before](notes(old)/day-$)"
+}
+
+data Reference { line: Linked, notation: Notation, target: Target, day: Day, has_gap: Bool }
 
 // It's a line with a link, and some writing below it.
 fn Reference.text(self, order: Order) -> Text {
-  link = "[[{@target.before}{spell(@day.date, @day.spelling, order)}{@target.after}]]"
+  shown = "{@target.before}{spell(@day.date, @day.spelling, order)}{@target.after}"
+  link = @notation.text.replace("%", shown).replace("$", "{@day.date}")
   "{if @has_gap { "\n" } else { "" }}{@line.text.replace("%", link)}\nRain again."
 }
 
 // A note may have one more heading, with links below that too. In a journal, a link is a heading.
-type Document = note(Date, Reference, (Day, Reference)?) | journal(Date)
+type Document = note(Date, Reference, (Day, Reference)?) | journal(Date, is_markdown: Bool)
 
 fn opened(files: [(Text, Text)], order: Order) -> Paste {
   var draft = Draft()
@@ -327,9 +340,13 @@ test "a link is writing wherever it stands in a note, and still a heading in oth
 
         files.push(("{date}.md", text))
       }
-      :journal(date) => {
+      :journal(date, false) => {
         files.push(("journal.md", "[[{date}]]\nSun."))
         passages.push(Passage { date, text: "Sun." })
+      }
+      :journal(date, true) => {
+        files.push(("journal.md", "[{date}]({date}.md)\nSun."))
+        passages.push(Passage { date, text: "({date}.md)\nSun." })
       }
     }
   }

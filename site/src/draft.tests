@@ -4,6 +4,11 @@ import ./obsessions
 
 const note = "[[2019-03-03]] | [[2019-03-05]]\n\nMet Marta."
 
+// Rewrites a text's links in one notation or the other.
+fn notated(text: Str, is_markdown: Bool) -> Text {
+  if is_markdown { text.replace("[[", "[").replace("]]", "](note.md)") } else { text }
+}
+
 fn with_note(text: Str) -> Draft {
   var draft = Draft()
   expect draft.add_file("2019-03-04.md", text)
@@ -66,9 +71,10 @@ test "a note's links are still links when she edits them" {
     ("\n\nMet", " Met"),
     ("Marta", "Ann"),
   )
-  var draft = with_note(note)
-  draft.rewrite(draft.text.replace(part, mended))
-  expect listed(draft) == ["2019-03-04 {note.replace(part, mended)}"]
+  is_markdown = each(false, true)
+  var draft = with_note(notated(note, is_markdown))
+  draft.rewrite(draft.text.replace(notated(part, is_markdown), notated(mended, is_markdown)))
+  expect listed(draft) == ["2019-03-04 {notated(note.replace(part, mended), is_markdown)}"]
 }
 
 test "a note's links are forgotten once the form is emptied" {
