@@ -20,7 +20,7 @@ pub fn Draft.add_file(edit self, name: Str, text: Str) -> Bool {
   if @text.is_blank() { @is_linked.clear() }
   added = if @text.is_blank() { longer[..] } else { longer[@text.size + 1..] }
   is_note = pasting.date_in_name(name) is not none
-  for line in added.split('\n') { @is_linked.push(is_note and line.contains("[[")) }
+  for line in added.split('\n') { @is_linked.push(is_note and links.may_be_in(line)) }
 
   @text = longer
   true
