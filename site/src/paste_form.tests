@@ -1,5 +1,5 @@
 import test_tabs { BrowserTab, css, open_tab, role, wait }
-import ./page_helpers { names, open_with, paste, start_pasting, summary, two_months }
+import ./page_helpers { names, open_with, paste, saved_copy, start_pasting, summary, two_months }
 
 with test_tabs
 
@@ -38,6 +38,43 @@ test "what can't be dated stays in the form until it's mended" {
   tab.type("Dated entries", "1 Mar 2019\nA thaw.")
   tab.click("Add to my diary")
   expect summary(tab) == "Your diary has 0 obsessions in 2 entries and 3 words."
+}
+
+const needs_date = "“Tuesday” needs a day, a month and a year in four figures."
+
+fn mend(tab: BrowserTab, heading: Str, mended: Str) {
+  tab.type("Dated entries", tab.value("Dated entries").replace_first(heading, mended))
+}
+
+test "mending one Tuesday leaves the other in the form" {
+  set_time_limit(120s)
+  tab = open_tab("/")
+  paste(
+    tab,
+    "Monday 4 March 2019\nRain.\n\nTuesday\nSnow.\n\nMonday 11 March 2019\nFog.\n\nTuesday\nMarta came.",
+  )
+  expect tab.texts(css(".leftovers li")) == [needs_date, needs_date]
+  mend(tab, "Tuesday", "Tuesday 5 March 2019")
+  expect tab.texts(css(".leftovers li")) == [needs_date]
+  tab.click("Add to my diary")
+  expect tab.value("Dated entries") == "Tuesday\nMarta came."
+  mend(tab, "Tuesday", "Tuesday 12 March 2019")
+  tab.click("Add to my diary")
+  expect summary(tab) == "Your diary has 0 obsessions in 4 entries and 5 words."
+  expect entries_in(saved_copy(tab))
+    == ["2019-03-04 Rain.", "2019-03-05 Snow.", "2019-03-11 Fog.", "2019-03-12 Marta came."]
+}
+
+test "mending a month leaves the Tuesday below it in the form, which says why" {
+  set_time_limit(120s)
+  tab = open_tab("/")
+  paste(tab, "5 Febuary 2019\nRain.\n\nMonday 11 February 2019\nSnow.\n\nTuesday\nMarta came.")
+  mend(tab, "Febuary", "February")
+  tab.click("Add to my diary")
+  expect tab.value("Dated entries") == "Tuesday\nMarta came."
+  expect tab.texts(css(".leftovers li")) == [needs_date]
+  tab.press("escape")
+  expect entries_in(saved_copy(tab)) == ["2019-02-05 Rain.", "2019-02-11 Snow."]
 }
 
 test "a heading that gives no single whole date stays in the form, which says why" {
