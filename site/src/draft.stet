@@ -3,7 +3,7 @@
 import ./dates { Order }
 import ./line_breaks
 import ./links
-import ./pasting { Paste }
+import ./pasting { Leftover, Paste }
 
 // The text has plain line breaks, and `is_linked` has an answer for each of its lines.
 pub type Draft { pub readonly text: Text, is_linked: List<Bool> }
@@ -24,6 +24,11 @@ pub fn Draft.add_file(edit self, name: Str, text: Str) -> Bool {
 
   @text = longer
   true
+}
+
+// Leaves only what couldn't be dated, for her to mend.
+pub fn Draft.hand_back(edit self, leftovers: [Leftover]) {
+  @rewrite(leftovers.map(leftover => leftover.text).join("\n\n"))
 }
 
 // Puts another text in its place. The lines at each end that haven't changed are read as they were,

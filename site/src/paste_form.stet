@@ -59,7 +59,7 @@ pub view PasteForm(on.close) {
 
     // What's left is still to be read in this order, though it may no longer show which that is.
     @chosen_order = if @paste.leftovers.is_empty() { none } else { @order }
-    @draft.rewrite(@paste.leftovers.map(leftover => leftover.text).join("\n\n"))
+    @draft.hand_back(@paste.leftovers)
     if @draft.text.is_empty() { on.close() }
   }
 
