@@ -84,7 +84,7 @@ test "a note's links are forgotten once the form is emptied" {
   expect listed(draft) == ["2019-03-03 Snow."]
 }
 
-type Step = open(Text) | append(Text) | replace_all(Text)
+type Step = open(Text) | append(Text) | replace_all(Text) | add
 
 test "each line has its answer, whatever is opened or typed" (steps: List<Step>) {
   var draft = Draft()
@@ -93,9 +93,11 @@ test "each line has its answer, whatever is opened or typed" (steps: List<Step>)
       :open(text) => _ = draft.add_file("2019-03-04.md", text)
       :append(text) => draft.rewrite(draft.text + text)
       :replace_all(text) => draft.rewrite(text)
+      :add => draft.hand_back(draft.read(:day_first).leftovers)
     }
 
     expect draft.is_linked.size == line_breaks.plain(draft.text).count("\n") + 1
+    expect draft.is_handed_back.size == draft.is_linked.size
   }
 }
 
@@ -104,4 +106,70 @@ test "a file's lines are counted after a draft that ends with an old Mac's line 
   draft.rewrite("2019-03-01 Snow.\r")
   expect draft.add_file("2019-03-04.md", note)
   expect listed(draft) == ["2019-03-01 Snow.", "2019-03-04 {note}"]
+}
+
+// Returns the form as it is once the text has been added.
+fn after_adding(text: Str) -> Draft {
+  var draft = Draft()
+  draft.rewrite(text)
+  draft.hand_back(draft.read(:day_first).leftovers)
+  draft
+}
+
+const two_faults = "5 Marhc 2019\nTuesday\nRain.\n\n11 March 2019\nFog.\n\nTuesday\nMarta came."
+
+test "only the Tuesday that was handed back is held, whatever else changes at once" {
+  (text, dated, left) = each(
+    ("5 March 2019\nTuesday\nRain.\n\nTuesday\nAnn came.", "Tuesday\nRain.", "Tuesday\nAnn came."),
+    ("5 March 2019\nRain.\nTuesday \nMarta came.", "Rain.", "Tuesday \nMarta came."),
+  )
+  var draft = after_adding(two_faults)
+  draft.rewrite(text)
+  expect listed(draft) == ["2019-03-05 {dated}", "? {left}"]
+}
+
+test "of two like lines, the one that's left may be the heading, so it's held" {
+  var draft = after_adding(two_faults)
+  draft.rewrite(draft.text.replace("Marhc", "March"))
+  draft.rewrite("5 March 2019\nTuesday\nMarta came.")
+  expect listed(draft) == ["? Tuesday\nMarta came."]
+}
+
+test "a piece is still held if she empties the form, and pastes or types it back" {
+  var draft = after_adding(two_faults)
+  (whole, step) = (draft.text.replace("Marhc", "March"), each(1, 100))
+  while not draft.text.is_empty() {
+    draft.rewrite(Text(draft.text.first_bytes(max(draft.text.size - step, 0))))
+  }
+
+  for typed in 0..whole.size by step { draft.rewrite(whole.first_bytes(typed + step)) }
+
+  expect listed(draft) == ["2019-03-05 Tuesday\nRain.", "? Tuesday\nMarta came."]
+}
+
+test "a day that's pasted afresh has its own weekday, though a piece began the same way" {
+  var draft = after_adding(two_faults)
+  draft.rewrite("")
+  draft.rewrite("12 March 2019\nTuesday\nMarta came.")
+  expect listed(draft) == ["2019-03-12 Tuesday\nMarta came."]
+}
+
+test "deleting a piece's own heading joins it to the one above" {
+  var draft = after_adding(two_faults)
+  draft.rewrite(draft.text.replace("Marhc", "March").replace("Tuesday\nMarta", "Marta"))
+  expect listed(draft) == ["2019-03-05 Tuesday\nRain.\n\nMarta came."]
+}
+
+test "writing that had no heading takes one that's put above it, but doesn't join another day" {
+  var draft = after_adding("Notes.\n\n4 March 2019\nRain.")
+  draft.rewrite("1 March 2019\nSnow.\n\nNotes.")
+  expect listed(draft) == ["2019-03-01 Snow.", "? Notes."]
+  draft.rewrite("1 March 2019\nSnow.\n\n2 March 2019\n\nNotes.")
+  expect listed(draft) == ["2019-03-01 Snow.", "2019-03-02 Notes."]
+}
+
+test "a date that was handed back can still be read in the other order" {
+  draft = after_adding("13/1/2019\nRain.\n1/14/2019\nSnow.")
+  expect listed(draft) == ["? 1/14/2019\nSnow."]
+  expect draft.read(:month_first).passages.map(it => "{it.date} {it.text}") == ["2019-01-14 Snow."]
 }

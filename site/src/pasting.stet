@@ -86,9 +86,10 @@ type Above {
 type Section { heading: Heading?, text: Text } where text.is_boundary(heading?.size else 0)
 
 // `is_linked` says which lines are a daily note's and have links, whose dates are never headings.
-pub fn read(text: Str, order: Order, is_linked: [Bool] = []) -> Paste {
+// `is_handed_back` says which lines begin a piece that was handed back, and so begin one still.
+pub fn read(text: Str, order: Order, is_linked: [Bool] = [], is_handed_back: [Bool] = []) -> Paste {
   // No section's writing is dropped. It's under its own heading's date, or else it's handed back.
-  claim every section in sections(text, order, is_linked) {
+  claim every section in sections(text, order, is_linked, is_handed_back) {
     section.is_empty()
       or (any passage in result.passages { section.gives(passage) })
       or any leftover in result.leftovers { section.hands_back(leftover) }
@@ -96,23 +97,23 @@ pub fn read(text: Str, order: Order, is_linked: [Bool] = []) -> Paste {
 
   // Nothing is made up or repeated.
   claim every passage in result.passages {
-    any section in sections(text, order, is_linked) { section.gives(passage) }
+    any section in sections(text, order, is_linked, is_handed_back) { section.gives(passage) }
   }
 
   claim every leftover in result.leftovers {
-    any section in sections(text, order, is_linked) { section.hands_back(leftover) }
+    any section in sections(text, order, is_linked, is_handed_back) { section.hands_back(leftover) }
   }
 
   claim result.passages.size + result.leftovers.size
-    == sections(text, order, is_linked).count(it => not it.is_empty())
+    == sections(text, order, is_linked, is_handed_back).count(it => not it.is_empty())
 
   var paste = Paste {}
-  for section in sections(text, order, is_linked) { paste.add(section) }
+  for section in sections(text, order, is_linked, is_handed_back) { paste.add(section) }
 
   paste
 }
 
-fn sections(pasted: Str, order: Order, is_linked: [Bool]) -> List<Section> {
+fn sections(pasted: Str, order: Order, is_linked: [Bool], is_handed_back: [Bool]) -> List<Section> {
   claim result.flat_map(section => section.text.bytes) == line_breaks.plain(pasted).bytes
   claim every section in result { section.is_well_headed(order) }
 
@@ -138,9 +139,13 @@ fn sections(pasted: Str, order: Order, is_linked: [Bool]) -> List<Section> {
       next = trailing_heading(seen, order, has_links)
     }
 
-    if next is some(heading) {
+    // Writing that was handed back with no heading is mended by putting one straight above it.
+    is_held = is_handed_back.get(number) == true
+    if is_held and next is none { next = heading_by_itself(seen, order, has_links) }
+    if next is not none or is_held and not is_only_heading(text[start..at], above.heading) {
       found.push(Section { heading: above.heading, text: text[start..at] })
-      (above.heading, start) = (Heading { ..heading, size: heading.size_in(line, seen) }, at)
+      above.heading = next.map(heading => Heading { ..heading, size: heading.size_in(line, seen) })
+      start = at
     }
 
     above.is_mid_sentence = next is none and sentences.runs_on(seen)
@@ -214,6 +219,13 @@ fn trailing_heading(line: Str, order: Order, has_links: Bool) -> Heading? {
   if has_links and links.has_last_digit(line) { none } else { labeled_heading(line, order) }
 }
 
+// Reads a line that's known to begin a piece, whatever is above it.
+fn heading_by_itself(line: Str, order: Order, has_links: Bool) -> Heading? {
+  leading_heading(line, order, Above {}, has_links)
+    else trailing_heading(line, order, has_links)
+    else lone_weekday(line).map(_ => Heading { date: :no_year, size: line.size })
+}
+
 // Reads a line such as "Tuesday 5th" or "5–6 March 2019".
 fn loose_heading(line: Str) -> Heading? {
   claim if result is some(heading) { heading.size == line.size and heading.date is not :whole(_) }
@@ -224,10 +236,13 @@ fn loose_heading(line: Str) -> Heading? {
 // "Monday 4th", straight below "4 March 2019", is the second line of that heading. `section` is the
 // current one, so far.
 fn repeats_heading(line: Str, current: Heading?, section: Str) -> Bool {
-  current is some(above)
-    and above.date is :whole(day)
-    and looks.is_blank(section[above.size..])
+  current?.date is some(:whole(day))
+    and is_only_heading(section, current)
     and loose_dates.repeats(unadorned(line), day)
+}
+
+fn is_only_heading(section: Str, heading: Heading?) -> Bool {
+  heading is some(its) and looks.is_blank(section[its.size..])
 }
 
 fn unadorned(line: Str) -> Str { unicode.trim_where(undecorated(line), is_ornament) }
@@ -332,11 +347,16 @@ fn is_ornament(char: Char) -> Bool {
 fn other_weekday(line: Str, current: Heading?) -> Heading? {
   claim if result is some(heading) { heading.size == line.size and heading.date is not :whole(_) }
 
+  weekday = try lone_weekday(line)
+  some(:whole(date)) = current?.date else return none
+  if date.weekday() == weekday { none } else { Heading { date: :no_year, size: line.size } }
+}
+
+// Reads a line that has only a weekday's full name.
+fn lone_weekday(line: Str) -> Int? {
   name = line.trim().trim_start_chars(decoration).trim_end_chars(ascii_set("#*_=]:"))
   weekday = try dates.weekday_named(name)
-  some(:whole(date)) = current?.date else return none
-  if date.weekday() == weekday or not name.lower_ascii().ends_with("day") { return none }
-  Heading { date: :no_year, size: line.size }
+  if name.lower_ascii().ends_with("day") { weekday } else { none }
 }
 
 // Returns the order that makes real days of more of the text's dates, or none if it's a tie.
