@@ -1,6 +1,6 @@
 // Words that are drawn at one rate throughout have no obsessions, so any that's found is chance.
 import random
-import ./diary { Diary }
+import ./diary { Diary, Passage }
 import ./helpers { day, diary_of }
 import ./obsessions
 
@@ -44,4 +44,55 @@ test "ten entries running are a stroke, in a month of long entries and in a year
       .filter(it => it.word == "marta")
       .map(it => (it.beginning.date, it.end.date))
     == [(day(first), day(first + 9))]
+}
+
+// Each tenfold step between the two is as likely as any other.
+fn somewhere(edit rng: random.Rng, range: (Int, Int)) -> Int {
+  (low, high) = range
+  (F64(low) * (F64(high) / F64(low)).pow(rng.float())).round().to_int_clamped(low, high)
+}
+
+// Half the diaries are daily, and half have entries of one length. Each has ten words that are
+// planted in most of a dozen entries, if `is_planted`, and in a few strays elsewhere.
+fn any_diary(edit rng: random.Rng, entries: Int, length: Int, is_planted: Bool = false) -> Diary {
+  (longest_gap, spread) = ([1, 14][rng.below(2)], [1, 3][rng.below(2)])
+  starts = List.filled_by(if is_planted { 10 } else { 0 }, _ => rng.below(entries - 12))
+  var passages = List<Passage>(), number = 0
+  for at in 0..entries {
+    var text = drawn(edit rng, somewhere(edit rng, (max(length / spread, 1), length * spread)))
+    for topic, start in starts {
+      if rng.chance(if start <= at < start + 12 { 0.8 } else { 0.01 }) { text.add(" real{topic}") }
+    }
+
+    passages.push(Passage { date: day(number), text })
+    number += somewhere(edit rng, (1, longest_gap))
+  }
+
+  Diary(passages)
+}
+
+test "a diary of any size and pace has under one obsession by chance, on average" {
+  set_time_limit(5m)
+  entries = each((2, 6), (6, 15), (15, 50), (50, 200))
+  length = each((3, 30), (30, 300), (300, 3000))
+  var rng = random.new(entries.0 * length.0)
+  found = List.filled_by(16, _ => {
+    (its_entries, its_length) = (somewhere(edit rng, entries), somewhere(edit rng, length))
+    obsessions.find(any_diary(edit rng, its_entries, its_length)).size
+  })
+
+  expect found.sum() < found.size
+}
+
+test "19 clear bursts in 20 are found, among entries of any length" {
+  set_time_limit(5m)
+  length = each((3, 30), (30, 300), (300, 1000))
+  var rng = random.new(length.0), real = 0
+  for _ in 0..12 {
+    (entries, its_length) = (somewhere(edit rng, (100, 300)), somewhere(edit rng, length))
+    found = obsessions.find(any_diary(edit rng, entries, its_length, is_planted: true))
+    real += Set.of(found.map(it => it.word).filter(word => word.starts_with("real"))).size
+  }
+
+  expect real >= 114
 }
