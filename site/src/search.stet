@@ -23,6 +23,9 @@ const leeway = 1.5
 // Entries' lengths always vary, so a share is believed up to this many times what the tally says.
 const most_overstated = 1.5
 
+// Entries with up to this many different words need no more evidence for their length.
+const small_vocabulary = 20.0
+
 // An entry that uses a word, by its position in the diary, and the word's share and tally there.
 pub data Mention { entry: Size, parts: Size, tally: Int }
 
@@ -43,6 +46,8 @@ pub type Backdrop {
   vocabulary_before: List<F64>,
   time_before: List<Size>,
   longest_span: F64,
+  // How many different words an entry has, on average.
+  usual_vocabulary: F64,
 }
 
 pub fn Backdrop.new(sizes: [Size], spans: [Span]) -> Backdrop {
@@ -53,7 +58,8 @@ pub fn Backdrop.new(sizes: [Size], spans: [Span]) -> Backdrop {
     longest = max(longest, spans[at])
   }
 
-  Backdrop { vocabulary_before, time_before, longest_span: F64(longest) }
+  usual_vocabulary = F64(sizes.sum()) / F64(sizes.size)
+  Backdrop { vocabulary_before, time_before, longest_span: F64(longest), usual_vocabulary }
 }
 
 fn Backdrop.vocabulary(self, stretch: Stretch) -> F64 {
@@ -103,11 +109,20 @@ fn Backdrop.norm(
   Norm { measure, total, usual }
 }
 
-// Every word is tried against the whole diary, so luck has thousands of chances there. Only a few
-// are tried for a flare, which is a burst within a burst, so less evidence will do.
-pub table Goal | caution: F64 {
-  burst        | 2.3
-  flare        | 1.4
+// Every word is tried against the whole diary, so luck has thousands of chances there, and more
+// with each further word that the entries use. Only a few are tried for a flare, which is a burst
+// within a burst, so less evidence will do.
+pub table Goal | for_entries: F64 | for_words: F64 | least_evidence: F64 {
+  burst        | 2.3              | 0.8            | 4.0
+  flare        | 1.4              | 0.0            | 1.0
+}
+
+// More entries have more coincidences, and so do entries with more words. The figures are fitted to
+// diaries of random words, such as those in chance.tests.
+fn Goal.evidence_needed(self, within: Stretch, backdrop: Backdrop) -> F64 {
+  wordiness = max(1.0, backdrop.usual_vocabulary / small_vocabulary)
+  by_size = @for_entries * F64(within.length()).ln() + @for_words * wordiness.ln() - 2.2
+  max(@least_evidence, by_size)
 }
 
 // The entries that a stretch is compared with, and the evidence that it needs to stand out there.
@@ -128,9 +143,7 @@ pub fn propose(
   backdrop: Backdrop,
 ) -> List<Stretch> {
   if mentions.size < 2 { return [] }
-
-  // A longer diary has more coincidences, so it needs more evidence.
-  evidence_needed = max(1.0, goal.caution * F64(within.length()).ln() - 2.2)
+  evidence_needed = goal.evidence_needed(within, backdrop)
   overall = backdrop.average(mentions, within)
   share = backdrop.norm(:share, mentions, overall, within.length())
   tally = backdrop.norm(:tally, mentions, overall, within.length())

@@ -24,9 +24,9 @@ test "a burst is found from its first mention to its last" {
   expect found("{quiet(40)}1231") == [(40, 43)]
 }
 
-test "a diary of a few entries can have a burst" {
-  expect found("..121...") == [(2, 4)]
-  expect found("..22.") == [(2, 3)]
+test "a diary of a few weeks can have a burst, and one of ten entries is too short to tell" {
+  expect found("..1221{quiet(15)}") == [(2, 5)]
+  expect found("..2222....") == []
 }
 
 test "a word that's in every entry can still burst" {
@@ -65,7 +65,9 @@ test "one extraordinary entry doesn't make a burst of its ordinary neighbors" {
 type Digit = Int where 0 <= it <= 3
 
 test "stretches are in order and apart" (uses: List<Digit>) {
-  picture = uses.map(count => if count == 0 { quiet(9) } else { "{count}" }).join("")
-  stretches = found(picture + quiet(20))
+  times = each(1, 5)
+  picture =
+    uses.map(count => (if count == 0 { quiet(9) } else { "{count}" }).repeat(times)).join("")
+  stretches = found(picture + quiet(20 * times))
   for at in 1..stretches.size { expect stretches[at - 1].1 < stretches[at].0 }
 }

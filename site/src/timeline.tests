@@ -65,7 +65,7 @@ test "a fan's averages go by time, and its count by entries" {
 }
 
 test "a sentence that's both beginning and peak is shown once" {
-  entries = List.filled_by(9, at => match at {
+  entries = List.filled_by(20, at => match at {
     1 => "{day(at)} Flu, flu!"
     2 | 3 => "{day(at)} The flu lingers."
     else => "{day(at)} {ordinary}"
@@ -78,7 +78,7 @@ test "a sentence that's both beginning and peak is shown once" {
 }
 
 test "a sentence that's both peak and end is shown once, after the beginning" {
-  entries = List.filled_by(9, at => match at {
+  entries = List.filled_by(20, at => match at {
     1 | 2 => "{day(at)} The flu lingers."
     3 => "{day(at)} Flu, flu!"
     else => "{day(at)} {ordinary}"
