@@ -22,6 +22,20 @@ test "a name crosses any spaces or punctuation, but not the end of a sentence" {
   expect uses(["Tom, Mr Hale"], "Mr. Hale. Mr Tom.") == ["Tom: Mr. Hale", "Tom: Tom"]
 }
 
+test "a title or initials don't cut a name, or its sentence" {
+  (name, sentence) = each(
+    ("Mr. Hale", "I saw 'Mr. Hale' go."),
+    ("Mr. Hale", "I saw *Mr. Hale* go."),
+    ("Mr. Hale", "Then he came—Mr. Hale himself."),
+    ("Dr. Rao", "Rang [[Dr. Rao]] again."),
+    ("J. Smith", "All came (J. Smith too)."),
+    ("É. Zola", "Read É. Zola."),
+    ("U.S. Army", "The U.S. Army came."),
+  )
+  expect sentences.spans(sentence).size == 1
+  expect uses([name], sentence) == ["{name}: {name}"]
+}
+
 test "a name goes on over a line that an editor wrapped, even in a short sentence" {
   text = "We walked the whole way along the river, and back. Then New\nYork."
   expect uses(["New York"], text) == ["New York: New\nYork"]

@@ -1,5 +1,5 @@
 import test_tabs { css, open_blank_tab, open_tab, role, wait }
-import ./helpers { courtship, hive, visit }
+import ./helpers { courtship, hive, visit, walks }
 import ./page_helpers {
   first_subject, make_subject, names, open_on, open_with, paste, summary, two_months,
 }
@@ -21,6 +21,20 @@ test "a subject with no stroke has its figures, and all of its sentences" {
   tab.scroll_by("Sentences", 0, 100_000)
   wait(1s)
   expect tab.texts(css(".sentence")).last() == "3 February 2021 Tom."
+}
+
+test "a sentence with a title or initials is quoted whole, and is a use of its subject" {
+  set_time_limit(120s)
+  (sentence, word, name) = each(
+    ("“Mr. Hale is here,” she said.", "hale", "Mr. Hale"),
+    ("Read C.S. Lewis all day.", "lewis", "C.S. Lewis"),
+  )
+  tab = open_on(walks(number => if 60 <= number < 80 { sentence } else { "" }))
+  tab.click(css("[data-id='{word} 2020-03-01']"))
+  expect tab.texts(css(".slip blockquote")) == [sentence, sentence]
+  tab.press("escape")
+  make_subject(tab, [name])
+  expect first_subject(tab) == "{name} | {name} | 20 | 20 | 1 March 2020 | 20 March 2020 | 1"
 }
 
 test "a phrase has its own stroke, and the diary has as many words as before" {
