@@ -88,9 +88,36 @@ fn is_full_stop(chunk: Str, rest: Str) -> Bool {
 
   // In `"Why?" she asked` and `well... perhaps`, the sentence goes on.
   if ["!", "?", "…", "..."].any(mark => bare.ends_with(mark)) { return not starts_lowercase(rest) }
-  word = bare.strip_suffix(".") else return false
-  is_initial = word.size == 1 and word != "I" and word[0] is 'A'..='Z'
-  not is_initial and not abbreviations.has(word.trim_start_chars(ascii_set("(\"")).lower_ascii())
+  bare.strip_suffix(".") is some(stopped) and not ends_in_short_form(stopped)
+}
+
+// Whether the stop after this belongs to an abbreviation, or to the last of some initials.
+fn ends_in_short_form(chunk: Str) -> Bool {
+  (before, word) = unicode.split_suffix_where(chunk, it => it == '.' or unicode.is_word_char(it))
+  is_initials = word != "I" and word.split_text(".").all(is_one_capital)
+  (is_initials or abbreviations.has(word.lower_ascii())) and sets_off_word(before)
+}
+
+// Its accent may be a character of its own.
+fn is_one_capital(text: Str) -> Bool {
+  var rest = text
+  rest.next_char() is some(first)
+    and unicode.is_upper(first)
+    and rest.char_list().all(it => unicode.mark_category(it) is not none)
+}
+
+// A quotation mark, a bracket, a star or a dash does, unlike what's before the last letter of
+// "5°C" or "DON'T".
+fn sets_off_word(before: Str) -> Bool {
+  var rest = before
+  mark = rest.next_back() else return true
+  if mark is '\'' | '’' {
+    return not (rest.next_back() is some(last) and unicode.is_word_char(last))
+  }
+
+  mark is '"' | '`' | '<' | '>' | '*' | '_' | '−'
+    or unicode.category(mark) is :initial_punctuation | :final_punctuation | :open_punctuation
+      | :close_punctuation | :dash_punctuation | :space_separator
 }
 
 pub fn starts_lowercase(text: Str) -> Bool {
