@@ -162,6 +162,24 @@ test "a heading's label or punctuation isn't writing beside its date" {
     == 2
 }
 
+test "a weekday or a time after a date doesn't let a sentence begin another year's entry" {
+  (heading, kept) = each(
+    ("4 March 2019, Monday", "Monday"),
+    ("4 March 2019 (Mon)", "(Mon)"),
+    ("2019-03-04 Mon", "Mon"),
+    ("4 March 2019, 9pm", "9pm"),
+    ("2019-03-04 Mon 21:14", "Mon 21:14"),
+  )
+  body = "Rain.\n\n1 May 2015 keeps coming back to me. Marta came."
+  expect listed("{heading}\n{body}") == ["2019-03-04 {kept}\n{body}"]
+}
+
+test "any other word after a date is still writing" {
+  writing = each("Monday: Rain.", "Lisbon", "Monday, Lisbon", "9pm, late", "Sun.", "9", "72.50")
+  expect listed("4 March 2019, {writing}\n1 May 2015 met Marta")
+    == ["2019-03-04 {writing}", "2015-05-01 met Marta"]
+}
+
 test "a weekday with its day, or a range of days, is handed back with its writing" {
   heading = each("Tuesday 5th", "Tue 5/3", "5–6 March 2019")
   paste = read("4 March 2019\nRain.\n\n{heading}\nSun.", :day_first)
