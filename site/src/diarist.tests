@@ -152,6 +152,92 @@ test "a copy of her diary reads back as the same entries" (days: List<Day>, orde
   expect pasting.read(pasting.write(entries), order) == Paste { passages: entries }
 }
 
+// In each of these, % stands for a weekday's name, $ for its first three letters, and # for a time.
+table Stamp | before: Str | text: Str {
+  weekday   | ", "        | "%"
+  short     | " "         | "$"
+  stopped   | ". "        | "$."
+  bracketed | " "         | "($)"
+  dashed    | " – "       | "%"
+  starred   | " "         | "% **#**"
+  time      | ", "        | "#"
+  at_time   | " "         | "at #"
+  both      | " "         | "$ #"
+  reversed  | " | "       | "#, %"
+}
+
+table Hour | text: Str {
+  evening  | "9pm"
+  spaced   | "12 AM"
+  dotted   | "9.15 p.m."
+  clock    | "21:14"
+  seconds  | "00:14:05"
+  noon     | "noon"
+}
+
+data Stamped { day: Day, stamp: Stamp, hour: Hour, is_lowercase: Bool }
+
+// It's what follows the date, and stays in the entry.
+fn Stamped.kept(self) -> Text {
+  names = ["Monday", "Tuesday", "Wednesday", "Thursday", "Friday", "Saturday", "Sunday"]
+  name = names[@day.date.weekday() - 1]
+  text = @stamp.text.replace("%", name).replace("$", name[..3]).replace("#", @hour.text)
+  if @is_lowercase { text.lower_ascii() } else { text }
+}
+
+fn Stamped.heading(self, order: Order) -> Text {
+  "{spell(@day.date, @day.spelling, order)}{@stamp.before}{@kept()}"
+}
+
+type Below = writing(Writing) | sentence(Date) | repeat(Shorthand) | heading(Day) | blank
+
+test "the lines below a date are read the same with a weekday or a time after it" (
+  top: Stamped,
+  lines: List<Below>,
+  order: Order,
+) {
+  var notebook = Notebook { order }
+  for line in lines {
+    match line {
+      :writing(writing) => notebook.text.add("{writing.text}\n")
+      :sentence(date) => notebook.text.add("{spell(date, :day_then_month, order)} haunts me.\n")
+      :repeat(shorthand) => notebook.text.add("{weekday_and_day(top.day.date, shorthand)}\n")
+      :heading(day) => notebook.write(day)
+      :blank => notebook.text.add("\n")
+    }
+  }
+
+  // Under the bare date, an entry with nothing in it is left out.
+  var due = pasting.read("{top.day.date}\n{notebook.text}", order)
+  paste = pasting.read("{top.heading(order)}\n{notebook.text}", order)
+  first = paste.passages[0]
+  expect first.date == top.day.date and first.text.starts_with(top.kept())
+  rest = first.text[top.kept().size..].trim()
+  if not rest.is_empty() {
+    expect due.passages.remove(0) == Passage { ..first, text: rest }
+  }
+
+  expect due == Paste { ..paste, passages: paste.passages[1..] }
+}
+
+test "each day that has a weekday or a time after its date is its own entry" (
+  files: List<(Stamped, List<Stamped>)>,
+  order: Order,
+) {
+  var texts = List<(Text, Text)>(), passages = List<Passage>()
+  for (first, rest) in files {
+    days = [first] + rest
+    texts.push(
+      ("diary.txt", days.map(it => "{it.heading(order)}\n{it.day.writing.text}").join("\n"))
+    )
+    for it in days {
+      passages.push(Passage { date: it.day.date, text: "{it.kept()}\n{it.day.writing.text}" })
+    }
+  }
+
+  expect opened(texts, order) == Paste { passages }
+}
+
 table LineBreak | text: Str {
   windows       | "\r\n"
   old_mac       | "\r"
