@@ -125,6 +125,12 @@ fn Notebook.write(edit self, day: Day) {
   section = "{heading}{day.writing.text}\n"
   @text.add(section)
   @latest = day.head
+
+  // Beside a Sunday's date, "Sun." is its weekday, and the writing begins below.
+  if day.head == :beside_writing and day.date.weekday() == 7 and entry.starts_with("Sun.\n") {
+    @latest = :alone
+  }
+
   if day.head is :weekday(_) | :range(_, _) {
     @undated.push(section.trim())
   } else {

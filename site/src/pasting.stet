@@ -9,6 +9,7 @@ import ./links
 import ./looks
 import ./loose_dates
 import ./sentences
+import ./stamps
 
 part pasting_claims
 
@@ -38,14 +39,25 @@ pub data Leftover { text: Text, trouble: Trouble }
 
 pub data Paste { passages: List<Passage> = [], leftovers: List<Leftover> = [] }
 
+// What follows a date on its own line. A stamp stays in the entry, but isn't the start of its
+// writing.
+type Beside = nothing | stamp | writing
+
 // A line that begins an entry. `size` is how many of its bytes come before the entry's own text.
 // `label` is any words before its date, such as a place, which become the entry's first line.
-type Heading { date: Written, size: Size, label: Text = "", is_beside_writing: Bool = false }
+type Heading { date: Written, size: Size, label: Text = "", beside: Beside = :nothing }
 
 // `rest` is the end of the line, after the date and its punctuation.
 fn Heading.before(rest: Str, line: Str, date: Written) -> Heading {
-  is_beside_writing = not unicode.trim_where(rest, is_ornament).is_empty()
-  Heading { date, size: line.size - with_sign(rest, line).size, is_beside_writing }
+  beside: Beside = if unicode.trim_where(rest, is_ornament).is_empty() {
+    :nothing
+  } else if stamps.is_stamp(rest, date) {
+    :stamp
+  } else {
+    :writing
+  }
+
+  Heading { date, size: line.size - with_sign(rest, line).size, beside }
 }
 
 // A heading is read from its line as that's seen. Returns its size in the line itself.
@@ -242,7 +254,9 @@ fn repeats_heading(line: Str, current: Heading?, section: Str) -> Bool {
 }
 
 fn is_only_heading(section: Str, heading: Heading?) -> Bool {
-  heading is some(its) and looks.is_blank(section[its.size..])
+  its = heading else return false
+  end = if its.beside == :stamp { first_line(section).size } else { its.size }
+  looks.is_blank(section[end..])
 }
 
 fn unadorned(line: Str) -> Str { unicode.trim_where(undecorated(line), is_ornament) }
@@ -261,11 +275,16 @@ fn heading_in(line: Str, order: Order, above: Above) -> Heading? {
   }
 
   words = rest.trim_start_chars(ascii_set(" ,."))
-  is_sentence = is_about_date(words, date, above)
+  heading = Heading.before(words, line, date)
+
+  // A date with only a stamp is as good as alone, but a full stop may make it a sentence's end.
+  if heading.beside == :stamp and date != :no_year and not stamps.has_full_stop(words) {
+    return heading
+  }
 
   // Nobody writes 2019-03-04 in a sentence.
-  if is_sentence and Date.parse(bare.first_bytes(10)) is none { return none }
-  Heading.before(words, line, date)
+  if is_about_date(words, date, above) and Date.parse(bare.first_bytes(10)) is none { return none }
+  heading
 }
 
 // Tells "1 May 2015 was the day" from "5 March 2019 went to town", by the words after the date.
@@ -274,7 +293,7 @@ fn is_about_date(words: Str, written: Written, above: Above) -> Bool {
   if linking_words.has(words.cut_in(ascii_set(" ,\r\n")).0) { return true }
 
   // A diarist who began the last entry beside its date is doing so again.
-  if above.heading?.is_beside_writing == true and written != :no_year { return false }
+  if above.heading?.beside == Beside.writing and written != :no_year { return false }
   if above.is_mid_sentence { return true }
   if not sentences.starts_lowercase(words.trim_prefix("at ")) { return false }
   :whole(date) = written else return written == :no_year
@@ -381,7 +400,7 @@ pub fn with_file(draft: Str, name: Str, text: Str) -> Text? {
   if heading is some(found) and found.date != :no_year {
     // Below another file, "9 July 2019 saw Marta" could be a sentence, unless it has a colon.
     writing = dated[found.size_in(line, opening)..]
-    if not draft.is_blank() and found.is_beside_writing and sentences.starts_lowercase(writing) {
+    if not draft.is_blank() and found.beside != :nothing and sentences.starts_lowercase(writing) {
       date = unicode.split_suffix_where(opening[..found.size], char => not char.is_digit()).0
       dated = "{date}: {writing}"
     }

@@ -174,6 +174,22 @@ test "a weekday or a time after a date doesn't let a sentence begin another year
   expect listed("{heading}\n{body}") == ["2019-03-04 {kept}\n{body}"]
 }
 
+test "a date with a weekday or a time is still a heading below an unfinished line" {
+  walk = "Walked all the way to the harbour and back again with Marta and the dog"
+  (first, second) = each((", Monday", "Tuesday"), (", 8 p.m.", "9 p.m."), ("", "9pm"))
+  expect listed("4 March 2019{first}\n{walk}\n5 March 2019, {second}\nSnow.").last()
+    == "2019-03-05 {second}\nSnow."
+}
+
+test "a wrapped sentence can end with a date and its weekday" {
+  ending = each("1 May 2015, Friday.", "1 May 2015 at 9pm.")
+  body = "I was trying to remember, all through supper, whether we met on\n{ending}"
+  expect listed("4 March 2019\n{body}") == ["2019-03-04 {body}"]
+  expect listed("4 March 2019, Monday\n{body}") == ["2019-03-04 Monday\n{body}"]
+}
+
+expect listed("10 March 2019 Sun.\n1 May 2015 haunts me.").size == 1
+
 test "any other word after a date is still writing" {
   writing = each("Monday: Rain.", "Lisbon", "Monday, Lisbon", "9pm, late", "Sun.", "9", "72.50")
   expect listed("4 March 2019, {writing}\n1 May 2015 met Marta")
