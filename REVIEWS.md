@@ -1,5 +1,8 @@
 # Reviews
 
+Bugs 1 and 2 of the first review, and 1 to 3 of the second, have since been fixed. The owner has settled the
+rest as the page behaves, and README.md gives them as limits.
+
 ## 8 January 2027, at b5d83b6
 
 I read the code and drove the built page in Chromium. I tried some thirty kinds of heading, mending what's
