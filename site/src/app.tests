@@ -1,5 +1,7 @@
 import test_tabs { css }
-import ./page_helpers { open_sample, open_with, two_months }
+import ./diary { Passage }
+import ./helpers { walks }
+import ./page_helpers { open_on, open_sample, open_with, summary, two_months }
 
 with test_tabs
 
@@ -59,4 +61,24 @@ test "a slip of the pen in a year doesn't break the timeline" {
 test "nothing that's pressed at random breaks the page" {
   set_time_limit(5m)
   open_with(two_months()).run_random_steps(60)
+}
+
+// Marta comes from 4 to 7 January 2020.
+fn first_days(days: Int) -> List<Passage> {
+  walks(number => if 3 <= number < 7 { "Marta came." } else { "" })[..days]
+}
+
+test "four days of Marta are an obsession in twenty days" {
+  set_time_limit(120s)
+  tab = open_on(first_days(20))
+  expect summary(tab) == "Your diary has 1 obsession in 20 entries and 128 words."
+  tab.press_in("Marta, 4 January 2020 to 7 January 2020", "enter")
+  expect tab.texts(css(".figures p"))
+    == ["4 days, in 4 of 4 entries. It averaged 1 word in 8, and no other entry uses it."]
+}
+
+test "ten days are too few to tell, and the sheet says that nothing has crowded them" {
+  tab = open_on(first_days(10))
+  expect summary(tab) == "Your diary has 0 obsessions in 10 entries and 68 words."
+  expect tab.is_visible("No word has crowded these pages yet.")
 }

@@ -310,3 +310,18 @@ test "a move that the device has no room for leaves the entry saved under its ol
   expect tab.is_visible("Your changes couldn't be saved on this device.")
   expect saved_copy(open_tab("/")) == only_entry
 }
+
+test "a correction isn't remembered, so the same paste puts the writing under both dates" {
+  set_time_limit(120s)
+  lines = "2002-03-20 Marta rang.\n2020-03-21 Rain."
+  tab = open_with(lines)
+  open_entry(tab, "20 March 2002")
+  change_date(tab, right)
+  tab.click("Dismiss")
+  paste(tab, lines)
+  expect tab.is_visible("Added 1 entry.")
+  in_2020 = "2020-03-20\nMarta rang.\n\n2020-03-21\nRain.\n\n"
+  expect saved_copy(tab) == "2002-03-20\nMarta rang.\n\n{in_2020}"
+  tab.click("Undo")
+  expect saved_copy(tab) == in_2020
+}

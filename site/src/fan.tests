@@ -1,5 +1,6 @@
 import test_tabs { BrowserTab, css, role, wait }
-import ./helpers { illness }
+import ./diary { Passage }
+import ./helpers { day, illness, walk, walks }
 import ./page_helpers {
   first_subject, listed, make_subject, names, open_on, open_with, paste, summary, two_months,
   type_names,
@@ -75,4 +76,26 @@ test "a subject counts a word that's set aside, outlasts a reload, and is erased
     and tab.stored(:local, "set-aside") == `{"words":[]}`
   tab.click("Undo")
   expect first_subject(tab) == row and summary(tab).contains(" in 401 entries ")
+}
+
+test "a sentence that ends in initials is quoted with the next" {
+  set_time_limit(120s)
+  both = "We flew to the U.S. Tom met us."
+  tab = open_on(walks(number => if 60 <= number < 80 { both } else { "" }))
+  tab.press_in("Tom, 1 March 2020 to 20 March 2020", "enter")
+  expect tab.texts(css(".slip blockquote")) == [both, both]
+}
+
+test "a stroke runs across years of silence, if its word is on both sides" {
+  set_time_limit(120s)
+  first_of_2010 = -3652
+  days = List.filled_by(365, at => first_of_2010 + at) + List.filled_by(365, at => at)
+  tab = open_on(days.map(number => Passage {
+    date: day(number),
+    text: if first_of_2010 + 355 <= number < 5 { "{walk} Christmas." } else { walk },
+  }))
+
+  expect names(tab) == ["Christmas"]
+  tab.press_in("Christmas, 22 December 2010 to 5 January 2020", "enter")
+  expect tab.texts(css(".figures p"))[0].starts_with("9 years, in 15 of 15 entries.")
 }

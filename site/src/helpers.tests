@@ -53,11 +53,14 @@ pub fn landmarks(outline: Str) -> (F64, F64, F64) {
   (points[0].0, middle, points[upper.size - 1].0)
 }
 
-// The diaries of the cases for subjects have 400 days, and each entry begins with the same six
-// words.
+// This has six words.
+pub const walk = "Woke early and walked the dog."
+
+// Returns the 400 days from 1 January 2020 to 3 February 2021. Each has the walk, and then whatever
+// is added for its number.
 pub fn walks(added_on: fn(Int) -> Str) -> List<Passage> {
   List.filled_by(400, number => {
-    Passage { date: day(number), text: "Woke early and walked the dog. {added_on(number)}".trim() }
+    Passage { date: day(number), text: "{walk} {added_on(number)}".trim() }
   })
 }
 

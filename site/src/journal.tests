@@ -1,5 +1,9 @@
 import test_tabs { BrowserTab, css, open_tab, role, wait }
-import ./page_helpers { names, open_with, paste, saved_copy, start_pasting, two_months }
+import ./helpers { walks }
+import ./page_helpers {
+  first_subject, make_subject, names, open_on, open_with, paste, saved_copy, start_pasting, summary,
+  two_months,
+}
 
 with test_tabs
 
@@ -122,4 +126,35 @@ test "an entry that was saved with Windows line breaks isn't added twice, or sav
   expect tab.is_visible("Your diary already has all of that.")
   wait(1s)
   expect tab.stored_file("entries/2019-03-04")?.text() == stored
+}
+
+test "an erase that's undone leaves her subjects and all that's set aside, even after a reload" {
+  set_time_limit(120s)
+  tab = open_on(walks(number => match number {
+    60..=79 => "Marta."
+    152..=171 => "Bees."
+    244..=263 => "Tax."
+    else => ""
+  }))
+
+  make_subject(tab, ["Marta"])
+  tab.click("Dismiss")
+  for stroke in ["Marta, 1 March 2020 to 20 March 2020", "Bees, 1 June 2020 to 20 June 2020"] {
+    tab.press_in(stroke, "enter")
+    tab.click("Set aside")
+    tab.click("Dismiss")
+  }
+
+  tab.click(role(:tab, "Entries"))
+  tab.click("Erase my diary")
+  tab.click("Erase")
+  tab.click("Undo")
+  wait(1s)
+  tab.reload()
+  wait(10s)
+  expect summary(tab) == "Your diary has 1 obsession in 400 entries and 2,460 words."
+  expect names(tab) == ["Tax"]
+  expect tab.texts(css(".set-aside button")) == ["Bring back “Marta”", "Bring back “bees”"]
+  tab.click(role(:tab, "Subjects"))
+  expect first_subject(tab) == "Marta | Marta | 20 | 20 | 1 March 2020 | 20 March 2020 | 1"
 }

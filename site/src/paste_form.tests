@@ -244,14 +244,42 @@ test "a file that's named for a day still goes by its other headings" {
   expect tab.texts(css(".preview")) == ["2 entries, from 1 March 2019 to 2 March 2019."]
 }
 
+// `mend` types the whole text afresh, which would make a note's links into pasted text.
+fn end_first_line_with(tab: BrowserTab, text: Str) {
+  tab.press_in("Dated entries", "ctrl+home")
+  tab.press("end")
+  tab.paste("Dated entries", text)
+}
+
 test "a link stays a link in writing that's handed back and mended" {
   set_time_limit(120s)
   tab = start_opening([("2019-03-04.md", "[[2019-03-03]]\nSun.\nMarch 5\n[[2019-03-06]]\nRain.")])
   tab.click("Add to my diary")
   expect tab.value("Dated entries") == "March 5\n[[2019-03-06]]\nRain."
-  tab.press_in("Dated entries", "ctrl+home")
-  tab.press("end")
-  tab.paste("Dated entries", " 2019")
+  end_first_line_with(tab, " 2019")
   expect tab.value("Dated entries") == "March 5 2019\n[[2019-03-06]]\nRain."
   expect tab.texts(css(".preview")) == ["1 entry, for 5 March 2019."]
+}
+
+test "a note that's opened below a piece to mend keeps its link and its weekday" {
+  set_time_limit(120s)
+  note = "[[2019-03-11]]\nTuesday\nFog."
+  tab = open_tab("/")
+  paste(tab, "Monday 4 March 2019\nRain.\n\nTuesday\nSnow.")
+  tab.add_file("2019-03-12.md", "text/plain", note.bytes)
+  tab.drop_files("Dated entries", ["2019-03-12.md"])
+  expect tab.texts(css(".preview")) == ["1 entry, for 12 March 2019."]
+  expect tab.texts(css(".leftovers li")) == [needs_date]
+  end_first_line_with(tab, " 5 March 2019")
+  tab.click("Add to my diary")
+  expect entries_in(saved_copy(tab))
+    == ["2019-03-04 Rain.", "2019-03-05 Snow.", "2019-03-12 {note}"]
+}
+
+test "what one paste repeats under a date is kept once" {
+  tab = open_with(
+    "4 March 2019\nMigraine.\n4 March 2019\nMigraine.\n"
+      + "5 March 2019\nTired. Bed early.\n5 March 2019\nTired."
+  )
+  expect entries_in(saved_copy(tab)) == ["2019-03-04 Migraine.", "2019-03-05 Tired. Bed early."]
 }

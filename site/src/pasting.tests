@@ -190,6 +190,15 @@ test "a wrapped sentence can end with a date and its weekday" {
 
 expect listed("10 March 2019 Sun.\n1 May 2015 haunts me.").size == 1
 
+fn haunted_below(heading: Str) -> List<Text> { listed("{heading}\nRain.\n\n1 May 2015 haunts me.") }
+
+test haunted_below {
+  "10 March 2019, Sun"    => ["2019-03-10 Sun\nRain.\n\n1 May 2015 haunts me."]
+  "4 March 2019, 9pm"     => ["2019-03-04 9pm\nRain.\n\n1 May 2015 haunts me."]
+  "9 March 2019, Sun"     => ["2019-03-09 Sun\nRain.", "2015-05-01 haunts me."]
+  "4 March 2019, 9pm GMT" => ["2019-03-04 9pm GMT\nRain.", "2015-05-01 haunts me."]
+}
+
 test "any other word after a date is still writing" {
   writing = each("Monday: Rain.", "Lisbon", "Monday, Lisbon", "9pm, late", "Sun.", "9", "72.50")
   expect listed("4 March 2019, {writing}\n1 May 2015 met Marta")
@@ -205,6 +214,8 @@ test "a weekday with its day, or a range of days, is handed back with its writin
 
 expect after_rain("Lisbon, 5–6 March 2019")
   == ["2019-03-04 Rain.", "range Lisbon, 5–6 March 2019\nSun."]
+
+expect after_rain("12 - 5 March 2019") == ["2019-03-04 Rain.", "range 12 - 5 March 2019\nSun."]
 
 test "a weekday and its day belong to the date above only as the second line of its heading" {
   expect listed("4 March 2019\nMonday 4th\nSun.") == ["2019-03-04 Monday 4th\nSun."]

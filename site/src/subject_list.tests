@@ -122,3 +122,12 @@ test "both buttons in a subject's row are whole, even at the size that a finger 
     }
   }
 }
+
+test "a name is used across a comma, and only with its words in order" {
+  set_time_limit(120s)
+  tab = open_with("2019-03-04 Wrote to Hale, Tom. Saw Tom Hale.")
+  make_subject(tab, ["Hale Tom"])
+  expect first_subject(tab) == "Hale Tom | Hale Tom | 1 | 1 | 4 March 2019 | 4 March 2019 | 0"
+  tab.press_in("Hale Tom", "enter")
+  expect tab.texts(css(".sentence blockquote")) == ["Wrote to Hale, Tom."]
+}
