@@ -1,5 +1,5 @@
 import ./diary { Diary }
-import ./helpers { day, walks }
+import ./helpers { day, walks, written_out }
 import ./obsessions
 
 const note = "[[2019-03-03]] | [[2019-03-05]]\n\nMet Marta."
@@ -15,11 +15,6 @@ fn with_note(text: Str) -> Draft {
   draft
 }
 
-fn listed(draft: Draft) -> List<Text> {
-  paste = draft.read(:day_first)
-  paste.passages.map(it => "{it.date} {it.text}") + paste.leftovers.map(it => "? {it.text}")
-}
-
 test "a date beside a note's link is still a heading" {
   (line, entry) = each(
     ("5 March 2019: see [[2019-03-01]]", "see [[2019-03-01]]"),
@@ -28,7 +23,8 @@ test "a date beside a note's link is still a heading" {
     ("[[Lisbon]], 5 March 2019", "[[Lisbon]]"),
     ("[2019-03-05] [[Marta]]", "[[Marta]]"),
   )
-  expect listed(with_note("Sun.\n\n{line}")) == ["2019-03-04 Sun.", "2019-03-05 {entry}"]
+  expect written_out(with_note("Sun.\n\n{line}").read(:day_first))
+    == ["2019-03-04 Sun.", "2019-03-05 {entry}"]
 }
 
 test "notes that begin with Markdown links to their neighbors are each their own day's entry" {
@@ -54,14 +50,15 @@ test "a date in square brackets is still a note's heading, if it links to nothin
   )
   var draft = Draft()
   expect draft.add_file("2019-03-05.md", text)
-  expect listed(draft) == ["2019-03-04 {entry}"]
+  expect written_out(draft.read(:day_first)) == ["2019-03-04 {entry}"]
 }
 
 test "what's pasted above or below a note is read as a paste, even with the same links" {
   var draft = with_note(note)
   draft.rewrite("[[2019-03-03]]\u{2028}Snow.\n{draft.text}")
   draft.rewrite("{draft.text}\n[[2019-03-05]]\nRain.")
-  expect listed(draft) == ["2019-03-03 Snow.", "2019-03-04 {note}", "2019-03-05 Rain."]
+  expect written_out(draft.read(:day_first))
+    == ["2019-03-03 Snow.", "2019-03-04 {note}", "2019-03-05 Rain."]
 }
 
 test "a note's links are still links when she edits them" {
@@ -74,14 +71,15 @@ test "a note's links are still links when she edits them" {
   is_markdown = each(false, true)
   var draft = with_note(notated(note, is_markdown))
   draft.rewrite(draft.text.replace(notated(part, is_markdown), notated(mended, is_markdown)))
-  expect listed(draft) == ["2019-03-04 {notated(note.replace(part, mended), is_markdown)}"]
+  expect written_out(draft.read(:day_first))
+    == ["2019-03-04 {notated(note.replace(part, mended), is_markdown)}"]
 }
 
 test "a note's links are forgotten once the form is emptied" {
   var draft = with_note(note)
   draft.rewrite("")
   draft.rewrite("\n[[2019-03-03]] Snow.")
-  expect listed(draft) == ["2019-03-03 Snow."]
+  expect written_out(draft.read(:day_first)) == ["2019-03-03 Snow."]
 }
 
 type Step = open(Text) | append(Text) | replace_all(Text) | add
@@ -105,7 +103,7 @@ test "a file's lines are counted after a draft that ends with an old Mac's line 
   var draft = Draft()
   draft.rewrite("2019-03-01 Snow.\r")
   expect draft.add_file("2019-03-04.md", note)
-  expect listed(draft) == ["2019-03-01 Snow.", "2019-03-04 {note}"]
+  expect written_out(draft.read(:day_first)) == ["2019-03-01 Snow.", "2019-03-04 {note}"]
 }
 
 // Returns the form as it is once the text has been added.
@@ -125,14 +123,14 @@ test "only the Tuesday that was handed back is held, whatever else changes at on
   )
   var draft = after_adding(two_faults)
   draft.rewrite(text)
-  expect listed(draft) == ["2019-03-05 {dated}", "? {left}"]
+  expect written_out(draft.read(:day_first)) == ["2019-03-05 {dated}", "no_year {left}"]
 }
 
 test "of two like lines, the one that's left may be the heading, so it's held" {
   var draft = after_adding(two_faults)
   draft.rewrite(draft.text.replace("Marhc", "March"))
   draft.rewrite("5 March 2019\nTuesday\nMarta came.")
-  expect listed(draft) == ["? Tuesday\nMarta came."]
+  expect written_out(draft.read(:day_first)) == ["no_year Tuesday\nMarta came."]
 }
 
 test "a piece is still held if she empties the form, and pastes or types it back" {
@@ -144,32 +142,33 @@ test "a piece is still held if she empties the form, and pastes or types it back
 
   for typed in 0..whole.size by step { draft.rewrite(whole.first_bytes(typed + step)) }
 
-  expect listed(draft) == ["2019-03-05 Tuesday\nRain.", "? Tuesday\nMarta came."]
+  expect written_out(draft.read(:day_first))
+    == ["2019-03-05 Tuesday\nRain.", "no_year Tuesday\nMarta came."]
 }
 
 test "a day that's pasted afresh has its own weekday, though a piece began the same way" {
   var draft = after_adding(two_faults)
   draft.rewrite("")
   draft.rewrite("12 March 2019\nTuesday\nMarta came.")
-  expect listed(draft) == ["2019-03-12 Tuesday\nMarta came."]
+  expect written_out(draft.read(:day_first)) == ["2019-03-12 Tuesday\nMarta came."]
 }
 
 test "deleting a piece's own heading joins it to the one above" {
   var draft = after_adding(two_faults)
   draft.rewrite(draft.text.replace("Marhc", "March").replace("Tuesday\nMarta", "Marta"))
-  expect listed(draft) == ["2019-03-05 Tuesday\nRain.\n\nMarta came."]
+  expect written_out(draft.read(:day_first)) == ["2019-03-05 Tuesday\nRain.\n\nMarta came."]
 }
 
 test "writing that had no heading takes one that's put above it, but doesn't join another day" {
   var draft = after_adding("Notes.\n\n4 March 2019\nRain.")
   draft.rewrite("1 March 2019\nSnow.\n\nNotes.")
-  expect listed(draft) == ["2019-03-01 Snow.", "? Notes."]
+  expect written_out(draft.read(:day_first)) == ["2019-03-01 Snow.", "no_date Notes."]
   draft.rewrite("1 March 2019\nSnow.\n\n2 March 2019\n\nNotes.")
-  expect listed(draft) == ["2019-03-01 Snow.", "2019-03-02 Notes."]
+  expect written_out(draft.read(:day_first)) == ["2019-03-01 Snow.", "2019-03-02 Notes."]
 }
 
 test "a date that was handed back can still be read in the other order" {
   draft = after_adding("13/1/2019\nRain.\n1/14/2019\nSnow.")
-  expect listed(draft) == ["? 1/14/2019\nSnow."]
-  expect draft.read(:month_first).passages.map(it => "{it.date} {it.text}") == ["2019-01-14 Snow."]
+  expect written_out(draft.read(:day_first)) == ["no_such_day 1/14/2019\nSnow."]
+  expect written_out(draft.read(:month_first)) == ["2019-01-14 Snow."]
 }

@@ -2,6 +2,7 @@ import random
 import time { Date }
 import ./diary { Diary, Passage }
 import ./lexicon { Lexicon }
+import ./pasting { Paste }
 import ./quotations { Quotation }
 import ./subjects { Subjects }
 
@@ -96,3 +97,12 @@ pub fn hive() -> List<Passage> {
 pub fn bracketed(quotation: Quotation) -> Text {
   quotation.pieces.map(it => if it.is_marked { "[{it.text}]" } else { it.text }).join("")
 }
+
+// Writes each passage after its date, and then each leftover after its trouble.
+pub fn written_out(paste: Paste) -> List<Text> {
+  paste.passages.map(it => "{it.date} {it.text}")
+    + paste.leftovers.map(it => "{it.trouble.name} {it.text}")
+}
+
+// Writes out what a text gives when it's pasted.
+pub fn pieces_of(text: Str) -> List<Text> { written_out(pasting.read(text, :day_first)) }

@@ -1,4 +1,5 @@
 import test_tabs { BrowserTab, css, open_tab, role, wait }
+import ./helpers { pieces_of }
 import ./page_helpers { names, open_with, paste, saved_copy, start_pasting, summary, two_months }
 
 with test_tabs
@@ -61,7 +62,7 @@ test "mending one Tuesday leaves the other in the form" {
   mend(tab, "Tuesday", "Tuesday 12 March 2019")
   tab.click("Add to my diary")
   expect summary(tab) == "Your diary has 0 obsessions in 4 entries and 5 words."
-  expect entries_in(saved_copy(tab))
+  expect pieces_of(saved_copy(tab))
     == ["2019-03-04 Rain.", "2019-03-05 Snow.", "2019-03-11 Fog.", "2019-03-12 Marta came."]
 }
 
@@ -74,7 +75,7 @@ test "mending a month leaves the Tuesday below it in the form, which says why" {
   expect tab.value("Dated entries") == "Tuesday\nMarta came."
   expect tab.texts(css(".leftovers li")) == [needs_date]
   tab.press("escape")
-  expect entries_in(saved_copy(tab)) == ["2019-02-05 Rain.", "2019-02-11 Snow."]
+  expect pieces_of(saved_copy(tab)) == ["2019-02-05 Rain.", "2019-02-11 Snow."]
 }
 
 test "a heading that gives no single whole date stays in the form, which says why" {
@@ -214,17 +215,13 @@ fn start_opening(files: [(Str, Str)]) -> BrowserTab {
   tab
 }
 
-fn entries_in(saved: Str) -> List<Text> {
-  pasting.read(saved, :day_first).passages.map(it => "{it.date} {it.text}")
-}
-
 test "a daily note is its own day's entry, with its links as they were written" {
   set_time_limit(120s)
   tab = start_opening(linked_notes)
   expect tab.texts(css(".preview")) == ["3 entries, from 4 March 2019 to 6 March 2019."]
   tab.click("Add to my diary")
   copies = restore_from_copy(tab)
-  expect entries_in(copies[0]) == linked_notes.map(((name, text)) => "{name[..10]} {text}")
+  expect pieces_of(copies[0]) == linked_notes.map(((name, text)) => "{name[..10]} {text}")
   expect copies[1] == copies[0]
 }
 
@@ -235,7 +232,7 @@ test "a Markdown link on a later line of a note stays in its entry, and in a cop
   expect tab.texts(css(".preview")) == ["1 entry, for 5 March 2019."]
   tab.click("Add to my diary")
   copies = restore_from_copy(tab)
-  expect entries_in(copies[0]) == ["2019-03-05 {note}"]
+  expect pieces_of(copies[0]) == ["2019-03-05 {note}"]
   expect copies[1] == copies[0]
 }
 
@@ -272,8 +269,7 @@ test "a note that's opened below a piece to mend keeps its link and its weekday"
   expect tab.texts(css(".leftovers li")) == [needs_date]
   end_first_line_with(tab, " 5 March 2019")
   tab.click("Add to my diary")
-  expect entries_in(saved_copy(tab))
-    == ["2019-03-04 Rain.", "2019-03-05 Snow.", "2019-03-12 {note}"]
+  expect pieces_of(saved_copy(tab)) == ["2019-03-04 Rain.", "2019-03-05 Snow.", "2019-03-12 {note}"]
 }
 
 test "what one paste repeats under a date is kept once" {
@@ -281,5 +277,5 @@ test "what one paste repeats under a date is kept once" {
     "4 March 2019\nMigraine.\n4 March 2019\nMigraine.\n"
       + "5 March 2019\nTired. Bed early.\n5 March 2019\nTired."
   )
-  expect entries_in(saved_copy(tab)) == ["2019-03-04 Migraine.", "2019-03-05 Tired. Bed early."]
+  expect pieces_of(saved_copy(tab)) == ["2019-03-04 Migraine.", "2019-03-05 Tired. Bed early."]
 }

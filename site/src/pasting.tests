@@ -1,22 +1,17 @@
 import ./edits
+import ./helpers { pieces_of }
 
-fn listed(text: Str) -> List<Text> {
-  paste = read(text, :day_first)
-  paste.passages.map(it => "{it.date} {it.text}")
-    + paste.leftovers.map(it => "{it.trouble.name} {it.text}")
-}
-
-expect listed(each(" \n", "\u{feff}\n\u{200b}")) == []
-expect listed("2019-03-04\n\n2019-03-05\nRain.") == ["2019-03-05 Rain."]
+expect pieces_of(each(" \n", "\u{feff}\n\u{200b}")) == []
+expect pieces_of("2019-03-04\n\n2019-03-05\nRain.") == ["2019-03-05 Rain."]
 
 test "an entry runs from its date to the next, and keeps its own spacing" {
-  expect listed("5 March 2019\r\nRain.\r\n\r\n  More  rain.\r\n\r\n4 March 2019\r\nSun.")
+  expect pieces_of("5 March 2019\r\nRain.\r\n\r\n  More  rain.\r\n\r\n4 March 2019\r\nSun.")
     == ["2019-03-05 Rain.\n\n  More  rain.", "2019-03-04 Sun."]
 }
 
 test "a date begins an entry after an old Mac's line break, or a word processor's" {
   text = ["4 March 2019", "Rain.", "5 March 2019", "Sun."].join(each("\r", "\u{2028}"))
-  expect listed(text) == ["2019-03-04 Rain.", "2019-03-05 Sun."]
+  expect pieces_of(text) == ["2019-03-04 Rain.", "2019-03-05 Sun."]
 }
 
 test "a heading may be decorated, or share its line with the entry" {
@@ -29,13 +24,13 @@ test "a heading may be decorated, or share its line with the entry" {
     "4 March 2019. Rain.",
     "2019-03-04 Rain.",
   )
-  expect listed(text) == ["2019-03-04 Rain."]
+  expect pieces_of(text) == ["2019-03-04 Rain."]
 }
 
-expect listed("2019-03-04 rain\n2019-03-05 sun") == ["2019-03-04 rain", "2019-03-05 sun"]
-expect listed("4/3/2019 Rain\n5/3/2019 sun") == ["2019-03-04 Rain", "2019-03-05 sun"]
-expect listed("\tDate:\t4\u{a0}March\u{a0}2019\nRain.") == ["2019-03-04 Rain."]
-expect listed("March 4, 2019 at 9:15 PM\nRain.") == ["2019-03-04 at 9:15 PM\nRain."]
+expect pieces_of("2019-03-04 rain\n2019-03-05 sun") == ["2019-03-04 rain", "2019-03-05 sun"]
+expect pieces_of("4/3/2019 Rain\n5/3/2019 sun") == ["2019-03-04 Rain", "2019-03-05 sun"]
+expect pieces_of("\tDate:\t4\u{a0}March\u{a0}2019\nRain.") == ["2019-03-04 Rain."]
+expect pieces_of("March 4, 2019 at 9:15 PM\nRain.") == ["2019-03-04 at 9:15 PM\nRain."]
 
 test "a number beside a date keeps its sign, and a heading still loses its dash" {
   (line, kept) = each(
@@ -49,7 +44,7 @@ test "a number beside a date keeps its sign, and a heading still loses its dash"
     ("4 March 2019.5 eggs.", "5 eggs."),
     ("4 March 2019 -Rain.", "Rain."),
   )
-  expect listed(line) == ["2019-03-04 {kept}"]
+  expect pieces_of(line) == ["2019-03-04 {kept}"]
 }
 
 test "a sentence that mentions a date doesn't begin an entry" {
@@ -62,11 +57,11 @@ test "a sentence that mentions a date doesn't begin an entry" {
     "3 March 2019’s party ran late.",
     "1 May 2015, the day that we met, was wet.",
   )
-  expect listed("2019-03-04\n{body}") == ["2019-03-04 {body}"]
+  expect pieces_of("2019-03-04\n{body}") == ["2019-03-04 {body}"]
 }
 
 test "writing that can't be dated doesn't take the date above it" {
-  expect listed("My diary\n2019-02-28\nA.\n29 Feb 2019\nB.\nMarch 1\nC.\n2019-03-02\nD.") == [
+  expect pieces_of("My diary\n2019-02-28\nA.\n29 Feb 2019\nB.\nMarch 1\nC.\n2019-03-02\nD.") == [
     "2019-02-28 A.",
     "2019-03-02 D.",
     "no_date My diary",
@@ -76,11 +71,11 @@ test "writing that can't be dated doesn't take the date above it" {
 }
 
 test "a weekday by itself belongs only to a date that falls on it" {
-  expect listed("2019-03-04\nMonday\nSun\nTuesday\nRain.")
+  expect pieces_of("2019-03-04\nMonday\nSun\nTuesday\nRain.")
     == ["2019-03-04 Monday\nSun", "no_year Tuesday\nRain."]
 }
 
-fn after_rain(heading: Str) -> List<Text> { listed("4 March 2019\nRain.\n\n{heading}\nSun.") }
+fn after_rain(heading: Str) -> List<Text> { pieces_of("4 March 2019\nRain.\n\n{heading}\nSun.") }
 
 test after_rain {
   "Lisbon, 5 March 2019"          => ["2019-03-04 Rain.", "2019-03-05 Lisbon\nSun."]
@@ -103,7 +98,7 @@ test "the words before a date are kept, without the heading's punctuation" {
   expect after_rain(heading) == ["2019-03-04 Rain.", "2019-03-05 Lisbon\nSun."]
 }
 
-expect listed("Lisbon, 5 March 2019") == ["2019-03-05 Lisbon"]
+expect pieces_of("Lisbon, 5 March 2019") == ["2019-03-05 Lisbon"]
 
 expect after_rain("Lisbon, 30 February 2019")
   == ["2019-03-04 Rain.", "no_such_day Lisbon, 30 February 2019\nSun."]
@@ -137,13 +132,13 @@ test "in a diary of one line a day, the dates may be far apart and in either ord
     "2019-07-10 rain",
     "2019-07-11 sun",
   ]
-  expect listed(lines.join("\n")) == entries
-  expect listed(lines.reversed().join("\n")) == entries.reversed()
+  expect pieces_of(lines.join("\n")) == entries
+  expect pieces_of(lines.reversed().join("\n")) == entries.reversed()
 }
 
 test "after writing that began beside its date, it doesn't matter how the line above ends" {
   walk = "Walked all the way to the harbour and back again with Marta and the dog"
-  expect listed("4 March 2019 Rain\n{walk}\n5 March 2019 Sun")
+  expect pieces_of("4 March 2019 Rain\n{walk}\n5 March 2019 Sun")
     == ["2019-03-04 Rain\n{walk}", "2019-03-05 Sun"]
 }
 
@@ -153,12 +148,12 @@ test "after writing that began beside its date, a date that goes on with a verb 
     "1 May 2015 was, I think, a Friday.",
     "1 May 2020 will\nbe five years.",
   )
-  expect listed("4 March 2019 went to town\n{line}") == ["2019-03-04 went to town\n{line}"]
+  expect pieces_of("4 March 2019 went to town\n{line}") == ["2019-03-04 went to town\n{line}"]
 }
 
 test "a heading's label or punctuation isn't writing beside its date" {
   heading = each("4 March 2019:", "4 March 2019.", "--- 4 March 2019 ---", "Lisbon, 4 March 2019")
-  expect listed("3 March 2019 Sun.\n\n{heading}\n1 May 2015, the day that we met, was wet.").size
+  expect pieces_of("3 March 2019 Sun.\n\n{heading}\n1 May 2015, the day that we met, was wet.").size
     == 2
 }
 
@@ -171,26 +166,28 @@ test "a weekday or a time after a date doesn't let a sentence begin another year
     ("2019-03-04 Mon 21:14", "Mon 21:14"),
   )
   body = "Rain.\n\n1 May 2015 keeps coming back to me. Marta came."
-  expect listed("{heading}\n{body}") == ["2019-03-04 {kept}\n{body}"]
+  expect pieces_of("{heading}\n{body}") == ["2019-03-04 {kept}\n{body}"]
 }
 
 test "a date with a weekday or a time is still a heading below an unfinished line" {
   walk = "Walked all the way to the harbour and back again with Marta and the dog"
   (first, second) = each((", Monday", "Tuesday"), (", 8 p.m.", "9 p.m."), ("", "9pm"))
-  expect listed("4 March 2019{first}\n{walk}\n5 March 2019, {second}\nSnow.").last()
+  expect pieces_of("4 March 2019{first}\n{walk}\n5 March 2019, {second}\nSnow.").last()
     == "2019-03-05 {second}\nSnow."
 }
 
 test "a wrapped sentence can end with a date and its weekday" {
   ending = each("1 May 2015, Friday.", "1 May 2015 at 9pm.")
   body = "I was trying to remember, all through supper, whether we met on\n{ending}"
-  expect listed("4 March 2019\n{body}") == ["2019-03-04 {body}"]
-  expect listed("4 March 2019, Monday\n{body}") == ["2019-03-04 Monday\n{body}"]
+  expect pieces_of("4 March 2019\n{body}") == ["2019-03-04 {body}"]
+  expect pieces_of("4 March 2019, Monday\n{body}") == ["2019-03-04 Monday\n{body}"]
 }
 
-expect listed("10 March 2019 Sun.\n1 May 2015 haunts me.").size == 1
+expect pieces_of("10 March 2019 Sun.\n1 May 2015 haunts me.").size == 1
 
-fn haunted_below(heading: Str) -> List<Text> { listed("{heading}\nRain.\n\n1 May 2015 haunts me.") }
+fn haunted_below(heading: Str) -> List<Text> {
+  pieces_of("{heading}\nRain.\n\n1 May 2015 haunts me.")
+}
 
 test haunted_below {
   "10 March 2019, Sun"    => ["2019-03-10 Sun\nRain.\n\n1 May 2015 haunts me."]
@@ -201,7 +198,7 @@ test haunted_below {
 
 test "any other word after a date is still writing" {
   writing = each("Monday: Rain.", "Lisbon", "Monday, Lisbon", "9pm, late", "Sun.", "9", "72.50")
-  expect listed("4 March 2019, {writing}\n1 May 2015 met Marta")
+  expect pieces_of("4 March 2019, {writing}\n1 May 2015 met Marta")
     == ["2019-03-04 {writing}", "2015-05-01 met Marta"]
 }
 
@@ -218,9 +215,9 @@ expect after_rain("Lisbon, 5–6 March 2019")
 expect after_rain("12 - 5 March 2019") == ["2019-03-04 Rain.", "range 12 - 5 March 2019\nSun."]
 
 test "a weekday and its day belong to the date above only as the second line of its heading" {
-  expect listed("4 March 2019\nMonday 4th\nSun.") == ["2019-03-04 Monday 4th\nSun."]
+  expect pieces_of("4 March 2019\nMonday 4th\nSun.") == ["2019-03-04 Monday 4th\nSun."]
   other = each("Monday 11th", "Thursday 4th", "Mon 4/11")
-  expect listed("4 March 2019\n{other}\nSun.") == ["no_year {other}\nSun."]
+  expect pieces_of("4 March 2019\n{other}\nSun.") == ["no_year {other}\nSun."]
   expect after_rain("Monday 4th") == ["2019-03-04 Rain.", "no_year Monday 4th\nSun."]
 }
 
@@ -228,12 +225,12 @@ test "a file that begins with a weekday and its day is dated by its name, if the
   (name, date) =
     each(("2019-03-05.md", "2019-03-05"), ("2019-03-06.md", "no_year"), ("notes.md", "no_year"))
   draft = with_file("2019-03-04 Rain.", name, "# Tuesday 5th\nSun.") else panic("it was left out")
-  expect listed(draft) == ["2019-03-04 Rain.", "{date} # Tuesday 5th\nSun."]
+  expect pieces_of(draft) == ["2019-03-04 Rain.", "{date} # Tuesday 5th\nSun."]
 }
 
 test "a heading that ends with a far-off date doesn't hide the headings below it" {
   above = each("", "4 March 2019 went to town", "4 March 2019\nRain.")
-  entries = listed("{above}\n\nDentist, 12 December 2019\n5 March 2019 rain\n6 March 2019 sun")
+  entries = pieces_of("{above}\n\nDentist, 12 December 2019\n5 March 2019 rain\n6 March 2019 sun")
   expect entries.join("; ").ends_with("2019-12-12 Dentist; 2019-03-05 rain; 2019-03-06 sun")
 }
 
@@ -258,11 +255,11 @@ test "a copy of a diary with such headings reads back the same" {
 test "a copy keeps what was added to a day, though it begins like a heading" {
   added = read("4 March 2019: 12 April 2019 - dentist", :day_first).passages[0]
   entry = Passage { ..added, text: edits.joined("Rain.", added.text) }
-  expect listed(write([entry])) == ["2019-03-04 Rain.\n\n12 April 2019 - dentist"]
+  expect pieces_of(write([entry])) == ["2019-03-04 Rain.\n\n12 April 2019 - dentist"]
 }
 
-expect listed("2019-03-04\n> Come soon.\n> M.") == ["2019-03-04 > Come soon.\n> M."]
-expect listed("2019-03-04 >\r\n> Rain.\r\n> March 8") == ["2019-03-04 Rain.\nMarch 8"]
+expect pieces_of("2019-03-04\n> Come soon.\n> M.") == ["2019-03-04 > Come soon.\n> M."]
+expect pieces_of("2019-03-04 >\r\n> Rain.\r\n> March 8") == ["2019-03-04 Rain.\nMarch 8"]
 
 table Line | text: Str {
   blank    | ""
@@ -377,7 +374,7 @@ test "a date with a slip in its month or year is handed back with its writing" {
 }
 
 fn opened_after_rain(name: Str, text: Str) -> List<Text> {
-  listed(with_file("4 March 2019\nRain.", name, text) else panic("it was left out"))
+  pieces_of(with_file("4 March 2019\nRain.", name, text) else panic("it was left out"))
 }
 
 test "a file of one line a day doesn't fall under the last date of the file before" {
@@ -391,4 +388,4 @@ test "a daily note whose title repeats its date, with no year, is dated by its n
     == ["2019-03-04 Rain.", "2019-03-05 {title}\nSun."]
 }
 
-expect listed("4 March 2019\nMonday 4 March\nSun.") == ["2019-03-04 Monday 4 March\nSun."]
+expect pieces_of("4 March 2019\nMonday 4 March\nSun.") == ["2019-03-04 Monday 4 March\nSun."]
