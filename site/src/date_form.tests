@@ -1,11 +1,11 @@
 import test_tabs { BrowserTab, becomes_true, css, open_tab, role, wait }
+import ./copies
 import ./diary { Passage }
 import ./helpers { day, walks }
 import ./page_helpers {
   change_date, first_subject, listed, make_subject, names, open_entry, open_on, open_sample,
   open_with, paste, saved_copy, summary, two_months, type_date,
 }
-import ./pasting
 
 with test_tabs
 
@@ -73,7 +73,7 @@ test "a corrected date can be undone, and otherwise outlasts a reload" {
   change_date(tab, right)
   wait(1s)
   tab.reload()
-  expect marta(tab) == corrected and saved_copy(tab) == pasting.write(rightly_headed())
+  expect marta(tab) == corrected and saved_copy(tab) == copies.write(rightly_headed())
 }
 
 test "a date can be corrected from a subject's sentence" {

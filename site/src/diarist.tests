@@ -1,6 +1,7 @@
 // A made-up diarist writes days in the ways that README.md allows. She knows which day each piece
 // of writing belongs to, so she can say just what a paste should give, without reading it.
 import time { Date }
+import ./copies
 import ./dates { Order }
 import ./diary { Diary, Passage }
 import ./draft { Draft }
@@ -155,7 +156,7 @@ test "a copy of her diary reads back as the same entries" (days: List<Day>, orde
   for day in days { notebook.write(day) }
 
   entries = Diary(notebook.dated).entries.map(it => Passage { date: it.date, text: it.text })
-  expect pasting.read(pasting.write(entries), order) == Paste { passages: entries }
+  expect pasting.read(copies.write(entries), order) == Paste { passages: entries }
 }
 
 // In each of these, % stands for a weekday's name, $ for its first three letters, and # for a time.
@@ -445,5 +446,5 @@ test "a link is writing wherever it stands in a note, and still a heading in oth
 
   paste = opened(files, order)
   expect paste == Paste { passages }
-  expect pasting.read(pasting.write(paste.passages), order) == paste
+  expect pasting.read(copies.write(paste.passages), order) == paste
 }

@@ -4,10 +4,10 @@ import icons { Icon }
 import time { Date }
 import extra/data_table { DataTable, column }
 import widgets/dialog
+import ./copies
 import ./dates
 import ./diary { Passage }
 import ./journal
-import ./pasting
 import ./reader
 
 // `text` is searched but not shown, since a quotation is never cut short. `date_shown` is for the
@@ -75,7 +75,7 @@ view DeleteButton(date: Date) {
 
 fn download() {
   passages = journal.shown.entries.map(entry => Passage { date: entry.date, text: entry.text })
-  Files.download(Files.from_bytes("diary.txt", "text/plain", pasting.write(passages)))
+  Files.download(Files.from_bytes("diary.txt", "text/plain", copies.write(passages)))
 }
 
 action erase() {

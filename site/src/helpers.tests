@@ -106,3 +106,21 @@ pub fn written_out(paste: Paste) -> List<Text> {
 
 // Writes out what a text gives when it's pasted.
 pub fn pieces_of(text: Str) -> List<Text> { written_out(pasting.read(text, :day_first)) }
+
+// There is one for each kind of line that a paste can have.
+pub table AnyLine | text: Str {
+  blank           | ""
+  prose           | "Rain again."
+  wrapped         | "I was trying to remember, all through supper, whether we met on"
+  heading         | "4 March 2019"
+  inline          | "5 March 2019. Snow."
+  doubled         | "2019-03-06: 2019-03-07"
+  yearless        | "March 8"
+  weekday         | "Monday"
+  figures         | "3/5/2019 saw Marta"
+  quote           | "> She wrote this."
+  bracket         | ">"
+  labeled         | "Lisbon, 9 March 2019"
+  loose           | "Monday 4th"
+  range           | "5–6 March 2019"
+}

@@ -1,8 +1,8 @@
 import test_tabs { BrowserTab, css, open_tab, role, wait }
 import time { Date }
+import ./copies
 import ./diary { Passage }
 import ./helpers { day, ordinary }
-import ./pasting
 
 // This is January and February of 2020, an entry a day. Marta crowds 11 to 20 January, and is
 // mentioned once more on 25 February. The tax crowds 5 to 9 February.
@@ -56,7 +56,7 @@ pub fn summary(tab: BrowserTab) -> Text { tab.texts(css(".summary")).join("") }
 
 pub fn names(tab: BrowserTab) -> List<Text> { tab.texts(css(".mark text")) }
 
-pub fn open_on(passages: [Passage]) -> BrowserTab { open_with(pasting.write(passages)) }
+pub fn open_on(passages: [Passage]) -> BrowserTab { open_with(copies.write(passages)) }
 
 pub fn type_names(tab: BrowserTab, typed: [Str]) {
   for name in typed {

@@ -2,6 +2,7 @@
 // read is handed back, since the entry above it would give it the wrong one.
 import time { Date }
 import unicode
+import ./copy_marks
 import ./dates { Order, Written }
 import ./diary { Passage }
 import ./line_breaks
@@ -206,7 +207,7 @@ fn Paste.add(edit self, section: Section) {
   text = unicode.trim(section.text)
   match heading?.date {
     some(:whole(date)) =>
-      @passages.push(Passage { date, text: unquoted(date, section.text) else body })
+      @passages.push(Passage { date, text: copy_marks.unquoted(date, section.text) else body })
     some(:no_such_day) => @leftovers.push(Leftover { text, trouble: :no_such_day })
     some(:mistyped) => @leftovers.push(Leftover { text, trouble: :mistyped })
     some(:no_year) => @leftovers.push(Leftover { text, trouble: :no_year })
@@ -411,29 +412,4 @@ pub fn with_file(draft: Str, name: Str, text: Str) -> Text? {
   }
 
   if draft.is_blank() { dated } else { "{draft}\n\n{dated}" }
-}
-
-// Writes passages as `read` reads them, in either order. One that has a line which would be taken
-// for a heading is quoted.
-pub fn write(passages: [Passage]) -> Text {
-  var text = ""
-  for passage in passages {
-    usual = "{passage.date}\n{passage.text}\n\n"
-    reads_back = Order.all.all(order => read(usual, order).passages == [passage])
-    text.add(if reads_back { usual } else { quoted(passage) })
-  }
-
-  text
-}
-
-// No line of a quoted passage is blank or begins with a date, so none is a heading.
-fn quoted(passage: Passage) -> Text {
-  "{passage.date} >\n> {passage.text.replace("\n", "\n> ")}\n\n"
-}
-
-// The mark after the date tells a quoted passage from a diarist's own quotation, which is kept.
-fn unquoted(date: Date, section: Str) -> Text? {
-  (opening, some(rest)) = section.cut_text("\n> ") else return none
-  if opening.trim() != "{date} >" { return none }
-  Text(unicode.trim(rest.replace("\n> ", "\n")))
 }

@@ -1,5 +1,4 @@
-import ./edits
-import ./helpers { pieces_of }
+import ./helpers { AnyLine, pieces_of }
 
 expect pieces_of(each(" \n", "\u{feff}\n\u{200b}")) == []
 expect pieces_of("2019-03-04\n\n2019-03-05\nRain.") == ["2019-03-05 Rain."]
@@ -234,71 +233,10 @@ test "a heading that ends with a far-off date doesn't hide the headings below it
   expect entries.join("; ").ends_with("2019-12-12 Dentist; 2019-03-05 rain; 2019-03-06 sun")
 }
 
-test "a copy of a diary with such headings reads back the same" {
-  text = each(
-    "4 March 2019\nRain.\n\nLisbon, 5 March 2019\nSun.",
-    "4 March 2019\nRain.\n\nDay 12 - 5 March 2019\nSun.",
-    "4 March 2019\nRain.\n\nTuesday evening, 5 March 2019\nSun.",
-    "4 March 2019\nRain.\n\n(5 March 2019)\nSun.",
-    "4 March 2019\nRain.\n\nTuesday – 5 March 2019\nSun.",
-    "4 March 2019\nRain.\n\nWednesday – 5 March 2019\n1 May 2015, the day that we met, was wet.",
-    "4 March 2019\nRain.\n\nWe met on 1 May 2015.\nSun.",
-    "4 March 2019\nRain.\n\nDeadline: 12 April 2019\nSun.",
-    "4 March 2019 went to town\n9 July 2019 saw Marta\n10 July 2019 rain\n11 July 2019 sun",
-    "4 March 2019 Rain\nWalked all the way to the harbour and back again with Marta and the dog\n5 March 2019 Sun",
-    "4 March 2019 went to town\n1 May 2015 was the day that we met.",
-  )
-  paste = read(text, :day_first)
-  expect read(write(paste.passages), :day_first) == paste
-}
-
-test "a copy keeps what was added to a day, though it begins like a heading" {
-  added = read("4 March 2019: 12 April 2019 - dentist", :day_first).passages[0]
-  entry = Passage { ..added, text: edits.joined("Rain.", added.text) }
-  expect pieces_of(write([entry])) == ["2019-03-04 Rain.\n\n12 April 2019 - dentist"]
-}
-
-expect pieces_of("2019-03-04\n> Come soon.\n> M.") == ["2019-03-04 > Come soon.\n> M."]
-expect pieces_of("2019-03-04 >\r\n> Rain.\r\n> March 8") == ["2019-03-04 Rain.\nMarch 8"]
-
-table Line | text: Str {
-  blank    | ""
-  prose    | "Rain again."
-  wrapped  | "I was trying to remember, all through supper, whether we met on"
-  heading  | "4 March 2019"
-  inline   | "5 March 2019. Snow."
-  doubled  | "2019-03-06: 2019-03-07"
-  yearless | "March 8"
-  weekday  | "Monday"
-  figures  | "3/5/2019 saw Marta"
-  quote    | "> She wrote this."
-  bracket  | ">"
-  labeled  | "Lisbon, 9 March 2019"
-  loose    | "Monday 4th"
-  range    | "5–6 March 2019"
-}
-
-test "what's written out reads back the same" (lines: List<Line>) {
-  passages = read(lines.map(line => line.text).join("\n"), :day_first).passages
-  expect read(write(passages), :month_first) == Paste { passages }
-}
-
-test "a copy reads back whatever its entries hold" (
-  entries: List<List<Line>>,
+test "every passage and leftover is a piece of what was pasted" (
+  lines: List<AnyLine>,
   noise: Text,
-  order: Order,
 ) {
-  var passages = List<Passage>()
-  for at, lines in entries {
-    date = Date { year: 2019, month: 3, day: 4 }.plus_days(at) else panic("no such day")
-    text = line_breaks.plain(unicode.trim(lines.map(line => line.text).join("\n") + noise))
-    if not text.is_empty() { passages.push(Passage { date, text }) }
-  }
-
-  expect read(write(passages), order) == Paste { passages }
-}
-
-test "every passage and leftover is a piece of what was pasted" (lines: List<Line>, noise: Text) {
   pasted = lines.map(line => line.text).join("{noise}\n")
   (paste, text) = (read(pasted, :day_first), line_breaks.plain(pasted))
   for passage in paste.passages {
@@ -323,7 +261,7 @@ table Glue | text: Str {
   quote    | " >\n> "
 }
 
-type Scrap = line(Line) | word | below_zero
+type Scrap = line(AnyLine) | word | below_zero
 
 // Each scrap of writing has its own number, and may be on either side of a date, or on its own
 // line.
@@ -348,10 +286,10 @@ test "every scrap of writing is kept once, in a passage or a leftover" (
   for piece in written { expect kept.count(piece) == 1 }
 }
 
-test "only a line that has a date loses anything" (lines: List<Line>, order: Order) {
+test "only a line that has a date loses anything" (lines: List<AnyLine>, order: Order) {
   paste = read(lines.map(line => line.text).join("\n"), order)
   kept = (paste.passages.map(it => it.text) + paste.leftovers.map(it => it.text)).join("\n")
-  for line in [Line.prose, :wrapped, :yearless, :weekday, :quote, :loose, :range] {
+  for line in [AnyLine.prose, :wrapped, :yearless, :weekday, :quote, :loose, :range] {
     expect kept.count(line.text) == lines.map(it => it.text).join("\n").count(line.text)
   }
 }

@@ -46,7 +46,7 @@ spec fn Section.is_empty(self) -> Bool {
 spec fn Section.gives(self, passage: Passage) -> Bool {
   heading = @heading else return false
   if heading.date != Written.whole(passage.date) { return false }
-  if unquoted(passage.date, @text) is some(text) { return passage.text == text }
+  if copy_marks.unquoted(passage.date, @text) is some(text) { return passage.text == text }
   gap = if heading.label.is_empty() or @writing().is_empty() { "" } else { "\n" }
   passage.text.bytes == heading.label.bytes + gap.bytes + @writing().bytes
 }
