@@ -11,25 +11,12 @@ spec fn heads(heading: Heading, section: [u8], order: Order) -> Bool {
   any line: Text {
     is_within_first_line(line.bytes, section)
       and heading.size <= line.size
-      and is_dated_by(heading, looks.as_seen(line), order)
+      and headings.is_dated_by(heading, looks.as_seen(line), order)
   }
 }
 
 spec fn is_within_first_line(line: [u8], text: [u8]) -> Bool {
   line.size > 0 and text.starts_with(line) and not line[..line.size - 1].has('\n')
-}
-
-spec fn is_dated_by(heading: Heading, line: Str, order: Order) -> Bool {
-  opaque
-  heading.date is not :whole(_)
-    or begins_with_date(line, order, heading.date)
-    or labeled_heading(line, order) is some(found)
-      and found.date == heading.date
-      and found.label == heading.label
-}
-
-spec fn begins_with_date(line: Str, order: Order, date: Written) -> Bool {
-  dates.read_start(undecorated(line), order) is some((written, _)) and written == date
 }
 
 // All that follows the heading, without the white space around it.
