@@ -3,39 +3,34 @@
 // would be no heading at all below a Tuesday's date.
 import unicode
 import ./dates { Order }
+import ./headings { Origin }
 import ./line_breaks
 import ./links
 import ./pasting { Leftover, Paste }
 
-// The text has plain line breaks, and the two lists have an answer for each of its lines.
+// The text has plain line breaks, and there is an origin for each of its lines.
 pub type Draft {
   pub readonly text: Text,
-  is_linked: List<Bool>,
-  // Whether the line begins a piece that was handed back.
-  is_handed_back: List<Bool>,
-  // Where such lines have stood, so that one is known if she takes it out and puts it back.
+  origins: List<Origin>,
+  // Where the headings that were handed back have stood, so that one is known if she takes it out
+  // and puts it back.
   settings: Set<Setting> = Set(),
 }
 
-pub fn Draft.new() -> Draft {
-  Draft { text: "", is_linked: [false], is_handed_back: [false] }
-}
+pub fn Draft.new() -> Draft { Draft { text: "", origins: [Origin {}] } }
 
-pub fn Draft.read(self, order: Order) -> Paste {
-  pasting.read(@text, order, is_linked: @is_linked, is_handed_back: @is_handed_back)
-}
+pub fn Draft.read(self, order: Order) -> Paste { pasting.read(@text, order, origins: @origins) }
 
 // Returns false if the file is left out.
 pub fn Draft.add_file(edit self, name: Str, text: Str) -> Bool {
   longer = pasting.with_file(@text, name, text) else return false
 
   // The file takes a blank draft's place, or else begins on the line after its last.
-  if @text.is_blank() { (@is_linked, @is_handed_back) = ([], []) }
+  if @text.is_blank() { @origins.clear() }
   added = if @text.is_blank() { longer[..] } else { longer[@text.size + 1..] }
   is_note = pasting.date_in_name(name) is not none
   for line in added.split('\n') {
-    @is_linked.push(is_note and links.may_be_in(line))
-    @is_handed_back.push(false)
+    @origins.push(Origin { has_links: is_note and links.may_be_in(line) })
   }
 
   @text = longer
@@ -45,12 +40,13 @@ pub fn Draft.add_file(edit self, name: Str, text: Str) -> Bool {
 // Leaves only what couldn't be dated, for her to mend.
 pub fn Draft.hand_back(edit self, leftovers: [Leftover]) {
   @rewrite(leftovers.map(leftover => leftover.text).join("\n\n"))
-  @is_handed_back.fill(false)
+  for edit origin in @origins { origin.is_handed_back = false }
+
   @settings.clear()
   lines = @text.split_text("\n")
   var at = 0
   for leftover in leftovers {
-    @is_handed_back[at] = true
+    @origins[at].is_handed_back = true
     @settings.add(setting_of(lines, at))
     at += leftover.text.count("\n") + 2
   }
@@ -62,6 +58,18 @@ pub fn Draft.rewrite(edit self, text: Str) {
   if plain == @text { return }
   previous = replace(edit @text, "")
   (before, after) = (previous.split_text("\n"), plain.split_text("\n"))
+  change = Change(before, after)
+  released = @release_headings(before, change)
+  @origins.replace_range(change.from, change.to, @new_origins(before, after, change))
+  @hold_headings(after, change, released)
+  @text = plain
+}
+
+// The lines `from..to` have been replaced by those in `from..new_to`. Where lines repeat, the
+// change could as well have begun at `earliest`.
+type Change { earliest: Size, from: Size, to: Size, new_to: Size }
+
+fn Change.new(before: [Str], after: [Str]) -> Change {
   shorter = min(before.size, after.size)
   var top = 0, bottom = 0
   while top < shorter and before[top] == after[top] { top += 1 }
@@ -70,54 +78,58 @@ pub fn Draft.rewrite(edit self, text: Str) {
     bottom += 1
   }
 
-  // Where lines repeat, the two ends can overlap, and the change may be anywhere in what they
-  // share.
-  (earliest, below) = (min(top, shorter - bottom), min(bottom, shorter - top))
-  @follow_links(before, after, top, below)
-  @follow_headings(before, after, earliest, below)
-  @text = plain
+  below = min(bottom, shorter - top)
+  Change {
+    earliest: min(top, shorter - bottom),
+    from: top,
+    to: before.size - below,
+    new_to: after.size - below,
+  }
 }
 
-// The change is from line `from`, and has `below` lines after it. A line that's being typed in is
-// read as it was, and any other of a note's is known by its links.
-fn Draft.follow_links(edit self, before: [Str], after: [Str], from: Size, below: Size) {
-  (to, new_to) = (before.size - below, after.size - below)
+// Returns an origin for each new line. One that's being typed in keeps its links, and any other of
+// a note's is known by them.
+fn Draft.new_origins(self, before: [Str], after: [Str], change: Change) -> List<Origin> {
+  Change { from, to, new_to, .. } = change
   var known = Set<Str>()
   for at in from..to {
-    if not @is_linked[at] { continue }
+    if not @origins[at].has_links { continue }
     for target in links.targets(before[at]) { known.add(target) }
   }
 
-  is_retyped = to == from + 1 and new_to == to and @is_linked[from]
-  changed =
-    after[from..new_to].map(line => is_retyped or links.targets(line).any(it => known.has(it)))
-  @is_linked = @is_linked[..from] + changed + @is_linked[to..]
+  is_retyped = to == from + 1 and new_to == to and @origins[from].has_links
+  after[from..new_to].map(line => Origin {
+    has_links: is_retyped or links.targets(line).any(it => known.has(it)),
+  })
 }
 
-// A heading that was handed back is known by its words and those of either neighbor. Once it has
-// gone, it needs both neighbors to be known again.
-fn Draft.follow_headings(edit self, before: [Str], after: [Str], from: Size, below: Size) {
-  (to, new_to) = (before.size - below, after.size - below)
-  var with_above = Set<(Text, Text)>(), with_below = Set<(Text, Text)>()
-  for at in from..to {
-    if not @is_handed_back[at] { continue }
-    setting = setting_of(before, at)
-    with_above.add((setting.above, setting.line))
-    with_below.add((setting.line, setting.below))
-    @settings.add(setting)
+// Lets go of each heading that was handed back and may have changed. Returns where they stood.
+fn Draft.release_headings(edit self, before: [Str], change: Change) -> List<Setting> {
+  var released = List<Setting>()
+  for at in change.earliest..change.to {
+    if not @origins[at].is_handed_back { continue }
+    @origins[at].is_handed_back = false
+    released.push(setting_of(before, at))
   }
 
-  @is_handed_back =
-    @is_handed_back[..from] + List.filled(new_to - from, false) + @is_handed_back[to..]
+  @settings.extend(released)
+  released
+}
+
+// A heading that has just been released is known by its words and those of either neighbor. Once it
+// has gone, it needs both neighbors to be known again.
+fn Draft.hold_headings(edit self, after: [Str], change: Change, released: [Setting]) {
   if @settings.is_empty() { return }
+  with_above = Set.of(released.map(it => (it.above, it.line)))
+  with_below = Set.of(released.map(it => (it.line, it.below)))
 
   // The line on each side of the change has a new neighbor.
-  for at in max(from - 1, 0)..min(new_to + 1, after.size) {
+  for at in max(change.earliest - 1, 0)..min(change.new_to + 1, after.size) {
     setting = setting_of(after, at)
     if @settings.has(setting)
         or with_above.has((setting.above, setting.line))
         or with_below.has((setting.line, setting.below)) {
-      @is_handed_back[at] = true
+      @origins[at].is_handed_back = true
     }
   }
 }

@@ -84,7 +84,7 @@ test "a note's links are forgotten once the form is emptied" {
 
 type Step = open(Text) | append(Text) | replace_all(Text) | add
 
-test "each line has its answer, whatever is opened or typed" (steps: List<Step>) {
+test "each line has its origin, whatever is opened or typed" (steps: List<Step>) {
   var draft = Draft()
   for step in steps {
     match step {
@@ -94,8 +94,7 @@ test "each line has its answer, whatever is opened or typed" (steps: List<Step>)
       :add => draft.hand_back(draft.read(:day_first).leftovers)
     }
 
-    expect draft.is_linked.size == line_breaks.plain(draft.text).count("\n") + 1
-    expect draft.is_handed_back.size == draft.is_linked.size
+    expect draft.origins.size == line_breaks.plain(draft.text).count("\n") + 1
   }
 }
 

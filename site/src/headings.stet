@@ -21,8 +21,16 @@ const linking_words = [
 const nearby_days = 60
 const most_label_words = 4
 
-// The text has its line break, and is judged as it's `seen`. A date in a daily note's link is never
-// a heading, so a line knows whether a date at either end would be in one.
+// What the form remembers of a line, which its text doesn't show. A pasted line has neither.
+pub data Origin {
+  // It's from a daily note and has links, whose dates are never headings.
+  has_links: Bool = false,
+  // It begins a piece that was handed back, and so begins one still.
+  is_handed_back: Bool = false,
+}
+
+// The text has its line break, and is judged as it's `seen`. A date at either end may be in one of
+// a daily note's links.
 pub type Line {
   pub readonly text: Str,
   pub readonly seen: Text,
@@ -31,15 +39,15 @@ pub type Line {
   is_handed_back: Bool,
 }
 
-pub fn Line.new(text: Str, has_links: Bool, is_handed_back: Bool) -> Line {
+pub fn Line.new(text: Str, origin: Origin) -> Line {
   claim result.text == text and result.seen == looks.as_seen(text)
 
   seen = looks.as_seen(text)
   Line {
     text,
-    starts_in_link: has_links and links.has_first_digit(seen),
-    ends_in_link: has_links and links.has_last_digit(seen),
-    is_handed_back,
+    starts_in_link: origin.has_links and links.has_first_digit(seen),
+    ends_in_link: origin.has_links and links.has_last_digit(seen),
+    is_handed_back: origin.is_handed_back,
     seen,
   }
 }

@@ -5,7 +5,7 @@ import unicode
 import ./copy_marks
 import ./dates { Order, Written }
 import ./diary { Passage }
-import ./headings { Above, Heading, Line }
+import ./headings { Above, Heading, Line, Origin }
 import ./line_breaks
 import ./looks
 import ./sentences
@@ -28,11 +28,10 @@ pub data Paste { passages: List<Passage> = [], leftovers: List<Leftover> = [] }
 // A piece of what was pasted, from the start of one heading to the start of the next.
 type Section { heading: Heading?, text: Text } where text.is_boundary(heading?.size else 0)
 
-// `is_linked` says which lines are a daily note's and have links, whose dates are never headings.
-// `is_handed_back` says which lines begin a piece that was handed back, and so begin one still.
-pub fn read(text: Str, order: Order, is_linked: [Bool] = [], is_handed_back: [Bool] = []) -> Paste {
+// `origins` has one for each line, unless they were all pasted.
+pub fn read(text: Str, order: Order, origins: [Origin] = []) -> Paste {
   // No section's writing is dropped. It's under its own heading's date, or else it's handed back.
-  claim every section in sections(text, order, is_linked, is_handed_back) {
+  claim every section in sections(text, order, origins) {
     section.is_empty()
       or (any passage in result.passages { section.gives(passage) })
       or any leftover in result.leftovers { section.hands_back(leftover) }
@@ -40,23 +39,23 @@ pub fn read(text: Str, order: Order, is_linked: [Bool] = [], is_handed_back: [Bo
 
   // Nothing is made up or repeated.
   claim every passage in result.passages {
-    any section in sections(text, order, is_linked, is_handed_back) { section.gives(passage) }
+    any section in sections(text, order, origins) { section.gives(passage) }
   }
 
   claim every leftover in result.leftovers {
-    any section in sections(text, order, is_linked, is_handed_back) { section.hands_back(leftover) }
+    any section in sections(text, order, origins) { section.hands_back(leftover) }
   }
 
   claim result.passages.size + result.leftovers.size
-    == sections(text, order, is_linked, is_handed_back).count(it => not it.is_empty())
+    == sections(text, order, origins).count(it => not it.is_empty())
 
   var paste = Paste {}
-  for section in sections(text, order, is_linked, is_handed_back) { paste.add(section) }
+  for section in sections(text, order, origins) { paste.add(section) }
 
   paste
 }
 
-fn sections(pasted: Str, order: Order, is_linked: [Bool], is_handed_back: [Bool]) -> List<Section> {
+fn sections(pasted: Str, order: Order, origins: [Origin]) -> List<Section> {
   claim result.flat_map(section => section.text.bytes) == line_breaks.plain(pasted).bytes
   claim every section in result { section.is_well_headed(order) }
 
@@ -67,11 +66,7 @@ fn sections(pasted: Str, order: Order, is_linked: [Bool], is_handed_back: [Bool]
     invariant found.flat_map(section => section.text.bytes) == text.bytes[..start]
     invariant if above.heading is some(heading) { heads(heading, text.bytes[start..at], order) }
 
-    line = Line(
-      first_line(text[at..]),
-      is_linked.get(number) == true,
-      is_handed_back.get(number) == true,
-    )
+    line = Line(first_line(text[at..]), origins.get(number) else Origin {})
     role = headings.role_of(line, order, above)
     if role != :writing {
       found.push(Section { heading: above.heading, text: text[start..at] })
@@ -147,7 +142,7 @@ pub fn date_in_name(name: Str) -> Date? { Date.parse(name.first_bytes(10)) }
 pub fn with_file(draft: Str, name: Str, text: Str) -> Text? {
   var dated = line_breaks.plain(unicode.trim(text))
   is_note = date_in_name(name) is not none
-  heading = headings.by_itself(Line(first_line(dated), is_note, false), :day_first)
+  heading = headings.by_itself(Line(first_line(dated), Origin { has_links: is_note }), :day_first)
   if heading is some(found) and found.date != :no_year {
     // Below another file, "9 July 2019 saw Marta" could be a sentence, unless it has a colon.
     writing = dated[found.size..]
