@@ -5,6 +5,7 @@ import ./copies
 import ./dates { Order }
 import ./diary { Diary, Passage }
 import ./draft { Draft }
+import ./helpers { with_file }
 import ./pasting { Paste }
 
 type Spelling = iso | figures | day_then_month | month_then_day
@@ -264,8 +265,8 @@ test "her diary is the same whichever line breaks it has, pasted or in a file" (
 
   (usual, other) = (notebook.text, notebook.text.replace("\n", line_break.text))
   expect pasting.read(other, order) == pasting.read(usual, order)
-  expect pasting.with_file("2000-01-01 Rain.", "diary.txt", other)
-    == pasting.with_file("2000-01-01 Rain.", "diary.txt", usual)
+  expect with_file("2000-01-01 Rain.", "diary.txt", other)
+    == with_file("2000-01-01 Rain.", "diary.txt", usual)
 }
 
 table Unseen    | mark: Str  | space: Str {
@@ -343,7 +344,7 @@ test "each of her files gives its own days, whatever was opened before it" (
     var notebook = Notebook { order }
     for day in [first] + rest { notebook.write(day) }
 
-    draft = pasting.with_file(draft, "diary.txt", notebook.text) else panic("it was left out")
+    draft = with_file(draft, "diary.txt", notebook.text) else panic("it was left out")
     dated.extend(notebook.dated)
     undated.extend(notebook.undated)
   }
@@ -358,7 +359,7 @@ test "a note is dated by its name, however its title shortens that date" (
   shorthand: Shorthand,
 ) {
   note = "{day.decoration.line(weekday_and_day(day.date, shorthand))}{day.writing.text}".trim()
-  draft = pasting.with_file("", "{day.date}.md", note) else panic("it was left out")
+  draft = with_file("", "{day.date}.md", note) else panic("it was left out")
   expect pasting.read(draft, :day_first)
     == Paste { passages: [Passage { date: day.date, text: note }] }
 }

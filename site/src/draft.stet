@@ -6,6 +6,7 @@ import ./dates { Order }
 import ./headings { Origin }
 import ./line_breaks
 import ./links
+import ./opened_files
 import ./pasting { Leftover, Paste }
 
 // The text has plain line breaks, and there is an origin for each of its lines.
@@ -23,17 +24,17 @@ pub fn Draft.read(self, order: Order) -> Paste { pasting.read(@text, order, orig
 
 // Returns false if the file is left out.
 pub fn Draft.add_file(edit self, name: Str, text: Str) -> Bool {
-  longer = pasting.with_file(@text, name, text) else return false
-
-  // The file takes a blank draft's place, or else begins on the line after its last.
-  if @text.is_blank() { @origins.clear() }
-  added = if @text.is_blank() { longer[..] } else { longer[@text.size + 1..] }
-  is_note = pasting.date_in_name(name) is not none
-  for line in added.split('\n') {
-    @origins.push(Origin { has_links: is_note and links.may_be_in(line) })
+  is_first = @text.is_blank()
+  file = opened_files.prepare(name, text, is_first) else return false
+  if is_first {
+    (@text, @origins) = (file.text, file.origins)
+  } else {
+    // A blank line comes between.
+    @text.add("\n\n{file.text}")
+    @origins.push(Origin {})
+    @origins.extend(file.origins)
   }
 
-  @text = longer
   true
 }
 

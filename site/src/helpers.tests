@@ -1,6 +1,7 @@
 import random
 import time { Date }
 import ./diary { Diary, Passage }
+import ./draft { Draft }
 import ./lexicon { Lexicon }
 import ./pasting { Paste }
 import ./quotations { Quotation }
@@ -106,6 +107,14 @@ pub fn written_out(paste: Paste) -> List<Text> {
 
 // Writes out what a text gives when it's pasted.
 pub fn pieces_of(text: Str) -> List<Text> { written_out(pasting.read(text, :day_first)) }
+
+// Returns the form's text once a file has been opened below what it had, or none if the file is
+// left out.
+pub fn with_file(typed: Str, name: Str, contents: Str) -> Text? {
+  var form = Draft()
+  form.rewrite(typed)
+  if form.add_file(name, contents) { form.text } else { none }
+}
 
 // There is one for each kind of line that a paste can have.
 pub table AnyLine | text: Str {

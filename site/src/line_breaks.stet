@@ -12,4 +12,15 @@ pub fn plain(text: Str) -> Text {
   changed
 }
 
+// It has its line break, if there is one.
+pub fn first_line(text: Str) -> Str {
+  claim text.is_empty() or is_within_first_line(result.bytes, text.bytes)
+
+  if text.find('\n') is some(end) { text[..=end] } else { text }
+}
+
+pub spec fn is_within_first_line(line: [u8], text: [u8]) -> Bool {
+  line.size > 0 and text.starts_with(line) and not line[..line.size - 1].has('\n')
+}
+
 expect plain("a\r\n\r\nb\r\rc\u{2028}d \t\n") == "a\n\nb\n\nc\nd \t\n"

@@ -1,6 +1,5 @@
 // Cuts pasted text into dated passages. A date is never guessed: writing under a date that can't be
 // read is handed back, since the entry above it would give it the wrong one.
-import time { Date }
 import unicode
 import ./copy_marks
 import ./dates { Order, Written }
@@ -8,7 +7,6 @@ import ./diary { Passage }
 import ./headings { Above, Heading, Line, Origin }
 import ./line_breaks
 import ./looks
-import ./sentences
 
 part pasting_claims
 
@@ -66,7 +64,7 @@ fn sections(pasted: Str, order: Order, origins: [Origin]) -> List<Section> {
     invariant found.flat_map(section => section.text.bytes) == text.bytes[..start]
     invariant if above.heading is some(heading) { heads(heading, text.bytes[start..at], order) }
 
-    line = Line(first_line(text[at..]), origins.get(number) else Origin {})
+    line = Line(line_breaks.first_line(text[at..]), origins.get(number) else Origin {})
     role = headings.role_of(line, order, above)
     if role != :writing {
       found.push(Section { heading: above.heading, text: text[start..at] })
@@ -80,13 +78,6 @@ fn sections(pasted: Str, order: Order, origins: [Origin]) -> List<Section> {
 
   found.push(Section { heading: above.heading, text: text[start..] })
   found
-}
-
-// It has its line break, if there is one.
-fn first_line(text: Str) -> Str {
-  claim text.is_empty() or is_within_first_line(result.bytes, text.bytes)
-
-  if text.find('\n') is some(end) { text[..=end] } else { text }
 }
 
 fn Paste.add(edit self, section: Section) {
@@ -132,30 +123,4 @@ pub fn likelier_order(day_first: Paste, month_first: Paste) -> Order? {
   if day_first.leftovers.size < month_first.leftovers.size { return :day_first }
   if month_first.leftovers.size < day_first.leftovers.size { return :month_first }
   none
-}
-
-// A daily note is dated by its name, as in 2019-03-04.md.
-pub fn date_in_name(name: Str) -> Date? { Date.parse(name.first_bytes(10)) }
-
-// Returns a draft's text with a file's added. Only `Draft.add_file` also keeps track of its links.
-// Returns none if the file's first lines would fall under the draft's last date.
-pub fn with_file(draft: Str, name: Str, text: Str) -> Text? {
-  var dated = line_breaks.plain(unicode.trim(text))
-  is_note = date_in_name(name) is not none
-  heading = headings.by_itself(Line(first_line(dated), Origin { has_links: is_note }), :day_first)
-  if heading is some(found) and found.date != :no_year {
-    // Below another file, "9 July 2019 saw Marta" could be a sentence, unless it has a colon.
-    writing = dated[found.size..]
-    if not draft.is_blank() and found.beside != :nothing and sentences.starts_lowercase(writing) {
-      opening = looks.as_seen(dated[..found.size])
-      date = unicode.split_suffix_where(opening, char => not char.is_digit()).0
-      dated = "{date}: {writing}"
-    }
-  } else if date_in_name(name) is some(date) {
-    dated = "{date}\n{dated}"
-  } else if not draft.is_blank() and heading is none {
-    return none
-  }
-
-  if draft.is_blank() { dated } else { "{draft}\n\n{dated}" }
 }

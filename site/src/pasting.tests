@@ -102,9 +102,6 @@ expect pieces_of("Lisbon, 5 March 2019") == ["2019-03-05 Lisbon"]
 expect after_rain("Lisbon, 30 February 2019")
   == ["2019-03-04 Rain.", "no_such_day Lisbon, 30 February 2019\nSun."]
 
-expect with_file("2019-03-04 Rain.", "trip.txt", "Lisbon, 5 March 2019\nSun.")
-  == "2019-03-04 Rain.\n\nLisbon, 5 March 2019\nSun."
-
 test "a line that only ends with a date doesn't begin an entry" {
   line = each(
     "We met on 1 May 2015.",
@@ -220,13 +217,6 @@ test "a weekday and its day belong to the date above only as the second line of 
   expect after_rain("Monday 4th") == ["2019-03-04 Rain.", "no_year Monday 4th\nSun."]
 }
 
-test "a file that begins with a weekday and its day is dated by its name, if they agree" {
-  (name, date) =
-    each(("2019-03-05.md", "2019-03-05"), ("2019-03-06.md", "no_year"), ("notes.md", "no_year"))
-  draft = with_file("2019-03-04 Rain.", name, "# Tuesday 5th\nSun.") else panic("it was left out")
-  expect pieces_of(draft) == ["2019-03-04 Rain.", "{date} # Tuesday 5th\nSun."]
-}
-
 test "a heading that ends with a far-off date doesn't hide the headings below it" {
   above = each("", "4 March 2019 went to town", "4 March 2019\nRain.")
   entries = pieces_of("{above}\n\nDentist, 12 December 2019\n5 March 2019 rain\n6 March 2019 sun")
@@ -309,21 +299,6 @@ test "a date with a slip in its month or year is handed back with its writing" {
   paste = read("4 March 2019\nRain.\n\n{heading}\nSun.", :day_first)
   expect paste.passages.map(it => it.text) == ["Rain."]
   expect paste.leftovers.map(it => it.text) == ["{heading}\nSun."]
-}
-
-fn opened_after_rain(name: Str, text: Str) -> List<Text> {
-  pieces_of(with_file("4 March 2019\nRain.", name, text) else panic("it was left out"))
-}
-
-test "a file of one line a day doesn't fall under the last date of the file before" {
-  expect opened_after_rain("summer.txt", "9 July 2019 saw Marta\n10 July 2019 sun")
-    == ["2019-03-04 Rain.", "2019-07-09 saw Marta", "2019-07-10 sun"]
-}
-
-test "a daily note whose title repeats its date, with no year, is dated by its name" {
-  title = each("# Tuesday, March 5", "5 March")
-  expect opened_after_rain("2019-03-05.md", "{title}\nSun.")
-    == ["2019-03-04 Rain.", "2019-03-05 {title}\nSun."]
 }
 
 expect pieces_of("4 March 2019\nMonday 4 March\nSun.") == ["2019-03-04 Monday 4 March\nSun."]

@@ -9,14 +9,10 @@ spec fn Section.is_well_headed(self, order: Order) -> Bool {
 
 spec fn heads(heading: Heading, section: [u8], order: Order) -> Bool {
   any line: Text {
-    is_within_first_line(line.bytes, section)
+    line_breaks.is_within_first_line(line.bytes, section)
       and heading.size <= line.size
       and headings.is_dated_by(heading, looks.as_seen(line), order)
   }
-}
-
-spec fn is_within_first_line(line: [u8], text: [u8]) -> Bool {
-  line.size > 0 and text.starts_with(line) and not line[..line.size - 1].has('\n')
 }
 
 // All that follows the heading, without the white space around it.
