@@ -3,6 +3,7 @@ import widgets/dialog
 import widgets/tabs
 import widgets/toasts
 import ./entries { Entries }
+import ./findings
 import ./index { Index }
 import ./journal
 import ./paste_form { PasteForm }
@@ -58,7 +59,7 @@ view Summary() {
       "Opening the diary…"
     } else {
       whose = if journal.is_sample { "This is a made-up diary, with" } else { "Your diary has" }
-      found = journal.found.size.with_noun("obsession", "obsessions")
+      found = findings.wanted.size.with_noun("obsession", "obsessions")
       days = journal.shown.entries.size.with_noun("entry", "entries")
       words = journal.shown.entries.sum(entry => entry.length).with_noun("word", "words")
       "{whose} {found} in {days} and {words}."

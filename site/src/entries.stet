@@ -7,6 +7,7 @@ import widgets/dialog
 import ./copies
 import ./dates
 import ./diary { Passage }
+import ./findings
 import ./journal
 import ./reader
 
@@ -24,7 +25,7 @@ fn list_rows() -> List<Row> {
     text: it.text,
   })
 
-  for found in journal.found {
+  for found in findings.wanted {
     for at in found.entries {
       edit names = rows[at].obsessions
       names += if names.is_empty() { found.label } else { ", {found.label}" }

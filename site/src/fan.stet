@@ -1,8 +1,9 @@
 // The slips of paper that fan out below a stroke when it's touched.
 import icons { Icon }
+import ./aside
 import ./dates
+import ./findings
 import ./ink { Point }
-import ./journal
 import ./layout { Mark }
 import ./obsessions { Obsession }
 import ./quoted { Quoted }
@@ -75,7 +76,7 @@ view Caption(obsession: Obsession) {
 
   fn set_aside() {
     sheet.fold()
-    journal.set_aside(obsession.word, obsession.label)
+    aside.put(obsession.word, obsession.label)
   }
 
   <footer class="caption">
@@ -83,7 +84,7 @@ view Caption(obsession: Obsession) {
     <div class="figures">
       <p>{wording.figures(obsession)}</p>
       if wording.flares(obsession) is some(flares) { <p>{flares}</p> }
-      if journal.joined is some(joined) and wording.names(obsession, joined) is some(names) {
+      if findings.joined is some(joined) and wording.names(obsession, joined) is some(names) {
         <p>{names}</p>
       }
     </div>

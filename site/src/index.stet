@@ -2,8 +2,9 @@
 import fields
 import time { Date }
 import extra/data_table { DataTable, column }
+import ./aside
 import ./dates
-import ./journal
+import ./findings
 import ./roster
 import ./sheet
 import ./subjects
@@ -26,7 +27,7 @@ data Row {
 pub Row is fields.Fields
 
 pub view Index() {
-  live rows = journal.found.map(found => Row {
+  live rows = findings.wanted.map(found => Row {
     id: found.id(),
     word: found.label,
     names: roster.all.get(found.word)?.names.join(" ") else "",
@@ -65,14 +66,13 @@ pub view Index() {
 
 view SetAside() {
   // A subject that's been removed stays set aside, unseen, in case Undo brings it back.
-  live words =
-    Set.of(journal.words_set_aside.filter(it => roster.all.has(it) or not subjects.is_key(it)))
+  live keys = Set.of(aside.keys.filter(it => roster.all.has(it) or not subjects.is_key(it)))
 
-  if @words.is_empty() { return }
+  if @keys.is_empty() { return }
   <p class="row set-aside">
-    for word in @words {
-      <button class="small" on.click={journal.bring_back(word)}>
-        "Bring back “{roster.all.get(word)?.label() else word}”"
+    for key in @keys {
+      <button class="small" on.click={aside.bring_back(key)}>
+        "Bring back “{roster.all.get(key)?.label() else key}”"
       </button>
     }
   </p>

@@ -1,18 +1,17 @@
-// The diary that's kept in this browser, and what's been found in it.
-import json { Json }
+// The diary that's kept in this browser.
 import storage
 import time { Date }
 import widgets/toasts
+import ./aside
 import ./dates
 import ./diary { Diary, Passage }
 import ./edits { Edit, to_add, undone }
-import ./lexicon { Lexicon }
 import ./line_breaks
 import ./moves
-import ./obsessions
 import ./roster
 import ./sample
 import ./subjects { Change }
+import ./undo_offer { offer_undo }
 
 // Each entry is saved under its date.
 live saved = storage.records<Passage>("entries")
@@ -47,45 +46,6 @@ fn with_changes(
 pub live is_sample = not @is_loading and @current.is_empty()
 pub live shown = Diary(if @is_sample { sample.passages() } else { @current.values() })
 
-// The same diary with the subjects' names joined up, if there are any subjects.
-pub live joined: Diary? = if roster.all.is_empty() {
-  none
-} else {
-  @shown.joined(Lexicon(roster.all))
-}
-
-// The keys of the words and subjects that the diarist doesn't want drawn.
-data Unwanted { words: List<Text> = [] }
-Unwanted is Json
-
-live unwanted = storage.slot("set-aside", Unwanted {})
-pub live words_set_aside = @unwanted.value.words
-
-live plain_found = obsessions.find(@shown)
-
-pub live all_found = if @joined is some(diary) {
-  obsessions.with_subjects(@plain_found, diary)
-} else {
-  @plain_found
-}
-
-pub live found = @all_found.filter(obsession => not @words_set_aside.has(obsession.word))
-
-pub action set_aside(word: Text, label: Text) {
-  overlap if running
-
-  keep_aside(word)
-  if await offer_undo("“{label}” is set aside.") { bring_back(word) }
-}
-
-fn keep_aside(word: Text) {
-  @unwanted.change(it => if not it.words.has(word) { it.words.push(word) })
-}
-
-pub fn bring_back(word: Str) {
-  @unwanted.change(it => it.words.retain(other => other != word))
-}
-
 pub fn add(passages: [Passage]) {
   edits = to_add(@current, passages)
   if edits.is_empty() {
@@ -94,7 +54,7 @@ pub fn add(passages: [Passage]) {
   }
 
   // A word that was set aside in the sample may matter in a real diary.
-  if @is_sample and not @is_unavailable { @unwanted.set(Unwanted {}) }
+  if @is_sample and not @is_unavailable { aside.clear() }
   new = edits.count((_, change) => change.before is none)
   apply(edits, describe_addition(new, edits.size - new))
 }
@@ -127,8 +87,8 @@ pub fn erase() {
   for key in copy @saved.unreadable { @saved.remove(key) }
 
   // These words came from the diary, and may be its most private.
-  forgotten = copy @words_set_aside
-  @unwanted.set(Unwanted {})
+  forgotten = copy aside.keys
+  aside.clear()
   apply(edits, "Your diary has been erased.", forgotten: forgotten, erased: roster.erase())
 }
 
@@ -158,15 +118,9 @@ action apply(
 
   for key, change in edits { put(key, undone(change, entries.get(key))) }
 
-  for word in forgotten { keep_aside(word) }
+  for word in forgotten { aside.keep(word) }
 
   roster.undo(erased)
-}
-
-// A long diary can take longer to read again than the offer lasts, so that has to come first.
-pub fn offer_undo(news: Str) -> Bool {
-  await next_draw()
-  await toasts.show_with_button(news, "Undo")
 }
 
 fn put(key: Str, passage: Passage?) {

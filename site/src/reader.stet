@@ -4,6 +4,7 @@ import widgets/dialog
 import ./date_form { DateForm }
 import ./dates
 import ./diary { Diary }
+import ./findings
 import ./journal
 import ./quotations
 import ./quoted { Quoted }
@@ -18,7 +19,7 @@ pub fn open(date: Date, word: Str = "") { @bookmark = Bookmark { date, word } }
 live whole = if @bookmark is some(place) { read_at(place) } else { none }
 
 fn read_at(place: Bookmark) -> quotations.Quotation? {
-  if journal.joined is some(joined) { return read_in(joined, place) }
+  if findings.joined is some(joined) { return read_in(joined, place) }
   read_in(journal.shown, place)
 }
 

@@ -5,6 +5,7 @@ import storage
 import widgets/toasts
 import ./journal
 import ./subjects { Change, Subjects }
+import ./undo_offer { offer_undo }
 
 data Kept { subjects: Subjects = Map() }
 Kept is Json
@@ -50,14 +51,14 @@ pub fn save(key: Str?, names: [Text]) {
   if before == after { return }
   keep(changed)
   news = "{if before is none { "Made" } else { "Changed" }} the subject “{after.label()}”."
-  offer_undo(Change { key: its_key, before, after }, news)
+  announce(Change { key: its_key, before, after }, news)
 }
 
 pub fn remove(key: Str) {
   var changed = latest()
   before = changed.swap_remove(key) else return
   keep(changed)
-  offer_undo(Change { key, before, after: none }, "Removed the subject “{before.label()}”.")
+  announce(Change { key, before, after: none }, "Removed the subject “{before.label()}”.")
 }
 
 // Returns the changes that it made, for Undo.
@@ -71,10 +72,10 @@ pub fn erase() -> List<Change> {
   changes
 }
 
-action offer_undo(change: Change, news: Text) {
+action announce(change: Change, news: Text) {
   overlap if running
 
-  if await journal.offer_undo(news) { undo([change]) }
+  if await offer_undo(news) { undo([change]) }
 }
 
 pub fn undo(changes: [Change]) {

@@ -1,5 +1,5 @@
 // What's on the timeline's sheet.
-import ./journal
+import ./findings
 import ./layout { Mark }
 import ./nesting
 import ./scale { Scale }
@@ -21,7 +21,7 @@ live width = (F64(@window_width) * 0.94).clamp(280.0, 1320.0)
 
 pub live axis = Scale { from: zoom.from, to: zoom.to, width: @width }
 
-live in_view = journal.found.filter(obsession => zoom.shows(obsession))
+live in_view = findings.wanted.filter(obsession => zoom.shows(obsession))
 live strongest = nesting.strongest(@in_view, @most_strokes)
 live drawn = @strongest + @in_view.filter(it => it.id() == @summoned_id and not @strongest.has(it))
 

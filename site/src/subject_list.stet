@@ -4,8 +4,8 @@ import icons { Icon }
 import time { Date }
 import extra/data_table { DataTable, column }
 import ./dates
+import ./findings
 import ./following
-import ./journal
 import ./roster
 import ./subject_form
 import ./subject_sentences { SubjectSentences }
@@ -26,7 +26,7 @@ data Row {
 pub Row is fields.Fields
 
 fn list_rows() -> List<Row> {
-  diary = journal.joined else return []
+  diary = findings.joined else return []
   roster.all.map((key, subject) => {
     totals = following.totals(diary, key)
     Row {
@@ -38,7 +38,7 @@ fn list_rows() -> List<Row> {
       first: totals.first,
       last: totals.last,
       dates_shown: "{shown(totals.first)} {shown(totals.last)}",
-      obsessions: journal.all_found.count(found => found.word == key),
+      obsessions: findings.all.count(found => found.word == key),
     }
   })
 }

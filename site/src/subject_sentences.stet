@@ -1,21 +1,21 @@
 // Shows every sentence that uses a subject.
 import widgets/dialog
 import ./dates
+import ./findings
 import ./following
-import ./journal
 import ./quoted { Quoted }
 import ./reader
 import ./roster
 
 pub view SubjectSentences(subject: Str, on.close) {
-  live citations = if journal.joined is some(diary) {
+  live citations = if findings.joined is some(diary) {
     following.citations(diary, subject)
   } else {
     []
   }
 
   label = roster.all.get(subject)?.label() else return
-  diary = journal.joined else return
+  diary = findings.joined else return
 
   <dialog.Dialog class="following" aria-label="Sentences that use {label}" on.close={on.close()}>
     <h2>{label}</h2>
