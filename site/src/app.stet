@@ -2,6 +2,7 @@ import icons { Icon }
 import widgets/dialog
 import widgets/tabs
 import widgets/toasts
+import ./changes
 import ./entries { Entries }
 import ./findings
 import ./index { Index }
@@ -14,6 +15,7 @@ import ./subject_list { SubjectList }
 import ./timeline { Timeline }
 import ./typed_date
 
+claim before changes.erase() { dialog.confirm returned true }
 claim before journal.erase() { dialog.confirm returned true }
 
 // A date that's refused moves nothing.

@@ -1,6 +1,7 @@
 // The form in which an entry's date is corrected.
 import time { Date, Month }
 import widgets/dialog
+import ./changes
 import ./dates
 import ./journal
 import ./typed_date
@@ -20,7 +21,7 @@ pub view DateForm(date: Date, on.save, on.cancel) {
       return
     }
 
-    journal.move(date, corrected)
+    changes.move(date, corrected)
     on.save()
   }
 

@@ -4,6 +4,7 @@ import icons { Icon }
 import time { Date }
 import extra/data_table { DataTable, column }
 import widgets/dialog
+import ./changes
 import ./copies
 import ./dates
 import ./diary { Passage }
@@ -68,7 +69,7 @@ view DeleteButton(date: Date) {
   <button
     class="ghost icon small"
     aria-label="Delete {dates.long(date)}"
-    on.click={journal.delete(date)}
+    on.click={changes.delete(date)}
   >
     <Icon name={icons.trash}/>
   </button>
@@ -89,6 +90,6 @@ action erase() {
     accept: "Erase",
     is_destructive: true,
   ) {
-    journal.erase()
+    changes.erase()
   }
 }

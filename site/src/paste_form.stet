@@ -2,10 +2,10 @@
 import uploads
 import widgets/dialog
 import widgets/toasts
+import ./changes
 import ./dates { Order }
 import ./diary { Passage }
 import ./draft { Draft }
-import ./journal
 import ./pasting { Leftover }
 
 const example = """
@@ -55,7 +55,7 @@ pub view PasteForm(on.close) {
 
   fn add() {
     if not @can_add { return }
-    journal.add(@paste.passages)
+    changes.add(@paste.passages)
 
     // What's left is still to be read in this order, though it may no longer show which that is.
     @chosen_order = if @paste.leftovers.is_empty() { none } else { @order }

@@ -14,7 +14,6 @@ live saved = storage.slot("subjects", Kept {})
 
 // While the saved diary can't be opened, changes are only kept here, as those to its entries are.
 var unsaved: Subjects? = none
-pub live has_unsaved = @unsaved is not none
 
 live kept = @unsaved else @saved.value.subjects
 pub live all = if journal.is_sample { @kept } else { without_trials(@kept) }
@@ -38,7 +37,7 @@ fn latest() -> Subjects {
 }
 
 fn keep(subjects: Subjects) {
-  if journal.is_unavailable { @unsaved = subjects } else { @saved.set(Kept { subjects }) }
+  if journal.keeps_saving() { @saved.set(Kept { subjects }) } else { @unsaved = subjects }
 }
 
 // Gives these names to the subject that has this key, or else to a new one. Fails with a Refusal.
