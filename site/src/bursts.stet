@@ -1,8 +1,8 @@
 // What a burst is. A search may propose any stretch that it likes, but only `judge` makes a Burst.
-// A trail is one word's share of each entry of the diary, in order, and `spans` has how long each
+// A trail is one word's share of each entry of the diary, in order, and `weights` has how long each
 // of those entries stands for.
 import ./shares { Average, Share, average, parts_between, tally_between }
-import ./spans { Span }
+import ./weights { Weight }
 
 // A run of entries, by their positions in the diary. Both ends are included.
 pub data Stretch { first: Size, last: Size } where first <= last
@@ -31,36 +31,36 @@ pub fn crowds(inside: Average, outside: Average) -> Bool {
     and i128(inside.tally) * outside.time >= 2 * i128(outside.tally) * inside.time
 }
 
-spec fn parts_in(trail: [Share], spans: [Span], stretch: Stretch) -> Int {
-  require stretch.last < trail.size and spans.size == trail.size
+spec fn parts_in(trail: [Share], weights: [Weight], stretch: Stretch) -> Int {
+  require stretch.last < trail.size and weights.size == trail.size
 
-  parts_between(trail, spans, stretch.first, stretch.last + 1)
+  parts_between(trail, weights, stretch.first, stretch.last + 1)
 }
 
-spec fn tally_in(trail: [Share], spans: [Span], stretch: Stretch) -> Int {
-  require stretch.last < trail.size and spans.size == trail.size
+spec fn tally_in(trail: [Share], weights: [Weight], stretch: Stretch) -> Int {
+  require stretch.last < trail.size and weights.size == trail.size
 
-  tally_between(trail, spans, stretch.first, stretch.last + 1)
+  tally_between(trail, weights, stretch.first, stretch.last + 1)
 }
 
-spec fn time_in(spans: [Span], stretch: Stretch) -> Int {
-  require stretch.last < spans.size
+spec fn time_in(weights: [Weight], stretch: Stretch) -> Int {
+  require stretch.last < weights.size
 
-  spans[stretch.first..stretch.last + 1].sum()
+  weights[stretch.first..stretch.last + 1].sum()
 }
 
 // A burst begins and ends at two different entries that use the word, and the word's average share
 // over its time is at least three times its average share over the rest. Its average tally is at
 // least twice that of the rest.
-pub spec fn is_burst(trail: [Share], spans: [Span], stretch: Stretch, within: Stretch) -> Bool {
-  if spans.size != trail.size or within.last >= trail.size { return false }
+pub spec fn is_burst(trail: [Share], weights: [Weight], stretch: Stretch, within: Stretch) -> Bool {
+  if weights.size != trail.size or within.last >= trail.size { return false }
   if stretch.first < within.first or stretch.last > within.last { return false }
 
-  (parts, time) = (parts_in(trail, spans, stretch), time_in(spans, stretch))
-  other_parts = parts_in(trail, spans, within) - parts
-  other_time = time_in(spans, within) - time
-  tally = tally_in(trail, spans, stretch)
-  other_tally = tally_in(trail, spans, within) - tally
+  (parts, time) = (parts_in(trail, weights, stretch), time_in(weights, stretch))
+  other_parts = parts_in(trail, weights, within) - parts
+  other_time = time_in(weights, within) - time
+  tally = tally_in(trail, weights, stretch)
+  other_tally = tally_in(trail, weights, within) - tally
   stretch.first < stretch.last
     and trail[stretch.first].uses > 0
     and trail[stretch.last].uses > 0
@@ -71,25 +71,25 @@ pub spec fn is_burst(trail: [Share], spans: [Span], stretch: Stretch, within: St
 }
 
 // It's a burst of this trail, and its figures are the trail's own.
-pub spec fn Burst.is_true_of(self, trail: [Share], spans: [Span]) -> Bool {
-  is_burst(trail, spans, @stretch, @within)
-    and @inside.parts == parts_in(trail, spans, @stretch)
-    and @inside.time == time_in(spans, @stretch)
-    and @inside.parts + @outside.parts == parts_in(trail, spans, @within)
-    and @inside.time + @outside.time == time_in(spans, @within)
+pub spec fn Burst.is_true_of(self, trail: [Share], weights: [Weight]) -> Bool {
+  is_burst(trail, weights, @stretch, @within)
+    and @inside.parts == parts_in(trail, weights, @stretch)
+    and @inside.time == time_in(weights, @stretch)
+    and @inside.parts + @outside.parts == parts_in(trail, weights, @within)
+    and @inside.time + @outside.time == time_in(weights, @within)
 }
 
-pub fn judge(trail: [Share], spans: [Span], stretch: Stretch, within: Stretch) -> Burst? {
-  require within.covers(stretch) and within.last < trail.size and spans.size == trail.size
-  claim (result is not none) == is_burst(trail, spans, stretch, within)
+pub fn judge(trail: [Share], weights: [Weight], stretch: Stretch, within: Stretch) -> Burst? {
+  require within.covers(stretch) and within.last < trail.size and weights.size == trail.size
+  claim (result is not none) == is_burst(trail, weights, stretch, within)
   claim if result is some(burst) {
-    burst.stretch == stretch and burst.within == within and burst.is_true_of(trail, spans)
+    burst.stretch == stretch and burst.within == within and burst.is_true_of(trail, weights)
   }
 
   if stretch.first == stretch.last { return none }
   if trail[stretch.first].uses == 0 or trail[stretch.last].uses == 0 { return none }
-  inside = average(trail, spans, stretch.first, stretch.last + 1)
-  outside = average(trail, spans, within.first, within.last + 1).without(inside)
+  inside = average(trail, weights, stretch.first, stretch.last + 1)
+  outside = average(trail, weights, within.first, within.last + 1).without(inside)
   if crowds(inside, outside) { Burst { stretch, within, inside, outside } } else { none }
 }
 
@@ -97,57 +97,57 @@ pub fn judge(trail: [Share], spans: [Span], stretch: Stretch, within: Stretch) -
 // however long that entry stands for.
 pub proof fn one_entry_is_no_era(
   trail: [Share],
-  spans: [Span],
+  weights: [Weight],
   only: Size,
   stretch: Stretch,
   within: Stretch,
 ) {
   require every at in 0..trail.size { at == only or trail[at].uses == 0 }
-  claim not is_burst(trail, spans, stretch, within)
+  claim not is_burst(trail, weights, stretch, within)
 }
 
 // A word whose share of an entry never reaches three times its lowest has no burst, however long
 // some of the entries are, and however many there are.
 pub proof fn steady_is_no_burst(
   trail: [Share],
-  spans: [Span],
+  weights: [Weight],
   lowest: Size,
   stretch: Stretch,
   within: Stretch,
 ) {
   require every share in trail { lowest <= share.billionths() < 3 * lowest }
-  claim not is_burst(trail, spans, stretch, within)
+  claim not is_burst(trail, weights, stretch, within)
 
-  if within.covers(stretch) and within.last < trail.size and spans.size == trail.size {
-    steady_total(trail, spans, lowest, within.first, stretch.first)
-    steady_total(trail, spans, lowest, stretch.first, stretch.last + 1)
-    steady_total(trail, spans, lowest, stretch.last + 1, within.last + 1)
-    parts_add_up(trail, spans, within.first, stretch.first, stretch.last + 1)
-    parts_add_up(trail, spans, within.first, stretch.last + 1, within.last + 1)
-    spec parts = parts_in(trail, spans, stretch)
-    spec time = time_in(spans, stretch)
-    spec other_parts = parts_in(trail, spans, within) - parts
-    spec other_time = time_in(spans, within) - time
+  if within.covers(stretch) and within.last < trail.size and weights.size == trail.size {
+    steady_total(trail, weights, lowest, within.first, stretch.first)
+    steady_total(trail, weights, lowest, stretch.first, stretch.last + 1)
+    steady_total(trail, weights, lowest, stretch.last + 1, within.last + 1)
+    parts_add_up(trail, weights, within.first, stretch.first, stretch.last + 1)
+    parts_add_up(trail, weights, within.first, stretch.last + 1, within.last + 1)
+    spec parts = parts_in(trail, weights, stretch)
+    spec time = time_in(weights, stretch)
+    spec other_parts = parts_in(trail, weights, within) - parts
+    spec other_time = time_in(weights, within) - time
     prove parts < 3 * lowest * time and lowest * other_time <= other_parts
     prove other_time == 0 or parts * other_time < 3 * lowest * time * other_time
   }
 }
 
-proof fn steady_total(trail: [Share], spans: [Span], lowest: Size, from: Size, to: Size) {
-  require from <= to <= trail.size and spans.size == trail.size
+proof fn steady_total(trail: [Share], weights: [Weight], lowest: Size, from: Size, to: Size) {
+  require from <= to <= trail.size and weights.size == trail.size
   require every share in trail { lowest <= share.billionths() < 3 * lowest }
-  claim lowest * spans[from..to].sum() <= parts_between(trail, spans, from, to)
-  claim parts_between(trail, spans, from, to) <= (3 * lowest - 1) * spans[from..to].sum()
+  claim lowest * weights[from..to].sum() <= parts_between(trail, weights, from, to)
+  claim parts_between(trail, weights, from, to) <= (3 * lowest - 1) * weights[from..to].sum()
 
-  if from < to { steady_total(trail, spans, lowest, from, to - 1) }
+  if from < to { steady_total(trail, weights, lowest, from, to - 1) }
 }
 
-proof fn parts_add_up(trail: [Share], spans: [Span], from: Size, middle: Size, to: Size) {
-  require from <= middle <= to <= trail.size and spans.size == trail.size
-  claim parts_between(trail, spans, from, to)
-    == parts_between(trail, spans, from, middle) + parts_between(trail, spans, middle, to)
+proof fn parts_add_up(trail: [Share], weights: [Weight], from: Size, middle: Size, to: Size) {
+  require from <= middle <= to <= trail.size and weights.size == trail.size
+  claim parts_between(trail, weights, from, to)
+    == parts_between(trail, weights, from, middle) + parts_between(trail, weights, middle, to)
 
-  if middle < to { parts_add_up(trail, spans, from, middle, to - 1) }
+  if middle < to { parts_add_up(trail, weights, from, middle, to - 1) }
 }
 
 // Make each entry as many times longer as you like, with the same mix of words. No burst appears,
@@ -156,13 +156,13 @@ pub proof fn writing_more_changes_nothing(
   trail: [Share],
   longer: [Share],
   times: [Size],
-  spans: [Span],
+  weights: [Weight],
   stretch: Stretch,
   within: Stretch,
 ) {
   require longer.size == trail.size and times.size == trail.size
   require every at in 0..trail.size { is_multiple(longer[at], trail[at], times[at]) }
-  claim is_burst(longer, spans, stretch, within) == is_burst(trail, spans, stretch, within)
+  claim is_burst(longer, weights, stretch, within) == is_burst(trail, weights, stretch, within)
 
   prove every at in 0..trail.size {
     longer[at].billionths() == trail[at].billionths()
@@ -171,20 +171,20 @@ pub proof fn writing_more_changes_nothing(
     same_parts(longer[at], trail[at], times[at])
   }
 
-  if within.covers(stretch) and within.last < trail.size and spans.size == trail.size {
-    same_total(trail, longer, spans, stretch.first, stretch.last + 1)
-    same_total(trail, longer, spans, within.first, within.last + 1)
+  if within.covers(stretch) and within.last < trail.size and weights.size == trail.size {
+    same_total(trail, longer, weights, stretch.first, stretch.last + 1)
+    same_total(trail, longer, weights, within.first, within.last + 1)
   }
 }
 
-proof fn same_total(trail: [Share], longer: [Share], spans: [Span], from: Size, to: Size) {
-  require from <= to <= trail.size and longer.size == trail.size and spans.size == trail.size
+proof fn same_total(trail: [Share], longer: [Share], weights: [Weight], from: Size, to: Size) {
+  require from <= to <= trail.size and longer.size == trail.size and weights.size == trail.size
   require every at in 0..trail.size { longer[at].billionths() == trail[at].billionths() }
   require every at in 0..trail.size { longer[at].hundredths() == trail[at].hundredths() }
-  claim parts_between(longer, spans, from, to) == parts_between(trail, spans, from, to)
-  claim tally_between(longer, spans, from, to) == tally_between(trail, spans, from, to)
+  claim parts_between(longer, weights, from, to) == parts_between(trail, weights, from, to)
+  claim tally_between(longer, weights, from, to) == tally_between(trail, weights, from, to)
 
-  if from < to { same_total(trail, longer, spans, from, to - 1) }
+  if from < to { same_total(trail, longer, weights, from, to - 1) }
 }
 
 pub spec fn is_multiple(longer: Share, share: Share, times: Size) -> Bool {

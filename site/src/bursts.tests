@@ -1,6 +1,6 @@
 fn judged(counts: [(Size, Size)], first: Size, last: Size) -> Burst? {
   trail = counts.map(((uses, words)) => Share { uses, words })
-  daily = List.filled(trail.size, Span(2))
+  daily = List.filled(trail.size, Weight(2))
   judge(trail, daily, Stretch { first, last }, Stretch { first: 0, last: trail.size - 1 })
 }
 

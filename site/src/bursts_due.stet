@@ -28,7 +28,7 @@ proof fn lists_every_use(trail: [Share], to: Size) {
 spec fn accepted(
   goal: Goal,
   trail: [Share],
-  spans: [Span],
+  weights: [Weight],
   within: Stretch,
   sizes: [Size],
 ) -> [Stretch] {
@@ -38,26 +38,26 @@ spec fn accepted(
 
   mentions = mentions_of(trail, within.first, within.last + 1)
   if mentions.is_empty() { return [] }
-  proposals(goal, mentions, spans, within, sizes)
-    .filter(stretch => bursts.is_burst(trail, spans, stretch, within))
+  proposals(goal, mentions, weights, within, sizes)
+    .filter(stretch => bursts.is_burst(trail, weights, stretch, within))
 }
 
 spec fn proposals(
   goal: Goal,
   mentions: [Mention],
-  spans: [Span],
+  weights: [Weight],
   within: Stretch,
   sizes: [Size],
 ) -> [Stretch] {
   opaque
-  search.propose(goal, mentions, within, Backdrop(sizes, spans))
+  search.propose(goal, mentions, within, Backdrop(sizes, weights))
 }
 
 spec fn vocabulary_sizes(diary: Diary) -> [Size] { diary.entries.map(entry => entry.counts.size) }
 
 spec fn is_backdrop_of(backdrop: Backdrop, diary: Diary) -> Bool {
-  Backdrop(vocabulary_sizes(diary), diary.spans) returns _
-    and identical(Backdrop(vocabulary_sizes(diary), diary.spans), backdrop)
+  Backdrop(vocabulary_sizes(diary), diary.weights) returns _
+    and identical(Backdrop(vocabulary_sizes(diary), diary.weights), backdrop)
 }
 
 spec fn is_judged(diary: Diary, word: Str) -> Bool {
@@ -68,13 +68,13 @@ spec fn is_judged(diary: Diary, word: Str) -> Bool {
 spec fn bursts_due(diary: Diary, word: Str) -> [Stretch] {
   if diary.entries.is_empty() or not is_judged(diary, word) { return [] }
   whole = Stretch { first: 0, last: diary.entries.size - 1 }
-  accepted(:burst, diary.shares_of(word), diary.spans, whole, vocabulary_sizes(diary))
+  accepted(:burst, diary.shares_of(word), diary.weights, whole, vocabulary_sizes(diary))
 }
 
 spec fn flares_due(diary: Diary, word: Str, within: Stretch) -> [Stretch] {
   require within.last < diary.entries.size
 
-  accepted(:flare, diary.shares_of(word), diary.spans, within, vocabulary_sizes(diary))
+  accepted(:flare, diary.shares_of(word), diary.weights, within, vocabulary_sizes(diary))
 }
 
 spec fn bursts_in(found: [Obsession], word: Str) -> [Stretch] {

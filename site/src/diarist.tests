@@ -41,14 +41,14 @@ table Link | text: Str {
   word     | " to "
 }
 
-type Span = in_full | one_month | no_year
+type RangeForm = in_full | one_month | no_year
 
 // The range runs from the first of the month.
-fn range_to(last: Date, span: Span, link: Link, spelling: Spelling, order: Order) -> Text {
+fn range_to(last: Date, form: RangeForm, link: Link, spelling: Spelling, order: Order) -> Text {
   (first, month) = (Date { ..last, day: 1 }, time.month_names[last.month - 1])
   days = "1{link.text}{last.day}"
   short = if spelling == :month_then_day { "{month} {days}" } else { "{days} {month}" }
-  match span {
+  match form {
     :in_full => "{spell(first, spelling, order)}{link.text}{spell(last, spelling, order)}"
     :one_month => "{short} {last.year.zero_pad(4)}"
     :no_year => short
@@ -96,7 +96,7 @@ type Head =
   | labeled(Label, SetOff)
   | beside_writing
   | weekday(Shorthand)
-  | range(Span, Link)
+  | range(RangeForm, Link)
 
 data Day { date: Date, spelling: Spelling, decoration: Decoration, head: Head, writing: Writing }
 
@@ -119,7 +119,7 @@ fn Notebook.write(edit self, day: Day) {
       "\n" + day.decoration.line("{label.text}{set_off.before}{date}{set_off.after}")
     }
     :weekday(shorthand) => day.decoration.line(weekday_and_day(day.date, shorthand))
-    :range(span, link) => day.decoration.line(range_to(day.date, span, link, day.spelling, @order))
+    :range(form, link) => day.decoration.line(range_to(day.date, form, link, day.spelling, @order))
     // She only needs a colon when she changes to this style.
     :beside_writing => if @latest is none | some(:beside_writing) { "{date} " } else { "{date}: " }
   }

@@ -3,7 +3,7 @@ import json { Json }
 import time { Date }
 import ./lexicon { Lexicon, Term, is_covered }
 import ./shares { Share }
-import ./spans { Span }
+import ./weights { Weight }
 import ./words
 
 // Some writing and its date, as it's pasted and as it's saved.
@@ -184,16 +184,16 @@ pub fn Entry.spelling(self, word: Str) -> Text {
   best else panic("a word of a sentence is a word of its entry")
 }
 
-// `spans` has how long each entry stands for.
+// `weights` has how long each entry stands for.
 pub type Diary {
   pub readonly entries: List<Entry>,
-  pub readonly spans: List<Span>,
+  pub readonly weights: List<Weight>,
   pub readonly lexicon: Frozen<Lexicon>?,
 }
   claim every entry in @entries { identical(entry.lexicon, @lexicon) }
   claim every later in 1..@entries.size { @entries[later - 1].date < @entries[later].date }
-  claim @spans.size == @entries.size
-  claim every at, span in @spans { span == spans.span_at(dates_of(@entries), at) }
+  claim @weights.size == @entries.size
+  claim every at, weight in @weights { weight == weights.weight_at(dates_of(@entries), at) }
 
 pub spec fn dates_of(entries: [Entry]) -> [Date] { entries.map(entry => entry.date) }
 
@@ -255,13 +255,13 @@ pub fn Diary.new(passages: [Passage]) -> Diary {
     in_any_order(entry, sorted, passages)
   }
 
-  Diary { spans: spans.of_dates(entries.map(entry => entry.date)), entries, lexicon: none }
+  Diary { weights: weights.of_dates(entries.map(entry => entry.date)), entries, lexicon: none }
 }
 
 // Returns the same diary, counted again with the subjects' names joined up.
 pub fn Diary.joined(self, lexicon: Lexicon) -> Diary {
   claim result.lexicon is some(names) and identical(names.value, lexicon)
-  claim result.entries.size == @entries.size and result.spans == @spans
+  claim result.entries.size == @entries.size and result.weights == @weights
   claim every at, entry in @entries {
     result.entries[at].date == entry.date
       and result.entries[at].text == entry.text
@@ -269,7 +269,7 @@ pub fn Diary.joined(self, lexicon: Lexicon) -> Diary {
   }
 
   shared = Frozen.of(lexicon)
-  Diary { entries: @entries.map(entry => entry.joined(shared)), spans: @spans, lexicon: shared }
+  Diary { entries: @entries.map(entry => entry.joined(shared)), weights: @weights, lexicon: shared }
 }
 
 proof fn in_any_order(entry: Entry, sorted: [Passage], passages: [Passage]) {

@@ -8,8 +8,8 @@ import ./lexicon { is_covered }
 import ./quotations { Quotation }
 import ./search { Backdrop, Goal, Mention }
 import ./shares { Share, tally_between }
-import ./spans { Span }
 import ./swell
+import ./weights { Weight }
 import ./words { is_spelled_in }
 
 part bursts_due, writing_more
@@ -44,7 +44,7 @@ pub spec fn Obsession.is_true_of(self, diary: Diary, trail: [Share]) -> Bool {
   opaque
   (entries, stretch) = (diary.entries, @burst.stretch)
   trail.size == entries.size
-    and @burst.is_true_of(trail, diary.spans)
+    and @burst.is_true_of(trail, diary.weights)
     and @burst.within.first == 0
     and @burst.within.last == entries.size - 1
     and (every flare in @flares {
@@ -73,7 +73,7 @@ spec fn is_label(label: Str, diary: Diary, word: Str, positions: [Size]) -> Bool
 
 spec fn Flare.is_true_of(self, diary: Diary, trail: [Share]) -> Bool {
   trail.size == diary.entries.size
-    and @burst.is_true_of(trail, diary.spans)
+    and @burst.is_true_of(trail, diary.weights)
     and @from == diary.entries[@burst.stretch.first].date
     and @to == diary.entries[@burst.stretch.last].date
 }
@@ -108,7 +108,7 @@ pub fn find(diary: Diary) -> List<Obsession> {
   claim every word: Text { bursts_in(result, word) == bursts_due(diary, word) }
 
   if diary.entries.is_empty() { return [] }
-  backdrop = Backdrop(diary.entries.map(entry => entry.counts.size), diary.spans)
+  backdrop = Backdrop(diary.entries.map(entry => entry.counts.size), diary.weights)
   var obsessions = List<Obsession>()
   blank = diary.blank_trail()
   mentioned = concordance(diary)
@@ -168,15 +168,16 @@ fn find_word(
   if proposed.is_empty() { return [] }
   trail = filled_in(blank, diary, word, mentions)
   for at, stretch in proposed {
-    invariant obsessions.map(it => it.burst.stretch)
-      == proposed[..at].filter(it => bursts.is_burst(diary.shares_of(word), diary.spans, it, whole))
+    invariant obsessions.map(it => it.burst.stretch) == proposed[..at].filter(
+      it => bursts.is_burst(diary.shares_of(word), diary.weights, it, whole)
+    )
     invariant every found in obsessions {
       found.word == word and found.is_true_of(diary, diary.trail(word))
     }
 
     invariant every found in obsessions { found.has_flares_due(diary) }
 
-    burst = bursts.judge(trail, diary.spans, stretch, whole) else continue
+    burst = bursts.judge(trail, diary.weights, stretch, whole) else continue
     obsessions.push(describe(diary, word, trail, burst, backdrop))
   }
 
@@ -251,7 +252,7 @@ fn describe(
   burst: Burst,
   backdrop: Backdrop,
 ) -> Obsession {
-  proved require trail.size == diary.entries.size and burst.is_true_of(trail, diary.spans)
+  proved require trail.size == diary.entries.size and burst.is_true_of(trail, diary.weights)
   proved require burst.within.first == 0 and burst.within.last == trail.size - 1
   proved require trail == diary.shares_of(word) and is_backdrop_of(backdrop, diary)
   claim result.word == word and result.burst == burst
@@ -306,15 +307,15 @@ fn flares(
   }
 
   claim stretches_of(result)
-    == accepted(:flare, trail, diary.spans, within, vocabulary_sizes(diary))
+    == accepted(:flare, trail, diary.weights, within, vocabulary_sizes(diary))
 
   var found = List<Flare>()
   proposed = search.propose(:flare, mentions, within, backdrop)
   for at, stretch in proposed {
     invariant stretches_of(found)
-      == proposed[..at].filter(it => bursts.is_burst(trail, diary.spans, it, within))
+      == proposed[..at].filter(it => bursts.is_burst(trail, diary.weights, it, within))
 
-    burst = bursts.judge(trail, diary.spans, stretch, within) else continue
+    burst = bursts.judge(trail, diary.weights, stretch, within) else continue
     (from, to) = (diary.entries[stretch.first].date, diary.entries[stretch.last].date)
     found.push(Flare { burst, from, to })
   }

@@ -7,7 +7,7 @@
 // tally, since short entries raise the one and long entries the other.
 import ./bursts { Stretch, crowds }
 import ./shares { Average }
-import ./spans { Span }
+import ./weights { Weight }
 
 // The search begins by supposing that a word has doubled its rate, which finds the longest
 // stretches. Where one of those falls short, it looks inside for something steeper.
@@ -45,21 +45,21 @@ pub type Backdrop {
   // words it has, and grows faster than their number, since the common ones run out.
   vocabulary_before: List<F64>,
   time_before: List<Size>,
-  longest_span: F64,
+  heaviest: F64,
   // How many different words an entry has, on average.
   usual_vocabulary: F64,
 }
 
-pub fn Backdrop.new(sizes: [Size], spans: [Span]) -> Backdrop {
-  var vocabulary_before: List<F64> = [0.0], time_before: List<Size> = [0], longest = 0
+pub fn Backdrop.new(sizes: [Size], weights: [Weight]) -> Backdrop {
+  var vocabulary_before: List<F64> = [0.0], time_before: List<Size> = [0], heaviest = 0
   for at, size in sizes {
     vocabulary_before.push(vocabulary_before[at] + F64(size).pow(1.5))
-    time_before.push(time_before[at] + spans[at])
-    longest = max(longest, spans[at])
+    time_before.push(time_before[at] + weights[at])
+    heaviest = max(heaviest, weights[at])
   }
 
   usual_vocabulary = F64(sizes.sum()) / F64(sizes.size)
-  Backdrop { vocabulary_before, time_before, longest_span: F64(longest), usual_vocabulary }
+  Backdrop { vocabulary_before, time_before, heaviest: F64(heaviest), usual_vocabulary }
 }
 
 fn Backdrop.vocabulary(self, stretch: Stretch) -> F64 {
@@ -69,12 +69,12 @@ fn Backdrop.vocabulary(self, stretch: Stretch) -> F64 {
 // Returns how long the entries in `from..to` stand for.
 fn Backdrop.time(self, from: Size, to: Size) -> Size { @time_before[to] - @time_before[from] }
 
-fn Backdrop.span(self, mention: Mention) -> Size { @time(mention.entry, mention.entry + 1) }
+fn Backdrop.weight(self, mention: Mention) -> Size { @time(mention.entry, mention.entry + 1) }
 
 fn Backdrop.average(self, mentions: [Mention], stretch: Stretch) -> Average {
   Average {
-    parts: mentions.sum(mention => mention.parts * @span(mention)),
-    tally: mentions.sum(mention => mention.tally * @span(mention)),
+    parts: mentions.sum(mention => mention.parts * @weight(mention)),
+    tally: mentions.sum(mention => mention.tally * @weight(mention)),
     time: @time(stretch.first, stretch.last + 1),
   }
 }
@@ -90,7 +90,7 @@ fn Backdrop.usual(
   by_entries: F64,
   typical_mention: F64,
 ) -> F64 {
-  luck = leeway * typical_mention * @longest_span / F64(by_time.time)
+  luck = leeway * typical_mention * @heaviest / F64(by_time.time)
   by_entries.clamp(measure.of_average(by_time), measure.of_average(by_time) + luck)
 }
 
@@ -217,7 +217,7 @@ fn Search.run_size(self, mentions: [Mention], rise: F64) -> Size {
 
     // Once the score has run out, what follows does better as a run of its own.
     if earned < spent { break }
-    earned += @worth(mention) * F64(@backdrop.span(mention)) * gain
+    earned += @worth(mention) * F64(@backdrop.weight(mention)) * gain
     score = earned - F64(@backdrop.time(mentions[0].entry, mention.entry + 1)) * cost
     if score > best_score { (best_score, best_size) = (score, at + 1) }
   }

@@ -13,7 +13,7 @@ fn found(picture: Str) -> List<(Int, Int)> {
 }
 
 fn daily(entries: Int) -> Backdrop {
-  Backdrop(List.filled(entries, Size(100)), List.filled(entries, Span(2)))
+  Backdrop(List.filled(entries, Size(100)), List.filled(entries, Weight(2)))
 }
 
 fn quiet(entries: Int) -> Text { ".".repeat(entries) }

@@ -1,5 +1,5 @@
 // A word's share of an entry and its tally there, and their averages over several.
-import ./spans { Span }
+import ./weights { Weight }
 
 const billion = 1_000_000_000
 
@@ -37,39 +37,39 @@ pub fn Share.tally(self) -> Int {
 
 // An entry counts for as long as it stands for, however many words it has. If longer entries or
 // more of them counted for more, a busy season would drag down the usual rate of each word that it
-// happened to leave out, and so make bursts elsewhere. `time` is the sum of the entries' spans, and
-// `parts` and `tally` are the sums of each share, and of each tally, times its span.
+// happened to leave out, and so make bursts elsewhere. `time` is the sum of the entries' weights,
+// and `parts` and `tally` are the sums of each share, and of each tally, times its weight.
 pub data Average { parts: Size, tally: Size, time: Size }
 
-pub spec fn parts_between(shares: [Share], spans: [Span], from: Int, to: Int) -> Int {
-  require 0 <= from <= to <= shares.size and spans.size == shares.size
+pub spec fn parts_between(shares: [Share], weights: [Weight], from: Int, to: Int) -> Int {
+  require 0 <= from <= to <= shares.size and weights.size == shares.size
   claim result >= 0
 
   if from == to { return 0 }
-  parts_between(shares, spans, from, to - 1) + shares[to - 1].billionths() * spans[to - 1]
+  parts_between(shares, weights, from, to - 1) + shares[to - 1].billionths() * weights[to - 1]
 }
 
-pub spec fn tally_between(shares: [Share], spans: [Span], from: Int, to: Int) -> Int {
-  require 0 <= from <= to <= shares.size and spans.size == shares.size
+pub spec fn tally_between(shares: [Share], weights: [Weight], from: Int, to: Int) -> Int {
+  require 0 <= from <= to <= shares.size and weights.size == shares.size
   claim result >= 0
 
   if from == to { return 0 }
-  tally_between(shares, spans, from, to - 1) + shares[to - 1].hundredths() * spans[to - 1]
+  tally_between(shares, weights, from, to - 1) + shares[to - 1].hundredths() * weights[to - 1]
 }
 
 // Returns the average of the entries in `from..to`.
-pub fn average(shares: [Share], spans: [Span], from: Size, to: Size) -> Average {
-  require from <= to <= shares.size and spans.size == shares.size
-  claim result.parts == parts_between(shares, spans, from, to)
-  claim result.tally == tally_between(shares, spans, from, to)
-  claim result.time == spans[from..to].sum()
+pub fn average(shares: [Share], weights: [Weight], from: Size, to: Size) -> Average {
+  require from <= to <= shares.size and weights.size == shares.size
+  claim result.parts == parts_between(shares, weights, from, to)
+  claim result.tally == tally_between(shares, weights, from, to)
+  claim result.time == weights[from..to].sum()
 
   var parts = 0, tally = 0, time = 0
   for at in from..to {
-    time += spans[at]
+    time += weights[at]
     if shares[at].uses == 0 { continue }
-    parts += Int(shares[at].parts()) * spans[at]
-    tally += shares[at].tally() * spans[at]
+    parts += Int(shares[at].parts()) * weights[at]
+    tally += shares[at].tally() * weights[at]
   }
 
   Average { parts, tally, time }
@@ -86,7 +86,7 @@ pub fn Average.fraction(self) -> F64 { as_fraction(@billionths()) }
 
 pub fn as_fraction(billionths: F64) -> F64 { billionths / F64(billion) }
 
-test "an average goes by the entries' spans, and not by their lengths" {
+test "an average goes by the entries' weights, and not by their lengths" {
   shares = [Share { uses: 1, words: 2 }, Share { uses: 0, words: 900 }]
   expect average(shares, [2, 2], 0, 2).fraction() == 0.25
   expect average(shares, [6, 2], 0, 2).fraction() == 0.375

@@ -45,7 +45,7 @@ pub proof fn writing_more_finds_the_same(diary: Diary, longer: Diary, times: [Si
     multiplied_share(entry, longer.entries[at], times[at], word)
   }
 
-  prove longer.spans == diary.spans
+  prove longer.weights == diary.weights
   prove every within: Stretch {
     if within.last < diary.entries.size {
       flares_due(longer, word, within) == flares_due(diary, word, within)
@@ -56,7 +56,7 @@ pub proof fn writing_more_finds_the_same(diary: Diary, longer: Diary, times: [Si
       diary.shares_of(word),
       longer.shares_of(word),
       times,
-      diary.spans,
+      diary.weights,
       within,
       vocabulary_sizes(diary),
     )
@@ -69,7 +69,7 @@ pub proof fn writing_more_finds_the_same(diary: Diary, longer: Diary, times: [Si
       diary.shares_of(word),
       longer.shares_of(word),
       times,
-      diary.spans,
+      diary.weights,
       whole,
       vocabulary_sizes(diary),
     )
@@ -119,28 +119,29 @@ proof fn same_accepted(
   trail: [Share],
   longer: [Share],
   times: [Size],
-  spans: [Span],
+  weights: [Weight],
   within: Stretch,
   sizes: [Size],
 ) {
   require longer.size == trail.size and times.size == trail.size and within.last < trail.size
   require every at in 0..trail.size { bursts.is_multiple(longer[at], trail[at], times[at]) }
-  claim accepted(goal, longer, spans, within, sizes) == accepted(goal, trail, spans, within, sizes)
+  claim accepted(goal, longer, weights, within, sizes)
+    == accepted(goal, trail, weights, within, sizes)
 
   same_mentions(trail, longer, times, within.first, within.last + 1)
   prove every stretch: Stretch {
-    bursts.is_burst(longer, spans, stretch, within)
-      == bursts.is_burst(trail, spans, stretch, within)
+    bursts.is_burst(longer, weights, stretch, within)
+      == bursts.is_burst(trail, weights, stretch, within)
   } by {
-    bursts.writing_more_changes_nothing(trail, longer, times, spans, stretch, within)
+    bursts.writing_more_changes_nothing(trail, longer, times, weights, stretch, within)
   }
 
   spec proposed =
-    proposals(goal, mentions_of(trail, within.first, within.last + 1), spans, within, sizes)
+    proposals(goal, mentions_of(trail, within.first, within.last + 1), weights, within, sizes)
   filter_same(
     proposed,
-    it => bursts.is_burst(longer, spans, it, within),
-    it => bursts.is_burst(trail, spans, it, within),
+    it => bursts.is_burst(longer, weights, it, within),
+    it => bursts.is_burst(trail, weights, it, within),
   )
 }
 
@@ -162,9 +163,9 @@ pub proof fn season_counts_by_its_days(diary: Diary, season: Stretch) {
   require every at in season.first..season.last { days_apart(diary, at, at + 1) <= 31 }
 
   spec days = days_apart(diary, season.first, season.last)
-  claim 2 * (days + 1) <= diary.spans[season.first..season.last + 1].sum() <= 2 * (days + 31)
+  claim 2 * (days + 1) <= diary.weights[season.first..season.last + 1].sum() <= 2 * (days + 31)
 
-  spans.spans_add_up(dates_of(diary.entries), diary.spans, season.first, season.last)
+  weights.weights_add_up(dates_of(diary.entries), diary.weights, season.first, season.last)
 }
 
 spec fn days_apart(diary: Diary, earlier: Int, later: Int) -> Int {
@@ -180,11 +181,16 @@ pub proof fn steady_word_is_not_found(diary: Diary, word: Text, lowest: Size) {
   claim every found in find(diary) { found.word != word }
 
   prove every found in find(diary) {
-    not bursts.is_burst(diary.shares_of(word), diary.spans, found.burst.stretch, found.burst.within)
+    not bursts.is_burst(
+      diary.shares_of(word),
+      diary.weights,
+      found.burst.stretch,
+      found.burst.within,
+    )
   } by {
     bursts.steady_is_no_burst(
       diary.shares_of(word),
-      diary.spans,
+      diary.weights,
       lowest,
       found.burst.stretch,
       found.burst.within,
@@ -219,7 +225,7 @@ spec fn uses_between(diary: Diary, word: Str, from: Int, to: Int) -> Int {
 
   if from == to { return 0 }
   uses_between(diary, word, from, to - 1)
-    + diary.entries[to - 1].share_of(word).uses * diary.spans[to - 1]
+    + diary.entries[to - 1].share_of(word).uses * diary.weights[to - 1]
 }
 
 // Entry for entry, the word comes up at least twice as often in the burst as in the rest of what
@@ -244,7 +250,7 @@ pub proof fn routine_word_is_not_found(diary: Diary, word: Text) {
   }
 
   prove every burst: Burst {
-    if burst.is_true_of(diary.shares_of(word), diary.spans) {
+    if burst.is_true_of(diary.shares_of(word), diary.weights) {
       comes_up_twice_as_often(diary, word, burst)
     }
   } by {
@@ -257,7 +263,7 @@ pub proof fn routine_word_is_not_found(diary: Diary, word: Text) {
 
 proof fn tally_is_uses(diary: Diary, word: Text, from: Size, to: Size) {
   require from <= to <= diary.entries.size and has_lone_words(diary, word)
-  claim tally_between(diary.shares_of(word), diary.spans, from, to)
+  claim tally_between(diary.shares_of(word), diary.weights, from, to)
     == 100 * uses_between(diary, word, from, to)
 
   if from < to {

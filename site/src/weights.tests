@@ -1,7 +1,7 @@
 import ./helpers { day }
 
 fn in_days(numbers: [Int]) -> List<F64> {
-  of_dates(numbers.map(number => day(number))).map(span => F64(span) / 2.0)
+  of_dates(numbers.map(number => day(number))).map(weight => F64(weight) / 2.0)
 }
 
 expect in_days([]) == [] and in_days([5]) == [1.0]
@@ -18,7 +18,7 @@ test "a silence counts for 31 days, however long it is" {
 
 type Pace = Int where 1 <= it <= 40
 
-test "at a steady pace, every entry has the same span" (pace: Pace, more: u8) {
+test "at a steady pace, every entry has the same weight" (pace: Pace, more: u8) {
   size = Int(more) + 2
   expect in_days(List.filled_by(size, at => at * pace)) == List.filled(size, F64(min(pace, 31)))
 }
