@@ -191,7 +191,7 @@ pub spec fn is_multiple(longer: Share, share: Share, times: Size) -> Bool {
   times > 0
     and longer.uses == share.uses * times
     and longer.words == share.words * times
-    and longer.rarest == share.rarest * times
+    and longer.rarest_uses == share.rarest_uses * times
 }
 
 pub proof fn same_parts(longer: Share, share: Share, times: Size) {
@@ -203,7 +203,7 @@ pub proof fn same_parts(longer: Share, share: Share, times: Size) {
     same_quotient(share.uses * 1_000_000_000, share.words, times)
   }
 
-  if share.rarest > 0 { same_quotient(share.uses * 100, share.rarest, times) }
+  if share.rarest_uses > 0 { same_quotient(share.uses * 100, share.rarest_uses, times) }
 }
 
 proof fn same_quotient(top: Int, bottom: Int, times: Int) {

@@ -30,7 +30,7 @@ spec fn accepted(
   trail: [Share],
   weights: [Weight],
   within: Stretch,
-  sizes: [Size],
+  vocabularies: [Size],
 ) -> [Stretch] {
   opaque
 
@@ -38,7 +38,7 @@ spec fn accepted(
 
   mentions = mentions_of(trail, within.first, within.last + 1)
   if mentions.is_empty() { return [] }
-  proposals(goal, mentions, weights, within, sizes)
+  proposals(goal, mentions, weights, within, vocabularies)
     .filter(stretch => bursts.is_burst(trail, weights, stretch, within))
 }
 
@@ -47,17 +47,17 @@ spec fn proposals(
   mentions: [Mention],
   weights: [Weight],
   within: Stretch,
-  sizes: [Size],
+  vocabularies: [Size],
 ) -> [Stretch] {
   opaque
-  search.propose(goal, mentions, within, Backdrop(sizes, weights))
+  search.propose(goal, mentions, within, Backdrop(vocabularies, weights))
 }
 
-spec fn vocabulary_sizes(diary: Diary) -> [Size] { diary.entries.map(entry => entry.counts.size) }
+spec fn vocabularies_of(diary: Diary) -> [Size] { diary.entries.map(entry => entry.counts.size) }
 
 spec fn is_backdrop_of(backdrop: Backdrop, diary: Diary) -> Bool {
-  Backdrop(vocabulary_sizes(diary), diary.weights) returns _
-    and identical(Backdrop(vocabulary_sizes(diary), diary.weights), backdrop)
+  Backdrop(vocabularies_of(diary), diary.weights) returns _
+    and identical(Backdrop(vocabularies_of(diary), diary.weights), backdrop)
 }
 
 spec fn is_judged(diary: Diary, word: Str) -> Bool {
@@ -68,13 +68,13 @@ spec fn is_judged(diary: Diary, word: Str) -> Bool {
 spec fn bursts_due(diary: Diary, word: Str) -> [Stretch] {
   if diary.entries.is_empty() or not is_judged(diary, word) { return [] }
   whole = Stretch { first: 0, last: diary.entries.size - 1 }
-  accepted(:burst, diary.shares_of(word), diary.weights, whole, vocabulary_sizes(diary))
+  accepted(:burst, diary.shares_of(word), diary.weights, whole, vocabularies_of(diary))
 }
 
 spec fn flares_due(diary: Diary, word: Str, within: Stretch) -> [Stretch] {
   require within.last < diary.entries.size
 
-  accepted(:flare, diary.shares_of(word), diary.weights, within, vocabulary_sizes(diary))
+  accepted(:flare, diary.shares_of(word), diary.weights, within, vocabularies_of(diary))
 }
 
 spec fn bursts_in(found: [Obsession], word: Str) -> [Stretch] {

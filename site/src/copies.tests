@@ -25,7 +25,7 @@ test "a copy of a diary with such headings reads back the same" {
 
 test "a copy keeps what was added to a day, though it begins like a heading" {
   added = pasting.read("4 March 2019: 12 April 2019 - dentist", :day_first).passages[0]
-  entry = Passage { ..added, text: edits.joined("Rain.", added.text) }
+  entry = Passage { ..added, text: edits.merged("Rain.", added.text) }
   expect pieces_of(write([entry])) == ["2019-03-04 Rain.\n\n12 April 2019 - dentist"]
 }
 

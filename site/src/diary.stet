@@ -26,7 +26,7 @@ pub type Entry {
   // a lexicon is seldom asked, so it has none.
   spellings: Map<Text, Text>,
   // Its least used word, the uses of that, and those of the least used of the rest.
-  rarest: Text?,
+  rarest_word: Text?,
   fewest: Size,
   next_fewest: Size,
 }
@@ -43,9 +43,9 @@ pub type Entry {
   claim every word, _ in @counts {
     @lexicon is not none or words.is_spelled_in(@text, word, @spellings.get(word) else word)
   }
-  claim if @rarest is some(word) { @counts.has(word) }
+  claim if @rarest_word is some(word) { @counts.has(word) }
   claim every word: Text {
-    is_fewest(if @rarest == word { @next_fewest } else { @fewest }, @counts, @counted, word)
+    is_fewest(if @rarest_word == word { @next_fewest } else { @fewest }, @counts, @counted, word)
   }
 
 // The key of each thing that's counted in the text.
@@ -85,8 +85,8 @@ pub fn Entry.new(date: Date, text: Str) -> Entry {
     if is_better { spellings[key] = spelling }
   }
 
-  (rarest, fewest) = least_used(counts, keys.size, none)
-  (_, next_fewest) = least_used(counts, keys.size, rarest)
+  (rarest_word, fewest) = least_used(counts, keys.size, none)
+  (_, next_fewest) = least_used(counts, keys.size, rarest_word)
   (length, counted) = (keys.size, keys.size)
   Entry {
     date,
@@ -97,14 +97,14 @@ pub fn Entry.new(date: Date, text: Str) -> Entry {
     counted,
     named: [],
     spellings,
-    rarest,
+    rarest_word,
     fewest,
     next_fewest,
   }
 }
 
 // Returns the same entry, counted again with the subjects' names joined up.
-fn Entry.joined(self, lexicon: Frozen<Lexicon>) -> Entry {
+fn Entry.with_names_joined(self, lexicon: Frozen<Lexicon>) -> Entry {
   claim result.date == @date and result.text == @text and result.length == @length
   claim identical(result.lexicon, some(lexicon))
 
@@ -118,8 +118,8 @@ fn Entry.joined(self, lexicon: Frozen<Lexicon>) -> Entry {
     counts.get_or_insert(key, 0) += 1
   }
 
-  (rarest, fewest) = least_used(counts, keys.size, none)
-  (_, next_fewest) = least_used(counts, keys.size, rarest)
+  (rarest_word, fewest) = least_used(counts, keys.size, none)
+  (_, next_fewest) = least_used(counts, keys.size, rarest_word)
   Entry {
     date: @date,
     text: @text,
@@ -129,7 +129,7 @@ fn Entry.joined(self, lexicon: Frozen<Lexicon>) -> Entry {
     counted: keys.size,
     named: terms.filter(term => term.name is not none),
     spellings: Map(),
-    rarest,
+    rarest_word,
     fewest,
     next_fewest,
   }
@@ -139,17 +139,17 @@ fn least_used(counts: Map<Text, Size>, length: Size, beside: Text?) -> (Text?, S
   claim is_fewest(result.1, counts, length, beside)
   claim if result.0 is some(word) { counts.get(word) == result.1 } else { result.1 == length }
 
-  var rarest: Text? = none, fewest = length
+  var rarest_word: Text? = none, fewest = length
   for word, uses in counts {
-    if uses < fewest and beside != word { (rarest, fewest) = (word, uses) }
+    if uses < fewest and beside != word { (rarest_word, fewest) = (word, uses) }
   }
 
-  (rarest, fewest)
+  (rarest_word, fewest)
 }
 
 pub spec fn Entry.share_of(self, word: Str) -> Share {
-  rarest = if @rarest == word { @next_fewest } else { @fewest }
-  Share { uses: @counts.get(word) else 0, words: @length, rarest }
+  rarest_uses = if @rarest_word == word { @next_fewest } else { @fewest }
+  Share { uses: @counts.get(word) else 0, words: @length, rarest_uses }
 }
 
 pub fn Entry.share(self, word: Str) -> Share {
@@ -157,8 +157,8 @@ pub fn Entry.share(self, word: Str) -> Share {
   claim result.uses == keys_of(@text, @lexicon).count_of(word)
   claim result.words == words.keys(@text).size
 
-  rarest = if @rarest == word { @next_fewest } else { @fewest }
-  Share { uses: @counts.get(word) else 0, words: @length, rarest }
+  rarest_uses = if @rarest_word == word { @next_fewest } else { @fewest }
+  Share { uses: @counts.get(word) else 0, words: @length, rarest_uses }
 }
 
 // Returns the entry's spelling of the word that has the fewest capitals.
@@ -211,7 +211,7 @@ spec fn is_made_of(text: [u8], date: Date, passages: [Passage]) -> Bool {
   }
 }
 
-spec fn is_lone_or_joined(entry: Entry, passages: [Passage]) -> Bool {
+spec fn is_lone_or_merged(entry: Entry, passages: [Passage]) -> Bool {
   passages.has(Passage { date: entry.date, text: entry.text })
     or passages.count(passage => passage.date == entry.date) >= 2
 }
@@ -232,7 +232,7 @@ pub fn Diary.new(passages: [Passage]) -> Diary {
 
   // An entry has nothing else, and a date's only passage is its entry, byte for byte.
   claim every entry in result.entries { is_made_of(entry.text, entry.date, passages) }
-  claim every entry in result.entries { is_lone_or_joined(entry, passages) }
+  claim every entry in result.entries { is_lone_or_merged(entry, passages) }
 
   var entries = List<Entry>()
   sorted = passages.sorted_by(it => it.date)
@@ -240,7 +240,7 @@ pub fn Diary.new(passages: [Passage]) -> Diary {
     invariant (at == 0) == entries.is_empty()
     invariant at == 0 or entries[entries.size - 1].date == sorted[at - 1].date
     invariant every done in 0..at { keeps(entries, sorted[done]) }
-    invariant every entry in entries { is_lone_or_joined(entry, sorted[..at]) }
+    invariant every entry in entries { is_lone_or_merged(entry, sorted[..at]) }
 
     if entries.last() is some(latest) and latest.date >= passage.date {
       prove latest.date == passage.date
@@ -251,7 +251,7 @@ pub fn Diary.new(passages: [Passage]) -> Diary {
     }
   }
 
-  prove every entry in entries { is_lone_or_joined(entry, passages) } by {
+  prove every entry in entries { is_lone_or_merged(entry, passages) } by {
     in_any_order(entry, sorted, passages)
   }
 
@@ -259,7 +259,7 @@ pub fn Diary.new(passages: [Passage]) -> Diary {
 }
 
 // Returns the same diary, counted again with the subjects' names joined up.
-pub fn Diary.joined(self, lexicon: Lexicon) -> Diary {
+pub fn Diary.with_names_joined(self, lexicon: Lexicon) -> Diary {
   claim result.lexicon is some(names) and identical(names.value, lexicon)
   claim result.entries.size == @entries.size and result.weights == @weights
   claim every at, entry in @entries {
@@ -269,12 +269,16 @@ pub fn Diary.joined(self, lexicon: Lexicon) -> Diary {
   }
 
   shared = Frozen.of(lexicon)
-  Diary { entries: @entries.map(entry => entry.joined(shared)), weights: @weights, lexicon: shared }
+  Diary {
+    entries: @entries.map(entry => entry.with_names_joined(shared)),
+    weights: @weights,
+    lexicon: shared,
+  }
 }
 
 proof fn in_any_order(entry: Entry, sorted: [Passage], passages: [Passage]) {
-  require is_permutation(sorted, passages) and is_lone_or_joined(entry, sorted)
-  claim is_lone_or_joined(entry, passages)
+  require is_permutation(sorted, passages) and is_lone_or_merged(entry, sorted)
+  claim is_lone_or_merged(entry, passages)
 }
 
 // A diary with a lexicon is only there for what that covers. Other words are judged without it.
@@ -292,7 +296,7 @@ pub spec fn Diary.shares_of(self, word: Str) -> [Share] {
 pub fn Diary.blank_trail(self) -> List<Share> {
   claim @is_blank_trail(result)
 
-  @entries.map(entry => Share { uses: 0, words: entry.length, rarest: entry.fewest })
+  @entries.map(entry => Share { uses: 0, words: entry.length, rarest_uses: entry.fewest })
 }
 
 // It has every word's share of each entry that doesn't use it.

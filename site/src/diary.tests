@@ -57,19 +57,19 @@ test "an entry knows each word's spelling with the fewest capitals" (written: Li
   }
 }
 
-fn joined(text: Str) -> Entry {
-  Diary([in_march(1, text)]).joined(lexicon_of(["Dad, Papa", "New York"])).entries[0]
+fn with_subjects(text: Str) -> Entry {
+  Diary([in_march(1, text)]).with_names_joined(lexicon_of(["Dad, Papa", "New York"])).entries[0]
 }
 
 test "a joined entry counts each word once, and is as long as it was" {
-  entry = joined("New York, new dad! Papa’s York.")
+  entry = with_subjects("New York, new dad! Papa’s York.")
   expect entry.counts.map((key, uses) => "{key} {uses}")
     == ["subject New York 1", "new 1", "subject Dad 2", "york 1"]
   expect entry.length == 6 and entry.share("subject Dad").words == 6
 }
 
 fn subject_tallies(text: Str) -> List<Int> {
-  ["subject Dad", "subject New York"].map(key => joined(text).share(key).tally())
+  ["subject Dad", "subject New York"].map(key => with_subjects(text).share(key).tally())
 }
 
 test subject_tallies {
@@ -81,5 +81,5 @@ test subject_tallies {
 }
 
 test "a word isn't spelled as a name that took it has it" {
-  expect joined("York, and then new york.").spelling("york") == "York"
+  expect with_subjects("York, and then new york.").spelling("york") == "York"
 }

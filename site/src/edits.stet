@@ -22,13 +22,13 @@ spec fn only_adds(change: Edit, key: Str, saved: Map<Text, Passage>, passages: [
     and if change.before is some(before) { after.text.contains(before.text) }
 }
 
-// It's what comes of joining each of the key's passages in turn to what was kept.
+// It's what comes of merging each of the key's passages in turn with what was kept.
 spec fn comes_of(text: Str, kept: Str, key: Str, passages: [Passage]) -> Bool {
   last = passages.last() else return text == kept
   earlier = passages[..passages.size - 1]
   if "{last.date}" != key { return comes_of(text, kept, key, earlier) }
   any before: Text {
-    comes_of(before, kept, key, earlier) and is_joined(text, before, last.text)
+    comes_of(before, kept, key, earlier) and is_merged(text, before, last.text)
   }
 }
 
@@ -97,7 +97,7 @@ pub proof fn adding_one(saved: Map<Text, Passage>, passage: Passage) {
 }
 
 fn extended(entry: Passage?, passage: Passage) -> Passage {
-  claim holds(result, passage) and is_joined(result.text, entry?.text else "", passage.text)
+  claim holds(result, passage) and is_merged(result.text, entry?.text else "", passage.text)
   claim is_new_to(entry, passage) or entry == result
   claim if entry is some(kept) {
     every part: Text {
@@ -107,7 +107,7 @@ fn extended(entry: Passage?, passage: Passage) -> Passage {
 
   claim if entry is some(kept) { result.text.contains(kept.text) }
 
-  Passage { ..passage, text: joined(entry?.text else "", passage.text) }
+  Passage { ..passage, text: merged(entry?.text else "", passage.text) }
 }
 
 // The entry may have changed again since, here or in another tab, and that isn't taken back.
@@ -125,11 +125,11 @@ pub fn undone(change: Edit, current: Passage?) -> Passage? {
   claim result == change.before
     or result == current
     or ((change.before, current, result) is (some(before), some(now), some(restored))
-      and is_joined(restored.text, before.text, now.text))
+      and is_merged(restored.text, before.text, now.text))
 
   if current == change.after { return change.before }
   (some(before), some(now)) = (change.before, current) else return current
-  Passage { ..now, text: joined(before.text, now.text) }
+  Passage { ..now, text: merged(before.text, now.text) }
 }
 
 // `at` is where the text starts, or where it starts again after the gap.
@@ -153,7 +153,7 @@ spec fn has_grown(kept: Str, added: Str, at: Int) -> Bool {
 
 // The text is made of just what was kept and what was added, with at most a blank line between.
 // Neither is repeated where the other already has it.
-spec fn is_joined(text: Str, kept: Str, added: Str) -> Bool {
+spec fn is_merged(text: Str, kept: Str, added: Str) -> Bool {
   opaque
   if has_passage(kept, added) { return text == kept }
   if kept.is_empty() or has_passage(added, kept) { return text == added }
@@ -168,12 +168,12 @@ spec fn is_joined(text: Str, kept: Str, added: Str) -> Bool {
 
 // Returns a day's text once more has been pasted for that day. People paste their whole diary again
 // as it grows, so what's already there isn't added twice.
-pub fn joined(kept: Str, added: Str) -> Text {
+pub fn merged(kept: Str, added: Str) -> Text {
   // Nothing that was written is lost.
   claim result.contains(kept) and result.contains(added)
 
   // Nothing is put in that wasn't written, and pasting what the day already has changes nothing.
-  claim is_joined(result, kept, added)
+  claim is_merged(result, kept, added)
   claim has_passage(result, added)
 
   if already_has(kept, added) { return kept }

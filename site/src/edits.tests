@@ -48,14 +48,14 @@ test undo {
   "Rain.", "", "Snow."                => "Rain.\n\nSnow."
 }
 
-expect joined("Rain.", "Rain.") == "Rain."
-expect joined("Rain.\n\nSun.", "Sun.") == "Rain.\n\nSun."
-expect joined("Rain.", "Rain. Then sun.") == "Rain. Then sun."
-expect joined("No rain.", "rain.") == "No rain.\n\nrain."
+expect merged("Rain.", "Rain.") == "Rain."
+expect merged("Rain.\n\nSun.", "Sun.") == "Rain.\n\nSun."
+expect merged("Rain.", "Rain. Then sun.") == "Rain. Then sun."
+expect merged("No rain.", "rain.") == "No rain.\n\nrain."
 
 test "pasting a passage again changes nothing" (kept: Text, added: Text) {
-  once = joined(kept, added)
-  expect joined(once, added) == once
+  once = merged(kept, added)
+  expect merged(once, added) == once
 }
 
 // Each paste is a list of passages, all for one day. Returns that day's entry.
@@ -133,4 +133,4 @@ test "pasting a long day again changes nothing" {
   expect after_pasting([[long], [long]]) == long
 }
 
-expect joined("Morning.\n\n\nEvening.", "Evening. Bed.") == "Morning.\n\n\nEvening. Bed."
+expect merged("Morning.\n\n\nEvening.", "Evening. Bed.") == "Morning.\n\n\nEvening. Bed."

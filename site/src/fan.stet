@@ -84,7 +84,8 @@ view Caption(obsession: Obsession) {
     <div class="figures">
       <p>{wording.figures(obsession)}</p>
       if wording.flares(obsession) is some(flares) { <p>{flares}</p> }
-      if findings.joined is some(joined) and wording.names(obsession, joined) is some(names) {
+      if findings.with_names_joined is some(joined)
+          and wording.names(obsession, joined) is some(names) {
         <p>{names}</p>
       }
     </div>

@@ -7,15 +7,19 @@ import ./obsessions
 import ./roster
 
 // The diary with the subjects' names joined up, if there are any subjects.
-pub live joined: Diary? = if roster.all.is_empty() {
+pub live with_names_joined: Diary? = if roster.all.is_empty() {
   none
 } else {
-  journal.shown.joined(Lexicon(roster.all))
+  journal.shown.with_names_joined(Lexicon(roster.all))
 }
 
 live plain = obsessions.find(journal.shown)
 
-pub live all = if @joined is some(diary) { obsessions.with_subjects(@plain, diary) } else { @plain }
+pub live all = if @with_names_joined is some(diary) {
+  obsessions.with_subjects(@plain, diary)
+} else {
+  @plain
+}
 
 // The obsessions that haven't been set aside.
 pub live wanted = @all.filter(obsession => not aside.keys.has(obsession.word))

@@ -10,7 +10,7 @@ import ./quotations
 import ./wording
 
 fn found(diary: Diary, lists: [Str]) -> List<Obsession> {
-  obsessions.with_subjects(obsessions.find(diary), diary.joined(lexicon_of(lists)))
+  obsessions.with_subjects(obsessions.find(diary), diary.with_names_joined(lexicon_of(lists)))
 }
 
 fn strokes(diary: Diary, lists: [Str]) -> List<Text> {
@@ -65,7 +65,7 @@ test "a word is neither quoted nor marked where a name has taken it" {
   [york] = found(diary, ["New York"]) else panic("there's one")
   expect york.label == "York"
   expect [york.beginning, york.peak, york.end].all(it => bracketed(it) == "[York], not new york.")
-  entry = diary.joined(lexicon_of(["New York"])).entries[10]
+  entry = diary.with_names_joined(lexicon_of(["New York"])).entries[10]
   expect bracketed(quotations.quote_whole(entry, "subject New York"))
     == "Woke early and walked the dog. [New York]. York, not [new york]. [New York]!"
 }

@@ -29,7 +29,9 @@ test "no two marks overlap, and each is on the sheet" (spells: List<(Start, Leng
 test "a label of five long words is written small enough for a phone" {
   diary =
     diary_of(60, number => if 10 <= number < 20 { "{ordinary} Marta." } else { Text(ordinary) })
-  found = obsessions.find(diary.joined(lexicon_of(["Great Aunt Margaret of Wolverhampton, Marta"])))
+  found = obsessions.find(diary.with_names_joined(lexicon_of([
+    "Great Aunt Margaret of Wolverhampton, Marta",
+  ])))
   marks = [340.0, 1200.0].map(
     width => arrange(nesting.families(found), Scale { from: day(0), to: day(59), width })[0].host
   )

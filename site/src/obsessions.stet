@@ -12,7 +12,7 @@ import ./swell
 import ./weights { Weight }
 import ./words { is_spelled_in }
 
-part bursts_due, writing_more
+part bursts_due, one_entry, writing_more
 
 // The word's share of the writing around a date.
 pub data Level { date: Date, share: F64 }
@@ -307,7 +307,7 @@ fn flares(
   }
 
   claim stretches_of(result)
-    == accepted(:flare, trail, diary.weights, within, vocabulary_sizes(diary))
+    == accepted(:flare, trail, diary.weights, within, vocabularies_of(diary))
 
   var found = List<Flare>()
   proposed = search.propose(:flare, mentions, within, backdrop)

@@ -19,7 +19,7 @@ pub fn open(date: Date, word: Str = "") { @bookmark = Bookmark { date, word } }
 live whole = if @bookmark is some(place) { read_at(place) } else { none }
 
 fn read_at(place: Bookmark) -> quotations.Quotation? {
-  if findings.joined is some(joined) { return read_in(joined, place) }
+  if findings.with_names_joined is some(joined) { return read_in(joined, place) }
   read_in(journal.shown, place)
 }
 

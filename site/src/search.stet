@@ -50,15 +50,16 @@ pub type Backdrop {
   usual_vocabulary: F64,
 }
 
-pub fn Backdrop.new(sizes: [Size], weights: [Weight]) -> Backdrop {
+// An entry's vocabulary is how many different words it has, and not how long it is.
+pub fn Backdrop.new(vocabularies: [Size], weights: [Weight]) -> Backdrop {
   var vocabulary_before: List<F64> = [0.0], time_before: List<Size> = [0], heaviest = 0
-  for at, size in sizes {
-    vocabulary_before.push(vocabulary_before[at] + F64(size).pow(1.5))
+  for at, vocabulary in vocabularies {
+    vocabulary_before.push(vocabulary_before[at] + F64(vocabulary).pow(1.5))
     time_before.push(time_before[at] + weights[at])
     heaviest = max(heaviest, weights[at])
   }
 
-  usual_vocabulary = F64(sizes.sum()) / F64(sizes.size)
+  usual_vocabulary = F64(vocabularies.sum()) / F64(vocabularies.size)
   Backdrop { vocabulary_before, time_before, heaviest: F64(heaviest), usual_vocabulary }
 }
 

@@ -5,7 +5,7 @@ const billion = 1_000_000_000
 
 // How many times an entry uses a word, how many words it has in all, and how many times it uses the
 // rarest of its other words.
-pub data Share { uses: Size, words: Size, rarest: Size = 1 } where uses <= words
+pub data Share { uses: Size, words: Size, rarest_uses: Size = 1 } where uses <= words
 
 // The share in billionths, rounded up.
 pub spec fn Share.billionths(self) -> Int {
@@ -26,13 +26,13 @@ pub fn Share.parts(self) -> Size {
 pub spec fn Share.hundredths(self) -> Int {
   claim 0 <= result <= 100 * @uses
 
-  if @rarest == 0 { 0 } else { (@uses * 100 + @rarest - 1) / @rarest }
+  if @rarest_uses == 0 { 0 } else { (@uses * 100 + @rarest_uses - 1) / @rarest_uses }
 }
 
 pub fn Share.tally(self) -> Int {
   claim result == @hundredths()
 
-  if @rarest == 0 { 0 } else { (Int(@uses) * 100).ceil_div(@rarest) }
+  if @rarest_uses == 0 { 0 } else { (Int(@uses) * 100).ceil_div(@rarest_uses) }
 }
 
 // An entry counts for as long as it stands for, however many words it has. If longer entries or

@@ -26,7 +26,7 @@ data Row {
 pub Row is fields.Fields
 
 fn list_rows() -> List<Row> {
-  diary = findings.joined else return []
+  diary = findings.with_names_joined else return []
   roster.all.map((key, subject) => {
     totals = following.totals(diary, key)
     Row {

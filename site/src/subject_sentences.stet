@@ -8,14 +8,14 @@ import ./reader
 import ./roster
 
 pub view SubjectSentences(subject: Str, on.close) {
-  live citations = if findings.joined is some(diary) {
+  live citations = if findings.with_names_joined is some(diary) {
     following.citations(diary, subject)
   } else {
     []
   }
 
   label = roster.all.get(subject)?.label() else return
-  diary = findings.joined else return
+  diary = findings.with_names_joined else return
 
   <dialog.Dialog class="following" aria-label="Sentences that use {label}" on.close={on.close()}>
     <h2>{label}</h2>

@@ -1,4 +1,5 @@
-// Proves the spec's first two rules of all that `find` returns, and not just of one stretch.
+// Proves the cases in which writing more creates no burst, of all that `find` returns and not just
+// of one stretch.
 part of obsessions
 
 // Each entry is some whole number of times longer, with the same mix of words. The words may be in
@@ -58,7 +59,7 @@ pub proof fn writing_more_finds_the_same(diary: Diary, longer: Diary, times: [Si
       times,
       diary.weights,
       within,
-      vocabulary_sizes(diary),
+      vocabularies_of(diary),
     )
   }
 
@@ -71,14 +72,14 @@ pub proof fn writing_more_finds_the_same(diary: Diary, longer: Diary, times: [Si
       times,
       diary.weights,
       whole,
-      vocabulary_sizes(diary),
+      vocabularies_of(diary),
     )
   }
 }
 
 proof fn same_vocabularies(diary: Diary, longer: Diary, times: [Size]) {
   require is_wordier(longer, diary, times)
-  claim vocabulary_sizes(longer) == vocabulary_sizes(diary)
+  claim vocabularies_of(longer) == vocabularies_of(diary)
 
   prove every at, entry in diary.entries {
     longer.entries[at].counts.size == entry.counts.size
@@ -97,7 +98,8 @@ proof fn multiplied_share(entry: Entry, longer: Entry, times: Size, word: Text) 
   require has_same_mix(longer, entry, times)
   claim bursts.is_multiple(longer.share_of(word), entry.share_of(word), times)
 
-  spec (rarest, longer_rarest) = (entry.share_of(word).rarest, longer.share_of(word).rarest)
+  spec (fewest, longer_fewest) =
+    (entry.share_of(word).rarest_uses, longer.share_of(word).rarest_uses)
   rarest_is_fewest(entry, word)
   rarest_is_fewest(longer, word)
   prove every other, uses in entry.counts { longer.counts.get(other) == some(uses * times) }
@@ -106,12 +108,12 @@ proof fn multiplied_share(entry: Entry, longer: Entry, times: Size, word: Text) 
   }
 
   // Each entry's rarest word is in the other too, where nothing is rarer than that one's own.
-  prove longer_rarest <= rarest * times
-  prove longer_rarest >= rarest * times
+  prove longer_fewest <= fewest * times
+  prove longer_fewest >= fewest * times
 }
 
 proof fn rarest_is_fewest(entry: Entry, word: Text) {
-  claim is_fewest(entry.share_of(word).rarest, entry.counts, entry.counted, word)
+  claim is_fewest(entry.share_of(word).rarest_uses, entry.counts, entry.counted, word)
 }
 
 proof fn same_accepted(
@@ -121,12 +123,12 @@ proof fn same_accepted(
   times: [Size],
   weights: [Weight],
   within: Stretch,
-  sizes: [Size],
+  vocabularies: [Size],
 ) {
   require longer.size == trail.size and times.size == trail.size and within.last < trail.size
   require every at in 0..trail.size { bursts.is_multiple(longer[at], trail[at], times[at]) }
-  claim accepted(goal, longer, weights, within, sizes)
-    == accepted(goal, trail, weights, within, sizes)
+  claim accepted(goal, longer, weights, within, vocabularies)
+    == accepted(goal, trail, weights, within, vocabularies)
 
   same_mentions(trail, longer, times, within.first, within.last + 1)
   prove every stretch: Stretch {
@@ -136,8 +138,13 @@ proof fn same_accepted(
     bursts.writing_more_changes_nothing(trail, longer, times, weights, stretch, within)
   }
 
-  spec proposed =
-    proposals(goal, mentions_of(trail, within.first, within.last + 1), weights, within, sizes)
+  spec proposed = proposals(
+    goal,
+    mentions_of(trail, within.first, within.last + 1),
+    weights,
+    within,
+    vocabularies,
+  )
   filter_same(
     proposed,
     it => bursts.is_burst(longer, weights, it, within),
@@ -195,19 +202,6 @@ pub proof fn steady_word_is_not_found(diary: Diary, word: Text, lowest: Size) {
       found.burst.stretch,
       found.burst.within,
     )
-  }
-}
-
-// However often a word is used on one date, it's no obsession unless it's used on another.
-pub proof fn word_of_one_entry_is_not_found(diary: Diary, word: Text, only: Date) {
-  require every entry in diary.entries { entry.date == only or entry.share_of(word).uses == 0 }
-  claim every found in find(diary) { found.word != word }
-
-  prove every found in find(diary) {
-    (first, last) = (found.burst.stretch.first, found.burst.stretch.last)
-    first < last < diary.entries.size
-      and diary.entries[first].share_of(found.word).uses > 0
-      and diary.entries[last].share_of(found.word).uses > 0
   }
 }
 
@@ -269,6 +263,6 @@ proof fn tally_is_uses(diary: Diary, word: Text, from: Size, to: Size) {
   if from < to {
     tally_is_uses(diary, word, from, to - 1)
     spec share = diary.entries[to - 1].share_of(word)
-    prove share.uses == 0 or share.rarest == 1
+    prove share.uses == 0 or share.rarest_uses == 1
   }
 }
