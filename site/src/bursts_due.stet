@@ -53,7 +53,9 @@ spec fn proposals(
   search.propose(goal, mentions, within, Backdrop(vocabularies, weights))
 }
 
-spec fn vocabularies_of(diary: Diary) -> [Size] { diary.entries.map(entry => entry.counts.size) }
+spec fn vocabularies_of(diary: Diary) -> [Size] {
+  diary.entries.map(entry => entry.counts.uses.size)
+}
 
 spec fn is_backdrop_of(backdrop: Backdrop, diary: Diary) -> Bool {
   Backdrop(vocabularies_of(diary), diary.weights) returns _

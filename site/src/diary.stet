@@ -1,6 +1,7 @@
 // A diary has one entry for each date, and knows how often each entry uses each word.
 import json { Json }
 import time { Date }
+import ./counts { Counts }
 import ./lexicon { Lexicon, Term, is_covered }
 import ./shares { Share }
 import ./weights { Weight }
@@ -10,59 +11,54 @@ import ./words
 pub data Passage { date: Date, text: Text }
 pub Passage is Json
 
-// A day's writing, with its words counted. If it has a lexicon, what's counted are its terms, so a
-// subject stands wherever a word does.
+// What an entry's counts are of, and what's kept beside them.
+type Reading =
+  // Each word is itself. This has the spelling with the fewest capitals, of each word for which
+  // that isn't its key.
+  | plain(spellings: Map<Text, Text>)
+  // The lexicon's terms are counted, so a subject stands wherever a word does. `named` has the
+  // terms that are uses of subjects.
+  | joined(lexicon: Frozen<Lexicon>, named: List<Term>)
+
+// A day's writing, with its words counted. The counts add up to less than its length if a name of
+// several words is used.
 pub type Entry {
   pub readonly date: Date,
   pub readonly text: Text,
   pub readonly length: Size,
-  pub readonly lexicon: Frozen<Lexicon>?,
-  pub readonly counts: Map<Text, Size>,
-  // The sum of the counts, which is less than the length if a name of several words is used.
-  pub readonly counted: Size,
-  // The terms that are uses of subjects.
-  pub readonly named: List<Term>,
-  // The spelling with the fewest capitals, of each word for which that isn't its key. An entry with
-  // a lexicon is seldom asked, so it has none.
-  spellings: Map<Text, Text>,
-  // Its least used word, the uses of that, and those of the least used of the rest.
-  rarest_word: Text?,
-  fewest: Size,
-  next_fewest: Size,
+  pub readonly counts: Counts,
+  reading: Reading,
 }
   claim @length == words.keys(@text).size
-  claim @counted == keys_of(@text, @lexicon).size and @counted <= @length
-  claim every _, uses in @counts { uses > 0 }
+  claim @counts.total == keys_of(@text, @reading.lexicon()).size and @counts.total <= @length
   claim every word: Text {
-    (@counts.get(word) else 0) == keys_of(@text, @lexicon).count_of(word)
+    (@counts.uses.get(word) else 0) == keys_of(@text, @reading.lexicon()).count_of(word)
   }
-  claim match @lexicon {
-    some(names) => @named == names.terms(@text).filter(term => term.name is not none)
-    none => @named.is_empty()
+  claim match @reading {
+    :plain(spellings) => every word, _ in @counts.uses {
+      words.is_spelled_in(@text, word, spellings.get(word) else word)
+    }
+    :joined(lexicon, named) => named == lexicon.terms(@text).filter(term => term.name is not none)
   }
-  claim every word, _ in @counts {
-    @lexicon is not none or words.is_spelled_in(@text, word, @spellings.get(word) else word)
-  }
-  claim if @rarest_word is some(word) { @counts.has(word) }
-  claim every word: Text {
-    is_fewest(if @rarest_word == word { @next_fewest } else { @fewest }, @counts, @counted, word)
-  }
+
+fn Reading.lexicon(self) -> Frozen<Lexicon>? {
+  if self is :joined(lexicon, _) { lexicon } else { none }
+}
+
+pub fn Entry.lexicon(self) -> Frozen<Lexicon>? { @reading.lexicon() }
+
+// Returns the terms that are uses of subjects.
+pub fn Entry.named(self) -> [Term] {
+  if @reading is :joined(_, named) { named } else { [] }
+}
 
 // The key of each thing that's counted in the text.
 pub spec fn keys_of(text: Str, lexicon: Frozen<Lexicon>?) -> [Text] {
   if lexicon is some(names) { names.terms(text).map(term => term.key) } else { words.keys(text) }
 }
 
-// It's the lowest count of any word but `beside`, or the sum of the counts if there's no other
-// word.
-pub spec fn is_fewest(fewest: Size, counts: Map<Text, Size>, length: Size, beside: Text?) -> Bool {
-  fewest <= length
-    and (every word, uses in counts { beside == word or fewest <= uses })
-    and (fewest == length or any word, uses in counts { beside != word and fewest == uses })
-}
-
 pub fn Entry.new(date: Date, text: Str) -> Entry {
-  claim result.date == date and result.text == text and result.lexicon is none
+  claim result.date == date and result.text == text and result.lexicon() is none
 
   places = words.spans(text)
   keys = words.keys_at(text, places)
@@ -85,28 +81,19 @@ pub fn Entry.new(date: Date, text: Str) -> Entry {
     if is_better { spellings[key] = spelling }
   }
 
-  (rarest_word, fewest) = least_used(counts, keys.size, none)
-  (_, next_fewest) = least_used(counts, keys.size, rarest_word)
-  (length, counted) = (keys.size, keys.size)
   Entry {
     date,
     text,
-    length,
-    lexicon: none,
-    counts,
-    counted,
-    named: [],
-    spellings,
-    rarest_word,
-    fewest,
-    next_fewest,
+    length: keys.size,
+    counts: Counts(counts, keys.size),
+    reading: :plain(spellings),
   }
 }
 
 // Returns the same entry, counted again with the subjects' names joined up.
 fn Entry.with_names_joined(self, lexicon: Frozen<Lexicon>) -> Entry {
   claim result.date == @date and result.text == @text and result.length == @length
-  claim identical(result.lexicon, some(lexicon))
+  claim identical(result.lexicon(), some(lexicon))
 
   terms = lexicon.terms(@text)
   keys = terms.map(term => term.key)
@@ -118,47 +105,28 @@ fn Entry.with_names_joined(self, lexicon: Frozen<Lexicon>) -> Entry {
     counts.get_or_insert(key, 0) += 1
   }
 
-  (rarest_word, fewest) = least_used(counts, keys.size, none)
-  (_, next_fewest) = least_used(counts, keys.size, rarest_word)
+  named = terms.filter(term => term.name is not none)
   Entry {
     date: @date,
     text: @text,
     length: @length,
-    lexicon,
-    counts,
-    counted: keys.size,
-    named: terms.filter(term => term.name is not none),
-    spellings: Map(),
-    rarest_word,
-    fewest,
-    next_fewest,
+    counts: Counts(counts, keys.size),
+    reading: :joined(lexicon, named),
   }
-}
-
-fn least_used(counts: Map<Text, Size>, length: Size, beside: Text?) -> (Text?, Size) {
-  claim is_fewest(result.1, counts, length, beside)
-  claim if result.0 is some(word) { counts.get(word) == result.1 } else { result.1 == length }
-
-  var rarest_word: Text? = none, fewest = length
-  for word, uses in counts {
-    if uses < fewest and beside != word { (rarest_word, fewest) = (word, uses) }
-  }
-
-  (rarest_word, fewest)
 }
 
 pub spec fn Entry.share_of(self, word: Str) -> Share {
-  rarest_uses = if @rarest_word == word { @next_fewest } else { @fewest }
-  Share { uses: @counts.get(word) else 0, words: @length, rarest_uses }
+  rarest_uses = if @counts.rarest_word == word { @counts.next_fewest } else { @counts.fewest }
+  Share { uses: @counts.uses.get(word) else 0, words: @length, rarest_uses }
 }
 
 pub fn Entry.share(self, word: Str) -> Share {
   claim result == @share_of(word)
-  claim result.uses == keys_of(@text, @lexicon).count_of(word)
+  claim result.uses == keys_of(@text, @lexicon()).count_of(word)
   claim result.words == words.keys(@text).size
 
-  rarest_uses = if @rarest_word == word { @next_fewest } else { @fewest }
-  Share { uses: @counts.get(word) else 0, words: @length, rarest_uses }
+  rarest_uses = if @counts.rarest_word == word { @counts.next_fewest } else { @counts.fewest }
+  Share { uses: @counts.uses.get(word) else 0, words: @length, rarest_uses }
 }
 
 // Returns the entry's spelling of the word that has the fewest capitals.
@@ -166,18 +134,26 @@ pub fn Entry.spelling(self, word: Str) -> Text {
   proved require @share_of(word).uses > 0
   claim words.is_spelled_in(@text, word, result)
 
-  lexicon = @lexicon else return @spellings.get(word) else word
+  match @reading {
+    :plain(spellings) => spellings.get(word) else word
+    :joined(lexicon, _) => spelling_outside_names(@text, word, lexicon)
+  }
+}
 
-  // Where a name has taken the word, it may be spelled the name's way.
-  own = Set.of(lexicon.places(@text, word))
+// Where a name has taken the word, it may be spelled the name's way. This is seldom asked, so the
+// answers aren't kept.
+fn spelling_outside_names(text: Str, word: Str, lexicon: Lexicon) -> Text {
+  claim words.is_spelled_in(text, word, result)
+
+  own = Set.of(lexicon.places(text, word))
   var best: Text? = none
-  for place in words.spans(@text) {
-    invariant best is not some(spelled) or words.is_spelled_in(@text, word, spelled)
+  for place in words.spans(text) {
+    invariant best is not some(spelled) or words.is_spelled_in(text, word, spelled)
 
-    written = @text[place.start..place.end]
+    written = text[place.start..place.end]
     if not own.has(place) or words.key(written) != word { continue }
     spelling = words.spelling(written)
-    prove words.is_spelled_in(@text, word, spelling)
+    prove words.is_spelled_in(text, word, spelling)
     if spelling > (best else "") { best = spelling }
   }
 
@@ -190,7 +166,7 @@ pub type Diary {
   pub readonly weights: List<Weight>,
   pub readonly lexicon: Frozen<Lexicon>?,
 }
-  claim every entry in @entries { identical(entry.lexicon, @lexicon) }
+  claim every entry in @entries { identical(entry.lexicon(), @lexicon) }
   claim every later in 1..@entries.size { @entries[later - 1].date < @entries[later].date }
   claim @weights.size == @entries.size
   claim every at, weight in @weights { weight == weights.weight_at(dates_of(@entries), at) }
@@ -296,7 +272,7 @@ pub spec fn Diary.shares_of(self, word: Str) -> [Share] {
 pub fn Diary.blank_trail(self) -> List<Share> {
   claim @is_blank_trail(result)
 
-  @entries.map(entry => Share { uses: 0, words: entry.length, rarest_uses: entry.fewest })
+  @entries.map(entry => Share { uses: 0, words: entry.length, rarest_uses: entry.counts.fewest })
 }
 
 // It has every word's share of each entry that doesn't use it.

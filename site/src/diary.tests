@@ -51,7 +51,7 @@ table Written | text: Str {
 test "an entry knows each word's spelling with the fewest capitals" (written: List<Written>) {
   text = written.map(it => it.text).join(" ")
   entry = Diary([in_march(1, text)]).entries[0]
-  for word, _ in entry.counts {
+  for word, _ in entry.counts.uses {
     all = words.places(text, word).map(place => Text(words.spelling(text[place.start..place.end])))
     expect entry.spelling(word) == all.max()
   }
@@ -63,7 +63,7 @@ fn with_subjects(text: Str) -> Entry {
 
 test "a joined entry counts each word once, and is as long as it was" {
   entry = with_subjects("New York, new dad! Papa’s York.")
-  expect entry.counts.map((key, uses) => "{key} {uses}")
+  expect entry.counts.uses.map((key, uses) => "{key} {uses}")
     == ["subject New York 1", "new 1", "subject Dad 2", "york 1"]
   expect entry.length == 6 and entry.share("subject Dad").words == 6
 }

@@ -25,7 +25,7 @@ pub fn totals(diary: Diary, subject: Str) -> Totals {
     invariant totals.last
       == diary.entries[..at].filter(it => it.share_of(subject).uses > 0).last()?.date
 
-    uses = entry.counts.get(subject) else continue
+    uses = entry.counts.uses.get(subject) else continue
     totals.uses += uses
     totals.entries += 1
     if totals.first is none { totals.first = entry.date }
@@ -38,7 +38,7 @@ pub fn totals(diary: Diary, subject: Str) -> Totals {
 // Returns how many times one of the subject's names is used in these entries.
 pub fn uses_of_name(diary: Diary, subject: Str, name: Str, stretch: Stretch) -> Int {
   diary.entries[stretch.first..stretch.last + 1].sum(entry => {
-    entry.named.count(term => term.key == subject and term.name?.typed == name)
+    entry.named().count(term => term.key == subject and term.name?.typed == name)
   })
 }
 
@@ -54,7 +54,7 @@ pub fn Citation.quote(self, diary: Diary, subject: Str) -> Quotation {
 
 // It's one of the entry's sentences, and one of the subject's names is taken in it.
 spec fn is_use(entry: Entry, sentence: Span, subject: Str) -> Bool {
-  entry.lexicon is some(lexicon)
+  entry.lexicon() is some(lexicon)
     and sentences.spans(entry.text).has(sentence)
     and any term in lexicon.terms_in(entry.text, sentence) {
       term.name is not none and term.key == subject
@@ -72,7 +72,7 @@ pub fn citations(diary: Diary, subject: Str) -> List<Citation> {
   }
 
   claim every at, entry in diary.entries {
-    every term in entry.named {
+    every term in entry.named() {
       if term.key == subject { result.has(Citation { entry: at, sentence: term.sentence }) }
     }
   }
@@ -82,7 +82,7 @@ pub fn citations(diary: Diary, subject: Str) -> List<Citation> {
   var found = List<Citation>()
   for at, entry in diary.entries {
     invariant every done in 0..at {
-      every term in diary.entries[done].named {
+      every term in diary.entries[done].named() {
         if term.key == subject { found.has(Citation { entry: done, sentence: term.sentence }) }
       }
     }
@@ -95,14 +95,14 @@ pub fn citations(diary: Diary, subject: Str) -> List<Citation> {
 
 fn sentences_with(entry: Entry, subject: Str) -> List<Span> {
   claim every sentence in result { is_use(entry, sentence, subject) }
-  claim every term in entry.named { term.key != subject or result.has(term.sentence) }
+  claim every term in entry.named() { term.key != subject or result.has(term.sentence) }
 
   claim every later in 1..result.size { result[later - 1].start < result[later].start }
 
   var found = List<Span>()
-  for at, term in entry.named {
+  for at, term in entry.named() {
     invariant every sentence in found {
-      any it in entry.named[..at] { it.key == subject and it.sentence == sentence }
+      any it in entry.named()[..at] { it.key == subject and it.sentence == sentence }
     }
 
     invariant every later in 1..found.size { found[later - 1].start < found[later].start }

@@ -2,7 +2,8 @@
 // about it.
 import time { Date }
 import ./bursts { Burst, Stretch }
-import ./diary { Diary, Entry, dates_of, is_fewest }
+import ./counts { is_fewest }
+import ./diary { Diary, Entry, dates_of }
 import ./dull_words
 import ./lexicon { is_covered }
 import ./quotations { Quotation }
@@ -108,7 +109,7 @@ pub fn find(diary: Diary) -> List<Obsession> {
   claim every word: Text { bursts_in(result, word) == bursts_due(diary, word) }
 
   if diary.entries.is_empty() { return [] }
-  backdrop = Backdrop(diary.entries.map(entry => entry.counts.size), diary.weights)
+  backdrop = Backdrop(diary.entries.map(entry => entry.counts.uses.size), diary.weights)
   var obsessions = List<Obsession>()
   blank = diary.blank_trail()
   mentioned = concordance(diary)
@@ -224,7 +225,7 @@ fn concordance(diary: Diary) -> Map<Text, List<Mention>> {
         or (mentions.get(key) else []) == mentions_of(diary.shares_of(key), 0, at)
     }
 
-    for word, _ in entry.counts {
+    for word, _ in entry.counts.uses {
       invariant every key, listed in mentions { listed.size > 0 and diary.is_for(key) }
       invariant every key: Text {
         not diary.is_for(key)

@@ -59,7 +59,7 @@ spec fn is_marked_copy(pieces: [Piece], text: Str, places: [Span]) -> Bool {
 
 // Where there are no subjects, a mark is on one word.
 spec fn marks_only(pieces: [Piece], entry: Entry, word: Str) -> Bool {
-  entry.lexicon is not none or every piece in pieces {
+  entry.lexicon() is not none or every piece in pieces {
     if piece.is_marked { words.key(piece.text) == word }
   }
 }
@@ -98,24 +98,24 @@ pub fn quote_whole(entry: Entry, word: Str) -> Quotation {
 }
 
 fn all_places(entry: Entry, word: Str) -> List<Span> {
-  claim match entry.lexicon {
+  claim match entry.lexicon() {
     some(names) => result == names.places(entry.text, word)
     none => result == words.places(entry.text, word)
   }
 
-  lexicon = entry.lexicon else return words.places(entry.text, word)
+  lexicon = entry.lexicon() else return words.places(entry.text, word)
   lexicon.places(entry.text, word)
 }
 
 // Returns where the word is used, from the start of the sentence.
 fn places_in(entry: Entry, sentence: Span, word: Str) -> List<Span> {
-  claim match entry.lexicon {
+  claim match entry.lexicon() {
     some(names) => result
       == names.terms_in(entry.text, sentence).filter(it => it.key == word).map(it => it.place)
     none => result == words.places(entry.text[sentence.start..sentence.end], word)
   }
 
-  lexicon = entry.lexicon else return words.places(entry.text[sentence.start..sentence.end], word)
+  lexicon = entry.lexicon() else return words.places(entry.text[sentence.start..sentence.end], word)
   lexicon.terms_in(entry.text, sentence).filter(term => term.key == word).map(term => term.place)
 }
 

@@ -15,7 +15,7 @@ spec fn is_wordier(longer: Diary, diary: Diary, times: [Size]) -> Bool {
 spec fn has_same_mix(longer: Entry, entry: Entry, times: Size) -> Bool {
   times > 0
     and longer.length == entry.length * times
-    and longer.counted == entry.counted * times
+    and longer.counts.total == entry.counts.total * times
     and every word: Text {
       longer.share_of(word).uses == entry.share_of(word).uses * times
     }
@@ -82,7 +82,7 @@ proof fn same_vocabularies(diary: Diary, longer: Diary, times: [Size]) {
   claim vocabularies_of(longer) == vocabularies_of(diary)
 
   prove every at, entry in diary.entries {
-    longer.entries[at].counts.size == entry.counts.size
+    longer.entries[at].counts.uses.size == entry.counts.uses.size
   } by {
     same_vocabulary(entry, longer.entries[at], times[at])
   }
@@ -90,7 +90,7 @@ proof fn same_vocabularies(diary: Diary, longer: Diary, times: [Size]) {
 
 proof fn same_vocabulary(entry: Entry, longer: Entry, times: Size) {
   require has_same_mix(longer, entry, times)
-  claim longer.counts.size == entry.counts.size
+  claim longer.counts.uses.size == entry.counts.uses.size
 }
 
 // The rarest word's uses are multiplied along with all the others.
@@ -102,9 +102,12 @@ proof fn multiplied_share(entry: Entry, longer: Entry, times: Size, word: Text) 
     (entry.share_of(word).rarest_uses, longer.share_of(word).rarest_uses)
   rarest_is_fewest(entry, word)
   rarest_is_fewest(longer, word)
-  prove every other, uses in entry.counts { longer.counts.get(other) == some(uses * times) }
-  prove every other, uses in longer.counts {
-    entry.counts.has(other) and uses == entry.counts[other] * times
+  prove every other, uses in entry.counts.uses {
+    longer.counts.uses.get(other) == some(uses * times)
+  }
+
+  prove every other, uses in longer.counts.uses {
+    entry.counts.uses.has(other) and uses == entry.counts.uses[other] * times
   }
 
   // Each entry's rarest word is in the other too, where nothing is rarer than that one's own.
@@ -113,7 +116,7 @@ proof fn multiplied_share(entry: Entry, longer: Entry, times: Size, word: Text) 
 }
 
 proof fn rarest_is_fewest(entry: Entry, word: Text) {
-  claim is_fewest(entry.share_of(word).rarest_uses, entry.counts, entry.counted, word)
+  claim is_fewest(entry.share_of(word).rarest_uses, entry.counts.uses, entry.counts.total, word)
 }
 
 proof fn same_accepted(
@@ -209,7 +212,7 @@ pub proof fn steady_word_is_not_found(diary: Diary, word: Text, lowest: Size) {
 spec fn has_lone_words(diary: Diary, word: Str) -> Bool {
   every entry in diary.entries {
     entry.share_of(word).uses == 0
-      or any other, uses in entry.counts { other != word and uses == 1 }
+      or any other, uses in entry.counts.uses { other != word and uses == 1 }
   }
 }
 
