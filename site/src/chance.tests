@@ -1,7 +1,8 @@
 // Words that are drawn at one rate throughout have no obsessions, so any that's found is chance.
+// These tests count such coincidences, and how many planted bursts are still found among them.
 import random
 import ./diary { Diary, Passage }
-import ./helpers { day, diary_of }
+import ./helpers { Season, babble, day, days_written, diary_of, diary_on }
 import ./obsessions
 
 // There are 20,000 words, and the nth comes up 1/n as often as the first.
@@ -95,4 +96,60 @@ test "19 clear bursts in 20 are found, among entries of any length" {
   }
 
   expect real >= 114
+}
+
+// Each diary has some two thousand words that could be picked by mistake.
+test "a year of daily entries of random words has under one coincidence, on average" {
+  set_time_limit(120s)
+  days = days_written(7, Season { from: 365, to: 730, pace: 1 })
+  coincidences = List.filled_by(12, seed => {
+    var rng = random.new(seed)
+    obsessions.find(diary_on(days, _ => babble(edit rng, 40))).size
+  })
+
+  expect coincidences.sum() < coincidences.size
+}
+
+type Habit = weekly | now_and_then | in_spurts | daily_for_a_season | weekly_for_a_season
+
+fn Habit.gap(self, edit rng: random.Rng, at: Int) -> Int {
+  match self {
+    :weekly => 7
+    :now_and_then => [1, 1, 2, 3, 5, 8, 14][rng.below(7)]
+    :in_spurts => if rng.chance(0.08) { 5 + rng.below(60) } else { 1 }
+    :daily_for_a_season => if 60 <= at < 180 { 1 } else { 7 }
+    :weekly_for_a_season => if 100 <= at < 140 { 7 } else { 1 }
+  }
+}
+
+// Each diary has ten planted words, each in most of a dozen entries and in a few strays elsewhere.
+test "at any pace, 19 real bursts in 20 are found, with under one coincidence to a diary" {
+  set_time_limit(120s)
+  habit = each(Habit.all)
+  var real = 0, coincidences = 0
+  for seed in 0..8 {
+    var rng = random.new(seed), days: List<Int> = [0]
+    for at in 0..239 { days.push(days[at] + habit.gap(edit rng, at)) }
+
+    spells = List.filled_by(10, at => (days[22 * at + 10], days[22 * at + 21]))
+    found = obsessions.find(diary_on(days, number => {
+      var text = babble(edit rng, 40)
+      for at, (from, to) in spells {
+        if rng.chance(if from <= number <= to { 0.8 } else { 0.01 }) { text.add(" real{at}") }
+      }
+
+      text
+    }))
+
+    coincidences += found.count(it => not it.word.starts_with("real"))
+    for at, (from, to) in spells {
+      if found.any(
+        it => it.word == "real{at}" and it.beginning.date < day(to) and it.end.date > day(from)
+      ) {
+        real += 1
+      }
+    }
+  }
+
+  expect real >= 76 and coincidences < 8
 }

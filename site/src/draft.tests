@@ -1,6 +1,5 @@
 import ./diary { Diary }
-import ./helpers { day, walks, written_out }
-import ./obsessions
+import ./helpers { day, strokes, walks, written_out }
 
 const note = "[[2019-03-03]] | [[2019-03-05]]\n\nMet Marta."
 
@@ -37,9 +36,7 @@ test "notes that begin with Markdown links to their neighbors are each their own
 
   paste = draft.read(:day_first)
   expect paste == Paste { passages: notes }
-  expect obsessions.find(Diary(paste.passages))
-      .map(it => "{it.label} {it.beginning.date} {it.end.date}")
-    == ["Marta 2020-03-01 2020-03-20"]
+  expect strokes(Diary(paste.passages)) == ["Marta 2020-03-01 2020-03-20"]
 }
 
 test "a date in square brackets is still a note's heading, if it links to nothing" {

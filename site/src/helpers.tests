@@ -3,6 +3,7 @@ import time { Date }
 import ./diary { Diary, Passage }
 import ./draft { Draft }
 import ./lexicon { Lexicon }
+import ./obsessions
 import ./pasting { Paste }
 import ./quotations { Quotation }
 import ./subjects { Subjects }
@@ -12,9 +13,33 @@ pub fn day(number: Int) -> Date {
   Date { year: 2020, month: 1, day: 1 }.plus_days(number) else panic("no such day")
 }
 
+// Returns a diary with an entry for each of these days.
+pub fn diary_on(days: [Int], text_on: fn(Int) -> Text) -> Diary {
+  Diary(days.map(number => Passage { date: day(number), text: text_on(number) }))
+}
+
 // Returns a diary with an entry for each of the first `days` days.
 pub fn diary_of(days: Int, text_on: fn(Int) -> Text) -> Diary {
-  Diary(List.filled_by(days, number => Passage { date: day(number), text: text_on(number) }))
+  diary_on(List.filled_by(days, number => number), text_on)
+}
+
+// The days between one entry and the next.
+pub type Pace = Int where 1 <= it <= 14
+
+pub data Season { from: Int, to: Int, pace: Pace }
+
+pub fn Season.has(self, number: Int) -> Bool { @from <= number < @to }
+
+// Returns the days of three years on which she writes, at her usual pace but for one season.
+pub fn days_written(usual: Pace, season: Season) -> List<Int> {
+  List
+    .filled_by(1092, number => number)
+    .filter(number => number % (if season.has(number) { season.pace } else { usual }) == 0)
+}
+
+// Writes out each obsession's label and its first and last dates, sorted.
+pub fn strokes(diary: Diary) -> List<Text> {
+  obsessions.find(diary).map(it => "{it.label} {it.beginning.date} {it.end.date}").sorted()
 }
 
 // Each is a subject's names, with commas between. Its key is made from its first.

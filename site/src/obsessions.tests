@@ -1,6 +1,5 @@
 import random
-import ./diary { Passage }
-import ./helpers { babble, day, diary_of, ordinary }
+import ./helpers { Season, babble, day, days_written, diary_of, diary_on, ordinary }
 
 fn summary(diary: Diary) -> List<Text> {
   find(diary).map(it => "{it.label} {it.beginning.date} {it.peak.date} {it.end.date}")
@@ -84,19 +83,6 @@ test "repeating each entry any number of times changes no burst" (days: List<(Li
     == find(once).map(it => (it.word, it.burst, it.flares))
 }
 
-// She writes once a week for three years, but every day in `season`. `text_of` is given each
-// entry's position and its day.
-fn weekly_but_for(season: (Int, Int), text_of: fn(Int, Int) -> Text) -> Diary {
-  var passages = List<Passage>()
-  for number in 0..1092 {
-    if number % 7 == 0 or season.0 <= number < season.1 {
-      passages.push(Passage { date: day(number), text: text_of(passages.size, number) })
-    }
-  }
-
-  Diary(passages)
-}
-
 type Start = Int where 200 <= it <= 1000
 type Length = Int where 0 <= it <= 365
 type Topics = Int where 1 <= it <= 12
@@ -108,21 +94,12 @@ test "a season of more entries about the usual things adds no obsession, and hid
   length: Length,
   topics: Topics,
 ) {
-  busy = weekly_but_for((start, start + length), (at, number) => {
+  days = days_written(7, Season { from: start, to: start + length, pace: 1 })
+  busy = diary_on(days, number => {
+    at = days.partition_point(other => other < number)
     "{ordinary} Topic{at % topics}. {if 70 <= number <= 112 { "Marta." } else { "" }}"
   })
 
   expect find(busy).map(it => (it.word, it.beginning.date, it.end.date))
     == [(Text("marta"), day(70), day(112))]
-}
-
-// Each diary has some two thousand words that could be picked by mistake.
-test "a year of daily entries of random words has under one coincidence, on average" {
-  set_time_limit(120s)
-  coincidences = List.filled_by(12, seed => {
-    var rng = random.new(seed)
-    find(weekly_but_for((365, 730), (_, _) => babble(edit rng, 40))).size
-  })
-
-  expect coincidences.sum() < coincidences.size
 }

@@ -1,7 +1,7 @@
 // Writing more about other things doesn't turn routine words into obsessions.
 import random
 import ./diary { Diary }
-import ./helpers { babble, day, diary_of }
+import ./helpers { babble, day, diary_of, strokes }
 import ./obsessions
 
 const short = "Woke early and walked the dog."
@@ -18,10 +18,6 @@ fn written(short_days: (Str, Str), season: (Str, Str), ending: Str) -> Diary {
 }
 
 const no_days = ("", "")
-
-fn strokes(diary: Diary) -> List<Text> {
-  obsessions.find(diary).map(it => "{it.label} {it.beginning.date} {it.end.date}")
-}
 
 test "a stretch of short entries makes no obsession of her routine" {
   short_days = each(("2020-01-01", "2020-04-09"), ("2020-06-01", "2020-08-31"))

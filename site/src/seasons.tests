@@ -2,7 +2,7 @@
 import random
 import time { Date }
 import ./diary { Diary, Passage }
-import ./helpers { babble, day }
+import ./helpers { Pace, Season, babble, day, days_written, diary_on, strokes }
 import ./obsessions
 
 const home = "Rain, tea, toast, bees."
@@ -16,10 +16,6 @@ fn is_monday(date: Date) -> Bool { date.weekday() == 1 }
 fn three_years(writes_on: fn(Date) -> Bool, text_on: fn(Date) -> Str) -> Diary {
   dates = first_monday.through(last_monday).filter(date => writes_on(date))
   Diary(dates.map(date => Passage { date, text: text_on(date) }))
-}
-
-fn strokes(diary: Diary) -> List<Text> {
-  obsessions.find(diary).map(it => "{it.label} {it.beginning.date} {it.end.date}").sorted()
 }
 
 fn away_in_2011(date: Date) -> Str {
@@ -91,24 +87,6 @@ test "the entry before a silence is still only one entry" {
 
   expect diary.entries.size == 105
   expect strokes(diary) == []
-}
-
-// The days between one entry and the next.
-type Pace = Int where 1 <= it <= 14
-
-data Season { from: Int, to: Int, pace: Pace }
-
-fn Season.has(self, number: Int) -> Bool { @from <= number < @to }
-
-// Returns the days of three years on which she writes, at her usual pace but for one season.
-fn days_written(usual: Pace, season: Season) -> List<Int> {
-  List
-    .filled_by(1092, number => number)
-    .filter(number => number % (if season.has(number) { season.pace } else { usual }) == 0)
-}
-
-fn diary_on(days: [Int], text_on: fn(Int) -> Text) -> Diary {
-  Diary(days.map(number => Passage { date: day(number), text: text_on(number) }))
 }
 
 fn ends(days: [Int]) -> Text { "{day(days[0])} {day(days[days.size - 1])}" }
@@ -230,50 +208,6 @@ test "every burst and flare has the calendar's own averages" (gaps: List<Gap>, s
     expect burst.inside.fraction().is_near(inside, 1e-8)
     expect burst.outside.fraction().is_near(outside, 1e-8)
   }
-}
-
-type Habit = weekly | now_and_then | in_spurts | daily_for_a_season | weekly_for_a_season
-
-fn Habit.gap(self, edit rng: random.Rng, at: Int) -> Int {
-  match self {
-    :weekly => 7
-    :now_and_then => [1, 1, 2, 3, 5, 8, 14][rng.below(7)]
-    :in_spurts => if rng.chance(0.08) { 5 + rng.below(60) } else { 1 }
-    :daily_for_a_season => if 60 <= at < 180 { 1 } else { 7 }
-    :weekly_for_a_season => if 100 <= at < 140 { 7 } else { 1 }
-  }
-}
-
-// Each diary has ten planted words, each in most of a dozen entries and in a few strays elsewhere.
-test "at any pace, 19 real bursts in 20 are found, with under one coincidence to a diary" {
-  set_time_limit(120s)
-  habit = each(Habit.all)
-  var real = 0, coincidences = 0
-  for seed in 0..8 {
-    var rng = random.new(seed), days: List<Int> = [0]
-    for at in 0..239 { days.push(days[at] + habit.gap(edit rng, at)) }
-
-    spells = List.filled_by(10, at => (days[22 * at + 10], days[22 * at + 21]))
-    found = obsessions.find(diary_on(days, number => {
-      var text = babble(edit rng, 40)
-      for at, (from, to) in spells {
-        if rng.chance(if from <= number <= to { 0.8 } else { 0.01 }) { text.add(" real{at}") }
-      }
-
-      text
-    }))
-
-    coincidences += found.count(it => not it.word.starts_with("real"))
-    for at, (from, to) in spells {
-      if found.any(
-        it => it.word == "real{at}" and it.beginning.date < day(to) and it.end.date > day(from)
-      ) {
-        real += 1
-      }
-    }
-  }
-
-  expect real >= 76 and coincidences < 8
 }
 
 // The sums are multiplied together, and centuries of one-word entries make them too large for an
