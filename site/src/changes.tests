@@ -1,7 +1,8 @@
 import test_tabs { BrowserTab, css, open_tab, role, wait }
 import ./helpers { walks }
 import ./page_helpers {
-  first_subject, make_subject, names, open_on, open_with, paste, saved_copy, summary, two_months,
+  erase_diary, first_subject, make_subject, names, open_on, open_with, paste, saved_copy, summary,
+  two_months,
 }
 
 with test_tabs
@@ -10,8 +11,7 @@ test "erasing can be undone" {
   set_time_limit(120s)
   tab = open_with(two_months())
   before = saved_copy(tab)
-  tab.click("Erase my diary")
-  tab.click("Erase")
+  erase_diary(tab)
   tab.click("Undo")
   wait(1s)
   expect saved_copy(open_tab("/")) == before
@@ -29,8 +29,7 @@ fn open_with_marta_set_aside() -> BrowserTab {
 test "a word is still set aside once an erase has been undone" {
   set_time_limit(120s)
   tab = open_with_marta_set_aside()
-  tab.click("Erase my diary")
-  tab.click("Erase")
+  erase_diary(tab)
   tab.click("Undo")
   wait(10s)
   expect names(tab) == ["tax"]
@@ -44,10 +43,7 @@ test "Undo leaves all that's stored as it was, whatever it takes back" {
   match each("paste", "delete", "erase", "set aside") {
     "paste" => paste(tab, "2020-01-01 More.\n2020-03-01 Spring.")
     "delete" => tab.click("Delete 1 January 2020")
-    "erase" => {
-      tab.click("Erase my diary")
-      tab.click("Erase")
-    }
+    "erase" => erase_diary(tab)
     else => {
       tab.click(css("[data-id^=tax]"))
       tab.click("Set aside")
@@ -76,9 +72,7 @@ test "an erase that's undone leaves her subjects and all that's set aside, even 
     tab.click("Dismiss")
   }
 
-  tab.click(role(:tab, "Entries"))
-  tab.click("Erase my diary")
-  tab.click("Erase")
+  erase_diary(tab)
   tab.click("Undo")
   wait(1s)
   tab.reload()

@@ -1,15 +1,7 @@
-import ./helpers { day }
+import ./helpers { day, with_pasted }
 import ./words
 
 type Day = Int where 0 <= it <= 2
-
-fn applied(take saved: Map<Text, Passage>, edits: Map<Text, Edit>) -> Map<Text, Passage> {
-  for key, change in edits {
-    saved[key] = change.after else panic("a paste deletes nothing")
-  }
-
-  saved
-}
 
 test "each day has just what was pasted for it, in order" (pastes: List<List<Day>>) {
   var saved = Map<Text, Passage>(), written = List<Passage>()
@@ -19,7 +11,7 @@ test "each day has just what was pasted for it, in order" (pastes: List<List<Day
       text: "Line {written.size + at}.",
     })
 
-    saved = applied(saved, to_add(saved, passages))
+    saved = with_pasted(saved, passages)
     expect to_add(saved, passages).is_empty()
     written.extend(passages)
   }
@@ -62,7 +54,7 @@ test "pasting a passage again changes nothing" (kept: Text, added: Text) {
 fn after_pasting(pastes: [List<Text>]) -> Text {
   var saved = Map<Text, Passage>()
   for texts in pastes {
-    saved = applied(saved, to_add(saved, texts.map(text => Passage { date: day(0), text })))
+    saved = with_pasted(saved, texts.map(text => Passage { date: day(0), text }))
   }
 
   saved.get("{day(0)}")?.text else ""

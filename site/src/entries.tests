@@ -1,5 +1,5 @@
 import test_tabs { BrowserTab, css, open_tab, role, wait }
-import ./page_helpers { open_with, paste, summary, two_months }
+import ./page_helpers { erase_diary, listed, open_with, paste, summary, two_months }
 
 with test_tabs
 
@@ -8,8 +8,6 @@ fn open_entries() -> BrowserTab {
   tab.click(role(:tab, "Entries"))
   tab
 }
-
-fn listed(tab: BrowserTab) -> List<Text> { tab.texts(css("tbody .link")) }
 
 test "entries are listed in order, and can be searched and read" {
   set_time_limit(120s)
@@ -78,8 +76,7 @@ test "erasing asks first, and then leaves only the sample" {
   tab.click("Erase my diary")
   tab.click("Cancel")
   expect listed(tab).size == 2
-  tab.click("Erase my diary")
-  tab.click("Erase")
+  erase_diary(tab)
   wait(1s)
   tab.reload()
   expect summary(tab).starts_with("This is a made-up diary")

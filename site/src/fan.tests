@@ -2,8 +2,8 @@ import test_tabs { BrowserTab, css, role, wait }
 import ./diary { Passage }
 import ./helpers { day, illness, walk, walks }
 import ./page_helpers {
-  first_subject, listed, make_subject, names, open_on, open_with, paste, summary, two_months,
-  type_names,
+  erase_diary, first_subject, listed, make_subject, names, open_on, open_with, paste, summary,
+  two_months, type_names,
 }
 
 with test_tabs
@@ -67,9 +67,7 @@ test "a subject counts a word that's set aside, outlasts a reload, and is erased
   row = "Dad | Dad, Father, Papa | 31 | 31 | 1 March 2020 | 4 February 2021 | 1"
   expect first_subject(tab) == row
 
-  tab.click(role(:tab, "Entries"))
-  tab.click("Erase my diary")
-  tab.click("Erase")
+  erase_diary(tab)
   tab.click(role(:tab, "Subjects"))
   expect summary(tab).starts_with("This is a made-up diary") and listed(tab) == []
   expect tab.stored(:local, "subjects") is none

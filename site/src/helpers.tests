@@ -2,6 +2,7 @@ import random
 import time { Date }
 import ./diary { Diary, Passage }
 import ./draft { Draft }
+import ./edits { Edit }
 import ./lexicon { Lexicon }
 import ./obsessions
 import ./pasting { Paste }
@@ -157,4 +158,20 @@ pub table AnyLine | text: Str {
   labeled         | "Lisbon, 9 March 2019"
   loose           | "Monday 4th"
   range           | "5–6 March 2019"
+}
+
+// Returns the saved entries once these edits have been made.
+pub fn applied(take saved: Map<Text, Passage>, edits: Map<Text, Edit>) -> Map<Text, Passage> {
+  for key, change in edits {
+    if change.after is some(after) { saved[key] = after } else { _ = saved.swap_remove(key) }
+  }
+
+  saved
+}
+
+// Returns the saved entries once these passages have been added, which mustn't delete any.
+pub fn with_pasted(saved: Map<Text, Passage>, passages: [Passage]) -> Map<Text, Passage> {
+  added = edits.to_add(saved, passages)
+  if added.any((_, change) => change.after is none) { panic("a paste deletes nothing") }
+  applied(saved, added)
 }

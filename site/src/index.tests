@@ -1,7 +1,7 @@
 import test_tabs { css, role, wait }
 import ./helpers { day, ordinary }
 import ./page_helpers {
-  listed, make_subject, names, open_sample, open_with, paste, two_months, type_names,
+  erase_diary, listed, make_subject, names, open_sample, open_with, paste, two_months, type_names,
 }
 
 with test_tabs
@@ -54,9 +54,7 @@ test "erasing the diary forgets the words that were set aside" {
   tab.click(css("[data-id^=marta]"))
   tab.click("Set aside")
   expect tab.stored(:local, "set-aside") == `{"words":["marta"]}`
-  tab.click(role(:tab, "Entries"))
-  tab.click("Erase my diary")
-  tab.click("Erase")
+  erase_diary(tab)
   expect tab.stored(:local, "set-aside") == `{"words":[]}`
 }
 

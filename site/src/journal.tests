@@ -1,5 +1,5 @@
 import test_tabs { css, open_tab, role, wait }
-import ./page_helpers { open_with, paste, saved_copy, start_pasting, two_months }
+import ./page_helpers { erase_diary, open_with, paste, saved_copy, start_pasting, two_months }
 
 with test_tabs
 
@@ -38,9 +38,7 @@ test "erasing leaves nothing stored, even an entry that couldn't be read" {
   tab.store_file("entries/2019-03-05", `{"date":"2019-03-05","te`.bytes)
   wait(1s)
   expect tab.stored_file("entries/2019-03-04") is not none
-  tab.click(role(:tab, "Entries"))
-  tab.click("Erase my diary")
-  tab.click("Erase")
+  erase_diary(tab)
   wait(1s)
   expect ["entries/2019-03-04", "entries/2019-03-05"].all(key => tab.stored_file(key) is none)
 }

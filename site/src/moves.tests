@@ -1,22 +1,12 @@
 import ./diary { Diary }
-import ./helpers { day }
+import ./helpers { applied, day, with_pasted }
 
 type Day = Int where 0 <= it <= 3
-
-fn applied(take saved: Map<Text, Passage>, edits: Map<Text, Edit>) -> Map<Text, Passage> {
-  for key, change in edits {
-    if change.after is some(after) { saved[key] = after } else { _ = saved.swap_remove(key) }
-  }
-
-  saved
-}
-
-fn pasted(passages: [Passage]) -> Map<Text, Passage> { applied(Map(), to_add(Map(), passages)) }
 
 // Each text is for one day, from the first. An empty one stands for no entry.
 fn saved_of(texts: [Text]) -> Map<Text, Passage> {
   passages = List.filled_by(texts.size, at => Passage { date: day(at), text: texts[at] })
-  pasted(passages.filter(passage => not passage.text.is_empty()))
+  with_pasted(Map(), passages.filter(passage => not passage.text.is_empty()))
 }
 
 fn moved(texts: List<Text>, from: Int, to: Int) -> List<Text> {
@@ -49,9 +39,9 @@ test "a corrected diary is the one that the right heading would have given" (
 ) {
   passages = others.map(((number, other)) => Passage { date: day(number), text: other.text })
   wrong = day(each(-6000, 6000))
-  saved = pasted(passages + [Passage { date: wrong, text: note.text }])
+  saved = with_pasted(Map(), passages + [Passage { date: wrong, text: note.text }])
   corrected = applied(saved, to_move(saved, wrong, day(right)))
-  rightly = pasted(passages + [Passage { date: day(right), text: note.text }])
+  rightly = with_pasted(Map(), passages + [Passage { date: day(right), text: note.text }])
   expect corrected == rightly and Diary(corrected.values()) == Diary(rightly.values())
 }
 

@@ -87,6 +87,13 @@ pub fn saved_copy(tab: BrowserTab) -> Text {
   tab.downloads().last()?.text() else panic("nothing was downloaded")
 }
 
+// Leaves the list of entries showing, and the offer to undo.
+pub fn erase_diary(tab: BrowserTab) {
+  tab.click(role(:tab, "Entries"))
+  tab.click("Erase my diary")
+  tab.click("Erase")
+}
+
 // Fills in the open form for a date. The month is its number.
 pub fn type_date(tab: BrowserTab, day_typed: Str, month: Int, year: Str) {
   tab.type("Day", day_typed)

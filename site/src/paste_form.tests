@@ -1,6 +1,8 @@
 import test_tabs { BrowserTab, css, open_tab, role, wait }
 import ./helpers { pieces_of }
-import ./page_helpers { names, open_with, paste, saved_copy, start_pasting, summary, two_months }
+import ./page_helpers {
+  erase_diary, names, open_with, paste, saved_copy, start_pasting, summary, two_months,
+}
 
 with test_tabs
 
@@ -159,8 +161,7 @@ test "dropped files join the draft, but an undated one doesn't take another's da
 fn restore_from_copy(tab: BrowserTab) -> List<Text> {
   tab.click(role(:tab, "Entries"))
   tab.click("Save a copy")
-  tab.click("Erase my diary")
-  tab.click("Erase")
+  erase_diary(tab)
   paste(tab, tab.downloads()[0].text())
   tab.click("Save a copy")
   tab.downloads().map(file => file.text())

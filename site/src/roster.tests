@@ -1,6 +1,7 @@
 import test_tabs { BrowserTab, css, open_tab, role, wait }
 import ./page_helpers {
-  listed, make_subject, names, open_sample, open_with, paste, summary, two_months, type_names,
+  erase_diary, listed, make_subject, names, open_sample, open_with, paste, summary, two_months,
+  type_names,
 }
 
 with test_tabs
@@ -8,12 +9,6 @@ with test_tabs
 fn subjects_in(tab: BrowserTab) -> List<Text> {
   tab.click(role(:tab, "Subjects"))
   listed(tab)
-}
-
-fn erase_diary(tab: BrowserTab) {
-  tab.click(role(:tab, "Entries"))
-  tab.click("Erase my diary")
-  tab.click("Erase")
 }
 
 fn with_marta() -> BrowserTab {
