@@ -111,6 +111,11 @@ pub fn role_of(line: Line, order: Order, above: Above) -> Role {
     heading.size <= line.text.size and is_dated_by(heading, line.seen, order)
   }
 
+  // A leading heading with no date to read, such as a weekday alone, is its line and dates nothing.
+  claim if result is :leading(heading) and not begins_with_date(line.seen, order, heading.date) {
+    heading.size == line.text.size and heading.date is not :whole(_)
+  }
+
   // A date that comes first begins an entry, unless it only repeats the heading above.
   if with_date_first(line, order, above) is some(heading) and not is_repeat(heading, line, above) {
     return :leading(heading)
